@@ -1,0 +1,60 @@
+// The lodge's panels, battery and lamps.
+import ./units { Energy, Guests, Percent, Span, Watts, night_hours }
+
+pub type Capacity = Int where 100 <= it <= 100_000, "Enter from 100 to 100,000 watt-hours."
+pub type LampHours = Int where 0 <= it <= night_hours, "Enter from 0 to 12 hours."
+
+pub data System {
+  panel_watts: Watts,
+  // Outside these hours, the panels are in the shadow of a ridge.
+  sunlit: Span,
+  battery_watt_hours: Capacity,
+  // The battery is harmed, or the inverter cuts out, below this level.
+  floor_percent: Percent,
+  watt_limit: Watts,
+  // This is drawn day and night, by the inverter itself and whatever is never unplugged.
+  standby_watts: Watts,
+  lamp_watts: Watts,
+  lamp_watts_per_guest: Watts,
+  lamp_hours: LampHours,
+}
+
+pub fn System.capacity(self) -> Energy { @battery_watt_hours * 60 }
+
+pub fn System.charge_at(self, percent: Percent) -> Energy { @capacity() * percent / 100 }
+
+// This rounds down, so that the page never shows more than there is.
+pub fn System.percent_of(self, charge: Energy) -> Int { charge * 100 / @capacity() }
+
+// This rounds up, so that a battery which shows a mark has really reached it.
+pub fn System.percent_needed(self, charge: Energy) -> Int { (charge * 100).ceil_div(@capacity()) }
+
+pub fn System.floor(self) -> Energy { @charge_at(@floor_percent) }
+
+pub fn System.lighting_watts(self, guests: Guests) -> Int {
+  @lamp_watts + @lamp_watts_per_guest * guests
+}
+
+pub fn System.lighting(self, guests: Guests) -> Energy {
+  @lighting_watts(guests) * @lamp_hours * 60
+}
+
+pub fn System.night_standby(self) -> Energy { @standby_watts * night_hours * 60 }
+
+// What the battery has to hold at dusk.
+pub fn System.reserve(self, guests: Guests) -> Energy {
+  // With this much, every lamp can burn for its hours, and dawn finds the battery at its floor.
+  spec lamps = (@lamp_watts + guests * @lamp_watts_per_guest) * @lamp_hours
+  spec spare = result - 60 * (lamps + 12 * @standby_watts)
+
+  claim spare == @battery_watt_hours * 60 * @floor_percent / 100
+
+  @floor() + @lighting(guests) + @night_standby()
+}
+
+// How long the lamps can burn on this charge, up to the hours that they're wanted for.
+pub fn System.lamp_minutes(self, guests: Guests, charge: Energy) -> Int {
+  if charge >= @reserve(guests) { return @lamp_hours * 60 }
+  spare = charge - @floor() - @night_standby()
+  if spare <= 0 { 0 } else { spare / @lighting_watts(guests) }
+}
