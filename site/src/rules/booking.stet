@@ -1,0 +1,30 @@
+// What's left of a chore today, and the times that it's been given.
+import ./chore { Chore }
+import ./units { Span }
+
+pub data Job {
+  id: Int,
+  chore: Chore,
+  // How much longer it has to run.
+  minutes: Size,
+  is_on: Bool = false,
+}
+
+// A cycle that has started is no longer the plan's to offer or to refuse.
+pub fn Job.is_under_way(self) -> Bool { @chore.is_cycle and @is_on and @minutes > 0 }
+
+pub fn Job.watts_now(self) -> Int {
+  if @is_on { @chore.watts } else { 0 }
+}
+
+pub data Booking { job: Job, spans: List<Span> }
+
+pub fn Booking.covers(self, minute: Int) -> Bool { @spans.any(span => span.covers(minute)) }
+
+pub fn Booking.watts_at(self, minute: Int) -> Int {
+  if @covers(minute) { @job.chore.watts } else { 0 }
+}
+
+pub fn Booking.minutes(self) -> Int { @spans.sum(span => span.minutes()) }
+
+pub fn Booking.is_offered(self) -> Bool { not @spans.is_empty() and not @job.is_under_way() }

@@ -1,0 +1,122 @@
+// A plan for the rest of the day. Only this file can make or change one, so however the planner
+// searches, it can't produce a plan that breaks a promise.
+import ./booking { Booking, Job }
+import ./forecast { Outlook }
+import ./promises
+import ./units { Energy, Minute, Span, dusk }
+
+pub type Plan { pub readonly outlook: Outlook, pub readonly bookings: List<Booking> }
+  claim promises.stays_within_limit(@outlook, @bookings)
+  claim promises.leaves_reserve(@outlook, @bookings)
+  claim promises.keeps_cycles_whole(@outlook, @bookings)
+  claim promises.puts_water_first(@bookings)
+  claim promises.spares_battery(@outlook, @bookings)
+  claim promises.offers_usable_times(@outlook, @bookings)
+
+// A plan that has only the cycles which are already under way.
+pub fn Plan.new(take outlook: Outlook, jobs: [Job]) -> Plan {
+  proved require outlook.system.standby_watts + jobs.sum(job => job.watts_now())
+    <= outlook.system.watt_limit
+  claim result.outlook == outlook
+  claim result.bookings.map(booking => booking.job) == jobs
+
+  bookings = jobs.map(job => Booking { job, spans: committed_spans(job, outlook.now) })
+  Plan { outlook, bookings }
+}
+
+fn committed_spans(job: Job, now: Minute) -> List<Span> {
+  if job.is_under_way() { [Span { from: now, to: min(dusk, now + job.minutes) }] } else { [] }
+}
+
+// Gives a job these times, unless that would break a promise.
+pub fn Plan.book(edit self, index: Size, spans: [Span]) -> Bool {
+  require index < @bookings.size
+  spec wanted =
+    (old @bookings).with_item_at(index, Booking { job: old @bookings[index].job, spans })
+
+  claim result == promises.are_kept(@outlook, wanted)
+  claim @bookings == if result { wanted } else { old @bookings }
+  claim @outlook == old @outlook
+
+  var trial = @bookings
+  trial[index].spans = spans
+  is_safe = is_within_limit(@outlook, trial)
+    and has_good_times(@outlook.now, trial)
+    and has_water_first(trial)
+    and has_energy(@outlook, trial)
+  if is_safe { @bookings = trial }
+  is_safe
+}
+
+pub fn Plan.load(self, minute: Int) -> Int { forecast.load(@outlook.system, @bookings, minute) }
+
+// The charge now, and after each minute until dusk.
+pub fn Plan.charges(self) -> List<Energy> { forecast.charges(@outlook, @bookings) }
+
+pub fn Plan.charge_at_dusk(self) -> Energy {
+  claim result == promises.charge(@outlook, @bookings, dusk)
+
+  @charges()[dusk - @outlook.now]
+}
+
+fn is_within_limit(outlook: Outlook, bookings: [Booking]) -> Bool {
+  claim result == promises.stays_within_limit(outlook, bookings)
+
+  for minute in outlook.now..dusk {
+    if forecast.load(outlook.system, bookings, minute) > outlook.system.watt_limit { return false }
+  }
+
+  true
+}
+
+fn has_good_times(now: Minute, bookings: [Booking]) -> Bool {
+  bookings.all(booking => {
+    if booking.job.is_under_way() { return booking.spans == committed_spans(booking.job, now) }
+    booking.spans.is_empty() or (is_whole(booking) and is_usable(booking, now))
+  })
+}
+
+fn is_whole(booking: Booking) -> Bool {
+  not booking.job.chore.is_cycle
+    or (booking.spans.size == 1 and booking.minutes() == booking.job.minutes)
+}
+
+fn is_usable(booking: Booking, now: Minute) -> Bool {
+  (spans, window) = (booking.spans, booking.job.chore.window)
+  for i in 1..spans.size {
+    if spans[i].from < spans[i - 1].to { return false }
+  }
+
+  booking.minutes() <= booking.job.minutes
+    and spans.all(span => max(now, window.from) <= span.from < span.to <= window.to)
+}
+
+fn has_water_first(bookings: [Booking]) -> Bool {
+  claim result == promises.puts_water_first(bookings)
+
+  bookings.all(extra => {
+    if not extra.is_offered() or extra.job.chore.kind != :extra { return true }
+    bookings.all(water => water.job.chore.kind != :water or is_finished_before(water, extra))
+  })
+}
+
+fn is_finished_before(first: Booking, second: Booking) -> Bool {
+  first.minutes() >= first.job.minutes
+    and first.spans.all(span => second.spans.all(later => span.to <= later.from))
+}
+
+fn has_energy(outlook: Outlook, bookings: [Booking]) -> Bool {
+  claim result
+    == (promises.leaves_reserve(outlook, bookings) and promises.spares_battery(outlook, bookings))
+
+  charges = forecast.charges(outlook, bookings)
+  has_reserve = charges[dusk - outlook.now] >= outlook.reserve()
+  floor = outlook.system.floor()
+  last_low = charges.find_last_where(charge => charge <= floor)
+  bookings.all(booking => {
+    if not booking.is_offered() { return true }
+    if booking.job.chore.kind.is_optional and not has_reserve { return false }
+    low = last_low else return true
+    booking.spans.all(span => span.from > outlook.now + low)
+  })
+}

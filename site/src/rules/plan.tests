@@ -1,0 +1,49 @@
+import ./fixtures { at, hours, job, outlook_with }
+
+test "the limit can be reached, but not passed, even for a minute" {
+  var plan =
+    Plan(outlook_with(2000), [job(:need, 600, 60), job(:need, 401, 60), job(:need, 400, 60)])
+  expect plan.book(0, [hours(8, 9)])
+  expect not plan.book(1, [Span { from: at(8, minute: 59), to: at(9, minute: 59) }])
+  expect plan.book(2, [hours(8, 9)])
+  expect plan.load(at(8)) == 1000 and plan.load(at(9)) == 0
+}
+
+test "an optional chore may use all but the reserve, and then nothing may use more" {
+  var plan =
+    Plan(outlook_with(800), [job(:can_wait, 301, 60), job(:can_wait, 300, 60), job(:need, 1, 60)])
+  expect not plan.book(0, [hours(8, 9)])
+  expect plan.book(1, [hours(8, 9)])
+  expect not plan.book(2, [hours(9, 10)])
+}
+
+test "a need may use the reserve, but not go down to the floor" {
+  var plan = Plan(outlook_with(800), [job(:need, 600, 60), job(:need, 599, 60)])
+  expect not plan.book(0, [hours(8, 9)])
+  expect plan.book(1, [hours(8, 9)])
+}
+
+test "a cycle isn't split or cut short, and one that's under way isn't moved" {
+  jobs = [job(:need, 100, 120, is_cycle: true), job(:extra, 100, 60, is_cycle: true, is_on: true)]
+  var plan = Plan(outlook_with(2000), jobs)
+  expect not plan.book(0, [hours(8, 9), hours(10, 11)]) and not plan.book(0, [hours(8, 9)])
+  expect plan.book(0, [hours(9, 11)])
+  expect not plan.book(1, []) and not plan.book(1, [hours(9, 10)])
+  expect plan.bookings[1].spans == [hours(8, 9)]
+}
+
+test "an extra waits until all of the water is ready" {
+  var plan = Plan(outlook_with(2000), [job(:water, 100, 120), job(:extra, 100, 60)])
+  expect not plan.book(1, [hours(12, 13)])
+  expect plan.book(0, [hours(9, 10)]) and not plan.book(1, [hours(12, 13)])
+  expect plan.book(0, [hours(9, 11)]) and not plan.book(1, [hours(10, 11)])
+  expect plan.book(1, [hours(11, 12)])
+}
+
+test "the forecast loses a tenth in charging, and stores nothing in a full battery" {
+  expect Plan(outlook_with(1000, watts: 100), []).charge_at_dusk() == 1900 * 60
+
+  var plan = Plan(outlook_with(1900, watts: 500, sunny: hours(8, 12)), [job(:need, 300, 60)])
+  expect plan.book(0, [hours(14, 15)])
+  expect plan.charge_at_dusk() == 1700 * 60
+}
