@@ -1,6 +1,6 @@
 // What's left of a chore today, and the times that it's been given.
 import ./chore { Chore }
-import ./units { Span }
+import ./units { Minute, Span }
 
 pub data Job {
   id: Int,
@@ -8,6 +8,9 @@ pub data Job {
   // How much longer it has to run.
   minutes: Size,
   is_on: Bool = false,
+  was_put_off: Bool = false,
+  // The family was told this time, so it's kept if it can be.
+  expected_at: Minute? = none,
 }
 
 // A cycle that has started is no longer the plan's to offer or to refuse.

@@ -1,0 +1,123 @@
+import ./chore { Chore }
+import ./example
+import ./fixtures { at, hours, job, outlook_with }
+import ./sun { Sky }
+import ./units { Guests, Percent }
+
+fn advise_on(outlook: Outlook, jobs: [Job]) -> Advice {
+  advise(outlook, List.filled_by(jobs.size, id => Job { ..jobs[id], id }))
+}
+
+fn times(advice: Advice) -> List<List<Span>> { advice.plan.bookings.map(booking => booking.spans) }
+
+test "chores wait for the sun, and take turns in it" {
+  outlook = outlook_with(2000, watts: 500, sunny: hours(10, 14))
+  advice = advise_on(outlook, [job(:can_wait, 400, 60), job(:extra, 400, 60), job(:water, 400, 60)])
+  expect times(advice) == [[hours(12, 13)], [hours(11, 12)], [hours(10, 11)]]
+  expect advice.obstacles.is_empty()
+}
+
+test "on a poor day, only a need with no other way uses the reserve" {
+  jobs = [job(:need, 200, 60, by_hand: "Stove"), job(:need, 200, 60), job(:can_wait, 10, 60)]
+  advice = advise_on(outlook_with(600), jobs)
+  expect times(advice) == [[], [hours(8, 9)], []]
+  expect advice.obstacles.get(0) == :reserve and advice.obstacles.get(2) == :reserve
+}
+
+test "a need isn't done by hand while sun is being spilled" {
+  var outlook = outlook_with(2000, watts: 500)
+  outlook.system.lamp_watts = 1000
+  advice = advise_on(outlook, [job(:water, 300, 60, by_hand: "Carry it"), job(:can_wait, 10, 60)])
+  expect times(advice) == [[hours(8, 9)], []]
+}
+
+test "an extra gets nothing while the water is to be fetched by hand" {
+  advice =
+    advise_on(outlook_with(700), [job(:extra, 10, 60), job(:water, 300, 60, by_hand: "Carry it")])
+  expect times(advice) == [[], []]
+  expect advice.obstacles.get(0) == :water_first
+}
+
+test "a chore that can pause goes round another, and a cycle doesn't" {
+  lunch = job(:need, 600, 60, window: hours(9, 10))
+  mill = job(:can_wait, 600, 120, window: hours(8, 11))
+  outlook = outlook_with(2000, watts: 700)
+  expect times(advise_on(outlook, [lunch, mill]))[1] == [hours(8, 9), hours(10, 11)]
+
+  advice =
+    advise_on(outlook, [lunch, Job { ..mill, chore: Chore { ..mill.chore, is_cycle: true } }])
+  expect times(advice)[1] == [] and advice.obstacles.get(1) == :crowded
+}
+
+test "an extra with no other way gets what can be spared" {
+  advice = advise_on(outlook_with(600), [job(:extra, 100, 180)])
+  expect times(advice) == [[hours(8, 9)]] and advice.obstacles.get(0) == :reserve
+}
+
+test "a chore that was put off goes ahead of the extras" {
+  (showers, washing) = (job(:extra, 300, 60, is_cycle: true), job(:can_wait, 300, 60))
+  expect times(advise_on(outlook_with(900), [showers, washing])) == [[hours(8, 9)], []]
+  overdue = Job { ..washing, was_put_off: true }
+  expect times(advise_on(outlook_with(900), [showers, overdue])) == [[], [hours(8, 9)]]
+}
+
+test "a chore keeps the time that was announced, and one that's on stays on" {
+  outlook = outlook_with(2000, watts: 500, sunny: hours(10, 14))
+  jobs = [Job { ..job(:need, 100, 60), expected_at: at(15) }, job(:need, 100, 60, is_on: true)]
+  expect times(advise_on(outlook, jobs)) == [[hours(15, 16)], [hours(8, 9)]]
+}
+
+test "each obstacle is named" {
+  jobs = [
+    job(:need, 1001, 10),
+    job(:need, 10, 90, is_cycle: true, window: hours(6, 9)),
+    job(:need, 500, 60, is_cycle: true),
+  ]
+  obstacles = advise_on(outlook_with(600), jobs).obstacles
+  expect obstacles.values() == [:too_strong, :no_time, :low_battery]
+}
+
+fn example_outlook(sky: Sky, level: Percent, guests: Guests, now: Minute) -> Outlook {
+  system = example.solar
+  Outlook { system, guests, now, charge: system.charge_at(level), sun: sun.curve(system, sky) }
+}
+
+fn example_jobs(guests: Guests) -> List<Job> {
+  example.chores.map(chore => Job { id: 0, chore, minutes: chore.minutes_for(guests) })
+}
+
+test "the extras never change when the water runs" (
+  sky: Sky,
+  level: Percent,
+  guests: Guests,
+  now: Minute,
+) {
+  outlook = example_outlook(sky, level, guests, now)
+  jobs = example_jobs(guests)
+  without = jobs.filter(job => job.chore.kind != :extra)
+  expect times(advise_on(outlook, jobs))[..2] == times(advise_on(outlook, without))[..2]
+}
+
+// The plan's proved check is the model here, so this shows that the search refuses no more than it
+// must.
+test "the search and the plan agree on every start" (
+  sky: Sky,
+  level: Percent,
+  guests: Guests,
+  now: Minute,
+) {
+  jobs = example_jobs(guests)
+  var plan = advise_on(example_outlook(sky, level, guests, now), jobs).plan
+  washing = plan.bookings[7].job
+  expect plan.book(7, [])
+
+  (spans, obstacle) = propose(plan, washing)
+  expect spans.is_empty() == (obstacle is not none)
+  if spans.is_empty() {
+    for from in units.dawn..=at(13, minute: 45) by 15 {
+      expect not plan.book(7, [Span { from, to: from + 75 }])
+    }
+  } else {
+    expect plan.book(7, spans)
+  }
+}

@@ -1,0 +1,154 @@
+// Looks for the best times to run one job. These are only proposals, which Plan.book then judges.
+import ./booking { Job }
+import ./forecast { Outlook }
+import ./plan { Plan }
+import ./units { Energy, Minute, Span, dusk }
+
+// Start times fall on the quarter hour, and nobody is sent to a switch for less than that.
+const quarter = 15
+const max_pieces = 3
+
+// Why a job can't have its time. Of several, the last one here is the one that's given.
+pub type Obstacle = too_strong | water_first | no_time | crowded | low_battery | reserve
+
+pub type Search {
+  outlook: Outlook,
+  job: Job,
+  earliest: Minute,
+  // The least that the battery may hold at dusk.
+  target: Energy,
+  // These have each minute since midnight, and take in the pieces that have been found so far.
+  loads: List<Int>,
+  charges: List<Energy>,
+  pieces: List<Span> = [],
+}
+
+pub fn Search.new(plan: Plan, job: Job, not_before: Minute) -> Search {
+  outlook = plan.outlook
+  charges = List.filled(outlook.now, outlook.charge) + plan.charges()
+  Search {
+    outlook,
+    job,
+    earliest: max(not_before, max(outlook.now, job.chore.window.from)),
+    target: target_for(job, outlook.reserve(), charges[dusk]),
+    loads: List.filled_by(dusk, minute => plan.load(minute)),
+    charges,
+  }
+}
+
+fn target_for(job: Job, reserve: Energy, charge_at_dusk: Energy) -> Energy {
+  if job.chore.kind.is_optional { return reserve }
+
+  // Even when the reserve is out of reach, there's no point in working by hand while sun is
+  // spilled.
+  if job.chore.can_be_done_by_hand() { min(reserve, charge_at_dusk) } else { 0 }
+}
+
+// The best time to run the job from start to end.
+pub fn Search.whole(self) -> Span? { @best(@starts(), @job.minutes) }
+
+// Why there's no such time.
+pub fn Search.obstacle(self) -> Obstacle {
+  found = @spans(@starts(), @job.minutes).filter_map(span => @obstacle_to(span))
+  found.max_by(obstacle => Int(obstacle)) else :no_time
+}
+
+// As much of the job as fits in a few pieces, in order of time.
+pub fn Search.in_pieces(edit self) -> List<Span> {
+  for _ in 0..max_pieces {
+    piece = @next_piece() else break
+    @claim_piece(piece)
+  }
+
+  @pieces.sorted_by(piece => piece.from)
+}
+
+fn Search.next_piece(self) -> Span? {
+  left = @job.minutes - @pieces.sum(piece => piece.minutes())
+  if left == 0 { return none }
+  if @favorite() is some(start) {
+    shortest = if @job.is_on { 1 } else { min(quarter, left) }
+    if @longest([start], shortest, left) is some(piece) { return piece }
+  }
+
+  @longest(@starts(), min(quarter, left), left)
+}
+
+fn Search.claim_piece(edit self, piece: Span) {
+  @pieces.push(piece)
+  for minute in piece.from..dusk {
+    if piece.covers(minute) { @loads[minute] += @job.chore.watts }
+    surplus = @outlook.sun[minute] - @loads[minute]
+    @charges[minute + 1] = forecast.step(@outlook.system, @charges[minute], surplus)
+  }
+}
+
+// If a span fits then so does a shorter one, so the longest can be found by halving.
+fn Search.longest(self, starts: [Minute], shortest: Int, limit: Int) -> Span? {
+  var found = try @best(starts, shortest)
+  var too_long = limit + 1
+  while too_long - found.minutes() > 1 {
+    minutes = (found.minutes() + too_long) / 2
+    if @best(starts, minutes) is some(span) { found = span } else { too_long = minutes }
+  }
+
+  found
+}
+
+// An appliance that's on stays on, and one that was announced keeps its time, if that still works.
+fn Search.favorite(self) -> Minute? {
+  wanted = if @job.is_on { @outlook.now } else { try @job.expected_at }
+  max(wanted, @earliest)
+}
+
+fn Search.starts(self) -> List<Minute> {
+  var starts: List<Minute> = [@earliest]
+  if @favorite() is some(start) { starts.push_unique(start) }
+  for start in (@earliest / quarter + 1) * quarter..dusk by quarter { starts.push_unique(start) }
+  starts
+}
+
+fn Search.spans(self, starts: [Minute], minutes: Int) -> List<Span> {
+  in_time = starts.filter(start => start + minutes <= @job.chore.window.to)
+  in_time.map(start => Span { from: start, to: start + minutes })
+}
+
+fn Search.best(self, starts: [Minute], minutes: Int) -> Span? {
+  ranked = @spans(starts, minutes).map(span => (@favorite() != span.from, @cost(span), span))
+  best = try ranked
+    .sorted_by(entry => (entry.0, entry.1))
+    .first_where(entry => @obstacle_to(entry.2) is none)
+  best.2
+}
+
+// What the span takes from the battery and not straight from the sun, with a little more for each
+// hour of waiting, since clouds may come. Waiting for water counts for more, as the extras wait
+// too.
+fn Search.cost(self, span: Span) -> Energy {
+  watts = @job.chore.watts
+  var from_battery = 0
+  for minute in span.from..span.to {
+    from_battery += (@loads[minute] + watts - @outlook.sun[minute]).clamp(0, watts)
+  }
+
+  percent_an_hour = if @job.chore.kind == :water { 15 } else { 5 }
+  from_battery + watts * span.minutes() * (span.from - @earliest) * percent_an_hour / (100 * 60)
+}
+
+// This is a quick forerunner of Plan.book's check, which also says what's wrong.
+fn Search.obstacle_to(self, span: Span) -> Obstacle? {
+  (system, watts) = (@outlook.system, @job.chore.watts)
+  if @pieces.any(piece => piece.from < span.to and span.from < piece.to) { return :crowded }
+  if @loads[span.from..span.to].any(load => load + watts > system.watt_limit) { return :crowded }
+
+  var charge = @charges[span.from], lowest = charge
+  for minute in span.from..dusk {
+    load = @loads[minute] + if minute < span.to { watts } else { 0 }
+    charge = forecast.step(system, charge, @outlook.sun[minute] - load)
+    lowest = min(lowest, charge)
+  }
+
+  if charge < @target { return :reserve }
+  if lowest <= system.floor() { return :low_battery }
+  none
+}
