@@ -1,0 +1,77 @@
+// What a plan asks of the family at this minute.
+import ./booking { Booking }
+import ./plan { Plan }
+import ./promises
+import ./units { Minute, dusk }
+
+pub fn to_switch_off(plan: Plan) -> List<Booking> {
+  // Nobody is told to stop a cycle that's under way.
+  claim if plan.outlook.now < dusk {
+    every booking in result { not booking.job.chore.is_cycle or booking.job.minutes == 0 }
+  }
+
+  plan.bookings.filter(booking => booking.job.is_on and not booking.covers(plan.outlook.now))
+}
+
+pub fn to_keep_on(plan: Plan) -> List<Booking> {
+  plan.bookings.filter(booking => booking.job.is_on and booking.covers(plan.outlook.now))
+}
+
+// This is empty while anything has to be switched off, so the order of the switches can't matter.
+pub fn to_switch_on(plan: Plan) -> List<Booking> {
+  spec outlook = plan.outlook
+  spec already_on = plan.bookings.sum(booking => booking.job.watts_now())
+  spec prompted = result.sum(booking => booking.job.chore.watts)
+
+  // Obeying every prompt, on top of all that's already on, can't trip the inverter.
+  claim if result.size > 0 {
+    outlook.system.standby_watts + already_on + prompted <= outlook.system.watt_limit
+  }
+
+  // No prompt for an optional chore leaves the lodge in the dark.
+  claim if result.any(booking => booking.job.chore.kind is :extra | :can_wait) {
+    promises.charge(outlook, plan.bookings, dusk) >= outlook.system.reserve(outlook.guests)
+  }
+
+  // No prompt for a guest extra comes while there's drinking water still to get.
+  claim if result.any(booking => booking.job.chore.kind == :extra) {
+    every water in plan.bookings { water.job.chore.kind != :water or water.job.minutes == 0 }
+  }
+
+  if not to_switch_off(plan).is_empty() { return [] }
+  proof prompts_are_planned(plan.bookings, plan.outlook.now)
+  prove if outlook.now < dusk { plan.load(outlook.now) <= outlook.system.watt_limit }
+  plan.bookings.filter(booking => not booking.job.is_on and booking.covers(plan.outlook.now))
+}
+
+// If all that's on is in the plan for now, then that and the prompts make up the plan's load.
+proof fn prompts_are_planned(bookings: [Booking], now: Minute) {
+  require every booking in bookings { not booking.job.is_on or booking.covers(now) }
+
+  spec prompted = bookings.filter(booking => not booking.job.is_on and booking.covers(now))
+
+  claim bookings.sum(booking => booking.job.watts_now())
+      + prompted.sum(booking => booking.job.chore.watts)
+    == bookings.sum(booking => booking.watts_at(now))
+
+  if bookings.size > 0 { prompts_are_planned(bookings[..bookings.size - 1], now) }
+}
+
+// A time at which something is to be switched on.
+pub data Start { booking: Booking, span: units.Span }
+
+// The starts that aren't yet being prompted, soonest first.
+pub fn upcoming(plan: Plan) -> List<Start> {
+  now = plan.outlook.now
+  is_held_back = not to_switch_off(plan).is_empty()
+  starts = plan.bookings.flat_map(booking => booking.spans.map(span => Start { booking, span }))
+  later =
+    starts.filter(start => start.span.from > now or (is_held_back and not start.booking.job.is_on))
+  later.sorted_by(start => start.span.from)
+}
+
+// The next time at which a switch has to be touched.
+pub fn next_change(plan: Plan) -> Minute {
+  edges = plan.bookings.flat_map(booking => booking.spans.flat_map(span => [span.from, span.to]))
+  edges.filter(minute => minute > plan.outlook.now).min() else dusk
+}
