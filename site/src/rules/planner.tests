@@ -79,7 +79,8 @@ test "each obstacle is named" {
 
 fn example_outlook(sky: Sky, level: Percent, guests: Guests, now: Minute) -> Outlook {
   system = example.solar
-  Outlook { system, guests, now, charge: system.charge_at(level), sun: sun.curve(system, sky) }
+  sunlight = List.filled_by(units.dusk, minute => sun.watts(system, sky, minute))
+  Outlook { system, guests, now, charge: system.charge_at(level), sun: sunlight }
 }
 
 fn example_jobs(guests: Guests) -> List<Job> {

@@ -37,10 +37,3 @@ pub fn watts(system: System, sky: Sky, minute: Int) -> Int {
 
   system.panel_watts * panel_percent * light_percent * height(minute) / 10_000_000
 }
-
-// The watts for each minute from midnight to dusk.
-pub fn curve(system: System, sky: Sky) -> List<Int> {
-  claim result.size == dusk
-
-  List.filled_by(dusk, minute => watts(system, sky, minute))
-}

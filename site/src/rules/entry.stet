@@ -1,0 +1,86 @@
+// A chore on the family's list, and how far it has got today.
+import ./booking { Job }
+import ./chore { Chore }
+import ./day { Stint }
+import ./units { Guests, Minute, Span }
+
+// An announced time is forgotten once it's this many minutes old.
+const patience = 30
+
+// `minutes` is what the chore had left when it was switched on, which fixes the end of a cycle.
+// `need` is what it needed for the whole day, given the guests who were there then.
+pub data Running { since: Minute, minutes: Size, need: Size }
+
+pub data Progress {
+  running: Running? = none,
+  minutes_done: Size = 0,
+  is_skipped: Bool = false,
+  expected_at: Minute? = none,
+}
+
+pub data Entry {
+  key id: Int,
+  chore: Chore,
+  was_put_off: Bool = false,
+  today: Progress = Progress {},
+}
+
+pub fn Entry.is_on(self) -> Bool { @today.running is not none }
+
+pub fn Entry.watts_now(self) -> Int {
+  if @is_on() { @chore.watts } else { 0 }
+}
+
+// When the appliance will have run for long enough. This may have passed already.
+pub fn Entry.due_off(self, guests: Guests) -> Int? {
+  running = try @today.running
+  running.since + if @chore.is_cycle { running.minutes } else { @minutes_owed(guests) }
+}
+
+// What's still needed, leaving out the time since it was last switched on.
+fn Entry.minutes_owed(self, guests: Guests) -> Size {
+  owed = max(0, @chore.minutes_for(guests) - @today.minutes_done)
+  if @today.is_skipped or owed == 0 { return 0 }
+
+  // A finished cycle can't be topped up, so guests who come later get a whole one of their own.
+  if @chore.is_cycle and @today.minutes_done > 0 { @chore.minutes + owed } else { owed }
+}
+
+pub fn Entry.job(self, guests: Guests, now: Minute) -> Job {
+  claim result.id == @id and result.chore == @chore and result.is_on == @is_on()
+
+  // Once a cycle has started, neither the guests nor anything else can change when it ends.
+  claim if @chore.is_cycle and @today.running is some(running) {
+    result.minutes == max(0, running.since + running.minutes - now)
+  }
+
+  minutes = if @due_off(guests) is some(due) { max(0, due - now) } else { @minutes_owed(guests) }
+  is_expected = @today.expected_at is some(start) and now <= start + patience
+  expected_at = if is_expected { @today.expected_at } else { none }
+  Job { id: @id, chore: @chore, minutes, is_on: @is_on(), was_put_off: @was_put_off, expected_at }
+}
+
+// The time for which it has been on, if it is.
+pub fn Entry.stint(self, until: Minute) -> Stint? {
+  running = try @today.running
+  Stint { id: @id, watts: @chore.watts, span: Span { from: min(running.since, until), to: until } }
+}
+
+pub fn Entry.switch_on(edit self, guests: Guests, now: Minute) {
+  need = @chore.minutes_for(guests)
+  @today.running = Running { since: now, minutes: @minutes_owed(guests), need }
+}
+
+pub fn Entry.switch_off(edit self, now: Minute) {
+  running = @today.running.take() else return
+  @today.expected_at = none
+  if @chore.is_cycle {
+    @today.minutes_done = running.need
+  } else {
+    @today.minutes_done += max(0, now - running.since)
+  }
+}
+
+pub fn Entry.mark_done(edit self, guests: Guests) {
+  @today.minutes_done = max(@today.minutes_done, @chore.minutes_for(guests))
+}
