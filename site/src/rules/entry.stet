@@ -31,6 +31,9 @@ pub fn Entry.watts_now(self) -> Int {
   if @is_on() { @chore.watts } else { 0 }
 }
 
+// Drinking water can't be skipped, even by moving a skipped chore into that group.
+pub fn Entry.is_skipped(self) -> Bool { @today.is_skipped and @chore.kind != :water }
+
 // When the appliance will have run for long enough. This may have passed already.
 pub fn Entry.due_off(self, guests: Guests) -> Int? {
   running = try @today.running
@@ -40,7 +43,7 @@ pub fn Entry.due_off(self, guests: Guests) -> Int? {
 // What's still needed, leaving out the time since it was last switched on.
 fn Entry.minutes_owed(self, guests: Guests) -> Size {
   owed = max(0, @chore.minutes_for(guests) - @today.minutes_done)
-  if @today.is_skipped or owed == 0 { return 0 }
+  if @is_skipped() or owed == 0 { return 0 }
 
   // A finished cycle can't be topped up, so guests who come later get a whole one of their own.
   if @chore.is_cycle and @today.minutes_done > 0 { @chore.minutes + owed } else { owed }
@@ -52,6 +55,11 @@ pub fn Entry.job(self, guests: Guests, now: Minute) -> Job {
   // Once a cycle has started, neither the guests nor anything else can change when it ends.
   claim if @chore.is_cycle and @today.running is some(running) {
     result.minutes == max(0, running.since + running.minutes - now)
+  }
+
+  // Drinking water counts as ready only when there's enough for every guest.
+  claim if @chore.kind == :water and not @is_on() and result.minutes == 0 {
+    @today.minutes_done >= @chore.minutes + guests * @chore.minutes_per_guest
   }
 
   minutes = if @due_off(guests) is some(due) { max(0, due - now) } else { @minutes_owed(guests) }

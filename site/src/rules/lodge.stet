@@ -1,0 +1,166 @@
+// All that the page knows and saves. Only this file can change it.
+import json { Json }
+import time { Date }
+import ./chore { Chore }
+import ./day { Day, Morning, Report, Stint }
+import ./entry { Entry, Progress }
+import ./planner { Advice }
+import ./prompts
+import ./system { System }
+import ./units { Minute }
+
+pub type Lodge {
+  pub readonly system: System,
+  pub readonly entries: List<Entry>,
+  // This is none until the morning's check has been made.
+  pub readonly day: Day?,
+  next_id: Int,
+}
+  // Whatever the family taps or edits, what the page has as switched on is within the watt limit.
+  claim @system.standby_watts + @entries.sum(entry => entry.watts_now()) <= @system.watt_limit
+
+pub Lodge is Json
+
+pub fn Lodge.new(system: System, chores: [Chore]) -> Lodge {
+  require system.standby_watts <= system.watt_limit
+
+  entries = List.filled_by(chores.size, id => Entry { id, chore: chores[id] })
+  Lodge { system, entries, day: none, next_id: chores.size }
+}
+
+pub fn Lodge.watts_now(self) -> Int {
+  @system.standby_watts + @entries.sum(entry => entry.watts_now())
+}
+
+pub fn Lodge.running(self, now: Minute) -> List<Stint> {
+  @entries.filter_map(entry => entry.stint(now))
+}
+
+// The plan for the rest of the day.
+pub fn Lodge.advice(self) -> Advice? {
+  claim (result is none) == (@day is none)
+
+  // The plan is made for this lodge's own system, guests, time and chores.
+  claim if result is some(advice) and @day is some(day) {
+    outlook = advice.plan.outlook
+    jobs = advice.plan.bookings.map(booking => booking.job)
+    outlook.system == @system
+      and outlook.guests == day.guests()
+      and outlook.now == day.now
+      and jobs == @entries.map(entry => entry.job(day.guests(), day.now))
+  }
+
+  day = try @day
+  guests = day.guests()
+  jobs = @entries.map(entry => entry.job(guests, day.now))
+  planner.advise(day.outlook(@system, @running(day.now)), jobs)
+}
+
+// The day
+
+pub fn Lodge.begin_day(
+  edit self,
+  date: Date,
+  now: Minute,
+  morning: Morning,
+  is_practice: Bool = false,
+) {
+  if @day is not none { return }
+  @day = Day { date, is_practice, began: now, now, morning }
+  @replan()
+}
+
+// Moves a real day on to the device's time, which is never taken to run backward.
+pub fn Lodge.catch_up(edit self, date: Date, clock: Minute) {
+  day = @day else return
+  if day.is_practice { return }
+  if day.date == date { @advance_to(clock) } else { @close_day() }
+}
+
+pub fn Lodge.advance_to(edit self, minute: Minute) {
+  if edit @day is some(day) { day.now = max(day.now, minute) }
+}
+
+// Forgets the day, apart from which chores had to wait. A practice day leaves no trace.
+pub fn Lodge.close_day(edit self) {
+  day = @day else return
+  @entries = @entries.map(entry => {
+    is_left = entry.chore.kind == :can_wait and entry.job(day.guests(), day.now).minutes > 0
+    Entry {
+      ..entry,
+      was_put_off: if day.is_practice { entry.was_put_off } else { is_left },
+      today: Progress {},
+    }
+  })
+
+  @day = none
+}
+
+pub fn Lodge.report(edit self, report: Report) {
+  if edit @day is some(day) { day.reports.push((day.now, report)) }
+  @replan()
+}
+
+// Works out the best times afresh, and holds to them until something else changes.
+fn Lodge.replan(edit self) {
+  for index in 0..@entries.size { @entries[index].today.expected_at = none }
+  if @advice() is some(advice) { @announce(advice) }
+}
+
+fn Lodge.announce(edit self, advice: Advice) {
+  for index in 0..@entries.size {
+    @entries[index].today.expected_at = advice.plan.bookings[index].spans.first()?.from
+  }
+}
+
+// The switches
+
+fn Lodge.index_of(self, id: Int) -> Size? { @entries.find_where(entry => entry.id == id) }
+
+// Returns false, and does nothing, unless the page is prompting this chore.
+pub fn Lodge.switch_on(edit self, id: Int) -> Bool {
+  (day, advice, index) =
+    (@day else return false, @advice() else return false, @index_of(id) else return false)
+  if not prompts.to_switch_on(advice.plan).any(booking => booking.job.id == id) { return false }
+  if @watts_now() + @entries[index].chore.watts > @system.watt_limit { return false }
+  @entries[index].switch_on(day.guests(), day.now)
+  @announce(advice)
+  true
+}
+
+// Records that an appliance is off. If it stopped by itself, that was when its time was up. This
+// refuses a cycle that's under way.
+pub fn Lodge.switch_off(edit self, id: Int, stopped_by_itself: Bool = false) -> Bool {
+  (day, index) = (@day else return false, @index_of(id) else return false)
+  due = @entries[index].due_off(day.guests()) else return false
+  if @entries[index].job(day.guests(), day.now).is_under_way() { return false }
+  @stop(index, if stopped_by_itself { due.clamp(0, day.now) } else { day.now })
+  true
+}
+
+// The chore needs no more today, because it was done by hand or it finished early.
+pub fn Lodge.finish(edit self, id: Int) -> Bool {
+  (day, index) = (@day else return false, @index_of(id) else return false)
+  (guests, now) = (day.guests(), day.now)
+  @stop(index, now)
+  @entries[index].mark_done(guests)
+  true
+}
+
+fn Lodge.stop(edit self, index: Size, minute: Minute) {
+  stint = @entries[index].stint(minute) else return
+  if edit @day is some(day) { day.stints.push(stint) }
+  @entries[index].switch_off(minute)
+}
+
+// Leaves a chore out for today, or takes it back. This refuses drinking water, and anything that's
+// on.
+pub fn Lodge.set_skipped(edit self, id: Int, is_skipped: Bool) -> Bool {
+  index = @index_of(id) else return false
+  if @day is none or @entries[index].is_on() or @entries[index].chore.kind == :water {
+    return false
+  }
+
+  @entries[index].today.is_skipped = is_skipped
+  true
+}

@@ -1,0 +1,101 @@
+import ./example
+import ./fixtures { at }
+import ./plan { Plan }
+import ./sun { Sky }
+import ./units { Percent, dusk }
+
+const friday = Date { year: 2027, month: 1, day: 8 }
+const saturday = Date { year: 2027, month: 1, day: 9 }
+const pump = 0
+const washing = 7
+
+fn lodge_at(now: Minute, sky: Sky, battery: Percent, guests: Int = 6) -> Lodge {
+  var lodge = Lodge(example.solar, example.chores)
+  lodge.begin_day(friday, now, Morning { sky, battery, guests })
+  lodge
+}
+
+fn plan_of(lodge: Lodge) -> Plan { (lodge.advice() else panic("the day hasn't begun")).plan }
+
+// Does all that the page prompts, and expects no prompt to vanish or be reversed meanwhile.
+fn obey(edit lodge: Lodge) {
+  for booking in prompts.to_switch_off(plan_of(lodge)) { expect lodge.switch_off(booking.job.id) }
+  for booking in prompts.to_switch_on(plan_of(lodge)).reversed() {
+    expect lodge.switch_on(booking.job.id)
+  }
+
+  expect prompts.to_switch_off(plan_of(lodge)).is_empty()
+}
+
+fn obey_until(edit lodge: Lodge, end: Minute) {
+  while plan_of(lodge).outlook.now < end {
+    obey(edit lodge)
+    lodge.advance_to(min(end, prompts.next_change(plan_of(lodge))))
+  }
+}
+
+test "following a plan ends the day as it forecast" (
+  sky: Sky,
+  battery: Percent,
+  guests: units.Guests,
+) {
+  var lodge = lodge_at(at(6), sky, battery, guests: guests)
+  morning = plan_of(lodge)
+  obey_until(edit lodge, dusk)
+  evening = plan_of(lodge)
+  expect evening.outlook.charge == morning.charge_at_dusk()
+  left = morning.bookings.map(booking => booking.job.minutes - booking.minutes())
+  expect evening.bookings.map(booking => booking.job.minutes) == left
+}
+
+test "a wash that has started runs on through a storm" {
+  var lodge = lodge_at(at(6), :clear, 55)
+  wash = plan_of(lodge).bookings[washing].spans[0]
+  obey_until(edit lodge, wash.from + 10)
+  lodge.report(:sky(:storm))
+  lodge.report(:battery(25))
+  expect plan_of(lodge).bookings[washing].spans
+    == [units.Span { from: wash.from + 10, to: wash.to }]
+  expect not lodge.switch_off(washing) and not lodge.set_skipped(washing, true)
+}
+
+test "only a prompted chore can be switched on, and only once" {
+  var lodge = lodge_at(at(11), :clear, 80)
+  expect not lodge.switch_on(5) and not lodge.switch_on(99)
+  lodge.advance_to(plan_of(lodge).bookings[pump].spans[0].from)
+  expect lodge.switch_on(pump) and not lodge.switch_on(pump)
+  expect not lodge.set_skipped(1, true)
+}
+
+test "what had to wait is remembered on the next day, unless it was practice" {
+  var lodge = lodge_at(at(6), :storm, 40)
+  expect lodge.set_skipped(8, true)
+  lodge.catch_up(saturday, at(6))
+  expect lodge.day is none
+  expect lodge.entries.filter(entry => entry.was_put_off).map(entry => entry.id) == [washing]
+
+  lodge.begin_day(
+    saturday,
+    at(6),
+    Morning { sky: :clear, battery: 50, guests: 2 },
+    is_practice: true,
+  )
+  lodge.catch_up(friday, at(12))
+  expect lodge.day?.now == at(6) and lodge.finish(washing)
+  lodge.close_day()
+  expect lodge.entries[washing].was_put_off and lodge.entries[washing].today == Progress {}
+}
+
+test "a clock that's set back doesn't move the day back" {
+  var lodge = lodge_at(at(9), :clear, 50)
+  lodge.catch_up(friday, at(7))
+  expect lodge.day?.now == at(9)
+}
+
+test "a saved lodge reads back, unless what's on is over its limit" {
+  var lodge = lodge_at(at(6), :clear, 55)
+  obey_until(edit lodge, at(11))
+  saved = json.encode(lodge)
+  expect json.try_decode<Lodge>(saved) == lodge
+  expect json.try_decode<Lodge>(saved.replace(`"watt_limit":1000`, `"watt_limit":21`)) is none
+}
