@@ -1,0 +1,93 @@
+// The whole day as the page shows it: what has happened, and what's to become of each chore.
+import ./booking { Booking }
+import ./day { Day, Stint }
+import ./entry { Entry }
+import ./lodge { Lodge }
+import ./plan { Plan }
+import ./search { Obstacle }
+import ./units { Energy }
+
+pub type Outcome =
+  | powered
+  | in_part(Obstacle)
+  | by_hand(Obstacle)
+  | after_water
+  | put_off(Obstacle)
+  | left_out(Obstacle)
+  | done
+  | skipped
+  | not_needed
+
+pub data Line { key id: Int, entry: Entry, booking: Booking, outcome: Outcome, past: List<Stint> }
+
+pub data Guide {
+  day: Day,
+  plan: Plan,
+  lines: List<Line>,
+  watts_now: Int,
+  // The estimate for each minute from the morning's reading until now, and then the forecast.
+  charges: List<Energy>,
+}
+
+pub fn of(lodge: Lodge) -> Guide? {
+  (day, advice) = (try lodge.day, try lodge.advice())
+  running = lodge.running(day.now)
+  stints = day.stints + running
+  lines = List.filled_by(lodge.entries.size, index => {
+    (entry, booking) = (lodge.entries[index], advice.plan.bookings[index])
+    outcome = if advice.obstacles.get(entry.id) is some(obstacle) {
+      fallback(booking, obstacle)
+    } else {
+      progress(entry, booking)
+    }
+
+    Line {
+      id: entry.id,
+      entry,
+      booking,
+      outcome,
+      past: stints.filter(stint => stint.id == entry.id),
+    }
+  })
+
+  charges = day.charges(lodge.system, running) + advice.plan.charges()[1..].list()
+  Guide { day, plan: advice.plan, lines, watts_now: lodge.watts_now(), charges }
+}
+
+fn progress(entry: Entry, booking: Booking) -> Outcome {
+  if booking.job.minutes > 0 { return :powered }
+  if entry.is_skipped() { return :skipped }
+  if entry.is_on() or entry.today.minutes_done > 0 { :done } else { :not_needed }
+}
+
+// What happens to a chore that the power can't cover.
+fn fallback(booking: Booking, obstacle: Obstacle) -> Outcome {
+  chore = booking.job.chore
+  if obstacle == :water_first { return :after_water }
+  if not booking.spans.is_empty() { return :in_part(obstacle) }
+  if chore.kind == :can_wait { return :put_off(obstacle) }
+  if chore.can_be_done_by_hand() { :by_hand(obstacle) } else { :left_out(obstacle) }
+}
+
+pub fn Guide.charge_now(self) -> Energy { @plan.outlook.charge }
+
+pub fn Guide.charge_at_dusk(self) -> Energy { @charges[units.dusk - @day.began] }
+
+pub fn Guide.has_reserve(self) -> Bool { @charge_at_dusk() >= @plan.outlook.reserve() }
+
+pub fn Guide.is_night(self) -> Bool { @day.now == units.dusk }
+
+pub fn Guide.is_water_ready(self) -> Bool {
+  @lines.all(line => line.entry.chore.kind != :water or line.booking.job.minutes == 0)
+}
+
+pub fn Guide.by_hand(self) -> List<Line> { @lines.filter(line => line.outcome is :by_hand(_)) }
+
+// The chores that get less than they need, and aren't to be done by hand.
+pub fn Guide.waiting(self) -> List<Line> {
+  @lines.filter(line => line.outcome is :in_part(_) | :after_water | :put_off(_) | :left_out(_))
+}
+
+pub fn Guide.settled(self) -> List<Line> {
+  @lines.filter(line => line.outcome is :done | :skipped and not line.entry.is_on())
+}
