@@ -1,0 +1,23 @@
+// Steps that the page tests share.
+import test_tabs { BrowserTab, css, open_blank_tab }
+
+// A test's clock starts at 9:00 UTC, so the time zone picks the time of day.
+pub fn open_in(zone: Str) -> BrowserTab {
+  tab = open_blank_tab()
+  tab.set_time_zone(zone)
+  tab.visit("/")
+  tab
+}
+
+pub fn open_at_dawn() -> BrowserTab { open_in("America/Sao_Paulo") }
+
+pub fn open_at_night() -> BrowserTab { open_in("Pacific/Guadalcanal") }
+
+pub fn check(tab: BrowserTab, sky: Str, battery: Int, guests: Int) {
+  tab.click(sky)
+  tab.type(css("input[type=range]"), "{battery}")
+  tab.type("Guests", "{guests}")
+  tab.press("enter")
+}
+
+pub fn tonight(tab: BrowserTab) -> List<Text> { tab.texts(css(".tonight :is(h2, p, dd)")) }

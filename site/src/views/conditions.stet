@@ -1,0 +1,64 @@
+// The three things that the family reports: the sky, the battery and the guests.
+import icons { Icon }
+import ../rules/sun { Sky }
+import ../rules/units { Guests, Percent }
+
+table sky_icon(sky: Sky) -> icons.Drawing {
+  :clear    => icons.sun
+  :clouding => icons.sun_dim
+  :patchy   => icons.cloud_sun
+  :overcast => icons.cloudy
+  :storm    => icons.cloud_rain
+}
+
+pub view SkyPicker(sky: Sky, on.pick: Sky) {
+  <fieldset class="condition">
+    <legend>"Sky"</legend>
+    <div class="skies">
+      for choice in Sky.all {
+        <button
+          type="button"
+          aria-pressed={choice == sky}
+          on.click={if choice != sky { on.pick(choice) }}
+        >
+          <Icon name={sky_icon(choice)}/>{choice.label}
+        </button>
+      }
+    </div>
+  </fieldset>
+}
+
+pub view GuestCounter(guests: Guests, on.change: Guests) {
+  <fieldset class="condition">
+    <legend>"Guests tonight"</legend>
+    <div class="counter">
+      <button
+        type="button"
+        aria-label="One guest fewer"
+        disabled={guests == 0}
+        on.click={on.change(guests - 1)}
+      >
+        <Icon name={icons.minus}/>
+      </button>
+      <input aria-label="Guests" inputmode="numeric" value={guests} on.change={on.change(value)}/>
+      <button
+        type="button"
+        aria-label="One guest more"
+        disabled={guests == units.max_guests}
+        on.click={on.change(guests + 1)}
+      >
+        <Icon name={icons.plus}/>
+      </button>
+    </div>
+  </fieldset>
+}
+
+pub view BatterySlider(edit percent: Percent) {
+  <fieldset class="condition">
+    <legend>"Battery reading"</legend>
+    <div class="reading">
+      <input type="range" aria-label="Battery reading" min="0" max="100" value={edit @percent}/>
+      <output>"{@percent}%"</output>
+    </div>
+  </fieldset>
+}

@@ -1,0 +1,33 @@
+// The morning's check, beside the day that it would lead to.
+import ../rules/day { Morning }
+import ../rules/guide { Guide }
+import ../rules/lodge { Lodge }
+import ../rules/units { dawn, dusk }
+import ../state { WallClock }
+import ./conditions { BatterySlider, GuestCounter, SkyPicker }
+import ./tonight { Tonight }
+
+// This outlasts the view, so that it isn't lost by a look at another tab.
+var morning = Morning { sky: :clear, battery: 45, guests: 6 }
+
+// After dusk, this looks ahead to the next dawn.
+fn preview(take lodge: Lodge, clock: WallClock, check: Morning) -> Guide {
+  lodge.begin_day(clock.date, if clock.minute == dusk { dawn } else { clock.minute }, check)
+  guide.of(lodge) else panic("the day has just begun")
+}
+
+pub view MorningCheck() {
+  live ahead = preview(state.current, state.clock, @morning)
+
+  <div class="spread">
+    <section class="panel stack" aria-label="Morning check">
+      <h2>"Morning check"</h2>
+      <SkyPicker sky={@morning.sky} on.pick={@morning.sky = value}/>
+      <BatterySlider percent={edit @morning.battery}/>
+      <GuestCounter guests={@morning.guests} on.change={@morning.guests = value}/>
+    </section>
+    <div class="panel stack">
+      <Tonight guide={@ahead}/>
+    </div>
+  </div>
+}

@@ -1,0 +1,18 @@
+// How times, amounts and reasons are put into words.
+import ../rules/units { Energy, Span }
+
+pub fn time(minute: Int) -> Text { "{minute / 60}:{(minute % 60).zero_pad(2)}" }
+
+pub fn span(times: Span) -> Text { "{time(times.from)}–{time(times.to)}" }
+
+pub fn duration(minutes: Int) -> Text {
+  if minutes < 60 { return "{minutes} min" }
+  if minutes % 60 == 0 { "{minutes / 60} h" } else { "{minutes / 60} h {minutes % 60} min" }
+}
+
+pub fn watts(amount: Int) -> Text { "{amount.with_commas()} W" }
+
+pub fn energy(amount: Energy) -> Text { "{units.watt_hours(amount).with_commas()} Wh" }
+
+expect [time(7 * 60 + 5), time(13 * 60)] == ["7:05", "13:00"]
+expect [duration(59), duration(60), duration(135)] == ["59 min", "1 h", "2 h 15 min"]
