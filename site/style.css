@@ -30,7 +30,7 @@ main { padding-bottom: 3rem }
 .masthead em { font-weight: 400; color: var(--primary-text) }
 
 .panel { min-width: 0; padding: clamp(.85rem, 2vw, 1.25rem); border: 1px solid var(--border); border-radius: 14px; background: var(--card) }
-.panel > h2 { margin: 0; font-size: 1.2rem }
+.panel h2 { margin: 0; font-family: var(--font-heading); font-size: 1.3rem }
 
 /* A narrow column to act in, and a wide one to look at. */
 .spread { display: grid; grid-template-columns: 25rem minmax(0, 1fr); align-items: start; gap: 1rem }

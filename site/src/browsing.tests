@@ -21,3 +21,6 @@ pub fn check(tab: BrowserTab, sky: Str, battery: Int, guests: Int) {
 }
 
 pub fn tonight(tab: BrowserTab) -> List<Text> { tab.texts(css(".tonight :is(h2, p, dd)")) }
+
+// What each chore's row in the timeline says.
+pub fn rows(tab: BrowserTab) -> List<Text> { tab.texts(css(".timeline li small")) }

@@ -49,7 +49,7 @@ pub const chores: List<Chore> = [
   Chore { name: "Freezer", picture: :cold, kind: :need, watts: 120, minutes: 150 },
   Chore { name: "Radio and torches", picture: :radio, kind: :need, watts: 40, minutes: 120 },
   Chore {
-    name: "Trekkers' phones",
+    name: "Guests’ phones",
     picture: :phone,
     kind: :extra,
     watts: 80,

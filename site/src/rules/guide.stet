@@ -75,6 +75,18 @@ pub fn Guide.charge_at_dusk(self) -> Energy { @charges[units.dusk - @day.began] 
 
 pub fn Guide.has_reserve(self) -> Bool { @charge_at_dusk() >= @plan.outlook.reserve() }
 
+pub fn Guide.percent_now(self) -> Int { @plan.outlook.system.percent_of(@charge_now()) }
+
+pub fn Guide.reserve_percent(self) -> Int {
+  @plan.outlook.system.percent_needed(@plan.outlook.reserve())
+}
+
+// When the reserve is only just met, rounding mustn't make it look as if it were missed.
+pub fn Guide.percent_at_dusk(self) -> Int {
+  percent = @plan.outlook.system.percent_of(@charge_at_dusk())
+  if @has_reserve() { max(percent, @reserve_percent()) } else { percent }
+}
+
 pub fn Guide.is_night(self) -> Bool { @day.now == units.dusk }
 
 pub fn Guide.is_water_ready(self) -> Bool {

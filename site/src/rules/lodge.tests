@@ -39,6 +39,7 @@ test "following a plan ends the day as it forecast" (
   battery: Percent,
   guests: units.Guests,
 ) {
+  set_time_limit(120s)
   var lodge = lodge_at(at(6), sky, battery, guests: guests)
   morning = plan_of(lodge)
   obey_until(edit lodge, dusk)

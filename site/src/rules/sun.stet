@@ -11,12 +11,12 @@ const panel_percent = 75
 const shadow_percent = 10
 
 // The two numbers are the share of a clear day's light, in percent.
-pub table Sky | label: Str         | morning: Int | afternoon: Int {
-  clear       | "Clear"            | 100          | 100
-  clouding    | "Cloud after noon" | 100          | 35
-  patchy      | "Patchy cloud"     | 60           | 60
-  overcast    | "Overcast"         | 28           | 28
-  storm       | "Rain or snow"     | 12           | 12
+pub table Sky | label: Str     | morning: Int | afternoon: Int {
+  clear       | "Clear"        | 100          | 100
+  clouding    | "Cloudy later" | 100          | 35
+  patchy      | "Patchy cloud" | 60           | 60
+  overcast    | "Overcast"     | 28           | 28
+  storm       | "Rain or snow" | 12           | 12
 }
 
 // How high the sun is, from 0 at dawn and dusk to 1,000 at noon. This is Bhaskara's approximation

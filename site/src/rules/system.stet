@@ -23,7 +23,7 @@ pub fn System.capacity(self) -> Energy { @battery_watt_hours * 60 }
 
 pub fn System.charge_at(self, percent: Percent) -> Energy { @capacity() * percent / 100 }
 
-// This rounds down, so that the page never shows more than there is.
+// This rounds down, to err on the side of caution.
 pub fn System.percent_of(self, charge: Energy) -> Int { charge * 100 / @capacity() }
 
 // This rounds up, so that a battery which shows a mark has really reached it.

@@ -5,6 +5,7 @@ import ../rules/lodge { Lodge }
 import ../rules/units { dawn, dusk }
 import ../state { WallClock }
 import ./conditions { BatterySlider, GuestCounter, SkyPicker }
+import ./timeline { Timeline }
 import ./tonight { Tonight }
 
 // This outlasts the view, so that it isn't lost by a look at another tab.
@@ -28,6 +29,7 @@ pub view MorningCheck() {
     </section>
     <div class="panel stack">
       <Tonight guide={@ahead}/>
+      <Timeline guide={@ahead}/>
     </div>
   </div>
 }

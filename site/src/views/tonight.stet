@@ -4,10 +4,6 @@ import ../rules/guide { Guide }
 import ./words
 
 pub view Tonight(guide: Guide) {
-  (system, reserve) = (guide.plan.outlook.system, guide.plan.outlook.reserve())
-  at_dusk = system.percent_of(guide.charge_at_dusk())
-  needed = system.percent_needed(reserve)
-
   <section class="tonight" class.short={not guide.has_reserve()} aria-label="Tonight">
     <Icon name={if guide.has_reserve() { icons.lamp_ceiling } else { icons.triangle_alert }}/>
     <div>
@@ -21,12 +17,8 @@ pub view Tonight(guide: Guide) {
       <p>{explanation(guide)}</p>
     </div>
     <dl>
-      <div><dt>"At dusk"</dt><dd>"{at_dusk}%"</dd></div>
-      // When the reserve is only just met, rounding mustn't make it look as if it were missed.
-      <div>
-        <dt>"Reserve"</dt>
-        <dd>"{if guide.has_reserve() { min(needed, at_dusk) } else { needed }}%"</dd>
-      </div>
+      <div><dt>"At dusk"</dt><dd>"{guide.percent_at_dusk()}%"</dd></div>
+      <div><dt>"Reserve"</dt><dd>"{guide.reserve_percent()}%"</dd></div>
     </dl>
   </section>
 }

@@ -1,4 +1,6 @@
 // How times, amounts and reasons are put into words.
+import ../rules/guide { Outcome }
+import ../rules/search { Obstacle }
 import ../rules/units { Energy, Span }
 
 pub fn time(minute: Int) -> Text { "{minute / 60}:{(minute % 60).zero_pad(2)}" }
@@ -16,3 +18,24 @@ pub fn energy(amount: Energy) -> Text { "{units.watt_hours(amount).with_commas()
 
 expect [time(7 * 60 + 5), time(13 * 60)] == ["7:05", "13:00"]
 expect [duration(59), duration(60), duration(135)] == ["59 min", "1 h", "2 h 15 min"]
+
+pub table reason(obstacle: Obstacle) -> Str {
+  :too_strong  => "It draws more than the system can give."
+  :water_first => "Drinking water comes first."
+  :no_time     => "Too little of its hours is left."
+  :crowded     => "Other chores fill the watt limit."
+  :low_battery => "The battery would run too low."
+  :reserve     => "The battery is being saved for tonight."
+}
+
+pub table outcome(what: Outcome) -> Str {
+  :powered     => "On power"
+  :in_part(_)  => "Only in part"
+  :by_hand(_)  => "By hand"
+  :after_water => "After the water"
+  :put_off(_)  => "Put off"
+  :left_out(_) => "Not today"
+  :done        => "Done"
+  :skipped     => "Skipped"
+  :not_needed  => "Not needed"
+}

@@ -1,0 +1,42 @@
+import test_tabs { BrowserTab, css }
+import ./browsing { check, open_at_dawn, rows }
+
+with test_tabs
+
+fn points(tab: BrowserTab, shape: Str) -> List<Text> {
+  (tab.attribute(css(shape), "points") else "").split(' ').map(point => Text(point))
+}
+
+test "a clear morning gives each chore its time, and the extras follow the water" {
+  tab = open_at_dawn()
+  expect rows(tab) == [
+    "8:45–9:45", "7:15–8:15", "10:00–10:42", "7:00–9:30", "7:00–9:00", "10:30–12:30", "12:15–13:18",
+    "10:45–12:00", "13:30–14:00",
+  ]
+}
+
+test "a poor morning says what is done by hand, and what waits" {
+  tab = open_at_dawn()
+  check(tab, "Overcast", 45, 6)
+  expect rows(tab)[5..] == ["12:30–14:21, in part", "By hand", "Put off", "Put off"]
+  expect tab.count(css(".bar")) == 6 and tab.count(css(".unpowered")) == 1
+}
+
+test "the charts are drawn from the plan" {
+  tab = open_at_dawn()
+  check(tab, "Rain or snow", 30, 6)
+  expect rows(tab)[3..5] == ["9:45–12:15", "7:45–9:45"]
+  expect tab.texts(css("div.lane small")) == ["676 Wh of sun", "30% → 30%"]
+
+  // The radio's 40 W and then the freezer's 120 W stand on 20 W of standby.
+  expect points(tab, ".load.kind-need").join(" ")
+    == "465,0 465,0 465,-60 585,-60 585,-140 735,-140 735,0 1080,0 1080,0"
+  expect points(tab, ".load.kind-water").all(point => point.ends_with(",0"))
+  expect points(tab, ".sun-edge")[6 * 60] == "720,-90"
+  battery = points(tab, ".charge-edge")
+  expect battery.first() == "360,-300" and battery.last() == "1080,-308"
+
+  style = tab.attribute(css("li:nth-child(4) .bar"), "style") else ""
+  expect style.contains("left: 31.25%") and style.contains("width: 20.83")
+  expect (tab.attribute(css(".battery .mark"), "style") else "").contains("bottom: 42%")
+}

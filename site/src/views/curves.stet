@@ -1,0 +1,67 @@
+// The shapes in the day's charts. Across is the minute of the day, and up is watts or percent.
+import ../rules/chore { Kind }
+import ../rules/guide { Guide, Line }
+import ../rules/units { dawn, dusk }
+
+pub data Point { minute: Int, value: Int }
+
+// The scale leaves some room above the watt limit and the best of the sun.
+pub fn top_watts(guide: Guide) -> Int {
+  outlook = guide.plan.outlook
+  max(100, max(outlook.system.watt_limit, outlook.sun.max() else 0)) * 115 / 100
+}
+
+pub fn sunlight(guide: Guide) -> List<Point> {
+  List.filled_by(dusk - dawn, i => Point {
+    minute: dawn + i,
+    value: guide.plan.outlook.sun[dawn + i],
+  })
+}
+
+// The load of standby and the chores up to this kind, so that the kinds can be stacked.
+pub fn load(guide: Guide, up_to: Kind) -> List<Point> {
+  lines = guide.lines.filter(line => Int(line.entry.chore.kind) <= Int(up_to))
+  var corners = List<Point>(), level = 0
+  for minute in dawn..dusk {
+    chores = lines.sum(line => watts_at(line, minute))
+    watts = if chores == 0 { 0 } else { chores + guide.plan.outlook.system.standby_watts }
+    if watts != level {
+      corners.extend([Point { minute, value: level }, Point { minute, value: watts }])
+    }
+
+    level = watts
+  }
+
+  corners.push(Point { minute: dusk, value: level })
+  corners
+}
+
+fn watts_at(line: Line, minute: Int) -> Int {
+  line.booking.watts_at(minute)
+    + line.past.sum(stint => if stint.span.covers(minute) { stint.watts } else { 0 })
+}
+
+// This is in tenths of a percent, which keeps the line smooth.
+pub fn battery(guide: Guide) -> List<Point> {
+  (began, system) = (guide.day.began, guide.plan.outlook.system)
+  from = max(dawn, began)
+  List.filled_by(dusk - from + 1, i => Point {
+    minute: from + i,
+    value: system.percent_of(guide.charges[from + i - began] * 10),
+  })
+}
+
+// An SVG's y runs downward, so the values are negated.
+pub fn outline(points: [Point]) -> Text {
+  points.map(point => "{point.minute},{-point.value}").join(" ")
+}
+
+pub fn area(points: [Point]) -> Text {
+  (first, last) = (points.first() else return "", points.last() else return "")
+  "{first.minute},0 {outline(points)} {last.minute},0"
+}
+
+// How far across the chart a minute is, in percent.
+pub fn across(minute: Int) -> F64 {
+  F64(minute.clamp(dawn, dusk) - dawn) * 100.0 / F64(dusk - dawn)
+}

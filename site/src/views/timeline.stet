@@ -1,0 +1,104 @@
+// The day from dawn to dusk: the sun and the load, the battery, and a row for each chore.
+import ../rules/chore { Kind }
+import ../rules/guide { Guide, Line }
+import ../rules/units { Span, dawn, dusk }
+import ./curves { across }
+import ./pictures { Emblem }
+import ./words
+
+pub view Timeline(guide: Guide) {
+  <section class="timeline" aria-label="The whole day">
+    <div class="lanes" aria-hidden="true">
+      for minute in dawn..=dusk by 120 {
+        <span class="hour" style.left="{across(minute)}%">{words.time(minute)}</span>
+      }
+      if dawn < guide.day.now < dusk {
+        <span class="now" style.left="{across(guide.day.now)}%"></span>
+      }
+    </div>
+    <PowerChart guide={guide}/>
+    <BatteryChart guide={guide}/>
+    <ul>
+      for line in guide.lines { <ChoreRow line={line}/> }
+    </ul>
+  </section>
+}
+
+view PowerChart(guide: Guide) {
+  top = curves.top_watts(guide)
+  outlook = guide.plan.outlook
+  limit = outlook.system.watt_limit
+
+  <div class="lane">
+    <p class="caption">
+      <b>"Sun and load"</b><small>"{words.energy(outlook.sun.sum())} of sun"</small>
+    </p>
+    <div class="track power">
+      <svg
+        viewBox="{dawn} {-top} {dusk - dawn} {top}"
+        preserveAspectRatio="none"
+        role="img"
+        aria-label="The chores’ load under the sun’s curve"
+      >
+        <polygon class="sunlight" points={curves.area(curves.sunlight(guide))}/>
+        for kind in Kind.all.reversed() {
+          <polygon class="load kind-{kind.name}" points={curves.area(curves.load(guide, kind))}/>
+        }
+        <polyline class="sun-edge" points={curves.outline(curves.sunlight(guide))}/>
+      </svg>
+      <span class="mark" style.bottom="{F64(limit) * 100.0 / F64(top)}%">
+        "Limit {words.watts(limit)}"
+      </span>
+    </div>
+  </div>
+}
+
+view BatteryChart(guide: Guide) {
+  points = curves.battery(guide)
+  reserve = min(100, guide.reserve_percent())
+
+  <div class="lane">
+    <p class="caption">
+      <b>"Battery"</b><small>"{guide.percent_now()}% → {guide.percent_at_dusk()}%"</small>
+    </p>
+    <div class="track battery">
+      <svg
+        viewBox="{dawn} -1000 {dusk - dawn} 1000"
+        preserveAspectRatio="none"
+        role="img"
+        aria-label="The battery’s level through the day"
+      >
+        <polygon class="charge" points={curves.area(points)}/>
+        <polyline class="charge-edge" points={curves.outline(points)}/>
+      </svg>
+      <span class="mark below" style.bottom="{reserve}%">"Night’s reserve"</span>
+    </div>
+  </div>
+}
+
+view ChoreRow(line: Line) {
+  (chore, spans) = (line.entry.chore, line.booking.spans)
+  times = spans.map(span => words.span(span)).join(", ")
+  note = match line.outcome {
+    :powered => times
+    :in_part(_) => "{times}, in part"
+    else => words.outcome(line.outcome)
+  }
+
+  <li class="lane kind-{chore.kind.name}">
+    <p class="caption named"><Emblem chore={chore}/><b>{chore.name}</b><small>{note}</small></p>
+    <div class="track" class.unpowered={line.outcome is :by_hand(_)} aria-hidden="true">
+      for i, stint in line.past key i { <Bar span={stint.span} is_past={true}/> }
+      for i, span in spans key i { <Bar span={span} is_past={false}/> }
+    </div>
+  </li>
+}
+
+view Bar(span: Span, is_past: Bool) {
+  <span
+    class="bar"
+    class.past={is_past}
+    style.left="{across(span.from)}%"
+    style.width="{across(span.to) - across(span.from)}%"
+  ></span>
+}
