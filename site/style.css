@@ -38,3 +38,11 @@ main { padding-bottom: 3rem }
 @media (max-width: 62rem) {
   .spread { grid-template-columns: minmax(0, 1fr) }
 }
+
+button.large { height: 3rem; font-size: 1.05rem }
+
+/* A chore in a list: its emblem, its words and then its buttons. */
+.item { display: flex; align-items: center; gap: .7rem; margin: 0 }
+.item > div { display: grid; flex: 1; min-width: 0; line-height: 1.3 }
+.item b { font-weight: 600; overflow-wrap: anywhere }
+.item small { font-size: .8rem; color: var(--muted-foreground) }

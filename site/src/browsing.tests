@@ -24,3 +24,12 @@ pub fn tonight(tab: BrowserTab) -> List<Text> { tab.texts(css(".tonight :is(h2, 
 
 // What each chore's row in the timeline says.
 pub fn rows(tab: BrowserTab) -> List<Text> { tab.texts(css(".timeline li small")) }
+
+// The title and the detail of each prompt, or else what's shown in their place.
+pub fn prompts(tab: BrowserTab) -> List<Text> { tab.texts(css(".prompts :is(h3, p)")) }
+
+pub fn start_clear_day() -> BrowserTab {
+  tab = open_at_dawn()
+  tab.click("Start the day")
+  tab
+}

@@ -1,19 +1,48 @@
-// The saved lodge, and the device's clock.
+// The saved lodge, the steps that can be undone, and the device's clock.
 import locale
 import storage
 import time { Date }
+import extra/undo
+import widgets/toasts
 import ./rules/example
 import ./rules/lodge { Lodge }
 import ./rules/units { Minute }
 
 pub data WallClock { date: Date, minute: Minute }
 
-pub var clock = read_clock()
+data Step { label: Text, before: Lodge }
 
-live store = storage.slot("lodge", Lodge(example.solar, example.chores))
+pub var clock = read_clock()
+var history = undo.History<Step>.new(max_steps: 50)
+
+// Undo would erase what another tab has done, so that ends it.
+live store =
+  storage.slot("lodge", Lodge(example.solar, example.chores), on.outside_change: @history.clear())
+
+pub live can_undo = @history.can_undo()
 
 // Time passing isn't saved, since it can be worked out again.
 pub live current = caught_up(@store.value, @clock)
+
+// Makes a change as one step that can be undone. Returns false if the lodge refused it.
+pub fn change(label: Str, make_change: pure fn(edit Lodge) -> Bool) -> ignorable Bool {
+  update_clock()
+  (now, before) = (@clock, @current)
+  is_made = @store.change(saved => {
+    saved.catch_up(now.date, now.minute)
+    make_change(edit saved)
+  })
+
+  if is_made { @history.record(Step { label, before }) }
+  is_made
+}
+
+pub fn undo_last() {
+  var step = Step { label: "", before: @current }
+  if not @history.undo(edit step) { return }
+  @store.set(step.before)
+  toasts.show("Undone: {step.label}")
+}
 
 fn caught_up(take saved: Lodge, now: WallClock) -> Lodge {
   saved.catch_up(now.date, now.minute)

@@ -20,6 +20,14 @@ pub type Outcome =
 
 pub data Line { key id: Int, entry: Entry, booking: Booking, outcome: Outcome, past: List<Stint> }
 
+pub fn Line.obstacle(self) -> Obstacle? {
+  match @outcome {
+    :in_part(obstacle) | :by_hand(obstacle) | :put_off(obstacle) | :left_out(obstacle) => obstacle
+    :after_water => :water_first
+    else => none
+  }
+}
+
 pub data Guide {
   day: Day,
   plan: Plan,
@@ -33,7 +41,7 @@ pub fn of(lodge: Lodge) -> Guide? {
   (day, advice) = (try lodge.day, try lodge.advice())
   running = lodge.running(day.now)
   stints = day.stints + running
-  lines = List.filled_by(lodge.entries.size, index => {
+  var lines = List.filled_by(lodge.entries.size, index => {
     (entry, booking) = (lodge.entries[index], advice.plan.bookings[index])
     outcome = if advice.obstacles.get(entry.id) is some(obstacle) {
       fallback(booking, obstacle)
@@ -50,6 +58,7 @@ pub fn of(lodge: Lodge) -> Guide? {
     }
   })
 
+  lines.sort_by(line => Int(line.entry.chore.kind))
   charges = day.charges(lodge.system, running) + advice.plan.charges()[1..].list()
   Guide { day, plan: advice.plan, lines, watts_now: lodge.watts_now(), charges }
 }
@@ -91,6 +100,10 @@ pub fn Guide.is_night(self) -> Bool { @day.now == units.dusk }
 
 pub fn Guide.is_water_ready(self) -> Bool {
   @lines.all(line => line.entry.chore.kind != :water or line.booking.job.minutes == 0)
+}
+
+pub fn Guide.line(self, id: Int) -> Line {
+  @lines.first_where(line => line.id == id) else panic("every job has a line")
 }
 
 pub fn Guide.by_hand(self) -> List<Line> { @lines.filter(line => line.outcome is :by_hand(_)) }

@@ -64,10 +64,11 @@ pub fn Lodge.begin_day(
   now: Minute,
   morning: Morning,
   is_practice: Bool = false,
-) {
-  if @day is not none { return }
+) -> ignorable Bool {
+  if @day is not none { return false }
   @day = Day { date, is_practice, began: now, now, morning }
   @replan()
+  true
 }
 
 // Moves a real day on to the device's time, which is never taken to run backward.

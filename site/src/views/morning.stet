@@ -17,6 +17,11 @@ fn preview(take lodge: Lodge, clock: WallClock, check: Morning) -> Guide {
   guide.of(lodge) else panic("the day has just begun")
 }
 
+fn begin() {
+  (clock, check) = (state.clock, @morning)
+  state.change("starting the day", lodge => lodge.begin_day(clock.date, clock.minute, check))
+}
+
 pub view MorningCheck() {
   live ahead = preview(state.current, state.clock, @morning)
 
@@ -26,6 +31,9 @@ pub view MorningCheck() {
       <SkyPicker sky={@morning.sky} on.pick={@morning.sky = value}/>
       <BatterySlider percent={edit @morning.battery}/>
       <GuestCounter guests={@morning.guests} on.change={@morning.guests = value}/>
+      if state.clock.minute < dusk {
+        <button class="primary large" on.click={begin()}>"Start the day"</button>
+      }
     </section>
     <div class="panel stack">
       <Tonight guide={@ahead}/>

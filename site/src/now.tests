@@ -1,0 +1,52 @@
+import test_tabs { css, wait }
+import ./browsing { open_at_dawn, prompts, rows, start_clear_day }
+
+with test_tabs
+
+test "prompts follow the device's clock, and the load follows the switches" {
+  tab = start_clear_day()
+  expect prompts(tab) == ["No switch to touch until 7:00."]
+  wait(1h + 5s)
+  expect prompts(tab) == [
+    "Switch on: Freezer",
+    "120 W until 9:30.",
+    "Switch on: Radio and torches",
+    "40 W until 9:00.",
+  ]
+  tab.click("Freezer is on")
+  tab.click("Radio and torches is on")
+  expect tab.texts(css(".draw")) == ["180 of 1,000 W"]
+  expect prompts(tab) == ["No switch to touch until 7:15."]
+  tab.reload()
+  expect tab.texts(css(".running small")) == ["On until 9:30", "On until 9:00"]
+}
+
+test "a cycle that's started late still gets its whole time, and is switched off first" {
+  tab = start_clear_day()
+  wait(82m + 5s)
+  tab.click("UV purifier is on")
+  expect tab.texts(css(".running small")) == ["On until 8:22 · don’t interrupt"]
+  wait(59m)
+  expect not tab.is_visible("UV purifier is off")
+  expect tab.attribute(css("progress"), "max") == "60"
+  wait(1m)
+  expect prompts(tab) == ["Switch off: UV purifier", "It has run for long enough."]
+  wait(10m)
+  tab.click("UV purifier went off at 8:22")
+  expect rows(tab)[1] == "Done" and tab.texts(css(".draw")) == ["20 of 1,000 W"]
+}
+
+test "a mistaken tap can be undone, but not over another tab's work" {
+  tab = start_clear_day()
+  wait(1h + 5s)
+  tab.click("Freezer is on")
+  tab.click("Undo")
+  expect tab.is_visible("Undone: switching on Freezer") and tab.is_visible("Freezer is on")
+
+  other = open_at_dawn()
+  other.click("Freezer is on")
+  tab.click("Radio and torches is on")
+  expect other.texts(css(".draw")) == ["180 of 1,000 W"] and other.is_disabled("Undo")
+  tab.click("Undo")
+  expect tab.is_disabled("Undo") and tab.texts(css(".draw")) == ["140 of 1,000 W"]
+}
