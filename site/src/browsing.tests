@@ -33,3 +33,13 @@ pub fn start_clear_day() -> BrowserTab {
   tab.click("Start the day")
   tab
 }
+
+// The times, titles and notes in one of the day's lists.
+pub fn listed(tab: BrowserTab, title: Str) -> List<Text> {
+  tab.texts(css("section[aria-label='{title}'] li :is(time, b, small)"))
+}
+
+pub fn choose(tab: BrowserTab, chore: Str, item: Str) {
+  tab.click("More for {chore}")
+  tab.click(item)
+}

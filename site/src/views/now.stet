@@ -6,6 +6,7 @@ import ../rules/guide { Guide, Line }
 import ../rules/prompts
 import ../rules/units { Minute }
 import ../state
+import ./chore_menu { ChoreMenu }
 import ./pictures { Emblem }
 import ./words
 
@@ -72,6 +73,7 @@ view SwitchOn(booking: Booking) {
     >
       <Icon name={icons.power}/>"It’s on"
     </button>
+    <ChoreMenu job={booking.job}/>
   </Prompt>
 }
 
@@ -133,5 +135,6 @@ view Running(line: Line, now: Minute) {
         value={now - since}
       ></progress>
     </div>
+    <ChoreMenu job={line.booking.job}/>
   </div>
 }

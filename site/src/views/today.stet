@@ -1,6 +1,7 @@
 // The day's screen, which begins with the morning's check.
 import ../rules/guide { Guide }
 import ../state
+import ./agenda { Agenda }
 import ./morning { MorningCheck }
 import ./now { Now }
 import ./timeline { Timeline }
@@ -16,6 +17,7 @@ view UnderWay(guide: Guide) {
   <div class="spread">
     <div class="stack">
       <Now guide={guide}/>
+      <Agenda guide={guide}/>
     </div>
     <div class="stack">
       <div class="panel stack">

@@ -1,0 +1,77 @@
+import test_tabs { BrowserTab, wait }
+import ./browsing { check, choose, listed, open_at_dawn, prompts, rows, start_clear_day }
+
+with test_tabs
+
+fn start_day(sky: Str, battery: Int) -> BrowserTab {
+  tab = open_at_dawn()
+  check(tab, sky, battery, 6)
+  tab.click("Start the day")
+  tab
+}
+
+test "what comes next is in order of time" {
+  tab = start_clear_day()
+  next = listed(tab, "Next")
+  expect next.size == 9 * 3
+  expect next[..3] == ["7:00", "Freezer", "In 1 h, for 2 h 30 min"]
+  expect next[6..12] == [
+    "7:15",
+    "UV purifier",
+    "In 1 h 15 min, for 1 h",
+    "8:45",
+    "Spring pump",
+    "In 2 h 45 min, for 1 h",
+  ]
+  expect listed(tab, "By hand today").is_empty() and listed(tab, "Has to wait").is_empty()
+}
+
+test "on a poor day, the extras wait until the water has been fetched by hand" {
+  tab = start_day("Rain or snow", 30)
+  expect listed(tab, "By hand today")[..2] == [
+    "Carry water from the spring.",
+    "In place of Spring pump. The battery is being saved for tonight.",
+  ]
+  expect listed(tab, "Has to wait")[..2]
+    == ["Guests’ phones", "After the water. Drinking water comes first."]
+  tab.click("Spring pump was done by hand")
+  expect rows(tab)[5..7] == ["After the water", "After the water"]
+  tab.click("UV purifier was done by hand")
+  expect rows(tab)[5..7] == ["Not today", "By hand"]
+  expect tab.is_enabled("Shower heater was done by hand")
+  expect listed(tab, "Off the list") == ["Spring pump", "Done", "UV purifier", "Done"]
+}
+
+test "an extra that's done by hand waits for the pump too, and a part says what's missing" {
+  tab = start_day("Overcast", 45)
+  expect tab.is_disabled("Shower heater was done by hand")
+  expect tab.is_visible("Wait until the drinking water is ready.")
+  expect listed(tab, "Has to wait")[..5] == [
+    "Guests’ phones",
+    "9 min short. The battery is being saved for tonight.",
+    "Washing machine",
+    "Put off. The battery is being saved for tonight.",
+    "Or by hand: Wash the sheets at the tap.",
+  ]
+}
+
+test "a chore can be skipped and brought back, but drinking water can't" {
+  tab = start_clear_day()
+  tab.click("More for Flour mill")
+  expect tab.is_visible("Skip today")
+  tab.click("Skip today")
+  expect rows(tab)[8] == "Skipped"
+  tab.click("Bring back Flour mill")
+  expect rows(tab)[8] == "13:30–14:00"
+  tab.click("More for Spring pump")
+  expect tab.is_visible("Mark as done") and not tab.is_visible("Skip today")
+}
+
+test "a chore that finishes early isn't prompted again" {
+  tab = start_clear_day()
+  wait(75m + 5s)
+  tab.click("UV purifier is on")
+  wait(10m)
+  choose(tab, "UV purifier", "It finished early, and is off")
+  expect rows(tab)[1] == "Done" and not prompts(tab).has("Switch on: UV purifier")
+}
