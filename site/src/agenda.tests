@@ -1,14 +1,7 @@
-import test_tabs { BrowserTab, wait }
-import ./browsing { check, choose, listed, open_at_dawn, prompts, rows, start_clear_day }
+import test_tabs { wait }
+import ./browsing { choose, listed, prompts, rows, start_clear_day, start_day }
 
 with test_tabs
-
-fn start_day(sky: Str, battery: Int) -> BrowserTab {
-  tab = open_at_dawn()
-  check(tab, sky, battery, 6)
-  tab.click("Start the day")
-  tab
-}
 
 test "what comes next is in order of time" {
   tab = start_clear_day()

@@ -28,6 +28,13 @@ pub fn rows(tab: BrowserTab) -> List<Text> { tab.texts(css(".timeline li small")
 // The title and the detail of each prompt, or else what's shown in their place.
 pub fn prompts(tab: BrowserTab) -> List<Text> { tab.texts(css(".prompts :is(h3, p)")) }
 
+pub fn start_day(sky: Str, battery: Int) -> BrowserTab {
+  tab = open_at_dawn()
+  check(tab, sky, battery, 6)
+  tab.click("Start the day")
+  tab
+}
+
 pub fn start_clear_day() -> BrowserTab {
   tab = open_at_dawn()
   tab.click("Start the day")

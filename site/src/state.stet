@@ -4,6 +4,7 @@ import storage
 import time { Date }
 import extra/undo
 import widgets/toasts
+import ./rules/day { Report }
 import ./rules/example
 import ./rules/lodge { Lodge }
 import ./rules/units { Minute }
@@ -15,10 +16,13 @@ data Step { label: Text, before: Lodge }
 pub var clock = read_clock()
 var history = undo.History<Step>.new(max_steps: 50)
 
-// Undo would erase what another tab has done, so that ends it.
-live store =
-  storage.slot("lodge", Lodge(example.solar, example.chores), on.outside_change: @history.clear())
+// This is the lodge as it was before the latest run of reports, to show what they've changed.
+var unrevised: Lodge? = none
 
+live store =
+  storage.slot("lodge", Lodge(example.solar, example.chores), on.outside_change: forget_steps())
+
+pub live before_reports = @unrevised.map(before => caught_up(before, @clock))
 pub live can_undo = @history.can_undo()
 
 // Time passing isn't saved, since it can be worked out again.
@@ -33,14 +37,30 @@ pub fn change(label: Str, make_change: pure fn(edit Lodge) -> Bool) -> ignorable
     make_change(edit saved)
   })
 
-  if is_made { @history.record(Step { label, before }) }
-  is_made
+  if not is_made { return false }
+  @history.record(Step { label, before })
+  @unrevised = none
+  true
+}
+
+pub fn report(label: Str, news: Report) {
+  before = @unrevised else @current
+  if change(label, lodge => lodge.report(news)) { @unrevised = before }
+}
+
+pub fn dismiss_revision() { @unrevised = none }
+
+// Undo would erase what another tab has done.
+fn forget_steps() {
+  @history.clear()
+  @unrevised = none
 }
 
 pub fn undo_last() {
   var step = Step { label: "", before: @current }
   if not @history.undo(edit step) { return }
   @store.set(step.before)
+  @unrevised = none
   toasts.show("Undone: {step.label}")
 }
 

@@ -97,9 +97,10 @@ pub fn Lodge.close_day(edit self) {
   @day = none
 }
 
-pub fn Lodge.report(edit self, report: Report) {
-  if edit @day is some(day) { day.reports.push((day.now, report)) }
+pub fn Lodge.report(edit self, report: Report) -> ignorable Bool {
+  if edit @day is some(day) { day.reports.push((day.now, report)) } else { return false }
   @replan()
+  true
 }
 
 // Works out the best times afresh, and holds to them until something else changes.

@@ -21,7 +21,12 @@ pub data System {
 
 pub fn System.capacity(self) -> Energy { @battery_watt_hours * 60 }
 
-pub fn System.charge_at(self, percent: Percent) -> Energy { @capacity() * percent / 100 }
+pub fn System.charge_at(self, percent: Percent) -> Energy {
+  // A reading that's been entered is shown as the same number.
+  claim @percent_of(result) == percent
+
+  (@capacity() * percent).ceil_div(100)
+}
 
 // This rounds down, to err on the side of caution.
 pub fn System.percent_of(self, charge: Energy) -> Int { charge * 100 / @capacity() }
@@ -47,7 +52,7 @@ pub fn System.reserve(self, guests: Guests) -> Energy {
   spec lamps = (@lamp_watts + guests * @lamp_watts_per_guest) * @lamp_hours
   spec spare = result - 60 * (lamps + 12 * @standby_watts)
 
-  claim spare == @battery_watt_hours * 60 * @floor_percent / 100
+  claim 0 <= 100 * spare - 60 * @battery_watt_hours * @floor_percent < 100
 
   @floor() + @lighting(guests) + @night_standby()
 }

@@ -53,12 +53,21 @@ pub view GuestCounter(guests: Guests, on.change: Guests) {
   </fieldset>
 }
 
-pub view BatterySlider(edit percent: Percent) {
+// `on.slide` hears each move of the thumb, and `on.change` hears where it's let go.
+pub view BatterySlider(label: Str, percent: Percent, on.slide: Percent, on.change: Percent) {
   <fieldset class="condition">
-    <legend>"Battery reading"</legend>
+    <legend>{label}</legend>
     <div class="reading">
-      <input type="range" aria-label="Battery reading" min="0" max="100" value={edit @percent}/>
-      <output>"{@percent}%"</output>
+      <input
+        type="range"
+        aria-label="Battery reading"
+        min="0"
+        max="100"
+        value={percent}
+        on.input={on.slide(value)}
+        on.change={on.change(value)}
+      />
+      <output>"{percent}%"</output>
     </div>
   </fieldset>
 }

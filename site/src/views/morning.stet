@@ -29,7 +29,11 @@ pub view MorningCheck() {
     <section class="panel stack" aria-label="Morning check">
       <h2>"Morning check"</h2>
       <SkyPicker sky={@morning.sky} on.pick={@morning.sky = value}/>
-      <BatterySlider percent={edit @morning.battery}/>
+      <BatterySlider
+        label="Battery reading"
+        percent={@morning.battery}
+        on.slide={@morning.battery = value}
+      />
       <GuestCounter guests={@morning.guests} on.change={@morning.guests = value}/>
       if state.clock.minute < dusk {
         <button class="primary large" on.click={begin()}>"Start the day"</button>

@@ -19,7 +19,7 @@ pub view Timeline(guide: Guide) {
     <PowerChart guide={guide}/>
     <BatteryChart guide={guide}/>
     <ul>
-      for line in guide.lines { <ChoreRow line={line}/> }
+      for line in guide.lines { <ChoreRow line={line} now={guide.day.now}/> }
     </ul>
   </section>
 }
@@ -76,17 +76,13 @@ view BatteryChart(guide: Guide) {
   </div>
 }
 
-view ChoreRow(line: Line) {
+view ChoreRow(line: Line, now: Int) {
   (chore, spans) = (line.entry.chore, line.booking.spans)
-  times = spans.map(span => words.span(span)).join(", ")
-  note = match line.outcome {
-    :powered => times
-    :in_part(_) => "{times}, in part"
-    else => words.outcome(line.outcome)
-  }
 
   <li class="lane kind-{chore.kind.name}">
-    <p class="caption named"><Emblem chore={chore}/><b>{chore.name}</b><small>{note}</small></p>
+    <p class="caption named">
+      <Emblem chore={chore}/><b>{chore.name}</b><small>{words.arrangement(line, now)}</small>
+    </p>
     <div class="track" class.unpowered={line.outcome is :by_hand(_)} aria-hidden="true">
       for i, stint in line.past key i { <Bar span={stint.span} is_past={true}/> }
       for i, span in spans key i { <Bar span={span} is_past={false}/> }

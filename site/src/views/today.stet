@@ -6,6 +6,7 @@ import ./morning { MorningCheck }
 import ./now { Now }
 import ./timeline { Timeline }
 import ./tonight { Tonight }
+import ./updates { Updates }
 
 pub view Today() {
   live today = guide.of(state.current)
@@ -20,6 +21,7 @@ view UnderWay(guide: Guide) {
       <Agenda guide={guide}/>
     </div>
     <div class="stack">
+      <Updates today={guide}/>
       <div class="panel stack">
         <Tonight guide={guide}/>
         <Timeline guide={guide}/>

@@ -1,5 +1,5 @@
 // How times, amounts and reasons are put into words.
-import ../rules/guide { Outcome }
+import ../rules/guide { Line, Outcome }
 import ../rules/search { Obstacle }
 import ../rules/units { Energy, Span }
 
@@ -38,4 +38,20 @@ pub table outcome(what: Outcome) -> Str {
   :done        => "Done"
   :skipped     => "Skipped"
   :not_needed  => "Not needed"
+}
+
+// A chore's times, or else what's to become of it.
+pub fn arrangement(line: Line, now: Int) -> Text {
+  times = line.booking.spans
+    .map(times => {
+      is_running = line.entry.is_on() and times.from == now
+      if is_running { "On until {time(times.to)}" } else { span(times) }
+    })
+    .join(", ")
+
+  match line.outcome {
+    :powered => times
+    :in_part(_) => "{times}, in part"
+    else => outcome(line.outcome)
+  }
 }

@@ -1,0 +1,55 @@
+import test_tabs { BrowserTab, css, wait }
+import ./browsing { choose, listed, prompts, rows, start_clear_day, tonight }
+
+with test_tabs
+
+fn revision(tab: BrowserTab) -> List<Text> { tab.texts(css(".revision :is(h3, li)")) }
+
+test "when a storm arrives, the page says what has changed" {
+  tab = start_clear_day()
+  tab.click("Rain or snow")
+  expect revision(tab)[0] == "The plan has been revised."
+  expect revision(tab).has("Washing machine 10:45–12:00 → Put off")
+  tab.click("Clear")
+  expect revision(tab) == ["The plan still holds."]
+  tab.click("Dismiss the revision")
+  expect revision(tab).is_empty()
+}
+
+test "more trekkers need more water, so an extra that's on is switched off" {
+  tab = start_clear_day()
+  for chore in ["Spring pump", "UV purifier"] { choose(tab, chore, "Mark as done") }
+  wait(270m + 5s)
+  tab.click("Guests’ phones is on")
+  for _ in 0..4 { tab.click("One guest more") }
+  expect prompts(tab)[0] == "Switch off: Guests’ phones"
+  expect revision(tab).any(line => line.starts_with("Spring pump Done → "))
+  expect tonight(tab)[3] == "45%"
+
+  // Four more guests take 20 minutes of pumping, and a whole cycle of the purifier.
+  next = listed(tab, "Next")
+  expect next[(next.find("Spring pump") else panic("no pump")) + 1].ends_with("for 20 min")
+  expect next[(next.find("UV purifier") else panic("no purifier")) + 1].ends_with("for 50 min")
+}
+
+test "a low reading stops what can pause, and lets a cycle finish" {
+  tab = start_clear_day()
+  wait(75m + 5s)
+  tab.click("UV purifier is on")
+  tab.click("Freezer is on")
+  tab.click("Rain or snow")
+  tab.type(css("input[type=range]"), "15")
+  tab.press("tab")
+  expect tab.texts(css("output")) == ["15%"]
+  expect prompts(tab)[0] == "Switch off: Freezer"
+  expect rows(tab)[1] == "On until 8:15" and tab.texts(css(".running b")) == ["UV purifier"]
+}
+
+test "a number of guests that makes no sense changes nothing" {
+  tab = start_clear_day()
+  for typed in ["-3", "many", "61", ""] {
+    tab.type("Guests", typed)
+    tab.press("tab")
+    expect revision(tab).is_empty() and tonight(tab)[3] == "42%"
+  }
+}

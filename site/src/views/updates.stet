@@ -1,0 +1,80 @@
+// Where the family says what has changed since the morning, and sees what that does to the plan.
+import icons { Icon }
+import ../rules/guide { Guide }
+import ../rules/units { Percent }
+import ../state
+import ./conditions { BatterySlider, GuestCounter, SkyPicker }
+import ./words
+
+data Difference { key id: Int, name: Text, was: Text, now: Text }
+
+fn differences(before: Guide, after: Guide) -> List<Difference> {
+  all = after.lines.map(line => {
+    was = words.arrangement(before.line(line.id), before.day.now)
+    Difference {
+      id: line.id,
+      name: line.entry.chore.name,
+      was,
+      now: words.arrangement(line, after.day.now),
+    }
+  })
+
+  all.filter(difference => difference.was != difference.now)
+}
+
+pub view Updates(today: Guide) {
+  // While the thumb is held, the estimate mustn't move it.
+  var sliding: Percent? = none
+  live before = state.before_reports.map(lodge => guide.of(lodge)) else none
+
+  // A thumb that's put back where it began sends no change, so it's let go of here.
+  fn slide(percent: Percent) {
+    @sliding = if percent == today.percent_now() { none } else { percent }
+  }
+
+  fn report_battery(percent: Percent) {
+    state.report("the battery reading", :battery(percent))
+    @sliding = none
+  }
+
+  <section class="panel" aria-label="Has anything changed?">
+    <div class="controls">
+      <SkyPicker sky={today.day.sky()} on.pick={state.report("the change of sky", :sky(value))}/>
+      <GuestCounter
+        guests={today.day.guests()}
+        on.change={state.report("the change of guests", :guests(value))}
+      />
+      <BatterySlider
+        label="Battery (slide to correct)"
+        percent={@sliding else today.percent_now()}
+        on.slide={slide(value)}
+        on.change={report_battery(value)}
+      />
+    </div>
+    <div role="status">
+      if @before is some(before) { <Revision changes={differences(before, today)}/> }
+    </div>
+  </section>
+}
+
+view Revision(changes: [Difference]) {
+  <div class="revision">
+    <header>
+      <h3>
+        if changes.is_empty() { "The plan still holds." } else { "The plan has been revised." }
+      </h3>
+      <button
+        class="ghost icon small"
+        aria-label="Dismiss the revision"
+        on.click={state.dismiss_revision()}
+      >
+        <Icon name={icons.x}/>
+      </button>
+    </header>
+    <ul>
+      for change in changes {
+        <li><b>{change.name}</b>" "<span><del>{change.was}</del>" → "{change.now}</span></li>
+      }
+    </ul>
+  </div>
+}
