@@ -30,17 +30,21 @@ pub live current = caught_up(@store.value, @clock)
 
 // Makes a change as one step that can be undone. Returns false if the lodge refused it.
 pub fn change(label: Str, make_change: pure fn(edit Lodge) -> Bool) -> ignorable Bool {
+  before = @current
+  if not carry_on(make_change) { return false }
+  @history.record(Step { label, before })
+  true
+}
+
+// Makes a change as part of the latest step.
+pub fn carry_on(make_change: pure fn(edit Lodge) -> Bool) -> Bool {
   update_clock()
-  (now, before) = (@clock, @current)
-  is_made = @store.change(saved => {
+  now = @clock
+  @unrevised = none
+  @store.change(saved => {
     saved.catch_up(now.date, now.minute)
     make_change(edit saved)
   })
-
-  if not is_made { return false }
-  @history.record(Step { label, before })
-  @unrevised = none
-  true
 }
 
 pub fn report(label: Str, news: Report) {

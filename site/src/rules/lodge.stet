@@ -71,19 +71,29 @@ pub fn Lodge.begin_day(
   true
 }
 
-// Moves a real day on to the device's time, which is never taken to run backward.
+// Closes a day whose date has passed, or moves a real one on to the device's time. That's never
+// taken to run backward.
 pub fn Lodge.catch_up(edit self, date: Date, clock: Minute) {
   day = @day else return
-  if day.is_practice { return }
-  if day.date == date { @advance_to(clock) } else { @close_day() }
+  if day.date != date { return @close_day() }
+  if not day.is_practice { @advance_to(clock) }
 }
 
 pub fn Lodge.advance_to(edit self, minute: Minute) {
   if edit @day is some(day) { day.now = max(day.now, minute) }
 }
 
+// A real day can't be ended while anything is on, or the next one's prompts could overload the
+// system.
+pub fn Lodge.end_day(edit self) -> Bool {
+  day = @day else return false
+  if not day.is_practice and @entries.any(entry => entry.is_on()) { return false }
+  @close_day()
+  true
+}
+
 // Forgets the day, apart from which chores had to wait. A practice day leaves no trace.
-pub fn Lodge.close_day(edit self) {
+fn Lodge.close_day(edit self) {
   day = @day else return
   @entries = @entries.map(entry => {
     is_left = entry.chore.kind == :can_wait and entry.job(day.guests(), day.now).minutes > 0

@@ -81,7 +81,7 @@ test "what had to wait is remembered on the next day, unless it was practice" {
     Morning { sky: :clear, battery: 50, guests: 2 },
     is_practice: true,
   )
-  lodge.catch_up(friday, at(12))
+  lodge.catch_up(saturday, at(12))
   expect lodge.day?.now == at(6) and lodge.finish(washing)
   lodge.close_day()
   expect lodge.entries[washing].was_put_off and lodge.entries[washing].today == Progress {}

@@ -22,6 +22,14 @@ fn begin() {
   state.change("starting the day", lodge => lodge.begin_day(clock.date, clock.minute, check))
 }
 
+fn begin_practice() {
+  (date, check) = (state.clock.date, @morning)
+  state.change(
+    "starting a practice day",
+    lodge => lodge.begin_day(date, dawn, check, is_practice: true),
+  )
+}
+
 pub view MorningCheck() {
   live ahead = preview(state.current, state.clock, @morning)
 
@@ -37,6 +45,12 @@ pub view MorningCheck() {
       <GuestCounter guests={@morning.guests} on.change={@morning.guests = value}/>
       if state.clock.minute < dusk {
         <button class="primary large" on.click={begin()}>"Start the day"</button>
+        <button class="large" on.click={begin_practice()}>"Try a practice day"</button>
+      } else {
+        <button class="primary large" on.click={begin_practice()}>"Try a practice day"</button>
+        <small class="muted">
+          "The sun has gone for today, so this plan is for a day from dawn. Come back in the morning to start a real one."
+        </small>
       }
     </section>
     <div class="panel stack">

@@ -4,6 +4,7 @@ import ../state
 import ./agenda { Agenda }
 import ./morning { MorningCheck }
 import ./now { Now }
+import ./practice_bar { PracticeBar }
 import ./timeline { Timeline }
 import ./tonight { Tonight }
 import ./updates { Updates }
@@ -15,10 +16,12 @@ pub view Today() {
 }
 
 view UnderWay(guide: Guide) {
+  if guide.day.is_practice { <PracticeBar guide={guide}/> }
   <div class="spread">
     <div class="stack">
       <Now guide={guide}/>
       <Agenda guide={guide}/>
+      if not guide.day.is_practice { <EndDay guide={guide}/> }
     </div>
     <div class="stack">
       <Updates today={guide}/>
@@ -28,4 +31,16 @@ view UnderWay(guide: Guide) {
       </div>
     </div>
   </div>
+}
+
+view EndDay(guide: Guide) {
+  is_any_on = guide.lines.any(line => line.entry.is_on())
+
+  <button
+    class.primary={guide.is_night()}
+    disabled={is_any_on}
+    on.click={state.change("ending the day", lodge => lodge.end_day())}
+  >
+    if is_any_on { "Switch everything off to end the day" } else { "End the day" }
+  </button>
 }

@@ -1,0 +1,45 @@
+import test_tabs { css, wait }
+import ./browsing { open_at_dawn, open_at_night, prompts, rows, start_clear_day, tonight }
+
+with test_tabs
+
+test "after dusk there's only practice, whose clock moves by hand" {
+  tab = open_at_night()
+  expect not tab.is_visible("Start the day") and rows(tab)[0] == "8:45–9:45"
+  tab.click("Try a practice day")
+  wait(5m)
+  expect tab.is_visible("Practice day, 6:00")
+  tab.click("Skip to 7:00")
+  expect prompts(tab)[0] == "Switch on: Freezer"
+  tab.click("Freezer is on")
+  tab.click("End practice")
+  expect tab.is_visible("Morning check") and rows(tab)[3] == "7:00–9:30"
+}
+
+test "a played day does every chore, and can be paused and undone" {
+  tab = open_at_dawn()
+  tab.click("Try a practice day")
+  tab.click("Play")
+  wait(1100ms)
+  tab.click("Pause")
+  wait(5s)
+  expect tab.is_visible("Practice day, 6:30")
+
+  tab.click("Play")
+  wait(40s)
+  expect tab.is_visible("Practice day, 18:00") and rows(tab).all(row => row == "Done")
+  expect prompts(tab) == ["The sun has gone, so the battery is for the lamps now."]
+  expect tonight(tab)[2] == "99%" and tab.count(css(".bar.past")) == 9
+  tab.click("Undo")
+  expect tab.is_visible("Practice day, 6:30")
+}
+
+test "a real day ends only when everything is off" {
+  tab = start_clear_day()
+  wait(1h + 5s)
+  tab.click("Freezer is on")
+  expect tab.is_disabled("Switch everything off to end the day")
+  tab.click("Undo")
+  tab.click("End the day")
+  expect tab.is_visible("Morning check")
+}

@@ -1,0 +1,26 @@
+// A practice day, whose clock is moved by hand. None of this touches a real day.
+import ./guide
+import ./lodge { Lodge }
+import ./prompts
+
+// Moves the clock on by that many minutes, but not past the next switch.
+pub fn move_on(edit lodge: Lodge, minutes: Size) -> Bool {
+  today = guide.of(lodge) else return false
+  if not today.day.is_practice or today.is_night() { return false }
+  lodge.advance_to(min(today.day.now + minutes, prompts.next_change(today.plan)))
+  true
+}
+
+// Acts as a family would who do all that they're asked, and then moves on.
+pub fn play(edit lodge: Lodge, minutes: Size) -> Bool {
+  today = guide.of(lodge) else return false
+  if not today.day.is_practice { return false }
+  for booking in prompts.to_switch_off(today.plan) { _ = lodge.switch_off(booking.job.id) }
+  for line in today.by_hand() {
+    if line.entry.chore.kind != :extra or today.is_water_ready() { _ = lodge.finish(line.id) }
+  }
+
+  advice = lodge.advice() else return false
+  for booking in prompts.to_switch_on(advice.plan) { _ = lodge.switch_on(booking.job.id) }
+  move_on(edit lodge, minutes)
+}
