@@ -27,6 +27,7 @@ main { padding-bottom: 3rem }
 .masthead { display: flex; flex-wrap: wrap; align-items: center; gap: .25rem 1rem; padding-block: .7rem }
 .masthead h1 { flex: 1; margin: 0; font-size: 1.25rem; white-space: nowrap }
 .masthead h1 svg { display: inline; width: 1.4rem; height: 1.4rem; margin-inline-end: .45rem; color: var(--primary-text); vertical-align: -.2rem }
+.masthead [role=tablist] { margin: 0 }
 .masthead em { font-weight: 400; color: var(--primary-text) }
 
 .panel { min-width: 0; padding: clamp(.85rem, 2vw, 1.25rem); border: 1px solid var(--border); border-radius: 14px; background: var(--card) }
@@ -46,3 +47,18 @@ button.large { height: 3rem; font-size: 1.05rem }
 .item > div { display: grid; flex: 1; min-width: 0; line-height: 1.3 }
 .item b { font-weight: 600; overflow-wrap: anywhere }
 .item small { font-size: .8rem; color: var(--muted-foreground) }
+
+.intro { display: flex; flex-wrap: wrap; align-items: end; justify-content: space-between; gap: .75rem 2rem; margin-block: .5rem 1.1rem }
+.intro h2 { margin: 0; font-family: var(--font-heading); font-size: 1.7rem }
+.intro p { max-width: 46rem; margin: .2rem 0 0; color: var(--muted-foreground) }
+
+/* Fields that sit side by side where there's room. */
+.fields { display: grid; grid-template-columns: repeat(auto-fit, minmax(9rem, 1fr)); align-items: start; gap: .9rem }
+input:user-invalid { border-color: var(--destructive) }
+
+@media (max-width: 40rem) {
+  .masthead { column-gap: 0 }
+  .masthead h1 { font-size: 1.1rem }
+  .masthead [role=tablist] { order: 1; flex-basis: 100% }
+  .masthead [role=tab] { flex: 1 }
+}

@@ -92,3 +92,12 @@ pub fn Entry.switch_off(edit self, now: Minute) {
 pub fn Entry.mark_done(edit self, guests: Guests) {
   @today.minutes_done = max(@today.minutes_done, @chore.minutes_for(guests))
 }
+
+// A chore that's finished for today stays finished, and half of a chore doesn't count toward a
+// cycle.
+pub fn Entry.rewrite(edit self, chore: Chore, guests: Guests) {
+  was_finished = @today.minutes_done > 0 and @today.minutes_done >= @chore.minutes_for(guests)
+  if chore.is_cycle and not @chore.is_cycle { @today.minutes_done = 0 }
+  @chore = chore
+  if was_finished { @mark_done(guests) }
+}

@@ -47,3 +47,15 @@ test "an announced time is forgotten after half an hour" {
   expect pump.job(4, at(9, minute: 30)).expected_at == at(9)
   expect pump.job(4, at(9, minute: 31)).expected_at is none
 }
+
+test "editing a finished chore doesn't bring it back, and a half-done one restarts as a cycle" {
+  var purifier = entry(is_cycle: true)
+  purifier.mark_done(4)
+  purifier.rewrite(Chore { ..purifier.chore, minutes: 45 }, 4)
+  expect purifier.job(4, at(9)).minutes == 0
+
+  var pump = entry(is_cycle: false)
+  pump.today.minutes_done = 20
+  pump.rewrite(Chore { ..pump.chore, is_cycle: true }, 4)
+  expect pump.job(4, at(9)).minutes == 50
+}

@@ -1,7 +1,7 @@
 // All that the page knows and saves. Only this file can change it.
 import json { Json }
 import time { Date }
-import ./chore { Chore }
+import ./chore { Chore, Kind }
 import ./day { Day, Morning, Report, Stint }
 import ./entry { Entry, Progress }
 import ./planner { Advice }
@@ -174,5 +174,41 @@ pub fn Lodge.set_skipped(edit self, id: Int, is_skipped: Bool) -> Bool {
   }
 
   @entries[index].today.is_skipped = is_skipped
+  true
+}
+
+// The list of chores
+
+pub fn Lodge.add_chore(edit self, chore: Chore) -> Bool {
+  @entries.push(Entry { id: @next_id, chore })
+  @next_id += 1
+  @replan()
+  true
+}
+
+// This refuses a chore that's on, since its watts and its end are already settled.
+pub fn Lodge.edit_chore(edit self, id: Int, chore: Chore) -> Bool {
+  index = @index_of(id) else return false
+  if @entries[index].is_on() { return false }
+  @entries[index].rewrite(chore, @day?.guests() else 0)
+  @replan()
+  true
+}
+
+pub fn Lodge.remove_chore(edit self, id: Int) -> Bool {
+  index = @index_of(id) else return false
+  if @entries[index].is_on() { return false }
+  _ = @entries.remove(index)
+  @replan()
+  true
+}
+
+// Puts a chore in a group, ahead of another or else last.
+pub fn Lodge.move_chore(edit self, id: Int, kind: Kind, before: Int?) -> Bool {
+  index = @index_of(id) else return false
+  var moved = @entries.remove(index)
+  moved.chore.kind = kind
+  @entries.insert(@entries.find_where(entry => entry.id == before) else @entries.size, moved)
+  @replan()
   true
 }

@@ -45,8 +45,7 @@ table ranking(kind: Kind, can_be_done_by_hand: Bool, was_put_off: Bool) -> Int {
 
 // The times for a job, and what stops it from having more.
 fn propose(plan: Plan, job: Job) -> (List<Span>, Obstacle?) {
-  system = plan.outlook.system
-  if system.standby_watts + job.chore.watts > system.watt_limit { return ([], :too_strong) }
+  if job.chore.watts > plan.outlook.system.spare_watts() { return ([], :too_strong) }
   not_before = earliest_start(plan, job) else return ([], :water_first)
 
   var search = Search(plan, job, not_before)

@@ -19,6 +19,9 @@ pub data System {
   lamp_hours: LampHours,
 }
 
+// The most that the chores can draw between them.
+pub fn System.spare_watts(self) -> Int { @watt_limit - @standby_watts }
+
 pub fn System.capacity(self) -> Energy { @battery_watt_hours * 60 }
 
 pub fn System.charge_at(self, percent: Percent) -> Energy {
