@@ -3,11 +3,13 @@ import widgets/tabs
 import widgets/toasts
 import ./state
 import ./views/chores { Chores }
+import ./views/power { Power }
 import ./views/today { Today }
 
 table Screen | label: Str {
   today      | "Today"
   chores     | "Chores"
+  power      | "Power"
 }
 
 view Page() {
@@ -33,6 +35,7 @@ view Page() {
       match @screen {
         :today => <Today/>
         :chores => <Chores/>
+        :power => <Power/>
       }
     </tabs.Panel>
   </main>

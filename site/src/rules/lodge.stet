@@ -177,7 +177,15 @@ pub fn Lodge.set_skipped(edit self, id: Int, is_skipped: Bool) -> Bool {
   true
 }
 
-// The list of chores
+// The system and the list of chores
+
+// This refuses a system that can't carry what's on now.
+pub fn Lodge.set_system(edit self, system: System) -> Bool {
+  if @watts_now() - @system.standby_watts > system.spare_watts() { return false }
+  @system = system
+  @replan()
+  true
+}
 
 pub fn Lodge.add_chore(edit self, chore: Chore) -> Bool {
   @entries.push(Entry { id: @next_id, chore })

@@ -7,8 +7,8 @@ pub fn range_of(span: Span) -> Range { Range { low: span.from / 60, high: span.t
 pub fn span_of(hours: Range) -> Span { Span { from: hours.low * 60, to: hours.high * 60 } }
 
 // Picks whole hours between dawn and dusk.
-pub view HoursField(label: Str, edit hours: Range) {
-  <div class="hours">
+pub view HoursField(label: Str, edit hours: Range, ...div) {
+  <div ...>
     <p>"{label} " <b>{words.span(span_of(@hours))}</b></p>
     <range_slider.Slider
       aria-label={label}

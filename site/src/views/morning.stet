@@ -9,7 +9,7 @@ import ./timeline { Timeline }
 import ./tonight { Tonight }
 
 // This outlasts the view, so that it isn't lost by a look at another tab.
-var morning = Morning { sky: :clear, battery: 45, guests: 6 }
+pub var morning = Morning { sky: :clear, battery: 45, guests: 6 }
 
 // After dusk, this looks ahead to the next dawn.
 fn preview(take lodge: Lodge, clock: WallClock, check: Morning) -> Guide {

@@ -1,0 +1,52 @@
+import test_tabs { BrowserTab, css, wait }
+import ./browsing { listed, open_at_dawn, rows, start_clear_day, tonight }
+
+with test_tabs
+
+fn set(tab: BrowserTab, field: Str, text: Str) {
+  tab.type(field, text)
+  tab.press("tab")
+}
+
+test "the reserve is added up from the fields" {
+  tab = open_at_dawn()
+  tab.click("Power")
+  expect tab.texts(css(".reserve dd")) == ["540 Wh", "240 Wh", "720 Wh", "1,500 Wh"]
+  set(tab, "Capacity (Wh)", "5000")
+  set(tab, "Floor (%)", "30")
+  set(tab, "Always on (W)", "10")
+  set(tab, "House lamps (W)", "40")
+  set(tab, "For each guest (W)", "7")
+  set(tab, "Hours a night", "5")
+  expect tab.texts(css(".reserve dd")) == ["410 Wh", "120 Wh", "1,500 Wh", "2,030 Wh"]
+  tab.reload()
+  expect tonight(tab)[3] == "41%"
+}
+
+test "the panels and their hours set the sun's curve, and Undo puts the slider back" {
+  tab = open_at_dawn()
+  tab.click("Power")
+  set(tab, "Panels (W)", "2000")
+  set(tab, "Until hour", "12")
+  tab.click("Today")
+  curve = (tab.attribute(css(".sun-edge"), "points") else "").split(' ').list()
+  expect curve[120] == "480,-750" and curve[360] == "720,-150"
+  tab.click("Power")
+  tab.click("Undo")
+  expect tab.value("Until hour") == "17"
+}
+
+test "the limit can't go below what's on, and a lower one rules out the heavy chores" {
+  tab = start_clear_day()
+  wait(1h + 5s)
+  tab.click("Freezer is on")
+  tab.click("Power")
+  set(tab, "Watt limit (W)", "139")
+  expect tab.is_visible("That wasn’t saved, since what’s on now would be over the watt limit.")
+  expect tab.value("Watt limit (W)") == "1000"
+  set(tab, "Watt limit (W)", "140")
+  tab.click("Today")
+  expect listed(tab, "By hand today")[1]
+    == "In place of Spring pump. It draws more than the system can give."
+  expect rows(tab)[3..5] == ["On until 9:30", "9:30–11:30"]
+}
