@@ -20,7 +20,7 @@
 .kind-extra { --kind: var(--extra) }
 .kind-can_wait { --kind: var(--can-wait) }
 
-body { background: var(--paper); font-variant-numeric: tabular-nums }
+html, body { background: var(--paper); font-variant-numeric: tabular-nums }
 .masthead, main { max-width: 78rem; margin-inline: auto; padding-inline: clamp(.75rem, 2.5vw, 1.5rem) }
 main { padding-bottom: 3rem }
 
@@ -35,18 +35,21 @@ main { padding-bottom: 3rem }
 
 /* A narrow column to act in, and a wide one to look at. */
 .spread { display: grid; grid-template-columns: 25rem minmax(0, 1fr); align-items: start; gap: 1rem }
+.side { display: grid; grid-template-columns: minmax(0, 1fr); gap: 1rem }
 
 @media (max-width: 62rem) {
   .spread { grid-template-columns: minmax(0, 1fr) }
+  .spread > .side { display: contents }
+  .side > .last { order: 1 }
 }
-
-button.large { height: 3rem; font-size: 1.05rem }
 
 /* A chore in a list: its emblem, its words and then its buttons. */
 .item { display: flex; align-items: center; gap: .7rem; margin: 0 }
 .item > div { display: grid; flex: 1; min-width: 0; line-height: 1.3 }
 .item b { font-weight: 600; overflow-wrap: anywhere }
 .item small { font-size: .8rem; color: var(--muted-foreground) }
+
+dialog { width: 36rem }
 
 .intro { display: flex; flex-wrap: wrap; align-items: end; justify-content: space-between; gap: .75rem 2rem; margin-block: .5rem 1.1rem }
 .intro h2 { margin: 0; font-family: var(--font-heading); font-size: 1.7rem }

@@ -18,7 +18,7 @@ test "a chore that's added is saved, and gets its place in the plan" {
   tab.click("Chores")
   tab.click("Add a chore")
   fill(tab, " Butter churn ", "200", "20")
-  tab.type("Plus, for each guest", "5")
+  tab.type("Minutes more a guest", "5")
   tab.type("From hour", "14")
   tab.click("It’s a cycle that can’t be interrupted")
   tab.click("Save")

@@ -50,3 +50,14 @@ test "a mistaken tap can be undone, but not over another tab's work" {
   tab.click("Undo")
   expect tab.is_disabled("Undo") and tab.texts(css(".draw")) == ["140 of 1,000 W"]
 }
+
+test "the scene shows the time, the sky and the battery" {
+  tab = start_clear_day()
+  expect tab.texts(css(".scene :is(h2, p)")) == ["6:00", "Clear · 6 guests · battery about 45%"]
+  expect tab.count(css(".scene.twilight.clear")) == 1
+  tab.click("Rain or snow")
+  wait(1h + 5s)
+  expect tab.texts(css(".scene :is(h2, p)"))
+    == ["7:00", "Rain or snow · 6 guests · battery about 44%"]
+  expect tab.count(css(".scene.day.storm")) == 1
+}

@@ -2,7 +2,7 @@
 import ./system { System }
 import ./units { dawn, dusk }
 
-const noon = 12 * 60
+pub const noon = 12 * 60
 
 // Panels give less than their label says, because of heat, dust and wiring.
 const panel_percent = 75

@@ -14,8 +14,8 @@ pub view Agenda(guide: Guide) {
   <Settled lines={guide.settled()}/>
 }
 
-view Group(title: Str, children: view()) {
-  <section class="panel" aria-label={title}>
+view Group(title: Str, children: view(), is_last: Bool = false) {
+  <section class="panel" class.last={is_last} aria-label={title}>
     <h2>{title}</h2>
     <ul tabindex="-1">children()</ul>
   </section>
@@ -106,7 +106,7 @@ fn shortfall(line: Line) -> Text {
 view Settled(lines: [Line]) {
   if lines.is_empty() { return }
 
-  <Group title="Off the list">
+  <Group title="Off the list" is_last={true}>
     for line in lines {
       (id, chore) = (line.id, line.entry.chore)
       <li class="item settled">

@@ -78,7 +78,7 @@ pub view ChoreForm(entry: Entry?, on.close) {
         <label>"Watts" <input inputmode="numeric" value={edit @watts}/></label>
         <label>"Minutes a day" <input inputmode="numeric" value={edit @minutes}/></label>
         <label>
-          "Plus, for each guest" <input inputmode="numeric" value={edit @minutes_per_guest}/>
+          "Minutes more a guest" <input inputmode="numeric" value={edit @minutes_per_guest}/>
         </label>
       </div>
       if @watts is some(draw) and draw > state.current.system.spare_watts() {

@@ -33,7 +33,9 @@ pub view Chores() {
   <header class="intro">
     <div>
       <h2>"The lodge’s chores"</h2>
-      <p>"Drag a chore to another group, or higher up to give it an earlier turn at the power."</p>
+      <p>
+        "Drag a chore to another group, or higher up for an earlier turn at the power. Water and needs that can’t be done by hand always get the first turn."
+      </p>
     </div>
     <button class="primary" on.click={@form = :adding}>
       <Icon name={icons.plus}/>"Add a chore"

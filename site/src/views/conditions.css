@@ -4,7 +4,7 @@
 .skies { display: grid; grid-template-columns: repeat(5, 1fr); gap: .3rem }
 .skies button {
   flex-direction: column; justify-content: start; gap: .25rem;
-  height: auto; min-width: 0; padding: .55rem .1rem .4rem;
+  height: auto; min-width: 0; padding: .55rem .3rem .4rem;
   font-size: .75rem; line-height: 1.15; white-space: normal;
 }
 .skies button :global(svg) { width: 1.5rem; height: 1.5rem }

@@ -5,8 +5,10 @@ import ../rules/lodge { Lodge }
 import ../rules/units { dawn, dusk }
 import ../state { WallClock }
 import ./conditions { BatterySlider, GuestCounter, SkyPicker }
+import ./scene { Scene }
 import ./timeline { Timeline }
 import ./tonight { Tonight }
+import ./words
 
 // This outlasts the view, so that it isn't lost by a look at another tab.
 pub var morning = Morning { sky: :clear, battery: 45, guests: 6 }
@@ -33,6 +35,12 @@ fn begin_practice() {
 pub view MorningCheck() {
   live ahead = preview(state.current, state.clock, @morning)
 
+  <Scene
+    sky={@morning.sky}
+    minute={state.clock.minute}
+    title="Namaste"
+    subtitle="Time the day’s chores to the sun, and keep enough in the battery for tonight’s lamps."
+  />
   <div class="spread">
     <section class="panel stack" aria-label="Morning check">
       <h2>"Morning check"</h2>
@@ -43,19 +51,28 @@ pub view MorningCheck() {
         on.slide={@morning.battery = value}
       />
       <GuestCounter guests={@morning.guests} on.change={@morning.guests = value}/>
-      if state.clock.minute < dusk {
-        <button class="primary large" on.click={begin()}>"Start the day"</button>
-        <button class="large" on.click={begin_practice()}>"Try a practice day"</button>
-      } else {
-        <button class="primary large" on.click={begin_practice()}>"Try a practice day"</button>
-        <small class="muted">
-          "The sun has gone for today, so this plan is for a day from dawn. Come back in the morning to start a real one."
-        </small>
-      }
+      <Begin minute={state.clock.minute}/>
     </section>
     <div class="panel stack">
       <Tonight guide={@ahead}/>
       <Timeline guide={@ahead}/>
     </div>
   </div>
+}
+
+view Begin(minute: Int) {
+  <div class="begin">
+    if minute < dusk {
+      <button class="primary" on.click={begin()}>"Start the day"</button>
+    }
+    <button class.primary={minute == dusk} on.click={begin_practice()}>"Try a practice day"</button>
+  </div>
+  <p>
+    if minute == dusk {
+      "The sun has gone, so this is how a day from dawn would go. A real one can start in the morning."
+    } else {
+      "This plan runs from {words.time(minute)}, with every appliance off. A practice day starts at dawn, and you move its clock."
+    }
+  </p>
+  <p>"The page comes with an example lodge. Make it yours under Chores and Power."</p>
 }

@@ -5,9 +5,11 @@ import ./agenda { Agenda }
 import ./morning { MorningCheck }
 import ./now { Now }
 import ./practice_bar { PracticeBar }
+import ./scene { Scene }
 import ./timeline { Timeline }
 import ./tonight { Tonight }
 import ./updates { Updates }
+import ./words
 
 pub view Today() {
   live today = guide.of(state.current)
@@ -16,14 +18,24 @@ pub view Today() {
 }
 
 view UnderWay(guide: Guide) {
+  day = guide.day
+  guests = day.guests().with_noun("guest", "guests")
+  when = if guide.is_night() { " at dusk" } else { "" }
+
+  <Scene
+    sky={day.sky()}
+    minute={day.now}
+    title={if guide.is_night() { "Lamps on" } else { words.time(day.now) }}
+    subtitle="{day.sky().label} · {guests} · battery about {guide.percent_now()}%{when}"
+  />
   if guide.day.is_practice { <PracticeBar guide={guide}/> }
   <div class="spread">
-    <div class="stack">
+    <div class="side">
       <Now guide={guide}/>
       <Agenda guide={guide}/>
       if not guide.day.is_practice { <EndDay guide={guide}/> }
     </div>
-    <div class="stack">
+    <div class="side">
       <Updates today={guide}/>
       <div class="panel stack">
         <Tonight guide={guide}/>
@@ -37,6 +49,7 @@ view EndDay(guide: Guide) {
   is_any_on = guide.lines.any(line => line.entry.is_on())
 
   <button
+    class="last"
     class.primary={guide.is_night()}
     disabled={is_any_on}
     on.click={state.change("ending the day", lodge => lodge.end_day())}
