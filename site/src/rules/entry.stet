@@ -68,6 +68,19 @@ pub fn Entry.job(self, guests: Guests, now: Minute) -> Job {
   Job { id: @id, chore: @chore, minutes, is_on: @is_on(), was_put_off: @was_put_off, expected_at }
 }
 
+// The second cycle that's owed to guests who have come while this one runs. It's planned for at
+// once, so that no optional chore is offered the power that it will need.
+pub fn Entry.next_cycle(self, guests: Guests) -> Job? {
+  claim if result is some(job) { not job.is_on }
+
+  running = try @today.running
+  owed = @chore.minutes_for(guests) - running.need
+  if not @chore.is_cycle or owed <= 0 { return none }
+  from = (running.since + running.minutes).clamp(@chore.window.from, @chore.window.to)
+  chore = Chore { ..@chore, window: Span { from, to: @chore.window.to } }
+  Job { id: @id, chore, minutes: @chore.minutes + owed, was_put_off: @was_put_off }
+}
+
 // The time for which it has been on, if it is.
 pub fn Entry.stint(self, until: Minute) -> Stint? {
   running = try @today.running

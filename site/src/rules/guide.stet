@@ -5,7 +5,7 @@ import ./entry { Entry }
 import ./lodge { Lodge }
 import ./plan { Plan }
 import ./search { Obstacle }
-import ./units { Energy }
+import ./units { Energy, Span }
 
 pub type Outcome =
   | powered
@@ -18,7 +18,15 @@ pub type Outcome =
   | skipped
   | not_needed
 
-pub data Line { key id: Int, entry: Entry, booking: Booking, outcome: Outcome, past: List<Stint> }
+// `ahead` has the booking's times, and those of a second cycle if there's to be one.
+pub data Line {
+  key id: Int,
+  entry: Entry,
+  booking: Booking,
+  outcome: Outcome,
+  past: List<Stint>,
+  ahead: List<Span>,
+}
 
 pub fn Line.obstacle(self) -> Obstacle? {
   match @outcome {
@@ -43,18 +51,14 @@ pub fn of(lodge: Lodge) -> Guide? {
   stints = day.stints + running
   var lines = List.filled_by(lodge.entries.size, index => {
     (entry, booking) = (lodge.entries[index], advice.plan.bookings[index])
-    outcome = if advice.obstacles.get(entry.id) is some(obstacle) {
-      fallback(booking, obstacle)
-    } else {
-      progress(entry, booking)
-    }
-
+    own = advice.plan.bookings.filter(other => other.job.id == entry.id)
     Line {
       id: entry.id,
       entry,
       booking,
-      outcome,
+      outcome: outcome_of(entry, booking, advice.obstacles.get(entry.id)),
       past: stints.filter(stint => stint.id == entry.id),
+      ahead: own.flat_map(other => other.spans),
     }
   })
 
@@ -63,8 +67,12 @@ pub fn of(lodge: Lodge) -> Guide? {
   Guide { day, plan: advice.plan, lines, watts_now: lodge.watts_now(), charges }
 }
 
-fn progress(entry: Entry, booking: Booking) -> Outcome {
-  if booking.job.minutes > 0 { return :powered }
+fn outcome_of(entry: Entry, booking: Booking, obstacle: Obstacle?) -> Outcome {
+  if booking.job.is_under_way() { return :powered }
+  if booking.job.minutes > 0 {
+    return if obstacle is some(reason) { fallback(booking, reason) } else { :powered }
+  }
+
   if entry.is_skipped() { return :skipped }
   if entry.is_on() or entry.today.minutes_done > 0 { :done } else { :not_needed }
 }
@@ -99,7 +107,7 @@ pub fn Guide.percent_at_dusk(self) -> Int {
 pub fn Guide.is_night(self) -> Bool { @day.now == units.dusk }
 
 pub fn Guide.is_water_ready(self) -> Bool {
-  @lines.all(line => line.entry.chore.kind != :water or line.booking.job.minutes == 0)
+  @plan.bookings.all(booking => booking.job.chore.kind != :water or booking.job.minutes == 0)
 }
 
 pub fn Guide.line(self, id: Int) -> Line {

@@ -1,13 +1,14 @@
 // All that the page knows and saves. Only this file can change it.
 import json { Json }
 import time { Date }
+import ./booking { Job }
 import ./chore { Chore, Kind }
 import ./day { Day, Morning, Report, Stint }
 import ./entry { Entry, Progress }
 import ./planner { Advice }
 import ./prompts
 import ./system { System }
-import ./units { Minute }
+import ./units { Guests, Minute }
 
 pub type Lodge {
   pub readonly system: System,
@@ -47,13 +48,21 @@ pub fn Lodge.advice(self) -> Advice? {
     outlook.system == @system
       and outlook.guests == day.guests()
       and outlook.now == day.now
-      and jobs == @entries.map(entry => entry.job(day.guests(), day.now))
+      and jobs == @jobs(day.guests(), day.now)
   }
 
   day = try @day
-  guests = day.guests()
-  jobs = @entries.map(entry => entry.job(guests, day.now))
-  planner.advise(day.outlook(@system, @running(day.now)), jobs)
+  planner.advise(day.outlook(@system, @running(day.now)), @jobs(day.guests(), day.now))
+}
+
+// There's a job for each entry, in order, and then any second cycles.
+fn Lodge.jobs(self, guests: Guests, now: Minute) -> List<Job> {
+  claim result.sum(job => job.watts_now()) == @entries.sum(entry => entry.watts_now())
+  claim result.size >= @entries.size
+  claim every index, entry in @entries { result[index] == entry.job(guests, now) }
+
+  @entries.map(entry => entry.job(guests, now))
+    + @entries.filter_map(entry => entry.next_cycle(guests))
 }
 
 // The day

@@ -100,3 +100,14 @@ test "a saved lodge reads back, unless what's on is over its limit" {
   expect json.try_decode<Lodge>(saved) == lodge
   expect json.try_decode<Lodge>(saved.replace(`"watt_limit":1000`, `"watt_limit":21`)) is none
 }
+
+test "guests who come during a cycle have their second one planned at once, ahead of the extras" {
+  var lodge = lodge_at(at(6), :clear, 45)
+  obey_until(edit lodge, at(7, minute: 30))
+  lodge.report(:guests(8))
+  plan = plan_of(lodge)
+  second = plan.bookings[9]
+  expect second.job.chore.name == "UV purifier" and second.minutes() == 40
+  expect at(8, minute: 15) <= second.spans[0].from
+    and second.spans[0].to <= plan.bookings[5].spans[0].from
+}

@@ -37,8 +37,8 @@ pub fn load(guide: Guide, up_to: Kind) -> List<Point> {
 }
 
 fn watts_at(line: Line, minute: Int) -> Int {
-  line.booking.watts_at(minute)
-    + line.past.sum(stint => if stint.span.covers(minute) { stint.watts } else { 0 })
+  if line.ahead.any(span => span.covers(minute)) { return line.entry.chore.watts }
+  line.past.sum(stint => if stint.span.covers(minute) { stint.watts } else { 0 })
 }
 
 // This is in tenths of a percent, which keeps the line smooth.

@@ -77,7 +77,7 @@ view BatteryChart(guide: Guide) {
 }
 
 view ChoreRow(line: Line, now: Int) {
-  (chore, spans) = (line.entry.chore, line.booking.spans)
+  chore = line.entry.chore
 
   <li class="lane kind-{chore.kind.name}">
     <p class="caption named">
@@ -85,7 +85,7 @@ view ChoreRow(line: Line, now: Int) {
     </p>
     <div class="track" class.unpowered={line.outcome is :by_hand(_)} aria-hidden="true">
       for i, stint in line.past key i { <Bar span={stint.span} is_past={true}/> }
-      for i, span in spans key i { <Bar span={span} is_past={false}/> }
+      for i, span in line.ahead key i { <Bar span={span} is_past={false}/> }
     </div>
   </li>
 }

@@ -42,7 +42,7 @@ pub table outcome(what: Outcome) -> Str {
 
 // A chore's times, or else what's to become of it.
 pub fn arrangement(line: Line, now: Int) -> Text {
-  times = line.booking.spans
+  times = line.ahead
     .map(times => {
       is_running = line.entry.is_on() and times.from == now
       if is_running { "On until {time(times.to)}" } else { span(times) }

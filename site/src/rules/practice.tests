@@ -1,0 +1,94 @@
+// Whole days with odd chores and odd events, watched from outside as the family would see them.
+import time
+import ./chore { Chore, Kind }
+import ./day { Morning, Report }
+import ./example
+import ./system
+import ./units { Span, dawn, dusk }
+
+type Step = Int where 0 <= it <= 12
+type Id = Int where 0 <= it <= 4
+
+data Sketch {
+  kind: Kind,
+  strength: Step,
+  quarters: Step,
+  per_guest: Id,
+  is_cycle: Bool,
+  has_hand_way: Bool,
+  first_hour: Step,
+}
+
+type Event =
+  | play(Step)
+  | dawdle(Step)
+  | report(Report)
+  | finish(Id)
+  | skip(Id)
+  | move(Id, Kind)
+  | limit(Step)
+
+fn chore_from(sketch: Sketch) -> Chore {
+  Chore {
+    name: "Chore",
+    kind: sketch.kind,
+    watts: 30 + sketch.strength * 80,
+    minutes: 7 + sketch.quarters * 15,
+    minutes_per_guest: sketch.per_guest,
+    is_cycle: sketch.is_cycle,
+    window: Span { from: dawn + sketch.first_hour * 20, to: dusk },
+    by_hand: if sketch.has_hand_way { "By hand" } else { "" },
+  }
+}
+
+fn apply(edit lodge: Lodge, event: Event) {
+  match event {
+    :play(steps) => for _ in 0..=steps / 4 { _ = play(edit lodge, dusk) }
+    :dawdle(steps) => lodge.advance_to(min(dusk, (lodge.day?.now else dawn) + steps * 7))
+    :report(news) => lodge.report(news)
+    :finish(id) => _ = lodge.finish(id)
+    :skip(id) => _ = lodge.set_skipped(id, true)
+    :move(id, kind) => _ = lodge.move_chore(id, kind, none)
+    :limit(steps) => _ = lodge.set_system(system.System { ..lodge.system, watt_limit: steps * 100 })
+  }
+}
+
+fn expect_sound_prompts(lodge: Lodge) {
+  today = guide.of(lodge) else panic("the day has begun")
+  guests = today.day.guests()
+  for booking in prompts.to_switch_off(today.plan) {
+    running = today.line(booking.job.id).entry.today.running else panic("it's on")
+    expect not booking.job.chore.is_cycle or today.day.now >= running.since + running.minutes
+  }
+
+  // Every prompt can be obeyed, in any order, and obeying it doesn't bring a prompt to switch off.
+  var obeyed = lodge
+  to_start = prompts.to_switch_on(today.plan)
+  for booking in to_start.reversed() {
+    expect obeyed.switch_on(booking.job.id)
+    if booking.job.chore.kind.is_optional { expect today.has_reserve() }
+    if booking.job.chore.kind == :extra {
+      water = lodge.entries.filter(entry => entry.chore.kind == :water)
+      expect water.all(entry => entry.today.minutes_done >= entry.chore.minutes_for(guests))
+    }
+  }
+
+  if not to_start.is_empty() {
+    after = obeyed.advice() else panic("the day has begun")
+    expect prompts.to_switch_off(after.plan).is_empty()
+  }
+}
+
+test "whatever happens in a day, the prompts are sound" (
+  sketches: [Sketch; 5],
+  morning: Morning,
+  events: [Event; 10],
+) {
+  set_time_limit(120s)
+  var lodge = Lodge(example.solar, sketches.map(chore_from))
+  lodge.begin_day(time.Date { year: 2027, month: 1, day: 8 }, dawn, morning, is_practice: true)
+  for event in events {
+    apply(edit lodge, event)
+    expect_sound_prompts(lodge)
+  }
+}
