@@ -63,7 +63,7 @@ test "a chore can be skipped and brought back, but drinking water can't" {
 test "a chore that finishes early isn't prompted again" {
   tab = start_clear_day()
   wait(75m + 5s)
-  tab.click("UV purifier is on")
+  tab.click("Switch on UV purifier")
   wait(10m)
   choose(tab, "UV purifier", "It finished early, and is off")
   expect rows(tab)[1] == "Done" and not prompts(tab).has("Switch on: UV purifier")

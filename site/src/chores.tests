@@ -80,7 +80,7 @@ test "a chore that's on can't be changed, even from a form that was already open
   wait(1h + 5s)
   tab.click("Chores")
   tab.click("Edit Freezer")
-  open_at_dawn().click("Freezer is on")
+  open_at_dawn().click("Switch on Freezer")
   tab.click("Remove")
   expect tab.is_visible("This chore has been switched on or removed in the meantime.")
   tab.click("Cancel")

@@ -13,8 +13,8 @@ test "prompts follow the device's clock, and the load follows the switches" {
     "Switch on: Radio and torches",
     "40 W until 9:00.",
   ]
-  tab.click("Freezer is on")
-  tab.click("Radio and torches is on")
+  tab.click("Switch on Freezer")
+  tab.click("Switch on Radio and torches")
   expect tab.texts(css(".draw")) == ["180 of 1,000 W"]
   expect prompts(tab) == ["No switch to touch until 7:15."]
   tab.reload()
@@ -24,7 +24,7 @@ test "prompts follow the device's clock, and the load follows the switches" {
 test "a cycle that's started late still gets its whole time, and is switched off first" {
   tab = start_clear_day()
   wait(82m + 5s)
-  tab.click("UV purifier is on")
+  tab.click("Switch on UV purifier")
   expect tab.texts(css(".running small")) == ["On until 8:22 · don’t interrupt"]
   wait(59m)
   expect not tab.is_visible("UV purifier is off")
@@ -39,13 +39,13 @@ test "a cycle that's started late still gets its whole time, and is switched off
 test "a mistaken tap can be undone, but not over another tab's work" {
   tab = start_clear_day()
   wait(1h + 5s)
-  tab.click("Freezer is on")
+  tab.click("Switch on Freezer")
   tab.click("Undo")
-  expect tab.is_visible("Undone: switching on Freezer") and tab.is_visible("Freezer is on")
+  expect tab.is_visible("Undone: switching on Freezer") and tab.is_visible("Switch on Freezer")
 
   other = open_at_dawn()
-  other.click("Freezer is on")
-  tab.click("Radio and torches is on")
+  other.click("Switch on Freezer")
+  tab.click("Switch on Radio and torches")
   expect other.texts(css(".draw")) == ["180 of 1,000 W"] and other.is_disabled("Undo")
   tab.click("Undo")
   expect tab.is_disabled("Undo") and tab.texts(css(".draw")) == ["140 of 1,000 W"]
@@ -60,4 +60,13 @@ test "the scene shows the time, the sky and the battery" {
   expect tab.texts(css(".scene :is(h2, p)"))
     == ["7:00", "Rain or snow · 6 guests · battery about 44%"]
   expect tab.count(css(".scene.day.storm")) == 1
+}
+
+test "a double tap answers one prompt, and not the one that takes its place" {
+  tab = start_clear_day()
+  wait(1h + 5s)
+  first = tab.bounding_box("Switch on Freezer")
+  tab.double_click("Switch on Freezer")
+  expect tab.bounding_box("Switch on Radio and torches").overlaps(first)
+  expect tab.texts(css(".running b")) == ["Freezer"]
 }

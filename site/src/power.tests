@@ -39,7 +39,7 @@ test "the panels and their hours set the sun's curve, and Undo puts the slider b
 test "the limit can't go below what's on, and a lower one rules out the heavy chores" {
   tab = start_clear_day()
   wait(1h + 5s)
-  tab.click("Freezer is on")
+  tab.click("Switch on Freezer")
   tab.click("Power")
   set(tab, "Watt limit (W)", "139")
   expect tab.is_visible("That wasn’t saved, since what’s on now would be over the watt limit.")

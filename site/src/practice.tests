@@ -11,7 +11,7 @@ test "after dusk there's only practice, whose clock moves by hand" {
   expect tab.is_visible("Practice day, 6:00")
   tab.click("Skip to 7:00")
   expect prompts(tab)[0] == "Switch on: Freezer"
-  tab.click("Freezer is on")
+  tab.click("Switch on Freezer")
   tab.click("End practice")
   expect tab.is_visible("Morning check") and rows(tab)[3] == "7:00–9:30"
 }
@@ -37,7 +37,7 @@ test "a played day does every chore, and can be paused and undone" {
 test "a real day ends only when everything is off" {
   tab = start_clear_day()
   wait(1h + 5s)
-  tab.click("Freezer is on")
+  tab.click("Switch on Freezer")
   expect tab.is_disabled("Switch everything off to end the day")
   tab.click("Undo")
   tab.click("End the day")

@@ -20,7 +20,7 @@ test "more trekkers need more water, so an extra that's on is switched off" {
   tab = start_clear_day()
   for chore in ["Spring pump", "UV purifier"] { choose(tab, chore, "Mark as done") }
   wait(270m + 5s)
-  tab.click("Guests’ phones is on")
+  tab.click("Switch on Guests’ phones")
   for _ in 0..4 { tab.click("One guest more") }
   expect prompts(tab)[0] == "Switch off: Guests’ phones"
   expect revision(tab).any(line => line.starts_with("Spring pump Done → "))
@@ -35,8 +35,8 @@ test "more trekkers need more water, so an extra that's on is switched off" {
 test "a low reading stops what can pause, and lets a cycle finish" {
   tab = start_clear_day()
   wait(75m + 5s)
-  tab.click("UV purifier is on")
-  tab.click("Freezer is on")
+  tab.click("Switch on UV purifier")
+  tab.click("Switch on Freezer")
   tab.click("Rain or snow")
   tab.type(css("input[type=range]"), "15")
   tab.press("tab")

@@ -1,6 +1,7 @@
 // What to do at the switches this minute.
 import icons { Icon }
-import ../rules/booking { Booking }
+import widgets/toasts
+import ../rules/booking { Booking, Job }
 import ../rules/chore { Chore }
 import ../rules/guide { Guide, Line }
 import ../rules/prompts
@@ -57,21 +58,22 @@ view Prompt(chore: Chore, title: Str, detail: Str, children: view()) {
   </article>
 }
 
-view SwitchOn(booking: Booking) {
-  (id, chore) = (booking.job.id, booking.job.chore)
-  until = "{words.watts(chore.watts)} until {words.time(booking.spans[0].to)}."
+fn switch_on(job: Job) {
+  id = job.id
+  if not state.change("switching on {job.chore.name}", lodge => lodge.switch_on(id)) {
+    toasts.show("The plan has just changed, so leave {job.chore.name} off.", kind: :warning)
+  }
+}
 
-  <Prompt
-    chore={chore}
-    title="Switch on: {chore.name}"
-    detail={if chore.is_cycle { "{until} Once started, it must run to the end." } else { until }}
-  >
-    <button
-      class="primary"
-      aria-label="{chore.name} is on"
-      on.click={state.change("switching on {chore.name}", lodge => lodge.switch_on(id))}
-    >
-      <Icon name={icons.power}/>"It’s on"
+// The tap comes before the switch, since the plan could change during a walk to it and back.
+view SwitchOn(booking: Booking) {
+  chore = booking.job.chore
+  until = "{words.watts(chore.watts)} until {words.time(booking.spans[0].to)}."
+  detail = if chore.is_cycle { "{until} Once started, it must run to the end." } else { until }
+
+  <Prompt chore={chore} title="Switch on: {chore.name}" detail={detail}>
+    <button class="primary" aria-label="Switch on {chore.name}" on.click={switch_on(booking.job)}>
+      <Icon name={icons.power}/>"Tap, then switch on"
     </button>
     <ChoreMenu job={booking.job}/>
   </Prompt>
