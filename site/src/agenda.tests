@@ -1,4 +1,4 @@
-import test_tabs { wait }
+import test_tabs { css, wait }
 import ./browsing { choose, listed, prompts, rows, start_clear_day, start_day }
 
 with test_tabs
@@ -67,4 +67,16 @@ test "a chore that finishes early isn't prompted again" {
   wait(10m)
   choose(tab, "UV purifier", "It finished early, and is off")
   expect rows(tab)[1] == "Done" and not prompts(tab).has("Switch on: UV purifier")
+}
+
+test "a chore can be brought forward, but an extra can't go ahead of the water" {
+  tab = start_clear_day()
+  choose(tab, "Washing machine", "Do it now instead")
+  expect prompts(tab)
+    == ["Switch on: Washing machine", "450 W until 7:15. Once started, it must run to the end."]
+  expect tab.texts(css(".revision li")) == ["Washing machine 10:45–12:00 → 6:00–7:15"]
+
+  choose(tab, "Guests’ phones", "Do it now instead")
+  expect tab.has_text(css(".toast"), "Guests’ phones can’t start yet")
+  expect rows(tab)[5] == "10:30–12:30"
 }

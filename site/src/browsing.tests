@@ -50,3 +50,12 @@ pub fn choose(tab: BrowserTab, chore: Str, item: Str) {
   tab.click("More for {chore}")
   tab.click(item)
 }
+
+// At seven the sun clears the ridge, and the freezer and the radio are prompted.
+pub fn open_at_seven() -> BrowserTab { open_in("America/Noronha") }
+
+pub fn start_at_seven() -> BrowserTab {
+  tab = open_at_seven()
+  tab.click("Start the day")
+  tab
+}

@@ -1,5 +1,5 @@
-import test_tabs { BrowserTab, css, wait }
-import ./browsing { open_at_dawn, prompts, rows, start_clear_day }
+import test_tabs { BrowserTab, css }
+import ./browsing { open_at_dawn, open_at_seven, prompts, rows, start_at_seven }
 
 with test_tabs
 
@@ -76,11 +76,10 @@ test "a chore is dragged into another group" {
 }
 
 test "a chore that's on can't be changed, even from a form that was already open" {
-  tab = start_clear_day()
-  wait(1h + 5s)
+  tab = start_at_seven()
   tab.click("Chores")
   tab.click("Edit Freezer")
-  open_at_dawn().click("Switch on Freezer")
+  open_at_seven().click("Switch on Freezer")
   tab.click("Remove")
   expect tab.is_visible("This chore has been switched on or removed in the meantime.")
   tab.click("Cancel")

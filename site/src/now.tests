@@ -1,5 +1,5 @@
 import test_tabs { css, wait }
-import ./browsing { open_at_dawn, prompts, rows, start_clear_day }
+import ./browsing { open_at_seven, prompts, rows, start_at_seven, start_clear_day }
 
 with test_tabs
 
@@ -37,13 +37,12 @@ test "a cycle that's started late still gets its whole time, and is switched off
 }
 
 test "a mistaken tap can be undone, but not over another tab's work" {
-  tab = start_clear_day()
-  wait(1h + 5s)
+  tab = start_at_seven()
   tab.click("Switch on Freezer")
   tab.click("Undo")
   expect tab.is_visible("Undone: switching on Freezer") and tab.is_visible("Switch on Freezer")
 
-  other = open_at_dawn()
+  other = open_at_seven()
   other.click("Switch on Freezer")
   tab.click("Switch on Radio and torches")
   expect other.texts(css(".draw")) == ["180 of 1,000 W"] and other.is_disabled("Undo")
@@ -63,8 +62,7 @@ test "the scene shows the time, the sky and the battery" {
 }
 
 test "a double tap answers one prompt, and not the one that takes its place" {
-  tab = start_clear_day()
-  wait(1h + 5s)
+  tab = start_at_seven()
   first = tab.bounding_box("Switch on Freezer")
   tab.double_click("Switch on Freezer")
   expect tab.bounding_box("Switch on Radio and torches").overlaps(first)

@@ -1,5 +1,5 @@
-import test_tabs { BrowserTab, css, wait }
-import ./browsing { listed, open_at_dawn, rows, start_clear_day, tonight }
+import test_tabs { BrowserTab, css }
+import ./browsing { listed, open_at_dawn, rows, start_at_seven, tonight }
 
 with test_tabs
 
@@ -37,8 +37,7 @@ test "the panels and their hours set the sun's curve, and Undo puts the slider b
 }
 
 test "the limit can't go below what's on, and a lower one rules out the heavy chores" {
-  tab = start_clear_day()
-  wait(1h + 5s)
+  tab = start_at_seven()
   tab.click("Switch on Freezer")
   tab.click("Power")
   set(tab, "Watt limit (W)", "139")

@@ -1,5 +1,5 @@
 import test_tabs { css, wait }
-import ./browsing { open_at_dawn, open_at_night, prompts, rows, start_clear_day, tonight }
+import ./browsing { open_at_dawn, open_at_night, prompts, rows, start_at_seven, tonight }
 
 with test_tabs
 
@@ -35,8 +35,7 @@ test "a played day does every chore, and can be paused and undone" {
 }
 
 test "a real day ends only when everything is off" {
-  tab = start_clear_day()
-  wait(1h + 5s)
+  tab = start_at_seven()
   tab.click("Switch on Freezer")
   expect tab.is_disabled("Switch everything off to end the day")
   tab.click("Undo")

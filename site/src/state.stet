@@ -47,10 +47,15 @@ pub fn carry_on(make_change: pure fn(edit Lodge) -> Bool) -> Bool {
   })
 }
 
-pub fn report(label: Str, news: Report) {
+// Makes a change whose effect on the plan is then shown.
+pub fn revise(label: Str, make_change: pure fn(edit Lodge) -> Bool) -> ignorable Bool {
   before = @unrevised else @current
-  if change(label, lodge => lodge.report(news)) { @unrevised = before }
+  if not change(label, make_change) { return false }
+  @unrevised = before
+  true
 }
+
+pub fn report(label: Str, news: Report) { revise(label, lodge => lodge.report(news)) }
 
 pub fn dismiss_revision() { @unrevised = none }
 

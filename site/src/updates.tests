@@ -19,7 +19,7 @@ test "when a storm arrives, the page says what has changed" {
 test "more trekkers need more water, so an extra that's on is switched off" {
   tab = start_clear_day()
   for chore in ["Spring pump", "UV purifier"] { choose(tab, chore, "Mark as done") }
-  wait(270m + 5s)
+  choose(tab, "Guests’ phones", "Do it now instead")
   tab.click("Switch on Guests’ phones")
   for _ in 0..4 { tab.click("One guest more") }
   expect prompts(tab)[0] == "Switch off: Guests’ phones"

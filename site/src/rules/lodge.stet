@@ -149,9 +149,26 @@ pub fn Lodge.switch_on(edit self, id: Int) -> Bool {
   true
 }
 
+// Moves a chore up to this minute, if the plan allows that.
+pub fn Lodge.bring_forward(edit self, id: Int) -> Bool {
+  (day, index) = (@day else return false, @index_of(id) else return false)
+  expected_at = replace(edit @entries[index].today.expected_at, day.now)
+  if @advice() is some(advice) and advice.plan.bookings[index].covers(day.now) {
+    @announce(advice)
+    return true
+  }
+
+  @entries[index].today.expected_at = expected_at
+  false
+}
+
 // Records that an appliance is off. If it stopped by itself, that was when its time was up. This
 // refuses a cycle that's under way.
 pub fn Lodge.switch_off(edit self, id: Int, stopped_by_itself: Bool = false) -> Bool {
+  claim if result and old @day is some(day) and old @index_of(id) is some(index) {
+    not (old @entries)[index].job(day.guests(), day.now).is_under_way()
+  }
+
   (day, index) = (@day else return false, @index_of(id) else return false)
   due = @entries[index].due_off(day.guests()) else return false
   if @entries[index].job(day.guests(), day.now).is_under_way() { return false }

@@ -25,6 +25,7 @@ type Event =
   | report(Report)
   | finish(Id)
   | skip(Id)
+  | hurry(Id)
   | move(Id, Kind)
   | limit(Step)
 
@@ -47,6 +48,7 @@ fn apply(edit lodge: Lodge, event: Event) {
     :dawdle(steps) => lodge.advance_to(min(dusk, (lodge.day?.now else dawn) + steps * 7))
     :report(news) => lodge.report(news)
     :finish(id) => _ = lodge.finish(id)
+    :hurry(id) => _ = lodge.bring_forward(id)
     :skip(id) => _ = lodge.set_skipped(id, true)
     :move(id, kind) => _ = lodge.move_chore(id, kind, none)
     :limit(steps) => _ = lodge.set_system(system.System { ..lodge.system, watt_limit: steps * 100 })

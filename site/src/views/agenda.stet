@@ -71,7 +71,7 @@ view Next(guide: Guide) {
           <b>{job.chore.name}</b>
           <small>"{when}, for {words.duration(start.span.minutes())}"</small>
         </div>
-        if not guide.line(job.id).entry.is_on() { <ChoreMenu job={job}/> }
+        if not guide.line(job.id).entry.is_on() { <ChoreMenu job={job} is_later={wait > 0}/> }
       </li>
     }
   </Group>

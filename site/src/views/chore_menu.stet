@@ -1,6 +1,7 @@
 // The less usual things to do with a chore today.
 import icons { Icon }
 import widgets/menus
+import widgets/toasts
 import ../rules/booking { Job }
 import ../state
 
@@ -14,9 +15,21 @@ fn skip(job: Job) {
   state.change("skipping {job.chore.name}", lodge => lodge.set_skipped(id, true))
 }
 
-pub view ChoreMenu(job: Job) {
+fn bring_forward(job: Job) {
+  id = job.id
+  if not state.revise("bringing forward {job.chore.name}", lodge => lodge.bring_forward(id)) {
+    toasts.show(
+      "{job.chore.name} can’t start yet without breaking one of the lodge’s rules or its own hours."
+    )
+  }
+}
+
+pub view ChoreMenu(job: Job, is_later: Bool = false) {
   <menus.Menu class="ghost icon" aria-label="More for {job.chore.name}">
     view label() { <Icon name={icons.ellipsis}/> }
+    if is_later {
+      <menus.MenuItem on.click={bring_forward(job)}>"Do it now instead"</menus.MenuItem>
+    }
     <menus.MenuItem on.click={finish(job)}>
       if job.is_on { "It finished early, and is off" } else { "Mark as done" }
     </menus.MenuItem>
