@@ -30,6 +30,8 @@ main { padding-bottom: 3rem }
 .masthead [role=tablist] { margin: 0 }
 .masthead em { font-weight: 400; color: var(--primary-text) }
 
+main > .alert { margin-bottom: 1rem }
+
 .panel { min-width: 0; padding: clamp(.85rem, 2vw, 1.25rem); border: 1px solid var(--border); border-radius: 14px; background: var(--card) }
 .panel h2 { margin: 0; font-family: var(--font-heading); font-size: 1.3rem }
 

@@ -1,10 +1,14 @@
 import icons { Icon }
+import site
 import widgets/tabs
 import widgets/toasts
 import ./state
 import ./views/chores { Chores }
 import ./views/power { Power }
 import ./views/today { Today }
+
+// A lodge is seldom online, so the page opens without a network after its first visit.
+const config = site.Config { base: "./", offline: site.Offline { files: ["icon.svg"] } }
 
 table Screen | label: Str {
   today      | "Today"
@@ -31,6 +35,11 @@ view Page() {
     </button>
   </header>
   <main>
+    if state.is_unreadable {
+      <p class="alert warning" role="alert">
+        "What was saved here couldn’t be read, so this is the example lodge again."
+      </p>
+    }
     <tabs.Panel id="screens">
       match @screen {
         :today => <Today/>

@@ -1,5 +1,5 @@
-import test_tabs { css }
-import ./browsing { check, open_at_dawn, tonight }
+import test_tabs { css, wait }
+import ./browsing { check, open_at_dawn, open_in, rows, start_at_seven, tonight }
 
 with test_tabs
 
@@ -24,4 +24,54 @@ test "the reserve grows with the guests, who can't be fewer than none" {
   for _ in 0..12 { tab.click("One guest more") }
   expect tab.value("Guests") == "12" and tonight(tab)[3] == "47%"
   expect tonight(tab)[0] == "Tonight’s lamps are covered"
+}
+
+test "a day ends by itself at midnight, and what it left undone is remembered" {
+  tab = open_in("Asia/Singapore")
+  tab.click("Start the day")
+  tab.click("Switch on Freezer")
+  expect rows(tab)[7] == "Put off"
+  tab.close()
+  wait(13h)
+
+  morning = open_in("Asia/Singapore")
+  morning.click("Start the day")
+  expect morning.texts(css(".draw")) == ["20 of 1,000 W"]
+  morning.click("Chores")
+  expect morning.texts(css(".chore:has(.warning) b")) == ["Washing machine", "Flour mill"]
+}
+
+test "the morning's check survives a look at another screen" {
+  tab = open_at_dawn()
+  check(tab, "Overcast", 70, 3)
+  tab.click("Power")
+  expect tab.is_visible("The night’s reserve, for 3 guests")
+  tab.click("Today")
+  tab.click("Start the day")
+  expect tab.is_visible("Overcast · 3 guests · battery about 70%")
+}
+
+test "saved data that's damaged is reported" {
+  tab = start_at_seven()
+  notice = "What was saved here couldn’t be read, so this is the example lodge again."
+  expect not tab.is_visible(notice)
+  tab.store(:local, "lodge", `{"system":`)
+  tab.reload()
+  expect tab.is_visible(notice) and tab.is_visible("Morning check")
+}
+
+test "every screen fits a small phone" {
+  tab = open_at_dawn()
+  tab.resize(340, 700)
+  for step in [
+    "Rain or snow", "Try a practice day", "Clear", "Skip to 7:00", "Power", "Chores", "Add a chore",
+  ] {
+    tab.click(step)
+    expect not tab.overflows_horizontally(css("html"))
+  }
+}
+
+test "random taps never break the page" {
+  set_time_limit(120s)
+  start_at_seven().run_random_steps(150)
 }

@@ -23,6 +23,7 @@ live store =
   storage.slot("lodge", Lodge(example.solar, example.chores), on.outside_change: forget_steps())
 
 pub live before_reports = @unrevised.map(before => caught_up(before, @clock))
+pub live is_unreadable = @store.is_unreadable
 pub live can_undo = @history.can_undo()
 
 // Time passing isn't saved, since it can be worked out again.
