@@ -88,6 +88,10 @@ pub fn Entry.stint(self, until: Minute) -> Stint? {
 }
 
 pub fn Entry.switch_on(edit self, guests: Guests, now: Minute) {
+  // It runs for just the time that the plan made room for.
+  claim if not old @is_on() { @job(guests, now).minutes == old @job(guests, now).minutes }
+  claim @is_on()
+
   need = @chore.minutes_for(guests)
   @today.running = Running { since: now, minutes: @minutes_owed(guests), need }
 }

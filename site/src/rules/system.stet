@@ -37,7 +37,11 @@ pub fn System.percent_of(self, charge: Energy) -> Int { charge * 100 / @capacity
 // This rounds up, so that a battery which shows a mark has really reached it.
 pub fn System.percent_needed(self, charge: Energy) -> Int { (charge * 100).ceil_div(@capacity()) }
 
-pub fn System.floor(self) -> Energy { @charge_at(@floor_percent) }
+pub fn System.floor(self) -> Energy {
+  claim 0 <= 100 * result - 60 * @battery_watt_hours * @floor_percent < 100
+
+  @charge_at(@floor_percent)
+}
 
 pub fn System.lighting_watts(self, guests: Guests) -> Int {
   @lamp_watts + @lamp_watts_per_guest * guests
