@@ -20,6 +20,7 @@ test "a chore that's added is saved, and gets its place in the plan" {
   fill(tab, " Butter churn ", "200", "20")
   tab.type("Minutes more a guest", "5")
   tab.type("From hour", "14")
+  tab.click("pot")
   tab.click("It’s a cycle that can’t be interrupted")
   tab.click("Save")
   expect group(tab, "need").last() == "Butter churn"
@@ -27,6 +28,9 @@ test "a chore that's added is saved, and gets its place in the plan" {
     == ["200 W · 20 min + 5 min a guest", "Uninterruptible", "14:00–18:00"]
   tab.reload()
   expect rows(tab)[5] == "14:00–14:50"
+  tab.click("Chores")
+  tab.click("Edit Butter churn")
+  expect tab.texts(css("[aria-label=pot][aria-pressed=true]")).size == 1
 }
 
 test "a form that's half filled says what's missing, and saves nothing" {
@@ -97,4 +101,15 @@ test "a lodge with no chores still has a day" {
   tab.click("Today")
   tab.click("Start the day")
   expect prompts(tab) == ["Nothing more to switch on today."] and rows(tab).is_empty()
+}
+
+test "the chore that's put higher gets the earlier turn" {
+  tab = open_at_dawn()
+  tab.click("Chores")
+  tab.press_in(css("section.kind-can_wait li:last-child button:not(.ghost)"), "space")
+  tab.press("up")
+  tab.press("space")
+  expect group(tab, "can_wait") == ["Flour mill", "Washing machine"]
+  tab.click("Today")
+  expect rows(tab)[7] < rows(tab)[8]
 }

@@ -29,10 +29,14 @@ test "a cycle that's started late still gets its whole time, and is switched off
   wait(59m)
   expect not tab.is_visible("UV purifier is off")
   expect tab.attribute(css("progress"), "max") == "60"
+  expect tab.attribute(css("progress"), "value") == "59"
+  expect tab.attribute(css("meter"), "value") == "80"
+  expect tab.count(css(".bar.past")) == 1
   wait(1m)
   expect prompts(tab) == ["Switch off: UV purifier", "It has run for long enough."]
   wait(10m)
   tab.click("UV purifier went off at 8:22")
+  expect tab.attribute(css(".load.kind-water"), "points")?.contains("442,-80 502,-80 502,0") == true
   expect rows(tab)[1] == "Done" and tab.texts(css(".draw")) == ["20 of 1,000 W"]
 }
 

@@ -1,5 +1,5 @@
 import test_tabs { BrowserTab, css }
-import ./browsing { check, open_at_dawn, rows }
+import ./browsing { check, open_at_dawn, rows, start_at_seven, tonight }
 
 with test_tabs
 
@@ -39,4 +39,28 @@ test "the charts are drawn from the plan" {
   style = tab.attribute(css("li:nth-child(4) .bar"), "style") else ""
   expect style.contains("left: 31.25%") and style.contains("width: 20.83")
   expect (tab.attribute(css(".battery .mark"), "style") else "").contains("bottom: 42%")
+}
+
+test "a clear day stacks its loads, and ends with the battery nearly full" {
+  tab = open_at_dawn()
+
+  // The freezer and the radio draw 180 W with standby, and the purifier adds 60 W at 7:15.
+  expect points(tab, ".load.kind-need")[2..5] == ["420,-180", "435,-180", "435,-240"]
+
+  // The battery is full by 17:00, and loses 11 Wh in the ridge's shadow. The reserve is 1,500 Wh.
+  expect tonight(tab)[1..] == ["6 h of light, with 2,089 Wh to spare.", "99%", "42%"]
+}
+
+test "the limit and the time are marked where they belong" {
+  tab = start_at_seven()
+  tab.click("Power")
+  tab.type("Watt limit (W)", "800")
+  tab.click("Today")
+  expect tab.attribute(css(".power svg"), "viewBox") == "360 -920 720 920"
+  expect (tab.attribute(css(".power .mark"), "style") else "").contains("bottom: 86.95")
+
+  tab.click("End the day")
+  tab.click("Try a practice day")
+  tab.click("Skip to 7:00")
+  expect (tab.attribute(css(".lanes .now"), "style") else "").contains("left: 8.33")
 }
