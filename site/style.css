@@ -58,7 +58,7 @@ dialog { width: 36rem }
 .intro p { max-width: 46rem; margin: .2rem 0 0; color: var(--muted-foreground) }
 
 /* Fields that sit side by side where there's room. */
-.fields { display: grid; grid-template-columns: repeat(auto-fit, minmax(9rem, 1fr)); align-items: start; gap: .9rem }
+.fields { display: grid; grid-template-columns: repeat(auto-fit, minmax(8.5rem, 1fr)); align-items: end; gap: .9rem }
 input:user-invalid { border-color: var(--destructive) }
 
 @media (max-width: 40rem) {

@@ -55,11 +55,12 @@ view PowerChart(guide: Guide) {
 
 view BatteryChart(guide: Guide) {
   points = curves.battery(guide)
+  first = guide.plan.outlook.system.percent_of(guide.charges[0])
   reserve = min(100, guide.reserve_percent())
 
   <div class="lane">
     <p class="caption">
-      <b>"Battery"</b><small>"{guide.percent_now()}% → {guide.percent_at_dusk()}%"</small>
+      <b>"Battery"</b><small>"{first}% → {guide.percent_at_dusk()}%"</small>
     </p>
     <div class="track battery">
       <svg
@@ -71,7 +72,10 @@ view BatteryChart(guide: Guide) {
         <polygon class="charge" points={curves.area(points)}/>
         <polyline class="charge-edge" points={curves.outline(points)}/>
       </svg>
-      <span class="mark below" style.bottom="{reserve}%">"Night’s reserve"</span>
+      // The label keeps to the side of the mark that the battery's line isn't on.
+      <span class="mark" class.below={guide.has_reserve()} style.bottom="{reserve}%">
+        "Night’s reserve"
+      </span>
     </div>
   </div>
 }

@@ -22,7 +22,7 @@ expect [duration(59), duration(60), duration(135)] == ["59 min", "1 h", "2 h 15 
 pub table reason(obstacle: Obstacle) -> Str {
   :too_strong  => "It draws more than the system can give."
   :water_first => "Drinking water comes first."
-  :no_time     => "Too little of its hours is left."
+  :no_time     => "There isn’t enough time left for it."
   :crowded     => "Other chores fill the watt limit."
   :low_battery => "The battery would run too low."
   :reserve     => "The battery is being saved for tonight."
