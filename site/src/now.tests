@@ -33,7 +33,8 @@ test "a cycle that's started late still gets its whole time, and is switched off
   expect tab.attribute(css("meter"), "value") == "80"
   expect tab.count(css(".bar.past")) == 1
   wait(1m)
-  expect prompts(tab) == ["Switch off: UV purifier", "It has run for long enough."]
+  expect prompts(tab)
+    == ["Switch off: UV purifier", "Its time is up. Let it finish first, if it hasn’t yet."]
   wait(10m)
   tab.click("UV purifier went off at 8:22")
   expect tab.attribute(css(".load.kind-water"), "points")?.contains("442,-80 502,-80 502,0") == true
@@ -71,4 +72,17 @@ test "a double tap answers one prompt, and not the one that takes its place" {
   tab.double_click("Switch on Freezer")
   expect tab.bounding_box("Switch on Radio and torches").overlaps(first)
   expect tab.texts(css(".running b")) == ["Freezer"]
+}
+
+test "a chore that can pause is switched off when it has had its time" {
+  tab = open_at_seven()
+  tab.click("Try a practice day")
+  tab.click("Skip to 7:00")
+  tab.click("Switch on Radio and torches")
+  while not tab.is_visible("Radio and torches is off") {
+    tab.click(css(".practice button:nth-child(2)"))
+  }
+
+  expect tab.is_visible("Practice day, 9:00")
+  expect prompts(tab) == ["Switch off: Radio and torches", "It has run for long enough."]
 }

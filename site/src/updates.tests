@@ -1,5 +1,5 @@
 import test_tabs { BrowserTab, css, wait }
-import ./browsing { choose, listed, prompts, rows, start_clear_day, tonight }
+import ./browsing { choose, listed, prompts, open_at_dawn, rows, start_clear_day, tonight }
 
 with test_tabs
 
@@ -52,4 +52,17 @@ test "a number of guests that makes no sense changes nothing" {
     tab.press("tab")
     expect revision(tab).is_empty() and tonight(tab)[3] == "42%"
   }
+}
+
+test "a revision goes when another tab changes the chores" {
+  tab = start_clear_day()
+  tab.click("Overcast")
+  other = open_at_dawn()
+  other.click("Chores")
+  other.click("Add a chore")
+  other.type("Name", "Kettle")
+  other.type("Watts", "100")
+  other.type("Minutes a day", "5")
+  other.click("Save")
+  expect revision(tab).is_empty() and rows(tab).size == 10
 }

@@ -108,6 +108,11 @@ view SwitchOff(line: Line, guide: Guide) {
 }
 
 fn why_stop(line: Line) -> Text {
+  // The cycle began a little after its tap, so it may need a moment more.
+  if line.entry.chore.is_cycle {
+    return "Its time is up. Let it finish first, if it hasn’t yet."
+  }
+
   if line.booking.spans.first() is some(span) {
     return "It goes on again at {words.time(span.from)}."
   }
