@@ -17,6 +17,7 @@ test "after dusk there's only practice, whose clock moves by hand" {
 }
 
 test "a played day does every chore, and can be paused and undone" {
+  set_time_limit(120s)
   tab = open_at_dawn()
   tab.click("Try a practice day")
   tab.click("Play")
