@@ -1,5 +1,8 @@
 import test_tabs { BrowserTab, css, wait }
 import ./browsing { open_in, prompts }
+import ./rules/system { LampHours }
+import ./rules/units { Guests, Percent }
+import ./views/words
 
 with test_tabs
 
@@ -25,6 +28,12 @@ fn enter(tab: BrowserTab, field: Str, number: Int) {
 }
 
 fn read_meter(tab: BrowserTab, percent: Int) { enter(tab, "Battery reading", percent) }
+
+fn set_lamp_hours(tab: BrowserTab, hours: Int) {
+  tab.click("Power")
+  enter(tab, "Hours a night", hours)
+  tab.click("Today")
+}
 
 // The time, the verdict and its reason, and then the battery and what's still needed.
 fn evening(tab: BrowserTab) -> List<Text> { tab.texts(css(".scene h2, .tonight :is(h2, p, dd)")) }
@@ -55,4 +64,108 @@ test "a late reading has to cover only the rest of the night" {
     "36% 1,296 Wh",
     "30% 1,060 Wh",
   ]
+}
+
+// The example lodge's evening, worked out apart from the page's code. The charge is in
+// watt-minutes.
+data Model { minute: Int, charge: Int, guests: Int, lamp_hours: Int, is_freezer_on: Bool }
+
+fn Model.lamp_watts(self) -> Int { 60 + 5 * @guests }
+fn Model.are_lamps_on(self, minute: Int) -> Bool { minute < (18 + @lamp_hours) * 60 }
+
+fn Model.pass_minute(edit self) {
+  @charge -= 20
+  if @are_lamps_on(@minute) { @charge -= @lamp_watts() }
+  if @is_freezer_on { @charge -= 120 }
+  @charge = max(0, @charge)
+  @minute += 1
+}
+
+fn Model.shown(self) -> List<Text> {
+  var without_lamps = 720 * 60, wanted = 0, lit = 0
+  for minute in @minute..(24 + 6) * 60 {
+    without_lamps += 20
+    if @are_lamps_on(minute) { wanted += 1 }
+  }
+
+  while without_lamps + (lit + 1) * @lamp_watts() <= @charge { lit += 1 }
+  needed = without_lamps + wanted * @lamp_watts()
+  (is_covered, spare) = (@charge >= needed, words.energy(@charge - needed))
+  (verdict, reason): (Text, Text) = if is_covered and wanted > 0 {
+    (
+      "Tonight’s lamps are covered",
+      "{words.duration(wanted)} of light to come, with {spare} to spare.",
+    )
+  } else if is_covered {
+    ("Tonight’s lamps are covered", "Their hours are up, with {spare} to spare.")
+  } else if wanted == 0 {
+    (
+      "The battery will reach its floor before dawn",
+      "The lamps’ hours are up, but there’s too little for what’s always on.",
+    )
+  } else if lit == 0 {
+    ("Tonight’s lamps will run short", "Nothing is left for them. Have candles ready.")
+  } else {
+    (
+      "Tonight’s lamps will run short",
+      "Only {words.duration(lit)} of the remaining {words.duration(wanted)}. Have candles ready.",
+    )
+  }
+
+  (level, mark) = (@charge / one_percent, needed.ceil_div(one_percent))
+  [
+    words.time(@minute),
+    verdict,
+    reason,
+    "{if is_covered { max(level, mark) } else { level }}% {words.energy(@charge)}",
+    "{mark}% {words.energy(needed)}",
+  ]
+}
+
+const one_percent = 36 * 60
+
+// Four of these fit between dusk and midnight.
+type Pause = Int where 0 <= it < 90
+type Deed = look | read_meter(Percent) | count_guests(Guests) | switch_off
+
+// The thumb goes by way of 100%, since one that doesn't move gives no reading.
+fn give_reading(tab: BrowserTab, edit model: Model, percent: Percent) {
+  read_meter(tab, 100)
+  read_meter(tab, percent)
+  model.charge = percent * one_percent
+}
+
+test "whatever happens in an evening, the page agrees with a minute-by-minute model" (
+  lamp_hours: LampHours,
+  at_dusk: Percent,
+  is_freezer_on: Bool,
+  steps: [(Pause, Deed); 4],
+) {
+  set_time_limit(120s)
+  var tab = start_at_five()
+  if is_freezer_on { tab.click("Switch on Freezer") }
+  set_lamp_hours(tab, lamp_hours)
+  tab = come_back(tab, 1h)
+  var model = Model { minute: 18 * 60, charge: 0, guests: 6, lamp_hours, is_freezer_on }
+  give_reading(tab, edit model, at_dusk)
+  for (minutes, deed) in steps {
+    tab = come_back(tab, 1m * minutes)
+    for _ in 0..minutes { model.pass_minute() }
+    match deed {
+      :look => {}
+      :read_meter(percent) => give_reading(tab, edit model, percent)
+      :count_guests(guests) => {
+        enter(tab, "Guests", guests)
+        model.guests = guests
+      }
+      :switch_off => {
+        if model.is_freezer_on { tab.click("Freezer is off") }
+        model.is_freezer_on = false
+      }
+    }
+
+    expect evening(tab) == model.shown()
+    expect tab.is_visible("Switch off: Freezer") == model.is_freezer_on
+    expect not prompts(tab).any(prompt => prompt.starts_with("Switch on"))
+  }
 }
