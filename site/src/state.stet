@@ -7,9 +7,9 @@ import widgets/toasts
 import ./rules/day { Report }
 import ./rules/example
 import ./rules/lodge { Lodge }
-import ./rules/units { Minute }
+import ./rules/units { ClockMinute }
 
-pub data WallClock { date: Date, minute: Minute }
+pub data WallClock { date: Date, minute: ClockMinute }
 
 data Step { label: Text, before: Lodge }
 
@@ -83,7 +83,7 @@ fn read_clock() -> WallClock {
   now = Clock.now()
   local = now + (locale.utc_offset(now) else 0s)
   of_day = time.time_of_day(local)
-  WallClock { date: time.date(local), minute: min(units.dusk, of_day.hour * 60 + of_day.minute) }
+  WallClock { date: time.date(local), minute: of_day.hour * 60 + of_day.minute }
 }
 
 fn update_clock() {

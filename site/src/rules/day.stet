@@ -3,7 +3,7 @@ import time { Date }
 import ./forecast { Outlook }
 import ./sun { Sky }
 import ./system { System }
-import ./units { Energy, Guests, Minute, Percent, Span, Watts, dusk }
+import ./units { ClockMinute, ClockSpan, Energy, Guests, Minute, Percent, Watts, dusk }
 
 pub data Morning { sky: Sky, battery: Percent, guests: Guests }
 
@@ -11,16 +11,20 @@ pub data Morning { sky: Sky, battery: Percent, guests: Guests }
 pub type Report = sky(Sky) | battery(Percent) | guests(Guests)
 
 // A time for which an appliance was really on.
-pub data Stint { id: Int, watts: Watts, span: Span }
+pub data Stint { id: Int, watts: Watts, span: ClockSpan }
+
+pub fn Stint.watts_at(self, minute: Int) -> Int {
+  if @span.from <= minute < @span.to { @watts } else { 0 }
+}
 
 pub data Day {
   date: Date,
   // A practice day's clock is moved by hand.
   is_practice: Bool = false,
   began: Minute,
-  now: Minute,
+  now: ClockMinute,
   morning: Morning,
-  reports: List<(Minute, Report)> = [],
+  reports: List<(ClockMinute, Report)> = [],
   stints: List<Stint> = [],
 } where began <= now
 
@@ -39,8 +43,8 @@ pub fn Day.known_at(self, minute: Int) -> Morning {
   known
 }
 
-pub fn Day.guests(self) -> Guests { @known_at(dusk).guests }
-pub fn Day.sky(self) -> Sky { @known_at(dusk).sky }
+pub fn Day.guests(self) -> Guests { @known_at(@now).guests }
+pub fn Day.sky(self) -> Sky { @known_at(@now).sky }
 
 // The panels' watts for each minute. The latest sky is taken to last until dusk.
 fn Day.sun(self, system: System) -> List<Int> {
@@ -54,8 +58,10 @@ pub fn Day.charges(self, system: System, running: [Stint]) -> List<Energy> {
   var charges = [system.charge_at(@known_at(@began).battery)].list()
   for minute in @began..@now {
     load = system.standby_watts
-      + stints.sum(stint => if stint.span.covers(minute) { stint.watts } else { 0 })
-    estimate = forecast.step(system, charges[minute - @began], sunlight[minute] - load)
+      + @lamp_watts(system, minute)
+      + stints.sum(stint => stint.watts_at(minute))
+    surplus = if minute < dusk { sunlight[minute] - load } else { -load }
+    estimate = forecast.step(system, charges[minute - @began], surplus)
     charges.push(
       if @was_read_at(minute + 1) {
         system.charge_at(@known_at(minute + 1).battery)
@@ -68,13 +74,23 @@ pub fn Day.charges(self, system: System, running: [Stint]) -> List<Energy> {
   charges
 }
 
+fn Day.lamp_watts(self, system: System, minute: Int) -> Int {
+  if dusk <= minute < system.lamps_out() {
+    system.lighting_watts(@known_at(minute).guests)
+  } else {
+    0
+  }
+}
+
 fn Day.was_read_at(self, minute: Int) -> Bool {
   @reports.any(((at, report)) => at == minute and report is :battery(_))
 }
 
+// What a plan starts from. In the evening that's still dusk, with no time left for any chore.
 pub fn Day.outlook(self, system: System, running: [Stint]) -> Outlook {
-  claim result.system == system and result.now == @now and result.guests == @guests()
+  claim result.system == system and result.now == min(@now, dusk) and result.guests == @guests()
 
-  charge = @charges(system, running)[@now - @began]
-  Outlook { system, guests: @guests(), now: @now, charge, sun: @sun(system) }
+  now = min(@now, dusk)
+  charge = @charges(system, running)[now - @began]
+  Outlook { system, guests: @guests(), now, charge, sun: @sun(system) }
 }

@@ -1,15 +1,17 @@
-import ./fixtures { at, hours, plain_system }
+import ./fixtures { at, plain_system }
 
-fn day_until(now: Minute) -> Day {
+fn day_until(now: ClockMinute) -> Day {
   morning = Morning { sky: :clear, battery: 50, guests: 4 }
   Day { date: Date { year: 2027, month: 1, day: 8 }, began: at(8), now, morning }
 }
 
+fn on_between(from: Int, to: Int) -> ClockSpan { ClockSpan { from: at(from), to: at(to) } }
+
 const no_panels = System { ..plain_system, panel_watts: 0, standby_watts: 10 }
 
 test "the battery's estimate takes off standby, and all that has been on" {
-  day = Day { ..day_until(at(11)), stints: [Stint { id: 1, watts: 300, span: hours(8, 9) }] }
-  running = [Stint { id: 2, watts: 100, span: hours(9, 11) }]
+  day = Day { ..day_until(at(11)), stints: [Stint { id: 1, watts: 300, span: on_between(8, 9) }] }
+  running = [Stint { id: 2, watts: 100, span: on_between(9, 11) }]
   expect day.outlook(no_panels, running).charge == (1000 - 30 - 300 - 200) * 60
 }
 
@@ -27,4 +29,18 @@ test "clouds change the forecast, but not the sun that has already shone" {
   expect after.charge == before.charge and after.sun[..at(12)] == before.sun[..at(12)]
   expect (before.sun[at(12)], after.sun[at(12)]) == (750, 210)
   expect (before.guests, after.guests) == (4, 9)
+}
+
+// The lamps take 50 W and 5 W a guest, from 18:00 until 21:00.
+test "after dusk the estimate also takes off the lamps, for the guests known at each minute" {
+  system = System { ..no_panels, lamp_watts_per_guest: 5, lamp_hours: 3 }
+  day = Day { ..day_until(at(23)), reports: [(at(20), :guests(10))] }
+  running = [Stint { id: 2, watts: 100, span: on_between(17, 19) }]
+  expect day.charges(system, running).last() == (1000 - 150 - 200 - 2 * 70 - 100) * 60
+}
+
+test "a reading after dusk counts from its own minute, and leaves the plan's figures alone" {
+  day = Day { ..day_until(at(22)), reports: [(at(21), :battery(80))] }
+  expect day.charges(no_panels, []).last() == (1600 - 60) * 60
+  expect day.outlook(no_panels, []) == day_until(dusk).outlook(no_panels, [])
 }

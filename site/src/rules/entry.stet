@@ -2,7 +2,7 @@
 import ./booking { Job }
 import ./chore { Chore }
 import ./day { Stint }
-import ./units { Guests, Minute, Span }
+import ./units { ClockMinute, ClockSpan, Guests, Minute, Span }
 
 // An announced time is forgotten once it's this many minutes old.
 const patience = 30
@@ -49,7 +49,7 @@ fn Entry.minutes_owed(self, guests: Guests) -> Size {
   if @chore.is_cycle and @today.minutes_done > 0 { @chore.minutes + owed } else { owed }
 }
 
-pub fn Entry.job(self, guests: Guests, now: Minute) -> Job {
+pub fn Entry.job(self, guests: Guests, now: ClockMinute) -> Job {
   claim result.id == @id and result.chore == @chore and result.is_on == @is_on()
 
   // Once a cycle has started, neither the guests nor anything else can change when it ends.
@@ -82,9 +82,13 @@ pub fn Entry.next_cycle(self, guests: Guests) -> Job? {
 }
 
 // The time for which it has been on, if it is.
-pub fn Entry.stint(self, until: Minute) -> Stint? {
+pub fn Entry.stint(self, until: ClockMinute) -> Stint? {
   running = try @today.running
-  Stint { id: @id, watts: @chore.watts, span: Span { from: min(running.since, until), to: until } }
+  Stint {
+    id: @id,
+    watts: @chore.watts,
+    span: ClockSpan { from: min(running.since, until), to: until },
+  }
 }
 
 pub fn Entry.switch_on(edit self, guests: Guests, now: Minute) {
@@ -96,7 +100,7 @@ pub fn Entry.switch_on(edit self, guests: Guests, now: Minute) {
   @today.running = Running { since: now, minutes: @minutes_owed(guests), need }
 }
 
-pub fn Entry.switch_off(edit self, now: Minute) {
+pub fn Entry.switch_off(edit self, now: ClockMinute) {
   running = @today.running.take() else return
   @today.expected_at = none
   if @chore.is_cycle {

@@ -3,7 +3,7 @@ import ./booking { Job }
 import ./chore { Chore, Kind }
 import ./forecast { Outlook }
 import ./system { System }
-import ./units { Minute, Span, dusk }
+import ./units { ClockMinute, Span, dusk }
 
 // The floor is 200 Wh and the lamps take 300 Wh, so the reserve is 500 Wh.
 pub const plain_system = System {
@@ -18,7 +18,7 @@ pub const plain_system = System {
   lamp_hours: 6,
 }
 
-pub fn at(hour: Int, minute: Int = 0) -> Minute { hour * 60 + minute }
+pub fn at(hour: Int, minute: Int = 0) -> ClockMinute { hour * 60 + minute }
 
 pub fn hours(from: Int, to: Int) -> Span { Span { from: at(from), to: at(to) } }
 

@@ -86,7 +86,7 @@ fn fallback(booking: Booking, obstacle: Obstacle) -> Outcome {
   if chore.can_be_done_by_hand() { :by_hand(obstacle) } else { :left_out(obstacle) }
 }
 
-pub fn Guide.charge_now(self) -> Energy { @plan.outlook.charge }
+pub fn Guide.charge_now(self) -> Energy { @charges[@day.now - @day.began] }
 
 pub fn Guide.charge_at_dusk(self) -> Energy { @charges[units.dusk - @day.began] }
 
@@ -104,7 +104,7 @@ pub fn Guide.percent_at_dusk(self) -> Int {
   if @has_reserve() { max(percent, @reserve_percent()) } else { percent }
 }
 
-pub fn Guide.is_night(self) -> Bool { @day.now == units.dusk }
+pub fn Guide.is_night(self) -> Bool { @day.now >= units.dusk }
 
 pub fn Guide.is_water_ready(self) -> Bool {
   @plan.bookings.all(booking => booking.job.chore.kind != :water or booking.job.minutes == 0)

@@ -8,7 +8,7 @@ import ./entry { Entry, Progress }
 import ./planner { Advice }
 import ./prompts
 import ./system { System }
-import ./units { Guests, Minute }
+import ./units { ClockMinute, Guests, Minute, dusk }
 
 pub type Lodge {
   pub readonly system: System,
@@ -33,7 +33,7 @@ pub fn Lodge.watts_now(self) -> Int {
   @system.standby_watts + @entries.sum(entry => entry.watts_now())
 }
 
-pub fn Lodge.running(self, now: Minute) -> List<Stint> {
+pub fn Lodge.running(self, now: ClockMinute) -> List<Stint> {
   @entries.filter_map(entry => entry.stint(now))
 }
 
@@ -47,7 +47,7 @@ pub fn Lodge.advice(self) -> Advice? {
     jobs = advice.plan.bookings.map(booking => booking.job)
     outlook.system == @system
       and outlook.guests == day.guests()
-      and outlook.now == day.now
+      and outlook.now == min(day.now, dusk)
       and jobs == @jobs(day.guests(), day.now)
   }
 
@@ -56,7 +56,7 @@ pub fn Lodge.advice(self) -> Advice? {
 }
 
 // There's a job for each entry, in order, and then any second cycles.
-fn Lodge.jobs(self, guests: Guests, now: Minute) -> List<Job> {
+fn Lodge.jobs(self, guests: Guests, now: ClockMinute) -> List<Job> {
   claim result.sum(job => job.watts_now()) == @entries.sum(entry => entry.watts_now())
   claim result.size >= @entries.size
   claim every index, entry in @entries { result[index] == entry.job(guests, now) }
@@ -82,13 +82,13 @@ pub fn Lodge.begin_day(
 
 // Closes a day whose date has passed, or moves a real one on to the device's time. That's never
 // taken to run backward.
-pub fn Lodge.catch_up(edit self, date: Date, clock: Minute) {
+pub fn Lodge.catch_up(edit self, date: Date, clock: ClockMinute) {
   day = @day else return
   if day.date != date { return @close_day() }
   if not day.is_practice { @advance_to(clock) }
 }
 
-pub fn Lodge.advance_to(edit self, minute: Minute) {
+pub fn Lodge.advance_to(edit self, minute: ClockMinute) {
   if edit @day is some(day) { day.now = max(day.now, minute) }
 }
 
@@ -144,7 +144,7 @@ pub fn Lodge.switch_on(edit self, id: Int) -> Bool {
     (@day else return false, @advice() else return false, @index_of(id) else return false)
   if not prompts.to_switch_on(advice.plan).any(booking => booking.job.id == id) { return false }
   if @watts_now() + @entries[index].chore.watts > @system.watt_limit { return false }
-  @entries[index].switch_on(day.guests(), day.now)
+  @entries[index].switch_on(day.guests(), advice.plan.outlook.now)
   @announce(advice)
   true
 }
@@ -152,6 +152,7 @@ pub fn Lodge.switch_on(edit self, id: Int) -> Bool {
 // Moves a chore up to this minute, if the plan allows that.
 pub fn Lodge.bring_forward(edit self, id: Int) -> Bool {
   (day, index) = (@day else return false, @index_of(id) else return false)
+  if day.now >= dusk { return false }
   expected_at = replace(edit @entries[index].today.expected_at, day.now)
   if @advice() is some(advice) and advice.plan.bookings[index].covers(day.now) {
     @announce(advice)
@@ -185,7 +186,7 @@ pub fn Lodge.finish(edit self, id: Int) -> Bool {
   true
 }
 
-fn Lodge.stop(edit self, index: Size, minute: Minute) {
+fn Lodge.stop(edit self, index: Size, minute: ClockMinute) {
   stint = @entries[index].stint(minute) else return
   if edit @day is some(day) { day.stints.push(stint) }
   @entries[index].switch_off(minute)

@@ -7,6 +7,7 @@ import ./units { Percent, dusk }
 const friday = Date { year: 2027, month: 1, day: 8 }
 const saturday = Date { year: 2027, month: 1, day: 9 }
 const pump = 0
+const freezer = 3
 const washing = 7
 
 fn lodge_at(now: Minute, sky: Sky, battery: Percent, guests: Int = 6) -> Lodge {
@@ -110,4 +111,16 @@ test "guests who come during a cycle have their second one planned at once, ahea
   expect second.job.chore.name == "UV purifier" and second.minutes() == 40
   expect at(8, minute: 15) <= second.spans[0].from
     and second.spans[0].to <= plan.bookings[5].spans[0].from
+}
+
+test "after dusk nothing can be started, and what's still on is counted until it's off" {
+  var lodge = lodge_at(at(17), :clear, 45)
+  expect lodge.switch_on(freezer)
+  lodge.catch_up(friday, at(19))
+  for entry in copy lodge.entries {
+    expect not lodge.bring_forward(entry.id) and not lodge.switch_on(entry.id)
+  }
+
+  expect lodge.switch_off(freezer) and lodge.entries[freezer].today.minutes_done == 120
+  expect json.try_decode<Lodge>(json.encode(lodge)) == lodge
 }

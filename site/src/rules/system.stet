@@ -1,5 +1,5 @@
 // The lodge's panels, battery and lamps.
-import ./units { Energy, Guests, Percent, Span, Watts, night_hours }
+import ./units { Energy, Guests, Percent, Span, Watts, dusk, night_hours }
 
 pub type Capacity = Int where 100 <= it <= 100_000, "Enter from 100 to 100,000 watt-hours."
 pub type LampHours = Int where 0 <= it <= night_hours, "Enter from 0 to 12 hours."
@@ -46,6 +46,10 @@ pub fn System.floor(self) -> Energy {
 pub fn System.lighting_watts(self, guests: Guests) -> Int {
   @lamp_watts + @lamp_watts_per_guest * guests
 }
+
+// The page can't know when the lamps really burn, so it takes them to burn from dusk until this
+// minute, which may be past midnight.
+pub fn System.lamps_out(self) -> Int { dusk + @lamp_hours * 60 }
 
 pub fn System.lighting(self, guests: Guests) -> Energy {
   @lighting_watts(guests) * @lamp_hours * 60

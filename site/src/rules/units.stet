@@ -5,7 +5,10 @@ pub const dawn = 6 * 60
 pub const dusk = 18 * 60
 pub const night_hours = 12
 
-// A time of day, in minutes since midnight. The guide's clock stops at dusk.
+// A time of day, in minutes since midnight.
+pub type ClockMinute = Int where 0 <= it < 24 * 60
+
+// One that a plan can use, since plans end at dusk.
 pub type Minute = Int where 0 <= it <= dusk
 
 pub type Watts = Int where 0 <= it <= 20_000, "Enter from 0 to 20,000 watts."
@@ -24,5 +27,8 @@ pub data Span { from: Minute, to: Minute } where from <= to
 
 pub fn Span.minutes(self) -> Int { @to - @from }
 pub fn Span.covers(self, minute: Int) -> Bool { @from <= minute < @to }
+
+// Like a Span, but it may go on past dusk.
+pub data ClockSpan { from: ClockMinute, to: ClockMinute } where from <= to
 
 pub const daytime = Span { from: dawn, to: dusk }

@@ -38,7 +38,7 @@ pub fn load(guide: Guide, up_to: Kind) -> List<Point> {
 
 fn watts_at(line: Line, minute: Int) -> Int {
   if line.ahead.any(span => span.covers(minute)) { return line.entry.chore.watts }
-  line.past.sum(stint => if stint.span.covers(minute) { stint.watts } else { 0 })
+  line.past.sum(stint => stint.watts_at(minute))
 }
 
 // This is in tenths of a percent, which keeps the line smooth.

@@ -15,7 +15,7 @@ pub var morning = Morning { sky: :clear, battery: 45, guests: 6 }
 
 // After dusk, this looks ahead to the next dawn.
 fn preview(take lodge: Lodge, clock: WallClock, check: Morning) -> Guide {
-  lodge.begin_day(clock.date, if clock.minute == dusk { dawn } else { clock.minute }, check)
+  lodge.begin_day(clock.date, if clock.minute >= dusk { dawn } else { clock.minute }, check)
   guide.of(lodge) else panic("the day has just begun")
 }
 
@@ -65,10 +65,10 @@ view Begin(minute: Int) {
     if minute < dusk {
       <button class="primary" on.click={begin()}>"Start the day"</button>
     }
-    <button class.primary={minute == dusk} on.click={begin_practice()}>"Try a practice day"</button>
+    <button class.primary={minute >= dusk} on.click={begin_practice()}>"Try a practice day"</button>
   </div>
   <p>
-    if minute == dusk {
+    if minute >= dusk {
       "The sun has gone, so this is how a day from dawn would go. A real one can start in the morning."
     } else {
       "This plan runs from {words.time(minute)}, with every appliance off. A practice day starts at dawn, and you move its clock."

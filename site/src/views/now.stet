@@ -33,7 +33,7 @@ pub view Now(guide: Guide) {
       }
     </div>
     for booking in prompts.to_keep_on(plan) key booking.job.id {
-      <Running line={guide.line(booking.job.id)} now={guide.day.now}/>
+      <Running line={guide.line(booking.job.id)} now={plan.outlook.now}/>
     }
   </section>
 }

@@ -1,7 +1,7 @@
 // The day from dawn to dusk: the sun and the load, the battery, and a row for each chore.
 import ../rules/chore { Kind }
 import ../rules/guide { Guide, Line }
-import ../rules/units { Span, dawn, dusk }
+import ../rules/units { dawn, dusk }
 import ./curves { across }
 import ./pictures { Emblem }
 import ./words
@@ -88,17 +88,19 @@ view ChoreRow(line: Line, now: Int) {
       <Emblem chore={chore}/><b>{chore.name}</b><small>{words.arrangement(line, now)}</small>
     </p>
     <div class="track" class.unpowered={line.outcome is :by_hand(_)} aria-hidden="true">
-      for i, stint in line.past key i { <Bar span={stint.span} is_past={true}/> }
-      for i, span in line.ahead key i { <Bar span={span} is_past={false}/> }
+      for i, stint in line.past key i {
+        <Bar from={stint.span.from} to={stint.span.to} is_past={true}/>
+      }
+      for i, span in line.ahead key i { <Bar from={span.from} to={span.to} is_past={false}/> }
     </div>
   </li>
 }
 
-view Bar(span: Span, is_past: Bool) {
+view Bar(from: Int, to: Int, is_past: Bool) {
   <span
     class="bar"
     class.past={is_past}
-    style.left="{across(span.from)}%"
-    style.width="{across(span.to) - across(span.from)}%"
+    style.left="{across(from)}%"
+    style.width="{across(to) - across(from)}%"
   ></span>
 }

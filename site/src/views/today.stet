@@ -20,12 +20,13 @@ pub view Today() {
 view UnderWay(guide: Guide) {
   day = guide.day
   guests = day.guests().with_noun("guest", "guests")
-  when = if guide.is_night() { " at dusk" } else { "" }
+  has_clock_stopped = day.is_practice and guide.is_night()
+  when = if has_clock_stopped { " at dusk" } else { "" }
 
   <Scene
     sky={day.sky()}
     minute={day.now}
-    title={if guide.is_night() { "Lamps on" } else { words.time(day.now) }}
+    title={if has_clock_stopped { "Lamps on" } else { words.time(day.now) }}
     subtitle="{day.sky().label} · {guests} · battery about {guide.percent_now()}%{when}"
   />
   if guide.day.is_practice { <PracticeBar guide={guide}/> }
