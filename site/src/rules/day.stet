@@ -1,6 +1,7 @@
 // What the family has reported today, and what that implies about the battery.
 import time { Date }
 import ./forecast { Outlook }
+import ./night { Night }
 import ./sun { Sky }
 import ./system { System }
 import ./units { ClockMinute, ClockSpan, Energy, Guests, Minute, Percent, Watts, dusk }
@@ -93,4 +94,10 @@ pub fn Day.outlook(self, system: System, running: [Stint]) -> Outlook {
   now = min(@now, dusk)
   charge = @charges(system, running)[now - @began]
   Outlook { system, guests: @guests(), now, charge, sun: @sun(system) }
+}
+
+// The rest of the night, once a real day has reached dusk.
+pub fn Day.evening(self, system: System, running: [Stint]) -> Night? {
+  if @is_practice or @now < dusk { return none }
+  Night { system, guests: @guests(), now: @now, charge: @charges(system, running)[@now - @began] }
 }

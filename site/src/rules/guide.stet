@@ -3,6 +3,7 @@ import ./booking { Booking }
 import ./day { Day, Stint }
 import ./entry { Entry }
 import ./lodge { Lodge }
+import ./night { Night }
 import ./plan { Plan }
 import ./search { Obstacle }
 import ./units { Energy, Span }
@@ -43,6 +44,7 @@ pub data Guide {
   watts_now: Int,
   // The estimate for each minute from the morning's reading until now, and then the forecast.
   charges: List<Energy>,
+  evening: Night?,
 }
 
 pub fn of(lodge: Lodge) -> Guide? {
@@ -64,7 +66,8 @@ pub fn of(lodge: Lodge) -> Guide? {
 
   lines.sort_by(line => Int(line.entry.chore.kind))
   charges = day.charges(lodge.system, running) + advice.plan.charges()[1..].list()
-  Guide { day, plan: advice.plan, lines, watts_now: lodge.watts_now(), charges }
+  evening = day.evening(lodge.system, running)
+  Guide { day, plan: advice.plan, lines, watts_now: lodge.watts_now(), charges, evening }
 }
 
 fn outcome_of(entry: Entry, booking: Booking, obstacle: Obstacle?) -> Outcome {
@@ -88,21 +91,15 @@ fn fallback(booking: Booking, obstacle: Obstacle) -> Outcome {
 
 pub fn Guide.charge_now(self) -> Energy { @charges[@day.now - @day.began] }
 
-pub fn Guide.charge_at_dusk(self) -> Energy { @charges[units.dusk - @day.began] }
+// The whole night, from the charge that's forecast for dusk or was estimated then.
+pub fn Guide.at_dusk(self) -> Night {
+  (outlook, charge) = (@plan.outlook, @charges[units.dusk - @day.began])
+  Night { system: outlook.system, guests: outlook.guests, now: units.dusk, charge }
+}
 
-pub fn Guide.has_reserve(self) -> Bool { @charge_at_dusk() >= @plan.outlook.reserve() }
+pub fn Guide.has_reserve(self) -> Bool { @at_dusk().is_covered() }
 
 pub fn Guide.percent_now(self) -> Int { @plan.outlook.system.percent_of(@charge_now()) }
-
-pub fn Guide.reserve_percent(self) -> Int {
-  @plan.outlook.system.percent_needed(@plan.outlook.reserve())
-}
-
-// When the reserve is only just met, rounding mustn't make it look as if it were missed.
-pub fn Guide.percent_at_dusk(self) -> Int {
-  percent = @plan.outlook.system.percent_of(@charge_at_dusk())
-  if @has_reserve() { max(percent, @reserve_percent()) } else { percent }
-}
 
 pub fn Guide.is_night(self) -> Bool { @day.now >= units.dusk }
 

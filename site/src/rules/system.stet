@@ -67,10 +67,3 @@ pub fn System.reserve(self, guests: Guests) -> Energy {
 
   @floor() + @lighting(guests) + @night_standby()
 }
-
-// How long the lamps can burn on this charge, up to the hours that they're wanted for.
-pub fn System.lamp_minutes(self, guests: Guests, charge: Energy) -> Int {
-  if charge >= @reserve(guests) { return @lamp_hours * 60 }
-  spare = charge - @floor() - @night_standby()
-  if spare <= 0 { 0 } else { spare / @lighting_watts(guests) }
-}

@@ -56,11 +56,11 @@ view PowerChart(guide: Guide) {
 view BatteryChart(guide: Guide) {
   points = curves.battery(guide)
   first = guide.plan.outlook.system.percent_of(guide.charges[0])
-  reserve = min(100, guide.reserve_percent())
+  reserve = min(100, guide.at_dusk().percent_needed())
 
   <div class="lane">
     <p class="caption">
-      <b>"Battery"</b><small>"{first}% → {guide.percent_at_dusk()}%"</small>
+      <b>"Battery"</b><small>"{first}% → {guide.at_dusk().percent()}%"</small>
     </p>
     <div class="track battery">
       <svg

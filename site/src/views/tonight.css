@@ -12,3 +12,4 @@ dl { display: flex; gap: 1.5rem; margin: 0 0 0 2.8rem }
 dl div { display: block }
 dt { font-size: .75rem; color: var(--muted-foreground) }
 dd { margin: 0; font-size: 1.35rem; font-weight: 650; line-height: 1.1 }
+dd small { display: block; font-size: .75rem; font-weight: 400; line-height: 1.5 }

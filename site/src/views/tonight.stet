@@ -1,41 +1,69 @@
 // Whether the battery will see the lamps through the night.
 import icons { Icon }
 import ../rules/guide { Guide }
+import ../rules/night { Night }
 import ./words
 
 pub view Tonight(guide: Guide) {
-  <section class="tonight" class.short={not guide.has_reserve()} aria-label="Tonight">
-    <Icon name={if guide.has_reserve() { icons.lamp_ceiling } else { icons.triangle_alert }}/>
-    <div>
-      <h2>
-        if guide.has_reserve() {
-          "Tonight’s lamps are covered"
-        } else {
-          "Tonight’s lamps will run short"
-        }
-      </h2>
-      <p>{explanation(guide)}</p>
-    </div>
+  if guide.evening is some(night) { <FromNow night={night}/> } else { <FromDusk night={guide.at_dusk()}/> }
+}
+
+view FromDusk(night: Night) {
+  wanted = words.duration(night.minutes_wanted())
+  explanation = if night.is_covered() {
+    "{wanted} of light, with {words.energy(night.spare())} to spare."
+  } else {
+    shortage(night, "the usual {wanted}")
+  }
+
+  <Verdict is_covered={night.is_covered()} explanation={explanation}>
     <dl>
-      <div><dt>"At dusk"</dt><dd>"{guide.percent_at_dusk()}%"</dd></div>
-      <div><dt>"Reserve"</dt><dd>"{guide.reserve_percent()}%"</dd></div>
+      <div><dt>"At dusk"</dt><dd>"{night.percent()}%"</dd></div>
+      <div><dt>"Reserve"</dt><dd>"{night.percent_needed()}%"</dd></div>
     </dl>
+  </Verdict>
+}
+
+view FromNow(night: Night) {
+  (wanted, spare) = (words.duration(night.minutes_wanted()), words.energy(night.spare()))
+  are_hours_up = night.minutes_wanted() == 0
+  explanation: Text = match (night.is_covered(), are_hours_up) {
+    (true, false) => "{wanted} of light to come, with {spare} to spare."
+    (true, true) => "Their hours are up, with {spare} to spare."
+    (false, false) => shortage(night, "the remaining {wanted}")
+    (false, true) => "The lamps’ hours are up, but there’s too little for what’s always on."
+  }
+
+  <Verdict is_covered={night.is_covered()} are_hours_up={are_hours_up} explanation={explanation}>
+    <dl>
+      <div>
+        <dt>"Battery now"</dt>
+        <dd>"{night.percent()}% "<small>{words.energy(night.charge)}</small></dd>
+      </div>
+      <div>
+        <dt>"Still needed"</dt>
+        <dd>"{night.percent_needed()}% "<small>{words.energy(night.needed())}</small></dd>
+      </div>
+    </dl>
+  </Verdict>
+}
+
+view Verdict(is_covered: Bool, explanation: Str, children: view(), are_hours_up: Bool = false) {
+  <section class="tonight" class.short={not is_covered} aria-label="Tonight">
+    <Icon name={if is_covered { icons.lamp_ceiling } else { icons.triangle_alert }}/>
+    <div><h2>{headline(is_covered, are_hours_up)}</h2><p>{explanation}</p></div>
+    children()
   </section>
 }
 
-fn explanation(guide: Guide) -> Text {
-  outlook = guide.plan.outlook
-  wanted = words.duration(outlook.system.lamp_hours * 60)
-  if guide.has_reserve() {
-    return "{wanted} of light, with {words.energy(guide.charge_at_dusk() - outlook.reserve())} to spare."
-  }
+table headline(is_covered: Bool, are_hours_up: Bool) -> Str {
+  true  | _     => "Tonight’s lamps are covered"
+  false | false => "Tonight’s lamps will run short"
+  false | true  => "The battery will reach its floor before dawn"
+}
 
-  minutes = outlook.system.lamp_minutes(outlook.guests, guide.charge_at_dusk())
-  light = if minutes == 0 {
-    "Nothing is left for them"
-  } else {
-    "Only {words.duration(minutes)} of the usual {wanted}"
-  }
-
+fn shortage(night: Night, wanted: Str) -> Text {
+  minutes = night.lamp_minutes()
+  light = if minutes == 0 { "Nothing is left for them" } else { "Only {words.duration(minutes)} of {wanted}" }
   "{light}. Have candles ready."
 }
