@@ -1,7 +1,6 @@
+import random
 import test_tabs { BrowserTab, css, wait }
 import ./browsing { open_in, prompts }
-import ./rules/system { LampHours }
-import ./rules/units { Guests, Percent }
 import ./views/words
 
 with test_tabs
@@ -124,41 +123,36 @@ fn Model.shown(self) -> List<Text> {
 
 const one_percent = 36 * 60
 
-// Four of these fit between dusk and midnight.
-type Pause = Int where 0 <= it < 90
-type Deed = look | read_meter(Percent) | count_guests(Guests) | switch_off
-
 // The thumb goes by way of 100%, since one that doesn't move gives no reading.
-fn give_reading(tab: BrowserTab, edit model: Model, percent: Percent) {
+fn give_reading(tab: BrowserTab, edit model: Model, percent: Int) {
   read_meter(tab, 100)
   read_meter(tab, percent)
   model.charge = percent * one_percent
 }
 
-test "whatever happens in an evening, the page agrees with a minute-by-minute model" (
-  lamp_hours: LampHours,
-  at_dusk: Percent,
-  is_freezer_on: Bool,
-  steps: [(Pause, Deed); 4],
-) {
+// Opening the page is slow, so the evenings are drawn from a few seeds.
+test "whatever happens in an evening, the page agrees with a minute-by-minute model" {
   set_time_limit(120s)
+  var rng = random.new(each(0..12))
+  (lamp_hours, is_freezer_on) = (rng.below(13), rng.chance(0.5))
   var tab = start_at_five()
   if is_freezer_on { tab.click("Switch on Freezer") }
   set_lamp_hours(tab, lamp_hours)
   tab = come_back(tab, 1h)
   var model = Model { minute: 18 * 60, charge: 0, guests: 6, lamp_hours, is_freezer_on }
-  give_reading(tab, edit model, at_dusk)
-  for (minutes, deed) in steps {
+  give_reading(tab, edit model, rng.below(101))
+  for _ in 0..4 {
+    minutes = rng.below(90)
     tab = come_back(tab, 1m * minutes)
     for _ in 0..minutes { model.pass_minute() }
-    match deed {
-      :look => {}
-      :read_meter(percent) => give_reading(tab, edit model, percent)
-      :count_guests(guests) => {
-        enter(tab, "Guests", guests)
-        model.guests = guests
+    expect evening(tab) == model.shown()
+    match rng.below(3) {
+      0 => give_reading(tab, edit model, rng.below(101))
+      1 => {
+        model.guests = rng.below(61)
+        enter(tab, "Guests", model.guests)
       }
-      :switch_off => {
+      else => {
         if model.is_freezer_on { tab.click("Freezer is off") }
         model.is_freezer_on = false
       }
