@@ -1,6 +1,6 @@
 import random
 import test_tabs { BrowserTab, css, wait }
-import ./browsing { open_in, prompts }
+import ./browsing { open_at_night, open_in, prompts, tonight }
 import ./views/words
 
 with test_tabs
@@ -63,6 +63,131 @@ test "a late reading has to cover only the rest of the night" {
     "36% 1,296 Wh",
     "30% 1,060 Wh",
   ]
+}
+
+test "a low reading says how much of the remaining light there will be" {
+  tab = come_back(start_at_five(), 5h)
+  read_meter(tab, 27)
+  expect evening(tab)[1..3] == [
+    "Tonight’s lamps will run short",
+    "Only 1 h 1 min of the remaining 2 h. Have candles ready.",
+  ]
+  read_meter(tab, 24)
+  expect evening(tab)[2] == "Nothing is left for them. Have candles ready."
+}
+
+test "a quiet evening keeps its energy to spare, and late guests count from when they come" {
+  set_time_limit(120s)
+  var tab = come_back(start_at_five(), 1h)
+  read_meter(tab, 50)
+  expect evening(tab)[2] == "6 h of light to come, with 300 Wh to spare."
+
+  // The page is closed for most of the time, and open for the last of it.
+  tab = come_back(tab, 170m)
+  wait(10m + 5s)
+  at_nine: List<Text> = [
+    "21:00",
+    "Tonight’s lamps are covered",
+    "3 h of light to come, with 300 Wh to spare.",
+    "40% 1,470 Wh",
+    "33% 1,170 Wh",
+  ]
+  expect evening(tab) == at_nine
+  tab.reload()
+  expect evening(tab) == at_nine
+  expect tab.is_visible("Clear · 6 guests · battery about 40%")
+    and tab.value("Battery reading") == "40"
+
+  enter(tab, "Guests", 10)
+  expect evening(tab)[2..]
+    == ["3 h of light to come, with 240 Wh to spare.", "40% 1,470 Wh", "35% 1,230 Wh"]
+  tab.click("Undo")
+  expect evening(tab) == at_nine
+}
+
+test "once the lamps' hours are up, a low battery is a warning about its floor" {
+  var tab = start_at_five()
+  set_lamp_hours(tab, 3)
+  tab = come_back(tab, 1h)
+  read_meter(tab, 50)
+  tab = come_back(tab, 5h)
+  expect evening(tab) == [
+    "23:00",
+    "Tonight’s lamps are covered",
+    "Their hours are up, with 570 Wh to spare.",
+    "39% 1,430 Wh",
+    "24% 860 Wh",
+  ]
+  read_meter(tab, 22)
+  expect evening(tab)[1] == "The battery will reach its floor before dawn"
+  expect tab.count(css(".tonight.short")) == 1
+}
+
+// It had run for its 150 minutes by 19:30, so 60 Wh are given back.
+test "a freezer that went off by itself after dusk is charged only until then" {
+  var tab = start_at_five()
+  tab.click("Switch on Freezer")
+  tab = come_back(tab, 1h)
+  read_meter(tab, 45)
+  tab = come_back(tab, 2h)
+  tab.click("Freezer went off at 19:30")
+  expect evening(tab)[3] == "33% 1,220 Wh"
+  expect prompts(tab) == ["The sun has gone, so the battery is for the lamps now."]
+}
+
+fn chart(tab: BrowserTab) -> List<Text> {
+  shapes = [".sun-edge", ".load.kind-need", ".charge-edge"].map(
+    shape => tab.attribute(css(shape), "points") else panic("no {shape}")
+  )
+  shapes + tab.texts(css("div.lane small, .mark"))
+}
+
+test "the chart ends at dusk, and a later reading doesn't redraw it" {
+  var tab = start_at_five()
+  tab.click("Switch on Freezer")
+  tab = come_back(tab, 1h)
+  read_meter(tab, 50)
+  at_dusk = chart(tab)
+  expect at_dusk[2].ends_with(" 1080,-500") and at_dusk.has("45% → 50%")
+  tab = come_back(tab, 1m)
+  read_meter(tab, 20)
+  expect chart(tab) == at_dusk
+  tab = come_back(tab, 358m)
+  expect evening(tab)[0] == "23:59" and chart(tab) == at_dusk
+  wait(1m + 5s)
+  expect tab.is_visible("Morning check")
+}
+
+test "a practice day still stops at dusk" {
+  tab = open_at_night()
+  tab.click("Power")
+  enter(tab, "Watt limit (W)", 20)
+  tab.click("Today")
+  tab.click("Try a practice day")
+  tab.click("Skip to 18:00")
+  read_meter(tab, 50)
+  wait(5m)
+  expect tab.texts(css(".scene :is(h2, p)"))
+    == ["Lamps on", "Clear · 6 guests · battery about 50% at dusk"]
+  expect tonight(tab)[1..] == ["6 h of light, with 300 Wh to spare.", "50%", "42%"]
+}
+
+// This is how a day was saved while its clock stopped at dusk. The freezer is still on.
+const earlier_save = `{"system":{"panel_watts":1000,"sunlit":{"from":420,"to":1020},`
+  + `"battery_watt_hours":3600,"floor_percent":20,"watt_limit":1000,"standby_watts":20,`
+  + `"lamp_watts":60,"lamp_watts_per_guest":5,"lamp_hours":6},"entries":[{"id":3,"chore":`
+  + `{"name":"Freezer","picture":"cold","kind":"need","watts":120,"minutes":150,`
+  + `"minutes_per_guest":0,"is_cycle":false,"window":{"from":360,"to":1080},"by_hand":""},`
+  + `"was_put_off":false,"today":{"running":{"since":1020,"minutes":150,"need":150},`
+  + `"minutes_done":0,"is_skipped":false}}],"day":{"date":"2027-03-01","is_practice":false,`
+  + `"began":1020,"now":1080,"morning":{"sky":"clear","battery":45,"guests":6},`
+  + `"reports":[[1080,{"battery":45}]],"stints":[{"id":4,"watts":40,`
+  + `"span":{"from":1020,"to":1080}}]},"next_id":9}`
+
+test "a day that an earlier version saved opens, and goes on from dusk" {
+  tab = open_at_five()
+  tab.store(:local, "lodge", earlier_save)
+  expect evening(come_back(tab, 3h))[3..] == ["32% 1,160 Wh", "36% 1,280 Wh"]
 }
 
 // The example lodge's evening, worked out apart from the page's code. The charge is in
