@@ -31,8 +31,14 @@ pub data Day {
 
 // The sky, the guests and the battery's last reading, as they were known at that minute.
 pub fn Day.known_at(self, minute: Int) -> Morning {
+  claim if @reports.all(((at, _)) => at <= minute) {
+    result.guests == last_count(@morning.guests, @reports)
+  }
+
   var known = @morning
-  for (at, report) in @reports {
+  for index, (at, report) in @reports {
+    invariant known.guests == last_count(@morning.guests, @reports[..index])
+
     if at > minute { break }
     match report {
       :sky(sky) => known.sky = sky
@@ -42,6 +48,11 @@ pub fn Day.known_at(self, minute: Int) -> Morning {
   }
 
   known
+}
+
+spec fn last_count(first: Guests, reports: [(ClockMinute, Report)]) -> Guests {
+  (_, report) = reports.last() else return first
+  if report is :guests(guests) { guests } else { last_count(first, reports[..reports.size - 1]) }
 }
 
 pub fn Day.guests(self) -> Guests { @known_at(@now).guests }
@@ -55,9 +66,19 @@ fn Day.sun(self, system: System) -> List<Int> {
 // The estimated charge at each minute from the morning's reading until now. `running` has the
 // stints that haven't ended yet.
 pub fn Day.charges(self, system: System, running: [Stint]) -> List<Energy> {
+  claim result.size == @now - @began + 1
+  claim every minute in dusk..@now {
+    result[minute + 1 - @began] == @drained(system, running, minute, result[minute - @began])
+  }
+
   (sunlight, stints) = (@sun(system), @stints + running.list())
   var charges = [system.charge_at(@known_at(@began).battery)].list()
   for minute in @began..@now {
+    invariant charges[minute - @began] <= system.capacity()
+    invariant every past in dusk..minute {
+      charges[past + 1 - @began] == @drained(system, running, past, charges[past - @began])
+    }
+
     load = system.standby_watts
       + @lamp_watts(system, minute)
       + stints.sum(stint => stint.watts_at(minute))
@@ -73,6 +94,15 @@ pub fn Day.charges(self, system: System, running: [Stint]) -> List<Energy> {
   }
 
   charges
+}
+
+// The charge as a minute after dusk ends. A reading replaces it, or else it falls by all that's on.
+spec fn Day.drained(self, system: System, running: [Stint], minute: Int, charge: Int) -> Int {
+  if @was_read_at(minute + 1) { return system.charge_at(@known_at(minute + 1).battery) }
+  are_lamps_on = minute < (18 + system.lamp_hours) * 60
+  lamps = if are_lamps_on { system.lighting_watts(@known_at(minute).guests) } else { 0 }
+  chores = (@stints + running).sum(stint => stint.watts_at(minute))
+  max(0, charge - system.standby_watts - lamps - chores)
 }
 
 fn Day.lamp_watts(self, system: System, minute: Int) -> Int {
@@ -98,6 +128,47 @@ pub fn Day.outlook(self, system: System, running: [Stint]) -> Outlook {
 
 // The rest of the night, once a real day has reached dusk.
 pub fn Day.evening(self, system: System, running: [Stint]) -> Night? {
+  spec at_dusk = @outlook(system, running)
+
+  claim (result is none) == (@is_practice or @now < dusk)
+
+  // It's judged from this minute's estimate, for the guests who are there now.
+  claim if result is some(night) {
+    night.system == system
+      and night.guests == @guests()
+      and night.now == @now
+      and night.charge == @charges(system, running).last()
+  }
+
+  // With nothing on and nothing reported since dusk, what was to spare then still is.
+  claim if result is some(night) and @is_quiet(running) and at_dusk.charge >= at_dusk.reserve() {
+    night.spare() == at_dusk.charge - at_dusk.reserve()
+  }
+
   if @is_practice or @now < dusk { return none }
-  Night { system, guests: @guests(), now: @now, charge: @charges(system, running)[@now - @began] }
+  charges = @charges(system, running)
+  proof quiet_evening(self, system, running, charges, @now)
+  Night { system, guests: @guests(), now: @now, charge: charges[@now - @began] }
+}
+
+// Since dusk, nothing has been on and nothing has been reported.
+spec fn Day.is_quiet(self, running: [Stint]) -> Bool {
+  running.is_empty()
+    and @stints.all(stint => stint.span.to <= dusk)
+    and @reports.all(((at, _)) => at <= dusk)
+}
+
+// Each quiet minute takes from the battery just what it takes from the need.
+proof fn quiet_evening(day: Day, system: System, running: [Stint], charges: [Energy], now: Int) {
+  require dusk <= now <= day.now and charges == day.charges(system, running)
+
+  spec first = charges[dusk - day.began]
+  spec lit = min(now - dusk, system.lamp_hours * 60)
+  spec used = system.standby_watts * (now - dusk) + system.lighting_watts(day.guests()) * lit
+
+  claim if day.is_quiet(running) and first >= system.reserve(day.guests()) {
+    charges[now - day.began] == first - used
+  }
+
+  if now > dusk { quiet_evening(day, system, running, charges, now - 1) }
 }

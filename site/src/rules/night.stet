@@ -23,10 +23,32 @@ pub fn Night.needed(self) -> Energy {
 
 pub fn Night.spare(self) -> Energy { @charge - @needed() }
 
-pub fn Night.is_covered(self) -> Bool { @spare() >= 0 }
+pub fn Night.is_covered(self) -> Bool {
+  // The battery holds its floor, the always-on load until 6:00 and the lamps' remaining time.
+  spec lamps = @system.lamp_watts + @guests * @system.lamp_watts_per_guest
+  spec time_left = max(0, (18 + @system.lamp_hours) * 60 - @now)
+
+  claim result
+    == (@charge >= @system.floor() + @system.standby_watts * (30 * 60 - @now) + lamps * time_left)
+
+  // No all-clear is followed by a minute below the floor, and no alarm by a night without one.
+  claim result == every minutes in 0..=30 * 60 - @now {
+    @charge - @system.standby_watts * minutes - lamps * min(minutes, time_left) >= @system.floor()
+  }
+
+  @spare() >= 0
+}
 
 // How long the lamps can burn on this charge, up to the time that they're wanted for.
 pub fn Night.lamp_minutes(self) -> Int {
+  spec left = @charge - @system.floor() - @system.standby_watts * (30 * 60 - @now)
+  spec lamps = @system.lighting_watts(@guests)
+
+  // The light that's promised can be had, and not a minute more unless it's all that's wanted.
+  claim 0 <= result <= @minutes_wanted()
+  claim result == 0 or lamps * result <= left
+  claim result == @minutes_wanted() or lamps * (result + 1) > left
+
   if @is_covered() { return @minutes_wanted() }
   for_lamps = @charge - @needed_without_lamps()
   if for_lamps <= 0 { 0 } else { for_lamps / @system.lighting_watts(@guests) }

@@ -38,6 +38,9 @@ pub fn to_switch_on(plan: Plan) -> List<Booking> {
     every water in plan.bookings { water.job.chore.kind != :water or water.job.minutes == 0 }
   }
 
+  // Nothing is prompted on after dusk.
+  claim if outlook.now == dusk { result.is_empty() }
+
   if not to_switch_off(plan).is_empty() { return [] }
   proof prompts_are_planned(plan.bookings, plan.outlook.now)
   prove if outlook.now < dusk { plan.load(outlook.now) <= outlook.system.watt_limit }

@@ -5,7 +5,11 @@ import ../rules/night { Night }
 import ./words
 
 pub view Tonight(guide: Guide) {
-  if guide.evening is some(night) { <FromNow night={night}/> } else { <FromDusk night={guide.at_dusk()}/> }
+  if guide.evening is some(night) {
+    <FromNow night={night}/>
+  } else {
+    <FromDusk night={guide.at_dusk()}/>
+  }
 }
 
 view FromDusk(night: Night) {
@@ -64,6 +68,11 @@ table headline(is_covered: Bool, are_hours_up: Bool) -> Str {
 
 fn shortage(night: Night, wanted: Str) -> Text {
   minutes = night.lamp_minutes()
-  light = if minutes == 0 { "Nothing is left for them" } else { "Only {words.duration(minutes)} of {wanted}" }
+  light = if minutes == 0 {
+    "Nothing is left for them"
+  } else {
+    "Only {words.duration(minutes)} of {wanted}"
+  }
+
   "{light}. Have candles ready."
 }
