@@ -64,3 +64,16 @@ test "the limit and the time are marked where they belong" {
   tab.click("Skip to 7:00")
   expect (tab.attribute(css(".lanes .now"), "style") else "").contains("left: 8.33")
 }
+
+fn expect_line_clear_of_captions(tab: BrowserTab) {
+  captions = tab.bounding_boxes(css(".caption > *"))
+  for piece in tab.bounding_boxes(css(".timeline .now")) {
+    expect not captions.any(caption => caption.overlaps(piece))
+  }
+}
+
+test "on a phone at seven, the line for now doesn't strike through the charts' captions" {
+  tab = start_at_seven()
+  tab.resize(390, 800)
+  expect_line_clear_of_captions(tab)
+}
