@@ -1,5 +1,5 @@
-import test_tabs { BrowserTab, css }
-import ./browsing { check, open_at_dawn, rows, start_at_seven, tonight }
+import test_tabs { BrowserTab, css, wait }
+import ./browsing { check, open_at_dawn, open_at_seven, rows, start_at_seven, tonight }
 
 with test_tabs
 
@@ -76,4 +76,24 @@ test "on a phone at seven, the line for now doesn't strike through the charts' c
   tab = start_at_seven()
   tab.resize(390, 800)
   expect_line_clear_of_captions(tab)
+}
+
+test "at any hour and width, the line for now crosses every track and no caption" {
+  set_time_limit(120s)
+  start_at_seven().close()
+  for _ in 0..6 {
+    tab = open_at_seven()
+    for width in [340, 640, 641, 1280] {
+      tab.resize(width, 800)
+      expect_line_clear_of_captions(tab)
+      pieces = tab.bounding_boxes(css(".timeline .now"))
+      expect pieces.all(piece => (piece.x - pieces[0].x).abs() < 1.0)
+      for track in tab.bounding_boxes(css(".track")) {
+        expect pieces.any(piece => piece.overlaps(track))
+      }
+    }
+
+    tab.close()
+    wait(2h)
+  }
 }
