@@ -6,7 +6,8 @@ ul { margin: .6rem 0 0; padding: 0; list-style: none }
 .hour { position: absolute; inset-block: 0; translate: -50%; font-size: .75rem; color: var(--muted-foreground) }
 .hour::after { content: ""; position: absolute; inset: 1.3rem auto 0 50%; border-left: 1px solid var(--border) }
 .now { position: absolute; z-index: 1; inset-block: 1.3rem 0; border-left: 2px solid var(--primary); translate: -1px }
-.now::before { content: ""; position: absolute; top: -3px; left: -5px; width: 8px; height: 8px; border-radius: 50%; background: var(--primary) }
+.track .now { display: none; inset-block: 0 }
+.lanes .now::before { content: ""; position: absolute; top: -3px; left: -5px; width: 8px; height: 8px; border-radius: 50%; background: var(--primary) }
 
 .lane { position: relative; display: grid; grid-template-columns: var(--captions) minmax(0, 1fr); align-items: center; margin: 0 }
 li.lane { padding-block: .2rem }
@@ -34,12 +35,19 @@ polyline { fill: none; stroke-width: 2; stroke-linejoin: round; vector-effect: n
 .mark { position: absolute; inset-inline: 0; border-bottom: 1px dashed var(--muted-foreground); font-size: .7rem; line-height: 1.4; text-align: end; color: var(--muted-foreground) }
 .mark.below { border-top: 1px dashed var(--muted-foreground); border-bottom: 0; translate: 0 100% }
 
+/* The line for now passes behind a mark's label. */
+.mark { z-index: 2 }
+.mark span { padding-inline: .2rem; border-radius: 3px; background: var(--card) }
+
 @media (max-width: 40rem) {
   .timeline { --captions: 0rem; --emblem-size: 1.4rem; margin-inline: .7rem }
   .lane { grid-template-columns: minmax(0, 1fr); row-gap: .2rem; padding-top: .3rem }
   .caption { display: flex; align-items: center; gap: .5rem; padding: 0 }
   .caption small { margin-inline-start: auto; text-align: end }
   .hour::after { bottom: auto; height: 16.5rem }
+  /* The captions are between the tracks here, so each track has its own piece of the line. */
+  .lanes .now { bottom: auto; height: 0 }
+  .track .now { display: block }
   li .track { height: .7rem }
   .battery { margin-top: 0 }
 }

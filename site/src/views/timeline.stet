@@ -12,9 +12,7 @@ pub view Timeline(guide: Guide) {
       for minute in dawn..=dusk by 120 {
         <span class="hour" style.left="{across(minute)}%">{words.time(minute)}</span>
       }
-      if dawn < guide.day.now < dusk {
-        <span class="now" style.left="{across(guide.day.now)}%"></span>
-      }
+      <NowLine now={guide.day.now}/>
     </div>
     <PowerChart guide={guide}/>
     <BatteryChart guide={guide}/>
@@ -22,6 +20,10 @@ pub view Timeline(guide: Guide) {
       for line in guide.lines { <ChoreRow line={line} now={guide.day.now}/> }
     </ul>
   </section>
+}
+
+view NowLine(now: Int) {
+  if dawn < now < dusk { <span class="now" style.left="{across(now)}%"></span> }
 }
 
 view PowerChart(guide: Guide) {
@@ -47,8 +49,9 @@ view PowerChart(guide: Guide) {
         <polyline class="sun-edge" points={curves.outline(curves.sunlight(guide))}/>
       </svg>
       <span class="mark" style.bottom="{F64(limit) * 100.0 / F64(top)}%">
-        "Limit {words.watts(limit)}"
+        <span>"Limit {words.watts(limit)}"</span>
       </span>
+      <NowLine now={guide.day.now}/>
     </div>
   </div>
 }
@@ -74,8 +77,9 @@ view BatteryChart(guide: Guide) {
       </svg>
       // The label keeps to the side of the mark that the battery's line isn't on.
       <span class="mark" class.below={guide.has_reserve()} style.bottom="{reserve}%">
-        "Night’s reserve"
+        <span>"Night’s reserve"</span>
       </span>
+      <NowLine now={guide.day.now}/>
     </div>
   </div>
 }
@@ -92,6 +96,7 @@ view ChoreRow(line: Line, now: Int) {
         <Bar from={stint.span.from} to={stint.span.to} is_past={true}/>
       }
       for i, span in line.ahead key i { <Bar from={span.from} to={span.to} is_past={false}/> }
+      <NowLine now={now}/>
     </div>
   </li>
 }
