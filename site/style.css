@@ -59,6 +59,7 @@ dialog { width: 36rem }
 
 /* Fields that sit side by side where there's room. */
 .fields { display: grid; grid-template-columns: repeat(auto-fit, minmax(8.5rem, 1fr)); align-items: end; gap: .9rem }
+.fields .field-error { order: 1; grid-column: 1 / -1 }
 input:user-invalid { border-color: var(--destructive) }
 
 @media (max-width: 40rem) {

@@ -55,8 +55,12 @@ test "each number that saves itself gives its range when it's just outside it" {
 
       tab.type(limits.field, limits.high.with_commas())
       tab.press("tab")
-      expect tab.value(limits.field) == "{limits.high}"
     }
+
+    // The top of each range was saved, and not just left in its field.
+    tab.click("Chores")
+    tab.click(screen)
+    for limits in fields { expect tab.value(limits.field) == "{limits.high}" }
   }
 }
 

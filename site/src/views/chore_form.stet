@@ -15,22 +15,21 @@ pub view ChoreForm(entry: Entry?, on.close) {
   var name: Text = entry?.chore.name else ""
   var picture = entry?.chore.picture else Picture.plug
   var kind = entry?.chore.kind else Kind.need
-  var watts: Watts? = entry?.chore.watts
-  var minutes: Minutes? = entry?.chore.minutes
-  var minutes_per_guest: Minutes? = entry?.chore.minutes_per_guest else 0
+  var typed_watts: Watts? = entry?.chore.watts
   var is_cycle = entry?.chore.is_cycle else false
   var hours = hours_field.range_of(entry?.chore.window else units.daytime)
   var by_hand: Text = entry?.chore.by_hand else ""
   var problem = ""
 
-  fn save() {
+  // The numbers are read from named fields, so that one which is out of range is told the range.
+  fn save(watts: Watts?, minutes: Minutes?, minutes_per_guest: Minutes?) {
     filled = Chore {
       name: chore.Name.of(unicode.trim(@name)) else return refuse("Give the chore a name."),
       picture: @picture,
       kind: @kind,
-      watts: @watts else return refuse("Say how many watts it draws."),
-      minutes: @minutes else 0,
-      minutes_per_guest: @minutes_per_guest else 0,
+      watts: watts else return refuse("Say how many watts it draws."),
+      minutes: minutes else 0,
+      minutes_per_guest: minutes_per_guest else 0,
       is_cycle: @is_cycle,
       window: hours_field.span_of(@hours),
       by_hand: unicode.trim(@by_hand),
@@ -62,7 +61,7 @@ pub view ChoreForm(entry: Entry?, on.close) {
 
   // A stray tap outside mustn't throw away a half-filled form.
   <dialog.AlertDialog role="dialog" aria-label={title} on.close={on.close()}>
-    <form on.submit={save()}>
+    <form on.submit={save(form)}>
       <h2>{title}</h2>
       <div class="fields">
         <label>"Name" <input autofocus maxlength="40" value={edit @name}/></label>
@@ -75,13 +74,13 @@ pub view ChoreForm(entry: Entry?, on.close) {
       </div>
       <PicturePicker picture={edit @picture}/>
       <div class="fields">
-        <label>"Watts" <input inputmode="numeric" value={edit @watts}/></label>
-        <label>"Minutes a day" <input inputmode="numeric" value={edit @minutes}/></label>
+        <label>"Watts" <input name="watts" inputmode="numeric" value={edit @typed_watts}/></label>
+        <label>"Minutes a day" <input name="minutes" inputmode="numeric" value={entry?.chore.minutes}/></label>
         <label>
-          "Minutes more a guest" <input inputmode="numeric" value={edit @minutes_per_guest}/>
+          "Minutes more a guest" <input name="minutes_per_guest" inputmode="numeric" value={entry?.chore.minutes_per_guest else 0}/>
         </label>
       </div>
-      if @watts is some(draw) and draw > state.current.system.spare_watts() {
+      if @typed_watts is some(draw) and draw > state.current.system.spare_watts() {
         <p class="alert warning">
           "The system has only {words.watts(state.current.system.spare_watts())} to give, so this will never be prompted."
         </p>

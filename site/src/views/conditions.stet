@@ -2,6 +2,7 @@
 import icons { Icon }
 import ../rules/sun { Sky }
 import ../rules/units { Guests, Percent }
+import ./number_field { NumberField }
 
 table sky_icon(sky: Sky) -> icons.Drawing {
   :clear    => icons.sun
@@ -40,7 +41,7 @@ pub view GuestCounter(guests: Guests, on.change: Guests) {
       >
         <Icon name={icons.minus}/>
       </button>
-      <input aria-label="Guests" inputmode="numeric" value={guests} on.change={on.change(value)}/>
+      <NumberField label="Guests" number={guests} on.change={on.change(value)}/>
       <button
         type="button"
         aria-label="One guest more"

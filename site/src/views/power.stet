@@ -1,10 +1,12 @@
 // The lodge's power system, and how the night's reserve follows from it. Each field saves itself.
+import json { Json }
 import widgets/toasts
 import ../rules/system { System }
 import ../rules/units { Guests }
 import ../state
 import ./hours_field { HoursField }
 import ./morning
+import ./number_field { NumberField }
 import ./words
 
 fn save(changed: System) {
@@ -36,6 +38,10 @@ pub view Power() {
   </div>
 }
 
+view Setting<T: Json + Shown + Copy + Owned>(label: Str, number: T, on.change: T) {
+  <label>{label}<NumberField label={label} number={number} on.change={on.change(value)}/></label>
+}
+
 view Panels(saved: System) {
   var sunlit = hours_field.range_of(saved.sunlit)
 
@@ -49,30 +55,9 @@ view Panels(saved: System) {
   <section class="panel stack">
     <h2>"Panels and inverter"</h2>
     <div class="fields">
-      <label>
-        "Panels (W)"
-        <input
-          inputmode="numeric"
-          value={saved.panel_watts}
-          on.change={save(System { ..saved, panel_watts: value })}
-        />
-      </label>
-      <label>
-        "Watt limit (W)"
-        <input
-          inputmode="numeric"
-          value={saved.watt_limit}
-          on.change={save(System { ..saved, watt_limit: value })}
-        />
-      </label>
-      <label>
-        "Always on (W)"
-        <input
-          inputmode="numeric"
-          value={saved.standby_watts}
-          on.change={save(System { ..saved, standby_watts: value })}
-        />
-      </label>
+      <Setting label="Panels (W)" number={saved.panel_watts} on.change={save(System { ..saved, panel_watts: value })}/>
+      <Setting label="Watt limit (W)" number={saved.watt_limit} on.change={save(System { ..saved, watt_limit: value })}/>
+      <Setting label="Always on (W)" number={saved.standby_watts} on.change={save(System { ..saved, standby_watts: value })}/>
     </div>
     <HoursField
       label="The sun clears the ridges"
@@ -86,22 +71,8 @@ view Battery(saved: System) {
   <section class="panel stack">
     <h2>"Battery bank"</h2>
     <div class="fields">
-      <label>
-        "Capacity (Wh)"
-        <input
-          inputmode="numeric"
-          value={saved.battery_watt_hours}
-          on.change={save(System { ..saved, battery_watt_hours: value })}
-        />
-      </label>
-      <label>
-        "Floor (%)"
-        <input
-          inputmode="numeric"
-          value={saved.floor_percent}
-          on.change={save(System { ..saved, floor_percent: value })}
-        />
-      </label>
+      <Setting label="Capacity (Wh)" number={saved.battery_watt_hours} on.change={save(System { ..saved, battery_watt_hours: value })}/>
+      <Setting label="Floor (%)" number={saved.floor_percent} on.change={save(System { ..saved, floor_percent: value })}/>
     </div>
     <small class="muted">
       "Capacity is volts times amp-hours, so 24 V and 150 Ah make 3,600 Wh. The floor is the lowest that the battery should ever go."
@@ -113,30 +84,9 @@ view Lamps(saved: System) {
   <section class="panel stack">
     <h2>"Lamps"</h2>
     <div class="fields">
-      <label>
-        "House lamps (W)"
-        <input
-          inputmode="numeric"
-          value={saved.lamp_watts}
-          on.change={save(System { ..saved, lamp_watts: value })}
-        />
-      </label>
-      <label>
-        "For each guest (W)"
-        <input
-          inputmode="numeric"
-          value={saved.lamp_watts_per_guest}
-          on.change={save(System { ..saved, lamp_watts_per_guest: value })}
-        />
-      </label>
-      <label>
-        "Hours a night"
-        <input
-          inputmode="numeric"
-          value={saved.lamp_hours}
-          on.change={save(System { ..saved, lamp_hours: value })}
-        />
-      </label>
+      <Setting label="House lamps (W)" number={saved.lamp_watts} on.change={save(System { ..saved, lamp_watts: value })}/>
+      <Setting label="For each guest (W)" number={saved.lamp_watts_per_guest} on.change={save(System { ..saved, lamp_watts_per_guest: value })}/>
+      <Setting label="Hours a night" number={saved.lamp_hours} on.change={save(System { ..saved, lamp_hours: value })}/>
     </div>
     <small class="muted">"Count the hours before dawn as well as those after dusk."</small>
   </section>
