@@ -59,7 +59,7 @@ The first two are places where its aims conflict, and the owner has settled them
 - A chore that can pause may be planned in up to three pieces. It gets only part of its time only if it can neither wait nor be done by hand.
 - Drinking water can't be skipped. Guests who come after a cycle has begun get a whole second one, if its length depends on the guests.
 - Chores run between 6:00 and 18:00 by the device's clock, all year round. A day ends by itself at midnight, and the next is taken to begin with everything off.
-- A chore that's left on after dusk is prompted off, and its time counts toward the chore until then. The chart ends at 18:00, and a later reading doesn't redraw it. A practice day stops there.
+- A chore that's left on after dusk is prompted off, and counts as running until the family says that it's off. The chart ends at 18:00, and a later reading doesn't redraw it. A practice day stops there.
 - If the lamps' hours are up and the battery is short, the page says that it will reach its floor before dawn.
 - The battery's percent is rounded down, and what's needed is rounded up. Where the two stand side by side, a battery that only just meets the need shows the same percent.
 - The panels give 75% of their label at a clear noon, and a tenth of what's stored is lost.

@@ -75,9 +75,16 @@ pub view ChoreForm(entry: Entry?, on.close) {
       <PicturePicker picture={edit @picture}/>
       <div class="fields">
         <label>"Watts" <input name="watts" inputmode="numeric" value={edit @typed_watts}/></label>
-        <label>"Minutes a day" <input name="minutes" inputmode="numeric" value={entry?.chore.minutes}/></label>
         <label>
-          "Minutes more a guest" <input name="minutes_per_guest" inputmode="numeric" value={entry?.chore.minutes_per_guest else 0}/>
+          "Minutes a day" <input name="minutes" inputmode="numeric" value={entry?.chore.minutes}/>
+        </label>
+        <label>
+          "Minutes more a guest"
+          <input
+            name="minutes_per_guest"
+            inputmode="numeric"
+            value={entry?.chore.minutes_per_guest else 0}
+          />
         </label>
       </div>
       if @typed_watts is some(draw) and draw > state.current.system.spare_watts() {

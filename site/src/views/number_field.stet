@@ -14,5 +14,10 @@ pub view NumberField<T: Json + Shown + Copy + Owned>(label: Str, number: T, on.c
     on.change(checked)
   }
 
-  <input aria-label={label} inputmode="numeric" value={"{number}".to_int()} on.change={enter(value)}/>
+  <input
+    aria-label={label}
+    inputmode="numeric"
+    value={"{number}".to_int()}
+    on.change={enter(value)}
+  />
 }

@@ -55,9 +55,21 @@ view Panels(saved: System) {
   <section class="panel stack">
     <h2>"Panels and inverter"</h2>
     <div class="fields">
-      <Setting label="Panels (W)" number={saved.panel_watts} on.change={save(System { ..saved, panel_watts: value })}/>
-      <Setting label="Watt limit (W)" number={saved.watt_limit} on.change={save(System { ..saved, watt_limit: value })}/>
-      <Setting label="Always on (W)" number={saved.standby_watts} on.change={save(System { ..saved, standby_watts: value })}/>
+      <Setting
+        label="Panels (W)"
+        number={saved.panel_watts}
+        on.change={save(System { ..saved, panel_watts: value })}
+      />
+      <Setting
+        label="Watt limit (W)"
+        number={saved.watt_limit}
+        on.change={save(System { ..saved, watt_limit: value })}
+      />
+      <Setting
+        label="Always on (W)"
+        number={saved.standby_watts}
+        on.change={save(System { ..saved, standby_watts: value })}
+      />
     </div>
     <HoursField
       label="The sun clears the ridges"
@@ -71,8 +83,16 @@ view Battery(saved: System) {
   <section class="panel stack">
     <h2>"Battery bank"</h2>
     <div class="fields">
-      <Setting label="Capacity (Wh)" number={saved.battery_watt_hours} on.change={save(System { ..saved, battery_watt_hours: value })}/>
-      <Setting label="Floor (%)" number={saved.floor_percent} on.change={save(System { ..saved, floor_percent: value })}/>
+      <Setting
+        label="Capacity (Wh)"
+        number={saved.battery_watt_hours}
+        on.change={save(System { ..saved, battery_watt_hours: value })}
+      />
+      <Setting
+        label="Floor (%)"
+        number={saved.floor_percent}
+        on.change={save(System { ..saved, floor_percent: value })}
+      />
     </div>
     <small class="muted">
       "Capacity is volts times amp-hours, so 24 V and 150 Ah make 3,600 Wh. The floor is the lowest that the battery should ever go."
@@ -84,9 +104,21 @@ view Lamps(saved: System) {
   <section class="panel stack">
     <h2>"Lamps"</h2>
     <div class="fields">
-      <Setting label="House lamps (W)" number={saved.lamp_watts} on.change={save(System { ..saved, lamp_watts: value })}/>
-      <Setting label="For each guest (W)" number={saved.lamp_watts_per_guest} on.change={save(System { ..saved, lamp_watts_per_guest: value })}/>
-      <Setting label="Hours a night" number={saved.lamp_hours} on.change={save(System { ..saved, lamp_hours: value })}/>
+      <Setting
+        label="House lamps (W)"
+        number={saved.lamp_watts}
+        on.change={save(System { ..saved, lamp_watts: value })}
+      />
+      <Setting
+        label="For each guest (W)"
+        number={saved.lamp_watts_per_guest}
+        on.change={save(System { ..saved, lamp_watts_per_guest: value })}
+      />
+      <Setting
+        label="Hours a night"
+        number={saved.lamp_hours}
+        on.change={save(System { ..saved, lamp_hours: value })}
+      />
     </div>
     <small class="muted">"Count the hours before dawn as well as those after dusk."</small>
   </section>
