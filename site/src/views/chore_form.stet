@@ -16,6 +16,8 @@ pub view ChoreForm(entry: Entry?, on.close) {
   var picture = entry?.chore.picture else Picture.plug
   var kind = entry?.chore.kind else Kind.need
   var typed_watts: Watts? = entry?.chore.watts
+  var typed_minutes: Minutes? = entry?.chore.minutes
+  var typed_per_guest: Minutes? = entry?.chore.minutes_per_guest else 0
   var is_cycle = entry?.chore.is_cycle else false
   var hours = hours_field.range_of(entry?.chore.window else units.daytime)
   var by_hand: Text = entry?.chore.by_hand else ""
@@ -76,15 +78,11 @@ pub view ChoreForm(entry: Entry?, on.close) {
       <div class="fields">
         <label>"Watts" <input name="watts" inputmode="numeric" value={edit @typed_watts}/></label>
         <label>
-          "Minutes a day" <input name="minutes" inputmode="numeric" value={entry?.chore.minutes}/>
+          "Minutes a day" <input name="minutes" inputmode="numeric" value={edit @typed_minutes}/>
         </label>
         <label>
           "Minutes more a guest"
-          <input
-            name="minutes_per_guest"
-            inputmode="numeric"
-            value={entry?.chore.minutes_per_guest else 0}
-          />
+          <input name="minutes_per_guest" inputmode="numeric" value={edit @typed_per_guest}/>
         </label>
       </div>
       if @typed_watts is some(draw) and draw > state.current.system.spare_watts() {
