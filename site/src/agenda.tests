@@ -69,6 +69,16 @@ test "a chore that finishes early isn't prompted again" {
   expect rows(tab)[1] == "Done" and not prompts(tab).has("Switch on: UV purifier")
 }
 
+test "guests who come during a cycle still get theirs if it finishes early" {
+  tab = start_clear_day()
+  wait(75m + 5s)
+  tab.click("Switch on UV purifier")
+  for _ in 0..2 { tab.click("One guest more") }
+  choose(tab, "UV purifier", "It finished early, and is off")
+  expect prompts(tab)[..2]
+    == ["Switch on: UV purifier", "60 W until 7:55. Once started, it must run to the end."]
+}
+
 test "a chore can be brought forward, but an extra can't go ahead of the water" {
   tab = start_clear_day()
   choose(tab, "Washing machine", "Do it now instead")

@@ -27,6 +27,9 @@ pub data Entry {
 
 pub fn Entry.is_on(self) -> Bool { @today.running is not none }
 
+// This stays true after the cycle's time is up, until it's switched off.
+pub fn Entry.is_in_cycle(self) -> Bool { @chore.is_cycle and @is_on() }
+
 pub fn Entry.watts_now(self) -> Int {
   if @is_on() { @chore.watts } else { 0 }
 }
@@ -98,6 +101,9 @@ pub fn Entry.switch_on(edit self, guests: Guests, now: Minute) {
 
   need = @chore.minutes_for(guests)
   @today.running = Running { since: now, minutes: @minutes_owed(guests), need }
+
+  // Moving a skipped chore to the drinking water overrules its skip, and running it ends that.
+  if @chore.kind == :water { @today.is_skipped = false }
 }
 
 pub fn Entry.switch_off(edit self, now: ClockMinute) {

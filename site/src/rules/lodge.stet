@@ -177,12 +177,13 @@ pub fn Lodge.switch_off(edit self, id: Int, stopped_by_itself: Bool = false) -> 
   true
 }
 
-// The chore needs no more today, because it was done by hand or it finished early.
+// The chore needs no more today, because it was done by hand or it finished early. A cycle that's
+// on was loaded for the guests who were there when it began, so it counts only for them.
 pub fn Lodge.finish(edit self, id: Int) -> Bool {
   (day, index) = (@day else return false, @index_of(id) else return false)
-  (guests, now) = (day.guests(), day.now)
+  (guests, now, was_in_cycle) = (day.guests(), day.now, @entries[index].is_in_cycle())
   @stop(index, now)
-  @entries[index].mark_done(guests)
+  if not was_in_cycle { @entries[index].mark_done(guests) }
   true
 }
 

@@ -7,6 +7,8 @@ import ./units { Percent, dusk }
 const friday = Date { year: 2027, month: 1, day: 8 }
 const saturday = Date { year: 2027, month: 1, day: 9 }
 const pump = 0
+const purifier = 1
+const rice = 2
 const freezer = 3
 const washing = 7
 
@@ -111,6 +113,29 @@ test "guests who come during a cycle have their second one planned at once, ahea
   expect second.job.chore.name == "UV purifier" and second.minutes() == 40
   expect at(8, minute: 15) <= second.spans[0].from
     and second.spans[0].to <= plan.bookings[5].spans[0].from
+}
+
+test "a cycle that finishes early doesn't count for the guests who came during it" {
+  var lodge = lodge_at(at(6), :clear, 45)
+  obey_until(edit lodge, at(7, minute: 30))
+  lodge.report(:guests(8))
+  expect lodge.finish(pump) and lodge.finish(purifier)
+  plan = plan_of(lodge)
+  expect plan.bookings[purifier].minutes() == 40
+  expect plan.bookings[purifier].spans[0].to <= plan.bookings[5].spans[0].from
+
+  // Now that it's off, the second cycle can be marked as done too.
+  expect lodge.finish(purifier) and plan_of(lodge).bookings[purifier].job.minutes == 0
+}
+
+test "a skip that was overruled doesn't come back to cancel a second cycle" {
+  var lodge = lodge_at(at(11), :clear, 80)
+  expect lodge.set_skipped(rice, true) and lodge.move_chore(rice, :water, none)
+  expect lodge.finish(pump) and lodge.bring_forward(rice) and lodge.switch_on(rice)
+  lodge.report(:guests(8))
+  expect lodge.move_chore(rice, :need, none)
+  lodge.advance_to(at(11, minute: 42))
+  expect lodge.switch_off(rice) and plan_of(lodge).bookings[8].job.minutes == 34
 }
 
 test "after dusk nothing can be started, and what's still on is counted until it's off" {
