@@ -31,15 +31,13 @@ pub data Day {
 
 // The sky, the guests and the battery's last reading, as they were known at that minute.
 pub fn Day.known_at(self, minute: Int) -> Morning {
-  claim if @reports.all(((at, _)) => at <= minute) {
-    result.guests == last_count(@morning.guests, @reports)
-  }
+  claim result == latest(@morning, @reports, minute)
 
   var known = @morning
   for index, (at, report) in @reports {
-    invariant known.guests == last_count(@morning.guests, @reports[..index])
+    invariant known == latest(@morning, @reports[..index], minute)
 
-    if at > minute { break }
+    if at > minute { continue }
     match report {
       :sky(sky) => known.sky = sky
       :battery(percent) => known.battery = percent
@@ -50,9 +48,33 @@ pub fn Day.known_at(self, minute: Int) -> Morning {
   known
 }
 
-spec fn last_count(first: Guests, reports: [(ClockMinute, Report)]) -> Guests {
-  (_, report) = reports.last() else return first
-  if report is :guests(guests) { guests } else { last_count(first, reports[..reports.size - 1]) }
+// The last of each kind of report that had been given by that minute, or else the morning's.
+pub spec fn latest(morning: Morning, reports: [(ClockMinute, Report)], minute: Int) -> Morning {
+  (at, report) = reports.last() else return morning
+  before = latest(morning, reports[..reports.size - 1], minute)
+  if at > minute { return before }
+  match report {
+    :sky(sky) => Morning { ..before, sky }
+    :battery(battery) => Morning { ..before, battery }
+    :guests(guests) => Morning { ..before, guests }
+  }
+}
+
+// Once every report has been given, what's known stays the same.
+pub proof fn stays_known(
+  morning: Morning,
+  reports: [(ClockMinute, Report)],
+  first: Int,
+  second: Int,
+) {
+  about latest(morning, reports, first), latest(morning, reports, second)
+  claim if every (at, _) in reports { at <= first and at <= second } {
+    latest(morning, reports, first) == latest(morning, reports, second)
+  }
+
+  if reports.size > 0 {
+    stays_known(morning, reports[..reports.size - 1], first, second)
+  }
 }
 
 pub fn Day.guests(self) -> Guests { @known_at(@now).guests }
@@ -67,16 +89,18 @@ fn Day.sun(self, system: System) -> List<Int> {
 // stints that haven't ended yet.
 pub fn Day.charges(self, system: System, running: [Stint]) -> List<Energy> {
   claim result.size == @now - @began + 1
-  claim every minute in dusk..@now {
-    result[minute + 1 - @began] == @drained(system, running, minute, result[minute - @began])
+  claim every charge in result { 0 <= charge <= system.capacity() }
+  claim result[0] == system.charge_at(latest(@morning, @reports, @began).battery)
+  claim every minute in @began..@now {
+    result[minute + 1 - @began] == @after(system, running, minute, result[minute - @began])
   }
 
   (sunlight, stints) = (@sun(system), @stints + running.list())
   var charges = [system.charge_at(@known_at(@began).battery)].list()
   for minute in @began..@now {
     invariant charges[minute - @began] <= system.capacity()
-    invariant every past in dusk..minute {
-      charges[past + 1 - @began] == @drained(system, running, past, charges[past - @began])
+    invariant every past in @began..minute {
+      charges[past + 1 - @began] == @after(system, running, past, charges[past - @began])
     }
 
     load = system.standby_watts
@@ -96,13 +120,24 @@ pub fn Day.charges(self, system: System, running: [Stint]) -> List<Energy> {
   charges
 }
 
-// The charge as a minute after dusk ends. A reading replaces it, or else it falls by all that's on.
-spec fn Day.drained(self, system: System, running: [Stint], minute: Int, charge: Int) -> Int {
-  if @was_read_at(minute + 1) { return system.charge_at(@known_at(minute + 1).battery) }
-  are_lamps_on = minute < (18 + system.lamp_hours) * 60
-  lamps = if are_lamps_on { system.lighting_watts(@known_at(minute).guests) } else { 0 }
-  chores = (@stints + running).sum(stint => stint.watts_at(minute))
-  max(0, charge - system.standby_watts - lamps - chores)
+// The charge as a minute ends. A reading replaces it. Or else it gains the sun and loses all that's
+// on, a tenth of any surplus is lost, and it stays between empty and full.
+pub spec fn Day.after(self, system: System, running: [Stint], minute: Int, charge: Int) -> Int {
+  if any (at, report) in @reports { at == minute + 1 and report is :battery(_) } {
+    return system.charge_at(latest(@morning, @reports, minute + 1).battery)
+  }
+
+  known = latest(@morning, @reports, minute)
+  are_lamps_on = 18 * 60 <= minute < (18 + system.lamp_hours) * 60
+  lamps = if are_lamps_on { system.lighting_watts(known.guests) } else { 0 }
+  sunlight = if minute < 18 * 60 { sun.watts(system, known.sky, minute) } else { 0 }
+  surplus = sunlight - system.standby_watts - lamps - drawn(@stints + running, minute)
+  max(0, min(charge + min(surplus, surplus * 9 / 10), system.battery_watt_hours * 60))
+}
+
+// What the appliances drew in that minute.
+pub spec fn drawn(stints: [Stint], minute: Int) -> Int {
+  stints.sum(stint => if stint.span.from <= minute < stint.span.to { stint.watts } else { 0 })
 }
 
 fn Day.lamp_watts(self, system: System, minute: Int) -> Int {
@@ -120,6 +155,12 @@ fn Day.was_read_at(self, minute: Int) -> Bool {
 // What a plan starts from. In the evening that's still dusk, with no time left for any chore.
 pub fn Day.outlook(self, system: System, running: [Stint]) -> Outlook {
   claim result.system == system and result.now == min(@now, dusk) and result.guests == @guests()
+  claim result.charge == @charges(system, running)[result.now - @began]
+
+  // The rest of the day is forecast from the latest sky.
+  claim if every (at, _) in @reports { at <= @now } {
+    every minute in result.now..dusk { result.sun[minute] == sun.watts(system, @sky(), minute) }
+  }
 
   now = min(@now, dusk)
   charge = @charges(system, running)[now - @began]
@@ -170,5 +211,21 @@ proof fn quiet_evening(day: Day, system: System, running: [Stint], charges: [Ene
     charges[now - day.began] == first - used
   }
 
-  if now > dusk { quiet_evening(day, system, running, charges, now - 1) }
+  if now > dusk {
+    quiet_evening(day, system, running, charges, now - 1)
+    quiet_minute(day, system, running, now - 1, charges[now - 1 - day.began])
+  }
+}
+
+proof fn quiet_minute(day: Day, system: System, running: [Stint], minute: Int, charge: Int) {
+  require dusk <= minute < day.now and charge <= system.capacity()
+
+  spec lamps = if minute < system.lamps_out() { system.lighting_watts(day.guests()) } else { 0 }
+
+  claim if day.is_quiet(running) {
+    day.after(system, running, minute, charge) == max(0, charge - system.standby_watts - lamps)
+  }
+
+  stays_known(day.morning, day.reports, minute, day.now)
+  prove if day.is_quiet(running) { drawn(day.stints + running, minute) == 0 }
 }

@@ -44,3 +44,9 @@ test "a reading after dusk counts from its own minute, and leaves the plan's fig
   expect day.charges(no_panels, []).last() == (1600 - 60) * 60
   expect day.outlook(no_panels, []) == day_until(dusk).outlook(no_panels, [])
 }
+
+test "a reading at 18:00 exactly starts both the plan's last minute and the evening" {
+  day = Day { ..day_until(dusk), reports: [(dusk, :battery(80)), (dusk, :guests(2))] }
+  expect day.outlook(no_panels, []).charge == 1600 * 60
+  expect day.evening(no_panels, [])?.charge == 1600 * 60
+}

@@ -22,12 +22,18 @@ pub table Sky | label: Str     | morning: Int | afternoon: Int {
 // How high the sun is, from 0 at dawn and dusk to 1,000 at noon. This is Bhaskara's approximation
 // of a sine, which needs only whole numbers.
 pub fn height(minute: Int) -> Int {
+  claim 0 <= result <= 1000
+
   if minute <= dawn or minute >= dusk { return 0 }
   arch = (minute - dawn) * (dusk - minute)
   16_000 * arch / (5 * (dusk - dawn) * (dusk - dawn) - 4 * arch)
 }
 
 pub fn watts(system: System, sky: Sky, minute: Int) -> Int {
+  // The forecast never counts on more than 75% of the panels' label, or on any sun at night.
+  claim 0 <= 4 * result <= 3 * system.panel_watts
+  claim 6 * 60 < minute < 18 * 60 or result == 0
+
   sky_percent = if minute < noon { sky.morning } else { sky.afternoon }
   light_percent = if system.sunlit.covers(minute) {
     sky_percent
