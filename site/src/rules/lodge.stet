@@ -8,6 +8,7 @@ import ./entry { Entry, Progress }
 import ./planner { Advice }
 import ./prompts
 import ./system { System }
+import ./taps
 import ./units { ClockMinute, Guests, Minute, dusk }
 
 pub type Lodge {
@@ -19,6 +20,37 @@ pub type Lodge {
 }
   // Whatever the family taps or edits, what the page has as switched on is within the watt limit.
   claim @system.standby_watts + @entries.sum(entry => entry.watts_now()) <= @system.watt_limit
+
+  // A tap names one chore.
+  claim every entry in @entries { entry.id < @next_id }
+  // allow(slow-guard): a family types in each chore, so there are a few dozen at most.
+  claim every i, a in @entries {
+    every j, b in @entries { i == j or a.id != b.id }
+  }
+
+  // A day begins with everything off and nothing done, and nothing in it comes from the future.
+  claim if @day is none {
+    every entry in @entries {
+      entry.today.running is none and entry.today.minutes_done == 0
+    }
+  }
+  claim if @day is some(day) {
+    (every (at, _) in day.reports { at <= day.now })
+      and (every stint in day.stints { stint.span.to <= day.now })
+      and every entry in @entries {
+        if entry.today.running is some(run) { run.since <= day.now }
+      }
+  }
+
+  // While the day lasts, a cycle runs to its end unless the family says that it has finished.
+  claim every pub method except [finish] {
+    if @day is some(day) { taps.leaves_cycles_running(old @entries, @entries, day.now) }
+  }
+
+  // No other tap begins or ends a day.
+  claim every pub method except [begin_day, catch_up, end_day] {
+    (@day is none) == (old @day is none)
+  }
 
 pub Lodge is Json
 
@@ -74,6 +106,13 @@ pub fn Lodge.begin_day(
   morning: Morning,
   is_practice: Bool = false,
 ) -> ignorable Bool {
+  claim result == (old @day is none)
+  claim if result {
+    @day == Day { date, is_practice, began: now, now, morning }
+  } else {
+    self == old self
+  }
+
   if @day is not none { return false }
   @day = Day { date, is_practice, began: now, now, morning }
   @replan()
@@ -83,6 +122,11 @@ pub fn Lodge.begin_day(
 // Closes a day whose date has passed, or moves a real one on to the device's time. That's never
 // taken to run backward.
 pub fn Lodge.catch_up(edit self, date: Date, clock: ClockMinute) {
+  claim (@day is not none) == (old @day?.date == date)
+  claim if old @day is some(was) and @day is some(day) {
+    day.now == if was.is_practice { was.now } else { max(was.now, clock) }
+  }
+
   day = @day else return
   if day.date != date { return @close_day() }
   if not day.is_practice { @advance_to(clock) }
@@ -95,6 +139,11 @@ pub fn Lodge.advance_to(edit self, minute: ClockMinute) {
 // A real day can't be ended while anything is on, or the next one's prompts could overload the
 // system.
 pub fn Lodge.end_day(edit self) -> Bool {
+  claim result
+    == (old @day is some(day)
+      and (day.is_practice or every entry in old @entries { entry.today.running is none }))
+  claim if result { @day is none } else { self == old self }
+
   day = @day else return false
   if not day.is_practice and @entries.any(entry => entry.is_on()) { return false }
   @close_day()
@@ -124,12 +173,25 @@ pub fn Lodge.report(edit self, report: Report) -> ignorable Bool {
 
 // Works out the best times afresh, and holds to them until something else changes.
 fn Lodge.replan(edit self) {
-  for index in 0..@entries.size { @entries[index].today.expected_at = none }
+  claim taps.are_all_alike(old @entries, @entries)
+  claim self == Lodge { ..old self, entries: @entries }
+
+  for index in 0..@entries.size {
+    invariant taps.are_all_alike(old @entries, @entries)
+
+    @entries[index].today.expected_at = none
+  }
+
   if @advice() is some(advice) { @announce(advice) }
 }
 
 fn Lodge.announce(edit self, advice: Advice) {
+  claim taps.are_all_alike(old @entries, @entries)
+  claim self == Lodge { ..old self, entries: @entries }
+
   for index in 0..@entries.size {
+    invariant taps.are_all_alike(old @entries, @entries)
+
     @entries[index].today.expected_at = advice.plan.bookings[index].spans.first()?.from
   }
 }
@@ -142,6 +204,7 @@ fn Lodge.index_of(self, id: Int) -> Size? { @entries.find_where(entry => entry.i
 pub fn Lodge.switch_on(edit self, id: Int) -> Bool {
   (day, advice, index) =
     (@day else return false, @advice() else return false, @index_of(id) else return false)
+  if @entries[index].is_on() { return false }
   if not prompts.to_switch_on(advice.plan).any(booking => booking.job.id == id) { return false }
   if @watts_now() + @entries[index].chore.watts > @system.watt_limit { return false }
   @entries[index].switch_on(day.guests(), advice.plan.outlook.now)
@@ -180,6 +243,8 @@ pub fn Lodge.switch_off(edit self, id: Int, stopped_by_itself: Bool = false) -> 
 // The chore needs no more today, because it was done by hand or it finished early. A cycle that's
 // on was loaded for the guests who were there when it began, so it counts only for them.
 pub fn Lodge.finish(edit self, id: Int) -> Bool {
+  claim taps.changes_only(id, old @entries, @entries)
+
   (day, index) = (@day else return false, @index_of(id) else return false)
   (guests, now, was_in_cycle) = (day.guests(), day.now, @entries[index].is_in_cycle())
   @stop(index, now)
@@ -188,6 +253,8 @@ pub fn Lodge.finish(edit self, id: Int) -> Bool {
 }
 
 fn Lodge.stop(edit self, index: Size, minute: ClockMinute) {
+  proved require @day is some(day) and minute <= day.now
+
   stint = @entries[index].stint(minute) else return
   if edit @day is some(day) { day.stints.push(stint) }
   @entries[index].switch_off(minute)

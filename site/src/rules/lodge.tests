@@ -104,6 +104,15 @@ test "a saved lodge reads back, unless what's on is over its limit" {
   expect json.try_decode<Lodge>(saved.replace(`"watt_limit":1000`, `"watt_limit":21`)) is none
 }
 
+test "a saved lodge isn't read if two chores share an id, or a report is from the future" {
+  var lodge = lodge_at(at(9), :clear, 55)
+  lodge.report(:guests(8))
+  saved = json.encode(lodge)
+  expect json.try_decode<Lodge>(saved) == lodge
+  expect json.try_decode<Lodge>(saved.replace(`"id":1,`, `"id":0,`)) is none
+  expect json.try_decode<Lodge>(saved.replace(`"reports":[[540`, `"reports":[[541`)) is none
+}
+
 test "guests who come during a cycle have their second one planned at once, ahead of the extras" {
   var lodge = lodge_at(at(6), :clear, 45)
   obey_until(edit lodge, at(7, minute: 30))
