@@ -2,6 +2,7 @@
 import ./booking { Job }
 import ./chore { Chore }
 import ./day { Stint }
+import ./taps
 import ./units { ClockMinute, ClockSpan, Guests, Minute, Span }
 
 // An announced time is forgotten once it's this many minutes old.
@@ -65,6 +66,21 @@ pub fn Entry.job(self, guests: Guests, now: ClockMinute) -> Job {
     @today.minutes_done >= @chore.minutes + guests * @chore.minutes_per_guest
   }
 
+  // What can pause is owed just what it hasn't had, and so is a cycle that hasn't run yet.
+  spec short = taps.wanted(@chore, guests) - taps.counted(self, now)
+  spec is_excused = @today.is_skipped and @chore.kind != :water
+
+  claim if not @is_in_cycle() and (@today.running?.since else 0) <= now {
+    result.minutes
+      == if is_excused or short <= 0 {
+        0
+      } else if @chore.is_cycle and @today.minutes_done > 0 {
+        @chore.minutes + short
+      } else {
+        short
+      }
+  }
+
   minutes = if @due_off(guests) is some(due) { max(0, due - now) } else { @minutes_owed(guests) }
   is_expected = @today.expected_at is some(start) and now <= start + patience
   expected_at = if is_expected { @today.expected_at } else { none }
@@ -74,7 +90,23 @@ pub fn Entry.job(self, guests: Guests, now: ClockMinute) -> Job {
 // The second cycle that's owed to guests who have come while this one runs. It's planned for at
 // once, so that no optional chore is offered the power that it will need.
 pub fn Entry.next_cycle(self, guests: Guests) -> Job? {
-  claim if result is some(job) { not job.is_on }
+  spec short = taps.wanted(@chore, guests) - taps.counted(self, 0)
+
+  claim (result is not none) == (@is_in_cycle() and short > 0)
+  claim if result is some(job) {
+    not job.is_on
+      and job.id == @id
+      and job.minutes == @chore.minutes + short
+      and job.chore == Chore { ..@chore, window: job.chore.window }
+  }
+
+  // It comes after the first, and may have any of the chore's hours that are left.
+  claim if result is some(job) and @today.running is some(run) {
+    every minute in 0..units.dusk {
+      job.chore.window.covers(minute)
+        == (@chore.window.covers(minute) and minute >= run.since + run.minutes)
+    }
+  }
 
   running = try @today.running
   owed = @chore.minutes_for(guests) - running.need
@@ -98,6 +130,14 @@ pub fn Entry.switch_on(edit self, guests: Guests, now: Minute) {
   // It runs for just the time that the plan made room for.
   claim if not old @is_on() { @job(guests, now).minutes == old @job(guests, now).minutes }
   claim @is_on()
+
+  spec minutes = old @job(guests, now).minutes
+
+  claim if not old @is_on()
+      and minutes > 0
+      and (not @chore.is_cycle or now + minutes <= units.dusk) {
+    taps.is_started(old self, self, guests, now)
+  }
 
   need = @chore.minutes_for(guests)
   @today.running = Running { since: now, minutes: @minutes_owed(guests), need }

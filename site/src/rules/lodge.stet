@@ -5,11 +5,12 @@ import ./booking { Job }
 import ./chore { Chore, Kind }
 import ./day { Day, Morning, Report, Stint }
 import ./entry { Entry, Progress }
+import ./plan { Plan }
 import ./planner { Advice }
 import ./prompts
 import ./system { System }
 import ./taps
-import ./units { ClockMinute, Guests, Minute, dusk }
+import ./units { ClockMinute, Guests, Minute, Span, dusk }
 
 pub type Lodge {
   pub readonly system: System,
@@ -47,6 +48,18 @@ pub type Lodge {
     if @day is some(day) { taps.leaves_cycles_running(old @entries, @entries, day.now) }
   }
 
+  // Only a switch, a tap on Done or an edit changes the minutes that a chore is counted as having
+  // had, and each of those says how.
+  claim every pub method except [switch_on, switch_off, finish, edit_chore] {
+    if @day is some(day) { taps.keeps_counts(old @entries, @entries, day.now) }
+  }
+
+  // Nor is a chore changed, skipped, added or dropped by any tap but its own.
+  claim every pub method except [edit_chore] { taps.keeps_chores(old @entries, @entries) }
+  claim every pub method except [set_skipped] { taps.skips_nothing(old @entries, @entries) }
+  claim every pub method except [add_chore] { taps.are_among(@entries, old @entries) }
+  claim every pub method except [remove_chore] { taps.are_among(old @entries, @entries) }
+
   // No other tap begins or ends a day.
   claim every pub method except [begin_day, catch_up, end_day] {
     (@day is none) == (old @day is none)
@@ -83,6 +96,32 @@ pub fn Lodge.advice(self) -> Advice? {
       and jobs == @jobs(day.guests(), day.now)
   }
 
+  // A cycle that's on is planned until its end, and guests who came since get a whole second one.
+  claim if result is some(advice) and @day is some(day) and day.now < dusk {
+    every index, entry in @entries {
+      if taps.is_mid_cycle(entry, day.now) and entry.today.running is some(run) {
+        advice.plan.bookings[index].spans
+          == [Span { from: day.now, to: min(dusk, run.since + run.minutes) }]
+      }
+    }
+  }
+
+  claim if result is some(advice) and @day is some(day) {
+    taps.has_second_cycles(
+      @entries,
+      advice.plan.bookings.map(booking => booking.job),
+      day.guests(),
+      day.now,
+    )
+  }
+
+  // No extra is prompted until there's drinking water for every guest who has come.
+  claim if result is some(advice) and @day is some(day) {
+    if prompts.to_switch_on(advice.plan).any(booking => booking.job.chore.kind == :extra) {
+      taps.is_water_ready(@entries, day.guests(), day.now)
+    }
+  }
+
   day = try @day
   planner.advise(day.outlook(@system, @running(day.now)), @jobs(day.guests(), day.now))
 }
@@ -92,6 +131,14 @@ fn Lodge.jobs(self, guests: Guests, now: ClockMinute) -> List<Job> {
   claim result.sum(job => job.watts_now()) == @entries.sum(entry => entry.watts_now())
   claim result.size >= @entries.size
   claim every index, entry in @entries { result[index] == entry.job(guests, now) }
+  claim second_cycles_wait(result, @entries.size, now)
+  claim taps.has_second_cycles(@entries, result, guests, now)
+
+  // The water's jobs are all finished exactly when there's enough.
+  claim if @day?.now == now {
+    taps.is_water_ready(@entries, guests, now)
+      == every job in result { job.chore.kind != :water or job.minutes == 0 }
+  }
 
   @entries.map(entry => entry.job(guests, now))
     + @entries.filter_map(entry => entry.next_cycle(guests))
@@ -202,14 +249,54 @@ fn Lodge.index_of(self, id: Int) -> Size? { @entries.find_where(entry => entry.i
 
 // Returns false, and does nothing, unless the page is prompting this chore.
 pub fn Lodge.switch_on(edit self, id: Int) -> Bool {
-  (day, advice, index) =
-    (@day else return false, @advice() else return false, @index_of(id) else return false)
+  claim result
+    == (old @advice() is some(advice)
+      and prompts.to_switch_on(advice.plan).any(booking => booking.job.id == id))
+  claim if result { taps.changes_only(id, old @entries, @entries) } else { self == old self }
+  claim if result and @day is some(day) {
+    every i, was in old @entries {
+      if was.id == id { taps.is_started(was, @entries[i], day.guests(), day.now) }
+    }
+  }
+
+  (day, advice) = (@day else return false, @advice() else return false)
+  proof prompts_are_for_entries(advice.plan, @entries.size, day.now)
+  index = @index_of(id) else return false
   if @entries[index].is_on() { return false }
   if not prompts.to_switch_on(advice.plan).any(booking => booking.job.id == id) { return false }
   if @watts_now() + @entries[index].chore.watts > @system.watt_limit { return false }
+  prove prompts.to_switch_on(advice.plan)
+    .any(booking => booking.job == @entries[index].job(day.guests(), day.now))
+  prove day.now < dusk
   @entries[index].switch_on(day.guests(), advice.plan.outlook.now)
+  prove taps.is_started((old @entries)[index], @entries[index], day.guests(), day.now)
   @announce(advice)
   true
+}
+
+// Each prompt is for a chore that's off, and never for a second cycle during the first.
+proof fn prompts_are_for_entries(plan: Plan, count: Size, now: ClockMinute) {
+  spec jobs = plan.bookings.map(booking => booking.job)
+
+  require plan.outlook.now == min(now, dusk) and count <= jobs.size
+  require second_cycles_wait(jobs, count, now)
+
+  claim every booking in prompts.to_switch_on(plan) {
+    not booking.job.is_on and any index in 0..count { booking.job == jobs[index] }
+  }
+
+  prove every index in count..jobs.size {
+    if jobs[index].chore.window.covers(now) { prompts.to_switch_on(plan).is_empty() }
+  }
+}
+
+// The jobs after the first `count` can't start until one of those has had its time.
+spec fn second_cycles_wait(jobs: [Job], count: Size, now: Int) -> Bool {
+  every second in count..jobs.size {
+    if jobs[second].chore.window.covers(now) {
+      any job in jobs { job.is_on and job.minutes == 0 }
+    }
+  }
 }
 
 // Moves a chore up to this minute, if the plan allows that.
@@ -233,6 +320,18 @@ pub fn Lodge.switch_off(edit self, id: Int, stopped_by_itself: Bool = false) -> 
     not (old @entries)[index].job(day.guests(), day.now).is_under_way()
   }
 
+  claim if result { taps.changes_only(id, old @entries, @entries) } else { self == old self }
+  claim if @day is some(day) {
+    every i, was in old @entries {
+      if was.id == id {
+        result == (was.is_on() and not taps.is_mid_cycle(was, day.now))
+          and if result {
+            taps.is_stopped(was, @entries[i], day.guests(), day.now, stopped_by_itself)
+          }
+      }
+    }
+  }
+
   (day, index) = (@day else return false, @index_of(id) else return false)
   due = @entries[index].due_off(day.guests()) else return false
   if @entries[index].job(day.guests(), day.now).is_under_way() { return false }
@@ -244,6 +343,11 @@ pub fn Lodge.switch_off(edit self, id: Int, stopped_by_itself: Bool = false) -> 
 // on was loaded for the guests who were there when it began, so it counts only for them.
 pub fn Lodge.finish(edit self, id: Int) -> Bool {
   claim taps.changes_only(id, old @entries, @entries)
+  claim if @day is some(day) {
+    every i, was in old @entries {
+      if was.id == id { taps.is_finished(was, @entries[i], day.guests(), day.now) }
+    }
+  }
 
   (day, index) = (@day else return false, @index_of(id) else return false)
   (guests, now, was_in_cycle) = (day.guests(), day.now, @entries[index].is_in_cycle())
@@ -263,6 +367,8 @@ fn Lodge.stop(edit self, index: Size, minute: ClockMinute) {
 // Leaves a chore out for today, or takes it back. This refuses drinking water, and anything that's
 // on.
 pub fn Lodge.set_skipped(edit self, id: Int, is_skipped: Bool) -> Bool {
+  claim taps.changes_only(id, old @entries, @entries)
+
   index = @index_of(id) else return false
   if @day is none or @entries[index].is_on() or @entries[index].chore.kind == :water {
     return false
@@ -283,6 +389,8 @@ pub fn Lodge.set_system(edit self, system: System) -> Bool {
 }
 
 pub fn Lodge.add_chore(edit self, chore: Chore) -> Bool {
+  claim taps.are_all_alike(old @entries + [Entry { id: old @next_id, chore }], @entries)
+
   @entries.push(Entry { id: @next_id, chore })
   @next_id += 1
   @replan()
@@ -291,6 +399,14 @@ pub fn Lodge.add_chore(edit self, chore: Chore) -> Bool {
 
 // This refuses a chore that's on, since its watts and its end are already settled.
 pub fn Lodge.edit_chore(edit self, id: Int, chore: Chore) -> Bool {
+  claim result == any entry in old @entries { entry.id == id and not entry.is_on() }
+  claim if result { taps.changes_only(id, old @entries, @entries) } else { self == old self }
+  claim every i, was in old @entries {
+    if result and was.id == id {
+      taps.is_edited(was, @entries[i], chore, @day?.guests() else 0)
+    }
+  }
+
   index = @index_of(id) else return false
   if @entries[index].is_on() { return false }
   @entries[index].rewrite(chore, @day?.guests() else 0)
@@ -299,6 +415,10 @@ pub fn Lodge.edit_chore(edit self, id: Int, chore: Chore) -> Bool {
 }
 
 pub fn Lodge.remove_chore(edit self, id: Int) -> Bool {
+  claim every was in old @entries {
+    (any entry in @entries { entry.id == was.id }) == (was.id != id or was.is_on())
+  }
+
   index = @index_of(id) else return false
   if @entries[index].is_on() { return false }
   _ = @entries.remove(index)

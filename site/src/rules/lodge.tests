@@ -1,6 +1,5 @@
 import ./example
 import ./fixtures { at }
-import ./plan { Plan }
 import ./sun { Sky }
 import ./units { Percent, dusk }
 

@@ -38,6 +38,20 @@ pub fn to_switch_on(plan: Plan) -> List<Booking> {
     every water in plan.bookings { water.job.chore.kind != :water or water.job.minutes == 0 }
   }
 
+  // Each prompt is for time that the chore needs, and a cycle will end by dusk.
+  claim every booking in result {
+    job = booking.job
+    job.minutes > 0
+      and (not job.chore.is_cycle or outlook.now + job.minutes <= dusk)
+      and job.chore.window.covers(outlook.now)
+      and outlook.system.standby_watts + already_on + job.chore.watts <= outlook.system.watt_limit
+  }
+
+  // Nothing is prompted on while something that has had its time is still on.
+  claim if plan.bookings.any(booking => booking.job.is_on and booking.job.minutes == 0) {
+    result.is_empty()
+  }
+
   // Nothing is prompted on after dusk.
   claim if outlook.now == dusk { result.is_empty() }
 

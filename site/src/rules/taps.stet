@@ -1,6 +1,61 @@
 // What a tap or an edit may change. Nothing here runs. It says plainly, and apart from the code,
 // what lodge.stet is proved to do.
+import ./booking { Job }
+import ./chore { Chore }
 import ./entry { Entry, Progress }
+import ./units { dusk }
+
+// How far a chore has got
+
+// The minutes that a chore needs today.
+pub spec fn wanted(chore: Chore, guests: Int) -> Int {
+  if chore.kind == :extra and guests == 0 { return 0 }
+  chore.minutes + guests * chore.minutes_per_guest
+}
+
+// The minutes that it's counted as having had. A cycle counts as soon as it starts, for what was
+// wanted then, and anything else counts for as long as it has been on.
+pub spec fn counted(entry: Entry, now: Int) -> Int {
+  run = entry.today.running else return entry.today.minutes_done
+  if entry.chore.is_cycle { run.need } else { entry.today.minutes_done + now - run.since }
+}
+
+// A cycle has been started or done, but for fewer guests than there are now.
+pub spec fn is_owed_another_cycle(entry: Entry, guests: Int, now: Int) -> Bool {
+  entry.chore.is_cycle
+    and (entry.today.running is not none or entry.today.minutes_done > 0)
+    and counted(entry, now) < wanted(entry.chore, guests)
+    and (entry.chore.kind == :water or not entry.today.is_skipped)
+}
+
+// Each such cycle has a job, for its own fixed minutes and those of the guests who missed it.
+pub spec fn has_second_cycles(entries: [Entry], jobs: [Job], guests: Int, now: Int) -> Bool {
+  every entry in entries {
+    if is_owed_another_cycle(entry, guests, now) {
+      any job in jobs {
+        job.id == entry.id
+          and not job.is_on
+          and job.chore == Chore { ..entry.chore, window: job.chore.window }
+          and job.minutes == entry.chore.minutes + wanted(entry.chore, guests) - counted(entry, now)
+      }
+    }
+  }
+}
+
+// There's drinking water for every guest, and none of it is still in a cycle.
+pub spec fn is_water_ready(entries: [Entry], guests: Int, now: Int) -> Bool {
+  every entry in entries {
+    if entry.chore.kind == :water {
+      counted(entry, now) >= wanted(entry.chore, guests) and not is_mid_cycle(entry, now)
+    }
+  }
+}
+
+pub spec fn is_mid_cycle(entry: Entry, now: Int) -> Bool {
+  entry.chore.is_cycle and entry.today.running is some(run) and now < run.since + run.minutes
+}
+
+// What a tap leaves alone
 
 // The chore is the same but for the time that's announced for it.
 pub spec fn are_alike(before: Entry, after: Entry) -> Bool {
@@ -23,13 +78,97 @@ pub spec fn changes_only(id: Int, before: [Entry], after: [Entry]) -> Bool {
 // Each cycle that has time left at `now` is still on, with the same end and the same watts.
 pub spec fn leaves_cycles_running(before: [Entry], after: [Entry], now: Int) -> Bool {
   every was in before {
-    if was.chore.is_cycle and was.today.running is some(run) and now < run.since + run.minutes {
+    if is_mid_cycle(was, now) {
       any entry in after {
         entry.id == was.id
           and entry.chore.is_cycle
           and entry.chore.watts == was.chore.watts
-          and entry.today.running == run
+          and entry.today.running == was.today.running
       }
     }
   }
+}
+
+pub spec fn keeps_counts(before: [Entry], after: [Entry], now: Int) -> Bool {
+  every was in before {
+    every entry in after {
+      if entry.id == was.id { counted(entry, now) == counted(was, now) }
+    }
+  }
+}
+
+// A chore may have been moved to another group.
+pub spec fn keeps_chores(before: [Entry], after: [Entry]) -> Bool {
+  every was in before {
+    every entry in after {
+      if entry.id == was.id { entry.chore == Chore { ..was.chore, kind: entry.chore.kind } }
+    }
+  }
+}
+
+pub spec fn skips_nothing(before: [Entry], after: [Entry]) -> Bool {
+  every was in before {
+    every entry in after {
+      if entry.id == was.id and entry.today.is_skipped { was.today.is_skipped }
+    }
+  }
+}
+
+pub spec fn are_among(entries: [Entry], others: [Entry]) -> Bool {
+  every entry in entries {
+    any other in others { other.id == entry.id }
+  }
+}
+
+// What a tap does to its own chore
+
+// A cycle counts for the guests who are there, runs for at least the minutes that this adds, and
+// ends by dusk. Anything else has had nothing more as yet.
+pub spec fn is_started(was: Entry, entry: Entry, guests: Int, now: Int) -> Bool {
+  run = entry.today.running else return false
+  added = counted(entry, now) - counted(was, now)
+  was.today.running is none
+    and run.since == now
+    and if was.chore.is_cycle {
+      counted(entry, now) == wanted(was.chore, guests)
+        and 0 < added <= run.minutes
+        and now + run.minutes <= dusk
+    } else {
+      added == 0
+    }
+}
+
+// It keeps what it was counted as having had. If it went off by itself, it had no more than it was
+// owed.
+pub spec fn is_stopped(was: Entry, entry: Entry, guests: Int, now: Int, by_itself: Bool) -> Bool {
+  entry.today.running is none
+    and if by_itself and not was.chore.is_cycle {
+      was.today.minutes_done
+        <= counted(entry, now)
+        <= min(counted(was, now), max(was.today.minutes_done, wanted(was.chore, guests)))
+    } else {
+      counted(entry, now) == counted(was, now)
+    }
+}
+
+// It's done for the guests who are there, unless it's a cycle that began before they came.
+pub spec fn is_finished(was: Entry, entry: Entry, guests: Int, now: Int) -> Bool {
+  entry.today.running is none
+    and if was.chore.is_cycle and was.today.running is not none {
+      counted(entry, now) == counted(was, now)
+    } else {
+      counted(entry, now) == max(counted(was, now), wanted(was.chore, guests))
+    }
+}
+
+// A finished chore stays finished, and no other gains a minute. Minutes that were had in pieces
+// don't count toward a cycle.
+pub spec fn is_edited(was: Entry, entry: Entry, chore: Chore, guests: Int) -> Bool {
+  had = was.today.minutes_done
+  kept = if chore.is_cycle and not was.chore.is_cycle { 0 } else { had }
+  was_finished = had > 0 and had >= wanted(was.chore, guests)
+  entry.chore == chore
+    and entry.today.running is none
+    and entry.today.minutes_done
+      == if was_finished { max(kept, wanted(chore, guests)) } else { kept }
 }
