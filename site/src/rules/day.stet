@@ -92,7 +92,8 @@ pub fn Day.charges(self, system: System, running: [Stint]) -> List<Energy> {
   claim every charge in result { 0 <= charge <= system.capacity() }
   claim result[0] == system.charge_at(latest(@morning, @reports, @began).battery)
   claim every minute in @began..@now {
-    result[minute + 1 - @began] == @after(system, running, minute, result[minute - @began])
+    result[minute + 1 - @began]
+      == @after(system, minute, result[minute - @began], drawn(@stints + running, minute))
   }
 
   (sunlight, stints) = (@sun(system), @stints + running.list())
@@ -100,7 +101,8 @@ pub fn Day.charges(self, system: System, running: [Stint]) -> List<Energy> {
   for minute in @began..@now {
     invariant charges[minute - @began] <= system.capacity()
     invariant every past in @began..minute {
-      charges[past + 1 - @began] == @after(system, running, past, charges[past - @began])
+      charges[past + 1 - @began]
+        == @after(system, past, charges[past - @began], drawn(stints, past))
     }
 
     load = system.standby_watts
@@ -122,7 +124,7 @@ pub fn Day.charges(self, system: System, running: [Stint]) -> List<Energy> {
 
 // The charge as a minute ends. A reading replaces it. Or else it gains the sun and loses all that's
 // on, a tenth of any surplus is lost, and it stays between empty and full.
-pub spec fn Day.after(self, system: System, running: [Stint], minute: Int, charge: Int) -> Int {
+pub spec fn Day.after(self, system: System, minute: Int, charge: Int, chore_watts: Int) -> Int {
   if any (at, report) in @reports { at == minute + 1 and report is :battery(_) } {
     return system.charge_at(latest(@morning, @reports, minute + 1).battery)
   }
@@ -131,7 +133,7 @@ pub spec fn Day.after(self, system: System, running: [Stint], minute: Int, charg
   are_lamps_on = 18 * 60 <= minute < (18 + system.lamp_hours) * 60
   lamps = if are_lamps_on { system.lighting_watts(known.guests) } else { 0 }
   sunlight = if minute < 18 * 60 { sun.watts(system, known.sky, minute) } else { 0 }
-  surplus = sunlight - system.standby_watts - lamps - drawn(@stints + running, minute)
+  surplus = sunlight - system.standby_watts - lamps - chore_watts
   max(0, min(charge + min(surplus, surplus * 9 / 10), system.battery_watt_hours * 60))
 }
 
@@ -223,7 +225,8 @@ proof fn quiet_minute(day: Day, system: System, running: [Stint], minute: Int, c
   spec lamps = if minute < system.lamps_out() { system.lighting_watts(day.guests()) } else { 0 }
 
   claim if day.is_quiet(running) {
-    day.after(system, running, minute, charge) == max(0, charge - system.standby_watts - lamps)
+    day.after(system, minute, charge, drawn(day.stints + running, minute))
+      == max(0, charge - system.standby_watts - lamps)
   }
 
   stays_known(day.morning, day.reports, minute, day.now)

@@ -6,7 +6,8 @@ import ./lodge { Lodge }
 import ./night { Night }
 import ./plan { Plan }
 import ./search { Obstacle }
-import ./units { Energy, Span }
+import ./taps
+import ./units { Energy, Span, dusk }
 
 pub type Outcome =
   | powered
@@ -48,6 +49,58 @@ pub data Guide {
 }
 
 pub fn of(lodge: Lodge) -> Guide? {
+  claim (result is none) == (lodge.day is none)
+  claim if result is some(guide) {
+    guide.day == lodge.day
+      and guide.plan == lodge.advice()?.plan
+      and guide.watts_now == lodge.watts_now()
+  }
+
+  // The estimate starts from the morning's reading, and follows the lodge's own system and all that
+  // has been switched on.
+  claim if result is some(guide) {
+    (day, charges) = (guide.day, guide.charges)
+    charges[0] == lodge.system.charge_at(day.known_at(day.began).battery)
+      and every minute in day.began..day.now {
+        drew = taps.drew(day, lodge.entries, minute)
+        charges[minute + 1 - day.began]
+          == day.after(lodge.system, minute, charges[minute - day.began], drew)
+      }
+  }
+
+  // The plan starts from that estimate, and the word on the night comes from the plan.
+  claim if result is some(guide) {
+    (day, outlook) = (guide.day, guide.plan.outlook)
+    outlook.charge == guide.charges[min(day.now, dusk) - day.began]
+      and guide.at_dusk() == Night {
+        system: lodge.system,
+        guests: day.guests(),
+        now: dusk,
+        charge: guide.plan.charge_at_dusk(),
+      }
+  }
+
+  // From dusk, a real day's verdict is for the same system and estimate, at this minute.
+  claim if result is some(guide) {
+    day = guide.day
+    guide.evening
+      == if day.is_practice or day.now < dusk {
+        none
+      } else {
+        some(Night {
+          system: lodge.system,
+          guests: day.guests(),
+          now: day.now,
+          charge: guide.charge_now(),
+        })
+      }
+  }
+
+  // An extra that's done by hand waits for this too.
+  claim if result is some(guide) {
+    guide.is_water_ready() == taps.is_water_ready(lodge.entries, guide.day.guests(), guide.day.now)
+  }
+
   (day, advice) = (try lodge.day, try lodge.advice())
   running = lodge.running(day.now)
   stints = day.stints + running
@@ -93,15 +146,15 @@ pub fn Guide.charge_now(self) -> Energy { @charges[@day.now - @day.began] }
 
 // The whole night, from the charge that's forecast for dusk or was estimated then.
 pub fn Guide.at_dusk(self) -> Night {
-  (outlook, charge) = (@plan.outlook, @charges[units.dusk - @day.began])
-  Night { system: outlook.system, guests: outlook.guests, now: units.dusk, charge }
+  (outlook, charge) = (@plan.outlook, @charges[dusk - @day.began])
+  Night { system: outlook.system, guests: outlook.guests, now: dusk, charge }
 }
 
 pub fn Guide.has_reserve(self) -> Bool { @at_dusk().is_covered() }
 
 pub fn Guide.percent_now(self) -> Int { @plan.outlook.system.percent_of(@charge_now()) }
 
-pub fn Guide.is_night(self) -> Bool { @day.now >= units.dusk }
+pub fn Guide.is_night(self) -> Bool { @day.now >= dusk }
 
 pub fn Guide.is_water_ready(self) -> Bool {
   @plan.bookings.all(booking => booking.job.chore.kind != :water or booking.job.minutes == 0)

@@ -60,6 +60,26 @@ pub type Lodge {
   claim every pub method except [add_chore] { taps.are_among(@entries, old @entries) }
   claim every pub method except [remove_chore] { taps.are_among(old @entries, @entries) }
 
+  // Only a report changes what's known, and time never runs backward.
+  claim every pub method except [report] {
+    if old @day is some(was) and @day is some(day) {
+      day == Day { ..was, now: day.now, stints: day.stints }
+        and day.now >= was.now
+        and day.known_at(day.now) == was.known_at(was.now)
+    }
+  }
+  claim every pub method except [catch_up, advance_to] {
+    if old @day is some(was) and @day is some(day) { day.now == was.now }
+  }
+  claim every pub method except [set_system] { @system == old @system }
+
+  // No tap changes what has been drawn, and each minute that passes draws all that's on.
+  claim every pub method except [switch_off] {
+    if old @day is some(was) and @day is some(day) {
+      taps.keeps_drawing(was, old @entries, day, @entries)
+    }
+  }
+
   // No other tap begins or ends a day.
   claim every pub method except [begin_day, catch_up, end_day] {
     (@day is none) == (old @day is none)
@@ -79,6 +99,9 @@ pub fn Lodge.watts_now(self) -> Int {
 }
 
 pub fn Lodge.running(self, now: ClockMinute) -> List<Stint> {
+  // It has all that's on, from when each was switched on.
+  claim every minute in 0..now { day.drawn(result, minute) == taps.on_since(@entries, minute) }
+
   @entries.filter_map(entry => entry.stint(now))
 }
 
@@ -86,7 +109,7 @@ pub fn Lodge.running(self, now: ClockMinute) -> List<Stint> {
 pub fn Lodge.advice(self) -> Advice? {
   claim (result is none) == (@day is none)
 
-  // The plan is made for this lodge's own system, guests, time and chores.
+  // The plan is made for this lodge's own system, guests, time, chores and battery.
   claim if result is some(advice) and @day is some(day) {
     outlook = advice.plan.outlook
     jobs = advice.plan.bookings.map(booking => booking.job)
@@ -94,6 +117,7 @@ pub fn Lodge.advice(self) -> Advice? {
       and outlook.guests == day.guests()
       and outlook.now == min(day.now, dusk)
       and jobs == @jobs(day.guests(), day.now)
+      and outlook == day.outlook(@system, @running(day.now))
   }
 
   // A cycle that's on is planned until its end, and guests who came since get a whole second one.
@@ -213,6 +237,23 @@ fn Lodge.close_day(edit self) {
 }
 
 pub fn Lodge.report(edit self, report: Report) -> ignorable Bool {
+  claim result == (@day is not none)
+
+  // It replaces what was known of that one thing, and a reading becomes the estimate.
+  claim if old @day is some(was) and @day is some(day) {
+    known = was.known_at(was.now)
+    day == Day { ..was, reports: was.reports + [(was.now, report)] }
+      and day.known_at(day.now) == match report {
+        :sky(sky) => Morning { ..known, sky }
+        :battery(battery) => Morning { ..known, battery }
+        :guests(guests) => Morning { ..known, guests }
+      }
+  }
+
+  claim if @day is some(day) and report is :battery(percent) {
+    day.charges(@system, @running(day.now)).last() == @system.charge_at(percent)
+  }
+
   if edit @day is some(day) { day.reports.push((day.now, report)) } else { return false }
   @replan()
   true
@@ -332,6 +373,23 @@ pub fn Lodge.switch_off(edit self, id: Int, stopped_by_itself: Bool = false) -> 
     }
   }
 
+  // What has been drawn changes only by this chore's watts, from when it went off by itself.
+  claim if old @day is some(was) and @day is some(day) {
+    if result and stopped_by_itself {
+      every entry in old @entries {
+        if entry.id == id and entry.due_off(day.guests()) is some(due) {
+          every minute in 0..day.now {
+            taps.drew(day, @entries, minute)
+              == taps.drew(was, old @entries, minute)
+                - if minute >= due { entry.chore.watts } else { 0 }
+          }
+        }
+      }
+    } else {
+      taps.keeps_drawing(was, old @entries, day, @entries)
+    }
+  }
+
   (day, index) = (@day else return false, @index_of(id) else return false)
   due = @entries[index].due_off(day.guests()) else return false
   if @entries[index].job(day.guests(), day.now).is_under_way() { return false }
@@ -382,6 +440,10 @@ pub fn Lodge.set_skipped(edit self, id: Int, is_skipped: Bool) -> Bool {
 
 // This refuses a system that can't carry what's on now.
 pub fn Lodge.set_system(edit self, system: System) -> Bool {
+  claim result
+    == (system.standby_watts + old @entries.sum(entry => entry.watts_now()) <= system.watt_limit)
+  claim @system == if result { system } else { old @system }
+
   if @watts_now() - @system.standby_watts > system.spare_watts() { return false }
   @system = system
   @replan()

@@ -2,6 +2,7 @@
 // what lodge.stet is proved to do.
 import ./booking { Job }
 import ./chore { Chore }
+import ./day { Day, drawn }
 import ./entry { Entry, Progress }
 import ./units { dusk }
 
@@ -53,6 +54,29 @@ pub spec fn is_water_ready(entries: [Entry], guests: Int, now: Int) -> Bool {
 
 pub spec fn is_mid_cycle(entry: Entry, now: Int) -> Bool {
   entry.chore.is_cycle and entry.today.running is some(run) and now < run.since + run.minutes
+}
+
+// What the appliances have drawn
+
+// The watts of those that are on now, and already were in that minute.
+pub spec fn on_since(entries: [Entry], minute: Int) -> Int {
+  entries.sum(entry => if entry.today.running is some(run) and run.since <= minute {
+    entry.chore.watts
+  } else {
+    0
+  })
+}
+
+pub spec fn drew(day: Day, entries: [Entry], minute: Int) -> Int {
+  drawn(day.stints, minute) + on_since(entries, minute)
+}
+
+// Each minute that was past drew what it did, and each one since has drawn all that was on.
+pub spec fn keeps_drawing(was: Day, before: [Entry], day: Day, after: [Entry]) -> Bool {
+  all_on = before.sum(entry => if entry.today.running is none { 0 } else { entry.chore.watts })
+  every minute in 0..day.now {
+    drew(day, after, minute) == if minute < was.now { drew(was, before, minute) } else { all_on }
+  }
 }
 
 // What a tap leaves alone
