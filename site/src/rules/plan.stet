@@ -2,12 +2,14 @@
 // searches, it can't produce a plan that breaks a promise.
 import ./booking { Booking, Job }
 import ./forecast { Outlook }
+import ./night { Night }
 import ./promises
 import ./units { Energy, Minute, Span, dusk }
 
 pub type Plan { pub readonly outlook: Outlook, pub readonly bookings: List<Booking> }
   claim promises.stays_within_limit(@outlook, @bookings)
   claim promises.leaves_reserve(@outlook, @bookings)
+  claim promises.spares_the_night(@outlook, @bookings)
   claim promises.keeps_cycles_whole(@outlook, @bookings)
   claim promises.puts_water_first(@bookings)
   claim promises.spares_battery(@outlook, @bookings)
@@ -59,6 +61,23 @@ pub fn Plan.charge_at_dusk(self) -> Energy {
   @charges()[dusk - @outlook.now]
 }
 
+// The lamps burn for as long as they would if all that can be done by hand were.
+pub proof fn keeps_the_light(plan: Plan, powered: Night, by_hand: Night) {
+  spec outlook = plan.outlook
+
+  require powered == Night {
+    system: outlook.system,
+    guests: outlook.guests,
+    now: dusk,
+    charge: plan.charge_at_dusk(),
+  }
+
+  require by_hand == Night { ..powered, charge: by_hand.charge }
+  require by_hand.charge == promises.charge(outlook, promises.all_by_hand(plan.bookings), dusk)
+
+  claim powered.lamp_minutes() >= by_hand.lamp_minutes()
+}
+
 fn is_within_limit(outlook: Outlook, bookings: [Booking]) -> Bool {
   claim result == promises.stays_within_limit(outlook, bookings)
 
@@ -107,10 +126,16 @@ fn is_finished_before(first: Booking, second: Booking) -> Bool {
 
 fn has_energy(outlook: Outlook, bookings: [Booking]) -> Bool {
   claim result
-    == (promises.leaves_reserve(outlook, bookings) and promises.spares_battery(outlook, bookings))
+    == (promises.leaves_reserve(outlook, bookings)
+      and promises.spares_the_night(outlook, bookings)
+      and promises.spares_battery(outlook, bookings))
 
   charges = forecast.charges(outlook, bookings)
   has_reserve = charges[dusk - outlook.now] >= outlook.reserve()
+  if not has_reserve and is_night_shortened(outlook, bookings, charges[dusk - outlook.now]) {
+    return false
+  }
+
   floor = outlook.system.floor()
   last_low = charges.find_last_where(charge => charge <= floor)
   bookings.all(booking => {
@@ -119,4 +144,28 @@ fn has_energy(outlook: Outlook, bookings: [Booking]) -> Bool {
     low = last_low else return true
     booking.spans.all(span => span.from > outlook.now + low)
   })
+}
+
+// Whether there would be more than this at dusk, if all that can be done by hand were.
+fn is_night_shortened(outlook: Outlook, bookings: [Booking], at_dusk: Energy) -> Bool {
+  proved require at_dusk == promises.charge(outlook, bookings, dusk)
+  claim result == (at_dusk < promises.charge(outlook, promises.all_by_hand(bookings), dusk))
+
+  if not bookings.any(has_hand_way) {
+    prove promises.all_by_hand(bookings) == bookings
+    return false
+  }
+
+  others = bookings.map(booking => if has_hand_way(booking) {
+    Booking { ..booking, spans: [] }
+  } else {
+    booking
+  })
+
+  prove promises.all_by_hand(bookings) == others
+  at_dusk < forecast.charges(outlook, others)[dusk - outlook.now]
+}
+
+fn has_hand_way(booking: Booking) -> Bool {
+  booking.is_offered() and booking.job.chore.can_be_done_by_hand()
 }

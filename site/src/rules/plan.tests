@@ -23,6 +23,26 @@ test "a need may use the reserve, but not go down to the floor" {
   expect plan.book(1, [hours(8, 9)])
 }
 
+test "a need that can be done by hand may use all but the reserve, and then nothing may use more" {
+  jobs = [
+    job(:need, 301, 60, by_hand: "Stove"),
+    job(:water, 300, 60, by_hand: "Carry it"),
+    job(:need, 1, 60),
+  ]
+  var plan = Plan(outlook_with(800), jobs)
+  expect not plan.book(0, [hours(8, 9)])
+  expect plan.book(1, [hours(8, 9)])
+  expect not plan.book(2, [hours(9, 10)])
+}
+
+test "when the reserve is out of reach, what can be done by hand gets only spilled sun" {
+  var outlook = outlook_with(2000, watts: 500, sunny: hours(8, 12))
+  outlook.system.lamp_watts = 1000
+  var plan = Plan(outlook, [job(:water, 300, 60, by_hand: "Carry it")])
+  expect not plan.book(0, [Span { from: at(11, minute: 1), to: at(12, minute: 1) }])
+  expect plan.book(0, [hours(11, 12)])
+}
+
 test "a cycle isn't split or cut short, and one that's under way isn't moved" {
   jobs = [job(:need, 100, 120, is_cycle: true), job(:extra, 100, 60, is_cycle: true, is_on: true)]
   var plan = Plan(outlook_with(2000), jobs)

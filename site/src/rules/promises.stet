@@ -46,6 +46,26 @@ pub spec fn leaves_reserve(outlook: Outlook, bookings: [Booking]) -> Bool {
   }
 }
 
+// The plan as it would be if all that's offered and can be done by hand were done by hand.
+pub spec fn all_by_hand(bookings: [Booking]) -> [Booking] {
+  bookings.map(booking => if could_be_by_hand(booking) {
+    Booking { job: booking.job, spans: [] }
+  } else {
+    booking
+  })
+}
+
+pub spec fn could_be_by_hand(booking: Booking) -> Bool {
+  is_offered(booking) and booking.job.chore.by_hand != ""
+}
+
+// Chores that can be done by hand take nothing from the reserve. If it's out of reach anyway, they
+// use only sun that would have been spilled.
+pub spec fn spares_the_night(outlook: Outlook, bookings: [Booking]) -> Bool {
+  charge(outlook, bookings, dusk)
+    >= min(outlook.system.reserve(outlook.guests), charge(outlook, all_by_hand(bookings), dusk))
+}
+
 // A cycle gets all of its time in one piece or none at all, and one that has started runs on.
 pub spec fn keeps_cycles_whole(outlook: Outlook, bookings: [Booking]) -> Bool {
   every booking in bookings {
@@ -105,6 +125,7 @@ pub spec fn offers_usable_times(outlook: Outlook, bookings: [Booking]) -> Bool {
 pub spec fn are_kept(outlook: Outlook, bookings: [Booking]) -> Bool {
   stays_within_limit(outlook, bookings)
     and leaves_reserve(outlook, bookings)
+    and spares_the_night(outlook, bookings)
     and keeps_cycles_whole(outlook, bookings)
     and puts_water_first(bookings)
     and spares_battery(outlook, bookings)
