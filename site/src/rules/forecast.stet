@@ -13,12 +13,15 @@ pub data Outlook { system: System, guests: Guests, now: Minute, charge: Energy, 
 
 pub fn Outlook.reserve(self) -> Energy { @system.reserve(@guests) }
 
+// What the battery gains in a minute from this many watts.
+pub fn stored(watts: Int) -> Energy { watts * stored_percent / 100 }
+
 // The charge a minute later. `surplus` is the sun's watts less the lodge's.
 pub fn step(system: System, charge: Energy, surplus: Int) -> Energy {
   claim 0 <= result <= system.capacity()
   claim result <= max(0, charge + surplus)
 
-  gain = if surplus > 0 { surplus * stored_percent / 100 } else { surplus }
+  gain = if surplus > 0 { stored(surplus) } else { surplus }
   max(0, min(system.capacity(), charge + gain))
 }
 

@@ -96,6 +96,14 @@ pub fn of(lodge: Lodge) -> Guide? {
       }
   }
 
+  // No chore is said to be on power unless it has all of its time.
+  claim if result is some(guide) {
+    every line in guide.lines {
+      job = line.booking.job
+      line.outcome != :powered or job.is_under_way() or line.booking.minutes() == job.minutes
+    }
+  }
+
   // An extra that's done by hand waits for this too.
   claim if result is some(guide) {
     guide.is_water_ready() == taps.is_water_ready(lodge.entries, guide.day.guests(), guide.day.now)

@@ -7,6 +7,7 @@ import ./day { Day, Morning, Report, Stint }
 import ./entry { Entry, Progress }
 import ./plan { Plan }
 import ./planner { Advice }
+import ./promises
 import ./prompts
 import ./system { System }
 import ./taps
@@ -118,6 +119,12 @@ pub fn Lodge.advice(self) -> Advice? {
       and outlook.now == min(day.now, dusk)
       and jobs == @jobs(day.guests(), day.now)
       and outlook == day.outlook(@system, @running(day.now))
+  }
+
+  // No water or need is left short if there's room for it.
+  claim if result is some(advice) {
+    plan = advice.plan
+    every index in 0..plan.bookings.size { promises.is_served(plan.outlook, plan.bookings, index) }
   }
 
   // A cycle that's on is planned until its end, and guests who came since get a whole second one.

@@ -21,6 +21,7 @@ pub fn Plan.new(take outlook: Outlook, jobs: [Job]) -> Plan {
     <= outlook.system.watt_limit
   claim result.outlook == outlook
   claim result.bookings.map(booking => booking.job) == jobs
+  claim every booking in result.bookings { booking.job.is_under_way() or booking.spans.is_empty() }
 
   bookings = jobs.map(job => Booking { job, spans: committed_spans(job, outlook.now) })
   Plan { outlook, bookings }

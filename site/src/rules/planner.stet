@@ -1,8 +1,9 @@
 // Shares out the day's power, one job at a time, beginning with the most important.
-import ./booking { Job }
+import ./booking { Booking, Job }
 import ./chore { Kind }
 import ./forecast { Outlook }
 import ./plan { Plan }
+import ./promises
 import ./search { Obstacle, Search }
 import ./units { Minute, Span }
 
@@ -14,20 +15,95 @@ pub fn advise(take outlook: Outlook, jobs: [Job]) -> Advice {
     <= outlook.system.watt_limit
   claim result.plan.outlook == outlook
   claim result.plan.bookings.map(booking => booking.job) == jobs
+  claim every index in 0..jobs.size { promises.is_served(outlook, result.plan.bookings, index) }
+
+  // Whatever is left short has a reason, so the family is told of it.
+  claim every booking in result.plan.bookings {
+    booking.job.is_under_way()
+      or booking.minutes() == booking.job.minutes
+      or result.obstacles.has(booking.job.id)
+  }
 
   var plan = Plan(outlook, jobs), obstacles = Map<Int, Obstacle>()
-  for index in List.filled_by(jobs.size, index => index).sorted_by(index => rank(jobs[index])) {
+  order = in_turn(jobs)
+  for at, index in order {
+    invariant plan.outlook == old outlook and plan.bookings.size == jobs.size
+    invariant every other, booking in plan.bookings { booking.job == jobs[other] }
+    invariant every later in at..order.size {
+      jobs[order[later]].is_under_way() or plan.bookings[order[later]].spans.is_empty()
+    }
+
+    invariant every earlier in 0..at {
+      promises.is_served(plan.outlook, plan.bookings, order[earlier])
+    }
+
+    invariant every earlier in 0..at {
+      booking = plan.bookings[order[earlier]]
+      booking.job.is_under_way()
+        or booking.minutes() == booking.job.minutes
+        or obstacles.has(booking.job.id)
+    }
+
     job = jobs[index]
     if job.minutes == 0 or job.is_under_way() { continue }
-    (spans, obstacle) = propose(plan, job)
-    if obstacle is some(reason) { obstacles[job.id] = reason }
-    if not spans.is_empty() and not plan.book(index, spans) { obstacles[job.id] = :crowded }
+    spec before = plan.bookings
+    prove if not job.chore.kind.is_optional { promises.ahead_of(before, index) == before }
+    if give_turn(edit plan, index) is some(obstacle) { obstacles[job.id] = obstacle }
+    prove every earlier in 0..=at {
+      if not jobs[order[earlier]].chore.kind.is_optional {
+        promises.ahead_of(plan.bookings, order[earlier])
+          == promises.ahead_of(before, order[earlier])
+      }
+    }
   }
 
   Advice { plan, obstacles }
 }
 
+// Books as much of the job as it should have, and says what stops it from having all.
+fn give_turn(edit plan: Plan, index: Size) -> Obstacle? {
+  require index < plan.bookings.size
+  spec before = old plan.bookings
+  proved require plan.bookings[index].spans.is_empty() and plan.bookings[index].job.minutes > 0
+
+  claim plan.outlook == old plan.outlook
+  claim plan.bookings == before.with_item_at(index, Booking {
+    job: before[index].job,
+    spans: plan.bookings[index].spans,
+  })
+
+  claim (result is none) == (plan.bookings[index].minutes() == before[index].job.minutes)
+  claim if result is not none and not before[index].job.chore.kind.is_optional {
+    not promises.has_room(plan.outlook, before, index)
+  }
+
+  job = copy plan.bookings[index].job
+  (spans, obstacle) = propose(plan, job)
+  is_all = spans.sum(span => span.minutes()) == job.minutes
+  if is_all and plan.book(index, spans) { return none }
+  if not job.chore.kind.is_optional and search.squeeze_in(edit plan, index) { return none }
+  if is_all or (not spans.is_empty() and not plan.book(index, spans)) { return :crowded }
+  obstacle else :crowded
+}
+
+// The jobs' indexes, with the most important first.
+fn in_turn(jobs: [Job]) -> List<Int> {
+  claim result.size == jobs.size and every index in result { 0 <= index < jobs.size }
+  claim every index in 0..jobs.size { result.has(index) }
+  claim every later, second in result {
+    every earlier in 0..later {
+      first = result[earlier]
+      rank(jobs[first]) < rank(jobs[second])
+        or (rank(jobs[first]) == rank(jobs[second]) and first < second)
+    }
+  }
+
+  List.filled_by(jobs.size, index => index).sorted_by(index => rank(jobs[index]))
+}
+
 fn rank(job: Job) -> Int {
+  claim min(result - 1, 4) == promises.turn(job.chore)
+
   ranking(job.chore.kind, job.chore.can_be_done_by_hand(), job.was_put_off)
 }
 

@@ -1,3 +1,4 @@
+import random
 import ./chore { Chore }
 import ./example
 import ./fixtures { at, hours, job, outlook_with }
@@ -65,6 +66,40 @@ test "a chore keeps the time that was announced, and one that's on stays on" {
   outlook = outlook_with(2000, watts: 500, sunny: hours(10, 14))
   jobs = [Job { ..job(:need, 100, 60), expected_at: at(15) }, job(:need, 100, 60, is_on: true)]
   expect times(advise_on(outlook, jobs)) == [[hours(15, 16)], [hours(8, 9)]]
+}
+
+test "water or a need that fits only between the quarter hours still gets its time" {
+  wash = job(:can_wait, 600, 22, is_cycle: true, is_on: true)
+  jobs = [wash, job(each(:water, :need), 600, 35, is_cycle: each(true, false), window: hours(6, 9))]
+  advice = advise_on(outlook_with(2000), jobs)
+  expect times(advice)[1] == [Span { from: at(8, minute: 22), to: at(8, minute: 57) }]
+  expect advice.obstacles.is_empty()
+}
+
+// The battery gains 90 watt-minutes a minute from its floor, and the cycle drains 220 a minute.
+test "water that has to wait for the battery starts in the first minute that it can" {
+  water = job(:water, 320, 50, is_cycle: true, window: hours(6, 11))
+  advice = advise_on(outlook_with(200, watts: 100), [water])
+  expect times(advice) == [[Span { from: at(10, minute: 3), to: at(10, minute: 53) }]]
+}
+
+// The plan's check is the model here. The hours are short, so that the quarter hours often miss.
+test "water is left out only if the plan refuses it at every minute" (seed: u16) {
+  var rng = random.new(seed)
+  minutes = 20 + rng.below(40)
+  window = Span { from: at(9), to: at(9) + minutes + rng.below(25) }
+  by_hand = if rng.chance(0.5) { "Carry it" } else { "" }
+  jobs = [
+    job(:can_wait, 100 * rng.below(8), 55 + rng.below(30), is_cycle: true, is_on: true),
+    job(:water, 600, minutes, is_cycle: true, by_hand: by_hand, window: window),
+  ]
+
+  var plan = advise_on(outlook_with(rng.below(2001), watts: rng.below(700)), jobs).plan
+  if plan.bookings[1].spans.is_empty() {
+    for from in window.from..=window.to - minutes {
+      expect not plan.book(1, [Span { from, to: from + minutes }])
+    }
+  }
 }
 
 test "each obstacle is named" {

@@ -1,9 +1,10 @@
 // The rules that every plan keeps. Nothing here runs. It says plainly, and apart from the code,
 // what plan.stet is proved to do.
 import ./booking { Booking }
+import ./chore { Chore }
 import ./forecast { Outlook }
 import ./system { System }
-import ./units { dusk }
+import ./units { Span, dusk }
 
 pub spec fn load(system: System, bookings: [Booking], minute: Int) -> Int {
   system.standby_watts + bookings.sum(booking => {
@@ -28,7 +29,9 @@ spec fn is_offered(booking: Booking) -> Bool {
   booking.spans.size > 0 and not is_under_way(booking)
 }
 
-spec fn minutes_given(booking: Booking) -> Int { booking.spans.sum(span => span.to - span.from) }
+pub spec fn minutes_given(booking: Booking) -> Int {
+  booking.spans.sum(span => span.to - span.from)
+}
 
 // Appliances that are on together never exceed the watt limit.
 pub spec fn stays_within_limit(outlook: Outlook, bookings: [Booking]) -> Bool {
@@ -130,4 +133,67 @@ pub spec fn are_kept(outlook: Outlook, bookings: [Booking]) -> Bool {
     and puts_water_first(bookings)
     and spares_battery(outlook, bookings)
     and offers_usable_times(outlook, bookings)
+}
+
+// Offering nothing would keep all of the promises above, so the planner makes one more.
+
+// The bookings, with this one given just that span.
+pub spec fn given(bookings: [Booking], index: Size, span: Span) -> [Booking] {
+  require index < bookings.size
+
+  bookings.with_item_at(index, Booking { job: bookings[index].job, spans: [span] })
+}
+
+// There's a stretch, starting at any minute, in which the job could run from start to end.
+pub spec fn has_room(outlook: Outlook, bookings: [Booking], index: Size) -> Bool {
+  require index < bookings.size
+
+  any span: Span {
+    span.to - span.from == bookings[index].job.minutes
+      and are_kept(outlook, given(bookings, index, span))
+  }
+}
+
+// Power goes first to water and needs that can't be done by hand, then to the other water and
+// needs, and only then to anything optional. Otherwise it goes in the order of the list.
+pub spec fn goes_before(bookings: [Booking], first: Size, second: Size) -> Bool {
+  require first < bookings.size and second < bookings.size
+
+  (a, b) = (turn(bookings[first].job.chore), turn(bookings[second].job.chore))
+  a < b or (a == b and first < second)
+}
+
+pub spec fn turn(chore: Chore) -> Int {
+  if chore.kind is :extra | :can_wait { return 4 }
+  (if chore.by_hand == "" { 0 } else { 2 }) + if chore.kind == :water { 0 } else { 1 }
+}
+
+// The plan with only the cycles that are under way, and the offers that go before this one.
+pub spec fn ahead_of(bookings: [Booking], index: Size) -> [Booking] {
+  require index < bookings.size
+  claim result.size == bookings.size
+  claim every other, booking in bookings {
+    result[other]
+      == if is_under_way(booking) or goes_before(bookings, other, index) {
+        booking
+      } else {
+        Booking { job: booking.job, spans: [] }
+      }
+  }
+
+  range_list(0, bookings.size).map(other => {
+    is_kept = is_under_way(bookings[other]) or goes_before(bookings, other, index)
+    if is_kept { bookings[other] } else { Booking { job: bookings[other].job, spans: [] } }
+  })
+}
+
+// Water or a need gets all of its time, if there's room for it beside what goes before it.
+pub spec fn is_served(outlook: Outlook, bookings: [Booking], index: Size) -> Bool {
+  require index < bookings.size
+
+  booking = bookings[index]
+  booking.job.chore.kind is :extra | :can_wait
+    or is_under_way(booking)
+    or minutes_given(booking) == booking.job.minutes
+    or not has_room(outlook, ahead_of(bookings, index), index)
 }

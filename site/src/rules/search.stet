@@ -1,10 +1,15 @@
 // Looks for the best times to run one job. These are only proposals, which Plan.book then judges.
-import ./booking { Job }
+import ./booking { Booking, Job }
 import ./forecast { Outlook }
 import ./plan { Plan }
+import ./promises
+import ./system { System }
 import ./units { Energy, Minute, Span, dusk }
 
-// Start times fall on the quarter hour, and nobody is sent to a switch for less than that.
+part proofs/search
+
+// Start times fall on the quarter hour where they can, and nobody is sent to a switch for less than
+// that.
 const quarter = 15
 const max_pieces = 3
 
@@ -22,8 +27,12 @@ pub type Search {
   charges: List<Energy>,
   pieces: List<Span> = [],
 }
+  claim @loads.size == dusk and @charges.size == dusk + 1
 
 pub fn Search.new(plan: Plan, job: Job, not_before: Minute) -> Search {
+  claim result.is_fresh(plan, job)
+  claim result.earliest == max(not_before, max(plan.outlook.now, job.chore.window.from))
+
   outlook = plan.outlook
   charges = List.filled(outlook.now, outlook.charge) + plan.charges()
   Search {
@@ -46,6 +55,54 @@ fn target_for(job: Job, reserve: Energy, charge_at_dusk: Energy) -> Energy {
 
 // The best time to run the job from start to end.
 pub fn Search.whole(self) -> Span? { @best(@starts(), @job.minutes) }
+
+// The last resort for water or a need, which tries every minute and not only the quarter hours.
+pub fn squeeze_in(edit plan: Plan, index: Size) -> Bool {
+  require index < plan.bookings.size
+  spec before = old plan.bookings
+  proved require plan.bookings[index].spans.is_empty() and plan.bookings[index].job.minutes > 0
+  proved require not plan.bookings[index].job.chore.kind.is_optional
+
+  claim result == promises.has_room(plan.outlook, before, index)
+  claim plan.outlook == old plan.outlook
+  claim plan.bookings == before.with_item_at(index, Booking {
+    job: before[index].job,
+    spans: plan.bookings[index].spans,
+  })
+
+  claim if result {
+    plan.bookings[index].minutes() == before[index].job.minutes
+  } else {
+    plan.bookings == before
+  }
+
+  job = copy plan.bookings[index].job
+  search = Search(plan, job, plan.outlook.now)
+  proof allows_all_that_fit(search, plan, index)
+  if search.is_hopeless() { return false }
+  for start in search.earliest..job.chore.window.to - job.minutes + 1 {
+    invariant plan.bookings == before and plan.outlook == old plan.outlook
+    invariant every span: Span {
+      if span.from < start and span.minutes() == job.minutes {
+        not promises.are_kept(plan.outlook, promises.given(before, index, span))
+      }
+    }
+
+    span = Span { from: start, to: start + job.minutes }
+    if search.obstacle_to(span) is none and plan.book(index, [span]) { return true }
+  }
+
+  false
+}
+
+// If no sun is spilled, then the job takes from the night whenever it runs. On a poor day, this
+// saves trying each minute.
+fn Search.is_hopeless(self) -> Bool {
+  system = @outlook.system
+  most = @charges[dusk] - @job.minutes * forecast.stored(@job.chore.watts)
+  (most < @target or most <= system.floor())
+    and @charges[@earliest + 1..].all(charge => charge < system.capacity())
+}
 
 // Why there's no such time.
 pub fn Search.obstacle(self) -> Obstacle {
@@ -137,12 +194,18 @@ fn Search.cost(self, span: Span) -> Energy {
 
 // This is a quick forerunner of Plan.book's check, which also says what's wrong.
 fn Search.obstacle_to(self, span: Span) -> Obstacle? {
+  claim if @pieces.is_empty() { (result is none) == @allows(span) }
+
   (system, watts) = (@outlook.system, @job.chore.watts)
   if @pieces.any(piece => piece.from < span.to and span.from < piece.to) { return :crowded }
   if @loads[span.from..span.to].any(load => load + watts > system.watt_limit) { return :crowded }
 
   var charge = @charges[span.from], lowest = charge
   for minute in span.from..dusk {
+    invariant charge == @charge_with(span, minute)
+    invariant (lowest > system.floor())
+      == every past in span.from..=minute { @charge_with(span, past) > system.floor() }
+
     load = @loads[minute] + if minute < span.to { watts } else { 0 }
     charge = forecast.step(system, charge, @outlook.sun[minute] - load)
     lowest = min(lowest, charge)
@@ -151,4 +214,36 @@ fn Search.obstacle_to(self, span: Span) -> Obstacle? {
   if charge < @target { return :reserve }
   if lowest <= system.floor() { return :low_battery }
   none
+}
+
+// The charge as this minute begins, if the job runs during the span.
+spec fn Search.charge_with(self, span: Span, minute: Int) -> Int {
+  if minute <= span.from or minute > dusk { return @charges[span.from] }
+  load = @loads[minute - 1] + if minute <= span.to { @job.chore.watts } else { 0 }
+  surplus = @outlook.sun[minute - 1] - load
+  after = @charge_with(span, minute - 1) + min(surplus, surplus * 9 / 10)
+  max(0, min(after, @outlook.system.battery_watt_hours * 60))
+}
+
+spec fn Search.allows(self, span: Span) -> Bool {
+  system = @outlook.system
+  (every minute in span.from..span.to { @loads[minute] + @job.chore.watts <= system.watt_limit })
+    and @charge_with(span, dusk) >= @target
+    and every minute in span.from..=dusk { @charge_with(span, minute) > system.floor() }
+}
+
+// It has the plan's own figures, and no pieces yet.
+pub spec fn Search.is_fresh(self, plan: Plan, job: Job) -> Bool {
+  (outlook, bookings) = (plan.outlook, plan.bookings)
+  @outlook == outlook
+    and @job == job
+    and @pieces.is_empty()
+    and @earliest >= outlook.now
+    and @target == target_for(job, outlook.reserve(), @charges[dusk])
+    and (every minute in 0..dusk {
+      @loads[minute] == promises.load(outlook.system, bookings, minute)
+    })
+    and every minute in outlook.now..=dusk {
+      @charges[minute] == promises.charge(outlook, bookings, minute)
+    }
 }

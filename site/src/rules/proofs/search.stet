@@ -1,0 +1,129 @@
+// Why the search's quick checks never rule out a time that the plan would accept.
+part of search
+
+proof fn allows_all_that_fit(search: Search, plan: Plan, index: Size) {
+  require index < plan.bookings.size
+
+  spec job = plan.bookings[index].job
+
+  require plan.bookings[index].spans.is_empty() and job.minutes > 0
+  require not job.chore.kind.is_optional and search.is_fresh(plan, job)
+  require search.earliest == max(plan.outlook.now, job.chore.window.from)
+
+  claim every span: Span {
+    if span.minutes() == job.minutes
+        and promises.are_kept(plan.outlook, promises.given(plan.bookings, index, span)) {
+      search.earliest <= span.from
+        and span.to <= job.chore.window.to
+        and search.allows(span)
+        and not search.is_hopeless()
+    }
+  } by {
+    allows_what_fits(search, plan, index, span)
+  }
+}
+
+proof fn allows_what_fits(search: Search, plan: Plan, index: Size, span: Span) {
+  require index < plan.bookings.size
+
+  spec job = plan.bookings[index].job
+  spec trial = promises.given(plan.bookings, index, span)
+
+  require plan.bookings[index].spans.is_empty() and job.minutes > 0
+  require not job.chore.kind.is_optional and search.is_fresh(plan, job)
+  require search.earliest == max(plan.outlook.now, job.chore.window.from)
+  require span.minutes() == job.minutes and promises.are_kept(plan.outlook, trial)
+
+  claim search.earliest <= span.from and span.to <= job.chore.window.to
+  claim search.allows(span)
+  claim not search.is_hopeless()
+
+  prove not job.is_under_way()
+  prove trial[index].spans == [span] and trial[index].job == job
+  prove search.earliest <= span.from and span.to <= job.chore.window.to
+  prove every minute in 0..dusk {
+    promises.load(plan.outlook.system, trial, minute)
+      == search.loads[minute] + if span.covers(minute) { job.chore.watts } else { 0 }
+  } by {
+    load_when_given(plan.outlook.system, plan.bookings, index, span, minute)
+  }
+
+  prove every minute in span.from..=dusk {
+    search.charge_with(span, minute) == promises.charge(plan.outlook, trial, minute)
+  } by {
+    charge_when_given(search, plan, index, span, minute)
+  }
+
+  prove every minute in span.from..=dusk {
+    search.charge_with(span, minute) > plan.outlook.system.floor()
+  }
+
+  prove if job.chore.can_be_done_by_hand() {
+    promises.all_by_hand(trial) == promises.all_by_hand(plan.bookings)
+  }
+
+  by_hand_leaves_more(plan.outlook, plan.bookings, dusk)
+  prove search.charge_with(span, dusk) >= search.target
+  takes_from_the_night(search, plan, span, dusk)
+}
+
+proof fn load_when_given(
+  system: System,
+  bookings: [Booking],
+  index: Size,
+  span: Span,
+  minute: Int,
+) {
+  require index < bookings.size and bookings[index].spans.is_empty()
+
+  claim promises.load(system, promises.given(bookings, index, span), minute)
+    == promises.load(system, bookings, minute)
+      + if span.covers(minute) { bookings[index].job.chore.watts } else { 0 }
+}
+
+proof fn charge_when_given(search: Search, plan: Plan, index: Size, span: Span, minute: Int) {
+  require index < plan.bookings.size and plan.bookings[index].spans.is_empty()
+  require search.is_fresh(plan, plan.bookings[index].job)
+  require plan.outlook.now <= span.from and plan.outlook.now <= minute <= dusk
+
+  claim promises.charge(plan.outlook, promises.given(plan.bookings, index, span), minute)
+    == if minute <= span.from { search.charges[minute] } else { search.charge_with(span, minute) }
+
+  if minute > plan.outlook.now {
+    charge_when_given(search, plan, index, span, minute - 1)
+    load_when_given(plan.outlook.system, plan.bookings, index, span, minute - 1)
+  }
+}
+
+proof fn by_hand_leaves_more(outlook: Outlook, bookings: [Booking], minute: Int) {
+  require minute <= dusk
+
+  claim promises.charge(outlook, promises.all_by_hand(bookings), minute)
+    >= promises.charge(outlook, bookings, minute)
+
+  if minute > outlook.now {
+    by_hand_leaves_more(outlook, bookings, minute - 1)
+    by_hand_draws_less(outlook.system, bookings, minute - 1)
+  }
+}
+
+proof fn by_hand_draws_less(system: System, bookings: [Booking], minute: Int) {
+  claim promises.load(system, promises.all_by_hand(bookings), minute)
+    <= promises.load(system, bookings, minute)
+}
+
+// Each minute of the job leaves the battery lower by at least what its watts would have stored.
+proof fn takes_from_the_night(search: Search, plan: Plan, span: Span, minute: Int) {
+  require search.is_fresh(plan, search.job) and search.earliest <= span.from <= minute <= dusk
+  require every past in span.from..=dusk { search.charge_with(span, past) > 0 }
+
+  spec taken = (min(minute, span.to) - span.from) * forecast.stored(search.job.chore.watts)
+
+  claim if every past in span.from + 1..=dusk {
+    search.charges[past] < plan.outlook.system.capacity()
+  } {
+    search.charge_with(span, minute) <= search.charges[minute] - taken
+  }
+
+  if minute > span.from { takes_from_the_night(search, plan, span, minute - 1) }
+}
