@@ -1,0 +1,232 @@
+// A family who tap anything at any hour, for days on end, while their diary checks the guide.
+import json
+import random
+import time { Date }
+import ./chore { Chore, Kind }
+import ./day { Morning }
+import ./diary { Diary, Row, Tap }
+import ./example
+import ./guide { Guide }
+import ./lodge { Lodge }
+import ./prompts
+import ./sun { Sky }
+import ./system { System }
+import ./units { Span, dawn, dusk }
+
+pub type Step = tap(Tap) | wait(Int) | undo
+
+// `minutes` counts from the first day's midnight. `history` has what came before each tap, and
+// when.
+pub data Family {
+  lodge: Lodge,
+  diary: Diary,
+  minutes: Int,
+  history: List<(Lodge, Diary, Int)> = [],
+}
+
+pub fn Family.new(minutes: Int) -> Family {
+  (system, chores) = (example.solar, example.chores)
+  Family { lodge: Lodge(system, chores), diary: Diary(system, chores), minutes }
+}
+
+pub fn Family.now(self) -> Int { @minutes % (24 * 60) }
+fn Family.date(self) -> Date { Date { year: 2027, month: 3, day: 1 + @minutes / (24 * 60) } }
+
+// Returns false if the lodge refused.
+pub fn Family.act(edit self, step: Step) -> Bool {
+  match step {
+    :wait(minutes) => @wait(minutes)
+    :undo => {
+      (lodge, diary, then) = @history.pop() else return false
+      since = @minutes - then
+      (@lodge, @diary, @minutes) = (lodge, diary, then)
+      @wait(since)
+    }
+    :tap(tap) => {
+      before = copy @lodge
+      is_made = make(edit @lodge, tap, @date(), @now())
+      if @diary.allows(tap) is some(is_allowed) { expect is_made == is_allowed }
+      if not is_made {
+        expect @lodge == before
+        return false
+      }
+
+      @history.push((before, @diary, @minutes))
+      @diary.record(tap, @now())
+    }
+  }
+
+  true
+}
+
+fn Family.wait(edit self, minutes: Int) {
+  for _ in 0..minutes { @diary.pass_minute() }
+  @minutes += minutes
+  @lodge.catch_up(@date(), @now())
+}
+
+fn make(edit lodge: Lodge, tap: Tap, date: Date, now: Int) -> Bool {
+  match tap {
+    :begin(morning) => lodge.begin_day(date, now, morning)
+    :end => lodge.end_day()
+    :report(news) => lodge.report(news)
+    :switch_on(id) => lodge.switch_on(id)
+    :switch_off(id) => lodge.switch_off(id)
+    :went_off(id) => lodge.switch_off(id, stopped_by_itself: true)
+    :finish(id) => lodge.finish(id)
+    :hurry(id) => lodge.bring_forward(id)
+    :skip(id, is_skipped) => lodge.set_skipped(id, is_skipped)
+    :add(chore) => lodge.add_chore(chore)
+    :rewrite(id, chore) => lodge.edit_chore(id, chore)
+    :remove(id) => lodge.remove_chore(id)
+    :move(id, kind) => lodge.move_chore(id, kind, none)
+    :set_system(system) => lodge.set_system(system)
+  }
+}
+
+// What they do next
+
+fn any_chore(edit rng: random.Rng, name: Str) -> Chore {
+  Chore {
+    name,
+    kind: Kind.all[rng.below(4)],
+    watts: 30 + 80 * rng.below(9),
+    minutes: 7 + rng.below(90),
+    minutes_per_guest: rng.below(5),
+    is_cycle: rng.chance(0.6),
+    window: Span { from: dawn + 60 * rng.below(6), to: dusk - 60 * rng.below(3) },
+    by_hand: if rng.chance(0.5) { "{name} by hand" } else { "" },
+  }
+}
+
+// They mostly follow the prompts, and they meddle most with what's on.
+pub fn Family.next_step(self, edit rng: random.Rng) -> Step {
+  today = guide.of(@lodge) else {
+    if rng.chance(0.2) { return :undo }
+    if @now() >= dusk { return :wait(24 * 60 - @now() + 5 * 60 + rng.below(600)) }
+    (sky, battery, guests) = (Sky.all[rng.below(5)], 30 + rng.below(71), rng.below(9))
+    return :tap(:begin(Morning { sky, battery, guests }))
+  }
+
+  roll = rng.below(10)
+  if roll < 4 {
+    if prompts.to_switch_off(today.plan).first() is some(booking) {
+      return :tap(if roll == 0 { :went_off(booking.job.id) } else { :switch_off(booking.job.id) })
+    }
+
+    if prompts.to_switch_on(today.plan).last() is some(booking) {
+      return :tap(:switch_on(booking.job.id))
+    }
+
+    return :wait(if @now() < dusk { prompts.next_change(today.plan) - @now() } else { 90 })
+  }
+
+  if roll == 4 {
+    return :wait(rng.below(if rng.chance(0.5) { 15 } else { 300 }))
+  }
+
+  if roll == 5 {
+    return if rng.chance(0.7) { :undo } else { :wait(max(0, dusk - @now())) }
+  }
+
+  :tap(if roll < 8 and rng.chance(0.7) { @news(edit rng) } else { @meddling(edit rng) })
+}
+
+fn Family.news(self, edit rng: random.Rng) -> Tap {
+  match rng.below(5) {
+    0 => :report(:sky(Sky.all[rng.below(5)]))
+    1 => :report(:battery(rng.below(101)))
+    2 => :report(:guests(rng.below(9)))
+    else => :report(:guests(min(60, @diary.guests() + 1 + rng.below(3))))
+  }
+}
+
+fn Family.meddling(self, edit rng: random.Rng) -> Tap {
+  (on, roll) = (@diary.on(), rng.below(16))
+  notes = if not on.is_empty() and rng.chance(0.6) { on } else { @diary.notes }
+  if roll == 0 or notes.is_empty() { return :add(any_chore(edit rng, "Chore {@diary.next_id}")) }
+  note = notes[rng.below(notes.size)]
+  match roll {
+    1 => :remove(note.id)
+    2 | 3 => :rewrite(note.id, any_chore(edit rng, note.chore.name))
+    4 => :move(note.id, Kind.all[rng.below(4)])
+    5 => :skip(note.id, not note.is_skipped)
+    6 => :hurry(note.id)
+    7 => :switch_on(note.id)
+    8 => :switch_off(note.id)
+    9 => if rng.chance(0.3) { :end } else { :went_off(note.id) }
+    10 => :set_system(System { ..@diary.system, watt_limit: 300 + 100 * rng.below(10) })
+    11 => :set_system(System { ..@diary.system, lamp_hours: rng.below(13) })
+    else => :finish(note.id)
+  }
+}
+
+// What the diary expects
+
+fn Family.expect_guide_to_agree(self) {
+  expect json.try_decode<Lodge>(json.encode(@lodge)) == @lodge
+  found = guide.of(@lodge)
+  expect (found is not none) == @diary.has_day()
+  today = found else return
+  expect today.watts_now == @diary.system.standby_watts + @diary.chore_watts()
+  expect today.watts_now <= @diary.system.watt_limit
+  expect today.charge_now() == @diary.charge()
+  expect today.lines.size == @diary.notes.size
+  for note in @diary.notes {
+    jobs = today.plan.bookings.map(booking => booking.job).filter(job => job.id == note.id)
+    left = if note.is_mid_cycle() { note.cycle_left } else { 0 }
+    expect jobs.sum(job => job.minutes) == left + note.owed(@diary.guests())
+    if left > 0 {
+      expect today.line(note.id).ahead[0] == Span { from: @now(), to: @now() + left }
+    }
+  }
+
+  if @now() < dusk { @expect_sound_day(today) } else { @expect_sound_evening(today) }
+}
+
+fn Family.expect_sound_day(self, today: Guide) {
+  expect today.evening is none
+  expect prompts.to_switch_off(today.plan).all(it => not @diary.note(it.job.id).is_mid_cycle())
+  to_start = prompts.to_switch_on(today.plan).map(booking => @diary.note(booking.job.id).chore)
+  expect today.watts_now + to_start.sum(chore => chore.watts) <= @diary.system.watt_limit
+  if to_start.any(chore => chore.kind == :extra) { expect @diary.is_water_ready() }
+
+  at_dusk = @charge_at_dusk(today, by_hand: false)
+  reserve = @diary.needed(dusk)
+  expect today.at_dusk().charge == at_dusk and today.has_reserve() == (at_dusk >= reserve)
+  if to_start.any(chore => chore.kind.is_optional) { expect at_dusk >= reserve }
+  if at_dusk < reserve { expect at_dusk == @charge_at_dusk(today, by_hand: true) }
+}
+
+// Follows the plan. With `by_hand`, nothing that can be done by hand is started.
+fn Family.charge_at_dusk(self, today: Guide, by_hand: Bool) -> Int {
+  powered = today.plan.bookings.filter(
+    it => not by_hand or it.job.chore.by_hand.is_empty() or it.job.is_under_way()
+  )
+  var charge = @diary.charge()
+  for minute in @now()..dusk {
+    row = Row { minute, sky: @diary.rows[@diary.rows.size - 1].sky, guests: @diary.guests() }
+    charge = @diary.charge_after(row, charge, powered.sum(booking => booking.watts_at(minute)))
+  }
+
+  charge
+}
+
+fn Family.expect_sound_evening(self, today: Guide) {
+  night = today.evening else panic("it's past dusk")
+  expect night.spare() == @diary.charge() - @diary.needed(@now())
+  expect prompts.to_switch_on(today.plan).is_empty()
+  expect prompts.to_switch_off(today.plan).size == @diary.on().size
+}
+
+test "whatever is tapped, edited or undone, the guide agrees with the diary by day and night" (
+  seed: u32,
+) {
+  set_time_limit(120s)
+  var rng = random.new(seed)
+  var family = Family(dawn + rng.below(600))
+  for _ in 0..50 {
+    _ = family.act(family.next_step(edit rng))
+    family.expect_guide_to_agree()
+  }
+}
