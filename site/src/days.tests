@@ -1,0 +1,200 @@
+// Generated days on the page itself, with its own clock, storage and Undo.
+import random
+import test_tabs { BrowserTab, css, wait }
+import ./browsing { check, choose, open_at_dawn, open_in, prompts, rows }
+import ./rules/chore { Chore }
+import ./rules/diary { Tap }
+import ./rules/family { Family, Step }
+import ./rules/guide
+import ./views/words
+
+with test_tabs
+
+// A test's clock starts at 15:00 there.
+fn open_at_three() -> BrowserTab { open_in("Asia/Dhaka") }
+
+fn enter(tab: BrowserTab, field: Str, number: Int) {
+  tab.type(field, "{number}")
+  tab.press("tab")
+}
+
+fn click_if_offered(tab: BrowserTab, label: Str) -> Bool {
+  if not tab.is_visible(label) or tab.is_disabled(label) { return false }
+  tab.click(label)
+  true
+}
+
+fn save_chore(tab: BrowserTab, chore: Chore, was_cycle: Bool) {
+  tab.type("Name", chore.name)
+  tab.type("Group", chore.kind.label)
+  tab.type("Watts", "{chore.watts}")
+  tab.type("Minutes a day", "{chore.minutes}")
+  tab.type("Minutes more a guest", "{chore.minutes_per_guest}")
+  tab.type("Until hour", "{chore.window.to / 60}")
+  tab.type("From hour", "{chore.window.from / 60}")
+  tab.type("How to do it by hand", chore.by_hand)
+  if chore.is_cycle != was_cycle { tab.click("It’s a cycle that can’t be interrupted") }
+  tab.click("Save")
+}
+
+// Returns false if the page has no control for this tap just now. Dragging and Power have their own
+// tests.
+fn make(tab: BrowserTab, family: Family, tap: Tap) -> Bool {
+  match tap {
+    :begin(morning) => {
+      check(tab, morning.sky.label, morning.battery, morning.guests)
+      click_if_offered(tab, "Start the day")
+    }
+    :end => click_if_offered(tab, "End the day")
+    :report(:sky(sky)) => family.lodge.day?.sky() != sky and click_if_offered(tab, sky.label)
+    :report(:guests(guests)) => change_field(tab, "Guests", guests)
+    :report(:battery(percent)) => change_field(tab, "Battery reading", percent)
+    :switch_on(id) => click_if_offered(tab, "Switch on {name_of(family, id)}")
+    :switch_off(id) => click_if_offered(tab, "{name_of(family, id)} is off")
+    :went_off(id) => {
+      note = family.diary.note(id)
+      due = family.now() - note.overrun(family.diary.guests())
+      click_if_offered(tab, "{note.chore.name} went off at {words.time(due)}")
+    }
+    :finish(id) => {
+      is_on = family.diary.note(id).is_on
+      use_menu(
+        tab,
+        name_of(family, id),
+        if is_on { "It finished early, and is off" } else { "Mark as done" },
+      )
+    }
+    :skip(id, true) => use_menu(tab, name_of(family, id), "Skip today")
+    :skip(id, false) => click_if_offered(tab, "Bring back {name_of(family, id)}")
+    :hurry(id) => use_menu(tab, name_of(family, id), "Do it now instead")
+    :add(_) | :rewrite(_, _) | :remove(_) => {
+      tab.click("Chores")
+      is_made = change_chores(tab, family, tap)
+      tab.click("Today")
+      is_made
+    }
+    :move(_, _) | :set_system(_) => false
+  }
+}
+
+fn name_of(family: Family, id: Int) -> Text { family.diary.note(id).chore.name }
+
+fn change_field(tab: BrowserTab, field: Str, number: Int) -> Bool {
+  if tab.value(field) == "{number}" { return false }
+  enter(tab, field, number)
+  true
+}
+
+fn use_menu(tab: BrowserTab, name: Str, item: Str) -> Bool {
+  if tab.count(css("button[aria-label='More for {name}']")) != 1 { return false }
+  tab.click("More for {name}")
+  if click_if_offered(tab, item) { return true }
+  tab.press("escape")
+  false
+}
+
+fn change_chores(tab: BrowserTab, family: Family, tap: Tap) -> Bool {
+  match tap {
+    :add(chore) => {
+      tab.click("Add a chore")
+      save_chore(tab, chore, false)
+    }
+    :rewrite(id, chore) => {
+      if not click_if_offered(tab, "Edit {name_of(family, id)}") { return false }
+      save_chore(tab, chore, family.diary.note(id).chore.is_cycle)
+    }
+    :remove(id) => {
+      if not click_if_offered(tab, "Edit {name_of(family, id)}") { return false }
+      tab.click("Remove")
+    }
+    else => return false
+  }
+
+  true
+}
+
+fn expect_page_to_agree(tab: BrowserTab, family: Family) {
+  diary = family.diary
+  expect tab.is_disabled("Undo") == family.history.is_empty()
+  expect tab.is_visible("Morning check") == not diary.has_day()
+  today = guide.of(family.lodge) else return
+  (system, percent) = (diary.system, diary.charge() * 100 / diary.charge_at(100))
+  expect tab.texts(css(".scene :is(h2, p)")) == [
+    words.time(family.now()),
+    "{today.day.sky().label} · {diary.guests().with_noun("guest", "guests")} · battery about {percent}%",
+  ]
+  expect tab.texts(css(".draw"))
+    == ["{(system.standby_watts + diary.chore_watts()).with_commas()} of 1,000 W"]
+  expect rows(tab) == today.lines.map(line => words.arrangement(line, family.now()))
+  expect tab.is_visible("Tonight’s lamps are covered")
+    == (today.evening else today.at_dusk()).is_covered()
+  for note in diary.notes {
+    if note.is_mid_cycle() {
+      expect tab.is_visible(
+        "On until {words.time(family.now() + note.cycle_left)} · don’t interrupt"
+      )
+    }
+  }
+}
+
+// Opening the page is slow, so the days are drawn from a few seeds.
+test "whatever is tapped, edited or undone, the page agrees with the diary by day and night" {
+  set_time_limit(240s)
+  var rng = random.new(each(0..6))
+  var tab = open_at_three(), family = Family(15 * 60)
+
+  // The page looks at its clock every five seconds.
+  wait(6s)
+  for _ in 0..40 {
+    step = family.next_step(edit rng)
+    is_offered = match step {
+      :tap(tap) => make(tab, family, tap)
+      :undo => click_if_offered(tab, "Undo")
+      :wait(minutes) if minutes <= 45 => {
+        wait(1m * minutes)
+        true
+      }
+      // Closing the page saves drawing every minute, and forgets what could be undone.
+      :wait(minutes) => {
+        tab.close()
+        wait(1m * minutes)
+        tab = open_at_three()
+        family.history = []
+        true
+      }
+    }
+
+    if is_offered { _ = family.act(step) }
+    expect_page_to_agree(tab, family)
+  }
+}
+
+test "undoing what was tapped during a cycle keeps its end, and takes back the second one" {
+  tab = open_at_dawn()
+  tab.click("Start the day")
+  wait(75m + 5s)
+  tab.click("Switch on UV purifier")
+  wait(10m)
+  tab.click("One guest more")
+  choose(tab, "UV purifier", "It finished early, and is off")
+  wait(10m)
+  tab.click("Undo")
+  expect rows(tab)[1] == "On until 8:15, 8:15–8:50"
+  tab.click("Undo")
+  expect rows(tab)[1] == "On until 8:15"
+}
+
+// The freezer takes 120 Wh in the hour after 18:00, and the lamps and standby take 110 Wh.
+test "undoing a switch-off after dusk charges the battery for all the time since" {
+  tab = open_in("Asia/Singapore")
+  tab.click("Start the day")
+  tab.click("Switch on Freezer")
+  wait(1h + 5s)
+  enter(tab, "Battery reading", 50)
+  tab.click("Freezer is off")
+  wait(1h)
+  expect tab.texts(css(".tonight dd"))[0] == "46% 1,690 Wh"
+  tab.click("Undo")
+  expect tab.texts(css(".tonight dd"))[0] == "43% 1,570 Wh"
+  expect prompts(tab)[0] == "Switch off: Freezer"
+}
