@@ -171,8 +171,12 @@ pub fn Diary.record(edit self, tap: Tap, minute: Int) {
 
       @record_for(id, tap)
     }
-    :switch_on(id) | :switch_off(id) | :finish(id) | :skip(id, _) | :rewrite(id, _) | :move(id, _) =>
-      @record_for(id, tap)
+    :switch_on(id)
+      | :switch_off(id)
+      | :finish(id)
+      | :skip(id, _)
+      | :rewrite(id, _)
+      | :move(id, _) => @record_for(id, tap)
   }
 }
 

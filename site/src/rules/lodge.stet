@@ -13,6 +13,8 @@ import ./system { System }
 import ./taps
 import ./units { ClockMinute, Guests, Minute, Span, dusk }
 
+part proofs/lodge
+
 pub type Lodge {
   pub readonly system: System,
   pub readonly entries: List<Entry>,
@@ -56,7 +58,9 @@ pub type Lodge {
   }
 
   // Nor is a chore changed, skipped, added or dropped by any tap but its own.
-  claim every pub method except [edit_chore] { taps.keeps_chores(old @entries, @entries) }
+  claim every pub method except [edit_chore, move_chore] {
+    taps.keeps_chores(old @entries, @entries)
+  }
   claim every pub method except [set_skipped] { taps.skips_nothing(old @entries, @entries) }
   claim every pub method except [add_chore] { taps.are_among(@entries, old @entries) }
   claim every pub method except [remove_chore] { taps.are_among(old @entries, @entries) }
@@ -127,7 +131,7 @@ pub fn Lodge.advice(self) -> Advice? {
     every index in 0..plan.bookings.size { promises.is_served(plan.outlook, plan.bookings, index) }
   }
 
-  // A cycle that's on is planned until its end, and guests who came since get a whole second one.
+  // A cycle that's on is planned until its end.
   claim if result is some(advice) and @day is some(day) and day.now < dusk {
     every index, entry in @entries {
       if taps.is_mid_cycle(entry, day.now) and entry.today.running is some(run) {
@@ -137,6 +141,7 @@ pub fn Lodge.advice(self) -> Advice? {
     }
   }
 
+  // Guests who came after it began get a whole second one.
   claim if result is some(advice) and @day is some(day) {
     taps.has_second_cycles(
       @entries,
@@ -173,6 +178,15 @@ fn Lodge.jobs(self, guests: Guests, now: ClockMinute) -> List<Job> {
 
   @entries.map(entry => entry.job(guests, now))
     + @entries.filter_map(entry => entry.next_cycle(guests))
+}
+
+// The jobs after the first `count` can't start until one of those has had its time.
+spec fn second_cycles_wait(jobs: [Job], count: Size, now: Int) -> Bool {
+  every second in count..jobs.size {
+    if jobs[second].chore.window.covers(now) {
+      any job in jobs { job.is_on and job.minutes == 0 }
+    }
+  }
 }
 
 // The day
@@ -320,31 +334,6 @@ pub fn Lodge.switch_on(edit self, id: Int) -> Bool {
   prove taps.is_started((old @entries)[index], @entries[index], day.guests(), day.now)
   @announce(advice)
   true
-}
-
-// Each prompt is for a chore that's off, and never for a second cycle during the first.
-proof fn prompts_are_for_entries(plan: Plan, count: Size, now: ClockMinute) {
-  spec jobs = plan.bookings.map(booking => booking.job)
-
-  require plan.outlook.now == min(now, dusk) and count <= jobs.size
-  require second_cycles_wait(jobs, count, now)
-
-  claim every booking in prompts.to_switch_on(plan) {
-    not booking.job.is_on and any index in 0..count { booking.job == jobs[index] }
-  }
-
-  prove every index in count..jobs.size {
-    if jobs[index].chore.window.covers(now) { prompts.to_switch_on(plan).is_empty() }
-  }
-}
-
-// The jobs after the first `count` can't start until one of those has had its time.
-spec fn second_cycles_wait(jobs: [Job], count: Size, now: Int) -> Bool {
-  every second in count..jobs.size {
-    if jobs[second].chore.window.covers(now) {
-      any job in jobs { job.is_on and job.minutes == 0 }
-    }
-  }
 }
 
 // Moves a chore up to this minute, if the plan allows that.
@@ -497,6 +486,14 @@ pub fn Lodge.remove_chore(edit self, id: Int) -> Bool {
 
 // Puts a chore in a group, ahead of another or else last.
 pub fn Lodge.move_chore(edit self, id: Int, kind: Kind, before: Int?) -> Bool {
+  claim every was in old @entries {
+    every entry in @entries {
+      if entry.id == was.id {
+        entry.chore == if was.id == id { Chore { ..was.chore, kind } } else { was.chore }
+      }
+    }
+  }
+
   index = @index_of(id) else return false
   var moved = @entries.remove(index)
   moved.chore.kind = kind

@@ -5,6 +5,11 @@ import ./promises
 import ./units { Minute, dusk }
 
 pub fn to_switch_off(plan: Plan) -> List<Booking> {
+  // Whatever is on with no place in the plan is prompted off.
+  claim every booking in plan.bookings {
+    result.has(booking) == (booking.job.is_on and not booking.covers(plan.outlook.now))
+  }
+
   // Nobody is told to stop a cycle that's under way.
   claim if plan.outlook.now < dusk {
     every booking in result { not booking.job.chore.is_cycle or booking.job.minutes == 0 }
@@ -22,6 +27,13 @@ pub fn to_switch_on(plan: Plan) -> List<Booking> {
   spec outlook = plan.outlook
   spec already_on = plan.bookings.sum(booking => booking.job.watts_now())
   spec prompted = result.sum(booking => booking.job.chore.watts)
+
+  // Unless something has to go off first, all that's planned for this minute is prompted.
+  claim if to_switch_off(plan).is_empty() {
+    every booking in plan.bookings {
+      result.has(booking) == (not booking.job.is_on and booking.covers(outlook.now))
+    }
+  }
 
   // Obeying every prompt, on top of all that's already on, can't trip the inverter.
   claim if result.size > 0 {

@@ -121,11 +121,10 @@ pub spec fn keeps_counts(before: [Entry], after: [Entry], now: Int) -> Bool {
   }
 }
 
-// A chore may have been moved to another group.
 pub spec fn keeps_chores(before: [Entry], after: [Entry]) -> Bool {
   every was in before {
     every entry in after {
-      if entry.id == was.id { entry.chore == Chore { ..was.chore, kind: entry.chore.kind } }
+      if entry.id == was.id { entry.chore == was.chore }
     }
   }
 }
@@ -146,8 +145,8 @@ pub spec fn are_among(entries: [Entry], others: [Entry]) -> Bool {
 
 // What a tap does to its own chore
 
-// A cycle counts for the guests who are there, runs for at least the minutes that this adds, and
-// ends by dusk. Anything else has had nothing more as yet.
+// A cycle counts for the guests who are there, and ends by dusk. It runs for the minutes that this
+// adds, and a second one for its fixed minutes too. Anything else has had nothing more as yet.
 pub spec fn is_started(was: Entry, entry: Entry, guests: Int, now: Int) -> Bool {
   run = entry.today.running else return false
   added = counted(entry, now) - counted(was, now)
@@ -155,7 +154,8 @@ pub spec fn is_started(was: Entry, entry: Entry, guests: Int, now: Int) -> Bool 
     and run.since == now
     and if was.chore.is_cycle {
       counted(entry, now) == wanted(was.chore, guests)
-        and 0 < added <= run.minutes
+        and added > 0
+        and run.minutes == added + (if counted(was, now) > 0 { was.chore.minutes } else { 0 })
         and now + run.minutes <= dusk
     } else {
       added == 0
