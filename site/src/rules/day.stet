@@ -34,9 +34,7 @@ pub fn Day.known_at(self, minute: Int) -> Morning {
   claim result == latest(@morning, @reports, minute)
 
   var known = @morning
-  for index, (at, report) in @reports {
-    invariant known == latest(@morning, @reports[..index], minute)
-
+  for (at, report) in @reports {
     if at > minute { continue }
     match report {
       :sky(sky) => known.sky = sky
@@ -228,7 +226,4 @@ proof fn quiet_minute(day: Day, system: System, running: [Stint], minute: Int, c
     day.after(system, minute, charge, drawn(day.stints + running, minute))
       == max(0, charge - system.standby_watts - lamps)
   }
-
-  stays_known(day.morning, day.reports, minute, day.now)
-  prove if day.is_quiet(running) { drawn(day.stints + running, minute) == 0 }
 }

@@ -285,11 +285,7 @@ fn Lodge.replan(edit self) {
   claim taps.are_all_alike(old @entries, @entries)
   claim self == Lodge { ..old self, entries: @entries }
 
-  for index in 0..@entries.size {
-    invariant taps.are_all_alike(old @entries, @entries)
-
-    @entries[index].today.expected_at = none
-  }
+  for index in 0..@entries.size { @entries[index].today.expected_at = none }
 
   if @advice() is some(advice) { @announce(advice) }
 }
@@ -299,8 +295,6 @@ fn Lodge.announce(edit self, advice: Advice) {
   claim self == Lodge { ..old self, entries: @entries }
 
   for index in 0..@entries.size {
-    invariant taps.are_all_alike(old @entries, @entries)
-
     @entries[index].today.expected_at = advice.plan.bookings[index].spans.first()?.from
   }
 }
@@ -322,7 +316,17 @@ pub fn Lodge.switch_on(edit self, id: Int) -> Bool {
   }
 
   (day, advice) = (@day else return false, @advice() else return false)
+
+  // A prompt never fails the other tests below.
   proof prompts_are_for_entries(advice.plan, @entries.size, day.now)
+  prove advice.plan.bookings.sum(booking => booking.job.watts_now())
+    == @entries.sum(entry => entry.watts_now())
+  prove every booking in prompts.to_switch_on(advice.plan) {
+    any entry in @entries {
+      entry.id == booking.job.id and entry.chore == booking.job.chore and not entry.is_on()
+    }
+  }
+
   index = @index_of(id) else return false
   if @entries[index].is_on() { return false }
   if not prompts.to_switch_on(advice.plan).any(booking => booking.job.id == id) { return false }

@@ -23,6 +23,7 @@ proof fn allows_all_that_fit(search: Search, plan: Plan, index: Size) {
   }
 }
 
+// The search's figures for a span are the plan's own, and its target is no more than the plan asks.
 proof fn allows_what_fits(search: Search, plan: Plan, index: Size, span: Span) {
   require index < plan.bookings.size
 
@@ -38,14 +39,10 @@ proof fn allows_what_fits(search: Search, plan: Plan, index: Size, span: Span) {
   claim search.allows(span)
   claim not search.is_hopeless()
 
-  prove not job.is_under_way()
-  prove trial[index].spans == [span] and trial[index].job == job
   prove search.earliest <= span.from and span.to <= job.chore.window.to
   prove every minute in 0..dusk {
     promises.load(plan.outlook.system, trial, minute)
       == search.loads[minute] + if span.covers(minute) { job.chore.watts } else { 0 }
-  } by {
-    load_when_given(plan.outlook.system, plan.bookings, index, span, minute)
   }
 
   prove every minute in span.from..=dusk {
@@ -67,20 +64,7 @@ proof fn allows_what_fits(search: Search, plan: Plan, index: Size, span: Span) {
   takes_from_the_night(search, plan, span, dusk)
 }
 
-proof fn load_when_given(
-  system: System,
-  bookings: [Booking],
-  index: Size,
-  span: Span,
-  minute: Int,
-) {
-  require index < bookings.size and bookings[index].spans.is_empty()
-
-  claim promises.load(system, promises.given(bookings, index, span), minute)
-    == promises.load(system, bookings, minute)
-      + if span.covers(minute) { bookings[index].job.chore.watts } else { 0 }
-}
-
+// Giving the job a span leaves the forecast alone until then.
 proof fn charge_when_given(search: Search, plan: Plan, index: Size, span: Span, minute: Int) {
   require index < plan.bookings.size and plan.bookings[index].spans.is_empty()
   require search.is_fresh(plan, plan.bookings[index].job)
@@ -89,12 +73,10 @@ proof fn charge_when_given(search: Search, plan: Plan, index: Size, span: Span, 
   claim promises.charge(plan.outlook, promises.given(plan.bookings, index, span), minute)
     == if minute <= span.from { search.charges[minute] } else { search.charge_with(span, minute) }
 
-  if minute > plan.outlook.now {
-    charge_when_given(search, plan, index, span, minute - 1)
-    load_when_given(plan.outlook.system, plan.bookings, index, span, minute - 1)
-  }
+  if minute > plan.outlook.now { charge_when_given(search, plan, index, span, minute - 1) }
 }
 
+// Doing chores by hand never leaves less in the battery.
 proof fn by_hand_leaves_more(outlook: Outlook, bookings: [Booking], minute: Int) {
   require minute <= dusk
 
