@@ -28,6 +28,20 @@ To see a whole day in half a minute, choose **Try a practice day** and then **Pl
 - **Whole cycles.** An uninterruptible cycle is planned in one piece or not at all. Once it's on, every plan keeps it on for the time that it has left, and no prompt before dusk says to stop it. No cycle is offered that would run past dusk.
 - **Water first.** A guest extra is planned only for after all of the drinking water, and isn't prompted while any is still to get.
 - **The battery's floor.** From the start of any offered chore until dusk, the forecast stays above it.
+- **A chore that can be done by hand never makes the night shorter.** The lamps are forecast to burn for as long as if every such offer were done by hand. A cycle that has already started is no longer an offer.
+
+Offering nothing would keep all of those, so this is proved too:
+
+- **Water or a daily need gets all of its time if there's room for it.** That means one unbroken stretch, starting at any minute, that keeps the rules beside the running cycles and the chores that go before it. It stops there: an earlier chore isn't moved to make room, and fitting a chore in pieces is only tested.
+- **What's planned for this minute is prompted,** once nothing has to go off first. A tap to switch on is accepted exactly when it's prompted, and no chore is said to be on power with less than its time.
+
+[taps.stet](site/src/rules/taps.stet) and [lodge.stet](site/src/rules/lodge.stet) state what a tap or an edit may change. These are proved of every way to change the lodge, including any that's added later, for as long as the day lasts. Undo is outside them, since it puts back a whole earlier lodge.
+
+- **A running cycle's end stays where it is,** unless the family taps "It finished early, and is off".
+- **Each chore's minutes are counted truly.** One that can pause counts for the time that it's on, and a cycle for the guests who were there when it began. Beyond that, the count goes up only when the chore is marked as done, or is edited once it's finished. No extra is prompted until the water's count covers every guest and its cycles have ended.
+- **Guests who come during a cycle are owed a whole second one,** which the planner is given at once, even if the first finishes early. That lasts until it's run or the guests leave, or until that chore is skipped, edited, removed, or marked as done while it's off. Drinking water can't be skipped.
+- **The latest reports are the ones that count.** A report replaces the sky, the battery or the guests from its own minute, and no other tap changes them.
+- **The battery's estimate,** at any hour and at 18:00 exactly, starts from the latest reading. Each minute it gains the forecast sun and loses all that the page has had as switched on. Each plan starts from that estimate, with the lodge's own system and the latest sky and guests.
 
 [night.stet](site/src/rules/night.stet) and [day.stet](site/src/rules/day.stet) state the evening's rules. It's proved that from 18:00 until a real day ends:
 
@@ -35,15 +49,18 @@ To see a whole day in half a minute, choose **Try a practice day** and then **Pl
 - **The lamps are covered exactly when the estimate meets what's still needed.** That's the floor, the always-on load until 6:00, and the lamps' remaining time. It supposes that a prompt to switch off is obeyed at once. If they aren't covered, the light that's promised is all the whole minutes that the battery has for them.
 - **A quiet evening keeps its energy to spare,** if the lamps were covered at dusk, and since then nothing has been on or been reported.
 - **Nothing is prompted on.**
+- **The verdict is for this lodge.** [guide.stet](site/src/rules/guide.stet) gives it the lodge's own system, the latest count of guests and this minute's estimate, which takes off all that's switched on.
+
+A proof says nothing about a call that panics, and it isn't proved that none does. A saved lodge is checked each time that it's read: what's on is within the limit, no two chores share an id, and nothing is from the future. One that fails is reported as unreadable.
 
 These are only tested:
 
-- That the planner finds good times, or any at all, and its order of importance. Offering nothing would keep every rule above.
-- What the forecast starts from: the sun's curve, the battery's estimate until dusk, the latest count of guests, and the minutes that each chore has run.
-- What the evening's estimate is given: the device's time, which reading and count of guests belong to each minute, and when each appliance was on.
-- That later taps and edits leave a running cycle's end alone, and that a second cycle is planned for guests who arrive during the first.
-- Which chores are done by hand or put off, and that an extra done by hand waits for the water too.
-- All that's drawn, saved or undone. Page tests read back the prompts, lists, figures and charts, and generated tests play whole days with odd chores and events. Twelve random evenings compare the page's words and figures with a separate model.
+- That the planner's times are good ones, that it finds any for an optional chore, and the order among those.
+- The shape of the sun's curve. It's proved only that it gives nothing at night, and at most 75% of the panels' label.
+- Which chores are said to be done by hand or put off, and what's remembered for the next day. An extra done by hand waits for the water: whether that's ready is proved, and the button that waits for it is tested.
+- The device's clock, which tap each control makes, and all that's drawn, saved or undone. Page tests read back the prompts, lists, figures and charts, and twelve random evenings compare the page's words and figures with a separate model.
+
+Generated days are checked against a [diary](site/src/rules/diary.tests) that's kept a minute at a time, apart from the code. They add, edit, move and remove chores, undo, and go on through dusk and midnight. Six are played on the page itself, with its own clock and Undo, though without dragging or changes under Power.
 
 Opening offline was checked once by hand, and has no test. The forecast is a rough guess from the look of the sky, and hasn't been compared with real panels. The page knows only what it's told, so it can't allow for an appliance that's switched on without it.
 
@@ -56,8 +73,12 @@ The first two are places where its aims conflict, and the owner has settled them
 - **A cycle that has started finishes,** even if it's optional and clouds then put the reserve out of reach, or more guests need water. Everything that can pause gives way.
 - **Water or a daily need that can't be done by hand may use the reserve,** down to the floor. The page then says how long the lamps will last. One that can be done by hand never makes the night shorter.
 - Power goes first to water and needs that can't be done by hand, then to the other water and needs, then to chores that were put off last time, then to guest extras, and last to what can wait.
+- Chores are planned one at a time, and one that has its time isn't moved for a later one. If two water chores want the same hour, put the one with the shorter hours higher.
+- A chore is planned for a quarter hour, or for as soon as it may start. Water or a need that fits at none of those may start at any minute.
 - A chore that can pause may be planned in up to three pieces. It gets only part of its time only if it can neither wait nor be done by hand.
-- Drinking water can't be skipped. Guests who come after a cycle has begun get a whole second one, if its length depends on the guests.
+- Drinking water can't be skipped. Guests who come after a cycle has begun get a whole second one, if its length depends on the guests. A cycle that finishes early counts only for the guests that it began with.
+- A chore that's finished stays finished for the day, even if it's drinking water and an edit makes it longer. Guests who come later still add to it.
+- A change under Power corrects the battery's estimate back to the latest reading.
 - Chores run between 6:00 and 18:00 by the device's clock, all year round. A day ends by itself at midnight, and the next is taken to begin with everything off.
 - A chore that's left on after dusk is prompted off, and counts as running until the family says that it's off. The chart ends at 18:00, and a later reading doesn't redraw it. A practice day stops there.
 - If the lamps' hours are up and the battery is short, the page says that it will reach its floor before dawn.
@@ -66,7 +87,7 @@ The first two are places where its aims conflict, and the owner has settled them
 
 ## The code
 
-- `site/src/rules/` has no vars or views. `lodge` is all that's saved, `planner` and `search` propose times, `plan` judges them, `night` judges the lamps, and `prompts` and `guide` say what to show.
+- `site/src/rules/` has no vars or views. `lodge` is all that's saved, `planner` and `search` propose times, `plan` judges them, `night` judges the lamps, and `prompts` and `guide` say what to show. `promises`, `taps` and `proofs/` are only for the prover.
 - `site/src/state.stet` has the storage, the clock and Undo, and `site/src/views/` has the screens. The page tests are in `site/src/`.
 
 It uses Stet's look, icons, tabs, dialog, menus, toasts, range slider, sortable board and undo. It leaves out extra/data_table, since the chores are cards to drag between groups and the day is a timeline, with nothing to sort or filter. It leaves out tooltips, which a phone can't hover over. Stet has no part for charts, so those are plain SVG.
