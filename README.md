@@ -74,7 +74,7 @@ The first two are places where its aims conflict, and the owner has settled them
 - **Water or a daily need that can't be done by hand may use the reserve,** down to the floor. The page then says how long the lamps will last. One that can be done by hand never makes the night shorter.
 - Power goes first to water and needs that can't be done by hand, then to the other water and needs, then to chores that were put off last time, then to guest extras, and last to what can wait.
 - Chores are planned one at a time, and one that has its time isn't moved for a later one. If two water chores want the same hour, put the one with the shorter hours higher.
-- A chore is planned for a quarter hour, or for as soon as it may start. Water or a need that fits at none of those may start at any minute.
+- A chore is planned to start on the quarter hour, or as soon as it may. Water or a need that fits at none of those may start at any minute.
 - A chore that can pause may be planned in up to three pieces. It gets only part of its time only if it can neither wait nor be done by hand.
 - Drinking water can't be skipped. Guests who come after a cycle has begun get a whole second one, if its length depends on the guests. A cycle that finishes early counts only for the guests that it began with.
 - A chore that's finished stays finished for the day, even if it's drinking water and an edit makes it longer. Guests who come later still add to it.

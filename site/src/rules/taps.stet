@@ -162,17 +162,18 @@ pub spec fn is_started(was: Entry, entry: Entry, guests: Int, now: Int) -> Bool 
     }
 }
 
-// It keeps what it was counted as having had. If it went off by itself, it had no more than it was
-// owed.
+// It keeps what it was counted as having had. If it went off by itself, that was once it had had
+// what it was owed.
 pub spec fn is_stopped(was: Entry, entry: Entry, guests: Int, now: Int, by_itself: Bool) -> Bool {
+  is_excused = was.today.is_skipped and was.chore.kind != :water
+  enough = max(was.today.minutes_done, if is_excused { 0 } else { wanted(was.chore, guests) })
   entry.today.running is none
-    and if by_itself and not was.chore.is_cycle {
-      was.today.minutes_done
-        <= counted(entry, now)
-        <= min(counted(was, now), max(was.today.minutes_done, wanted(was.chore, guests)))
-    } else {
-      counted(entry, now) == counted(was, now)
-    }
+    and counted(entry, now)
+      == if by_itself and not was.chore.is_cycle {
+        min(counted(was, now), enough)
+      } else {
+        counted(was, now)
+      }
 }
 
 // It's done for the guests who are there, unless it's a cycle that began before they came.
