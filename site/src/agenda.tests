@@ -1,5 +1,5 @@
 import test_tabs { css, wait }
-import ./browsing { choose, listed, prompts, rows, start_clear_day, start_day }
+import ./browsing { check, choose, listed, open_at_dawn, prompts, rows, start_clear_day, start_day }
 
 with test_tabs
 
@@ -89,4 +89,28 @@ test "a chore can be brought forward, but an extra can't go ahead of the water" 
   choose(tab, "Guests’ phones", "Do it now instead")
   expect tab.has_text(css(".toast"), "Guests’ phones can’t start yet")
   expect rows(tab)[5] == "10:30–12:30"
+}
+
+test "a second cycle that gets no power is said to be by hand while the first still runs" {
+  var tab = start_clear_day()
+  wait(75m + 5s)
+  tab.click("Switch on UV purifier")
+  check(tab, "Rain or snow", 25, 6)
+  tab.click("Dismiss the revision")
+  tab.click("One guest more")
+  expect tab.texts(css(".revision li"))
+    == ["UV purifier On until 8:15 → On until 8:15, then by hand"]
+  expect listed(tab, "By hand today")[2..5] == [
+    "Boil the drinking water on the stove.",
+    "In place of UV purifier. The battery is being saved for tonight.",
+    "This is for the guests who came after its cycle began.",
+  ]
+  expect tab.is_disabled("UV purifier was done by hand")
+
+  tab.close()
+  wait(1h)
+  tab = open_at_dawn()
+  expect prompts(tab)[0] == "Switch off: UV purifier" and rows(tab)[1] == "By hand"
+  tab.click("Clear")
+  expect rows(tab)[1] == "8:15–8:50"
 }
