@@ -96,11 +96,28 @@ pub fn of(lodge: Lodge) -> Guide? {
       }
   }
 
-  // No chore is said to be on power unless it has all of its time.
+  // Every chore has a line.
+  claim if result is some(guide) {
+    every entry in lodge.entries {
+      any line in guide.lines { line.id == entry.id and line.entry == entry }
+    }
+  }
+
+  // The family is told of all that gets less than its time, even a second cycle. Nothing that has
+  // time left to run is said to be off the list.
   claim if result is some(guide) {
     every line in guide.lines {
-      job = line.booking.job
-      line.outcome != :powered or job.is_under_way() or line.booking.minutes() == job.minutes
+      every booking in guide.plan.bookings {
+        job = booking.job
+        has_its_time = job.is_under_way() or booking.minutes() == job.minutes
+        if job.id == line.id {
+          match line.outcome {
+            :powered => has_its_time
+            :done | :skipped | :not_needed => job.minutes == 0
+            else => true
+          }
+        }
+      }
     }
   }
 
