@@ -30,4 +30,6 @@ pub fn Booking.watts_at(self, minute: Int) -> Int {
 
 pub fn Booking.minutes(self) -> Int { @spans.sum(span => span.minutes()) }
 
+pub fn Booking.is_short(self) -> Bool { not @job.is_under_way() and @minutes() != @job.minutes }
+
 pub fn Booking.is_offered(self) -> Bool { not @spans.is_empty() and not @job.is_under_way() }

@@ -20,7 +20,7 @@ pub type Outcome =
   | skipped
   | not_needed
 
-// `ahead` has the booking's times, and those of a second cycle if there's to be one.
+// If a second cycle is owed while the first is on, `outcome` and `ahead` take that in too.
 pub data Line {
   key id: Int,
   entry: Entry,
@@ -136,7 +136,7 @@ pub fn of(lodge: Lodge) -> Guide? {
       id: entry.id,
       entry,
       booking,
-      outcome: outcome_of(entry, booking, advice.obstacles.get(entry.id)),
+      outcome: outcome_of(entry, own, advice.obstacles.get(entry.id)),
       past: stints.filter(stint => stint.id == entry.id),
       ahead: own.flat_map(other => other.spans),
     }
@@ -148,12 +148,12 @@ pub fn of(lodge: Lodge) -> Guide? {
   Guide { day, plan: advice.plan, lines, watts_now: lodge.watts_now(), charges, evening }
 }
 
-fn outcome_of(entry: Entry, booking: Booking, obstacle: Obstacle?) -> Outcome {
-  if booking.job.is_under_way() { return :powered }
-  if booking.job.minutes > 0 {
-    return if obstacle is some(reason) { fallback(booking, reason) } else { :powered }
+fn outcome_of(entry: Entry, bookings: [Booking], obstacle: Obstacle?) -> Outcome {
+  if bookings.first_where(booking => booking.is_short()) is some(short) {
+    return fallback(short, obstacle else panic("whatever is left short has a reason"))
   }
 
+  if bookings.any(booking => booking.job.minutes > 0) { return :powered }
   if entry.is_skipped() { return :skipped }
   if entry.is_on() or entry.today.minutes_done > 0 { :done } else { :not_needed }
 }

@@ -94,3 +94,13 @@ test "whatever happens in a day, the prompts are sound" (
     expect_sound_prompts(lodge)
   }
 }
+
+test "playing doesn't cut a cycle short when its second one is to be done by hand" {
+  var lodge = Lodge(example.solar, [example.chores[1]])
+  morning = Morning { sky: :clear, battery: 50, guests: 6 }
+  lodge.begin_day(time.Date { year: 2027, month: 1, day: 8 }, 9 * 60, morning, is_practice: true)
+  expect lodge.switch_on(0)
+  for news in [Report.sky(:storm), :battery(25), :guests(8)] { lodge.report(news) }
+  expect guide.of(lodge)?.by_hand().size == 1
+  expect play(edit lodge, 5) and lodge.entries[0].is_on()
+}

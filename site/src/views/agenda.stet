@@ -25,6 +25,13 @@ fn reason(line: Line) -> Str {
   if line.obstacle() is some(obstacle) { words.reason(obstacle) } else { "" }
 }
 
+// Without this, it would seem that the cycle that's on has to stop.
+view SecondCycleNote(line: Line) {
+  if line.entry.is_in_cycle() {
+    <small class="held">"This is for the guests who came after its cycle began."</small>
+  }
+}
+
 view ByHand(guide: Guide) {
   lines = guide.by_hand()
 
@@ -39,6 +46,7 @@ view ByHand(guide: Guide) {
         <div>
           <b>{chore.by_hand}</b>
           <small>"In place of {chore.name}. {reason(line)}"</small>
+          <SecondCycleNote line={line}/>
           if is_held {
             <small class="held">"Wait until the drinking water is ready."</small>
           }
@@ -88,6 +96,7 @@ view Waiting(lines: [Line]) {
         <div>
           <b>{chore.name}</b>
           <small>"{shortfall(line)}. {reason(line)}"</small>
+          <SecondCycleNote line={line}/>
           if line.outcome is :put_off(_) and chore.can_be_done_by_hand() {
             <small class="held">"Or by hand: {chore.by_hand}"</small>
           }

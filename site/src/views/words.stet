@@ -44,7 +44,7 @@ pub table outcome(what: Outcome) -> Str {
 pub fn arrangement(line: Line, now: Int) -> Text {
   times = line.ahead
     .map(times => {
-      is_running = line.entry.is_on() and times.from == now
+      is_running = line.entry.is_on() and line.booking.covers(now) and times.from == now
       if is_running { "On until {time(times.to)}" } else { span(times) }
     })
     .join(", ")
@@ -52,6 +52,7 @@ pub fn arrangement(line: Line, now: Int) -> Text {
   match line.outcome {
     :powered => times
     :in_part(_) => "{times}, in part"
-    else => outcome(line.outcome)
+    _ if times.is_empty() => outcome(line.outcome)
+    else => "{times}, then {outcome(line.outcome).lower_ascii()}"
   }
 }
