@@ -1,5 +1,5 @@
 import ./example
-import ./fixtures { at }
+import ./fixtures { at, hours }
 import ./sun { Sky }
 import ./units { Percent, dusk }
 
@@ -49,6 +49,19 @@ test "following a plan ends the day as it forecast" (
   expect evening.outlook.charge == morning.charge_at_dusk()
   left = morning.bookings.map(booking => booking.job.minutes - booking.minutes())
   expect evening.bookings.map(booking => booking.job.minutes) == left
+}
+
+test "a chore that's on in the sun isn't moved to the evening to be in one piece" {
+  churn = Chore { name: "Churn", kind: :need, watts: 350, minutes: 135, window: hours(14, 18) }
+  heater = Chore { name: "Heater", kind: :need, watts: 670, minutes: 135, window: hours(12, 18) }
+  var lodge = Lodge(System { ..example.solar, battery_watt_hours: 2000 }, [churn, heater])
+  lodge.begin_day(friday, at(12), Morning { sky: :clear, battery: 100, guests: 6 })
+  noon = plan_of(lodge)
+  expect noon.bookings[1].spans[0] == hours(12, 14)
+  expect noon.charge_at_dusk() >= noon.outlook.reserve()
+
+  for minute in at(12)..=dusk by 10 { obey_until(edit lodge, minute) }
+  expect plan_of(lodge).outlook.charge == noon.charge_at_dusk()
 }
 
 test "a wash that has started runs on through a storm" {
