@@ -1,3 +1,4 @@
+import random
 import ./example
 import ./fixtures { at, hours }
 import ./sun { Sky }
@@ -49,6 +50,58 @@ test "following a plan ends the day as it forecast" (
   expect evening.outlook.charge == morning.charge_at_dusk()
   left = morning.bookings.map(booking => booking.job.minutes - booking.minutes())
   expect evening.bookings.map(booking => booking.job.minutes) == left
+}
+
+// No two of these can be on together, so the long ones have to go round the short ones.
+fn crowded_chores(edit rng: random.Rng) -> List<Chore> {
+  var chores = List<Chore>()
+  for is_long in [false, false, true, true] {
+    first_hour = if is_long { 9 + rng.below(4) } else { 12 + rng.below(4) }
+    chores.push(Chore {
+      name: "Chore",
+      kind: Kind.all[rng.below(if is_long { 4 } else { 2 })],
+      watts: 500 + rng.below(200),
+      minutes: if is_long { 70 + rng.below(110) } else { 30 + rng.below(60) },
+      is_cycle: not is_long,
+      window: hours(first_hour, if is_long { 18 } else { first_hour + 2 }),
+      by_hand: if rng.chance(0.3) { "By hand" } else { "" },
+    })
+  }
+
+  chores
+}
+
+test "with no news, each chore runs for as long as its prompt said, and gets what was planned" (
+  seed: u32,
+) {
+  set_time_limit(120s)
+  var rng = random.new(seed)
+  var lodge = Lodge(example.solar, crowded_chores(edit rng))
+  morning = Morning { sky: Sky.all[rng.below(3)], battery: 60 + rng.below(41), guests: 6 }
+  lodge.begin_day(friday, at(9), morning)
+  first = plan_of(lodge)
+
+  // A chore that has only part of its time may yet find more, and move others (see README.md).
+  if first.bookings.any(booking => booking.is_offered() and booking.is_short()) { return }
+
+  var until = Map<Int, Int>()
+  for minute in at(9)..=dusk {
+    lodge.advance_to(minute)
+    for booking in prompts.to_switch_off(plan_of(lodge)) {
+      expect until.get(booking.job.id) == minute and lodge.switch_off(booking.job.id)
+    }
+
+    for booking in prompts.to_switch_on(plan_of(lodge)) {
+      expect lodge.switch_on(booking.job.id)
+      until[booking.job.id] = booking.spans[0].to
+    }
+  }
+
+  (last, reserve) = (plan_of(lodge), first.outlook.reserve())
+  expect last.outlook.charge >= reserve or first.charge_at_dusk() < reserve
+  for index, booking in last.bookings {
+    expect booking.job.minutes == 0 or not first.bookings[index].is_offered()
+  }
 }
 
 test "a chore that's on in the sun isn't moved to the evening to be in one piece" {
