@@ -71,7 +71,7 @@ fn crowded_chores(edit rng: random.Rng) -> List<Chore> {
   chores
 }
 
-test "with no news, each chore runs for as long as its prompt said, and gets what was planned" (
+test "with no news, no chore is stopped before its prompt said, and each gets what was planned" (
   seed: u32,
 ) {
   set_time_limit(120s)
@@ -84,11 +84,11 @@ test "with no news, each chore runs for as long as its prompt said, and gets wha
   // A chore that has only part of its time may yet find more, and move others (see README.md).
   if first.bookings.any(booking => booking.is_offered() and booking.is_short()) { return }
 
-  var until = Map<Int, Int>()
+  var until = List.filled(first.bookings.size, 0)
   for minute in at(9)..=dusk {
     lodge.advance_to(minute)
     for booking in prompts.to_switch_off(plan_of(lodge)) {
-      expect until.get(booking.job.id) == minute and lodge.switch_off(booking.job.id)
+      expect minute >= until[booking.job.id] and lodge.switch_off(booking.job.id)
     }
 
     for booking in prompts.to_switch_on(plan_of(lodge)) {
@@ -97,10 +97,12 @@ test "with no news, each chore runs for as long as its prompt said, and gets wha
     }
   }
 
-  (last, reserve) = (plan_of(lodge), first.outlook.reserve())
-  expect last.outlook.charge >= reserve or first.charge_at_dusk() < reserve
-  for index, booking in last.bookings {
-    expect booking.job.minutes == 0 or not first.bookings[index].is_offered()
+  reserve = first.outlook.reserve()
+  expect plan_of(lodge).outlook.charge >= reserve or first.charge_at_dusk() < reserve
+  for index, booking in first.bookings {
+    if booking.is_offered() {
+      expect lodge.entries[index].today.minutes_done == booking.minutes()
+    }
   }
 }
 

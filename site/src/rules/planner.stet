@@ -125,12 +125,17 @@ fn propose(plan: Plan, job: Job) -> (List<Span>, Obstacle?) {
   not_before = earliest_start(plan, job) else return ([], :water_first)
 
   var search = Search(plan, job, not_before)
-  if search.whole() is some(span) { return ([span], none) }
+  (whole, now) = (search.whole(), plan.outlook.now)
+  if whole is some(span) and (not job.is_on or span.from == now) { return ([span], none) }
   obstacle = search.obstacle()
   if job.chore.is_cycle { return ([], obstacle) }
 
   pieces = search.in_pieces()
-  if pieces.sum(piece => piece.minutes()) == job.minutes { return (pieces, none) }
+  is_all = pieces.sum(piece => piece.minutes()) == job.minutes
+
+  // What's on stays on if it can, since a later time in one piece may be after the sun has gone.
+  if whole is some(span) and not (is_all and pieces[0].from == now) { return ([span], none) }
+  if is_all { return (pieces, none) }
   if is_worth_doing_in_part(job) { (pieces, obstacle) } else { ([], obstacle) }
 }
 
