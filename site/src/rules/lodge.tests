@@ -119,6 +119,19 @@ test "a chore that's on in the sun isn't moved to the evening to be in one piece
   expect plan_of(lodge).outlook.charge == noon.charge_at_dusk()
 }
 
+// The churn is on from 15:00 until 16:01, so the heater has room for 60 and 119 minutes.
+test "an extra isn't given the power that a need will take when another chore goes off" {
+  churn = Chore { name: "Churn", kind: :need, watts: 500, minutes: 61, window: hours(15, 17) }
+  heater = Chore { name: "Heater", kind: :need, watts: 500, minutes: 179, window: hours(14, 18) }
+  sauna = Chore { name: "Sauna", kind: :extra, watts: 900, minutes: 300, window: hours(9, 14) }
+  var lodge = Lodge(example.solar, [churn, heater, sauna])
+  lodge.begin_day(friday, at(9), Morning { sky: :clear, battery: 60, guests: 6 })
+  expect plan_of(lodge).bookings[2].is_offered()
+
+  obey_until(edit lodge, dusk)
+  expect plan_of(lodge).outlook.charge >= example.solar.reserve(6)
+}
+
 test "a wash that has started runs on through a storm" {
   var lodge = lodge_at(at(6), :clear, 55)
   wash = plan_of(lodge).bookings[washing].spans[0]
