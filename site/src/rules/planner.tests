@@ -102,6 +102,28 @@ test "water is left out only if the plan refuses it at every minute" (seed: u16)
   }
 }
 
+type Stretch = Int where 15 <= it <= 100
+
+test "water or a need that can pause is planned for every minute that it can use between others" (
+  gaps: [Stretch; 3],
+  busy: [Stretch; 2],
+  spare: Stretch,
+) {
+  var jobs = List<Job>(), minute: Int = at(8)
+  for index, minutes in busy {
+    window = Span { from: minute + gaps[index], to: minute + gaps[index] + minutes }
+    jobs.push(job(:water, 600, minutes, is_cycle: true, window: window))
+    minute = window.to
+  }
+
+  free = gaps.sum(gap => Int(gap))
+  wanted = free + each(-1, 0, Int(spare))
+  window = Span { from: at(8), to: minute + gaps[2] }
+  jobs.push(job(each(:water, :need), 600, wanted, window: window))
+  plan = advise_on(outlook_with(2000, watts: 700), jobs).plan
+  expect plan.bookings[2].minutes() == min(wanted, free)
+}
+
 test "each obstacle is named" {
   jobs = [
     job(:need, 1001, 10),
