@@ -128,7 +128,21 @@ fn Search.next_piece(self) -> Span? {
     if @longest([start], shortest, left) is some(piece) { return piece }
   }
 
-  @longest(@starts(), min(quarter, left), left)
+  // A piece starts as another chore goes off if that makes it longer. The plan that's made in that
+  // minute would take the time anyway, and by then an optional chore might have had the power.
+  piece = @longest(@starts(), min(quarter, left), left)
+  longer = if piece is some(found) { found.minutes() + 1 } else { min(quarter, left) }
+  if longer > left { piece } else { @longest(@handovers(), longer, left) else piece }
+}
+
+// The minutes at which something else goes off.
+fn Search.handovers(self) -> List<Minute> {
+  var minutes = List<Minute>()
+  for minute in @earliest + 1..dusk {
+    if @loads[minute] < @loads[minute - 1] { minutes.push(minute) }
+  }
+
+  minutes
 }
 
 fn Search.claim_piece(edit self, piece: Span) {
