@@ -1,5 +1,5 @@
 import test_tabs { BrowserTab, css }
-import ./browsing { open_at_dawn, open_at_seven, prompts, rows, start_at_seven }
+import ./browsing { choose, open_at_dawn, open_at_seven, prompts, rows, start_at_seven }
 
 with test_tabs
 
@@ -69,6 +69,18 @@ test "a chore can be edited, removed and put back" {
   expect group(tab, "can_wait") == ["Washing machine"]
   tab.click("Undo")
   expect group(tab, "can_wait") == ["Washing machine", "Flour mill"]
+}
+
+test "shortening a cycle doesn't count it for guests who came after it" {
+  tab = start_at_seven()
+  for chore in ["Spring pump", "UV purifier"] { choose(tab, chore, "Mark as done") }
+  for _ in 0..2 { tab.click("One guest more") }
+  tab.click("Chores")
+  tab.click("Edit UV purifier")
+  tab.type("Minutes a day", "20")
+  tab.click("Save")
+  tab.click("Today")
+  expect rows(tab)[1] == "7:15–7:45"
 }
 
 test "a chore is dragged into another group" {
