@@ -469,6 +469,9 @@ pub fn Lodge.edit_chore(edit self, id: Int, chore: Chore) -> Bool {
     }
   }
 
+  // No edit makes a cycle count for a guest who missed it.
+  claim every i, was in old @entries { taps.still_owes_late_guests(was, @entries[i]) }
+
   index = @index_of(id) else return false
   if @entries[index].is_on() { return false }
   @entries[index].rewrite(chore, @day?.guests() else 0)

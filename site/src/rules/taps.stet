@@ -197,3 +197,14 @@ pub spec fn is_edited(was: Entry, entry: Entry, chore: Chore, guests: Int) -> Bo
     and entry.today.minutes_done
       == if was_finished { max(kept, wanted(chore, guests)) } else { kept }
 }
+
+// If a cycle wasn't enough for some number of guests then it still isn't, unless its length no
+// longer depends on them.
+pub spec fn still_owes_late_guests(was: Entry, entry: Entry) -> Bool {
+  every guests in 1..=units.max_guests {
+    was_short = was.today.minutes_done < wanted(was.chore, guests)
+    if was.chore.is_cycle and was_short and entry.chore.minutes_per_guest > 0 {
+      entry.today.minutes_done < wanted(entry.chore, guests)
+    }
+  }
+}
