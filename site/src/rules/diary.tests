@@ -21,7 +21,8 @@ pub type Tap =
   | move(Int, Kind)
   | set_system(System)
 
-// `cycle_left` goes below 0 while a finished cycle is left on.
+// `cycle_left` goes below 0 while a finished cycle is left on. `served` is the most guests that a
+// cycle has been done for.
 pub data Note {
   id: Int,
   chore: Chore,
@@ -30,6 +31,7 @@ pub data Note {
   is_on: Bool = false,
   minutes_on: Int = 0,
   cycle_left: Int = 0,
+  served: Int = 0,
 }
 
 pub fn Note.wanted(self, guests: Int) -> Int {
@@ -187,13 +189,18 @@ fn Diary.record_for(edit self, id: Int, tap: Tap) {
   match tap {
     :switch_on(_) => {
       note = Note { id, chore: was.chore, had: was.had, is_on: true, cycle_left: was.owed(guests) }
-      if was.chore.is_cycle { note.had = was.wanted(guests) }
+      if was.chore.is_cycle { (note.had, note.served) = (was.wanted(guests), guests) }
     }
     :skip(_, is_skipped) => note.is_skipped = is_skipped
     :move(_, kind) => note.chore.kind = kind
     :rewrite(_, chore) => {
       note.chore = chore
       if chore.is_cycle and not was.chore.is_cycle { note.had = 0 }
+      if not was.chore.is_cycle or was.chore.minutes_per_guest == 0 { note.served = guests }
+      if was.chore.is_cycle and was.had > 0 {
+        note.had = chore.minutes + chore.minutes_per_guest * note.served
+      }
+
       if was.had >= max(1, was.wanted(guests)) { note.had = max(note.had, note.wanted(guests)) }
     }
     else => {
@@ -201,6 +208,7 @@ fn Diary.record_for(edit self, id: Int, tap: Tap) {
       if tap is :went_off(_) and not was.chore.is_cycle { note.had -= was.overrun(guests) }
       if tap is :finish(_) and not (was.is_on and was.chore.is_cycle) {
         note.had = max(was.had, was.wanted(guests))
+        if note.had > was.had { note.served = guests }
       }
     }
   }

@@ -160,11 +160,24 @@ pub fn Entry.mark_done(edit self, guests: Guests) {
   @today.minutes_done = max(@today.minutes_done, @chore.minutes_for(guests))
 }
 
-// A chore that's finished for today stays finished, and half of a chore doesn't count toward a
-// cycle.
+// A chore that's finished for today stays finished. A cycle still counts for the guests that it was
+// for, and half of a chore doesn't count toward one.
 pub fn Entry.rewrite(edit self, chore: Chore, guests: Guests) {
   was_finished = @today.minutes_done > 0 and @today.minutes_done >= @chore.minutes_for(guests)
-  if chore.is_cycle and not @chore.is_cycle { @today.minutes_done = 0 }
+  if @guests_served(guests) is some(served) {
+    @today.minutes_done = chore.minutes + chore.minutes_per_guest * served
+  } else if @chore.is_cycle or chore.is_cycle {
+    @today.minutes_done = 0
+  }
+
   @chore = chore
   if was_finished { @mark_done(guests) }
+}
+
+// How many guests today's cycles were for, if there has been one. A cycle whose length doesn't tell
+// is taken to be for those who are there.
+fn Entry.guests_served(self, guests: Guests) -> Int? {
+  for_guests = @today.minutes_done - @chore.minutes
+  if not @chore.is_cycle or @today.minutes_done == 0 or for_guests < 0 { return none }
+  if @chore.minutes_per_guest == 0 { guests } else { for_guests / @chore.minutes_per_guest }
 }

@@ -186,16 +186,23 @@ pub spec fn is_finished(was: Entry, entry: Entry, guests: Int, now: Int) -> Bool
     }
 }
 
-// A finished chore stays finished, and no other gains a minute. Minutes that were had in pieces
-// don't count toward a cycle.
+// A finished chore stays finished, and a cycle counts for the same guests as before. Anything else
+// keeps its minutes, though they don't count toward a cycle.
 pub spec fn is_edited(was: Entry, entry: Entry, chore: Chore, guests: Int) -> Bool {
-  had = was.today.minutes_done
-  kept = if chore.is_cycle and not was.chore.is_cycle { 0 } else { had }
-  was_finished = had > 0 and had >= wanted(was.chore, guests)
+  (had, has) = (was.today.minutes_done, entry.today.minutes_done)
+  least = if had > 0 and had >= wanted(was.chore, guests) { wanted(chore, guests) } else { 0 }
   entry.chore == chore
     and entry.today.running is none
-    and entry.today.minutes_done
-      == if was_finished { max(kept, wanted(chore, guests)) } else { kept }
+    and if was.chore.is_cycle and had > 0 {
+      has >= least and every served in 0..=units.max_guests {
+        is_told_apart = was.chore.minutes_per_guest > 0 or served == guests
+        if is_told_apart and had == was.chore.minutes + served * was.chore.minutes_per_guest {
+          has == chore.minutes + served * chore.minutes_per_guest
+        }
+      }
+    } else {
+      has == max(least, if chore.is_cycle { 0 } else { had })
+    }
 }
 
 // If a cycle wasn't enough for some number of guests then it still isn't, unless its length no
