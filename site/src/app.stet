@@ -37,7 +37,7 @@ view Page() {
   <main>
     if state.is_unreadable {
       <p class="alert warning" role="alert">
-        "What was saved here couldn’t be read, so this is the example lodge again."
+        "What was saved here couldn’t be read, so check the lodge under Chores and Power."
       </p>
     }
     <tabs.Panel id="screens">

@@ -1,4 +1,4 @@
-import test_tabs { css, wait }
+import test_tabs { TabStorageArea, css, wait }
 import ./browsing { check, open_at_dawn, open_in, rows, start_at_seven, tonight }
 
 with test_tabs
@@ -52,12 +52,29 @@ test "the morning's check survives a look at another screen" {
 }
 
 test "saved data that's damaged is reported" {
-  tab = start_at_seven()
-  notice = "What was saved here couldn’t be read, so this is the example lodge again."
+  area = each(TabStorageArea.unsent, TabStorageArea.local)
+  tab = if area == :unsent { start_at_seven() } else { open_at_dawn() }
+  notice = "What was saved here couldn’t be read, so check the lodge under Chores and Power."
   expect not tab.is_visible(notice)
-  tab.store(:local, "lodge", `{"system":`)
+  tab.store(area, "lodge", `{"system":`)
   tab.reload()
   expect tab.is_visible(notice) and tab.is_visible("Morning check")
+  tab.click("Start the day")
+  expect not tab.is_visible(notice)
+}
+
+// slow/killed_browser.py tries that with a real one.
+test "all that's saved is in the area that outlasts a killed browser" {
+  tab = start_at_seven()
+  expect tab.stored_keys(:unsent) == ["lodge"] and tab.stored_keys(:local).is_empty()
+}
+
+test "a tap that can't be saved is reported, and still counts while the page is open" {
+  tab = start_at_seven()
+  tab.set_storage_full(true)
+  for chore in ["Freezer", "Radio and torches"] { tab.click("Switch on {chore}") }
+  expect tab.is_visible("Your changes couldn't be saved on this device.")
+  expect tab.texts(css(".draw")) == ["180 of 1,000 W"]
 }
 
 test "every screen fits a small phone" {

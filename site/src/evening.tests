@@ -190,6 +190,15 @@ test "a day that an earlier version saved opens, and goes on from dusk" {
   expect evening(come_back(tab, 3h))[3..] == ["32% 1,160 Wh", "36% 1,280 Wh"]
 }
 
+test "a change to an earlier version's lodge is kept, along with the rest of that lodge" {
+  var tab = open_at_five()
+  tab.store(:local, "lodge", earlier_save)
+  tab = come_back(tab, 3h)
+  tab.click("Freezer went off at 19:30")
+  tab.reload()
+  expect evening(tab)[3] == "33% 1,220 Wh" and tab.texts(css(".timeline li b")) == ["Freezer"]
+}
+
 // The example lodge's evening, worked out apart from the page's code. The charge is in
 // watt-minutes.
 data Model { minute: Int, charge: Int, guests: Int, lamp_hours: Int, is_freezer_on: Bool }

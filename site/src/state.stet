@@ -19,11 +19,19 @@ var history = undo.History<Step>.new(max_steps: 50)
 // This is the lodge as it was before the latest run of reports, to show what they've changed.
 var unrevised: Lodge? = none
 
-live store =
+// Earlier versions saved here. It stands in until the first change is saved.
+live earlier_store =
   storage.slot("lodge", Lodge(example.solar, example.chores), on.outside_change: forget_steps())
 
+// Only this area keeps the latest taps if the browser is killed.
+live store =
+  storage.slot("lodge", @earlier_store.value, area: :unsent, on.outside_change: forget_steps())
+
 pub live before_reports = @unrevised.map(before => caught_up(before, @clock))
-pub live is_unreadable = @store.is_unreadable
+
+pub live is_unreadable =
+  @store.is_unreadable or (@store.found is none and @earlier_store.is_unreadable)
+
 pub live can_undo = @history.can_undo()
 
 // Time passing isn't saved, since it can be worked out again.
