@@ -24,6 +24,9 @@ html, body { background: var(--paper); font-variant-numeric: tabular-nums }
 .masthead, main { max-width: 78rem; margin-inline: auto; padding-inline: clamp(.75rem, 2.5vw, 1.5rem) }
 main { padding-bottom: 3rem }
 
+/* The family’s own words are drawn in these, and may be too long for a line. */
+b, h3, small { overflow-wrap: anywhere }
+
 .masthead { display: flex; flex-wrap: wrap; align-items: center; gap: .25rem 1rem; padding-block: .7rem }
 .masthead h1 { flex: 1; margin: 0; font-size: 1.25rem; white-space: nowrap }
 .masthead h1 svg { display: inline; width: 1.4rem; height: 1.4rem; margin-inline-end: .45rem; color: var(--primary-text); vertical-align: -.2rem }
@@ -48,7 +51,7 @@ main > .alert { margin-bottom: 1rem }
 /* A chore in a list: its emblem, its words and then its buttons. */
 .item { display: flex; align-items: center; gap: .7rem; margin: 0 }
 .item > div { display: grid; flex: 1; min-width: 0; line-height: 1.3 }
-.item b { font-weight: 600; overflow-wrap: anywhere }
+.item b { font-weight: 600 }
 .item small { font-size: .8rem; color: var(--muted-foreground) }
 
 dialog { width: 36rem }

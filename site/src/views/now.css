@@ -9,7 +9,7 @@
   display: grid; grid-template-columns: auto minmax(0, 1fr); gap: .6rem .75rem; padding: .85rem;
   border: 2px solid var(--kind); border-radius: 12px; background: color-mix(in oklab, var(--kind) 5%, var(--card));
 }
-.prompt h3 { margin: 0; font-size: 1.15rem; overflow-wrap: anywhere }
+.prompt h3 { margin: 0; font-size: 1.15rem }
 .prompt p { margin: 0; font-size: .875rem; color: var(--muted-foreground) }
 .prompt footer { grid-column: 1 / -1; display: flex; align-items: center; gap: .4rem }
 .prompt footer > button { flex: 1 1 auto; height: 2.75rem }

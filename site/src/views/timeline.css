@@ -12,7 +12,7 @@ ul { margin: .6rem 0 0; padding: 0; list-style: none }
 .lane { position: relative; display: grid; grid-template-columns: var(--captions) minmax(0, 1fr); align-items: center; margin: 0 }
 li.lane { padding-block: .2rem }
 .caption { display: grid; margin: 0; padding-inline-end: .5rem; font-size: .875rem; line-height: 1.2 }
-.caption b { font-weight: 600; overflow-wrap: anywhere }
+.caption b { font-weight: 600 }
 .caption small { font-size: .75rem; color: var(--muted-foreground) }
 .named { grid-template-columns: auto 1fr; align-items: center; column-gap: .5rem }
 .named > :global(:first-child) { grid-row: span 2 }
