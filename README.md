@@ -7,7 +7,21 @@ It's written in Stet, whose pages are experimental. It has only been tried in Ch
     stet run --watch    # serves it at http://127.0.0.1:8080
     stet test
     stet prove
+    slow/killed_browser.py
     stet release        # writes the site to site/dist
+
+## Questions for the owner
+
+The brief doesn't settle these, and each can do harm with every claim still true. They should be answered before a release.
+
+1. **Should a chore have a Pause?** While it's on, its only choice is "It finished early, and is off", which counts it as done. So a pump that's stopped after a minute counts as all of its water, and the extras go ahead. The alternative is a second choice, which leaves the rest owed.
+2. **Should Undo reach an old tap to switch on?** It does, at any time, so the page can forget a cycle that's really running and prompt others past the watt limit. The alternative is to ask first whether it's off.
+3. **Should midnight forget what's on?** It does, and the morning's check only says that every appliance is taken to be off. The alternative is to prompt it off before the next day starts.
+4. **Should a longer edit reopen finished water?** It stays finished, so the extras go ahead. The alternative is to ask for the difference.
+5. **Should an earlier chore move to make room for water?** It doesn't, so water with short hours can be sent to be done by hand when both would have fitted. Putting it higher doesn't help against a need that has no way by hand. The alternative is to plan the shortest hours first.
+6. **Should a need be split to save the reserve?** One that's off is planned in one piece if it can be, even on the battery and from the reserve, when two pieces would have run in the sun. The alternative is more trips to the switch.
+7. **Should lamps count before dawn?** A day that starts at 4:00 takes nothing off for them, even if their hours last until 6:00, so its forecast is too hopeful until the next reading. The alternative is to ask which hours they burn.
+8. **What if the device's clock goes back?** The day's clock stands still until the device catches up, so nothing falls due. If the date goes back, the day ends. The alternative is to warn, and ask for the time.
 
 ## Using it
 
@@ -33,13 +47,14 @@ To see a whole day in half a minute, choose **Try a practice day** and then **Pl
 Offering nothing would keep all of those, so this is proved too:
 
 - **Water or a daily need gets all of its time if there's room for it.** That means one unbroken stretch, starting at any minute, that keeps the rules beside the running cycles and the chores that go before it. It stops there: an earlier chore isn't moved to make room, and fitting a chore in pieces is only tested.
-- **What's planned for this minute is prompted,** once nothing has to go off first. A tap to switch on is accepted exactly when it's prompted, and no chore is said to be on power with less than its time.
+- **What's planned for this minute is prompted,** once nothing has to go off first. A tap to switch on is accepted exactly when it's prompted.
+- **The guide owns up to all that's left short.** It has every chore. None counts as on power if it or its second cycle has less than its time, or as done, skipped or not needed while it has time left to run.
 
 [taps.stet](site/src/rules/taps.stet) and [lodge.stet](site/src/rules/lodge.stet) state what a tap or an edit may change. These are proved of every way to change the lodge, including any that's added later, for as long as the day lasts. Undo is outside them, since it puts back a whole earlier lodge.
 
 - **A running cycle's end stays where it is,** unless the family taps "It finished early, and is off".
-- **Each chore's minutes are counted truly.** One that can pause counts for the time that it's on, and a cycle for the guests who were there when it began. Beyond that, the count goes up only when the chore is marked as done, or is edited once it's finished. No extra is prompted until the water's count covers every guest and its cycles have ended.
-- **Guests who come during a cycle are owed a whole second one,** which the planner is given at once, even if the first finishes early. That lasts until it's run or the guests leave, or until that chore is skipped, edited, removed, or marked as done while it's off. Drinking water can't be skipped.
+- **Each chore's minutes are counted truly.** One that can pause counts for the time that it's on, and a cycle for the guests who were there when it began. Beyond that, the count goes up only when the chore is marked as done, or is edited once it's finished. An edited cycle still counts for the same guests. No extra is prompted until the water's count covers every guest and its cycles have ended.
+- **Guests who come during a cycle are owed a whole second one,** which the planner is given at once, even if the first finishes early. That lasts until it's run or the guests leave, or until that chore is skipped, removed, marked as done while it's off, or edited so that its length doesn't depend on the guests. If it's edited so that it can pause, they're owed just their own minutes. Drinking water can't be skipped.
 - **The latest reports are the ones that count.** A report replaces the sky, the battery or the guests from its own minute, and no other tap changes them.
 - **The battery's estimate,** at any hour and at 18:00 exactly, starts from the latest reading. Each minute it gains the forecast sun and loses all that the page has had as switched on. Each plan starts from that estimate, with the lodge's own system and the latest sky and guests.
 
@@ -56,13 +71,14 @@ A proof says nothing about a call that panics, and it isn't proved that none doe
 These are only tested:
 
 - That the planner's times are good ones, that it finds any for an optional chore, and the order among those.
+- That one minute's plan follows from the last. On generated days with no news, nothing is stopped before its prompt said, each chore gets what was planned, and a reserve that was forecast is there. That leaves out days on which a chore has only part of its time, since it may yet find more, and move others or use the reserve. A plan has no margin for late taps.
 - The shape of the sun's curve. It's proved only that it gives nothing at night, and at most 75% of the panels' label.
 - Which chores are said to be done by hand or put off, and what's remembered for the next day. An extra done by hand waits for the water: whether that's ready is proved, and the button that waits for it is tested.
 - The device's clock, which tap each control makes, and all that's drawn, saved or undone. Page tests read back the prompts, lists, figures and charts, and twelve random evenings compare the page's words and figures with a separate model.
 
 Generated days are checked against a [diary](site/src/rules/diary.tests) that's kept a minute at a time, apart from the code. They add, edit, move and remove chores, undo, and go on through dusk and midnight. Six are played on the page itself, with its own clock and Undo, though without dragging or changes under Power.
 
-Opening offline was checked once by hand, and has no test. The forecast is a rough guess from the look of the sky, and hasn't been compared with real panels. The page knows only what it's told, so it can't allow for an appliance that's switched on without it.
+A script outside the gate kills a real browser just after a tap, and checks that the tap was kept. Opening offline was checked by hand, and has no test. The lodge is kept only in this browser, with no backup. The forecast is a rough guess from the look of the sky, and hasn't been compared with real panels. The page knows only what it's told, so it can't allow for an appliance that's switched on without it.
 
 **The page can't know when the lamps really burn.** It takes them to burn from 18:00 without a break until their hours are up, for the guests known at each minute. If some of those hours are really kept for later, such as before dawn, then after an evening reading it shows more to spare than there is.
 
@@ -74,10 +90,10 @@ The first two are places where its aims conflict, and the owner has settled them
 - **Water or a daily need that can't be done by hand may use the reserve,** down to the floor. The page then says how long the lamps will last. One that can be done by hand never makes the night shorter.
 - Power goes first to water and needs that can't be done by hand, then to the other water and needs, then to chores that were put off last time, then to guest extras, and last to what can wait.
 - Chores are planned one at a time, and one that has its time isn't moved for a later one. If two water chores want the same hour, put the one with the shorter hours higher.
-- A chore is planned to start on the quarter hour, or as soon as it may. Water or a need that fits at none of those may start at any minute.
-- A chore that can pause may be planned in up to three pieces. It gets only part of its time only if it can neither wait nor be done by hand.
+- A chore is planned to start on the quarter hour, or as soon as it may. Water or a need that fits at none of those may start at any minute, and a piece may start as another chore goes off.
+- A chore that can pause may be planned in up to three pieces. Once it's on, it stays on if it can still have all of its time. It gets only part of its time only if it can neither wait nor be done by hand.
 - Drinking water can't be skipped. Guests who come after a cycle has begun get a whole second one, if its length depends on the guests. A cycle that finishes early counts only for the guests that it began with.
-- A chore that's finished stays finished for the day, even if it's drinking water and an edit makes it longer. Guests who come later still add to it.
+- A chore that's finished stays finished for the day, even if it's drinking water and an edit makes it longer. Guests who come later still add to it. One that can pause keeps its minutes if it's made shorter, even if it was marked as done, and any that are over count toward those guests.
 - A change under Power corrects the battery's estimate back to the latest reading.
 - Chores run between 6:00 and 18:00 by the device's clock, all year round. A day ends by itself at midnight, and the next is taken to begin with everything off.
 - A chore that's left on after dusk is prompted off, and counts as running until the family says that it's off. The chart ends at 18:00, and a later reading doesn't redraw it. A practice day stops there.
@@ -89,5 +105,6 @@ The first two are places where its aims conflict, and the owner has settled them
 
 - `site/src/rules/` has no vars or views. `lodge` is all that's saved, `planner` and `search` propose times, `plan` judges them, `night` judges the lamps, and `prompts` and `guide` say what to show. `promises`, `taps` and `proofs/` are only for the prover.
 - `site/src/state.stet` has the storage, the clock and Undo, and `site/src/views/` has the screens. The page tests are in `site/src/`.
+- The lodge is saved in the storage area `:unsent`, which outlasts a killed browser. Versions that saved in `:local` are still read, but going back to one shows the lodge as that version left it.
 
 It uses Stet's look, icons, tabs, dialog, menus, toasts, range slider, sortable board and undo. It leaves out extra/data_table, since the chores are cards to drag between groups and the day is a timeline, with nothing to sort or filter. It leaves out tooltips, which a phone can't hover over. Stet has no part for charts, so those are plain SVG.
