@@ -1,5 +1,5 @@
 // Steps that the page tests share.
-import test_tabs { BrowserTab, css, open_blank_tab }
+import test_tabs { BrowserTab, css, open_blank_tab, wait }
 
 // A test's clock starts at 9:00 UTC, so the time zone picks the time of day.
 pub fn open_in(zone: Str) -> BrowserTab {
@@ -59,3 +59,17 @@ pub fn start_at_seven() -> BrowserTab {
   tab.click("Start the day")
   tab
 }
+
+// At ten the pump and the purifier are prompted.
+pub fn open_at_ten() -> BrowserTab { open_in("Africa/Lagos") }
+
+pub fn start_at_ten() -> BrowserTab {
+  tab = open_at_ten()
+  tab.click("Start the day")
+
+  // The page looks at its clock every five seconds.
+  wait(6s)
+  tab
+}
+
+pub fn load(tab: BrowserTab) -> Text { tab.texts(css(".draw")).join("") }
