@@ -56,6 +56,11 @@ fn make(tab: BrowserTab, family: Family, tap: Tap) -> Bool {
       due = family.now() - note.overrun(family.diary.guests())
       click_if_offered(tab, "{note.chore.name} went off at {words.time(due)}")
     }
+    :interrupt(id) => {
+      is_offered = interrupt(tab, family.diary.note(id).chore)
+      expect is_offered == family.diary.note(id).is_on
+      is_offered
+    }
     :finish(id) => {
       is_on = family.diary.note(id).is_on
       use_menu(
@@ -91,6 +96,15 @@ fn use_menu(tab: BrowserTab, name: Str, item: Str) -> Bool {
   if click_if_offered(tab, item) { return true }
   tab.press("escape")
   false
+}
+
+// What's prompted off has buttons, and what's to stay on has a menu.
+fn interrupt(tab: BrowserTab, chore: Chore) -> Bool {
+  if chore.is_cycle {
+    click_if_offered(tab, "{chore.name} broke off") or use_menu(tab, chore.name, "It broke off")
+  } else {
+    click_if_offered(tab, "{chore.name} is off") or use_menu(tab, chore.name, "Pause, it’s off now")
+  }
 }
 
 fn change_chores(tab: BrowserTab, family: Family, tap: Tap) -> Bool {

@@ -12,6 +12,8 @@ pub type Tap =
   | switch_on(Int)
   | switch_off(Int)
   | went_off(Int)
+  // It has stopped with its work undone.
+  | interrupt(Int)
   | finish(Int)
   | hurry(Int)
   | skip(Int, Bool)
@@ -22,7 +24,7 @@ pub type Tap =
   | set_system(System)
 
 // `cycle_left` goes below 0 while a finished cycle is left on. `served` is the most guests that a
-// cycle has been done for.
+// cycle has been done for. `before_run` has `had` and `served` from before it was switched on.
 pub data Note {
   id: Int,
   chore: Chore,
@@ -32,6 +34,7 @@ pub data Note {
   minutes_on: Int = 0,
   cycle_left: Int = 0,
   served: Int = 0,
+  before_run: (Int, Int) = (0, 0),
 }
 
 pub fn Note.wanted(self, guests: Int) -> Int {
@@ -144,6 +147,7 @@ pub fn Diary.allows(self, tap: Tap) -> Bool? {
     :report(_) | :finish(_) => @has_day()
     :switch_on(_) | :hurry(_) => none
     :switch_off(id) | :went_off(id) => @note(id).is_on and not @note(id).is_mid_cycle()
+    :interrupt(id) => @note(id).is_on
     :skip(id, _) => @has_day() and not @note(id).is_on and @note(id).chore.kind != :water
     :add(_) | :move(_, _) => true
     :rewrite(id, _) | :remove(id) => not @note(id).is_on
@@ -175,6 +179,7 @@ pub fn Diary.record(edit self, tap: Tap, minute: Int) {
     }
     :switch_on(id)
       | :switch_off(id)
+      | :interrupt(id)
       | :finish(id)
       | :skip(id, _)
       | :rewrite(id, _)
@@ -189,6 +194,7 @@ fn Diary.record_for(edit self, id: Int, tap: Tap) {
   match tap {
     :switch_on(_) => {
       note = Note { id, chore: was.chore, had: was.had, is_on: true, cycle_left: was.owed(guests) }
+      note.before_run = (was.had, was.served)
       if was.chore.is_cycle { (note.had, note.served) = (was.wanted(guests), guests) }
     }
     :skip(_, is_skipped) => note.is_skipped = is_skipped
@@ -206,6 +212,7 @@ fn Diary.record_for(edit self, id: Int, tap: Tap) {
     else => {
       note.is_on = false
       if tap is :went_off(_) and not was.chore.is_cycle { note.had -= was.overrun(guests) }
+      if tap is :interrupt(_) and was.chore.is_cycle { (note.had, note.served) = was.before_run }
       if tap is :finish(_) and not (was.is_on and was.chore.is_cycle) {
         note.had = max(was.had, was.wanted(guests))
         if note.had > was.had { note.served = guests }

@@ -73,6 +73,7 @@ fn make(edit lodge: Lodge, tap: Tap, date: Date, now: Int) -> Bool {
     :switch_on(id) => lodge.switch_on(id)
     :switch_off(id) => lodge.switch_off(id)
     :went_off(id) => lodge.switch_off(id, stopped_by_itself: true)
+    :interrupt(id) => lodge.entries.any(it => it.id == id and it.is_on()) and lodge.finish(id)
     :finish(id) => lodge.finish(id)
     :hurry(id) => lodge.bring_forward(id)
     :skip(id, is_skipped) => lodge.set_skipped(id, is_skipped)
@@ -142,7 +143,7 @@ fn Family.news(self, edit rng: random.Rng) -> Tap {
 }
 
 fn Family.meddling(self, edit rng: random.Rng) -> Tap {
-  (on, roll) = (@diary.on(), rng.below(16))
+  (on, roll) = (@diary.on(), rng.below(20))
   notes = if not on.is_empty() and rng.chance(0.6) { on } else { @diary.notes }
   if roll == 0 or notes.is_empty() { return :add(any_chore(edit rng, "Chore {@diary.next_id}")) }
   note = notes[rng.below(notes.size)]
@@ -157,6 +158,7 @@ fn Family.meddling(self, edit rng: random.Rng) -> Tap {
     9 => if rng.chance(0.3) { :end } else { :went_off(note.id) }
     10 => :set_system(System { ..@diary.system, watt_limit: 300 + 100 * rng.below(10) })
     11 => :set_system(System { ..@diary.system, lamp_hours: rng.below(13) })
+    12..=15 => :interrupt(note.id)
     else => :finish(note.id)
   }
 }
