@@ -14,20 +14,19 @@ It's written in Stet, whose pages are experimental. It has only been tried in Ch
 
 The brief doesn't settle these, and each can do harm with every claim still true. They should be answered before a release.
 
-1. **Should a chore have a Pause?** While it's on, its only choice is "It finished early, and is off", which counts it as done. So a pump that's stopped after a minute counts as all of its water, and the extras go ahead. The alternative is a second choice, which leaves the rest owed.
-2. **Should Undo reach an old tap to switch on?** It does, at any time, so the page can forget a cycle that's really running and prompt others past the watt limit. The alternative is to ask first whether it's off.
-3. **Should midnight forget what's on?** It does, and the morning's check only says that every appliance is taken to be off. The alternative is to prompt it off before the next day starts.
-4. **Should a longer edit reopen finished water?** It stays finished, so the extras go ahead. The alternative is to ask for the difference.
-5. **Should an earlier chore move to make room for water?** It doesn't, so water with short hours can be sent to be done by hand when both would have fitted. Putting it higher doesn't help against a need that has no way by hand. The alternative is to plan the shortest hours first.
-6. **Should a need be split to save the reserve?** One that's off is planned in one piece if it can be, even on the battery and from the reserve, when two pieces would have run in the sun. The alternative is more trips to the switch.
-7. **Should lamps count before dawn?** A day that starts at 4:00 takes nothing off for them, even if their hours last until 6:00, so its forecast is too hopeful until the next reading. The alternative is to ask which hours they burn.
-8. **What if the device's clock goes back?** The day's clock stands still until the device catches up, so nothing falls due. If the date goes back, the day ends. The alternative is to warn, and ask for the time.
+1. **Should Undo reach an old tap to switch on?** It does, at any time, so the page can forget a cycle that's really running and prompt others past the watt limit. The alternative is to ask first whether it's off.
+2. **Should midnight forget what's on?** It does, and the morning's check only says that every appliance is taken to be off. The alternative is to prompt it off before the next day starts.
+3. **Should a longer edit reopen finished water?** It stays finished, so the extras go ahead. The alternative is to ask for the difference.
+4. **Should an earlier chore move to make room for water?** It doesn't, so water with short hours can be sent to be done by hand when both would have fitted. Putting it higher doesn't help against a need that has no way by hand. The alternative is to plan the shortest hours first.
+5. **Should a need be split to save the reserve?** One that's off is planned in one piece if it can be, even on the battery and from the reserve, when two pieces would have run in the sun. The alternative is more trips to the switch.
+6. **Should lamps count before dawn?** A day that starts at 4:00 takes nothing off for them, even if their hours last until 6:00, so its forecast is too hopeful until the next reading. The alternative is to ask which hours they burn.
+7. **What if the device's clock goes back?** The day's clock stands still until the device catches up, so nothing falls due. If the date goes back, the day ends. The alternative is to warn, and ask for the time.
 
 ## Using it
 
 1. Under **Chores** and **Power**, change the example lodge into your own.
 2. Each morning, give the sky, the battery reading and the number of guests, and start the day.
-3. Follow **Now**. Tap before you switch something on, and after you switch it off. A chore's menu can bring it forward, mark it done or skip it.
+3. Follow **Now**. Tap before you switch something on, and after you switch it off. A chore's menu can bring it forward, mark it done or skip it. While it's on, the menu can pause it, or say that its cycle broke off.
 4. When clouds or trekkers arrive, or the meter differs from the estimate, say so. The page revises the plan and lists what moved. On a poor day it says what to do by hand, and what has to wait.
 5. From 18:00 the page shows the battery now, what the night still needs, and either the energy to spare or how much light there will be. Go on giving it readings and changes of guests.
 
@@ -52,8 +51,8 @@ Offering nothing would keep all of those, so this is proved too:
 
 [taps.stet](site/src/rules/taps.stet) and [lodge.stet](site/src/rules/lodge.stet) state what a tap or an edit may change. These are proved of every way to change the lodge, including any that's added later, for as long as the day lasts. Undo is outside them, since it puts back a whole earlier lodge.
 
-- **A running cycle's end stays where it is,** unless the family taps "It finished early, and is off".
-- **Each chore's minutes are counted truly.** One that can pause counts for the time that it's on, and a cycle for the guests who were there when it began. Beyond that, the count goes up only when the chore is marked as done, or is edited once it's finished. An edited cycle still counts for the same guests. No extra is prompted until the water's count covers every guest and its cycles have ended.
+- **A running cycle's end stays where it is,** unless the family taps "It finished early, and is off" or "It broke off". So a cycle can't be paused.
+- **Each chore's minutes are counted truly.** One that can pause counts for the time that it's on, and a cycle for the guests who were there when it began. A cycle that broke off counts for nothing, and an earlier one keeps its count. Beyond that, the count goes up only when the chore is marked as done, or is edited once it's finished. An edited cycle still counts for the same guests. No extra is prompted until the water's count covers every guest and its cycles have ended.
 - **Guests who come during a cycle are owed a whole second one,** which the planner is given at once, even if the first finishes early. That lasts until it's run or the guests leave, or until that chore is skipped, removed, marked as done while it's off, or edited so that its length doesn't depend on the guests. If it's edited so that it can pause, they're owed just their own minutes. Drinking water can't be skipped.
 - **The latest reports are the ones that count.** A report replaces the sky, the battery or the guests from its own minute, and no other tap changes them.
 - **The battery's estimate,** at any hour and at 18:00 exactly, starts from the latest reading. Each minute it gains the forecast sun and loses all that the page has had as switched on. Each plan starts from that estimate, with the lodge's own system and the latest sky and guests.
@@ -92,6 +91,7 @@ The first two are places where its aims conflict, and the owner has settled them
 - Chores are planned one at a time, and one that has its time isn't moved for a later one. If two water chores want the same hour, put the one with the shorter hours higher.
 - A chore is planned to start on the quarter hour, or as soon as it may. Water or a need that fits at none of those may start at any minute, and a piece may start as another chore goes off.
 - A chore that can pause may be planned in up to three pieces. Once it's on, it stays on if it can still have all of its time. It gets only part of its time only if it can neither wait nor be done by hand.
+- The rest of a paused chore is planned like any other minutes, so it may be prompted again at once. A cycle can be said to have broken off until it's tapped off, even once its time is up, and is then owed whole to all the guests who lack one. Either way, the battery's estimate takes off what it drew until that tap.
 - Drinking water can't be skipped. Guests who come after a cycle has begun get a whole second one, if its length depends on the guests. A cycle that finishes early counts only for the guests that it began with.
 - A chore that's finished stays finished for the day, even if it's drinking water and an edit makes it longer. Guests who come later still add to it. One that can pause keeps its minutes if it's made shorter, even if it was marked as done, and any that are over count toward those guests.
 - A change under Power corrects the battery's estimate back to the latest reading.

@@ -156,6 +156,12 @@ pub fn Entry.switch_off(edit self, now: ClockMinute) {
   }
 }
 
+// The run that was on counts for nothing.
+pub fn Entry.drop_run(edit self) {
+  @today.running = none
+  @today.expected_at = none
+}
+
 pub fn Entry.mark_done(edit self, guests: Guests) {
   @today.minutes_done = max(@today.minutes_done, @chore.minutes_for(guests))
 }

@@ -73,7 +73,7 @@ fn make(edit lodge: Lodge, tap: Tap, date: Date, now: Int) -> Bool {
     :switch_on(id) => lodge.switch_on(id)
     :switch_off(id) => lodge.switch_off(id)
     :went_off(id) => lodge.switch_off(id, stopped_by_itself: true)
-    :interrupt(id) => lodge.entries.any(it => it.id == id and it.is_on()) and lodge.finish(id)
+    :interrupt(id) => lodge.break_off(id) or lodge.switch_off(id)
     :finish(id) => lodge.finish(id)
     :hurry(id) => lodge.bring_forward(id)
     :skip(id, is_skipped) => lodge.set_skipped(id, is_skipped)

@@ -46,14 +46,15 @@ pub type Lodge {
       }
   }
 
-  // While the day lasts, a cycle runs to its end unless the family says that it has finished.
-  claim every pub method except [finish] {
+  // While the day lasts, a cycle runs to its end unless the family says that it has finished or
+  // broken off.
+  claim every pub method except [finish, break_off] {
     if @day is some(day) { taps.leaves_cycles_running(old @entries, @entries, day.now) }
   }
 
   // Only a switch, a tap on Done or an edit changes the minutes that a chore is counted as having
   // had, and each of those says how.
-  claim every pub method except [switch_on, switch_off, finish, edit_chore] {
+  claim every pub method except [switch_on, switch_off, break_off, finish, edit_chore] {
     if @day is some(day) { taps.keeps_counts(old @entries, @entries, day.now) }
   }
 
@@ -355,7 +356,7 @@ pub fn Lodge.bring_forward(edit self, id: Int) -> Bool {
 }
 
 // Records that an appliance is off. If it stopped by itself, that was when its time was up. This
-// refuses a cycle that's under way.
+// pauses a chore that has time left, and refuses a cycle that's under way.
 pub fn Lodge.switch_off(edit self, id: Int, stopped_by_itself: Bool = false) -> Bool {
   claim if result and old @day is some(day) and old @index_of(id) is some(index) {
     not (old @entries)[index].job(day.guests(), day.now).is_under_way()
@@ -397,6 +398,21 @@ pub fn Lodge.switch_off(edit self, id: Int, stopped_by_itself: Bool = false) -> 
   true
 }
 
+// Records that a cycle is off without having finished, even if its time is up.
+pub fn Lodge.break_off(edit self, id: Int) -> Bool {
+  claim result == (@day is not none and any was in old @entries { was.id == id and was.is_in_cycle() })
+  claim if result { taps.changes_only(id, old @entries, @entries) } else { self == old self }
+  claim every i, was in old @entries {
+    if result and was.id == id { taps.is_broken_off(was, @entries[i]) }
+  }
+
+  (day, index) = (@day else return false, @index_of(id) else return false)
+  if not @entries[index].is_in_cycle() { return false }
+  @keep_stint(index, day.now)
+  @entries[index].drop_run()
+  true
+}
+
 // The chore needs no more today, because it was done by hand or it finished early. A cycle that's
 // on was loaded for the guests who were there when it began, so it counts only for them.
 pub fn Lodge.finish(edit self, id: Int) -> Bool {
@@ -417,9 +433,16 @@ pub fn Lodge.finish(edit self, id: Int) -> Bool {
 fn Lodge.stop(edit self, index: Size, minute: ClockMinute) {
   proved require @day is some(day) and minute <= day.now
 
+  @keep_stint(index, minute)
+  @entries[index].switch_off(minute)
+}
+
+// What an appliance has drawn stays drawn, however it stops.
+fn Lodge.keep_stint(edit self, index: Size, minute: ClockMinute) {
+  proved require @day is some(day) and minute <= day.now
+
   stint = @entries[index].stint(minute) else return
   if edit @day is some(day) { day.stints.push(stint) }
-  @entries[index].switch_off(minute)
 }
 
 // Leaves a chore out for today, or takes it back. This refuses drinking water, and anything that's

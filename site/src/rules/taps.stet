@@ -116,7 +116,9 @@ pub spec fn leaves_cycles_running(before: [Entry], after: [Entry], now: Int) -> 
 pub spec fn keeps_counts(before: [Entry], after: [Entry], now: Int) -> Bool {
   every was in before {
     every entry in after {
-      if entry.id == was.id { counted(entry, now) == counted(was, now) }
+      if entry.id == was.id {
+        counted(entry, now) == counted(was, now) and entry.today.minutes_done == was.today.minutes_done
+      }
     }
   }
 }
@@ -152,6 +154,7 @@ pub spec fn is_started(was: Entry, entry: Entry, guests: Int, now: Int) -> Bool 
   added = counted(entry, now) - counted(was, now)
   was.today.running is none
     and run.since == now
+    and entry.today.minutes_done == was.today.minutes_done
     and if was.chore.is_cycle {
       counted(entry, now) == wanted(was.chore, guests)
         and added > 0
@@ -174,6 +177,11 @@ pub spec fn is_stopped(was: Entry, entry: Entry, guests: Int, now: Int, by_itsel
       } else {
         counted(was, now)
       }
+}
+
+// It's counted as having had just what it had before this cycle began.
+pub spec fn is_broken_off(was: Entry, entry: Entry) -> Bool {
+  entry.today.running is none and entry.today.minutes_done == was.today.minutes_done
 }
 
 // It's done for the guests who are there, unless it's a cycle that began before they came.

@@ -10,6 +10,16 @@ pub fn finish(job: Job) {
   state.change("finishing {job.chore.name}", lodge => lodge.finish(id))
 }
 
+pub fn break_off(job: Job) {
+  id = job.id
+  state.change("breaking off {job.chore.name}", lodge => lodge.break_off(id))
+}
+
+fn pause(job: Job) {
+  id = job.id
+  state.change("pausing {job.chore.name}", lodge => lodge.switch_off(id))
+}
+
 fn skip(job: Job) {
   id = job.id
   state.change("skipping {job.chore.name}", lodge => lodge.set_skipped(id, true))
@@ -29,6 +39,11 @@ pub view ChoreMenu(job: Job, is_later: Bool = false) {
     view label() { <Icon name={icons.ellipsis}/> }
     if is_later {
       <menus.MenuItem on.click={bring_forward(job)}>"Do it now instead"</menus.MenuItem>
+    }
+    if job.is_on and job.chore.is_cycle {
+      <menus.MenuItem on.click={break_off(job)}>"It broke off"</menus.MenuItem>
+    } else if job.is_on {
+      <menus.MenuItem on.click={pause(job)}>"Pause, it’s off now"</menus.MenuItem>
     }
     <menus.MenuItem on.click={finish(job)}>
       if job.is_on { "It finished early, and is off" } else { "Mark as done" }

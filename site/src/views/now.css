@@ -11,7 +11,7 @@
 }
 .prompt h3 { margin: 0; font-size: 1.15rem }
 .prompt p { margin: 0; font-size: .875rem; color: var(--muted-foreground) }
-.prompt footer { grid-column: 1 / -1; display: flex; align-items: center; gap: .4rem }
+.prompt footer { grid-column: 1 / -1; display: flex; flex-wrap: wrap; align-items: center; gap: .4rem }
 .prompt footer > button { flex: 1 1 auto; height: 2.75rem }
 
 .rest { display: flex; align-items: center; gap: .75rem; margin: 0; padding: .9rem; border-radius: 12px; background: var(--paper) }

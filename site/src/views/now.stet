@@ -104,6 +104,11 @@ view SwitchOff(line: Line, guide: Guide) {
         "It went off at {words.time(due)}"
       </button>
     }
+    if chore.is_cycle {
+      <button aria-label="{chore.name} broke off" on.click={chore_menu.break_off(line.booking.job)}>
+        "It broke off"
+      </button>
+    }
   </Prompt>
 }
 
