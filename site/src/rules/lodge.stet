@@ -46,6 +46,12 @@ pub type Lodge {
       }
   }
 
+  // Outside practice, an appliance stays on until the family says that it's off. Each of these taps
+  // says that of just its own chore.
+  claim every pub method except [switch_off, break_off, finish] {
+    (old @day is some(was) and was.is_practice) or taps.leaves_on(old @entries, @entries)
+  }
+
   // While the day lasts, a cycle runs to its end unless the family says that it has finished or
   // broken off.
   claim every pub method except [finish, break_off] {
@@ -400,7 +406,8 @@ pub fn Lodge.switch_off(edit self, id: Int, stopped_by_itself: Bool = false) -> 
 
 // Records that a cycle is off without having finished, even if its time is up.
 pub fn Lodge.break_off(edit self, id: Int) -> Bool {
-  claim result == (@day is not none and any was in old @entries { was.id == id and was.is_in_cycle() })
+  claim result
+    == (@day is not none and any was in old @entries { was.id == id and was.is_in_cycle() })
   claim if result { taps.changes_only(id, old @entries, @entries) } else { self == old self }
   claim every i, was in old @entries {
     if result and was.id == id { taps.is_broken_off(was, @entries[i]) }

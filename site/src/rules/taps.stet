@@ -99,6 +99,19 @@ pub spec fn changes_only(id: Int, before: [Entry], after: [Entry]) -> Bool {
   }
 }
 
+// All that was on still is, with the same watts.
+pub spec fn leaves_on(before: [Entry], after: [Entry]) -> Bool {
+  every was in before {
+    if was.today.running is not none {
+      any entry in after {
+        entry.id == was.id
+          and entry.chore.watts == was.chore.watts
+          and entry.today.running is not none
+      }
+    }
+  }
+}
+
 // Each cycle that has time left at `now` is still on, with the same end and the same watts.
 pub spec fn leaves_cycles_running(before: [Entry], after: [Entry], now: Int) -> Bool {
   every was in before {
@@ -117,7 +130,8 @@ pub spec fn keeps_counts(before: [Entry], after: [Entry], now: Int) -> Bool {
   every was in before {
     every entry in after {
       if entry.id == was.id {
-        counted(entry, now) == counted(was, now) and entry.today.minutes_done == was.today.minutes_done
+        counted(entry, now) == counted(was, now)
+          and entry.today.minutes_done == was.today.minutes_done
       }
     }
   }
