@@ -15,17 +15,16 @@ It's written in Stet, whose pages are experimental. It has only been tried in Ch
 The brief doesn't settle these, and each can do harm with every claim still true. They should be answered before a release.
 
 1. **Should Undo reach an old tap to switch on?** It does, at any time, so the page can forget a cycle that's really running and prompt others past the watt limit. The alternative is to ask first whether it's off.
-2. **Should midnight forget what's on?** It does, and the morning's check only says that every appliance is taken to be off. The alternative is to prompt it off before the next day starts.
-3. **Should a longer edit reopen finished water?** It stays finished, so the extras go ahead. The alternative is to ask for the difference.
-4. **Should an earlier chore move to make room for water?** It doesn't, so water with short hours can be sent to be done by hand when both would have fitted. Putting it higher doesn't help against a need that has no way by hand. The alternative is to plan the shortest hours first.
-5. **Should a need be split to save the reserve?** One that's off is planned in one piece if it can be, even on the battery and from the reserve, when two pieces would have run in the sun. The alternative is more trips to the switch.
-6. **Should lamps count before dawn?** A day that starts at 4:00 takes nothing off for them, even if their hours last until 6:00, so its forecast is too hopeful until the next reading. The alternative is to ask which hours they burn.
-7. **What if the device's clock goes back?** The day's clock stands still until the device catches up, so nothing falls due. If the date goes back, the day ends. The alternative is to warn, and ask for the time.
+2. **Should a longer edit reopen finished water?** It stays finished, so the extras go ahead. The alternative is to ask for the difference.
+3. **Should an earlier chore move to make room for water?** It doesn't, so water with short hours can be sent to be done by hand when both would have fitted. Putting it higher doesn't help against a need that has no way by hand. The alternative is to plan the shortest hours first.
+4. **Should a need be split to save the reserve?** One that's off is planned in one piece if it can be, even on the battery and from the reserve, when two pieces would have run in the sun. The alternative is more trips to the switch.
+5. **Should lamps count before dawn?** A day that starts at 4:00 takes nothing off for them, even if their hours last until 6:00, so its forecast is too hopeful until the next reading. The alternative is to ask which hours they burn.
+6. **What if the device's clock goes back?** The day's clock stands still until the device catches up, so nothing falls due. If the date goes back, the day ends. The alternative is to warn, and ask for the time.
 
 ## Using it
 
 1. Under **Chores** and **Power**, change the example lodge into your own.
-2. Each morning, give the sky, the battery reading and the number of guests, and start the day.
+2. Each morning, switch off anything that was left on, give the sky, the battery reading and the number of guests, and start the day.
 3. Follow **Now**. Tap before you switch something on, and after you switch it off. A chore's menu can bring it forward, mark it done or skip it. While it's on, the menu can pause it, or say that its cycle broke off.
 4. When clouds or trekkers arrive, or the meter differs from the estimate, say so. The page revises the plan and lists what moved. On a poor day it says what to do by hand, and what has to wait.
 5. From 18:00 the page shows the battery now, what the night still needs, and either the energy to spare or how much light there will be. Go on giving it readings and changes of guests.
@@ -51,6 +50,7 @@ Offering nothing would keep all of those, so this is proved too:
 
 [taps.stet](site/src/rules/taps.stet) and [lodge.stet](site/src/rules/lodge.stet) state what a tap or an edit may change. These are proved of every way to change the lodge, including any that's added later, for as long as the day lasts. Undo is outside them, since it puts back a whole earlier lodge.
 
+- **Outside practice, an appliance stays on until a tap says that it's off.** This one outlasts the day, whichever way the date changes. No day starts while anything is on, and each starts with no minutes counted.
 - **A running cycle's end stays where it is,** unless the family taps "It finished early, and is off" or "It broke off". So a cycle can't be paused.
 - **Each chore's minutes are counted truly.** One that can pause counts for the time that it's on, and a cycle for the guests who were there when it began. A cycle that broke off counts for nothing, and an earlier one keeps its count. Beyond that, the count goes up only when the chore is marked as done, or is edited once it's finished. An edited cycle still counts for the same guests. No extra is prompted until the water's count covers every guest and its cycles have ended.
 - **Guests who come during a cycle are owed a whole second one,** which the planner is given at once, even if the first finishes early. That lasts until it's run or the guests leave, or until that chore is skipped, removed, marked as done while it's off, or edited so that its length doesn't depend on the guests. If it's edited so that it can pause, they're owed just their own minutes. Drinking water can't be skipped.
@@ -95,7 +95,8 @@ The first two are places where its aims conflict, and the owner has settled them
 - Drinking water can't be skipped. Guests who come after a cycle has begun get a whole second one, if its length depends on the guests. A cycle that finishes early counts only for the guests that it began with.
 - A chore that's finished stays finished for the day, even if it's drinking water and an edit makes it longer. Guests who come later still add to it. One that can pause keeps its minutes if it's made shorter, even if it was marked as done, and any that are over count toward those guests.
 - A change under Power corrects the battery's estimate back to the latest reading.
-- Chores run between 6:00 and 18:00 by the device's clock, all year round. A day ends by itself at midnight, and the next is taken to begin with everything off.
+- Chores run between 6:00 and 18:00 by the device's clock, all year round. A day ends by itself at midnight, or if the date goes back.
+- Whatever is on when a real day ends by itself is named in the morning check, and counts as on until the family says that it's off. Until then no day can start, real or practice. Its minutes count for nothing in the new day.
 - A chore that's left on after dusk is prompted off, and counts as running until the family says that it's off. The chart ends at 18:00, and a later reading doesn't redraw it. A practice day stops there.
 - If the lamps' hours are up and the battery is short, the page says that it will reach its floor before dawn.
 - The battery's percent is rounded down, and what's needed is rounded up. Where the two stand side by side, a battery that only just meets the need shows the same percent.
@@ -105,6 +106,6 @@ The first two are places where its aims conflict, and the owner has settled them
 
 - `site/src/rules/` has no vars or views. `lodge` is all that's saved, `planner` and `search` propose times, `plan` judges them, `night` judges the lamps, and `prompts` and `guide` say what to show. `promises`, `taps` and `proofs/` are only for the prover.
 - `site/src/state.stet` has the storage, the clock and Undo, and `site/src/views/` has the screens. The page tests are in `site/src/`.
-- The lodge is saved in the storage area `:unsent`, which outlasts a killed browser. Versions that saved in `:local` are still read, but going back to one shows the lodge as that version left it.
+- The lodge is saved in the storage area `:unsent`, which outlasts a killed browser. Versions that saved in `:local` are still read, but going back to one shows the lodge as that version left it. Versions that forgot what was on at midnight can't read a lodge that's saved between days with something still on.
 
 It uses Stet's look, icons, tabs, dialog, menus, toasts, range slider, sortable board and undo. It leaves out extra/data_table, since the chores are cards to drag between groups and the day is a timeline, with nothing to sort or filter. It leaves out tooltips, which a phone can't hover over. Stet has no part for charts, so those are plain SVG.

@@ -35,6 +35,7 @@ test "a day ends by itself at midnight, and what it left undone is remembered" {
   wait(13h)
 
   morning = open_in("Asia/Singapore")
+  morning.click("Freezer is off")
   morning.click("Start the day")
   expect morning.texts(css(".draw")) == ["20 of 1,000 W"]
   morning.click("Chores")

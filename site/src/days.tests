@@ -57,6 +57,7 @@ fn make(tab: BrowserTab, family: Family, tap: Tap) -> Bool {
       click_if_offered(tab, "{note.chore.name} went off at {words.time(due)}")
     }
     :interrupt(id) => {
+      if not family.diary.has_day() { return false }
       is_offered = interrupt(tab, family.diary.note(id).chore)
       expect is_offered == family.diary.note(id).is_on
       is_offered
@@ -131,6 +132,8 @@ fn expect_page_to_agree(tab: BrowserTab, family: Family) {
   diary = family.diary
   expect tab.is_disabled("Undo") == family.history.is_empty()
   expect tab.is_visible("Morning check") == not diary.has_day()
+  left_on = if diary.has_day() { [] } else { diary.on().map(note => Text(note.chore.name)) }
+  expect tab.texts(css(".left-on b")) == left_on
   today = guide.of(family.lodge) else return
   (system, percent) = (diary.system, diary.charge() * 100 / diary.charge_at(100))
   expect tab.texts(css(".scene :is(h2, p)")) == [

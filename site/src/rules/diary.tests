@@ -96,7 +96,7 @@ pub fn Diary.pass_minute(edit self) {
 
 fn Diary.close(edit self) {
   @rows = []
-  @notes = @notes.map(note => Note { id: note.id, chore: note.chore })
+  @notes = @notes.map(note => Note { id: note.id, chore: note.chore, is_on: note.is_on })
 }
 
 // The battery
@@ -142,12 +142,13 @@ pub fn Diary.needed(self, from: Int) -> Int {
 // This is none where the answer is up to the plan.
 pub fn Diary.allows(self, tap: Tap) -> Bool? {
   match tap {
-    :begin(_) => not @has_day()
+    :begin(_) => not @has_day() and @on().is_empty()
     :end => @has_day() and @on().is_empty()
     :report(_) | :finish(_) => @has_day()
     :switch_on(_) | :hurry(_) => none
-    :switch_off(id) | :went_off(id) => @note(id).is_on and not @note(id).is_mid_cycle()
-    :interrupt(id) => @note(id).is_on
+    :switch_off(id) => @note(id).is_on and not @note(id).is_mid_cycle()
+    :went_off(id) => @has_day() and @note(id).is_on and not @note(id).is_mid_cycle()
+    :interrupt(id) => @has_day() and @note(id).is_on
     :skip(id, _) => @has_day() and not @note(id).is_on and @note(id).chore.kind != :water
     :add(_) | :move(_, _) => true
     :rewrite(id, _) | :remove(id) => not @note(id).is_on

@@ -71,7 +71,7 @@ fn make(edit lodge: Lodge, tap: Tap, date: Date, now: Int) -> Bool {
     :end => lodge.end_day()
     :report(news) => lodge.report(news)
     :switch_on(id) => lodge.switch_on(id)
-    :switch_off(id) => lodge.switch_off(id)
+    :switch_off(id) => lodge.switch_off(id) or lodge.clear_left_on(id)
     :went_off(id) => lodge.switch_off(id, stopped_by_itself: true)
     :interrupt(id) => lodge.break_off(id) or lodge.switch_off(id)
     :finish(id) => lodge.finish(id)
@@ -104,6 +104,10 @@ fn any_chore(edit rng: random.Rng, name: Str) -> Chore {
 pub fn Family.next_step(self, edit rng: random.Rng) -> Step {
   today = guide.of(@lodge) else {
     if rng.chance(0.2) { return :undo }
+    if @diary.on().first() is some(note) and rng.chance(0.8) {
+      return :tap(if rng.chance(0.6) { :switch_off(note.id) } else { @meddling(edit rng) })
+    }
+
     if @now() >= dusk { return :wait(24 * 60 - @now() + 5 * 60 + rng.below(600)) }
     (sky, battery, guests) = (Sky.all[rng.below(5)], 30 + rng.below(71), rng.below(9))
     return :tap(:begin(Morning { sky, battery, guests }))
@@ -127,6 +131,7 @@ pub fn Family.next_step(self, edit rng: random.Rng) -> Step {
   }
 
   if roll == 5 {
+    if rng.chance(0.15) { return :wait(24 * 60 - @now() + rng.below(600)) }
     return if rng.chance(0.7) { :undo } else { :wait(max(0, dusk - @now())) }
   }
 
@@ -167,6 +172,8 @@ fn Family.meddling(self, edit rng: random.Rng) -> Tap {
 
 fn Family.expect_guide_to_agree(self) {
   expect json.try_decode<Lodge>(json.encode(@lodge)) == @lodge
+  expect @lodge.really_on().map(entry => entry.id).sorted()
+    == @diary.on().map(note => note.id).sorted()
   found = guide.of(@lodge)
   expect (found is not none) == @diary.has_day()
   today = found else return

@@ -18,7 +18,7 @@ part proofs/lodge
 pub type Lodge {
   pub readonly system: System,
   pub readonly entries: List<Entry>,
-  // This is none until the morning's check has been made.
+  // This is none until the morning's check has been made. Whatever is on then was left on.
   pub readonly day: Day?,
   next_id: Int,
 }
@@ -32,11 +32,9 @@ pub type Lodge {
     every j, b in @entries { i == j or a.id != b.id }
   }
 
-  // A day begins with everything off and nothing done, and nothing in it comes from the future.
+  // A day begins with nothing done, and nothing in it comes from the future.
   claim if @day is none {
-    every entry in @entries {
-      entry.today.running is none and entry.today.minutes_done == 0
-    }
+    every entry in @entries { entry.today.minutes_done == 0 }
   }
   claim if @day is some(day) {
     (every (at, _) in day.reports { at <= day.now })
@@ -48,7 +46,7 @@ pub type Lodge {
 
   // Outside practice, an appliance stays on until the family says that it's off. Each of these taps
   // says that of just its own chore.
-  claim every pub method except [switch_off, break_off, finish] {
+  claim every pub method except [switch_off, break_off, finish, clear_left_on] {
     (old @day is some(was) and was.is_practice) or taps.leaves_on(old @entries, @entries)
   }
 
@@ -108,6 +106,11 @@ pub fn Lodge.new(system: System, chores: [Chore]) -> Lodge {
 
 pub fn Lodge.watts_now(self) -> Int {
   @system.standby_watts + @entries.sum(entry => entry.watts_now())
+}
+
+// What's on, unless that's only in practice.
+pub fn Lodge.really_on(self) -> List<Entry> {
+  if @day?.is_practice == true { [] } else { @entries.filter(entry => entry.is_on()) }
 }
 
 pub fn Lodge.running(self, now: ClockMinute) -> List<Stint> {
@@ -198,6 +201,7 @@ spec fn second_cycles_wait(jobs: [Job], count: Size, now: Int) -> Bool {
 
 // The day
 
+// This is refused while anything is left on, since the new day's prompts could overload the system.
 pub fn Lodge.begin_day(
   edit self,
   date: Date,
@@ -205,14 +209,16 @@ pub fn Lodge.begin_day(
   morning: Morning,
   is_practice: Bool = false,
 ) -> ignorable Bool {
-  claim result == (old @day is none)
+  claim result == (old @day is none and every entry in old @entries { entry.today.running is none })
   claim if result {
-    @day == Day { date, is_practice, began: now, now, morning }
+    @day == Day { date, is_practice, began: now, now, morning } and every entry in @entries {
+      entry.today.running is none and entry.today.minutes_done == 0
+    }
   } else {
     self == old self
   }
 
-  if @day is not none { return false }
+  if @day is not none or @entries.any(entry => entry.is_on()) { return false }
   @day = Day { date, is_practice, began: now, now, morning }
   @replan()
   true
@@ -249,7 +255,8 @@ pub fn Lodge.end_day(edit self) -> Bool {
   true
 }
 
-// Forgets the day, apart from which chores had to wait. A practice day leaves no trace.
+// Forgets the day, apart from what's on and which chores had to wait. A practice day leaves no
+// trace.
 fn Lodge.close_day(edit self) {
   day = @day else return
   @entries = @entries.map(entry => {
@@ -257,11 +264,25 @@ fn Lodge.close_day(edit self) {
     Entry {
       ..entry,
       was_put_off: if day.is_practice { entry.was_put_off } else { is_left },
-      today: Progress {},
+      today: Progress { running: if day.is_practice { none } else { entry.today.running } },
     }
   })
 
   @day = none
+}
+
+// Records that an appliance which outlasted its day is off.
+pub fn Lodge.clear_left_on(edit self, id: Int) -> Bool {
+  claim result == (@day is none and any was in old @entries { was.id == id and was.is_on() })
+  claim if result { taps.changes_only(id, old @entries, @entries) } else { self == old self }
+  claim every entry in @entries {
+    if result and entry.id == id { entry.today.running is none }
+  }
+
+  index = @index_of(id) else return false
+  if @day is not none or not @entries[index].is_on() { return false }
+  @entries[index].drop_run()
+  true
 }
 
 pub fn Lodge.report(edit self, report: Report) -> ignorable Bool {

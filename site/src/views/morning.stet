@@ -1,10 +1,13 @@
 // The morning's check, beside the day that it would lead to.
+import icons { Icon }
 import ../rules/day { Morning }
+import ../rules/entry { Entry }
 import ../rules/guide { Guide }
 import ../rules/lodge { Lodge }
 import ../rules/units { dawn, dusk }
 import ../state { WallClock }
 import ./conditions { BatterySlider, GuestCounter, SkyPicker }
+import ./pictures { Emblem }
 import ./scene { Scene }
 import ./timeline { Timeline }
 import ./tonight { Tonight }
@@ -13,8 +16,9 @@ import ./words
 // This outlasts the view, so that it isn't lost by a look at another tab.
 pub var morning = Morning { sky: :clear, battery: 45, guests: 6 }
 
-// After dusk, this looks ahead to the next dawn.
+// This supposes that all is off. After dusk, it looks ahead to the next dawn.
 fn preview(take lodge: Lodge, clock: WallClock, check: Morning) -> Guide {
+  for entry in lodge.really_on() { _ = lodge.clear_left_on(entry.id) }
   lodge.begin_day(clock.date, if clock.minute >= dusk { dawn } else { clock.minute }, check)
   guide.of(lodge) else panic("the day has just begun")
 }
@@ -32,7 +36,13 @@ fn begin_practice() {
   )
 }
 
+fn clear(entry: Entry) {
+  id = entry.id
+  state.change("switching off {entry.chore.name}", lodge => lodge.clear_left_on(id))
+}
+
 pub view MorningCheck() {
+  live left_on = state.current.really_on()
   live ahead = preview(state.current, state.clock, @morning)
 
   <Scene
@@ -44,6 +54,7 @@ pub view MorningCheck() {
   <div class="spread">
     <section class="panel stack" aria-label="Morning check">
       <h2>"Morning check"</h2>
+      <LeftOn entries={@left_on}/>
       <SkyPicker sky={@morning.sky} on.pick={@morning.sky = value}/>
       <BatterySlider
         label="Battery reading"
@@ -51,7 +62,7 @@ pub view MorningCheck() {
         on.slide={@morning.battery = value}
       />
       <GuestCounter guests={@morning.guests} on.change={@morning.guests = value}/>
-      <Begin minute={state.clock.minute}/>
+      <Begin minute={state.clock.minute} is_held={not @left_on.is_empty()}/>
     </section>
     <div class="panel stack">
       <Tonight guide={@ahead}/>
@@ -60,12 +71,35 @@ pub view MorningCheck() {
   </div>
 }
 
-view Begin(minute: Int) {
+view LeftOn(entries: [Entry]) {
+  if entries.is_empty() { return }
+
+  <div class="left-on">
+    <p class="alert warning" role="alert">
+      "The last day ended with something on. No day can start until it’s off."
+    </p>
+    for entry in entries {
+      <div class="item">
+        <Emblem chore={entry.chore}/>
+        <div>
+          <b>{entry.chore.name}</b><small>"Still on, at {words.watts(entry.chore.watts)}"</small>
+        </div>
+        <button class="primary" aria-label="{entry.chore.name} is off" on.click={clear(entry)}>
+          <Icon name={icons.power_off}/>"It’s off"
+        </button>
+      </div>
+    }
+  </div>
+}
+
+view Begin(minute: Int, is_held: Bool) {
   <div class="begin">
     if minute < dusk {
-      <button class="primary" on.click={begin()}>"Start the day"</button>
+      <button class="primary" disabled={is_held} on.click={begin()}>"Start the day"</button>
     }
-    <button class.primary={minute >= dusk} on.click={begin_practice()}>"Try a practice day"</button>
+    <button class.primary={minute >= dusk} disabled={is_held} on.click={begin_practice()}>
+      "Try a practice day"
+    </button>
   </div>
   <p>
     if minute >= dusk {
