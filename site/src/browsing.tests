@@ -72,4 +72,7 @@ pub fn start_at_ten() -> BrowserTab {
   tab
 }
 
+// The title of the question that's being asked, if there is one.
+pub fn question(tab: BrowserTab) -> List<Text> { tab.texts(css("dialog h2")) }
+
 pub fn load(tab: BrowserTab) -> Text { tab.texts(css(".draw")).join("") }

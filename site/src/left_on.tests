@@ -1,6 +1,6 @@
 // What's on is never forgotten, unless the family says that it's off.
 import test_tabs { BrowserTab, css, wait }
-import ./browsing { load, open_at_ten, open_in, rows, start_at_ten }
+import ./browsing { load, open_at_ten, open_in, prompts, question, rows, start_at_ten }
 
 with test_tabs
 
@@ -60,4 +60,68 @@ test "a practice day leaves nothing on" {
   for step in ["Try a practice day", "Skip to 7:00", "Switch on Freezer"] { tab.click(step) }
   tab = next_morning(tab)
   expect left_on(tab).is_empty() and tab.is_enabled("Start the day")
+}
+
+test "Undo asks whether a running cooker is off, and forgets it only on a yes" {
+  tab = start_at_ten()
+  for chore in ["Spring pump", "UV purifier"] { tab.click("Switch on {chore}") }
+  wait(1h)
+  for chore in ["Spring pump", "UV purifier"] { tab.click("{chore} is off") }
+  wait(1h)
+  tab.click("Switch on Rice cooker")
+  wait(30m)
+
+  saved = tab.stored(:unsent, "lodge")
+  tab.click("Undo")
+  expect question(tab) == ["Is Rice cooker off?"]
+  if each(true, false) { tab.click("No, it’s still on") } else { tab.press("escape") }
+  expect question(tab).is_empty() and tab.stored(:unsent, "lodge") == saved
+  expect load(tab) == "620 of 1,000 W" and rows(tab)[2] == "On until 12:42"
+  expect not prompts(tab).has("Switch on: Washing machine")
+
+  tab.click("Undo")
+  tab.click("Yes, it’s off")
+  expect load(tab) == "20 of 1,000 W" and tab.is_visible("Undone: switching on Rice cooker")
+}
+
+test "an Undo that leaves all on asks nothing" {
+  tab = start_at_ten()
+  tab.click("Switch on Freezer")
+  tab.click("Overcast")
+  tab.click("Undo")
+  expect question(tab).is_empty() and tab.is_visible("Clear · 6 guests · battery about 45%")
+  expect load(tab) == "140 of 1,000 W"
+}
+
+test "an Undo in practice asks nothing" {
+  tab = open_at_ten()
+  for step in ["Try a practice day", "Skip to 7:00", "Switch on Freezer", "Undo"] {
+    tab.click(step)
+  }
+
+  expect question(tab).is_empty() and load(tab) == "20 of 1,000 W"
+}
+
+// It's 17:00 in Singapore.
+test "an Undo after midnight asks about what was left on" {
+  set_time_limit(120s)
+  tab = open_in("Asia/Singapore")
+  for step in ["Start the day", "Switch on Freezer"] { tab.click(step) }
+  wait(7h + 6s)
+  for step in ["Freezer is off", "Undo"] { tab.click(step) }
+  expect question(tab).is_empty() and left_on(tab) == ["Freezer"]
+
+  tab.click("Undo")
+  expect question(tab) == ["Is Freezer off?"]
+  tab.click("Yes, it’s off")
+  expect left_on(tab).is_empty()
+}
+
+test "a yes undoes nothing if another tab has switched something on meanwhile" {
+  tab = start_at_ten()
+  for step in ["Switch on Freezer", "Undo"] { tab.click(step) }
+  expect question(tab) == ["Is Freezer off?"]
+  open_at_ten().click("Switch on Spring pump")
+  tab.click("Yes, it’s off")
+  expect load(tab) == "510 of 1,000 W"
 }
