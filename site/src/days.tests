@@ -1,7 +1,7 @@
 // Generated days on the page itself, with its own clock, storage and Undo.
 import random
 import test_tabs { BrowserTab, css, wait }
-import ./browsing { check, choose, open_at_dawn, open_in, prompts, rows }
+import ./browsing { check, choose, open_at_dawn, open_in, prompts, question, rows }
 import ./rules/chore { Chore }
 import ./rules/diary { Tap }
 import ./rules/family { Family, Step }
@@ -128,6 +128,16 @@ fn change_chores(tab: BrowserTab, family: Family, tap: Tap) -> Bool {
   true
 }
 
+// The page has to ask about just what it would forget. Returns false if nothing was undone.
+fn undo(tab: BrowserTab, family: Family, is_off: Bool) -> Bool {
+  if not click_if_offered(tab, "Undo") { return false }
+  lost = family.lost_by_undo()
+  expect question(tab) == lost.map(note => "Is {note.chore.name} off?")
+  if lost.is_empty() { return true }
+  tab.click(if is_off { "Yes, it’s off" } else { "No, it’s still on" })
+  is_off
+}
+
 fn expect_page_to_agree(tab: BrowserTab, family: Family) {
   diary = family.diary
   expect tab.is_disabled("Undo") == family.history.is_empty()
@@ -166,7 +176,7 @@ test "whatever is tapped, edited or undone, the page agrees with the diary by da
     step = family.next_step(edit rng)
     is_offered = match step {
       :tap(tap) => make(tab, family, tap)
-      :undo => click_if_offered(tab, "Undo")
+      :undo => undo(tab, family, is_off: rng.chance(0.5))
       :wait(minutes) if minutes <= 45 => {
         wait(1m * minutes)
         true

@@ -4,7 +4,7 @@ import random
 import time { Date }
 import ./chore { Chore, Kind }
 import ./day { Morning }
-import ./diary { Diary, Row, Tap }
+import ./diary { Diary, Note, Row, Tap }
 import ./example
 import ./guide { Guide }
 import ./lodge { Lodge }
@@ -57,6 +57,12 @@ pub fn Family.act(edit self, step: Step) -> Bool {
   }
 
   true
+}
+
+// What's on, and would be taken to be off after an Undo.
+pub fn Family.lost_by_undo(self) -> List<Note> {
+  (_, earlier, _) = @history.last() else return []
+  @diary.on().filter(note => not earlier.on().any(other => other.id == note.id))
 }
 
 fn Family.wait(edit self, minutes: Int) {
