@@ -14,12 +14,11 @@ It's written in Stet, whose pages are experimental. It has only been tried in Ch
 
 The brief doesn't settle these, and each can do harm with every claim still true. They should be answered before a release.
 
-1. **Should Undo reach an old tap to switch on?** It does, at any time, so the page can forget a cycle that's really running and prompt others past the watt limit. The alternative is to ask first whether it's off.
-2. **Should a longer edit reopen finished water?** It stays finished, so the extras go ahead. The alternative is to ask for the difference.
-3. **Should an earlier chore move to make room for water?** It doesn't, so water with short hours can be sent to be done by hand when both would have fitted. Putting it higher doesn't help against a need that has no way by hand. The alternative is to plan the shortest hours first.
-4. **Should a need be split to save the reserve?** One that's off is planned in one piece if it can be, even on the battery and from the reserve, when two pieces would have run in the sun. The alternative is more trips to the switch.
-5. **Should lamps count before dawn?** A day that starts at 4:00 takes nothing off for them, even if their hours last until 6:00, so its forecast is too hopeful until the next reading. The alternative is to ask which hours they burn.
-6. **What if the device's clock goes back?** The day's clock stands still until the device catches up, so nothing falls due. If the date goes back, the day ends. The alternative is to warn, and ask for the time.
+1. **Should a longer edit reopen finished water?** It stays finished, so the extras go ahead. The alternative is to ask for the difference.
+2. **Should an earlier chore move to make room for water?** It doesn't, so water with short hours can be sent to be done by hand when both would have fitted. Putting it higher doesn't help against a need that has no way by hand. The alternative is to plan the shortest hours first.
+3. **Should a need be split to save the reserve?** One that's off is planned in one piece if it can be, even on the battery and from the reserve, when two pieces would have run in the sun. The alternative is more trips to the switch.
+4. **Should lamps count before dawn?** A day that starts at 4:00 takes nothing off for them, even if their hours last until 6:00, so its forecast is too hopeful until the next reading. The alternative is to ask which hours they burn.
+5. **What if the device's clock goes back?** The day's clock stands still until the device catches up, so nothing falls due. If the date goes back, the day ends. The alternative is to warn, and ask for the time.
 
 ## Using it
 
@@ -48,7 +47,7 @@ Offering nothing would keep all of those, so this is proved too:
 - **What's planned for this minute is prompted,** once nothing has to go off first. A tap to switch on is accepted exactly when it's prompted.
 - **The guide owns up to all that's left short.** It has every chore. None counts as on power if it or its second cycle has less than its time, or as done, skipped or not needed while it has time left to run.
 
-[taps.stet](site/src/rules/taps.stet) and [lodge.stet](site/src/rules/lodge.stet) state what a tap or an edit may change. These are proved of every way to change the lodge, including any that's added later, for as long as the day lasts. Undo is outside them, since it puts back a whole earlier lodge.
+[taps.stet](site/src/rules/taps.stet) and [lodge.stet](site/src/rules/lodge.stet) state what a tap or an edit may change. These are proved of every way to change the lodge, including any that's added later, for as long as the day lasts. Undo is outside them, since it puts back a whole earlier lodge. Its own rule is in [undoing.stet](site/src/rules/undoing.stet): outside practice, it's refused exactly when it would forget an appliance that's on and isn't said to be off. Asking the family is only tested.
 
 - **Outside practice, an appliance stays on until a tap says that it's off.** This one outlasts the day, whichever way the date changes. No day starts while anything is on, and each starts with no minutes counted.
 - **A running cycle's end stays where it is,** unless the family taps "It finished early, and is off" or "It broke off". So a cycle can't be paused.
@@ -96,6 +95,7 @@ The first two are places where its aims conflict, and the owner has settled them
 - A chore that's finished stays finished for the day, even if it's drinking water and an edit makes it longer. Guests who come later still add to it. One that can pause keeps its minutes if it's made shorter, even if it was marked as done, and any that are over count toward those guests.
 - A change under Power corrects the battery's estimate back to the latest reading.
 - Chores run between 6:00 and 18:00 by the device's clock, all year round. A day ends by itself at midnight, or if the date goes back.
+- Outside practice, an Undo that would forget an appliance that's on names it and asks whether it's off. A yes takes it never to have been on, so its minutes and its energy go too, and a no changes nothing. Any other Undo asks nothing.
 - Whatever is on when a real day ends by itself is named in the morning check, and counts as on until the family says that it's off. Until then no day can start, real or practice. Its minutes count for nothing in the new day.
 - A chore that's left on after dusk is prompted off, and counts as running until the family says that it's off. The chart ends at 18:00, and a later reading doesn't redraw it. A practice day stops there.
 - If the lamps' hours are up and the battery is short, the page says that it will reach its floor before dawn.

@@ -1,5 +1,6 @@
 import icons { Icon }
 import site
+import widgets/dialog
 import widgets/tabs
 import widgets/toasts
 import ./state
@@ -48,5 +49,6 @@ view Page() {
       }
     </tabs.Panel>
   </main>
+  <dialog.ConfirmDialog/>
   <toasts.ToastList/>
 }

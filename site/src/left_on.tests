@@ -123,5 +123,5 @@ test "a yes undoes nothing if another tab has switched something on meanwhile" {
   expect question(tab) == ["Is Freezer off?"]
   open_at_ten().click("Switch on Spring pump")
   tab.click("Yes, it’s off")
-  expect load(tab) == "510 of 1,000 W"
+  expect load(tab) == "510 of 1,000 W" and tab.has_text(css(".toast"), "Nothing was undone")
 }

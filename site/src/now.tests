@@ -44,14 +44,14 @@ test "a cycle that's started late still gets its whole time, and is switched off
 test "a mistaken tap can be undone, but not over another tab's work" {
   tab = start_at_seven()
   tab.click("Switch on Freezer")
-  tab.click("Undo")
+  for step in ["Undo", "Yes, it’s off"] { tab.click(step) }
   expect tab.is_visible("Undone: switching on Freezer") and tab.is_visible("Switch on Freezer")
 
   other = open_at_seven()
   other.click("Switch on Freezer")
   tab.click("Switch on Radio and torches")
   expect other.texts(css(".draw")) == ["180 of 1,000 W"] and other.is_disabled("Undo")
-  tab.click("Undo")
+  for step in ["Undo", "Yes, it’s off"] { tab.click(step) }
   expect tab.is_disabled("Undo") and tab.texts(css(".draw")) == ["140 of 1,000 W"]
 }
 

@@ -39,7 +39,6 @@ test "a real day ends only when everything is off" {
   tab = start_at_seven()
   tab.click("Switch on Freezer")
   expect tab.is_disabled("Switch everything off to end the day")
-  tab.click("Undo")
-  tab.click("End the day")
+  for step in ["Undo", "Yes, it’s off", "End the day"] { tab.click(step) }
   expect tab.is_visible("Morning check")
 }

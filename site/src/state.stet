@@ -3,10 +3,13 @@ import locale
 import storage
 import time { Date }
 import extra/undo
+import widgets/dialog
 import widgets/toasts
 import ./rules/day { Report }
+import ./rules/entry { Entry }
 import ./rules/example
 import ./rules/lodge { Lodge }
+import ./rules/undoing
 import ./rules/units { ClockMinute }
 
 pub data WallClock { date: Date, minute: ClockMinute }
@@ -74,12 +77,41 @@ fn forget_steps() {
   @unrevised = none
 }
 
-pub fn undo_last() {
-  var step = Step { label: "", before: @current }
-  if not @history.undo(edit step) { return }
-  @store.set(step.before)
+pub action undo_last() {
+  skip if running
+
+  step = latest_step() else return
+  lost = undoing.forgotten(@current, step.before)
+  if not lost.is_empty() and not await ask_if_off(lost, step.label) { return }
+  if take_back(lost.map(entry => entry.id)) {
+    toasts.show("Undone: {step.label}")
+  } else {
+    toasts.show("Nothing was undone, since another tab has changed the lodge.", kind: :warning)
+  }
+}
+
+fn latest_step() -> Step? {
+  var steps = copy @history, step = Step { label: "", before: @current }
+  if steps.undo(edit step) { step } else { none }
+}
+
+fn ask_if_off(lost: [Entry], label: Str) -> Bool {
+  names = lost.map(entry => entry.chore.name).join(" and ")
+  await dialog.confirm(
+    "Is {names} off?",
+    detail: "If you undo {label}, the page will take it to be off, and may prompt others in its place.",
+    accept: "Yes, it’s off",
+    decline: "No, it’s still on",
+  )
+}
+
+// This looks again, since another tab may have made a change while the question was open.
+fn take_back(said_off: [Int]) -> Bool {
+  var step = latest_step() else return false
+  if not @store.change(saved => undoing.go_back(edit saved, step.before, said_off)) { return false }
+  @history.undo(edit step)
   @unrevised = none
-  toasts.show("Undone: {step.label}")
+  true
 }
 
 fn caught_up(take saved: Lodge, now: WallClock) -> Lodge {

@@ -11,6 +11,7 @@ import ./lodge { Lodge }
 import ./prompts
 import ./sun { Sky }
 import ./system { System }
+import ./undoing
 import ./units { Span, dawn, dusk }
 
 pub type Step = tap(Tap) | wait(Int) | undo
@@ -37,9 +38,12 @@ pub fn Family.act(edit self, step: Step) -> Bool {
   match step {
     :wait(minutes) => @wait(minutes)
     :undo => {
+      lost = @lost_by_undo().map(note => note.id)
       (lodge, diary, then) = @history.pop() else return false
+      expect undoing.forgotten(@lodge, lodge).map(entry => entry.id) == lost
+      expect undoing.go_back(edit @lodge, lodge, lost)
       since = @minutes - then
-      (@lodge, @diary, @minutes) = (lodge, diary, then)
+      (@diary, @minutes) = (diary, then)
       @wait(since)
     }
     :tap(tap) => {
