@@ -1,5 +1,11 @@
+import json
 import test_tabs { css, wait }
-import ./browsing { check, choose, listed, open_at_dawn, prompts, rows, start_clear_day, start_day }
+import ./browsing {
+  check, choose, listed, open_at_dawn, open_in, prompts, rows, start_clear_day, start_day, tonight,
+}
+import ./rules/example
+import ./rules/fixtures { dryer, oven }
+import ./rules/lodge { Lodge }
 
 with test_tabs
 
@@ -113,4 +119,16 @@ test "a second cycle that gets no power is said to be by hand while the first st
   expect prompts(tab)[0] == "Switch off: UV purifier" and rows(tab)[1] == "By hand"
   tab.click("Clear")
   expect rows(tab)[1] == "8:15–8:50"
+}
+
+// It's 8:00 in Cape Verde.
+test "a need that would leave the lamps short in one piece is shown in two" {
+  tab = open_in("Atlantic/Cape_Verde")
+  tab.store(:unsent, "lodge", json.encode(Lodge(example.solar, [oven, dryer])))
+  check(tab, "Cloudy later", 80, 6)
+  tab.click("Start the day")
+  expect tonight(tab)[..2]
+    == ["Tonight’s lamps are covered", "6 h of light, with 1,239 Wh to spare."]
+  expect rows(tab) == ["12:00–13:00", "8:00–12:00, 13:00–14:00"]
+  expect prompts(tab) == ["Switch on: Dryer", "500 W until 12:00."]
 }

@@ -22,6 +22,18 @@ pub fn at(hour: Int, minute: Int = 0) -> ClockMinute { hour * 60 + minute }
 
 pub fn hours(from: Int, to: Int) -> Span { Span { from: at(from), to: at(to) } }
 
+// In the example's system, these two can't be on together.
+pub const oven = Chore {
+  name: "Oven",
+  kind: :need,
+  watts: 800,
+  minutes: 60,
+  is_cycle: true,
+  window: hours(12, 13),
+}
+
+pub const dryer = Chore { name: "Dryer", kind: :need, watts: 500, minutes: 300 }
+
 // It's eight o'clock, and the sun gives a steady `watts` during `sunny`.
 pub fn outlook_with(watt_hours: Int, watts: Int = 0, sunny: Span = units.daytime) -> Outlook {
   sun = List.filled_by(dusk, minute => if sunny.covers(minute) { watts } else { 0 })

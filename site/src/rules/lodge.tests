@@ -1,6 +1,6 @@
 import random
 import ./example
-import ./fixtures { at, hours }
+import ./fixtures { at, dryer, hours, oven }
 import ./sun { Sky }
 import ./units { Percent, dusk }
 
@@ -130,6 +130,29 @@ test "an extra isn't given the power that a need will take when another chore go
 
   obey_until(edit lodge, dusk)
   expect plan_of(lodge).outlook.charge >= example.solar.reserve(6)
+}
+
+fn lodge_at_eight(chores: [Chore], sky: Sky) -> Lodge {
+  var lodge = Lodge(example.solar, chores)
+  lodge.begin_day(friday, at(8), Morning { sky, battery: 80, guests: 6 })
+  lodge
+}
+
+fn times(lodge: Lodge) -> List<List<Span>> { plan_of(lodge).bookings.map(booking => booking.spans) }
+
+test "a long need goes round the oven to use the morning's sun, and the lamps stay covered" {
+  var lodge = lodge_at_eight([oven, dryer], :clouding)
+  expect times(lodge) == [[hours(12, 13)], [hours(8, 12), hours(13, 14)]]
+  expect units.watt_hours(plan_of(lodge).charge_at_dusk()) == 2739
+
+  for minute in at(8)..=dusk { obey_until(edit lodge, minute) }
+  expect units.watt_hours(plan_of(lodge).outlook.charge) == 2739
+  expect lodge.entries.map(entry => entry.today.minutes_done) == [60, 300]
+  expect lodge.day?.stints.size == 3
+}
+
+test "a long need that leaves the reserve in one piece stays in one" {
+  expect times(lodge_at_eight([oven, dryer], :clear)) == [[hours(12, 13)], [hours(13, 18)]]
 }
 
 test "a wash that has started runs on through a storm" {
