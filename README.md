@@ -16,9 +16,8 @@ The brief doesn't settle these, and each can do harm with every claim still true
 
 1. **Should a longer edit reopen finished water?** It stays finished, so the extras go ahead. The alternative is to ask for the difference.
 2. **Should an earlier chore move to make room for water?** It doesn't, so water with short hours can be sent to be done by hand when both would have fitted. Putting it higher doesn't help against a need that has no way by hand. The alternative is to plan the shortest hours first.
-3. **Should a need be split to save the reserve?** One that's off is planned in one piece if it can be, even on the battery and from the reserve, when two pieces would have run in the sun. The alternative is more trips to the switch.
-4. **Should lamps count before dawn?** A day that starts at 4:00 takes nothing off for them, even if their hours last until 6:00, so its forecast is too hopeful until the next reading. The alternative is to ask which hours they burn.
-5. **What if the device's clock goes back?** The day's clock stands still until the device catches up, so nothing falls due. If the date goes back, the day ends. The alternative is to warn, and ask for the time.
+3. **Should lamps count before dawn?** A day that starts at 4:00 takes nothing off for them, even if their hours last until 6:00, so its forecast is too hopeful until the next reading. The alternative is to ask which hours they burn.
+4. **What if the device's clock goes back?** The day's clock stands still until the device catches up, so nothing falls due. If the date goes back, the day ends. The alternative is to warn, and ask for the time.
 
 ## Using it
 
@@ -69,6 +68,7 @@ A proof says nothing about a call that panics, and it isn't proved that none doe
 These are only tested:
 
 - That the planner's times are good ones, that it finds any for an optional chore, and the order among those.
+- That a need is split to save the lamps. Generated days in the example's system are compared with every way to run it in whole hours.
 - That one minute's plan follows from the last. On generated days with no news, nothing is stopped before its prompt said, each chore gets what was planned, and a reserve that was forecast is there. That leaves out days on which a chore has only part of its time, since it may yet find more, and move others or use the reserve. A plan has no margin for late taps.
 - The shape of the sun's curve. It's proved only that it gives nothing at night, and at most 75% of the panels' label.
 - Which chores are said to be done by hand or put off, and what's remembered for the next day. An extra done by hand waits for the water: whether that's ready is proved, and the button that waits for it is tested.
@@ -90,6 +90,11 @@ The first two are places where its aims conflict, and the owner has settled them
 - Chores are planned one at a time, and one that has its time isn't moved for a later one. If two water chores want the same hour, put the one with the shorter hours higher.
 - A chore is planned to start on the quarter hour, or as soon as it may. Water or a need that fits at none of those may start at any minute, and a piece may start as another chore goes off.
 - A chore that can pause may be planned in up to three pieces. Once it's on, it stays on if it can still have all of its time. It gets only part of its time only if it can neither wait nor be done by hand.
+- If one piece would leave the lamps short, water or a need that can pause is planned in up to three when that leaves more at dusk. If one piece leaves the reserve, it stays in one. **The pieces may not be the best possible:**
+  - A piece ends only where other chores leave no room under the watt limit, and the next begins as they make room. So the plan can miss the tenth that's lost in charging. It can miss more on a small battery, since no pause is tried just to let that recover.
+  - Each chore's pieces are chosen beside the chores that go before it. They're refused if they would take time from later water or a later need that has no way by hand. Put that one higher, and they go round it.
+  - A chore that's on or was brought forward keeps its start, and one piece is put later only if that covers the lamps.
+  - One that can be done by hand never leaves the lamps short. It gets the longest pieces that keep to that, or else is done by hand.
 - The rest of a paused chore is planned like any other minutes, so it may be prompted again at once. A cycle can be said to have broken off until it's tapped off, even once its time is up, and is then owed whole to all the guests who lack one. Either way, the battery's estimate takes off what it drew until that tap.
 - Drinking water can't be skipped. Guests who come after a cycle has begun get a whole second one, if its length depends on the guests. A cycle that finishes early counts only for the guests that it began with.
 - A chore that's finished stays finished for the day, even if it's drinking water and an edit makes it longer. Guests who come later still add to it. One that can pause keeps its minutes if it's made shorter, even if it was marked as done, and any that are over count toward those guests.

@@ -71,14 +71,8 @@ fn crowded_chores(edit rng: random.Rng) -> List<Chore> {
   chores
 }
 
-test "with no news, no chore is stopped before its prompt said, and each gets what was planned" (
-  seed: u32,
-) {
-  set_time_limit(120s)
-  var rng = random.new(seed)
-  var lodge = Lodge(example.solar, crowded_chores(edit rng))
-  morning = Morning { sky: Sky.all[rng.below(3)], battery: 60 + rng.below(41), guests: 6 }
-  lodge.begin_day(friday, at(9), morning)
+// Obeys the prompts a minute at a time, from nine o'clock.
+fn expect_plan_to_hold(edit lodge: Lodge) {
   first = plan_of(lodge)
 
   // A chore that has only part of its time may yet find more, and move others (see README.md).
@@ -104,6 +98,41 @@ test "with no news, no chore is stopped before its prompt said, and each gets wh
       expect lodge.entries[index].today.minutes_done == booking.minutes()
     }
   }
+}
+
+test "with no news, no chore is stopped before its prompt said, and each gets what was planned" (
+  seed: u32,
+) {
+  set_time_limit(120s)
+  var rng = random.new(seed)
+  var lodge = Lodge(example.solar, crowded_chores(edit rng))
+  morning = Morning { sky: Sky.all[rng.below(3)], battery: 60 + rng.below(41), guests: 6 }
+  lodge.begin_day(friday, at(9), morning)
+  expect_plan_to_hold(edit lodge)
+}
+
+// The dryer is too long for the morning, so the afternoon's clouds often have it split.
+test "with no news, a plan that's split to save the lamps holds too" (seed: u32) {
+  set_time_limit(120s)
+  var rng = random.new(seed)
+  first_hour = 10 + rng.below(3)
+  var lodge = Lodge(example.solar, [
+    Chore { ..oven, minutes: 30 + rng.below(31), window: hours(first_hour, first_hour + 1) },
+    Chore { ..dryer, watts: 300 + rng.below(400), minutes: 185 + rng.below(110) },
+    Chore {
+      name: "Other",
+      kind: Kind.all[1 + rng.below(3)],
+      watts: 40 + rng.below(500),
+      minutes: 30 + rng.below(90),
+    },
+  ])
+  lodge.begin_day(friday, at(9), Morning {
+    sky: :clouding,
+    battery: 60 + rng.below(41),
+    guests: rng.below(20),
+  })
+
+  expect_plan_to_hold(edit lodge)
 }
 
 test "a chore that's on in the sun isn't moved to the evening to be in one piece" {
@@ -153,6 +182,56 @@ test "a long need goes round the oven to use the morning's sun, and the lamps st
 
 test "a long need that leaves the reserve in one piece stays in one" {
   expect times(lodge_at_eight([oven, dryer], :clear)) == [[hours(12, 13)], [hours(13, 18)]]
+}
+
+test "water is split like a need, and in three pieces if two aren't enough" {
+  ovens = [hours(9, 10), hours(12, 13)].map(window => Chore { ..oven, kind: :water, window })
+  var lodge = lodge_at_eight(ovens + [Chore { ..dryer, kind: each(:water, :need) }], :clouding)
+  expect times(lodge)[2] == [hours(10, 12), hours(13, 16)]
+  lodge.report(:guests(25))
+  expect times(lodge)[2] == [hours(8, 9), hours(10, 12), hours(13, 15)]
+}
+
+// Four hours of the dryer leave the reserve in one piece, until the kettle takes 300 Wh.
+test "a need is split if the lamps are short only once a later one has had its time" {
+  (shorter, kettle) = (
+    Chore { ..dryer, minutes: 240, window: hours(9, 18) },
+    Chore { ..oven, watts: 300, window: hours(17, 18) },
+  )
+  expect times(lodge_at_eight([oven, shorter], :clouding))[1] == [hours(13, 17)]
+  expect times(lodge_at_eight([oven, shorter, kettle], :clouding))[1]
+    == [hours(9, 12), hours(13, 14)]
+}
+
+test "a need isn't split at the cost of a later one, and goes round it if that's put higher" {
+  kettle = Chore { ..oven, window: hours(9, 10) }
+  expect times(lodge_at_eight([oven, dryer, kettle], :clouding))[1..]
+    == [[hours(13, 18)], [hours(9, 10)]]
+  plan = plan_of(lodge_at_eight([oven, kettle, dryer], :clouding))
+  expect plan.bookings.all(booking => not booking.is_short())
+  expect plan.charge_at_dusk() >= plan.outlook.reserve()
+}
+
+test "a long need that could be done by hand is split too, and leaves the reserve" {
+  plan = plan_of(lodge_at_eight([oven, Chore { ..dryer, by_hand: "Hang it out" }], :clouding))
+  expect plan.bookings[1].spans.size == 2 and plan.bookings[1].minutes() == 300
+  expect plan.charge_at_dusk() >= plan.outlook.reserve()
+}
+
+test "a need is split when clouds are reported, or if an earlier version announced one piece" {
+  var lodge = lodge_at_eight([oven, dryer], :clear)
+  lodge.report(:sky(:clouding))
+  expect times(lodge)[1] == [hours(8, 12), hours(13, 14)]
+  lodge.entries[1].today.expected_at = at(13)
+  expect times(lodge)[1] == [hours(8, 12), hours(13, 14)]
+}
+
+test "a need can be brought forward while the lamps are short, and then stays on" {
+  var lodge = Lodge(example.solar, [Chore { ..dryer, watts: 300 }])
+  lodge.begin_day(friday, at(6), Morning { sky: :overcast, battery: 55, guests: 20 })
+  expect not plan_of(lodge).bookings[0].covers(at(6))
+  expect plan_of(lodge).charge_at_dusk() < example.solar.reserve(20)
+  expect lodge.bring_forward(0) and lodge.switch_on(0) and times(lodge) == [[hours(6, 11)]]
 }
 
 test "a wash that has started runs on through a storm" {

@@ -5,7 +5,7 @@ import ./forecast { Outlook }
 import ./plan { Plan }
 import ./promises
 import ./search { Obstacle, Search }
-import ./units { Minute, Span }
+import ./units { Energy, Minute, Span }
 
 // `obstacles` has the id of each job that didn't get all of its time.
 pub data Advice { plan: Plan, obstacles: Map<Int, Obstacle> }
@@ -13,16 +13,73 @@ pub data Advice { plan: Plan, obstacles: Map<Int, Obstacle> }
 pub fn advise(take outlook: Outlook, jobs: [Job]) -> Advice {
   proved require outlook.system.standby_watts + jobs.sum(job => job.watts_now())
     <= outlook.system.watt_limit
-  claim result.plan.outlook == outlook
-  claim result.plan.bookings.map(booking => booking.job) == jobs
-  claim every index in 0..jobs.size { promises.is_served(outlook, result.plan.bookings, index) }
+  claim is_fair(result, outlook, jobs)
 
-  // Whatever is left short has a reason, so the family is told of it.
-  claim every booking in result.plan.bookings {
-    booking.job.is_under_way()
-      or booking.minutes() == booking.job.minutes
-      or result.obstacles.has(booking.job.id)
+  var settled = Plan(outlook, jobs)
+  var advice = share_out(outlook, jobs, settled)
+
+  // While the lamps are short, each job that takes from them is tried at other times.
+  for index in in_turn(jobs) {
+    invariant is_fair(advice, old outlook, jobs)
+
+    if not may_use_reserve(jobs[index]) or advice.shortfall() <= 0 { break }
+    for pieces in other_times(settled, advice, index) {
+      invariant is_fair(advice, old outlook, jobs)
+
+      if advice.shortfall() <= 0 or not settled.book(index, pieces) { continue }
+      trial = share_out(outlook, jobs, settled)
+      if trial.is_better_than(advice) { advice = trial }
+    }
+
+    _ = settled.book(index, advice.plan.bookings[index].spans)
   }
+
+  advice
+}
+
+// The plan is for these jobs, and no water or need is left short if there's room for it. Whatever
+// is left short has a reason, so the family is told of it.
+pub spec fn is_fair(advice: Advice, outlook: Outlook, jobs: [Job]) -> Bool {
+  bookings = advice.plan.bookings
+  advice.plan.outlook == outlook
+    and bookings.map(booking => booking.job) == jobs
+    and (every index in 0..jobs.size { promises.is_served(outlook, bookings, index) })
+    and every booking in bookings {
+      booking.job.is_under_way()
+        or booking.minutes() == booking.job.minutes
+        or advice.obstacles.has(booking.job.id)
+    }
+}
+
+fn may_use_reserve(job: Job) -> Bool {
+  not job.chore.kind.is_optional and not job.chore.can_be_done_by_hand()
+}
+
+fn Advice.shortfall(self) -> Energy { @plan.outlook.reserve() - @plan.charge_at_dusk() }
+
+// The lamps never gain at the cost of a chore that could have had their reserve.
+fn Advice.is_better_than(self, other: Advice) -> Bool {
+  for index, booking in @plan.bookings {
+    if may_use_reserve(booking.job) and booking.minutes() < other.plan.bookings[index].minutes() {
+      return false
+    }
+  }
+
+  @shortfall() < other.shortfall()
+}
+
+// Times to try for a job that can pause and has all of its own. `ahead` has the jobs before it.
+fn other_times(ahead: Plan, advice: Advice, index: Size) -> List<List<Span>> {
+  usual = advice.plan.bookings[index]
+  if usual.job.chore.is_cycle or usual.spans.is_empty() or usual.is_short() { return [] }
+  Search(ahead, usual.job, ahead.outlook.now).thriftier_than(usual.spans, advice.shortfall())
+}
+
+// Gives each job its turn. One that has all of its time in `settled` keeps those times.
+fn share_out(take outlook: Outlook, jobs: [Job], settled: Plan) -> Advice {
+  proved require outlook.system.standby_watts + jobs.sum(job => job.watts_now())
+    <= outlook.system.watt_limit
+  claim is_fair(result, outlook, jobs)
 
   var plan = Plan(outlook, jobs), obstacles = Map<Int, Obstacle>()
   order = in_turn(jobs)
@@ -48,7 +105,10 @@ pub fn advise(take outlook: Outlook, jobs: [Job]) -> Advice {
     if job.minutes == 0 or job.is_under_way() { continue }
     spec before = plan.bookings
     prove if not job.chore.kind.is_optional { promises.ahead_of(before, index) == before }
-    if give_turn(edit plan, index) is some(obstacle) { obstacles[job.id] = obstacle }
+    if give_turn(edit plan, index, settled.bookings[index]) is some(obstacle) {
+      obstacles[job.id] = obstacle
+    }
+
     prove every earlier in 0..=at {
       if not jobs[order[earlier]].chore.kind.is_optional {
         promises.ahead_of(plan.bookings, order[earlier])
@@ -61,7 +121,7 @@ pub fn advise(take outlook: Outlook, jobs: [Job]) -> Advice {
 }
 
 // Books as much of the job as it should have, and says what stops it from having all.
-fn give_turn(edit plan: Plan, index: Size) -> Obstacle? {
+fn give_turn(edit plan: Plan, index: Size, settled: Booking) -> Obstacle? {
   require index < plan.bookings.size
   spec before = old plan.bookings
   proved require plan.bookings[index].spans.is_empty() and plan.bookings[index].job.minutes > 0
@@ -78,6 +138,7 @@ fn give_turn(edit plan: Plan, index: Size) -> Obstacle? {
   }
 
   job = copy plan.bookings[index].job
+  if settled.minutes() == job.minutes and plan.book(index, settled.spans) { return none }
   (spans, obstacle) = propose(plan, job)
   is_all = spans.sum(span => span.minutes()) == job.minutes
   if is_all and plan.book(index, spans) { return none }
