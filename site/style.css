@@ -40,6 +40,7 @@ main > .alert { margin-bottom: 1rem }
 
 /* A narrow column to act in, and a wide one to look at. */
 .spread { display: grid; grid-template-columns: 25rem minmax(0, 1fr); align-items: start; gap: 1rem }
+.side > .alert { margin: 0 }
 .side { display: grid; grid-template-columns: minmax(0, 1fr); gap: 1rem }
 
 @media (max-width: 62rem) {

@@ -24,11 +24,11 @@ var unrevised: Lodge? = none
 
 // Earlier versions saved here. It stands in until the first change is saved.
 live earlier_store =
-  storage.slot("lodge", Lodge(example.solar, example.chores), on.outside_change: forget_steps())
+  storage.slot("lodge", Lodge(example.solar, example.chores), on.outside_change: follow_other_tab())
 
 // Only this area keeps the latest taps if the browser is killed.
 live store =
-  storage.slot("lodge", @earlier_store.value, area: :unsent, on.outside_change: forget_steps())
+  storage.slot("lodge", @earlier_store.value, area: :unsent, on.outside_change: follow_other_tab())
 
 pub live before_reports = @unrevised.map(before => caught_up(before, @clock))
 
@@ -71,10 +71,13 @@ pub fn report(label: Str, news: Report) { revise(label, lodge => lodge.report(ne
 
 pub fn dismiss_revision() { @unrevised = none }
 
-// Undo would erase what another tab has done.
-fn forget_steps() {
+fn follow_other_tab() {
+  // Undo would erase what the other tab has done.
   @history.clear()
   @unrevised = none
+
+  // Its tap may be later than this tab last looked, which would seem like a clock that's behind.
+  update_clock()
 }
 
 pub action undo_last() {
@@ -108,7 +111,9 @@ fn ask_if_off(lost: [Entry], label: Str) -> Bool {
 // This looks again, since another tab may have made a change while the question was open.
 fn take_back(said_off: [Int]) -> Bool {
   var step = latest_step() else return false
-  if not @store.change(saved => undoing.go_back(edit saved, step.before, said_off)) { return false }
+  update_clock()
+  earlier = caught_up(step.before, @clock)
+  if not @store.change(saved => undoing.go_back(edit saved, earlier, said_off)) { return false }
   @history.undo(edit step)
   @unrevised = none
   true

@@ -32,6 +32,9 @@ view UnderWay(guide: Guide) {
   if guide.day.is_practice { <PracticeBar guide={guide}/> }
   <div class="spread">
     <div class="side">
+      if not day.is_practice and state.clock.minute < day.now {
+        <ClockNotice device={state.clock.minute} day={day.now}/>
+      }
       <Now guide={guide}/>
       <Agenda guide={guide}/>
       if not guide.day.is_practice { <EndDay guide={guide}/> }
@@ -44,6 +47,12 @@ view UnderWay(guide: Guide) {
       </div>
     </div>
   </div>
+}
+
+view ClockNotice(device: Int, day: Int) {
+  <p class="alert warning" role="alert">
+    "This device’s clock is behind: it says {words.time(device)}, but the latest tap was at {words.time(day)}. The day waits there until it catches up, so prompts will come late."
+  </p>
 }
 
 view EndDay(guide: Guide) {
