@@ -5,7 +5,7 @@ A daily chore guide for an off-grid trekking lodge. It times pumping, washing an
 It's written in Stet, whose pages are experimental. It has only been tried in Chromium.
 
     stet run --watch    # serves it at http://127.0.0.1:8080
-    stet test
+    stet test --scripts
     stet prove
     slow/killed_browser.py
     stet release        # writes the site to site/dist
@@ -75,7 +75,7 @@ These are only tested:
 
 Generated days are checked against a [diary](site/src/rules/diary.tests) that's kept a minute at a time, apart from the code. They add, edit, move and remove chores, undo, and go on through dusk and midnight. Six are played on the page itself, with its own clock and Undo, though without dragging or changes under Power.
 
-A script outside the gate kills a real browser just after a tap, and checks that the tap was kept. Opening offline was checked by hand, and has no test. The lodge is kept only in this browser, with no backup. The forecast is a rough guess from the look of the sky, and hasn't been compared with real panels. The page knows only what it's told, so it can't allow for an appliance that's switched on without it.
+[A script](test/offline.py) in the gate visits the page in a real browser, closes that, stops the server and opens the page again. One outside the gate kills the browser just after a tap, and checks that the tap was kept. The lodge is kept only in this browser, with no backup. The forecast is a rough guess from the look of the sky, and hasn't been compared with real panels. The page knows only what it's told, so it can't allow for an appliance that's switched on without it.
 
 **The page can't know when the lamps really burn.** It takes them to burn from 18:00 without a break until their hours are up, for the guests known at each minute. If some of those hours are really kept for later, such as before dawn, then after an evening reading it shows more to spare than there is.
 
