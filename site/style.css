@@ -25,7 +25,7 @@ html, body { background: var(--paper); font-variant-numeric: tabular-nums }
 main { padding-bottom: 3rem }
 
 /* The family’s own words are drawn in these, and may be too long for a line. */
-b, h3, small { overflow-wrap: anywhere }
+b, h3, small, dialog :is(h2, p) { overflow-wrap: anywhere }
 
 .masthead { display: flex; flex-wrap: wrap; align-items: center; gap: .25rem 1rem; padding-block: .7rem }
 .masthead h1 { flex: 1; margin: 0; font-size: 1.25rem; white-space: nowrap }

@@ -125,3 +125,18 @@ test "a yes undoes nothing if another tab has switched something on meanwhile" {
   tab.click("Yes, it’s off")
   expect load(tab) == "510 of 1,000 W" and tab.has_text(css(".toast"), "Nothing was undone")
 }
+
+test "the longest name still fits a small phone when it's asked about or left on" {
+  var tab = open_at_ten()
+  name = "W".repeat(40)
+  for step in ["Chores", "Edit Spring pump"] { tab.click(step) }
+  tab.type("Name", name)
+  tab.click("Save")
+  tab.resize(340, 700)
+  for step in ["Today", "Start the day", "Switch on {name}", "Undo"] { tab.click(step) }
+  expect question(tab) == ["Is {name} off?"] and not tab.overflows_horizontally(css("dialog"))
+
+  tab = next_morning(tab)
+  tab.resize(340, 700)
+  expect left_on(tab) == [name] and not tab.overflows_horizontally(css("html"))
+}
