@@ -10,14 +10,6 @@ It's written in Stet, whose pages are experimental. It has only been tried in Ch
     slow/killed_browser.py
     stet release        # writes the site to site/dist
 
-## Questions for the owner
-
-The brief doesn't settle these, and each can do harm with every claim still true. They should be answered before a release.
-
-1. **Should a longer edit reopen finished water?** It stays finished, so the extras go ahead. The alternative is to ask for the difference.
-2. **Should an earlier chore move to make room for water?** It doesn't, so water with short hours can be sent to be done by hand when both would have fitted. Putting it higher doesn't help against a need that has no way by hand. The alternative is to plan the shortest hours first.
-3. **Should lamps count before dawn?** A day that starts at 4:00 takes nothing off for them, even if their hours last until 6:00, so its forecast is too hopeful until the next reading. The alternative is to ask which hours they burn.
-
 ## Using it
 
 1. Under **Chores** and **Power**, change the example lodge into your own.
@@ -50,7 +42,7 @@ Offering nothing would keep all of those, so this is proved too:
 - **Outside practice, an appliance stays on until a tap says that it's off.** This one outlasts the day, whichever way the date changes. No day starts while anything is on, and each starts with no minutes counted.
 - **A running cycle's end stays where it is,** unless the family taps "It finished early, and is off" or "It broke off". So a cycle can't be paused.
 - **Each chore's minutes are counted truly.** One that can pause counts for the time that it's on, and a cycle for the guests who were there when it began. A cycle that broke off counts for nothing, and an earlier one keeps its count. Beyond that, the count goes up only when the chore is marked as done, or is edited once it's finished. An edited cycle still counts for the same guests. No extra is prompted until the water's count covers every guest and its cycles have ended.
-- **Guests who come during a cycle are owed a whole second one,** which the planner is given at once, even if the first finishes early. That lasts until it's run or the guests leave, or until that chore is skipped, removed, marked as done while it's off, or edited so that its length doesn't depend on the guests. If it's edited so that it can pause, they're owed just their own minutes. Drinking water can't be skipped.
+- **Guests who come during a cycle are owed a whole second one,** which the planner is given at once, even if the first finishes early. If the first breaks off, one cycle is owed to them and to its own guests together. That lasts until it's run or the guests leave, or until that chore is skipped, removed, marked as done while it's off, or edited so that its length doesn't depend on the guests. If it's edited so that it can pause, they're owed just their own minutes. Drinking water can't be skipped.
 - **The latest reports are the ones that count.** A report replaces the sky, the battery or the guests from its own minute, and no other tap changes them.
 - **The battery's estimate,** at any hour and at 18:00 exactly, starts from the latest reading. Each minute it gains the forecast sun and loses all that the page has had as switched on. Each plan starts from that estimate, with the lodge's own system and the latest sky and guests.
 
@@ -73,43 +65,43 @@ These are only tested:
 - Which chores are said to be done by hand or put off, and what's remembered for the next day. An extra done by hand waits for the water: whether that's ready is proved, and the button that waits for it is tested.
 - The device's clock, which tap each control makes, and all that's drawn, saved or undone. Page tests read back the prompts, lists, figures and charts, and twelve random evenings compare the page's words and figures with a separate model.
 
-Generated days are checked against a [diary](site/src/rules/diary.tests) that's kept a minute at a time, apart from the code. They add, edit, move and remove chores, undo, and go on through dusk and midnight. Six are played on the page itself, with its own clock and Undo, though without dragging or changes under Power.
+Generated days are checked against a [diary](site/src/rules/diary.tests) that's kept a minute at a time, apart from the code. They add, edit, move, pause and remove chores, break cycles off, undo, and go on through dusk and midnight with things left on. Six are played on the page itself, with its own clock and Undo, though without dragging or changes under Power.
 
 [A script](test/offline.py) in the gate visits the page in a real browser, closes that, stops the server and opens the page again. One outside the gate kills the browser just after a tap, and checks that the tap was kept. The lodge is kept only in this browser, with no backup. The forecast is a rough guess from the look of the sky, and hasn't been compared with real panels. The page knows only what it's told, so it can't allow for an appliance that's switched on without it.
 
-**The page can't know when the lamps really burn.** It takes them to burn from 18:00 without a break until their hours are up, for the guests known at each minute. If some of those hours are really kept for later, such as before dawn, then after an evening reading it shows more to spare than there is.
+## Decisions and limits
 
-## What was decided where the brief is silent
-
-The first two are places where its aims conflict, and the owner has settled them this way.
+The brief is silent on these. The first two are places where its aims conflict, and the owner has settled them this way.
 
 - **A cycle that has started finishes,** even if it's optional and clouds then put the reserve out of reach, or more guests need water. Everything that can pause gives way.
 - **Water or a daily need that can't be done by hand may use the reserve,** down to the floor. The page then says how long the lamps will last. One that can be done by hand never makes the night shorter.
 - Power goes first to water and needs that can't be done by hand, then to the other water and needs, then to chores that were put off last time, then to guest extras, and last to what can wait.
-- Chores are planned one at a time, and one that has its time isn't moved for a later one. If two water chores want the same hour, put the one with the shorter hours higher.
+- Chores are planned one at a time, and an earlier one isn't moved to make room for a later one, even water. So water with short hours can be sent to be done by hand when both would have fitted. If two water chores want the same hour, put the one with the shorter hours higher. That doesn't help against a need that has no way by hand.
 - A chore is planned to start on the quarter hour, or as soon as it may. Water or a need that fits at none of those may start at any minute, and a piece may start as another chore goes off.
 - A chore that can pause may be planned in up to three pieces. Once it's on, it stays on if it can still have all of its time. It gets only part of its time only if it can neither wait nor be done by hand.
 - If one piece would leave the lamps short, water or a need that can pause is planned in up to three when that leaves more at dusk. If one piece leaves the reserve, it stays in one. **The pieces may not be the best possible:**
   - A piece ends only where other chores leave no room under the watt limit, and the next begins as they make room. So the plan can miss the tenth that's lost in charging. It can miss more on a small battery, since no pause is tried just to let that recover.
-  - Each chore's pieces are chosen beside the chores that go before it. They're refused if they would take time from later water or a later need that has no way by hand. Put that one higher, and they go round it.
+  - Each chore's pieces are chosen beside the chores that go before it. They're refused if they would take time from later water or a later need that has no way by hand. If that one is put ahead, they go round it.
   - A chore that's on or was brought forward keeps its start, and one piece is put later only if that covers the lamps.
+  - Each chore that gains by it has the day planned again. On a short night that's unnoticed with a dozen such chores, but forty took up to 0.7 s a tap on a desktop.
   - One that can be done by hand never leaves the lamps short. It gets the longest pieces that keep to that, or else is done by hand.
 - The rest of a paused chore is planned like any other minutes, so it may be prompted again at once. A cycle can be said to have broken off until it's tapped off, even once its time is up, and is then owed whole to all the guests who lack one. Either way, the battery's estimate takes off what it drew until that tap.
 - Drinking water can't be skipped. Guests who come after a cycle has begun get a whole second one, if its length depends on the guests. A cycle that finishes early counts only for the guests that it began with.
-- A chore that's finished stays finished for the day, even if it's drinking water and an edit makes it longer. Guests who come later still add to it. One that can pause keeps its minutes if it's made shorter, even if it was marked as done, and any that are over count toward those guests.
+- A chore that's finished stays finished for the day, even if it's drinking water and an edit makes it longer, since the edit is for the days to come. Guests who come later still add to it. One that can pause keeps its minutes if it's made shorter, even if it was marked as done, and any that are over count toward those guests.
 - A change under Power corrects the battery's estimate back to the latest reading.
 - Chores run between 6:00 and 18:00 by the device's clock, all year round. A day ends by itself at midnight, or if the date goes back.
 - While the device's clock is behind a real day's latest tap, the day's clock waits at that tap. The page says so above Now, and that prompts will come late.
-- Outside practice, an Undo that would forget an appliance that's on names it and asks whether it's off. A yes takes it never to have been on, so its minutes and its energy go too, and a no changes nothing. Any other Undo asks nothing.
+- Outside practice, an Undo that would forget an appliance that's on names it and asks whether it's off. A yes takes it never to have been on, so its minutes and its energy go too, and a no changes nothing. Any other Undo asks nothing. Undoing a pause or a break says that it never happened, so the chore counts as having been on throughout.
 - Whatever is on when a real day ends by itself is named in the morning check, and counts as on until the family says that it's off. Until then no day can start, real or practice. Its minutes count for nothing in the new day.
 - A chore that's left on after dusk is prompted off, and counts as running until the family says that it's off. The chart ends at 18:00, and a later reading doesn't redraw it. A practice day stops there.
+- **The page can't know when the lamps really burn.** It takes them to burn from 18:00 without a break until their hours are up, for the guests known at each minute. If some of those hours are really kept for later, such as before dawn, then after an evening reading it shows more to spare than there is. A day that starts before dawn takes nothing off for them, so its forecast may be too hopeful until the next reading.
 - If the lamps' hours are up and the battery is short, the page says that it will reach its floor before dawn.
 - The battery's percent is rounded down, and what's needed is rounded up. Where the two stand side by side, a battery that only just meets the need shows the same percent.
 - The panels give 75% of their label at a clear noon, and a tenth of what's stored is lost.
 
 ## The code
 
-- `site/src/rules/` has no vars or views. `lodge` is all that's saved, `planner` and `search` propose times, `plan` judges them, `night` judges the lamps, and `prompts` and `guide` say what to show. `promises`, `taps` and `proofs/` are only for the prover.
+- `site/src/rules/` has no vars or views. `lodge` is all that's saved, `planner` and `search` propose times, `plan` judges them, `night` judges the lamps, `undoing` judges an Undo, and `prompts` and `guide` say what to show. `promises`, `taps` and `proofs/` are only for the prover.
 - `site/src/state.stet` has the storage, the clock and Undo, and `site/src/views/` has the screens. The page tests are in `site/src/`.
 - The lodge is saved in the storage area `:unsent`, which outlasts a killed browser. Versions that saved in `:local` are still read, but going back to one shows the lodge as that version left it. Versions that forgot what was on at midnight can't read a lodge that's saved between days with something still on.
 
