@@ -81,18 +81,22 @@ fn expect_sound_prompts(lodge: Lodge) {
   }
 }
 
+fn expect_sound_day(chores: [Chore], morning: Morning, events: [Event]) {
+  var lodge = Lodge(example.solar, chores)
+  lodge.begin_day(time.Date { year: 2027, month: 1, day: 8 }, dawn, morning, is_practice: true)
+  for event in events {
+    apply(edit lodge, event)
+    expect_sound_prompts(lodge)
+  }
+}
+
 test "whatever happens in a day, the prompts are sound" (
   sketches: [Sketch; 5],
   morning: Morning,
   events: [Event; 10],
 ) {
   set_time_limit(120s)
-  var lodge = Lodge(example.solar, sketches.map(chore_from))
-  lodge.begin_day(time.Date { year: 2027, month: 1, day: 8 }, dawn, morning, is_practice: true)
-  for event in events {
-    apply(edit lodge, event)
-    expect_sound_prompts(lodge)
-  }
+  expect_sound_day(sketches.map(chore_from), morning, events)
 }
 
 test "playing doesn't cut a cycle short when its second one is to be done by hand" {
@@ -103,4 +107,35 @@ test "playing doesn't cut a cycle short when its second one is to be done by han
   for news in [Report.sky(:storm), :battery(25), :guests(8)] { lodge.report(news) }
   expect guide.of(lodge)?.by_hand().size == 1
   expect play(edit lodge, 5) and lodge.entries[0].is_on()
+}
+
+fn pausable(kind: Kind, watts: Int, minutes: Int, minutes_per_guest: Int = 0) -> Chore {
+  Chore { name: "Chore", kind, watts, minutes, minutes_per_guest }
+}
+
+// In these two, the chore fits only if its longest piece is given the best of the sun.
+test "a need that only just fits in pieces isn't prompted off as soon as it's on" {
+  chores = [
+    pausable(:need, 270, 7, minutes_per_guest: 1),
+    pausable(:water, 30, 7),
+    pausable(:can_wait, 30, 7),
+    Chore { ..pausable(:need, 670, 37, minutes_per_guest: 4), by_hand: "By hand" },
+    pausable(:need, 30, 7),
+  ]
+
+  morning = Morning { sky: :patchy, battery: 93, guests: 0 }
+  expect_sound_day(chores, morning, [:play(8), :report(:guests(57)), :hurry(0), :play(0)])
+}
+
+test "nor is a chore that can wait" {
+  chores = [
+    pausable(:can_wait, 430, 187, minutes_per_guest: 4),
+    pausable(:can_wait, 30, 7),
+    pausable(:need, 430, 127, minutes_per_guest: 4),
+    pausable(:extra, 830, 67, minutes_per_guest: 2),
+    pausable(:can_wait, 30, 52),
+  ]
+
+  events = List.filled(3, Event.play(0)) + [Event.dawdle(1)] + List.filled(6, Event.play(0))
+  expect_sound_day(chores, Morning { sky: :overcast, battery: 96, guests: 2 }, events)
 }
