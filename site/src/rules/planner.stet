@@ -197,6 +197,14 @@ fn propose(plan: Plan, job: Job) -> (List<Span>, Obstacle?) {
   // What's on stays on if it can, since a later time in one piece may be after the sun has gone.
   if whole is some(span) and not (is_all and pieces[0].from == now) { return ([span], none) }
   if is_all { return (pieces, none) }
+
+  // A first piece at the favorite time can leave too little for the rest, when other pieces fit.
+  if job.is_on or job.expected_at is not none {
+    var afresh = Search(plan, Job { ..job, is_on: false, expected_at: none }, not_before)
+    others = afresh.in_pieces()
+    if others.sum(piece => piece.minutes()) == job.minutes { return (others, none) }
+  }
+
   if is_worth_doing_in_part(job) { (pieces, obstacle) } else { ([], obstacle) }
 }
 
