@@ -20,6 +20,14 @@ It's written in Stet, whose pages are experimental. It has only been tried in Ch
 
 To see a whole day in half a minute, choose **Try a practice day** and then **Play**, and change the weather as it goes.
 
+## Chores after dusk
+
+- **Hours.** A chore's hours may end as late as 22:00, and a new one has 6:00 to 18:00. A real day can start at any time before 22:00. The chart and a practice day go on to the latest hour of any chore, and at least to 18:00.
+- **Daylight comes first.** A chore is planned past 18:00 only if it wouldn't get all of its time before then, and it then starts as early as it may. A run may cross 18:00.
+- **Energy.** What's planned after 18:00 is set aside from the morning on, and the energy to spare is what's left after that and the night's needs. Only water or a need with no way by hand may take it below zero.
+- **Watts.** While the lamps burn, they count toward the watt limit. More guests or a change to the lamps is never refused for that: what can pause gives way, and if running cycles and the lamps are still over, or will be at 18:00, the page warns by how many watts.
+- **Words.** A report that changes whether the lamps are covered says so. From 18:00, a warning about the night stands above Now. An extra whose hours are over says that there's no time left.
+
 ## The rules, and what's proved
 
 [promises.stet](site/src/rules/promises.stet) states the rules. The planner only proposes times, and a plan accepts each proposal by a check. It's proved that the check accepts just those that keep the rules, so these hold for every plan:
@@ -89,11 +97,11 @@ The brief is silent on these. The first two are places where its aims conflict, 
 - Drinking water can't be skipped. Guests who come after a cycle has begun get a whole second one, if its length depends on the guests. A cycle that finishes early counts only for the guests that it began with.
 - A chore that's finished stays finished for the day, even if it's drinking water and an edit makes it longer, since the edit is for the days to come. Guests who come later still add to it. One that can pause keeps its minutes if it's made shorter, even if it was marked as done, and any that are over count toward those guests.
 - A change under Power corrects the battery's estimate back to the latest reading.
-- Chores run between 6:00 and 18:00 by the device's clock, all year round. A day ends by itself at midnight, or if the date goes back.
+- Chores run between 6:00 and 22:00 by the device's clock, and dusk is at 18:00 all year round. A day ends by itself at midnight, or if the date goes back.
 - While the device's clock is behind a real day's latest tap, the day's clock waits at that tap. The page says so above Now, and that prompts will come late.
 - Outside practice, an Undo that would forget an appliance that's on names it and asks whether it's off. A yes takes it never to have been on, so its minutes and its energy go too, and a no changes nothing. Any other Undo asks nothing. Undoing a pause or a break says that it never happened, so the chore counts as having been on throughout.
 - Whatever is on when a real day ends by itself is named in the morning check, and counts as on until the family says that it's off. Until then no day can start, real or practice. Its minutes count for nothing in the new day.
-- A chore that's left on after dusk is prompted off, and counts as running until the family says that it's off. The chart ends at 18:00, and a later reading doesn't redraw it. A practice day stops there.
+- A chore that's left on after its hours is prompted off, and counts as running until the family says that it's off. A reading after the chart's end doesn't redraw it.
 - **The page can't know when the lamps really burn.** It takes them to burn from 18:00 without a break until their hours are up, for the guests known at each minute. If some of those hours are really kept for later, such as before dawn, then after an evening reading it shows more to spare than there is. A day that starts before dawn takes nothing off for them, so its forecast may be too hopeful until the next reading.
 - If the lamps' hours are up and the battery is short, the page says that it will reach its floor before dawn.
 - The battery's percent is rounded down, and what's needed is rounded up. Where the two stand side by side, a battery that only just meets the need shows the same percent.
