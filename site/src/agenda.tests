@@ -54,6 +54,17 @@ test "an extra that's done by hand waits for the pump too, and a part says what'
   ]
 }
 
+// It's 17:00 in Singapore, when the shower heater's hours end.
+test "an extra whose hours are over says so, though there's still water to fetch" {
+  tab = open_in("Asia/Singapore")
+  check(tab, "Rain or snow", 30, 6)
+  tab.click("Start the day")
+  expect rows(tab)[5..7] == ["After the water", "By hand"]
+  expect listed(tab, "By hand today")
+    .has("In place of Shower heater. There isn’t enough time left for it.")
+  expect tab.is_disabled("Shower heater was done by hand")
+}
+
 test "a chore can be skipped and brought back, but drinking water can't" {
   tab = start_clear_day()
   tab.click("More for Flour mill")

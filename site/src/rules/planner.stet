@@ -183,6 +183,7 @@ table ranking(kind: Kind, can_be_done_by_hand: Bool, was_put_off: Bool) -> Int {
 // The times for a job, and what stops it from having more.
 fn propose(plan: Plan, job: Job) -> (List<Span>, Obstacle?) {
   if job.chore.watts > plan.outlook.system.spare_watts() { return ([], :too_strong) }
+  if plan.outlook.now >= job.chore.window.to { return ([], :no_time) }
   not_before = earliest_start(plan, job) else return ([], :water_first)
 
   var search = Search(plan, job, not_before)

@@ -39,6 +39,13 @@ test "an extra gets nothing while the water is to be fetched by hand" {
   expect advice.obstacles.get(0) == :water_first
 }
 
+test "an extra whose hours are over has no time left, whatever becomes of the water" {
+  water = job(:water, 300, 60, by_hand: "Carry it")
+  extras = [hours(6, 8), hours(6, 9)].map(window => job(:extra, 10, 60, window: window))
+  obstacles = advise_on(outlook_with(700), extras + [water]).obstacles
+  expect obstacles.get(0) == :no_time and obstacles.get(1) == :water_first
+}
+
 test "a chore that can pause goes round another, and a cycle doesn't" {
   lunch = job(:need, 600, 60, window: hours(9, 10))
   mill = job(:can_wait, 600, 120, window: hours(8, 11))
