@@ -25,6 +25,9 @@ pub fn tonight(tab: BrowserTab) -> List<Text> { tab.texts(css(".tonight :is(h2, 
 // What each chore's row in the timeline says.
 pub fn rows(tab: BrowserTab) -> List<Text> { tab.texts(css(".timeline li small")) }
 
+// What the latest reports are said to have changed.
+pub fn revision(tab: BrowserTab) -> List<Text> { tab.texts(css(".revision :is(h3, li)")) }
+
 // The title and the detail of each prompt, or else what's shown in their place.
 pub fn prompts(tab: BrowserTab) -> List<Text> { tab.texts(css(".prompts :is(h3, p)")) }
 

@@ -1,6 +1,6 @@
 import random
 import test_tabs { BrowserTab, css, wait }
-import ./browsing { open_at_night, open_in, prompts, tonight }
+import ./browsing { open_at_night, open_in, prompts, revision, tonight }
 import ./views/words
 
 with test_tabs
@@ -76,6 +76,25 @@ test "a low reading says how much of the remaining light there will be" {
   expect evening(tab)[2] == "Nothing is left for them. Have candles ready."
 }
 
+test "a report that changes whether the lamps are covered says so, even if it changes it back" {
+  tab = come_back(start_at_five(), 5h)
+  read_meter(tab, 36)
+  tab.click("Dismiss the revision")
+  for (percent, news) in [
+    (35, "The plan still holds."),
+    (27, "The lamps will now run short."),
+    (26, "The lamps will now run short."),
+    (36, "The lamps are now covered."),
+  ] {
+    read_meter(tab, percent)
+    expect revision(tab) == [news]
+  }
+
+  tab.click("Dismiss the revision")
+  read_meter(tab, 37)
+  expect revision(tab) == ["The plan still holds."]
+}
+
 test "a quiet evening keeps its energy to spare, and late guests count from when they come" {
   set_time_limit(120s)
   var tab = come_back(start_at_five(), 1h)
@@ -120,6 +139,7 @@ test "once the lamps' hours are up, a low battery is a warning about its floor" 
   ]
   read_meter(tab, 22)
   expect evening(tab)[1] == "The battery will reach its floor before dawn"
+  expect revision(tab) == ["The battery will now reach its floor before dawn."]
   expect tab.count(css(".tonight.short")) == 1
 }
 

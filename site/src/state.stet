@@ -8,6 +8,7 @@ import widgets/toasts
 import ./rules/day { Report }
 import ./rules/entry { Entry }
 import ./rules/example
+import ./rules/guide
 import ./rules/lodge { Lodge }
 import ./rules/undoing
 import ./rules/units { ClockMinute }
@@ -21,6 +22,9 @@ var history = undo.History<Step>.new(max_steps: 50)
 
 // This is the lodge as it was before the latest run of reports, to show what they've changed.
 var unrevised: Lodge? = none
+
+// Whether the lamps were covered before each report in that run.
+pub var earlier_verdicts = List<Bool>()
 
 // Earlier versions saved here. It stands in until the first change is saved.
 live earlier_store =
@@ -39,6 +43,8 @@ pub live can_undo = @history.can_undo()
 
 // Time passing isn't saved, since it can be worked out again.
 pub live current = caught_up(@store.value, @clock)
+
+pub live today = guide.of(@current)
 
 // Makes a change as one step that can be undone. Returns false if the lodge refused it.
 pub fn change(label: Str, make_change: pure fn(edit Lodge) -> Bool) -> ignorable Bool {
@@ -62,8 +68,11 @@ pub fn carry_on(make_change: pure fn(edit Lodge) -> Bool) -> Bool {
 // Makes a change whose effect on the plan is then shown.
 pub fn revise(label: Str, make_change: pure fn(edit Lodge) -> Bool) -> ignorable Bool {
   before = @unrevised else @current
+  var verdicts = if @unrevised is none { List<Bool>() } else { @earlier_verdicts }
+  if @today is some(shown) { verdicts.push_unique(shown.night().is_covered()) }
   if not change(label, make_change) { return false }
   @unrevised = before
+  @earlier_verdicts = verdicts
   true
 }
 

@@ -1,9 +1,9 @@
-import test_tabs { BrowserTab, css, wait }
-import ./browsing { choose, listed, prompts, open_at_dawn, rows, start_clear_day, tonight }
+import test_tabs { css, wait }
+import ./browsing {
+  check, choose, listed, prompts, open_at_dawn, revision, rows, start_clear_day, tonight,
+}
 
 with test_tabs
-
-fn revision(tab: BrowserTab) -> List<Text> { tab.texts(css(".revision :is(h3, li)")) }
 
 test "when a storm arrives, the page says what has changed" {
   tab = start_clear_day()
@@ -14,6 +14,12 @@ test "when a storm arrives, the page says what has changed" {
   expect revision(tab) == ["The plan still holds."]
   tab.click("Dismiss the revision")
   expect revision(tab).is_empty()
+}
+
+test "a report that revises the plan and leaves the lamps short says both" {
+  tab = start_clear_day()
+  check(tab, "Rain or snow", 30, 6)
+  expect revision(tab)[..2] == ["The lamps will now run short.", "The plan has been revised."]
 }
 
 test "more trekkers need more water, so an extra that's on is switched off" {

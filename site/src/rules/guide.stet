@@ -175,6 +175,9 @@ pub fn Guide.at_dusk(self) -> Night {
   Night { system: outlook.system, guests: outlook.guests, now: dusk, charge }
 }
 
+// What the word on the lamps is judged from.
+pub fn Guide.night(self) -> Night { @evening else @at_dusk() }
+
 pub fn Guide.has_reserve(self) -> Bool { @at_dusk().is_covered() }
 
 pub fn Guide.percent_now(self) -> Int { @plan.outlook.system.percent_of(@charge_now()) }

@@ -12,9 +12,7 @@ import ./updates { Updates }
 import ./words
 
 pub view Today() {
-  live today = guide.of(state.current)
-
-  if @today is some(today) { <UnderWay guide={today}/> } else { <MorningCheck/> }
+  if state.today is some(today) { <UnderWay guide={today}/> } else { <MorningCheck/> }
 }
 
 view UnderWay(guide: Guide) {

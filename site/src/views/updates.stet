@@ -1,6 +1,7 @@
 // Where the family says what has changed since the morning, and sees what that does to the plan.
 import icons { Icon }
 import ../rules/guide { Guide }
+import ../rules/night { Night }
 import ../rules/units { Percent }
 import ../state
 import ./conditions { BatterySlider, GuestCounter, SkyPicker }
@@ -52,17 +53,32 @@ pub view Updates(today: Guide) {
       />
     </div>
     <div role="status">
-      if @before is some(before) { <Revision changes={differences(before, today)}/> }
+      if @before is some(before) {
+        <Revision changes={differences(before, today)} night={today.night()}/>
+      }
     </div>
   </section>
 }
 
-view Revision(changes: [Difference]) {
+table turn_of_night(is_covered: Bool, are_hours_up: Bool) -> Str {
+  true  | _     => "The lamps are now covered."
+  false | false => "The lamps will now run short."
+  false | true  => "The battery will now reach its floor before dawn."
+}
+
+view Revision(changes: [Difference], night: Night) {
+  has_turned = state.earlier_verdicts.has(not night.is_covered())
+
   <div class="revision">
     <header>
-      <h3>
-        if changes.is_empty() { "The plan still holds." } else { "The plan has been revised." }
-      </h3>
+      <div>
+        if has_turned { <h3>{turn_of_night(night.is_covered(), night.minutes_wanted() == 0)}</h3> }
+        if not changes.is_empty() {
+          <h3>"The plan has been revised."</h3>
+        } else if not has_turned {
+          <h3>"The plan still holds."</h3>
+        }
+      </div>
       <button
         class="ghost icon small"
         aria-label="Dismiss the revision"
