@@ -76,6 +76,23 @@ test "a low reading says how much of the remaining light there will be" {
   expect evening(tab)[2] == "Nothing is left for them. Have candles ready."
 }
 
+fn is_verdict_above_now(tab: BrowserTab) -> Bool {
+  tab.bounding_box(css(".tonight")).y < tab.bounding_box(css("section.now")).y
+}
+
+test "on a phone, a warning about the lamps is above Now from dusk" {
+  tab = start_at_five()
+  tab.resize(390, 800)
+  read_meter(tab, 30)
+  wait(59m + 5s)
+  expect evening(tab)[..2] == ["17:59", "Tonight’s lamps will run short"]
+  expect not is_verdict_above_now(tab)
+  wait(1m)
+  expect is_verdict_above_now(tab)
+  read_meter(tab, 50)
+  expect evening(tab)[1] == "Tonight’s lamps are covered" and not is_verdict_above_now(tab)
+}
+
 test "a report that changes whether the lamps are covered says so, even if it changes it back" {
   tab = come_back(start_at_five(), 5h)
   read_meter(tab, 36)

@@ -19,6 +19,7 @@ view UnderWay(guide: Guide) {
   day = guide.day
   guests = day.guests().with_noun("guest", "guests")
   has_clock_stopped = day.is_practice and guide.is_night()
+  is_warning_due = guide.is_night() and not guide.night().is_covered()
   when = if has_clock_stopped { " at dusk" } else { "" }
 
   <Scene
@@ -33,6 +34,7 @@ view UnderWay(guide: Guide) {
       if not day.is_practice and state.clock.minute < day.now {
         <ClockNotice device={state.clock.minute} day={day.now}/>
       }
+      if is_warning_due { <Tonight guide={guide}/> }
       <Now guide={guide}/>
       <Agenda guide={guide}/>
       if not guide.day.is_practice { <EndDay guide={guide}/> }
@@ -40,7 +42,7 @@ view UnderWay(guide: Guide) {
     <div class="side">
       <Updates today={guide}/>
       <div class="panel stack">
-        <Tonight guide={guide}/>
+        if not is_warning_due { <Tonight guide={guide}/> }
         <Timeline guide={guide}/>
       </div>
     </div>
