@@ -145,13 +145,13 @@ fn expect_page_to_agree(tab: BrowserTab, family: Family) {
   left_on = if diary.has_day() { [] } else { diary.on().map(note => Text(note.chore.name)) }
   expect tab.texts(css(".left-on b")) == left_on
   today = guide.of(family.lodge) else return
-  (system, percent) = (diary.system, diary.charge() * 100 / diary.charge_at(100))
+  percent = diary.charge() * 100 / diary.charge_at(100)
   expect tab.texts(css(".scene :is(h2, p)")) == [
     words.time(family.now()),
     "{today.day.sky().label} · {diary.guests().with_noun("guest", "guests")} · battery about {percent}%",
   ]
   expect tab.texts(css(".draw"))
-    == ["{(system.standby_watts + diary.chore_watts()).with_commas()} of 1,000 W"]
+    == ["{diary.meter(family.now()).with_commas()} of 1,000 W"]
   expect rows(tab) == today.lines.map(line => words.arrangement(line, family.now()))
   expect tab.is_visible("Tonight’s lamps are covered")
     == (today.evening else today.at_dusk()).is_covered()

@@ -1,6 +1,6 @@
 import random
 import test_tabs { BrowserTab, css, wait }
-import ./browsing { open_at_night, open_in, prompts, revision, tonight }
+import ./browsing { load, open_at_night, open_in, prompts, revision, tonight }
 import ./views/words
 
 with test_tabs
@@ -51,6 +51,20 @@ test "a freezer that's left on after dusk runs the lamps short" {
     "36% 1,280 Wh",
   ]
   expect prompts(tab)[0] == "Switch off: Freezer"
+}
+
+test "the meter counts the lamps while they burn, for the guests who are there" {
+  var tab = start_at_five()
+  tab.click("Switch on Freezer")
+  set_lamp_hours(tab, 3)
+  tab = come_back(tab, 59m)
+  expect load(tab) == "140 of 1,000 W"
+  tab = come_back(tab, 1m)
+  expect load(tab) == "230 of 1,000 W"
+  enter(tab, "Guests", 10)
+  tab = come_back(tab, 179m)
+  expect load(tab) == "250 of 1,000 W"
+  expect load(come_back(tab, 1m)) == "140 of 1,000 W"
 }
 
 test "a late reading has to cover only the rest of the night" {

@@ -103,9 +103,7 @@ pub fn Day.charges(self, system: System, running: [Stint]) -> List<Energy> {
         == @after(system, past, charges[past - @began], drawn(stints, past))
     }
 
-    load = system.standby_watts
-      + @lamp_watts(system, minute)
-      + stints.sum(stint => stint.watts_at(minute))
+    load = @base_watts(system, minute) + stints.sum(stint => stint.watts_at(minute))
     surplus = if minute < dusk { sunlight[minute] - load } else { -load }
     estimate = forecast.step(system, charges[minute - @began], surplus)
     charges.push(
@@ -140,12 +138,9 @@ pub spec fn drawn(stints: [Stint], minute: Int) -> Int {
   stints.sum(stint => if stint.span.from <= minute < stint.span.to { stint.watts } else { 0 })
 }
 
-fn Day.lamp_watts(self, system: System, minute: Int) -> Int {
-  if dusk <= minute < system.lamps_out() {
-    system.lighting_watts(@known_at(minute).guests)
-  } else {
-    0
-  }
+// The always-on load, and the lamps for the guests who were known at that minute.
+pub fn Day.base_watts(self, system: System, minute: Int) -> Int {
+  system.base_watts(@known_at(minute).guests, minute)
 }
 
 fn Day.was_read_at(self, minute: Int) -> Bool {

@@ -109,9 +109,16 @@ pub fn Diary.lamp_watts(self, guests: Int) -> Int {
   @system.lamp_watts + guests * @system.lamp_watts_per_guest
 }
 
+// What's always on, and the lamps if they burn in that minute.
+pub fn Diary.base_watts(self, minute: Int, guests: Int) -> Int {
+  are_lamps_on = 18 <= minute / 60 < 18 + @system.lamp_hours
+  @system.standby_watts + if are_lamps_on { @lamp_watts(guests) } else { 0 }
+}
+
+pub fn Diary.meter(self, now: Int) -> Int { @base_watts(now, @guests()) + @chore_watts() }
+
 pub fn Diary.charge_after(self, row: Row, charge: Int, chore_watts: Int) -> Int {
-  var net = sun.watts(@system, row.sky, row.minute) - @system.standby_watts - chore_watts
-  if 18 <= row.minute / 60 < 18 + @system.lamp_hours { net -= @lamp_watts(row.guests) }
+  var net = sun.watts(@system, row.sky, row.minute) - @base_watts(row.minute, row.guests) - chore_watts
   if net > 0 { net = net * 9 / 10 }
   (charge + net).clamp(0, @charge_at(100))
 }

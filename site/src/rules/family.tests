@@ -187,8 +187,8 @@ fn Family.expect_guide_to_agree(self) {
   found = guide.of(@lodge)
   expect (found is not none) == @diary.has_day()
   today = found else return
-  expect today.watts_now == @diary.system.standby_watts + @diary.chore_watts()
-  expect today.watts_now <= @diary.system.watt_limit
+  expect today.watts_now == @diary.meter(@now())
+  expect @diary.system.standby_watts + @diary.chore_watts() <= @diary.system.watt_limit
   expect today.charge_now() == @diary.charge()
   expect today.lines.size == @diary.notes.size
   for note in @diary.notes {

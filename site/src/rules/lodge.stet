@@ -23,6 +23,7 @@ pub type Lodge {
   next_id: Int,
 }
   // Whatever the family taps or edits, what the page has as switched on is within the watt limit.
+  // The lamps can take it over, since they grow with the guests.
   claim @system.standby_watts + @entries.sum(entry => entry.watts_now()) <= @system.watt_limit
 
   // A tap names one chore.
@@ -104,8 +105,16 @@ pub fn Lodge.new(system: System, chores: [Chore]) -> Lodge {
   Lodge { system, entries, day: none, next_id: chores.size }
 }
 
+fn Lodge.chore_watts(self) -> Int { @entries.sum(entry => entry.watts_now()) }
+
+// All that's being drawn, lamps and all.
 pub fn Lodge.watts_now(self) -> Int {
-  @system.standby_watts + @entries.sum(entry => entry.watts_now())
+  claim if @day is some(day) {
+    result == @system.base_watts(day.guests(), day.now) + @entries.sum(entry => entry.watts_now())
+  }
+
+  day = @day else return @system.standby_watts + @chore_watts()
+  day.base_watts(@system, day.now) + @chore_watts()
 }
 
 // What's on, unless that's only in practice.
@@ -489,13 +498,14 @@ pub fn Lodge.set_skipped(edit self, id: Int, is_skipped: Bool) -> Bool {
 
 // The system and the list of chores
 
-// This refuses a system that can't carry what's on now.
+// This refuses a system that can't carry what's on now. That leaves out the lamps, since the family
+// can leave some of them off.
 pub fn Lodge.set_system(edit self, system: System) -> Bool {
   claim result
     == (system.standby_watts + old @entries.sum(entry => entry.watts_now()) <= system.watt_limit)
   claim @system == if result { system } else { old @system }
 
-  if @watts_now() - @system.standby_watts > system.spare_watts() { return false }
+  if @chore_watts() > system.spare_watts() { return false }
   @system = system
   @replan()
   true

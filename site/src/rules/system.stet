@@ -51,6 +51,16 @@ pub fn System.lighting_watts(self, guests: Guests) -> Int {
 // minute, which may be past midnight.
 pub fn System.lamps_out(self) -> Int { dusk + @lamp_hours * 60 }
 
+// What's drawn in that minute with no chore on.
+pub fn System.base_watts(self, guests: Guests, minute: Int) -> Int {
+  spec are_lamps_on = 18 * 60 <= minute < (18 + @lamp_hours) * 60
+
+  claim result
+    == @standby_watts + if are_lamps_on { @lamp_watts + guests * @lamp_watts_per_guest } else { 0 }
+
+  @standby_watts + if dusk <= minute < @lamps_out() { @lighting_watts(guests) } else { 0 }
+}
+
 pub fn System.lighting(self, guests: Guests) -> Energy {
   @lighting_watts(guests) * @lamp_hours * 60
 }
