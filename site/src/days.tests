@@ -150,11 +150,9 @@ fn expect_page_to_agree(tab: BrowserTab, family: Family) {
     words.time(family.now()),
     "{today.day.sky().label} · {diary.guests().with_noun("guest", "guests")} · battery about {percent}%",
   ]
-  expect tab.texts(css(".draw"))
-    == ["{diary.meter(family.now()).with_commas()} of 1,000 W"]
+  expect tab.texts(css(".draw")) == ["{diary.meter(family.now()).with_commas()} of 1,000 W"]
   expect rows(tab) == today.lines.map(line => words.arrangement(line, family.now()))
-  expect tab.is_visible("Tonight’s lamps are covered")
-    == (today.evening else today.at_dusk()).is_covered()
+  expect tab.is_visible("Tonight’s lamps are covered") == today.night.is_covered()
   for note in diary.notes {
     if note.is_mid_cycle() {
       expect tab.is_visible(

@@ -69,7 +69,7 @@ pub fn carry_on(make_change: pure fn(edit Lodge) -> Bool) -> Bool {
 pub fn revise(label: Str, make_change: pure fn(edit Lodge) -> Bool) -> ignorable Bool {
   before = @unrevised else @current
   var verdicts = if @unrevised is none { List<Bool>() } else { @earlier_verdicts }
-  if @today is some(shown) { verdicts.push_unique(shown.night().is_covered()) }
+  if @today is some(shown) { verdicts.push_unique(shown.night.is_covered()) }
   if not change(label, make_change) { return false }
   @unrevised = before
   @earlier_verdicts = verdicts

@@ -1,7 +1,6 @@
 // What the family has reported today, and what that implies about the battery.
 import time { Date }
 import ./forecast { Outlook }
-import ./night { Night }
 import ./sun { Sky }
 import ./system { System }
 import ./units { ClockMinute, ClockSpan, Energy, Guests, Minute, Percent, Watts, dusk }
@@ -147,9 +146,9 @@ fn Day.was_read_at(self, minute: Int) -> Bool {
   @reports.any(((at, report)) => at == minute and report is :battery(_))
 }
 
-// What a plan starts from. In the evening that's still dusk, with no time left for any chore.
+// What a plan starts from.
 pub fn Day.outlook(self, system: System, running: [Stint]) -> Outlook {
-  claim result.system == system and result.now == min(@now, dusk) and result.guests == @guests()
+  claim result.system == system and result.now == @now and result.guests == @guests()
   claim result.charge == @charges(system, running)[result.now - @began]
 
   // The rest of the day is forecast from the latest sky.
@@ -157,67 +156,71 @@ pub fn Day.outlook(self, system: System, running: [Stint]) -> Outlook {
     every minute in result.now..dusk { result.sun[minute] == sun.watts(system, @sky(), minute) }
   }
 
-  now = min(@now, dusk)
-  charge = @charges(system, running)[now - @began]
-  Outlook { system, guests: @guests(), now, charge, sun: @sun(system) }
+  charge = @charges(system, running)[@now - @began]
+  Outlook { system, guests: @guests(), now: @now, charge, sun: @sun(system) }
 }
 
-// The rest of the night, once a real day has reached dusk.
-pub fn Day.evening(self, system: System, running: [Stint]) -> Night? {
-  spec at_dusk = @outlook(system, running)
+// With nothing on and nothing reported since some minute of the evening, what was then over the
+// night's needs still is.
+pub proof fn keeps_its_spare(day: Day, system: System, running: [Stint], since: ClockMinute) {
+  require max(dusk, day.began) <= since <= day.now
 
-  claim (result is none) == (@is_practice or @now < dusk)
+  spec outlook = day.outlook(system, running)
+  spec spare = day.charges(system, running)[since - day.began] - outlook.needed_at(since)
 
-  // It's judged from this minute's estimate, for the guests who are there now.
-  claim if result is some(night) {
-    night.system == system
-      and night.guests == @guests()
-      and night.now == @now
-      and night.charge == @charges(system, running).last()
+  claim if day.is_quiet(running, since) and spare >= 0 {
+    outlook.charge - outlook.needed_at(day.now) == spare
   }
 
-  // With nothing on and nothing reported since dusk, what was to spare then still is.
-  claim if result is some(night) and @is_quiet(running) and at_dusk.charge >= at_dusk.reserve() {
-    night.spare() == at_dusk.charge - at_dusk.reserve()
-  }
-
-  if @is_practice or @now < dusk { return none }
-  charges = @charges(system, running)
-  proof quiet_evening(self, system, running, charges, @now)
-  Night { system, guests: @guests(), now: @now, charge: charges[@now - @began] }
+  quiet_evening(day, system, running, day.charges(system, running), since, day.now)
 }
 
-// Since dusk, nothing has been on and nothing has been reported.
-spec fn Day.is_quiet(self, running: [Stint]) -> Bool {
+// Since that minute, nothing has been on and nothing has been reported.
+pub spec fn Day.is_quiet(self, running: [Stint], since: Int) -> Bool {
   running.is_empty()
-    and @stints.all(stint => stint.span.to <= dusk)
-    and @reports.all(((at, _)) => at <= dusk)
+    and @stints.all(stint => stint.span.to <= since)
+    and @reports.all(((at, _)) => at <= since)
 }
 
 // Each quiet minute takes from the battery just what it takes from the need.
-proof fn quiet_evening(day: Day, system: System, running: [Stint], charges: [Energy], now: Int) {
-  require dusk <= now <= day.now and charges == day.charges(system, running)
+proof fn quiet_evening(
+  day: Day,
+  system: System,
+  running: [Stint],
+  charges: [Energy],
+  since: Int,
+  now: Int,
+) {
+  require max(dusk, day.began) <= since <= now <= day.now
+  require charges == day.charges(system, running)
 
-  spec first = charges[dusk - day.began]
-  spec lit = min(now - dusk, system.lamp_hours * 60)
-  spec used = system.standby_watts * (now - dusk) + system.lighting_watts(day.guests()) * lit
+  spec first = charges[since - day.began]
+  spec lit = max(0, min(now, system.lamps_out()) - since)
+  spec used = system.standby_watts * (now - since) + system.lighting_watts(day.guests()) * lit
 
-  claim if day.is_quiet(running) and first >= system.reserve(day.guests()) {
+  claim if day.is_quiet(running, since) and first >= used {
     charges[now - day.began] == first - used
   }
 
-  if now > dusk {
-    quiet_evening(day, system, running, charges, now - 1)
-    quiet_minute(day, system, running, now - 1, charges[now - 1 - day.began])
+  if now > since {
+    quiet_evening(day, system, running, charges, since, now - 1)
+    quiet_minute(day, system, running, since, now - 1, charges[now - 1 - day.began])
   }
 }
 
-proof fn quiet_minute(day: Day, system: System, running: [Stint], minute: Int, charge: Int) {
-  require dusk <= minute < day.now and charge <= system.capacity()
+proof fn quiet_minute(
+  day: Day,
+  system: System,
+  running: [Stint],
+  since: Int,
+  minute: Int,
+  charge: Int,
+) {
+  require dusk <= since <= minute < day.now and charge <= system.capacity()
 
   spec lamps = if minute < system.lamps_out() { system.lighting_watts(day.guests()) } else { 0 }
 
-  claim if day.is_quiet(running) {
+  claim if day.is_quiet(running, since) {
     day.after(system, minute, charge, drawn(day.stints + running, minute))
       == max(0, charge - system.standby_watts - lamps)
   }

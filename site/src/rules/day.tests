@@ -39,14 +39,14 @@ test "after dusk the estimate also takes off the lamps, for the guests known at 
   expect day.charges(system, running).last() == (1000 - 150 - 200 - 2 * 70 - 100) * 60
 }
 
-test "a reading after dusk counts from its own minute, and leaves the plan's figures alone" {
+test "a reading after dusk counts from its own minute, and the plan starts from that" {
   day = Day { ..day_until(at(22)), reports: [(at(21), :battery(80))] }
   expect day.charges(no_panels, []).last() == (1600 - 60) * 60
-  expect day.outlook(no_panels, []) == day_until(dusk).outlook(no_panels, [])
+  expect day.charges(no_panels, [])[..=dusk - at(8)] == day_until(dusk).charges(no_panels, [])
+  expect day.outlook(no_panels, []).charge == (1600 - 60) * 60
 }
 
-test "a reading at 18:00 exactly starts both the plan's last minute and the evening" {
+test "a reading at 18:00 exactly starts the evening" {
   day = Day { ..day_until(dusk), reports: [(dusk, :battery(80)), (dusk, :guests(2))] }
   expect day.outlook(no_panels, []).charge == 1600 * 60
-  expect day.evening(no_panels, [])?.charge == 1600 * 60
 }

@@ -118,7 +118,8 @@ pub fn Diary.base_watts(self, minute: Int, guests: Int) -> Int {
 pub fn Diary.meter(self, now: Int) -> Int { @base_watts(now, @guests()) + @chore_watts() }
 
 pub fn Diary.charge_after(self, row: Row, charge: Int, chore_watts: Int) -> Int {
-  var net = sun.watts(@system, row.sky, row.minute) - @base_watts(row.minute, row.guests) - chore_watts
+  var net =
+    sun.watts(@system, row.sky, row.minute) - @base_watts(row.minute, row.guests) - chore_watts
   if net > 0 { net = net * 9 / 10 }
   (charge + net).clamp(0, @charge_at(100))
 }

@@ -102,7 +102,7 @@ pub fn Entry.next_cycle(self, guests: Guests) -> Job? {
 
   // It comes after the first, and may have any of the chore's hours that are left.
   claim if result is some(job) and @today.running is some(run) {
-    every minute in 0..units.dusk {
+    every minute in 0..units.bedtime {
       job.chore.window.covers(minute)
         == (@chore.window.covers(minute) and minute >= run.since + run.minutes)
     }
@@ -135,7 +135,7 @@ pub fn Entry.switch_on(edit self, guests: Guests, now: Minute) {
 
   claim if not old @is_on()
       and minutes > 0
-      and (not @chore.is_cycle or now + minutes <= units.dusk) {
+      and (not @chore.is_cycle or now + minutes <= units.bedtime) {
     taps.is_started(old self, self, guests, now)
   }
 

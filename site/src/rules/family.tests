@@ -2,6 +2,7 @@
 import json
 import random
 import time { Date }
+import ./booking { Booking }
 import ./chore { Chore, Kind }
 import ./day { Morning }
 import ./diary { Diary, Note, Row, Tap }
@@ -200,42 +201,51 @@ fn Family.expect_guide_to_agree(self) {
     }
   }
 
-  if @now() < dusk { @expect_sound_day(today) } else { @expect_sound_evening(today) }
+  @expect_sound_prompts(today)
+  @expect_sound_night(today)
 }
 
-fn Family.expect_sound_day(self, today: Guide) {
-  expect today.evening is none
-  expect prompts.to_switch_off(today.plan).all(it => not @diary.note(it.job.id).is_mid_cycle())
-  to_start = prompts.to_switch_on(today.plan).map(booking => @diary.note(booking.job.id).chore)
-  expect today.watts_now + to_start.sum(chore => chore.watts) <= @diary.system.watt_limit
-  if to_start.any(chore => chore.kind == :extra) { expect @diary.is_water_ready() }
-
-  at_dusk = @charge_at_dusk(today, by_hand: false)
-  reserve = @diary.needed(dusk)
-  expect today.at_dusk().charge == at_dusk and today.has_reserve() == (at_dusk >= reserve)
-  if to_start.any(chore => chore.kind.is_optional) { expect at_dusk >= reserve }
-  if at_dusk < reserve { expect at_dusk == @charge_at_dusk(today, by_hand: true) }
-}
-
-// Follows the plan. With `by_hand`, nothing that can be done by hand is started.
-fn Family.charge_at_dusk(self, today: Guide, by_hand: Bool) -> Int {
-  powered = today.plan.bookings.filter(
-    it => not by_hand or it.job.chore.by_hand.is_empty() or it.job.is_under_way()
-  )
-  var charge = @diary.charge()
-  for minute in @now()..dusk {
-    row = Row { minute, sky: @diary.rows[@diary.rows.size - 1].sky, guests: @diary.guests() }
-    charge = @diary.charge_after(row, charge, powered.sum(booking => booking.watts_at(minute)))
+fn Family.expect_sound_prompts(self, today: Guide) {
+  to_stop = prompts.to_switch_off(today.plan).map(booking => booking.job.id)
+  for note in @diary.on() {
+    if note.is_mid_cycle() { expect not to_stop.has(note.id) }
+    if @now() >= note.chore.window.to { expect to_stop.has(note.id) }
   }
 
-  charge
+  to_start = prompts.to_switch_on(today.plan).map(booking => @diary.note(booking.job.id).chore)
+  if to_start.is_empty() { return }
+  expect @diary.meter(@now()) + to_start.sum(chore => chore.watts) <= @diary.system.watt_limit
+  expect to_start.all(chore => chore.window.covers(@now()))
+  if to_start.any(chore => chore.kind == :extra) { expect @diary.is_water_ready() }
 }
 
-fn Family.expect_sound_evening(self, today: Guide) {
-  night = today.evening else panic("it's past dusk")
-  expect night.spare() == @diary.charge() - @diary.needed(@now())
-  expect prompts.to_switch_on(today.plan).is_empty()
-  expect prompts.to_switch_off(today.plan).size == @diary.on().size
+fn Family.expect_sound_night(self, today: Guide) {
+  (night, bookings) = (today.night, today.plan.bookings)
+  expect (night.now, night.charge, night.set_aside) == @follow(bookings)
+  spare = night.charge - night.set_aside - @diary.needed(night.now)
+  expect night.spare() == spare and night.is_covered() == (spare >= 0)
+  if spare >= 0 { return }
+
+  expect not bookings.any(it => it.is_offered() and it.job.chore.kind.is_optional)
+  (_, charge, set_aside) =
+    @follow(bookings.filter(it => it.job.chore.by_hand.is_empty() or it.job.is_under_way()))
+  expect night.charge - night.set_aside == charge - set_aside
+}
+
+// When the night begins, the charge then, and what these bookings draw afterward.
+fn Family.follow(self, bookings: [Booking]) -> (Int, Int, Int) {
+  var charge = @diary.charge(), set_aside = 0
+  for minute in @now()..24 * 60 {
+    row = Row { minute, sky: @diary.rows[@diary.rows.size - 1].sky, guests: @diary.guests() }
+    watts = bookings.sum(booking => booking.watts_at(minute))
+    if minute < dusk {
+      charge = @diary.charge_after(row, charge, watts)
+    } else {
+      set_aside += watts
+    }
+  }
+
+  (max(dusk, @now()), charge, set_aside)
 }
 
 test "whatever is tapped, edited or undone, the guide agrees with the diary by day and night" (

@@ -1,17 +1,28 @@
-// How the battery fills and empties between now and dusk.
+// How the battery fills and empties between now and the end of the last chore.
 import ./booking { Booking }
+import ./night { Night }
 import ./promises
 import ./system { System }
-import ./units { Energy, Guests, Minute, dusk }
+import ./units { ClockMinute, Energy, Guests, dusk }
 
 // A tenth of what goes into the battery is lost as heat.
 const stored_percent = 90
 
-// `sun` has the panels' watts for each minute since midnight.
-pub data Outlook { system: System, guests: Guests, now: Minute, charge: Energy, sun: List<Int> }
-  where sun.size == dusk
+// `sun` has the panels' watts for each minute from midnight until dusk.
+pub data Outlook {
+  system: System,
+  guests: Guests,
+  now: ClockMinute,
+  charge: Energy,
+  sun: List<Int>,
+} where sun.size == dusk
 
 pub fn Outlook.reserve(self) -> Energy { @system.reserve(@guests) }
+
+// What the battery has to hold at that minute of the evening, if no chore runs after it.
+pub fn Outlook.needed_at(self, minute: ClockMinute) -> Energy {
+  Night { system: @system, guests: @guests, now: minute, charge: 0 }.needed()
+}
 
 // What the battery gains in a minute from this many watts.
 pub fn stored(watts: Int) -> Energy { watts * stored_percent / 100 }
@@ -25,27 +36,61 @@ pub fn step(system: System, charge: Energy, surplus: Int) -> Energy {
   max(0, min(system.capacity(), charge + gain))
 }
 
-// All that the lodge draws in that minute.
-pub fn load(system: System, bookings: [Booking], minute: Int) -> Int {
-  claim result == promises.load(system, bookings, minute)
-
-  system.standby_watts + bookings.sum(booking => booking.watts_at(minute))
+// The charge as that minute ends. After dusk it may go below zero, which tells how much is lacking.
+pub fn Outlook.after(self, minute: Int, charge: Energy, load: Int) -> Energy {
+  if minute < dusk { step(@system, charge, @sun[minute] - load) } else { charge - load }
 }
 
-// The charge now, and after each minute until dusk.
-pub fn charges(outlook: Outlook, bookings: [Booking]) -> List<Energy> {
-  claim result.size == dusk - outlook.now + 1
+// All that the lodge draws in that minute.
+pub fn load(outlook: Outlook, bookings: [Booking], minute: Int) -> Int {
+  claim result == promises.load(outlook, bookings, minute)
+
+  outlook.system.base_watts(outlook.guests, minute)
+    + bookings.sum(booking => booking.watts_at(minute))
+}
+
+// The first minute from which the sun is down and every chore is over.
+pub fn busy_until(outlook: Outlook, bookings: [Booking]) -> ClockMinute {
+  claim result >= max(dusk, outlook.now)
+  claim every minute: Int {
+    (minute <= result) == promises.is_busy(outlook, bookings, minute)
+  }
+
+  ends = bookings.flat_map(booking => booking.spans.map(span => span.to))
+  max(max(dusk, outlook.now), ends.max() else dusk)
+}
+
+// The charge now, and after each minute until `end`.
+pub fn charges(outlook: Outlook, bookings: [Booking], end: ClockMinute) -> List<Energy> {
+  require outlook.now <= end
+  claim result.size == end - outlook.now + 1
   claim every i, charge in result {
     charge == promises.charge(outlook, bookings, outlook.now + i)
   }
 
   var charge = outlook.charge
   var found: List<Energy> = [charge]
-  for minute in outlook.now..dusk {
-    surplus = outlook.sun[minute] - load(outlook.system, bookings, minute)
-    charge = step(outlook.system, charge, surplus)
+  for minute in outlook.now..end {
+    charge = outlook.after(minute, charge, load(outlook, bookings, minute))
     found.push(charge)
   }
 
   found
+}
+
+// The night as it will stand at dusk, or as it does now if that's later.
+pub fn night(outlook: Outlook, bookings: [Booking]) -> Night {
+  claim result.system == outlook.system and result.guests == outlook.guests
+  claim result.now == max(dusk, outlook.now)
+  claim result.charge == promises.charge(outlook, bookings, result.now)
+  claim result.spare() == promises.spare(outlook, bookings)
+
+  now = max(dusk, outlook.now)
+  charge = charges(outlook, bookings, now)[now - outlook.now]
+  var set_aside = 0
+  for minute in now..busy_until(outlook, bookings) {
+    set_aside += bookings.sum(booking => booking.watts_at(minute))
+  }
+
+  Night { system: outlook.system, guests: outlook.guests, now, charge, set_aside }
 }

@@ -5,9 +5,10 @@ import ./entry { Entry }
 import ./lodge { Lodge }
 import ./night { Night }
 import ./plan { Plan }
+import ./promises
 import ./search { Obstacle }
 import ./taps
-import ./units { Energy, Span, dusk }
+import ./units { Energy, Span, bedtime, dusk }
 
 pub type Outcome =
   | powered
@@ -45,7 +46,8 @@ pub data Guide {
   watts_now: Int,
   // The estimate for each minute from the morning's reading until now, and then the forecast.
   charges: List<Energy>,
-  evening: Night?,
+  // The word on the lamps: from dusk, or from now if that's later.
+  night: Night,
 }
 
 pub fn of(lodge: Lodge) -> Guide? {
@@ -68,32 +70,16 @@ pub fn of(lodge: Lodge) -> Guide? {
       }
   }
 
-  // The plan starts from that estimate, and the word on the night comes from the plan.
+  // The plan starts from that estimate. The word on the lamps is for this lodge's system and
+  // guests, and for what the whole plan leaves at 6:00.
   claim if result is some(guide) {
-    (day, outlook) = (guide.day, guide.plan.outlook)
-    outlook.charge == guide.charges[min(day.now, dusk) - day.began]
-      and guide.at_dusk() == Night {
-        system: lodge.system,
-        guests: day.guests(),
-        now: dusk,
-        charge: guide.plan.charge_at_dusk(),
-      }
-  }
-
-  // From dusk, a real day's verdict is for the same system and estimate, at this minute.
-  claim if result is some(guide) {
-    day = guide.day
-    guide.evening
-      == if day.is_practice or day.now < dusk {
-        none
-      } else {
-        some(Night {
-          system: lodge.system,
-          guests: day.guests(),
-          now: day.now,
-          charge: guide.charge_now(),
-        })
-      }
+    (day, plan, night) = (guide.day, guide.plan, guide.night)
+    plan.outlook.charge == guide.charge_now()
+      and night.system == lodge.system
+      and night.guests == day.guests()
+      and night.now == max(dusk, day.now)
+      and night.charge == promises.charge(plan.outlook, plan.bookings, night.now)
+      and night.spare() == promises.spare(plan.outlook, plan.bookings)
   }
 
   // Every chore has a line.
@@ -143,9 +129,9 @@ pub fn of(lodge: Lodge) -> Guide? {
   })
 
   lines.sort_by(line => Int(line.entry.chore.kind))
-  charges = day.charges(lodge.system, running) + advice.plan.charges()[1..].list()
-  evening = day.evening(lodge.system, running)
-  Guide { day, plan: advice.plan, lines, watts_now: lodge.watts_now(), charges, evening }
+  plan = advice.plan
+  charges = day.charges(lodge.system, running) + plan.charges(max(day.now, bedtime))[1..].list()
+  Guide { day, plan, lines, watts_now: lodge.watts_now(), charges, night: plan.night() }
 }
 
 fn outcome_of(entry: Entry, bookings: [Booking], obstacle: Obstacle?) -> Outcome {
@@ -174,9 +160,6 @@ pub fn Guide.at_dusk(self) -> Night {
   (outlook, charge) = (@plan.outlook, @charges[dusk - @day.began])
   Night { system: outlook.system, guests: outlook.guests, now: dusk, charge }
 }
-
-// What the word on the lamps is judged from.
-pub fn Guide.night(self) -> Night { @evening else @at_dusk() }
 
 pub fn Guide.has_reserve(self) -> Bool { @at_dusk().is_covered() }
 

@@ -11,7 +11,7 @@ import ./promises
 import ./prompts
 import ./system { System }
 import ./taps
-import ./units { ClockMinute, Guests, Minute, Span, dusk }
+import ./units { ClockMinute, Guests, Minute, Span, bedtime }
 
 part proofs/lodge
 
@@ -139,7 +139,7 @@ pub fn Lodge.advice(self) -> Advice? {
     jobs = advice.plan.bookings.map(booking => booking.job)
     outlook.system == @system
       and outlook.guests == day.guests()
-      and outlook.now == min(day.now, dusk)
+      and outlook.now == day.now
       and jobs == @jobs(day.guests(), day.now)
       and outlook == day.outlook(@system, @running(day.now))
   }
@@ -151,11 +151,11 @@ pub fn Lodge.advice(self) -> Advice? {
   }
 
   // A cycle that's on is planned until its end.
-  claim if result is some(advice) and @day is some(day) and day.now < dusk {
+  claim if result is some(advice) and @day is some(day) and day.now < bedtime {
     every index, entry in @entries {
       if taps.is_mid_cycle(entry, day.now) and entry.today.running is some(run) {
         advice.plan.bookings[index].spans
-          == [Span { from: day.now, to: min(dusk, run.since + run.minutes) }]
+          == [Span { from: day.now, to: min(bedtime, run.since + run.minutes) }]
       }
     }
   }
@@ -370,8 +370,8 @@ pub fn Lodge.switch_on(edit self, id: Int) -> Bool {
   if @watts_now() + @entries[index].chore.watts > @system.watt_limit { return false }
   prove prompts.to_switch_on(advice.plan)
     .any(booking => booking.job == @entries[index].job(day.guests(), day.now))
-  prove day.now < dusk
-  @entries[index].switch_on(day.guests(), advice.plan.outlook.now)
+  prove day.now < bedtime
+  @entries[index].switch_on(day.guests(), day.now)
   prove taps.is_started((old @entries)[index], @entries[index], day.guests(), day.now)
   @announce(advice)
   true
@@ -380,7 +380,7 @@ pub fn Lodge.switch_on(edit self, id: Int) -> Bool {
 // Moves a chore up to this minute, if the plan allows that.
 pub fn Lodge.bring_forward(edit self, id: Int) -> Bool {
   (day, index) = (@day else return false, @index_of(id) else return false)
-  if day.now >= dusk { return false }
+  if day.now >= bedtime { return false }
   expected_at = replace(edit @entries[index].today.expected_at, day.now)
   if @advice() is some(advice) and advice.plan.bookings[index].covers(day.now) {
     @announce(advice)

@@ -47,7 +47,7 @@ test "following a plan ends the day as it forecast" (
   morning = plan_of(lodge)
   obey_until(edit lodge, dusk)
   evening = plan_of(lodge)
-  expect evening.outlook.charge == morning.charge_at_dusk()
+  expect evening.outlook.charge == morning.night().charge
   left = morning.bookings.map(booking => booking.job.minutes - booking.minutes())
   expect evening.bookings.map(booking => booking.job.minutes) == left
 }
@@ -92,7 +92,7 @@ fn expect_plan_to_hold(edit lodge: Lodge) {
   }
 
   reserve = first.outlook.reserve()
-  expect plan_of(lodge).outlook.charge >= reserve or first.charge_at_dusk() < reserve
+  expect plan_of(lodge).outlook.charge >= reserve or first.night().charge < reserve
   for index, booking in first.bookings {
     if booking.is_offered() {
       expect lodge.entries[index].today.minutes_done == booking.minutes()
@@ -142,10 +142,10 @@ test "a chore that's on in the sun isn't moved to the evening to be in one piece
   lodge.begin_day(friday, at(12), Morning { sky: :clear, battery: 100, guests: 6 })
   noon = plan_of(lodge)
   expect noon.bookings[1].spans[0] == hours(12, 14)
-  expect noon.charge_at_dusk() >= noon.outlook.reserve()
+  expect noon.night().charge >= noon.outlook.reserve()
 
   for minute in at(12)..=dusk by 10 { obey_until(edit lodge, minute) }
-  expect plan_of(lodge).outlook.charge == noon.charge_at_dusk()
+  expect plan_of(lodge).outlook.charge == noon.night().charge
 }
 
 // The churn is on from 15:00 until 16:01, so the heater has room for 60 and 119 minutes.
@@ -172,7 +172,7 @@ fn times(lodge: Lodge) -> List<List<Span>> { plan_of(lodge).bookings.map(booking
 test "a long need goes round the oven to use the morning's sun, and the lamps stay covered" {
   var lodge = lodge_at_eight([oven, dryer], :clouding)
   expect times(lodge) == [[hours(12, 13)], [hours(8, 12), hours(13, 14)]]
-  expect units.watt_hours(plan_of(lodge).charge_at_dusk()) == 2739
+  expect units.watt_hours(plan_of(lodge).night().charge) == 2739
 
   for minute in at(8)..=dusk { obey_until(edit lodge, minute) }
   expect units.watt_hours(plan_of(lodge).outlook.charge) == 2739
@@ -209,13 +209,13 @@ test "a need isn't split at the cost of a later one, and goes round it if that's
     == [[hours(13, 18)], [hours(9, 10)]]
   plan = plan_of(lodge_at_eight([oven, kettle, dryer], :clouding))
   expect plan.bookings.all(booking => not booking.is_short())
-  expect plan.charge_at_dusk() >= plan.outlook.reserve()
+  expect plan.night().charge >= plan.outlook.reserve()
 }
 
 test "a long need that could be done by hand is split too, and leaves the reserve" {
   plan = plan_of(lodge_at_eight([oven, Chore { ..dryer, by_hand: "Hang it out" }], :clouding))
   expect plan.bookings[1].spans.size == 2 and plan.bookings[1].minutes() == 300
-  expect plan.charge_at_dusk() >= plan.outlook.reserve()
+  expect plan.night().charge >= plan.outlook.reserve()
 }
 
 test "a need is split when clouds are reported, or if an earlier version announced one piece" {
@@ -230,7 +230,7 @@ test "a need can be brought forward while the lamps are short, and then stays on
   var lodge = Lodge(example.solar, [Chore { ..dryer, watts: 300 }])
   lodge.begin_day(friday, at(6), Morning { sky: :overcast, battery: 55, guests: 20 })
   expect not plan_of(lodge).bookings[0].covers(at(6))
-  expect plan_of(lodge).charge_at_dusk() < example.solar.reserve(20)
+  expect plan_of(lodge).night().charge < example.solar.reserve(20)
   expect lodge.bring_forward(0) and lodge.switch_on(0) and times(lodge) == [[hours(6, 11)]]
 }
 

@@ -1,11 +1,15 @@
 // Whether the battery will last until dawn, as seen from dusk or from a minute after it.
 import ./system { System }
-import ./units { ClockMinute, Energy, Guests, dawn, dusk }
+import ./units { ClockMinute, Energy, Guests, dusk, next_dawn }
 
-const next_dawn = 24 * 60 + dawn
-
-pub data Night { system: System, guests: Guests, now: ClockMinute, charge: Energy }
-  where now >= dusk
+// `set_aside` is what the chores that are planned from `now` on will draw.
+pub data Night {
+  system: System,
+  guests: Guests,
+  now: ClockMinute,
+  charge: Energy,
+  set_aside: Energy = 0,
+} where now >= dusk
 
 // How much longer the lamps are wanted for.
 pub fn Night.minutes_wanted(self) -> Int { max(0, @system.lamps_out() - @now) }
@@ -21,19 +25,21 @@ pub fn Night.needed(self) -> Energy {
   @needed_without_lamps() + @system.lighting_watts(@guests) * @minutes_wanted()
 }
 
-pub fn Night.spare(self) -> Energy { @charge - @needed() }
+pub fn Night.spare(self) -> Energy { @charge - @set_aside - @needed() }
 
 pub fn Night.is_covered(self) -> Bool {
-  // The battery holds its floor, the always-on load until 6:00 and the lamps' remaining time.
+  // After the evening's chores, the battery holds its floor, the always-on load until 6:00 and the
+  // lamps' remaining time.
+  spec left = @charge - @set_aside
   spec lamps = @system.lamp_watts + @guests * @system.lamp_watts_per_guest
   spec time_left = max(0, (18 + @system.lamp_hours) * 60 - @now)
 
   claim result
-    == (@charge >= @system.floor() + @system.standby_watts * (30 * 60 - @now) + lamps * time_left)
+    == (left >= @system.floor() + @system.standby_watts * (30 * 60 - @now) + lamps * time_left)
 
   // No all-clear is followed by a minute below the floor, and no alarm by a night without one.
   claim result == every minutes in 0..=30 * 60 - @now {
-    @charge - @system.standby_watts * minutes - lamps * min(minutes, time_left) >= @system.floor()
+    left - @system.standby_watts * minutes - lamps * min(minutes, time_left) >= @system.floor()
   }
 
   @spare() >= 0
@@ -41,7 +47,7 @@ pub fn Night.is_covered(self) -> Bool {
 
 // How long the lamps can burn on this charge, up to the time that they're wanted for.
 pub fn Night.lamp_minutes(self) -> Int {
-  spec left = @charge - @system.floor() - @system.standby_watts * (30 * 60 - @now)
+  spec left = @charge - @set_aside - @system.floor() - @system.standby_watts * (30 * 60 - @now)
   spec lamps = @system.lighting_watts(@guests)
 
   // The light that's promised can be had, and not a minute more unless it's all that's wanted.
@@ -50,7 +56,7 @@ pub fn Night.lamp_minutes(self) -> Int {
   claim result == @minutes_wanted() or lamps * (result + 1) > left
 
   if @is_covered() { return @minutes_wanted() }
-  for_lamps = @charge - @needed_without_lamps()
+  for_lamps = @charge - @set_aside - @needed_without_lamps()
   if for_lamps <= 0 { 0 } else { for_lamps / @system.lighting_watts(@guests) }
 }
 

@@ -4,7 +4,7 @@ import ./booking { Booking, Job }
 import ./forecast { Outlook }
 import ./night { Night }
 import ./promises
-import ./units { Energy, Minute, Span, dusk }
+import ./units { ClockMinute, Energy, Span, bedtime, dusk }
 
 pub type Plan { pub readonly outlook: Outlook, pub readonly bookings: List<Booking> }
   claim promises.stays_within_limit(@outlook, @bookings)
@@ -27,8 +27,9 @@ pub fn Plan.new(take outlook: Outlook, jobs: [Job]) -> Plan {
   Plan { outlook, bookings }
 }
 
-fn committed_spans(job: Job, now: Minute) -> List<Span> {
-  if job.is_under_way() { [Span { from: now, to: min(dusk, now + job.minutes) }] } else { [] }
+fn committed_spans(job: Job, now: ClockMinute) -> List<Span> {
+  if not job.is_under_way() { return [] }
+  [Span { from: min(bedtime, now), to: min(bedtime, now + job.minutes) }]
 }
 
 // Gives a job these times, unless that would break a promise.
@@ -51,30 +52,21 @@ pub fn Plan.book(edit self, index: Size, spans: [Span]) -> Bool {
   is_safe
 }
 
-pub fn Plan.load(self, minute: Int) -> Int { forecast.load(@outlook.system, @bookings, minute) }
+pub fn Plan.load(self, minute: Int) -> Int { forecast.load(@outlook, @bookings, minute) }
 
-// The charge now, and after each minute until dusk.
-pub fn Plan.charges(self) -> List<Energy> { forecast.charges(@outlook, @bookings) }
-
-pub fn Plan.charge_at_dusk(self) -> Energy {
-  claim result == promises.charge(@outlook, @bookings, dusk)
-
-  @charges()[dusk - @outlook.now]
+// The charge now, and after each minute until `end`.
+pub fn Plan.charges(self, end: ClockMinute) -> List<Energy> {
+  forecast.charges(@outlook, @bookings, end)
 }
 
+pub fn Plan.night(self) -> Night { forecast.night(@outlook, @bookings) }
+
 // The lamps burn for as long as they would if all that can be done by hand were.
-pub proof fn keeps_the_light(plan: Plan, powered: Night, by_hand: Night) {
-  spec outlook = plan.outlook
+pub proof fn keeps_the_light(plan: Plan, by_hand: Night) {
+  spec powered = plan.night()
 
-  require powered == Night {
-    system: outlook.system,
-    guests: outlook.guests,
-    now: dusk,
-    charge: plan.charge_at_dusk(),
-  }
-
-  require by_hand == Night { ..powered, charge: by_hand.charge }
-  require by_hand.charge == promises.charge(outlook, promises.all_by_hand(plan.bookings), dusk)
+  require by_hand == Night { ..powered, charge: by_hand.charge, set_aside: by_hand.set_aside }
+  require by_hand.spare() == promises.spare(plan.outlook, promises.all_by_hand(plan.bookings))
 
   claim powered.lamp_minutes() >= by_hand.lamp_minutes()
 }
@@ -82,14 +74,17 @@ pub proof fn keeps_the_light(plan: Plan, powered: Night, by_hand: Night) {
 fn is_within_limit(outlook: Outlook, bookings: [Booking]) -> Bool {
   claim result == promises.stays_within_limit(outlook, bookings)
 
-  for minute in outlook.now..dusk {
-    if forecast.load(outlook.system, bookings, minute) > outlook.system.watt_limit { return false }
+  for minute in outlook.now..forecast.busy_until(outlook, bookings) {
+    if forecast.load(outlook, bookings, minute) <= outlook.system.watt_limit { continue }
+    if minute < dusk or bookings.any(booking => booking.is_offered() and booking.covers(minute)) {
+      return false
+    }
   }
 
   true
 }
 
-fn has_good_times(now: Minute, bookings: [Booking]) -> Bool {
+fn has_good_times(now: ClockMinute, bookings: [Booking]) -> Bool {
   bookings.all(booking => {
     if booking.job.is_under_way() { return booking.spans == committed_spans(booking.job, now) }
     booking.spans.is_empty() or (is_whole(booking) and is_usable(booking, now))
@@ -101,7 +96,7 @@ fn is_whole(booking: Booking) -> Bool {
     or (booking.spans.size == 1 and booking.minutes() == booking.job.minutes)
 }
 
-fn is_usable(booking: Booking, now: Minute) -> Bool {
+fn is_usable(booking: Booking, now: ClockMinute) -> Bool {
   (spans, window) = (booking.spans, booking.job.chore.window)
   for i in 1..spans.size {
     if spans[i].from < spans[i - 1].to { return false }
@@ -131,26 +126,25 @@ fn has_energy(outlook: Outlook, bookings: [Booking]) -> Bool {
       and promises.spares_the_night(outlook, bookings)
       and promises.spares_battery(outlook, bookings))
 
-  charges = forecast.charges(outlook, bookings)
-  has_reserve = charges[dusk - outlook.now] >= outlook.reserve()
-  if not has_reserve and is_night_shortened(outlook, bookings, charges[dusk - outlook.now]) {
-    return false
-  }
+  end = forecast.busy_until(outlook, bookings)
+  charges = forecast.charges(outlook, bookings, end)
+  spare = charges[end - outlook.now] - outlook.needed_at(end)
+  if spare < 0 and is_night_shortened(outlook, bookings, spare) { return false }
 
   floor = outlook.system.floor()
   last_low = charges.find_last_where(charge => charge <= floor)
   bookings.all(booking => {
     if not booking.is_offered() { return true }
-    if booking.job.chore.kind.is_optional and not has_reserve { return false }
+    if booking.job.chore.kind.is_optional and spare < 0 { return false }
     low = last_low else return true
     booking.spans.all(span => span.from > outlook.now + low)
   })
 }
 
-// Whether there would be more than this at dusk, if all that can be done by hand were.
-fn is_night_shortened(outlook: Outlook, bookings: [Booking], at_dusk: Energy) -> Bool {
-  proved require at_dusk == promises.charge(outlook, bookings, dusk)
-  claim result == (at_dusk < promises.charge(outlook, promises.all_by_hand(bookings), dusk))
+// Whether there would be more than this to spare, if all that can be done by hand were.
+fn is_night_shortened(outlook: Outlook, bookings: [Booking], spare: Energy) -> Bool {
+  proved require spare == promises.spare(outlook, bookings)
+  claim result == (spare < promises.spare(outlook, promises.all_by_hand(bookings)))
 
   if not bookings.any(has_hand_way) {
     prove promises.all_by_hand(bookings) == bookings
@@ -164,7 +158,7 @@ fn is_night_shortened(outlook: Outlook, bookings: [Booking], at_dusk: Energy) ->
   })
 
   prove promises.all_by_hand(bookings) == others
-  at_dusk < forecast.charges(outlook, others)[dusk - outlook.now]
+  spare < forecast.night(outlook, others).spare()
 }
 
 fn has_hand_way(booking: Booking) -> Bool {

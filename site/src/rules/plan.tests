@@ -61,9 +61,56 @@ test "an extra waits until all of the water is ready" {
 }
 
 test "the forecast loses a tenth in charging, and stores nothing in a full battery" {
-  expect Plan(outlook_with(1000, watts: 100), []).charge_at_dusk() == 1900 * 60
+  expect Plan(outlook_with(1000, watts: 100), []).night().charge == 1900 * 60
 
   var plan = Plan(outlook_with(1900, watts: 500, sunny: hours(8, 12)), [job(:need, 300, 60)])
   expect plan.book(0, [hours(14, 15)])
-  expect plan.charge_at_dusk() == 1700 * 60
+  expect plan.night().charge == 1700 * 60
+}
+
+const until_ten = hours(6, 22)
+
+// The lamps take 50 W from 18:00.
+test "in the evening the lamps count toward the limit, until their hours are up" {
+  var outlook = outlook_with(2000)
+  outlook.system.lamp_hours = 3
+  var plan = Plan(outlook, [950, 951].map(watts => job(:need, watts, 10, window: until_ten)))
+  expect plan.book(0, [Span { from: at(18), to: at(18, minute: 10) }])
+  for (start, fits) in [(1070, true), (1071, false), (1259, false), (1260, true)] {
+    expect plan.book(0, []) and plan.book(1, [Span { from: start, to: start + 10 }]) == fits
+  }
+}
+
+test "a cycle runs on through dusk though it's over the limit, and nothing is offered beside it" {
+  kettle = job(:need, 960, 30, is_cycle: true, is_on: true, window: until_ten)
+  outlook = Outlook { ..outlook_with(2000), now: at(17, minute: 45) }
+  var plan = Plan(outlook, [kettle, job(:need, 10, 15, window: until_ten)])
+  expect plan.bookings[0].spans == [Span { from: 1065, to: 1095 }] and plan.load(at(18)) == 1010
+  for (start, fits) in [(1065, true), (1066, false), (1094, false), (1095, true)] {
+    expect plan.book(1, [Span { from: start, to: start + 15 }]) == fits
+  }
+}
+
+test "what's planned for the evening is set aside, and an optional chore has only what's left" {
+  jobs = [job(:need, 200, 120, window: until_ten), job(:can_wait, 101, 60), job(:can_wait, 100, 60)]
+  var plan = Plan(outlook_with(1000), jobs)
+  expect plan.book(0, [Span { from: at(17, minute: 30), to: at(19, minute: 30) }])
+  night = plan.night()
+  expect (night.charge, night.set_aside, night.spare()) == (900 * 60, 300 * 60, 100 * 60)
+  expect not plan.book(1, [hours(8, 9)]) and plan.book(2, [hours(8, 9)])
+}
+
+// By 20:00 the lamps have taken 100 Wh, and the floor is 200 Wh.
+test "a need may use the reserve in the evening, above the floor until the last chore ends" {
+  jobs = [500, 499, 1].map(watts => job(:need, watts, 60, window: until_ten))
+  var plan = Plan(outlook_with(800), jobs)
+  expect not plan.book(0, [hours(19, 20)]) and plan.book(1, [hours(19, 20)])
+  expect not plan.book(2, [hours(8, 9)]) and not plan.book(2, [hours(20, 21)])
+}
+
+test "no offer takes the battery to its floor under a cycle that's still running" {
+  wash = job(:need, 200, 120, is_cycle: true, is_on: true, window: until_ten)
+  jobs = [wash, job(:need, 100, 60, window: until_ten), job(:need, 99, 60, window: until_ten)]
+  var plan = Plan(Outlook { ..outlook_with(800), now: at(19) }, jobs)
+  expect not plan.book(1, [hours(19, 20)]) and plan.book(2, [hours(19, 20)])
 }

@@ -5,7 +5,7 @@ import ./forecast { Outlook }
 import ./plan { Plan }
 import ./promises
 import ./search { Obstacle, Search }
-import ./units { Energy, Minute, Span }
+import ./units { ClockMinute, Energy, Span }
 
 // `obstacles` has the id of each job that didn't get all of its time.
 pub data Advice { plan: Plan, obstacles: Map<Int, Obstacle> }
@@ -55,7 +55,7 @@ fn may_use_reserve(job: Job) -> Bool {
   not job.chore.kind.is_optional and not job.chore.can_be_done_by_hand()
 }
 
-fn Advice.shortfall(self) -> Energy { @plan.outlook.reserve() - @plan.charge_at_dusk() }
+fn Advice.shortfall(self) -> Energy { -@plan.night().spare() }
 
 // The lamps never gain at the cost of a chore that could have had their reserve.
 fn Advice.is_better_than(self, other: Advice) -> Bool {
@@ -210,11 +210,12 @@ fn propose(plan: Plan, job: Job) -> (List<Span>, Obstacle?) {
 }
 
 // This is none for an extra while some of the drinking water has no time in the plan.
-fn earliest_start(plan: Plan, job: Job) -> Minute? {
+fn earliest_start(plan: Plan, job: Job) -> ClockMinute? {
   if job.chore.kind != :extra { return plan.outlook.now }
   water = plan.bookings.filter(booking => booking.job.chore.kind == :water)
   if water.any(booking => booking.minutes() < booking.job.minutes) { return none }
-  water.flat_map(booking => booking.spans.map(span => span.to)).max() else plan.outlook.now
+  water.flat_map(booking => booking.spans.map(span => ClockMinute(span.to))).max()
+    else plan.outlook.now
 }
 
 // Half a charge is better than none, but not if the whole chore can be done by hand or tomorrow.

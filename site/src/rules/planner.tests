@@ -3,7 +3,7 @@ import ./chore { Chore }
 import ./example
 import ./fixtures { at, hours, job, outlook_with }
 import ./sun { Sky }
-import ./units { Guests, Percent }
+import ./units { Guests, Minute, Percent }
 
 fn advise_on(outlook: Outlook, jobs: [Job]) -> Advice {
   advise(outlook, List.filled_by(jobs.size, id => Job { ..jobs[id], id }))

@@ -3,22 +3,36 @@
 import ./booking { Booking }
 import ./chore { Chore }
 import ./forecast { Outlook }
-import ./system { System }
-import ./units { Span, dusk }
+import ./units { Span, bedtime, dusk, next_dawn }
 
-pub spec fn load(system: System, bookings: [Booking], minute: Int) -> Int {
-  system.standby_watts + bookings.sum(booking => {
-    is_running = any span in booking.spans { span.from <= minute < span.to }
-    if is_running { booking.job.chore.watts } else { 0 }
-  })
+spec fn is_running(booking: Booking, minute: Int) -> Bool {
+  any span in booking.spans { span.from <= minute < span.to }
 }
 
-// What the forecast says that the battery holds as this minute begins.
+// The appliances, the always-on load and the lamps.
+pub spec fn load(outlook: Outlook, bookings: [Booking], minute: Int) -> Int {
+  system = outlook.system
+  are_lamps_on = 18 * 60 <= minute < (18 + system.lamp_hours) * 60
+  lamps = system.lamp_watts + outlook.guests * system.lamp_watts_per_guest
+  system.standby_watts
+    + (if are_lamps_on { lamps } else { 0 })
+    + bookings.sum(booking => if is_running(booking, minute) { booking.job.chore.watts } else { 0 })
+}
+
+// What the forecast says that the battery holds as this minute begins. After dusk all of the load
+// is taken off, even if that leaves less than nothing.
 pub spec fn charge(outlook: Outlook, bookings: [Booking], minute: Int) -> Int {
-  if minute <= outlook.now or minute > dusk { return outlook.charge }
-  surplus = outlook.sun[minute - 1] - load(outlook.system, bookings, minute - 1)
-  after = charge(outlook, bookings, minute - 1) + min(surplus, surplus * 9 / 10)
-  max(0, min(after, outlook.system.battery_watt_hours * 60))
+  if minute <= outlook.now { return outlook.charge }
+  (before, drawn) = (charge(outlook, bookings, minute - 1), load(outlook, bookings, minute - 1))
+  if minute > dusk { return before - drawn }
+  surplus = outlook.sun[minute - 1] - drawn
+  max(0, min(before + min(surplus, surplus * 9 / 10), outlook.system.battery_watt_hours * 60))
+}
+
+// What's left above the floor at 6:00, once the whole plan has run and the lamps have had their
+// hours.
+pub spec fn spare(outlook: Outlook, bookings: [Booking]) -> Int {
+  charge(outlook, bookings, next_dawn) - outlook.system.floor()
 }
 
 spec fn is_under_way(booking: Booking) -> Bool {
@@ -33,18 +47,22 @@ pub spec fn minutes_given(booking: Booking) -> Int {
   booking.spans.sum(span => span.to - span.from)
 }
 
-// Appliances that are on together never exceed the watt limit.
+// Appliances that are on together never exceed the watt limit. The lamps can take cycles that are
+// under way over it, and then nothing is offered for that minute.
 pub spec fn stays_within_limit(outlook: Outlook, bookings: [Booking]) -> Bool {
-  every minute in outlook.now..dusk {
-    load(outlook.system, bookings, minute) <= outlook.system.watt_limit
+  every minute in outlook.now..bedtime {
+    if minute < dusk
+        or any booking in bookings { is_offered(booking) and is_running(booking, minute) } {
+      load(outlook, bookings, minute) <= outlook.system.watt_limit
+    }
   }
 }
 
-// An optional chore is offered only if the whole plan leaves the night's reserve at dusk.
+// An optional chore is offered only if the whole plan leaves zero or more to spare.
 pub spec fn leaves_reserve(outlook: Outlook, bookings: [Booking]) -> Bool {
   every booking in bookings {
     if is_offered(booking) and booking.job.chore.kind is :extra | :can_wait {
-      charge(outlook, bookings, dusk) >= outlook.system.reserve(outlook.guests)
+      spare(outlook, bookings) >= 0
     }
   }
 }
@@ -65,8 +83,7 @@ pub spec fn could_be_by_hand(booking: Booking) -> Bool {
 // Chores that can be done by hand take nothing from the reserve. If it's out of reach anyway, they
 // use only sun that would have been spilled.
 pub spec fn spares_the_night(outlook: Outlook, bookings: [Booking]) -> Bool {
-  charge(outlook, bookings, dusk)
-    >= min(outlook.system.reserve(outlook.guests), charge(outlook, all_by_hand(bookings), dusk))
+  spare(outlook, bookings) >= min(0, spare(outlook, all_by_hand(bookings)))
 }
 
 // A cycle gets all of its time in one piece or none at all, and one that has started runs on.
@@ -74,8 +91,8 @@ pub spec fn keeps_cycles_whole(outlook: Outlook, bookings: [Booking]) -> Bool {
   every booking in bookings {
     if is_under_way(booking) {
       booking.spans.size == 1
-        and booking.spans[0].from == outlook.now
-        and booking.spans[0].to == min(dusk, outlook.now + booking.job.minutes)
+        and booking.spans[0].from == min(bedtime, outlook.now)
+        and booking.spans[0].to == min(bedtime, outlook.now + booking.job.minutes)
     } else if booking.job.chore.is_cycle and booking.spans.size > 0 {
       booking.spans.size == 1 and minutes_given(booking) == booking.job.minutes
     } else {
@@ -97,13 +114,23 @@ pub spec fn puts_water_first(bookings: [Booking]) -> Bool {
   }
 }
 
-// From the moment that any offered chore starts, the battery stays above its floor until dusk.
+// This minute is no later than now, than dusk, or than the end of some chore.
+pub spec fn is_busy(outlook: Outlook, bookings: [Booking], minute: Int) -> Bool {
+  minute <= max(dusk, outlook.now) or any booking in bookings {
+    any span in booking.spans { minute <= span.to }
+  }
+}
+
+// From the moment that any offered chore starts, the battery stays above its floor until dusk, and
+// until the last chore ends. That may be a cycle that's under way, which the floor would cut.
 pub spec fn spares_battery(outlook: Outlook, bookings: [Booking]) -> Bool {
   every booking in bookings {
     if is_offered(booking) {
       every span in booking.spans {
-        every minute in max(span.from, outlook.now)..=dusk {
-          charge(outlook, bookings, minute) > outlook.system.floor()
+        every minute in max(span.from, outlook.now)..24 * 60 {
+          if is_busy(outlook, bookings, minute) {
+            charge(outlook, bookings, minute) > outlook.system.floor()
+          }
         }
       }
     }

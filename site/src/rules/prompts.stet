@@ -2,7 +2,7 @@
 import ./booking { Booking }
 import ./plan { Plan }
 import ./promises
-import ./units { Minute, dusk }
+import ./units { ClockMinute, Minute, bedtime, dusk }
 
 pub fn to_switch_off(plan: Plan) -> List<Booking> {
   // Whatever is on with no place in the plan is prompted off.
@@ -11,7 +11,7 @@ pub fn to_switch_off(plan: Plan) -> List<Booking> {
   }
 
   // Nobody is told to stop a cycle that's under way.
-  claim if plan.outlook.now < dusk {
+  claim if plan.outlook.now < bedtime {
     every booking in result { not booking.job.chore.is_cycle or booking.job.minutes == 0 }
   }
 
@@ -25,7 +25,8 @@ pub fn to_keep_on(plan: Plan) -> List<Booking> {
 // This is empty while anything has to be switched off, so the order of the switches can't matter.
 pub fn to_switch_on(plan: Plan) -> List<Booking> {
   spec outlook = plan.outlook
-  spec already_on = plan.bookings.sum(booking => booking.job.watts_now())
+  spec already_on = outlook.system.base_watts(outlook.guests, outlook.now)
+    + plan.bookings.sum(booking => booking.job.watts_now())
   spec prompted = result.sum(booking => booking.job.chore.watts)
 
   // Unless something has to go off first, all that's planned for this minute is prompted.
@@ -35,14 +36,12 @@ pub fn to_switch_on(plan: Plan) -> List<Booking> {
     }
   }
 
-  // Obeying every prompt, on top of all that's already on, can't trip the inverter.
-  claim if result.size > 0 {
-    outlook.system.standby_watts + already_on + prompted <= outlook.system.watt_limit
-  }
+  // Obeying every prompt, on top of the lamps and all that's already on, can't trip the inverter.
+  claim if result.size > 0 { already_on + prompted <= outlook.system.watt_limit }
 
   // No prompt for an optional chore leaves the lodge in the dark.
   claim if result.any(booking => booking.job.chore.kind is :extra | :can_wait) {
-    promises.charge(outlook, plan.bookings, dusk) >= outlook.system.reserve(outlook.guests)
+    promises.spare(outlook, plan.bookings) >= 0
   }
 
   // No prompt for a guest extra comes while there's drinking water still to get.
@@ -50,13 +49,13 @@ pub fn to_switch_on(plan: Plan) -> List<Booking> {
     every water in plan.bookings { water.job.chore.kind != :water or water.job.minutes == 0 }
   }
 
-  // Each prompt is for time that the chore needs, and a cycle will end by dusk.
+  // Each prompt is for time that the chore needs, and a cycle will end within its hours.
   claim every booking in result {
     job = booking.job
     job.minutes > 0
-      and (not job.chore.is_cycle or outlook.now + job.minutes <= dusk)
+      and (not job.chore.is_cycle or outlook.now + job.minutes <= job.chore.window.to)
       and job.chore.window.covers(outlook.now)
-      and outlook.system.standby_watts + already_on + job.chore.watts <= outlook.system.watt_limit
+      and already_on + job.chore.watts <= outlook.system.watt_limit
   }
 
   // Nothing is prompted on while something that has had its time is still on.
@@ -64,17 +63,16 @@ pub fn to_switch_on(plan: Plan) -> List<Booking> {
     result.is_empty()
   }
 
-  // Nothing is prompted on after dusk.
-  claim if outlook.now == dusk { result.is_empty() }
+  // Nothing is prompted on from 22:00.
+  claim if outlook.now >= 22 * 60 { result.is_empty() }
 
   if not to_switch_off(plan).is_empty() { return [] }
   proof prompts_are_planned(plan.bookings, plan.outlook.now)
-  prove if outlook.now < dusk { plan.load(outlook.now) <= outlook.system.watt_limit }
   plan.bookings.filter(booking => not booking.job.is_on and booking.covers(plan.outlook.now))
 }
 
 // If all that's on is in the plan for now, then that and the prompts make up the plan's load.
-proof fn prompts_are_planned(bookings: [Booking], now: Minute) {
+proof fn prompts_are_planned(bookings: [Booking], now: ClockMinute) {
   require every booking in bookings { not booking.job.is_on or booking.covers(now) }
 
   spec prompted = bookings.filter(booking => not booking.job.is_on and booking.covers(now))

@@ -3,8 +3,7 @@ import ./booking { Booking, Job }
 import ./forecast { Outlook }
 import ./plan { Plan }
 import ./promises
-import ./system { System }
-import ./units { Energy, Minute, Span, dusk }
+import ./units { ClockMinute, Energy, Minute, Span, dusk }
 
 part proofs/search
 
@@ -19,41 +18,54 @@ pub type Obstacle = too_strong | water_first | no_time | crowded | low_battery |
 pub type Search {
   outlook: Outlook,
   job: Job,
-  earliest: Minute,
-  // The least that the battery may hold at dusk.
-  target: Energy,
+  earliest: ClockMinute,
+  // The battery has to stay above its floor until then, or until this job ends if that's later.
+  busy_until: ClockMinute,
+  // No chore can run after this, so the forecast stops there.
+  end: ClockMinute,
+  // The least that the battery may hold at the end. There's none if the job may use the reserve.
+  target: Energy?,
   // These have each minute since midnight, and take in the pieces that have been found so far.
   loads: List<Int>,
   charges: List<Energy>,
   pieces: List<Span> = [],
 }
-  claim @loads.size == dusk and @charges.size == dusk + 1
+  claim @loads.size == @end and @charges.size == @end + 1
 
-pub fn Search.new(plan: Plan, job: Job, not_before: Minute) -> Search {
+pub fn Search.new(plan: Plan, job: Job, not_before: ClockMinute) -> Search {
   claim result.is_fresh(plan, job)
   claim result.earliest == max(not_before, max(plan.outlook.now, job.chore.window.from))
 
   outlook = plan.outlook
-  charges = List.filled(outlook.now, outlook.charge) + plan.charges()
+  busy_until = forecast.busy_until(outlook, plan.bookings)
+  end = max(busy_until, job.chore.window.to)
+  charges = List.filled(outlook.now, outlook.charge) + plan.charges(end)
   Search {
     outlook,
     job,
     earliest: max(not_before, max(outlook.now, job.chore.window.from)),
-    target: target_for(job, outlook.reserve(), charges[dusk]),
-    loads: List.filled_by(dusk, minute => plan.load(minute)),
+    busy_until,
+    end,
+    target: target_for(job, outlook.needed_at(end), charges[end]),
+    loads: List.filled_by(end, minute => plan.load(minute)),
     charges,
   }
 }
 
-fn target_for(job: Job, reserve: Energy, charge_at_dusk: Energy) -> Energy {
-  if job.chore.kind.is_optional { return reserve }
+fn target_for(job: Job, needed: Energy, charge: Energy) -> Energy? {
+  if job.chore.kind.is_optional { return needed }
 
   // Even when the reserve is out of reach, there's no point in working by hand while sun is
   // spilled.
-  if job.chore.can_be_done_by_hand() { min(reserve, charge_at_dusk) } else { 0 }
+  if job.chore.can_be_done_by_hand() { min(needed, charge) } else { none }
 }
 
-// The best time to run the job from start to end.
+fn Search.misses_target(self, charge: Energy) -> Bool { @target is some(least) and charge < least }
+
+// When the job's hours end, or else the daylight.
+fn Search.daylight_end(self) -> Minute { min(dusk, @job.chore.window.to) }
+
+// The best time in daylight to run the job from start to end.
 pub fn Search.whole(self) -> Span? { @best(@starts(), @job.minutes) }
 
 // The last resort for water or a need, which tries every minute and not only the quarter hours.
@@ -99,8 +111,8 @@ pub fn squeeze_in(edit plan: Plan, index: Size) -> Bool {
 // saves trying each minute.
 fn Search.is_hopeless(self) -> Bool {
   system = @outlook.system
-  most = @charges[dusk] - @job.minutes * forecast.stored(@job.chore.watts)
-  (most < @target or most <= system.floor())
+  taken = @job.minutes * forecast.stored(@job.chore.watts)
+  (@misses_target(@charges[@end] - taken) or @charges[@busy_until] - taken <= system.floor())
     and @charges[@earliest + 1..].all(charge => charge < system.capacity())
 }
 
@@ -110,7 +122,7 @@ pub fn Search.obstacle(self) -> Obstacle {
   found.max_by(obstacle => Int(obstacle)) else :no_time
 }
 
-// As much of the job as fits in a few pieces, in order of time.
+// As much of the job as fits in a few pieces of daylight, in order of time.
 pub fn Search.in_pieces(edit self) -> List<Span> {
   for _ in 0..max_pieces {
     piece = @next_piece() else break
@@ -147,15 +159,15 @@ fn Search.handovers(self) -> List<Minute> {
 
 fn Search.claim_piece(edit self, piece: Span) {
   @pieces.push(piece)
-  for minute in piece.from..dusk {
+  for minute in piece.from..@end {
     if piece.covers(minute) { @loads[minute] += @job.chore.watts }
-    surplus = @outlook.sun[minute] - @loads[minute]
-    @charges[minute + 1] = forecast.step(@outlook.system, @charges[minute], surplus)
+    @charges[minute + 1] = @outlook.after(minute, @charges[minute], @loads[minute])
   }
 }
 
-// Times that would leave more at dusk than the job's usual ones, in the order to try them: any that
-// would make up the lamps' shortfall, with the fewest pieces first, and then the best of all.
+// Times that would leave more for the night than the job's usual ones, in the order to try them:
+// any that would make up the lamps' shortfall, with the fewest pieces first, and then the best of
+// all.
 pub fn Search.thriftier_than(self, usual: [Span], shortfall: Energy) -> List<List<Span>> {
   if @favorite() is some(start) {
     found = @thriftier_from([start], usual, shortfall)
@@ -172,7 +184,7 @@ fn Search.thriftier_from(
   usual: [Span],
   shortfall: Energy,
 ) -> List<List<Span>> {
-  as_usual = @charge_at_dusk(usual) else return []
+  as_usual = @charge_at_end(usual) else return []
   openings = @openings()
   ways = starts.flat_map(start => @ways(start, @job.minutes, max_pieces, openings))
   var found = List<List<Span>>(), best = List<Span>(), most = as_usual
@@ -192,9 +204,9 @@ fn Search.thriftier_from(
   found
 }
 
-// The way that leaves the most at dusk, and that charge.
+// The way that leaves the most for the night, and that charge.
 fn Search.thriftiest(self, ways: [List<Span>]) -> (Energy, List<Span>)? {
-  rated = ways.filter_map(way => (try @charge_at_dusk(way), way))
+  rated = ways.filter_map(way => (try @charge_at_end(way), way))
   most = try rated.map(((charge, _)) => charge).max()
   rated.filter(((charge, _)) => charge == most).min_by(((_, way)) => way.sum(span => @cost(span)))
 }
@@ -213,7 +225,7 @@ fn Search.ways(
   openings: [Minute],
 ) -> List<List<Span>> {
   var end = start
-  while end < min(start + minutes, @job.chore.window.to) and @has_room_at(end) { end += 1 }
+  while end < min(start + minutes, @daylight_end()) and @has_room_at(end) { end += 1 }
   first = Span { from: start, to: end }
   if first.minutes() == minutes { return [[first]] }
   shortest = if @job.is_on and start == @outlook.now { 1 } else { quarter }
@@ -234,18 +246,19 @@ fn Search.openings(self) -> List<Minute> {
 }
 
 // This is none if the battery would reach its floor.
-fn Search.charge_at_dusk(self, pieces: [Span]) -> Energy? {
-  (system, floor) = (@outlook.system, @outlook.system.floor())
+fn Search.charge_at_end(self, pieces: [Span]) -> Energy? {
+  (floor, busy_until) = (@outlook.system.floor(), max(@busy_until, pieces[pieces.size - 1].to))
   var charge = @charges[pieces[0].from]
+  if charge <= floor { return none }
   for index, piece in pieces {
-    for minute in piece.from..(pieces.get(index + 1)?.from else dusk) {
-      if charge <= floor { return none }
+    for minute in piece.from..(pieces.get(index + 1)?.from else @end) {
       load = @loads[minute] + if minute < piece.to { @job.chore.watts } else { 0 }
-      charge = forecast.step(system, charge, @outlook.sun[minute] - load)
+      charge = @outlook.after(minute, charge, load)
+      if charge <= floor and minute < busy_until { return none }
     }
   }
 
-  if charge > floor { charge } else { none }
+  charge
 }
 
 // If a span fits then so does a shorter one, so the longest can be found by halving.
@@ -263,7 +276,7 @@ fn Search.longest(self, starts: [Minute], shortest: Int, limit: Int) -> Span? {
 // An appliance that's on stays on, and one that was announced keeps its time, if that still works.
 fn Search.favorite(self) -> Minute? {
   wanted = if @job.is_on { @outlook.now } else { try @job.expected_at }
-  max(wanted, @earliest)
+  Minute.of(max(wanted, @earliest))
 }
 
 fn Search.starts(self) -> List<Minute> {
@@ -274,7 +287,7 @@ fn Search.starts(self) -> List<Minute> {
 }
 
 fn Search.spans(self, starts: [Minute], minutes: Int) -> List<Span> {
-  in_time = starts.filter(start => start + minutes <= @job.chore.window.to)
+  in_time = starts.filter(start => start + minutes <= @daylight_end())
   in_time.map(start => Span { from: start, to: start + minutes })
 }
 
@@ -308,36 +321,41 @@ fn Search.obstacle_to(self, span: Span) -> Obstacle? {
   if @pieces.any(piece => piece.from < span.to and span.from < piece.to) { return :crowded }
   if @loads[span.from..span.to].any(load => load + watts > system.watt_limit) { return :crowded }
 
+  busy_until = max(@busy_until, span.to)
   var charge = @charges[span.from], lowest = charge
-  for minute in span.from..dusk {
+  for minute in span.from..@end {
     invariant charge == @charge_with(span, minute)
-    invariant (lowest > system.floor())
-      == every past in span.from..=minute { @charge_with(span, past) > system.floor() }
+    invariant (lowest > system.floor()) == every past in span.from..=min(minute, busy_until) {
+      @charge_with(span, past) > system.floor()
+    }
 
     load = @loads[minute] + if minute < span.to { watts } else { 0 }
-    charge = forecast.step(system, charge, @outlook.sun[minute] - load)
-    lowest = min(lowest, charge)
+    charge = @outlook.after(minute, charge, load)
+    if minute < busy_until { lowest = min(lowest, charge) }
   }
 
-  if charge < @target { return :reserve }
+  if @misses_target(charge) { return :reserve }
   if lowest <= system.floor() { return :low_battery }
   none
 }
 
 // The charge as this minute begins, if the job runs during the span.
 spec fn Search.charge_with(self, span: Span, minute: Int) -> Int {
-  if minute <= span.from or minute > dusk { return @charges[span.from] }
+  if minute <= span.from or minute > @end { return @charges[span.from] }
+  before = @charge_with(span, minute - 1)
   load = @loads[minute - 1] + if minute <= span.to { @job.chore.watts } else { 0 }
+  if minute > dusk { return before - load }
   surplus = @outlook.sun[minute - 1] - load
-  after = @charge_with(span, minute - 1) + min(surplus, surplus * 9 / 10)
-  max(0, min(after, @outlook.system.battery_watt_hours * 60))
+  max(0, min(before + min(surplus, surplus * 9 / 10), @outlook.system.battery_watt_hours * 60))
 }
 
 spec fn Search.allows(self, span: Span) -> Bool {
   system = @outlook.system
   (every minute in span.from..span.to { @loads[minute] + @job.chore.watts <= system.watt_limit })
-    and @charge_with(span, dusk) >= @target
-    and every minute in span.from..=dusk { @charge_with(span, minute) > system.floor() }
+    and (if @target is some(least) { @charge_with(span, @end) >= least })
+    and every minute in span.from..=max(@busy_until, span.to) {
+      @charge_with(span, minute) > system.floor()
+    }
 }
 
 // It has the plan's own figures, and no pieces yet.
@@ -347,11 +365,11 @@ pub spec fn Search.is_fresh(self, plan: Plan, job: Job) -> Bool {
     and @job == job
     and @pieces.is_empty()
     and @earliest >= outlook.now
-    and @target == target_for(job, outlook.reserve(), @charges[dusk])
-    and (every minute in 0..dusk {
-      @loads[minute] == promises.load(outlook.system, bookings, minute)
-    })
-    and every minute in outlook.now..=dusk {
+    and @busy_until == forecast.busy_until(outlook, bookings)
+    and @end == max(@busy_until, job.chore.window.to)
+    and @target == target_for(job, outlook.needed_at(@end), @charges[@end])
+    and (every minute in 0..@end { @loads[minute] == promises.load(outlook, bookings, minute) })
+    and every minute in outlook.now..=@end {
       @charges[minute] == promises.charge(outlook, bookings, minute)
     }
 }

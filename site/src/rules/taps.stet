@@ -4,7 +4,7 @@ import ./booking { Job }
 import ./chore { Chore }
 import ./day { Day, drawn }
 import ./entry { Entry, Progress }
-import ./units { dusk }
+import ./units { bedtime }
 
 // How far a chore has got
 
@@ -161,8 +161,8 @@ pub spec fn are_among(entries: [Entry], others: [Entry]) -> Bool {
 
 // What a tap does to its own chore
 
-// A cycle counts for the guests who are there, and ends by dusk. It runs for the minutes that this
-// adds, and a second one for its fixed minutes too. Anything else has had nothing more as yet.
+// A cycle counts for the guests who are there, and ends by bedtime. It runs for the minutes that
+// this adds, and a second one for its fixed minutes too. Anything else has had nothing more as yet.
 pub spec fn is_started(was: Entry, entry: Entry, guests: Int, now: Int) -> Bool {
   run = entry.today.running else return false
   added = counted(entry, now) - counted(was, now)
@@ -173,7 +173,7 @@ pub spec fn is_started(was: Entry, entry: Entry, guests: Int, now: Int) -> Bool 
       counted(entry, now) == wanted(was.chore, guests)
         and added > 0
         and run.minutes == added + (if counted(was, now) > 0 { was.chore.minutes } else { 0 })
-        and now + run.minutes <= dusk
+        and now + run.minutes <= bedtime
     } else {
       added == 0
     }

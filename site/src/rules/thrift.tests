@@ -80,9 +80,9 @@ test "a long chore is split only to save the lamps, and then leaves nearly all t
   plan = planner.advise(lodging.outlook, jobs).plan
   (pieces, reserve) = (plan.bookings[index].spans.size, lodging.outlook.reserve())
   expect plan.bookings.all(booking => not booking.is_short()) and pieces <= 3
-  if in_one >= reserve { expect pieces == 1 and plan.charge_at_dusk() >= reserve }
-  if pieces > 1 { expect plan.charge_at_dusk() > in_one }
+  if in_one >= reserve { expect pieces == 1 and plan.night().charge >= reserve }
+  if pieces > 1 { expect plan.night().charge > in_one }
 
   // All that may be missed is the tenth that's lost by storing the sun first.
-  expect plan.charge_at_dusk() >= min(reserve, in_three - long.watts * long.minutes / 10)
+  expect plan.night().charge >= min(reserve, in_three - long.watts * long.minutes / 10)
 }

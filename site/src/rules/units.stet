@@ -1,15 +1,19 @@
 // Times and amounts. Everything is a whole number, so that no rounding can hide a broken rule.
 
-// Chores are guided from dawn until dusk, and the night takes up the rest of the 24 hours.
+// The sun is up from dawn until dusk, and the night takes up the rest of the 24 hours.
 pub const dawn = 6 * 60
 pub const dusk = 18 * 60
 pub const night_hours = 12
+pub const next_dawn = 24 * 60 + dawn
+
+// No chore's hours end later than this.
+pub const bedtime = 22 * 60
 
 // A time of day, in minutes since midnight.
 pub type ClockMinute = Int where 0 <= it < 24 * 60
 
-// One that a plan can use, since plans end at dusk.
-pub type Minute = Int where 0 <= it <= dusk
+// One that a chore's hours can use.
+pub type Minute = Int where 0 <= it <= bedtime
 
 pub type Watts = Int where 0 <= it <= 20_000, "Enter from 0 to 20,000 watts."
 pub type Percent = Int where 0 <= it <= 100, "Enter from 0 to 100."
@@ -28,7 +32,7 @@ pub data Span { from: Minute, to: Minute } where from <= to
 pub fn Span.minutes(self) -> Int { @to - @from }
 pub fn Span.covers(self, minute: Int) -> Bool { @from <= minute < @to }
 
-// Like a Span, but it may go on past dusk.
+// Like a Span, but it may go on past bedtime.
 pub data ClockSpan { from: ClockMinute, to: ClockMinute } where from <= to
 
 pub const daytime = Span { from: dawn, to: dusk }

@@ -5,7 +5,7 @@ import ../rules/booking { Booking, Job }
 import ../rules/chore { Chore }
 import ../rules/guide { Guide, Line }
 import ../rules/prompts
-import ../rules/units { Minute }
+import ../rules/units { ClockMinute }
 import ../state
 import ./chore_menu { ChoreMenu }
 import ./pictures { Emblem }
@@ -129,7 +129,7 @@ fn why_stop(line: Line) -> Text {
   }
 }
 
-view Running(line: Line, now: Minute) {
+view Running(line: Line, now: ClockMinute) {
   (chore, until) = (line.entry.chore, line.booking.spans[0].to)
   since = line.entry.today.running?.since else now
 

@@ -19,7 +19,7 @@ view UnderWay(guide: Guide) {
   day = guide.day
   guests = day.guests().with_noun("guest", "guests")
   has_clock_stopped = day.is_practice and guide.is_night()
-  is_warning_due = guide.is_night() and not guide.night().is_covered()
+  is_warning_due = guide.is_night() and not guide.night.is_covered()
   when = if has_clock_stopped { " at dusk" } else { "" }
 
   <Scene

@@ -3,13 +3,13 @@ import icons { Icon }
 import ../rules/guide { Guide }
 import ../rules/night { Night }
 import ./words
+import ../rules/units
 
 pub view Tonight(guide: Guide) {
-  if guide.evening is some(night) {
-    <FromNow night={night}/>
-  } else {
-    <FromDusk night={guide.at_dusk()}/>
-  }
+  // A practice day may stop at dusk.
+  is_evening = if guide.day.is_practice { guide.day.now > units.dusk } else { guide.is_night() }
+
+  if is_evening { <FromNow night={guide.night}/> } else { <FromDusk night={guide.night}/> }
 }
 
 view FromDusk(night: Night) {

@@ -54,7 +54,7 @@ pub view Updates(today: Guide) {
     </div>
     <div role="status">
       if @before is some(before) {
-        <Revision changes={differences(before, today)} night={today.night()}/>
+        <Revision changes={differences(before, today)} night={today.night}/>
       }
     </div>
   </section>
@@ -72,7 +72,9 @@ view Revision(changes: [Difference], night: Night) {
   <div class="revision">
     <header>
       <div>
-        if has_turned { <h3>{turn_of_night(night.is_covered(), night.minutes_wanted() == 0)}</h3> }
+        if has_turned {
+          <h3>{turn_of_night(night.is_covered(), night.minutes_wanted() == 0)}</h3>
+        }
         if not changes.is_empty() {
           <h3>"The plan has been revised."</h3>
         } else if not has_turned {

@@ -5,7 +5,7 @@ part of lodge
 proof fn prompts_are_for_entries(plan: Plan, count: Size, now: ClockMinute) {
   spec jobs = plan.bookings.map(booking => booking.job)
 
-  require plan.outlook.now == min(now, dusk) and count <= jobs.size
+  require plan.outlook.now == now and count <= jobs.size
   require second_cycles_wait(jobs, count, now)
 
   claim every booking in prompts.to_switch_on(plan) {

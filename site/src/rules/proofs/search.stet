@@ -41,7 +41,7 @@ proof fn allows_what_fits(search: Search, plan: Plan, index: Size, span: Span) {
 
   prove search.earliest <= span.from and span.to <= job.chore.window.to
   prove every minute in 0..dusk {
-    promises.load(plan.outlook.system, trial, minute)
+    promises.load(plan.outlook, trial, minute)
       == search.loads[minute] + if span.covers(minute) { job.chore.watts } else { 0 }
   }
 
@@ -60,7 +60,7 @@ proof fn allows_what_fits(search: Search, plan: Plan, index: Size, span: Span) {
   }
 
   by_hand_leaves_more(plan.outlook, plan.bookings, dusk)
-  prove search.charge_with(span, dusk) >= search.target
+  prove if search.target is some(least) { search.charge_with(span, search.end) >= least }
   takes_from_the_night(search, plan, span, dusk)
 }
 
@@ -85,13 +85,13 @@ proof fn by_hand_leaves_more(outlook: Outlook, bookings: [Booking], minute: Int)
 
   if minute > outlook.now {
     by_hand_leaves_more(outlook, bookings, minute - 1)
-    by_hand_draws_less(outlook.system, bookings, minute - 1)
+    by_hand_draws_less(outlook, bookings, minute - 1)
   }
 }
 
-proof fn by_hand_draws_less(system: System, bookings: [Booking], minute: Int) {
-  claim promises.load(system, promises.all_by_hand(bookings), minute)
-    <= promises.load(system, bookings, minute)
+proof fn by_hand_draws_less(outlook: Outlook, bookings: [Booking], minute: Int) {
+  claim promises.load(outlook, promises.all_by_hand(bookings), minute)
+    <= promises.load(outlook, bookings, minute)
 }
 
 // Each minute of the job leaves the battery lower by at least what its watts would have stored.
