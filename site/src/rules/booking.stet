@@ -1,6 +1,6 @@
 // What's left of a chore today, and the times that it's been given.
 import ./chore { Chore }
-import ./units { Minute, Span, dusk }
+import ./units { Minute, Span }
 
 pub data Job {
   id: Int,
@@ -29,8 +29,6 @@ pub fn Booking.watts_at(self, minute: Int) -> Int {
 }
 
 pub fn Booking.minutes(self) -> Int { @spans.sum(span => span.minutes()) }
-
-pub fn Booking.passes_dusk(self) -> Bool { @spans.any(span => span.to > dusk) }
 
 pub fn Booking.is_short(self) -> Bool { not @job.is_under_way() and @minutes() != @job.minutes }
 

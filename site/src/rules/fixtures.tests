@@ -22,6 +22,8 @@ pub fn at(hour: Int, minute: Int = 0) -> ClockMinute { hour * 60 + minute }
 
 pub fn hours(from: Int, to: Int) -> Span { Span { from: at(from), to: at(to) } }
 
+pub const until_ten = hours(6, 22)
+
 // In the example's system, these two can't be on together.
 pub const oven = Chore {
   name: "Oven",

@@ -1,4 +1,4 @@
-import ./fixtures { at, hours, job, outlook_with }
+import ./fixtures { at, hours, job, outlook_with, until_ten }
 
 test "the limit can be reached, but not passed, even for a minute" {
   var plan =
@@ -67,8 +67,6 @@ test "the forecast loses a tenth in charging, and stores nothing in a full batte
   expect plan.book(0, [hours(14, 15)])
   expect plan.night().charge == 1700 * 60
 }
-
-const until_ten = hours(6, 22)
 
 // The lamps take 50 W from 18:00.
 test "in the evening the lamps count toward the limit, until their hours are up" {

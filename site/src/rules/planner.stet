@@ -5,7 +5,7 @@ import ./forecast { Outlook }
 import ./plan { Plan }
 import ./promises
 import ./search { Obstacle, Search }
-import ./units { ClockMinute, Energy, Span }
+import ./units { ClockMinute, Energy, Span, bedtime, dusk }
 
 // `obstacles` has the id of each job that didn't get all of its time.
 pub data Advice { plan: Plan, obstacles: Map<Int, Obstacle> }
@@ -68,14 +68,16 @@ fn Advice.is_better_than(self, other: Advice) -> Bool {
   @shortfall() < other.shortfall()
 }
 
-// Times to try for a job that can pause and has all of its own. `ahead` has the jobs before it.
+// Times to try for a job that can pause and has all of its own in daylight. `ahead` has the jobs
+// before it.
 fn other_times(ahead: Plan, advice: Advice, index: Size) -> List<List<Span>> {
   usual = advice.plan.bookings[index]
-  if usual.job.chore.is_cycle or usual.spans.is_empty() or usual.is_short() { return [] }
+  if usual.job.chore.is_cycle or usual.spans.is_empty() { return [] }
+  if not is_all_by_dusk(usual.job, usual.spans) { return [] }
   Search(ahead, usual.job, ahead.outlook.now).thriftier_than(usual.spans, advice.shortfall())
 }
 
-// Gives each job its turn. One that has all of its time in `settled` keeps those times.
+// Gives each job its turn. One that has all of its time by dusk in `settled` keeps those times.
 fn share_out(take outlook: Outlook, jobs: [Job], settled: Plan) -> Advice {
   proved require outlook.system.standby_watts + jobs.sum(job => job.watts_now())
     <= outlook.system.watt_limit
@@ -105,7 +107,7 @@ fn share_out(take outlook: Outlook, jobs: [Job], settled: Plan) -> Advice {
     if job.minutes == 0 or job.is_under_way() { continue }
     spec before = plan.bookings
     prove if not job.chore.kind.is_optional { promises.ahead_of(before, index) == before }
-    if give_turn(edit plan, index, settled.bookings[index]) is some(obstacle) {
+    if give_turn(edit plan, index, settled.bookings[index].spans) is some(obstacle) {
       obstacles[job.id] = obstacle
     }
 
@@ -121,7 +123,7 @@ fn share_out(take outlook: Outlook, jobs: [Job], settled: Plan) -> Advice {
 }
 
 // Books as much of the job as it should have, and says what stops it from having all.
-fn give_turn(edit plan: Plan, index: Size, settled: Booking) -> Obstacle? {
+fn give_turn(edit plan: Plan, index: Size, settled: [Span]) -> Obstacle? {
   require index < plan.bookings.size
   spec before = old plan.bookings
   proved require plan.bookings[index].spans.is_empty() and plan.bookings[index].job.minutes > 0
@@ -133,18 +135,31 @@ fn give_turn(edit plan: Plan, index: Size, settled: Booking) -> Obstacle? {
   })
 
   claim (result is none) == (plan.bookings[index].minutes() == before[index].job.minutes)
-  claim if result is not none and not before[index].job.chore.kind.is_optional {
-    not promises.has_room(plan.outlook, before, index)
+  claim if not before[index].job.chore.kind.is_optional {
+    promises.takes_its_room(plan.outlook, before, index, plan.bookings[index])
   }
 
   job = copy plan.bookings[index].job
-  if settled.minutes() == job.minutes and plan.book(index, settled.spans) { return none }
-  (spans, obstacle) = propose(plan, job)
-  is_all = spans.sum(span => span.minutes()) == job.minutes
-  if is_all and plan.book(index, spans) { return none }
-  if not job.chore.kind.is_optional and search.squeeze_in(edit plan, index) { return none }
-  if is_all or (not spans.is_empty() and not plan.book(index, spans)) { return :crowded }
+  is_needed = not job.chore.kind.is_optional
+  if is_all_by_dusk(job, settled) and plan.book(index, settled) { return none }
+  (by_day, obstacle) = propose(plan, job)
+  if is_all_by_dusk(job, by_day) and plan.book(index, by_day) { return none }
+  if is_needed and search.squeeze_in(edit plan, index, dusk) { return none }
+
+  var wanted = Booking { job, spans: by_day }
+  if job.chore.window.to > dusk {
+    wanted.spans = with_evening(plan, job, by_day)
+    if wanted.minutes() == job.minutes and plan.book(index, wanted.spans) { return none }
+    if is_needed and search.squeeze_in(edit plan, index, bedtime) { return none }
+  }
+
+  if wanted.minutes() == job.minutes { return :crowded }
+  if not wanted.spans.is_empty() and not plan.book(index, wanted.spans) { return :crowded }
   obstacle else :crowded
+}
+
+fn is_all_by_dusk(job: Job, spans: [Span]) -> Bool {
+  spans.sum(span => span.minutes()) == job.minutes and spans.all(span => span.to <= dusk)
 }
 
 // The jobs' indexes, with the most important first.
@@ -180,7 +195,7 @@ table ranking(kind: Kind, can_be_done_by_hand: Bool, was_put_off: Bool) -> Int {
   :can_wait | _     | false => 7
 }
 
-// The times for a job, and what stops it from having more.
+// The times for a job in daylight, and what stops it from having more.
 fn propose(plan: Plan, job: Job) -> (List<Span>, Obstacle?) {
   if job.chore.watts > plan.outlook.system.spare_watts() { return ([], :too_strong) }
   if plan.outlook.now >= job.chore.window.to { return ([], :no_time) }
@@ -207,6 +222,24 @@ fn propose(plan: Plan, job: Job) -> (List<Span>, Obstacle?) {
   }
 
   if is_worth_doing_in_part(job) { (pieces, obstacle) } else { ([], obstacle) }
+}
+
+// Times in all of the job's hours, if they give it more than `by_day` does.
+fn with_evening(plan: Plan, job: Job, by_day: [Span]) -> List<Span> {
+  not_before = earliest_start(plan, job) else return by_day
+  at_least = if is_worth_doing_in_part(job) and not job.chore.is_cycle {
+    by_day.sum(span => span.minutes()) + 1
+  } else {
+    job.minutes
+  }
+
+  spans = Search(plan, job, not_before).soonest(at_least)
+  if spans.is_empty() { return by_day }
+
+  // What's on stays on, as by day, unless going off would get it all of its time.
+  is_sent_off =
+    job.is_on and by_day.first()?.from == plan.outlook.now and spans[0].from > plan.outlook.now
+  if is_sent_off and spans.sum(span => span.minutes()) < job.minutes { by_day } else { spans }
 }
 
 // This is none for an extra while some of the drinking water has no time in the plan.

@@ -171,12 +171,14 @@ pub spec fn given(bookings: [Booking], index: Size, span: Span) -> [Booking] {
   bookings.with_item_at(index, Booking { job: bookings[index].job, spans: [span] })
 }
 
-// There's a stretch, starting at any minute, in which the job could run from start to end.
-pub spec fn has_room(outlook: Outlook, bookings: [Booking], index: Size) -> Bool {
+// There's a stretch, starting at any minute, in which the job could run from start to end and be
+// over by `deadline`.
+pub spec fn has_room(outlook: Outlook, bookings: [Booking], index: Size, deadline: Int) -> Bool {
   require index < bookings.size
 
   any span: Span {
     span.to - span.from == bookings[index].job.minutes
+      and span.to <= deadline
       and are_kept(outlook, given(bookings, index, span))
   }
 }
@@ -214,13 +216,20 @@ pub spec fn ahead_of(bookings: [Booking], index: Size) -> [Booking] {
   })
 }
 
-// Water or a need gets all of its time, if there's room for it beside what goes before it.
+// Water or a need gets all of its time, if there's room for it beside what goes before it. It
+// goes past dusk only if there's no such room before then.
 pub spec fn is_served(outlook: Outlook, bookings: [Booking], index: Size) -> Bool {
   require index < bookings.size
 
-  booking = bookings[index]
+  (booking, ahead) = (bookings[index], ahead_of(bookings, index))
   booking.job.chore.kind is :extra | :can_wait
     or is_under_way(booking)
-    or minutes_given(booking) == booking.job.minutes
-    or not has_room(outlook, ahead_of(bookings, index), index)
+    or takes_its_room(outlook, ahead, index, booking)
+}
+
+pub spec fn takes_its_room(outlook: Outlook, ahead: [Booking], index: Size, booking: Booking) -> Bool {
+  require index < ahead.size
+
+  (minutes_given(booking) == booking.job.minutes or not has_room(outlook, ahead, index, bedtime))
+    and ((every span in booking.spans { span.to <= dusk }) or not has_room(outlook, ahead, index, dusk))
 }

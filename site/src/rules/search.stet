@@ -13,7 +13,7 @@ const quarter = 15
 const max_pieces = 3
 
 // Why a job can't have its time. Of several, the last one here is the one that's given.
-pub type Obstacle = too_strong | water_first | no_time | crowded | low_battery | reserve
+pub type Obstacle = too_strong | water_first | no_time | lamps | crowded | low_battery | reserve
 
 pub type Search {
   outlook: Outlook,
@@ -69,13 +69,14 @@ fn Search.daylight_end(self) -> Minute { min(dusk, @job.chore.window.to) }
 pub fn Search.whole(self) -> Span? { @best(@starts(), @job.minutes) }
 
 // The last resort for water or a need, which tries every minute and not only the quarter hours.
-pub fn squeeze_in(edit plan: Plan, index: Size) -> Bool {
+// The job has to be over by `deadline`.
+pub fn squeeze_in(edit plan: Plan, index: Size, deadline: Minute) -> Bool {
   require index < plan.bookings.size
   spec before = old plan.bookings
   proved require plan.bookings[index].spans.is_empty() and plan.bookings[index].job.minutes > 0
   proved require not plan.bookings[index].job.chore.kind.is_optional
 
-  claim result == promises.has_room(plan.outlook, before, index)
+  claim result == promises.has_room(plan.outlook, before, index, deadline)
   claim plan.outlook == old plan.outlook
   claim plan.bookings == before.with_item_at(index, Booking {
     job: before[index].job,
@@ -84,6 +85,7 @@ pub fn squeeze_in(edit plan: Plan, index: Size) -> Bool {
 
   claim if result {
     plan.bookings[index].minutes() == before[index].job.minutes
+      and every span in plan.bookings[index].spans { span.to <= deadline }
   } else {
     plan.bookings == before
   }
@@ -91,8 +93,8 @@ pub fn squeeze_in(edit plan: Plan, index: Size) -> Bool {
   job = copy plan.bookings[index].job
   search = Search(plan, job, plan.outlook.now)
   proof allows_all_that_fit(search, plan, index)
-  if search.is_hopeless() { return false }
-  for start in search.earliest..job.chore.window.to - job.minutes + 1 {
+  if search.is_hopeless(job.minutes) { return false }
+  for start in search.earliest..min(deadline, job.chore.window.to) - job.minutes + 1 {
     invariant plan.bookings == before and plan.outlook == old plan.outlook
     invariant every span: Span {
       if span.from < start and span.minutes() == job.minutes {
@@ -109,16 +111,17 @@ pub fn squeeze_in(edit plan: Plan, index: Size) -> Bool {
 
 // If no sun is spilled, then the job takes from the night whenever it runs. On a poor day, this
 // saves trying each minute.
-fn Search.is_hopeless(self) -> Bool {
+fn Search.is_hopeless(self, minutes: Int) -> Bool {
   system = @outlook.system
-  taken = @job.minutes * forecast.stored(@job.chore.watts)
+  taken = minutes * forecast.stored(@job.chore.watts)
   (@misses_target(@charges[@end] - taken) or @charges[@busy_until] - taken <= system.floor())
     and @charges[@earliest + 1..].all(charge => charge < system.capacity())
 }
 
-// Why there's no such time.
+// Why there's no such time in all of the job's hours.
 pub fn Search.obstacle(self) -> Obstacle {
-  found = @spans(@starts(), @job.minutes).filter_map(span => @obstacle_to(span))
+  end = @job.chore.window.to
+  found = spans(@starts(until: end), @job.minutes, end).filter_map(span => @obstacle_to(span))
   found.max_by(obstacle => Int(obstacle)) else :no_time
 }
 
@@ -163,6 +166,56 @@ fn Search.claim_piece(edit self, piece: Span) {
     if piece.covers(minute) { @loads[minute] += @job.chore.watts }
     @charges[minute + 1] = @outlook.after(minute, @charges[minute], @loads[minute])
   }
+}
+
+// As much of the job as fits in all of its hours, starting as early as that allows. This is empty
+// if that's less than `at_least` minutes.
+pub fn Search.soonest(self, at_least: Int) -> List<Span> {
+  if @is_hopeless(at_least) { return [] }
+  (gaps, max_count) = (@gaps(), if @job.chore.is_cycle { 1 } else { max_pieces })
+  var found = List<Span>(), minutes = at_least
+  for index, gap in gaps {
+    for start in gap.from..gap.to {
+      // A later start is taken only if it gives the job more time.
+      while minutes <= @job.minutes {
+        way = @fill(Span { from: start, to: gap.to }, gaps[index + 1..], minutes, max_count) else break
+        if @misses_target(@charge_at_end(way) else break) { break }
+        (found, minutes) = (way, minutes + 1)
+      }
+    }
+  }
+
+  // A scrap of time is worth a tap only if it finishes the job.
+  if minutes <= @job.minutes { found.retain(piece => piece.minutes() >= @shortest_from(piece.from)) }
+  if found.sum(piece => piece.minutes()) >= at_least { found } else { [] }
+}
+
+// The stretches of the job's hours in which the watt limit has room for it.
+fn Search.gaps(self) -> List<Span> {
+  var gaps = List<Span>(), from: Int = @earliest
+  for minute in @earliest..=@job.chore.window.to {
+    if minute < @job.chore.window.to and @has_room_at(minute) { continue }
+    if from < minute { gaps.push(Span { from, to: minute }) }
+    from = minute + 1
+  }
+
+  gaps
+}
+
+// Runs for that long from the start of `gap`, going on in the first of the later gaps that will do.
+fn Search.fill(self, gap: Span, later: [Span], minutes: Int, max_count: Int) -> List<Span>? {
+  if gap.minutes() >= minutes { return [Span { from: gap.from, to: gap.from + minutes }] }
+  if max_count == 1 or gap.minutes() < @shortest_from(gap.from) { return none }
+  for index, next in later {
+    rest = @fill(next, later[index + 1..], minutes - gap.minutes(), max_count - 1) else continue
+    return [gap] + rest
+  }
+
+  none
+}
+
+fn Search.shortest_from(self, start: Minute) -> Int {
+  if @job.is_on and start == @outlook.now { 1 } else { quarter }
 }
 
 // Times that would leave more for the night than the job's usual ones, in the order to try them:
@@ -228,8 +281,7 @@ fn Search.ways(
   while end < min(start + minutes, @daylight_end()) and @has_room_at(end) { end += 1 }
   first = Span { from: start, to: end }
   if first.minutes() == minutes { return [[first]] }
-  shortest = if @job.is_on and start == @outlook.now { 1 } else { quarter }
-  if max_count == 1 or first.minutes() < shortest { return [] }
+  if max_count == 1 or first.minutes() < @shortest_from(start) { return [] }
   rests = openings
     .filter(next => next > end)
     .flat_map(next => @ways(next, minutes - first.minutes(), max_count - 1, openings))
@@ -279,20 +331,21 @@ fn Search.favorite(self) -> Minute? {
   Minute.of(max(wanted, @earliest))
 }
 
-fn Search.starts(self) -> List<Minute> {
+fn Search.starts(self, until: Minute = dusk) -> List<Minute> {
+  if @earliest >= until { return [] }
   var starts: List<Minute> = [@earliest]
   if @favorite() is some(start) { starts.push_unique(start) }
-  for start in (@earliest / quarter + 1) * quarter..dusk by quarter { starts.push_unique(start) }
+  for start in (@earliest / quarter + 1) * quarter..until by quarter { starts.push_unique(start) }
   starts
 }
 
-fn Search.spans(self, starts: [Minute], minutes: Int) -> List<Span> {
-  in_time = starts.filter(start => start + minutes <= @daylight_end())
+fn spans(starts: [Minute], minutes: Int, deadline: Minute) -> List<Span> {
+  in_time = starts.filter(start => start + minutes <= deadline)
   in_time.map(start => Span { from: start, to: start + minutes })
 }
 
 fn Search.best(self, starts: [Minute], minutes: Int) -> Span? {
-  ranked = @spans(starts, minutes).map(span => (@favorite() != span.from, @cost(span), span))
+  ranked = spans(starts, minutes, @daylight_end()).map(span => (@favorite() != span.from, @cost(span), span))
   best = try ranked
     .sorted_by(entry => (entry.0, entry.1))
     .first_where(entry => @obstacle_to(entry.2) is none)
@@ -319,7 +372,10 @@ fn Search.obstacle_to(self, span: Span) -> Obstacle? {
 
   (system, watts) = (@outlook.system, @job.chore.watts)
   if @pieces.any(piece => piece.from < span.to and span.from < piece.to) { return :crowded }
-  if @loads[span.from..span.to].any(load => load + watts > system.watt_limit) { return :crowded }
+  if @loads[span.from..span.to].any(load => load + watts > system.watt_limit) {
+    with_lamps = system.base_watts(@outlook.guests, max(dusk, span.from)) + watts
+    return if span.to > dusk and with_lamps > system.watt_limit { :lamps } else { :crowded }
+  }
 
   busy_until = max(@busy_until, span.to)
   var charge = @charges[span.from], lowest = charge

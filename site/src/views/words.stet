@@ -23,6 +23,7 @@ pub table reason(obstacle: Obstacle) -> Str {
   :too_strong  => "It draws more than the system can give."
   :water_first => "Drinking water comes first."
   :no_time     => "There isn’t enough time left for it."
+  :lamps       => "With the lamps on, it would be over the watt limit."
   :crowded     => "Other chores fill the watt limit."
   :low_battery => "The battery would run too low."
   :reserve     => "The battery is being saved for tonight."

@@ -16,7 +16,7 @@ proof fn allows_all_that_fit(search: Search, plan: Plan, index: Size) {
       search.earliest <= span.from
         and span.to <= job.chore.window.to
         and search.allows(span)
-        and not search.is_hopeless()
+        and not search.is_hopeless(job.minutes)
     }
   } by {
     allows_what_fits(search, plan, index, span)
@@ -37,7 +37,7 @@ proof fn allows_what_fits(search: Search, plan: Plan, index: Size, span: Span) {
 
   claim search.earliest <= span.from and span.to <= job.chore.window.to
   claim search.allows(span)
-  claim not search.is_hopeless()
+  claim not search.is_hopeless(job.minutes)
 
   prove search.earliest <= span.from and span.to <= job.chore.window.to
   prove every minute in 0..dusk {

@@ -1,0 +1,120 @@
+// Plans for chores whose hours go past dusk.
+import random
+import ./booking { Job }
+import ./chore { Kind }
+import ./fixtures { at, hours, job, outlook_with, until_ten }
+import ./forecast { Outlook }
+import ./planner { Advice }
+import ./units { Span, dusk }
+
+fn advise_at(now: Int, watt_hours: Int, jobs: [Job], sun: Int = 0) -> Advice {
+  outlook = Outlook { ..outlook_with(watt_hours, watts: sun), now }
+  planner.advise(outlook, List.filled_by(jobs.size, id => Job { ..jobs[id], id }))
+}
+
+fn times(advice: Advice) -> List<List<(Int, Int)>> {
+  advice.plan.bookings.map(booking => booking.spans.map(span => (Int(span.from), Int(span.to))))
+}
+
+fn busy(window: Span) -> Job {
+  job(:water, 900, window.minutes(), is_cycle: true, window: window)
+}
+
+test "a chore that fits in daylight stays there, even in pieces or between the quarter hours" {
+  kind = each(Kind.need, Kind.can_wait)
+  pausable = job(kind, 200, 120, window: hours(15, 22))
+  expect times(advise_at(at(15), 2000, [busy(hours(16, 17)), pausable], sun: 900))[1]
+    == [(at(15), at(16)), (at(17), at(18))]
+
+  cycle = job(kind, 200, 53, is_cycle: true, window: until_ten)
+  until_seven_past = busy(Span { from: at(17), to: at(17, minute: 7) })
+  expect times(advise_at(at(17), 2000, [until_seven_past, cycle]))[1] == [(1027, at(18))]
+}
+
+test "a chore that doesn't fit in daylight starts as early as it may, and crosses dusk" {
+  late = job(Kind.all[each(0..4)], 100, 61, is_cycle: each(true, false), window: until_ten)
+  expect times(advise_at(at(17), 2000, [late])) == [[(at(17), at(18, minute: 1))]]
+}
+
+test "one that can pause uses the daylight that's left, and a cycle waits for room" {
+  first = busy(Span { from: at(17, minute: 30), to: at(18, minute: 7) })
+  for (is_cycle, expected) in [
+    (false, [(1020, 1050), (1087, 1117)].list()),
+    (true, [(1087, 1147)].list()),
+  ] {
+    late = job(:need, 200, 60, is_cycle: is_cycle, window: until_ten)
+    expect times(advise_at(at(17), 2000, [first, late]))[1] == expected
+  }
+}
+
+// At 19:00 the night needs 450 Wh.
+test "in the evening an extra gets what can be spared, but not for less than a quarter of an hour" {
+  phones = job(:extra, 60, 120, window: until_ten)
+  expect times(advise_at(at(19), 465, [phones])) == [[(at(19), at(19, minute: 15))]]
+  expect times(advise_at(at(19), 464, [phones])) == [[]]
+  expect times(advise_at(at(19), 464, [Job { ..phones, is_on: true }])) == [[(at(19), 1154)]]
+}
+
+test "a chore that's short of energy isn't put off until the evening" {
+  advice = advise_at(at(8), 600, [job(:extra, 100, 180, window: until_ten)])
+  expect times(advice) == [[(at(8), at(9))]] and advice.obstacles.get(0) == :reserve
+}
+
+test "each obstacle is named in the evening too" {
+  jobs = [
+    job(:need, 951, 10, window: until_ten),
+    job(:need, 10, 181, is_cycle: true, window: until_ten),
+    job(:need, 900, 60, is_cycle: true, window: until_ten),
+    job(:can_wait, 900, 60, window: until_ten),
+  ]
+  expect advise_at(at(19), 1000, jobs).obstacles.values()
+    == [:lamps, :no_time, :low_battery, :reserve]
+}
+
+fn any_job(edit rng: random.Rng) -> Job {
+  job(
+    Kind.all[rng.below(4)],
+    50 + 100 * rng.below(10),
+    10 + rng.below(100),
+    is_cycle: rng.chance(0.5),
+    by_hand: if rng.chance(0.3) { "By hand" } else { "" },
+    window: hours(15 + rng.below(4), 19 + rng.below(4)),
+  )
+}
+
+// The plan's proved check is the model here. The last job can wait, so it has the last turn, and
+// taking it out leaves the plan that it was fitted to.
+test "a chore goes past dusk only if it has to, and no earlier minute would do" (seed: u32) {
+  set_time_limit(120s)
+  var rng = random.new(seed)
+  var jobs = List<Job>(), last = any_job(edit rng)
+  for _ in 0..rng.below(4) { jobs.push(any_job(edit rng)) }
+  last.chore.kind = :can_wait
+  now = at(15) + rng.below(300)
+  var plan = advise_at(now, 500 + rng.below(1501), jobs + [last], sun: rng.below(900)).plan
+  spans = copy plan.bookings[jobs.size].spans
+  if not spans.is_empty() and spans.all(span => span.to <= dusk) { return }
+
+  for from in now..=last.chore.window.to - last.minutes {
+    if spans.is_empty() or from < spans[0].from or from + last.minutes <= dusk {
+      expect not plan.book(jobs.size, [Span { from, to: from + last.minutes }])
+    }
+  }
+}
+
+test "longer hours change nothing for chores that all fit in daylight" (seed: u32) {
+  var rng = random.new(seed)
+  var jobs = List<Job>()
+  for _ in 0..3 { jobs.push(any_job(edit rng)) }
+  var by_day = copy jobs
+  for edit one in by_day {
+    one.chore.window = Span { from: one.chore.window.from - 180, to: dusk }
+  }
+
+  for edit one in jobs { one.chore.window.from -= 180 }
+  (watt_hours, sun) = (1000 + rng.below(1001), rng.below(900))
+  usual = advise_at(at(12), watt_hours, by_day, sun: sun)
+  if usual.obstacles.is_empty() and usual.plan.night().is_covered() {
+    expect times(advise_at(at(12), watt_hours, jobs, sun: sun)) == times(usual)
+  }
+}
