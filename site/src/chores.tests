@@ -33,6 +33,22 @@ test "a chore that's added is saved, and gets its place in the plan" {
   expect tab.texts(css("[aria-label=pot][aria-pressed=true]")).size == 1
 }
 
+test "a chore's hours may end as late as 22:00, though a new one's end at dusk, as the sun's do" {
+  tab = open_at_dawn()
+  tab.click("Chores")
+  tab.click("Add a chore")
+  expect [tab.value("From hour"), tab.value("Until hour")] == ["6", "18"]
+  expect tab.attribute("Until hour", "max") == "22"
+  fill(tab, "Supper", "600", "45")
+  tab.type("Until hour", "22")
+  tab.type("From hour", "21")
+  tab.click("Save")
+  tab.reload()
+  expect rows(tab)[5] == "21:00–21:45"
+  tab.click("Power")
+  expect tab.attribute("Until hour", "max") == "18"
+}
+
 test "a form that's half filled says what's missing, and saves nothing" {
   tab = open_at_dawn()
   tab.click("Chores")

@@ -167,6 +167,10 @@ pub fn Guide.percent_now(self) -> Int { @plan.outlook.system.percent_of(@charge_
 
 pub fn Guide.is_night(self) -> Bool { @day.now >= dusk }
 
+pub fn Guide.has_more_to_run(self) -> Bool {
+  @plan.bookings.any(booking => not booking.spans.is_empty())
+}
+
 pub fn Guide.is_water_ready(self) -> Bool {
   @plan.bookings.all(booking => booking.job.chore.kind != :water or booking.job.minutes == 0)
 }

@@ -90,7 +90,7 @@ pub view ChoreForm(entry: Entry?, on.close) {
           "The system has only {words.watts(state.current.system.spare_watts())} to give, so this will never be prompted."
         </p>
       }
-      <HoursField label="May run" hours={edit @hours}/>
+      <HoursField label="May run" hours={edit @hours} until={units.bedtime}/>
       <label>
         <input type="checkbox" role="switch" checked={edit @is_cycle}/>
         "It’s a cycle that can’t be interrupted"

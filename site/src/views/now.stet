@@ -39,15 +39,15 @@ pub view Now(guide: Guide) {
 }
 
 fn rest(guide: Guide) -> Text {
+  if guide.has_more_to_run() {
+    return "No switch to touch until {words.time(prompts.next_change(guide.plan))}."
+  }
+
   if guide.is_night() {
-    return "The sun has gone, so the battery is for the lamps now."
+    "The sun has gone, so the battery is for the lamps now."
+  } else {
+    "Nothing more to switch on today."
   }
-
-  if guide.plan.bookings.all(booking => booking.spans.is_empty()) {
-    return "Nothing more to switch on today."
-  }
-
-  "No switch to touch until {words.time(prompts.next_change(guide.plan))}."
 }
 
 view Prompt(chore: Chore, title: Str, detail: Str, children: view()) {

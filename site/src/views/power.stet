@@ -74,6 +74,7 @@ view Panels(saved: System) {
     <HoursField
       label="The sun clears the ridges"
       hours={edit @sunlit}
+      until={units.dusk}
       on.change={save(System { ..saved, sunlit: hours_field.span_of(@sunlit) })}
     />
   </section>

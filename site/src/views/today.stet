@@ -60,7 +60,7 @@ view EndDay(guide: Guide) {
 
   <button
     class="last"
-    class.primary={guide.is_night()}
+    class.primary={guide.is_night() and not guide.has_more_to_run()}
     disabled={is_any_on}
     on.click={state.change("ending the day", lodge => lodge.end_day())}
   >

@@ -8,7 +8,7 @@
 .tonight > div { flex: 1 1 13rem }
 .tonight h2 { font-size: 1.2rem; color: var(--tone) }
 p { margin: 0; font-size: .875rem }
-dl { display: flex; gap: 1.5rem; margin: 0 0 0 2.8rem }
+dl { display: flex; flex-wrap: wrap; gap: .4rem 1.5rem; margin: 0 0 0 2.8rem }
 dl div { display: block }
 dt { font-size: .75rem; color: var(--muted-foreground) }
 dd { margin: 0; font-size: 1.35rem; font-weight: 650; line-height: 1.1 }

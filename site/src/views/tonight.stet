@@ -24,6 +24,7 @@ view FromDusk(night: Night) {
     <dl>
       <div><dt>"At dusk"</dt><dd>"{night.percent()}%"</dd></div>
       <div><dt>"Reserve"</dt><dd>"{night.percent_needed()}%"</dd></div>
+      <SetAside night={night}/>
     </dl>
   </Verdict>
 }
@@ -48,8 +49,15 @@ view FromNow(night: Night) {
         <dt>"Still needed"</dt>
         <dd>"{night.percent_needed()}% "<small>{words.energy(night.needed())}</small></dd>
       </div>
+      <SetAside night={night}/>
     </dl>
   </Verdict>
+}
+
+view SetAside(night: Night) {
+  if night.set_aside == 0 { return }
+
+  <div><dt>"Set aside for chores"</dt><dd>{words.energy(night.set_aside)}</dd></div>
 }
 
 view Verdict(is_covered: Bool, explanation: Str, children: view(), are_hours_up: Bool = false) {

@@ -1,0 +1,88 @@
+// Chores after dusk. Each day has the example's system, whose lamps take 90 W for 6 guests.
+import json
+import test_tabs { BrowserTab, css, wait }
+import ./browsing { check, load, open_in, prompts, rows, tonight }
+import ./rules/chore { Chore }
+import ./rules/example
+import ./rules/fixtures { at, hours }
+import ./rules/lodge { Lodge }
+
+with test_tabs
+
+// A test's clock starts at 6:00 there.
+const zone = "America/Sao_Paulo"
+
+// `minute` is the time of day.
+data Visit { tab: BrowserTab, minute: Int }
+
+fn open_at(minute: Int, chores: [Chore]) -> Visit {
+  var visit = Visit { tab: open_in(zone), minute: at(6) }
+  visit.tab.store(:unsent, "lodge", json.encode(Lodge(example.solar, chores)))
+  visit.return_at(minute)
+  visit
+}
+
+fn start_at(
+  minute: Int,
+  chores: [Chore],
+  battery: Int,
+  sky: Str = "Clear",
+  guests: Int = 6,
+) -> Visit {
+  visit = open_at(minute, chores)
+  check(visit.tab, sky, battery, guests)
+  visit.tab.click("Start the day")
+  visit
+}
+
+// Closing the page meanwhile saves drawing every minute.
+fn Visit.return_at(edit self, minute: Int) {
+  @tab.close()
+  wait(1m * (minute - @minute))
+  (@tab, @minute) = (open_in(zone), minute)
+}
+
+const rice = Chore {
+  name: "Supper’s rice",
+  kind: :need,
+  watts: 600,
+  minutes: 45,
+  is_cycle: true,
+  window: hours(19, 20),
+  by_hand: "Cook it on the stove.",
+}
+
+const washing = example.chores[7]
+
+test "supper's rice is set aside from the morning on, and the energy to spare stays the same" {
+  var visit = start_at(at(10), [washing, rice], 35, sky: "Overcast")
+  expect rows(visit.tab) == ["19:00–19:45", "Put off"]
+  expect tonight(visit.tab)[1..] == ["6 h of light, with 225 Wh to spare.", "60%", "42%", "450 Wh"]
+  expect visit.tab.is_visible("Set aside for chores")
+
+  visit.return_at(at(18))
+  expect tonight(visit.tab)[1] == "6 h of light to come, with 225 Wh to spare."
+  expect prompts(visit.tab) == ["No switch to touch until 19:00."]
+  visit.return_at(at(19))
+  visit.tab.click("Switch on Supper’s rice")
+  visit.return_at(at(19, minute: 20))
+  expect tonight(visit.tab)[1] == "4 h 40 min of light to come, with 225 Wh to spare."
+  expect tonight(visit.tab)[4] == "250 Wh" and load(visit.tab) == "710 of 1,000 W"
+
+  visit.return_at(at(19, minute: 45))
+  visit.tab.click("Supper’s rice is off")
+  visit.return_at(at(22))
+  expect tonight(visit.tab)[1] == "2 h of light to come, with 225 Wh to spare."
+  expect not visit.tab.is_visible("Set aside for chores")
+}
+
+test "without the rice, the washing is offered" {
+  tab = start_at(at(10), [washing], 35, sky: "Overcast").tab
+  expect tab.count(css(".bar")) == 1 and rows(tab) != ["Put off"]
+}
+
+test "with less in the battery, the rice is done by hand" {
+  tab = start_at(at(10), [washing, rice], 25, sky: "Overcast").tab
+  expect rows(tab) == ["By hand", "Put off"]
+  expect tonight(tab)[1..] == ["6 h of light, with 315 Wh to spare.", "50%", "42%"]
+}
