@@ -1,7 +1,7 @@
 // Chores after dusk. Each day has the example's system, whose lamps take 90 W for 6 guests.
 import json
 import test_tabs { BrowserTab, css, wait }
-import ./browsing { check, load, open_in, prompts, rows, tonight }
+import ./browsing { check, listed, load, open_in, prompts, rows, tonight }
 import ./rules/chore { Chore }
 import ./rules/example
 import ./rules/fixtures { at, hours }
@@ -85,4 +85,71 @@ test "with less in the battery, the rice is done by hand" {
   tab = start_at(at(10), [washing, rice], 25, sky: "Overcast").tab
   expect rows(tab) == ["By hand", "Put off"]
   expect tonight(tab)[1..] == ["6 h of light, with 315 Wh to spare.", "50%", "42%"]
+}
+
+const kettle = Chore { ..rice, name: "Kettle", watts: 900, minutes: 30, window: hours(17, 22) }
+
+fn enter(tab: BrowserTab, field: Str, number: Int) {
+  tab.type(field, "{number}")
+  tab.press("tab")
+}
+
+// The warnings that are above Now.
+fn warnings(tab: BrowserTab) -> List<Text> { tab.texts(css(".alert:has(~ .now)")) }
+
+test "a kettle that the lamps would take over the limit is done by hand" {
+  tab = start_at(at(17, minute: 45), [kettle], 90).tab
+  expect listed(tab, "By hand today") == [
+    "Cook it on the stove.",
+    "In place of Kettle. With the lamps on, it would be over the watt limit.",
+  ]
+  expect warnings(tab).is_empty()
+}
+
+// It's 17:50, and two more guests have just come.
+fn boil_for_late_guests(chore: Chore) -> Visit {
+  var visit = start_at(at(17, minute: 45), [chore], 90, guests: 4)
+  expect prompts(visit.tab)[1].starts_with("900 W until 18:15.")
+  visit.tab.click("Switch on Kettle")
+  expect warnings(visit.tab).is_empty()
+  visit.return_at(at(17, minute: 50))
+  enter(visit.tab, "Guests", 6)
+  visit
+}
+
+test "a cycle that late guests take over the limit runs on, with a warning" {
+  tab = boil_for_late_guests(kettle).tab
+  wait(5s)
+  for minute in at(17, minute: 50)..at(18, minute: 15) {
+    when = if minute < at(18) { "At 18:00 the lamps will make" } else { "The lamps make" }
+    expect warnings(tab) == ["{when} 10 W too many for the watt limit, so leave some of them off."]
+    expect prompts(tab) == ["No switch to touch until 18:15."]
+    if minute == at(18, minute: 5) {
+      expect load(tab) == "1,010 of 1,000 W"
+      tab.reload()
+      expect load(tab) == "1,010 of 1,000 W"
+    }
+
+    wait(1m)
+  }
+
+  wait(5s)
+  expect prompts(tab)[0] == "Switch off: Kettle" and warnings(tab).is_empty()
+}
+
+test "a kettle that can pause is prompted off instead" {
+  tab = boil_for_late_guests(Chore { ..kettle, is_cycle: false }).tab
+  expect warnings(tab).is_empty()
+  expect prompts(tab)
+    == ["Switch off: Kettle", "With the lamps on, it would be over the watt limit."]
+}
+
+test "more lamps aren't refused for taking what's on over the limit" {
+  var visit = boil_for_late_guests(kettle)
+  visit.return_at(at(18, minute: 5))
+  visit.tab.click("Power")
+  enter(visit.tab, "House lamps (W)", 100)
+  visit.tab.click("Today")
+  expect load(visit.tab) == "1,050 of 1,000 W"
+  expect warnings(visit.tab)[0].starts_with("The lamps make 50 W too many")
 }

@@ -61,6 +61,20 @@ pub fn Plan.charges(self, end: ClockMinute) -> List<Energy> {
 
 pub fn Plan.night(self) -> Night { forecast.night(@outlook, @bookings) }
 
+// How many watts too many the lamps and the running cycles are now, or will be at dusk.
+pub fn Plan.overload(self) -> Int {
+  spec limit = @outlook.system.watt_limit
+
+  claim result == max(0, promises.fixed_load(@outlook, @bookings, max(dusk, @outlook.now)) - limit)
+
+  // No minute of the plan is over the limit by more than the family is told.
+  claim every minute in @outlook.now..bedtime {
+    promises.load(@outlook, @bookings, minute) <= limit + result
+  }
+
+  max(0, @load(max(dusk, @outlook.now)) - @outlook.system.watt_limit)
+}
+
 // The lamps burn for as long as they would if all that can be done by hand were.
 pub proof fn keeps_the_light(plan: Plan, by_hand: Night) {
   spec powered = plan.night()

@@ -47,6 +47,13 @@ pub spec fn minutes_given(booking: Booking) -> Int {
   booking.spans.sum(span => span.to - span.from)
 }
 
+// The load that no prompt can change: all but the offers.
+pub spec fn fixed_load(outlook: Outlook, bookings: [Booking], minute: Int) -> Int {
+  load(outlook, [], minute) + bookings.sum(booking => {
+    if is_under_way(booking) and is_running(booking, minute) { booking.job.chore.watts } else { 0 }
+  })
+}
+
 // Appliances that are on together never exceed the watt limit. The lamps can take cycles that are
 // under way over it, and then nothing is offered for that minute.
 pub spec fn stays_within_limit(outlook: Outlook, bookings: [Booking]) -> Bool {

@@ -34,6 +34,7 @@ view UnderWay(guide: Guide) {
       if not day.is_practice and state.clock.minute < day.now {
         <ClockNotice device={state.clock.minute} day={day.now}/>
       }
+      <Overload watts={guide.plan.overload()} is_night={guide.is_night()}/>
       if is_warning_due { <Tonight guide={guide}/> }
       <Now guide={guide}/>
       <Agenda guide={guide}/>
@@ -52,6 +53,16 @@ view UnderWay(guide: Guide) {
 view ClockNotice(device: Int, day: Int) {
   <p class="alert warning" role="alert">
     "This device’s clock is behind: it says {words.time(device)}, but the latest tap was at {words.time(day)}. The day waits there until it catches up, so prompts will come late."
+  </p>
+}
+
+view Overload(watts: Int, is_night: Bool) {
+  if watts == 0 { return }
+
+  when = if is_night { "The lamps make" } else { "At 18:00 the lamps will make" }
+
+  <p class="alert warning" role="alert">
+    "{when} {words.watts(watts)} too many for the watt limit, so leave some of them off."
   </p>
 }
 
