@@ -153,3 +153,33 @@ test "more lamps aren't refused for taking what's on over the limit" {
   expect load(visit.tab) == "1,050 of 1,000 W"
   expect warnings(visit.tab)[0].starts_with("The lamps make 50 W too many")
 }
+
+fn points(tab: BrowserTab, shape: Str) -> Text { tab.attribute(css(shape), "points") else "" }
+
+// The rice stands on 110 W of lamps and standby. By 20:00 they've all taken 670 Wh from 2,175 Wh.
+test "the chart goes on to the latest hour of any chore, and marks dusk" {
+  tab = start_at(at(10), [washing, rice], 35, sky: "Overcast").tab
+  expect tab.texts(css(".hour")).last() == "20:00" and tab.texts(css(".dusk")) == ["Dusk"]
+  expect points(tab, ".load.kind-need") == "1140,0 1140,0 1140,-710 1185,-710 1185,0 1200,0 1200,0"
+  expect points(tab, ".charge-edge").ends_with(" 1200,-418")
+  expect tab.texts(css("div.lane small"))[1] == "35% → 41%"
+  for (part, style) in [
+    (".dusk", "left: 85.71"), (".bar", "left: 92.85"), (".battery .mark", "right: 14.28"),
+  ] {
+    expect tab.attribute(css(part), "style")?.contains(style) == true
+  }
+}
+
+test "a practice day goes on to the latest hour of any chore, and stops there" {
+  tab = open_at(at(6), [rice]).tab
+  for step in ["Try a practice day", "Skip to 19:00", "Switch on Supper’s rice", "Skip to 19:45"] {
+    tab.click(step)
+  }
+
+  expect tab.texts(css(".scene h2")) == ["19:45"] and load(tab) == "710 of 1,000 W"
+  expect tonight(tab)[1].starts_with("4 h 15 min of light to come")
+  for step in ["Supper’s rice is off", "Skip to 20:00"] { tab.click(step) }
+  expect tab.texts(css(".scene :is(h2, p)"))
+    == ["Lamps on", "Clear · 6 guests · battery about 81% at 20:00"]
+  expect tab.texts(css(".practice button")) == ["End practice"]
+}

@@ -8,7 +8,7 @@ import ./plan { Plan }
 import ./promises
 import ./search { Obstacle }
 import ./taps
-import ./units { Energy, Span, bedtime, dusk }
+import ./units { Energy, Minute, Span, bedtime, dusk }
 
 pub type Outcome =
   | powered
@@ -155,17 +155,26 @@ fn fallback(booking: Booking, obstacle: Obstacle) -> Outcome {
 
 pub fn Guide.charge_now(self) -> Energy { @charges[@day.now - @day.began] }
 
-// The whole night, from the charge that's forecast for dusk or was estimated then.
-pub fn Guide.at_dusk(self) -> Night {
-  (outlook, charge) = (@plan.outlook, @charges[dusk - @day.began])
-  Night { system: outlook.system, guests: outlook.guests, now: dusk, charge }
+// The chart and a practice day go on to the latest hour of any chore, and at least to dusk.
+pub fn Guide.ends_at(self) -> Minute {
+  max(dusk, @lines.map(line => line.entry.chore.window.to).max() else dusk)
 }
 
-pub fn Guide.has_reserve(self) -> Bool { @at_dusk().is_covered() }
+// The estimate or the forecast for a minute of the chart. The forecast may lack more than there is.
+pub fn Guide.charge_at(self, minute: Int) -> Energy { max(0, @charges[minute - @day.began]) }
+
+// The battery against the night's needs at that minute of the evening, or when the day began if
+// that was later.
+pub fn Guide.night_at(self, minute: Minute) -> Night {
+  now = max(minute, @day.began)
+  Night { system: @night.system, guests: @night.guests, now, charge: @charge_at(now) }
+}
 
 pub fn Guide.percent_now(self) -> Int { @plan.outlook.system.percent_of(@charge_now()) }
 
 pub fn Guide.is_night(self) -> Bool { @day.now >= dusk }
+
+pub fn Guide.is_practice_over(self) -> Bool { @day.is_practice and @day.now >= @ends_at() }
 
 pub fn Guide.has_more_to_run(self) -> Bool {
   @plan.bookings.any(booking => not booking.spans.is_empty())

@@ -1,13 +1,17 @@
 // A practice day, whose clock is moved by hand. None of this touches a real day.
-import ./guide
+import ./guide { Guide }
 import ./lodge { Lodge }
 import ./prompts
+import ./units { Minute }
+
+// The next switch, or else the day's end.
+pub fn next_stop(today: Guide) -> Minute { min(prompts.next_change(today.plan), today.ends_at()) }
 
 // Moves the clock on by that many minutes, but not past the next switch.
 pub fn move_on(edit lodge: Lodge, minutes: Size) -> Bool {
   today = guide.of(lodge) else return false
-  if not today.day.is_practice or today.is_night() { return false }
-  lodge.advance_to(min(today.day.now + minutes, prompts.next_change(today.plan)))
+  if not today.day.is_practice or today.is_practice_over() { return false }
+  lodge.advance_to(min(today.day.now + minutes, next_stop(today)))
   true
 }
 

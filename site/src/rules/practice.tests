@@ -68,7 +68,7 @@ fn expect_sound_prompts(lodge: Lodge) {
   to_start = prompts.to_switch_on(today.plan)
   for booking in to_start.reversed() {
     expect obeyed.switch_on(booking.job.id)
-    if booking.job.chore.kind.is_optional { expect today.has_reserve() }
+    if booking.job.chore.kind.is_optional { expect today.night.is_covered() }
     if booking.job.chore.kind == :extra {
       water = lodge.entries.filter(entry => entry.chore.kind == :water)
       expect water.all(entry => entry.today.minutes_done >= entry.chore.minutes_for(guests))

@@ -2,7 +2,7 @@
 import ./booking { Booking }
 import ./plan { Plan }
 import ./promises
-import ./units { ClockMinute, Minute, bedtime, dusk }
+import ./units { ClockMinute, Minute, bedtime }
 
 pub fn to_switch_off(plan: Plan) -> List<Booking> {
   // Whatever is on with no place in the plan is prompted off.
@@ -97,8 +97,8 @@ pub fn upcoming(plan: Plan) -> List<Start> {
   later.sorted_by(start => start.span.from)
 }
 
-// The next time at which a switch has to be touched.
+// The next time at which a switch has to be touched, or else bedtime.
 pub fn next_change(plan: Plan) -> Minute {
   edges = plan.bookings.flat_map(booking => booking.spans.flat_map(span => [span.from, span.to]))
-  edges.filter(minute => minute > plan.outlook.now).min() else dusk
+  edges.filter(minute => minute > plan.outlook.now).min() else bedtime
 }

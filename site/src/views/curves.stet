@@ -18,13 +18,14 @@ pub fn sunlight(guide: Guide) -> List<Point> {
   })
 }
 
-// The load of standby and the chores up to this kind, so that the kinds can be stacked.
+// The load of standby, the lamps and the chores up to this kind, so that the kinds can be stacked.
 pub fn load(guide: Guide, up_to: Kind) -> List<Point> {
   lines = guide.lines.filter(line => Int(line.entry.chore.kind) <= Int(up_to))
+  (system, end) = (guide.plan.outlook.system, guide.ends_at())
   var corners = List<Point>(), level = 0
-  for minute in dawn..dusk {
+  for minute in dawn..end {
     chores = lines.sum(line => watts_at(line, minute))
-    watts = if chores == 0 { 0 } else { chores + guide.plan.outlook.system.standby_watts }
+    watts = if chores == 0 { 0 } else { chores + guide.day.base_watts(system, minute) }
     if watts != level {
       corners.extend([Point { minute, value: level }, Point { minute, value: watts }])
     }
@@ -32,7 +33,7 @@ pub fn load(guide: Guide, up_to: Kind) -> List<Point> {
     level = watts
   }
 
-  corners.push(Point { minute: dusk, value: level })
+  corners.push(Point { minute: end, value: level })
   corners
 }
 
@@ -43,11 +44,11 @@ fn watts_at(line: Line, minute: Int) -> Int {
 
 // This is in tenths of a percent, which keeps the line smooth.
 pub fn battery(guide: Guide) -> List<Point> {
-  (began, system) = (guide.day.began, guide.plan.outlook.system)
-  from = max(dawn, began)
-  List.filled_by(dusk - from + 1, i => Point {
+  (from, end) = (max(dawn, guide.day.began), guide.ends_at())
+  if from > end { return [] }
+  List.filled_by(end - from + 1, i => Point {
     minute: from + i,
-    value: system.percent_of(guide.charges[from + i - began] * 10),
+    value: guide.plan.outlook.system.percent_of(guide.charge_at(from + i) * 10),
   })
 }
 
@@ -61,7 +62,7 @@ pub fn area(points: [Point]) -> Text {
   "{first.minute},0 {outline(points)} {last.minute},0"
 }
 
-// How far across the chart a minute is, in percent.
-pub fn across(minute: Int) -> F64 {
-  F64(minute.clamp(dawn, dusk) - dawn) * 100.0 / F64(dusk - dawn)
+// How far a minute is from dawn to `end`, in percent.
+pub fn across(minute: Int, end: Int) -> F64 {
+  F64(minute.clamp(dawn, end) - dawn) * 100.0 / F64(end - dawn)
 }

@@ -2,8 +2,7 @@
 import icons { Icon }
 import ../rules/guide { Guide }
 import ../rules/practice
-import ../rules/prompts
-import ../rules/units { dusk }
+import ../rules/units { bedtime }
 import ../state
 import ./words
 
@@ -29,13 +28,13 @@ pub view PracticeBar(guide: Guide) {
   }
 
   fn skip_ahead() {
-    state.change("moving the clock", lodge => practice.move_on(edit lodge, dusk))
+    state.change("moving the clock", lodge => practice.move_on(edit lodge, bedtime))
   }
 
   <section class="practice" aria-label="Practice day">
     <p><b>"Practice day, {words.time(guide.day.now)}"</b></p>
     <div>
-      if not guide.is_night() {
+      if not guide.is_practice_over() {
         <button on.click={toggle_play()}>
           if @is_playing {
             <Icon name={icons.pause}/>"Pause"
@@ -44,7 +43,7 @@ pub view PracticeBar(guide: Guide) {
           }
         </button>
         <button disabled={@is_playing} on.click={skip_ahead()}>
-          <Icon name={icons.skip_forward}/>"Skip to {words.time(prompts.next_change(guide.plan))}"
+          <Icon name={icons.skip_forward}/>"Skip to {words.time(practice.next_stop(guide))}"
         </button>
       }
       <button on.click={state.change("ending the practice", lodge => lodge.end_day())}>

@@ -21,7 +21,7 @@ pub view Scene(sky: Sky, minute: Int, title: Str, subtitle: Str) {
     <span class="stars"></span>
     <span
       class="sun"
-      style.left="{34.0 + curves.across(minute) * 0.6}%"
+      style.left="{34.0 + curves.across(minute, dusk) * 0.6}%"
       style.top="{66 - sun.height(minute) / 20}%"
     ></span>
     <svg viewBox="0 0 1200 180" preserveAspectRatio="xMaxYMax slice" aria-hidden="true">

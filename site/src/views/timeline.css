@@ -1,10 +1,12 @@
-.timeline { --captions: 12rem; --emblem-size: 1.9rem; position: relative; margin-inline-end: .9rem; padding-top: 1.5rem }
+.timeline { --captions: 12rem; --emblem-size: 1.9rem; position: relative; margin-inline-end: .9rem; padding-top: 2.4rem }
 ul { margin: .6rem 0 0; padding: 0; list-style: none }
 
 /* The hours and the line for now lie across all of the lanes. */
-.lanes { position: absolute; inset: 0 0 0 var(--captions); pointer-events: none }
+.lanes { position: absolute; inset: .9rem 0 0 var(--captions); pointer-events: none }
 .hour { position: absolute; inset-block: 0; translate: -50%; font-size: .75rem; color: var(--muted-foreground) }
 .hour::after { content: ""; position: absolute; inset: 1.3rem auto 0 50%; border-left: 1px solid var(--border) }
+.dusk { position: absolute; inset: 1.3rem 0 0; background: color-mix(in oklab, var(--water) 9%, transparent) }
+.dusk span { position: absolute; top: -2.2rem; left: 0; translate: -50%; font-size: .75rem; font-weight: 600 }
 .now { position: absolute; z-index: 1; inset-block: 1.3rem 0; border-left: 2px solid var(--primary); translate: -1px }
 .track .now { display: none; inset-block: 0 }
 .lanes .now::before { content: ""; position: absolute; top: -3px; left: -5px; width: 8px; height: 8px; border-radius: 50%; background: var(--primary) }

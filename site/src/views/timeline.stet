@@ -1,4 +1,4 @@
-// The day from dawn to dusk: the sun and the load, the battery, and a row for each chore.
+// The day from dawn to its last hour: the sun and the load, the battery, and a row for each chore.
 import ../rules/chore { Kind }
 import ../rules/guide { Guide, Line }
 import ../rules/units { dawn, dusk }
@@ -7,27 +7,30 @@ import ./pictures { Emblem }
 import ./words
 
 pub view Timeline(guide: Guide) {
+  (now, end) = (guide.day.now, guide.ends_at())
+
   <section class="timeline" aria-label="The whole day">
     <div class="lanes" aria-hidden="true">
-      for minute in dawn..=dusk by 120 {
-        <span class="hour" style.left="{across(minute)}%">{words.time(minute)}</span>
+      <span class="dusk" style.left="{across(dusk, end)}%"><span>"Dusk"</span></span>
+      for minute in dawn..=end by 120 {
+        <span class="hour" style.left="{across(minute, end)}%">{words.time(minute)}</span>
       }
-      <NowLine now={guide.day.now}/>
+      <NowLine now={now} end={end}/>
     </div>
     <PowerChart guide={guide}/>
     <BatteryChart guide={guide}/>
     <ul>
-      for line in guide.lines { <ChoreRow line={line} now={guide.day.now}/> }
+      for line in guide.lines { <ChoreRow line={line} now={now} end={end}/> }
     </ul>
   </section>
 }
 
-view NowLine(now: Int) {
-  if dawn < now < dusk { <span class="now" style.left="{across(now)}%"></span> }
+view NowLine(now: Int, end: Int) {
+  if dawn < now < end { <span class="now" style.left="{across(now, end)}%"></span> }
 }
 
 view PowerChart(guide: Guide) {
-  top = curves.top_watts(guide)
+  (top, end) = (curves.top_watts(guide), guide.ends_at())
   outlook = guide.plan.outlook
   limit = outlook.system.watt_limit
 
@@ -37,7 +40,7 @@ view PowerChart(guide: Guide) {
     </p>
     <div class="track power">
       <svg
-        viewBox="{dawn} {-top} {dusk - dawn} {top}"
+        viewBox="{dawn} {-top} {end - dawn} {top}"
         preserveAspectRatio="none"
         role="img"
         aria-label="The chores’ load under the sun’s curve"
@@ -51,23 +54,27 @@ view PowerChart(guide: Guide) {
       <span class="mark" style.bottom="{F64(limit) * 100.0 / F64(top)}%">
         <span>"Limit {words.watts(limit)}"</span>
       </span>
-      <NowLine now={guide.day.now}/>
+      <NowLine now={guide.day.now} end={end}/>
     </div>
   </div>
 }
 
 view BatteryChart(guide: Guide) {
-  points = curves.battery(guide)
-  first = guide.plan.outlook.system.percent_of(guide.charges[0])
-  reserve = min(100, guide.at_dusk().percent_needed())
+  (points, end, outlook) = (curves.battery(guide), guide.ends_at(), guide.plan.outlook)
+  first = outlook.system.percent_of(guide.charges[0])
+  reserve = min(100, outlook.system.percent_needed(outlook.reserve()))
 
   <div class="lane">
     <p class="caption">
-      <b>"Battery"</b><small>"{first}% → {guide.at_dusk().percent()}%"</small>
+      <b>"Battery"</b>
+      <small>
+        "{first}%"
+        if not points.is_empty() { " → {guide.night_at(end).percent()}%" }
+      </small>
     </p>
     <div class="track battery">
       <svg
-        viewBox="{dawn} -1000 {dusk - dawn} 1000"
+        viewBox="{dawn} -1000 {end - dawn} 1000"
         preserveAspectRatio="none"
         role="img"
         aria-label="The battery’s level through the day"
@@ -75,16 +82,17 @@ view BatteryChart(guide: Guide) {
         <polygon class="charge" points={curves.area(points)}/>
         <polyline class="charge-edge" points={curves.outline(points)}/>
       </svg>
-      // The label keeps to the side of the mark that the battery's line isn't on.
-      <span class="mark" class.below={guide.has_reserve()} style.bottom="{reserve}%">
+      // The mark stops at dusk, when the lamps begin to use the reserve. Its label keeps to the side
+      // that the battery's line isn't on.
+      <span class="mark" class.below={guide.night_at(dusk).is_covered()} style.bottom="{reserve}%" style.right="{100.0 - across(dusk, end)}%">
         <span>"Night’s reserve"</span>
       </span>
-      <NowLine now={guide.day.now}/>
+      <NowLine now={guide.day.now} end={end}/>
     </div>
   </div>
 }
 
-view ChoreRow(line: Line, now: Int) {
+view ChoreRow(line: Line, now: Int, end: Int) {
   chore = line.entry.chore
 
   <li class="lane kind-{chore.kind.name}">
@@ -93,19 +101,19 @@ view ChoreRow(line: Line, now: Int) {
     </p>
     <div class="track" class.unpowered={line.outcome is :by_hand(_)} aria-hidden="true">
       for i, stint in line.past key i {
-        <Bar from={stint.span.from} to={stint.span.to} is_past={true}/>
+        <Bar from={stint.span.from} to={stint.span.to} end={end} is_past={true}/>
       }
-      for i, span in line.ahead key i { <Bar from={span.from} to={span.to} is_past={false}/> }
-      <NowLine now={now}/>
+      for i, span in line.ahead key i { <Bar from={span.from} to={span.to} end={end} is_past={false}/> }
+      <NowLine now={now} end={end}/>
     </div>
   </li>
 }
 
-view Bar(from: Int, to: Int, is_past: Bool) {
+view Bar(from: Int, to: Int, end: Int, is_past: Bool) {
   <span
     class="bar"
     class.past={is_past}
-    style.left="{across(from)}%"
-    style.width="{across(to) - across(from)}%"
+    style.left="{across(from, end)}%"
+    style.width="{across(to, end) - across(from, end)}%"
   ></span>
 }

@@ -10,6 +10,7 @@ import ./timeline { Timeline }
 import ./tonight { Tonight }
 import ./updates { Updates }
 import ./words
+import ../rules/units
 
 pub view Today() {
   if state.today is some(today) { <UnderWay guide={today}/> } else { <MorningCheck/> }
@@ -18,9 +19,10 @@ pub view Today() {
 view UnderWay(guide: Guide) {
   day = guide.day
   guests = day.guests().with_noun("guest", "guests")
-  has_clock_stopped = day.is_practice and guide.is_night()
+  has_clock_stopped = guide.is_practice_over()
   is_warning_due = guide.is_night() and not guide.night.is_covered()
-  when = if has_clock_stopped { " at dusk" } else { "" }
+  stop: Text = if day.now == units.dusk { "dusk" } else { words.time(day.now) }
+  when: Text = if has_clock_stopped { " at {stop}" } else { "" }
 
   <Scene
     sky={day.sky()}
