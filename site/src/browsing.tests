@@ -11,7 +11,8 @@ pub fn open_in(zone: Str) -> BrowserTab {
 
 pub fn open_at_dawn() -> BrowserTab { open_in("America/Sao_Paulo") }
 
-pub fn open_at_night() -> BrowserTab { open_in("Pacific/Guadalcanal") }
+// It's 22:00 there.
+pub fn open_at_night() -> BrowserTab { open_in("Pacific/Tongatapu") }
 
 pub fn check(tab: BrowserTab, sky: Str, battery: Int, guests: Int) {
   tab.click(sky)

@@ -1,7 +1,7 @@
 // Chores after dusk. Each day has the example's system, whose lamps take 90 W for 6 guests.
 import json
 import test_tabs { BrowserTab, css, wait }
-import ./browsing { check, listed, load, open_in, prompts, rows, tonight }
+import ./browsing { check, listed, load, open_in, prompts, revision, rows, tonight }
 import ./rules/chore { Chore }
 import ./rules/example
 import ./rules/fixtures { at, hours }
@@ -182,4 +182,77 @@ test "a practice day goes on to the latest hour of any chore, and stops there" {
   expect tab.texts(css(".scene :is(h2, p)"))
     == ["Lamps on", "Clear · 6 guests · battery about 81% at 20:00"]
   expect tab.texts(css(".practice button")) == ["End practice"]
+}
+
+// The example's pump, purifier and phones are started at 19:00, and it's now 20:00.
+fn charge_phones_after_water() -> Visit {
+  chores = [0, 1, 5].map(index => Chore { ..example.chores[index], window: hours(6, 22) })
+  var visit = start_at(at(19), chores, 70)
+  expect rows(visit.tab) == ["19:00–20:00", "19:00–20:00", "20:00–22:00"]
+  expect tonight(visit.tab)[1..]
+    == ["5 h of light to come, with 540 Wh to spare.", "70% 2,520 Wh", "39% 1,390 Wh", "590 Wh"]
+  for name in ["Spring pump", "UV purifier"] { visit.tab.click("Switch on {name}") }
+  expect load(visit.tab) == "540 of 1,000 W"
+
+  visit.return_at(at(20))
+  for step in ["Spring pump is off", "UV purifier is off", "Switch on Guests’ phones"] {
+    visit.tab.click(step)
+  }
+
+  visit
+}
+
+test "in a day that starts after dusk, a low reading has the phones give way" {
+  var visit = charge_phones_after_water()
+  visit.return_at(at(20, minute: 30))
+  enter(visit.tab, "Battery reading", 34)
+  expect prompts(visit.tab)
+    == ["Switch off: Guests’ phones", "The battery is being saved for tonight."]
+  expect tonight(visit.tab)[1] == "Only 3 h 29 min of the remaining 3 h 30 min. Have candles ready."
+}
+
+test "the phones go off at 22:00, and a low reading then brings a warning above Now" {
+  var visit = charge_phones_after_water()
+  visit.return_at(at(22))
+  tab = visit.tab
+  tab.resize(390, 800)
+  expect prompts(tab) == ["Switch off: Guests’ phones", "It has run for long enough."]
+  tab.click("Guests’ phones is off")
+  enter(tab, "Battery reading", 27)
+  expect tonight(tab)[1] == "Only 1 h 1 min of the remaining 2 h. Have candles ready."
+  expect revision(tab) == ["The lamps will now run short."]
+  expect tab.bounding_box(css(".tonight")).y < tab.bounding_box(css("section.now")).y
+}
+
+const heater = Chore {
+  name: "Heater",
+  kind: :need,
+  watts: 300,
+  minutes: 60,
+  is_cycle: true,
+  window: hours(18, 22),
+}
+
+test "a need with no way by hand may use the reserve in the evening" {
+  tab = start_at(at(19), [heater], 45).tab
+  expect prompts(tab)[0] == "Switch on: Heater"
+  expect tonight(tab)[1] == "Only 4 h 13 min of the remaining 5 h. Have candles ready."
+}
+
+test "one with a way by hand may not" {
+  tab = start_at(at(19), [Chore { ..heater, by_hand: "Light the stove." }], 45).tab
+  expect rows(tab) == ["By hand"]
+  expect tonight(tab)[..2]
+    == ["Tonight’s lamps are covered", "5 h of light to come, with 230 Wh to spare."]
+}
+
+test "and neither may take the battery to its floor" {
+  tab = start_at(at(19), [heater], 30).tab
+  expect listed(tab, "Has to wait") == ["Heater", "Not today. The battery would run too low."]
+}
+
+test "a day can start after the chart has ended" {
+  tab = start_at(at(19), [washing], 70).tab
+  expect tonight(tab)[1] == "5 h of light to come, with 1,130 Wh to spare."
+  expect points(tab, ".charge-edge") == "" and tab.texts(css("div.lane small"))[1] == "70%"
 }

@@ -3,7 +3,7 @@ import ./browsing { open_at_dawn, open_at_night, prompts, rows, start_at_seven, 
 
 with test_tabs
 
-test "after dusk there's only practice, whose clock moves by hand" {
+test "from 22:00 there's only practice, whose clock moves by hand" {
   tab = open_at_night()
   expect not tab.is_visible("Start the day") and rows(tab)[0] == "8:45–9:45"
   tab.click("Try a practice day")

@@ -11,7 +11,7 @@ import ./promises
 import ./prompts
 import ./system { System }
 import ./taps
-import ./units { ClockMinute, Guests, Minute, Span, bedtime }
+import ./units { ClockMinute, Guests, Span, bedtime }
 
 part proofs/lodge
 
@@ -210,15 +210,19 @@ spec fn second_cycles_wait(jobs: [Job], count: Size, now: Int) -> Bool {
 
 // The day
 
-// This is refused while anything is left on, since the new day's prompts could overload the system.
+// This is refused from 22:00, and while anything is left on, since the new day's prompts could
+// overload the system.
 pub fn Lodge.begin_day(
   edit self,
   date: Date,
-  now: Minute,
+  now: ClockMinute,
   morning: Morning,
   is_practice: Bool = false,
 ) -> ignorable Bool {
-  claim result == (old @day is none and every entry in old @entries { entry.today.running is none })
+  claim result
+    == (now < 22 * 60
+      and old @day is none
+      and every entry in old @entries { entry.today.running is none })
   claim if result {
     @day == Day { date, is_practice, began: now, now, morning } and every entry in @entries {
       entry.today.running is none and entry.today.minutes_done == 0
@@ -227,7 +231,7 @@ pub fn Lodge.begin_day(
     self == old self
   }
 
-  if @day is not none or @entries.any(entry => entry.is_on()) { return false }
+  if now >= bedtime or @day is not none or @entries.any(entry => entry.is_on()) { return false }
   @day = Day { date, is_practice, began: now, now, morning }
   @replan()
   true

@@ -2,7 +2,7 @@ import random
 import ./example
 import ./fixtures { at, dryer, hours, oven }
 import ./sun { Sky }
-import ./units { Percent, dusk }
+import ./units { Minute, Percent, dusk }
 
 const friday = Date { year: 2027, month: 1, day: 8 }
 const saturday = Date { year: 2027, month: 1, day: 9 }
@@ -270,6 +270,13 @@ test "what had to wait is remembered on the next day, unless it was practice" {
   expect lodge.day?.now == at(6) and lodge.finish(washing)
   lodge.close_day()
   expect lodge.entries[washing].was_put_off and lodge.entries[washing].today == Progress {}
+}
+
+test "a day can start until 22:00, and not from then" {
+  var lodge = Lodge(example.solar, example.chores)
+  morning = Morning { sky: :clear, battery: 50, guests: 2 }
+  expect not lodge.begin_day(friday, at(22), morning)
+  expect lodge.begin_day(friday, at(21, minute: 59), morning)
 }
 
 test "a clock that's set back doesn't move the day back" {

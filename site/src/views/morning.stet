@@ -4,7 +4,7 @@ import ../rules/day { Morning }
 import ../rules/entry { Entry }
 import ../rules/guide { Guide }
 import ../rules/lodge { Lodge }
-import ../rules/units { dawn, dusk }
+import ../rules/units { bedtime, dawn }
 import ../state { WallClock }
 import ./conditions { BatterySlider, GuestCounter, SkyPicker }
 import ./pictures { Emblem }
@@ -16,10 +16,10 @@ import ./words
 // This outlasts the view, so that it isn't lost by a look at another tab.
 pub var morning = Morning { sky: :clear, battery: 45, guests: 6 }
 
-// This supposes that all is off. After dusk, it looks ahead to the next dawn.
+// This supposes that all is off. From bedtime, it looks ahead to the next dawn.
 fn preview(take lodge: Lodge, clock: WallClock, check: Morning) -> Guide {
   for entry in lodge.really_on() { _ = lodge.clear_left_on(entry.id) }
-  lodge.begin_day(clock.date, if clock.minute >= dusk { dawn } else { clock.minute }, check)
+  lodge.begin_day(clock.date, if clock.minute >= bedtime { dawn } else { clock.minute }, check)
   guide.of(lodge) else panic("the day has just begun")
 }
 
@@ -94,15 +94,15 @@ view LeftOn(entries: [Entry]) {
 
 view Begin(minute: Int, is_held: Bool) {
   <div class="begin">
-    if minute < dusk {
+    if minute < bedtime {
       <button class="primary" disabled={is_held} on.click={begin()}>"Start the day"</button>
     }
-    <button class.primary={minute >= dusk} disabled={is_held} on.click={begin_practice()}>
+    <button class.primary={minute >= bedtime} disabled={is_held} on.click={begin_practice()}>
       "Try a practice day"
     </button>
   </div>
   <p>
-    if minute >= dusk {
+    if minute >= bedtime {
       "The sun has gone, so this is how a day from dawn would go. A real one can start in the morning."
     } else {
       "This plan runs from {words.time(minute)}, with every appliance off. A practice day starts at dawn, and you move its clock."
