@@ -1,5 +1,10 @@
 // Steps that the page tests share.
+import json
 import test_tabs { BrowserTab, css, open_blank_tab, wait }
+import ./rules/chore { Chore }
+import ./rules/example
+import ./rules/lodge { Lodge }
+import ./rules/units { Span, dusk }
 
 // A test's clock starts at 9:00 UTC, so the time zone picks the time of day.
 pub fn open_in(zone: Str) -> BrowserTab {
@@ -13,6 +18,16 @@ pub fn open_at_dawn() -> BrowserTab { open_in("America/Sao_Paulo") }
 
 // It's 22:00 there.
 pub fn open_at_night() -> BrowserTab { open_in("Pacific/Tongatapu") }
+
+// Replaces the lodge with the example, but with no chore's hours going past dusk.
+pub fn end_hours_by_dusk(tab: BrowserTab) {
+  chores = example.chores.map(chore => Chore {
+    ..chore,
+    window: Span { ..chore.window, to: min(dusk, chore.window.to) },
+  })
+
+  tab.store(:unsent, "lodge", json.encode(Lodge(example.solar, chores)))
+}
 
 pub fn check(tab: BrowserTab, sky: Str, battery: Int, guests: Int) {
   tab.click(sky)

@@ -1,15 +1,17 @@
 import random
 import test_tabs { BrowserTab, css, wait }
-import ./browsing { load, open_at_night, open_in, prompts, revision, tonight }
+import ./browsing { end_hours_by_dusk, load, open_at_night, open_in, prompts, revision, tonight }
 import ./views/words
 
 with test_tabs
 
 fn open_at_five() -> BrowserTab { open_in("Asia/Singapore") }
 
-// The example lodge has a clear sky, 45% and 6 guests.
+// The example lodge has a clear sky, 45% and 6 guests. Here its evening is for the lamps alone, and
+// late.tests has the chores after dusk.
 fn start_at_five() -> BrowserTab {
   tab = open_at_five()
+  end_hours_by_dusk(tab)
   tab.click("Start the day")
   return tab
 }
@@ -193,7 +195,7 @@ fn chart(tab: BrowserTab) -> List<Text> {
   shapes + tab.texts(css("div.lane small, .mark"))
 }
 
-test "the chart ends at dusk, and a later reading doesn't redraw it" {
+test "the chart ends with the chores' hours, and a later reading doesn't redraw it" {
   var tab = start_at_five()
   tab.click("Switch on Freezer")
   tab = come_back(tab, 1h)
@@ -209,8 +211,9 @@ test "the chart ends at dusk, and a later reading doesn't redraw it" {
   expect tab.is_visible("Morning check")
 }
 
-test "a practice day still stops at dusk" {
+test "a practice day stops at dusk if no chore's hours go past it" {
   tab = open_at_night()
+  end_hours_by_dusk(tab)
   tab.click("Power")
   enter(tab, "Watt limit (W)", 20)
   tab.click("Today")

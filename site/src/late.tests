@@ -186,7 +186,7 @@ test "a practice day goes on to the latest hour of any chore, and stops there" {
 
 // The example's pump, purifier and phones are started at 19:00, and it's now 20:00.
 fn charge_phones_after_water() -> Visit {
-  chores = [0, 1, 5].map(index => Chore { ..example.chores[index], window: hours(6, 22) })
+  chores = [0, 1, 5].map(index => example.chores[index])
   var visit = start_at(at(19), chores, 70)
   expect rows(visit.tab) == ["19:00–20:00", "19:00–20:00", "20:00–22:00"]
   expect tonight(visit.tab)[1..]
@@ -255,4 +255,60 @@ test "a day can start after the chart has ended" {
   tab = start_at(at(19), [washing], 70).tab
   expect tonight(tab)[1] == "5 h of light to come, with 1,130 Wh to spare."
   expect points(tab, ".charge-edge") == "" and tab.texts(css("div.lane small"))[1] == "70%"
+}
+
+// The first button of the first prompt does what it asks.
+fn obey(tab: BrowserTab) {
+  while tab.count(css(".prompt")) > 0 {
+    tab.click(css(".prompt:first-child button.primary"))
+    wait(1s)
+  }
+}
+
+fn next_switch(tab: BrowserTab) -> Int? {
+  time = try prompts(tab)[0].strip_prefix("No switch to touch until ")?.strip_suffix(".")
+  (hour, minute) = time.cut(':')
+  at(try hour.to_int(), minute: try minute?.to_int())
+}
+
+test "trekkers who come at 17:30 get their water, and then their phones" {
+  set_time_limit(120s)
+  var visit = start_at(at(6), example.chores, 55, guests: 4)
+  expect not visit.tab.is_visible("Set aside for chores")
+  while next_switch(visit.tab) is some(minute) {
+    visit.return_at(minute)
+    obey(visit.tab)
+  }
+
+  expect rows(visit.tab).all(row => row == "Done")
+  visit.return_at(at(17, minute: 30))
+  enter(visit.tab, "Battery reading", 80)
+  enter(visit.tab, "Guests", 10)
+  expect rows(visit.tab)[..2] == ["17:30–18:00", "17:30–18:30"]
+  expect rows(visit.tab)[5..7] == ["18:30–19:30", "By hand"]
+  expect tonight(visit.tab)[1] == "6 h of light, with 927 Wh to spare."
+  expect listed(visit.tab, "By hand today")
+    .has("In place of Shower heater. There isn’t enough time left for it.")
+
+  obey(visit.tab)
+  visit.return_at(at(18))
+  expect prompts(visit.tab) == ["Switch off: Spring pump", "It has run for long enough."]
+  expect rows(visit.tab)[1] == "On until 18:30"
+}
+
+test "at 21:15 the purifier doesn't fit, so the water is boiled and the phones wait" {
+  tab = start_at(at(21, minute: 15), example.chores, 90).tab
+  expect listed(tab, "By hand today")[2..4] == [
+    "Boil the drinking water on the stove.",
+    "In place of UV purifier. There isn’t enough time left for it.",
+  ]
+  expect rows(tab)[5..7] == ["After the water", "By hand"]
+  expect prompts(tab) == ["The sun has gone, so the battery is for the lamps now."]
+}
+
+test "the last minute to start a real day is 21:59" {
+  var visit = open_at(at(21, minute: 59), example.chores)
+  expect visit.tab.is_enabled("Start the day")
+  visit.return_at(at(22))
+  expect not visit.tab.is_visible("Start the day")
 }

@@ -28,9 +28,12 @@ test "a played day does every chore, and can be paused and undone" {
 
   tab.click("Play")
   wait(40s)
-  expect tab.is_visible("Practice day, 18:00") and rows(tab).all(row => row == "Done")
+  expect tab.is_visible("Practice day, 22:00") and rows(tab).all(row => row == "Done")
   expect prompts(tab) == ["The sun has gone, so the battery is for the lamps now."]
-  expect tonight(tab)[2] == "99%" and tab.count(css(".bar.past")) == 9
+  expect tab.texts(css(".hour")).last() == "22:00" and tab.count(css(".bar.past")) == 9
+
+  // The battery had 3,589 Wh at dusk, and the lamps and standby take 110 W.
+  expect tonight(tab)[2] == "87% 3,149 Wh"
   tab.click("Undo")
   expect tab.is_visible("Practice day, 6:30")
 }

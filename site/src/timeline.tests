@@ -26,18 +26,21 @@ test "the charts are drawn from the plan" {
   tab = open_at_dawn()
   check(tab, "Rain or snow", 30, 6)
   expect rows(tab)[3..5] == ["9:45–12:15", "7:45–9:45"]
-  expect tab.texts(css("div.lane small")) == ["676 Wh of sun", "30% → 30%"]
+  expect tab.texts(css("div.lane small")) == ["676 Wh of sun", "30% → 18%"]
 
   // The radio's 40 W and then the freezer's 120 W stand on 20 W of standby.
   expect points(tab, ".load.kind-need").join(" ")
-    == "465,0 465,0 465,-60 585,-60 585,-140 735,-140 735,0 1080,0 1080,0"
+    == "465,0 465,0 465,-60 585,-60 585,-140 735,-140 735,0 1320,0 1320,0"
   expect points(tab, ".load.kind-water").all(point => point.ends_with(",0"))
   expect points(tab, ".sun-edge")[6 * 60] == "720,-90"
   battery = points(tab, ".charge-edge")
-  expect battery.first() == "360,-300" and battery.last() == "1080,-308"
+  expect battery.first() == "360,-300" and battery[720] == "1080,-308"
+
+  // By 22:00 the lamps and standby have taken 440 Wh more.
+  expect battery.last() == "1320,-186"
 
   style = tab.attribute(css("li:nth-child(4) .bar"), "style") else ""
-  expect style.contains("left: 31.25%") and style.contains("width: 20.83")
+  expect style.contains("left: 23.4375%") and style.contains("width: 15.625%")
   expect (tab.attribute(css(".battery .mark"), "style") else "").contains("bottom: 42%")
 }
 
@@ -56,13 +59,13 @@ test "the limit and the time are marked where they belong" {
   tab.click("Power")
   tab.type("Watt limit (W)", "800")
   tab.click("Today")
-  expect tab.attribute(css(".power svg"), "viewBox") == "360 -920 720 920"
+  expect tab.attribute(css(".power svg"), "viewBox") == "360 -920 960 920"
   expect (tab.attribute(css(".power .mark"), "style") else "").contains("bottom: 86.95")
 
   tab.click("End the day")
   tab.click("Try a practice day")
   tab.click("Skip to 7:00")
-  expect (tab.attribute(css(".lanes .now"), "style") else "").contains("left: 8.33")
+  expect (tab.attribute(css(".lanes .now"), "style") else "").contains("left: 6.25%")
 }
 
 fn expect_line_clear_of_captions(tab: BrowserTab) {

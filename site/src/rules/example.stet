@@ -1,7 +1,7 @@
 // The lodge that a first visit starts with, for the family to change into their own.
 import ./chore { Chore }
 import ./system { System }
-import ./units { Span }
+import ./units { Span, bedtime, dawn }
 
 pub const solar = System {
   panel_watts: 1000,
@@ -15,6 +15,9 @@ pub const solar = System {
   lamp_hours: 6,
 }
 
+// Trekkers come late, and still want water and a charge.
+const until_bedtime = Span { from: dawn, to: bedtime }
+
 pub const chores: List<Chore> = [
   Chore {
     name: "Spring pump",
@@ -23,6 +26,7 @@ pub const chores: List<Chore> = [
     watts: 370,
     minutes: 30,
     minutes_per_guest: 5,
+    window: until_bedtime,
     by_hand: "Carry water from the spring.",
   },
   Chore {
@@ -33,6 +37,7 @@ pub const chores: List<Chore> = [
     minutes: 30,
     minutes_per_guest: 5,
     is_cycle: true,
+    window: until_bedtime,
     by_hand: "Boil the drinking water on the stove.",
   },
   Chore {
@@ -55,6 +60,7 @@ pub const chores: List<Chore> = [
     watts: 80,
     minutes: 60,
     minutes_per_guest: 10,
+    window: until_bedtime,
   },
   Chore {
     name: "Shower heater",

@@ -2,7 +2,7 @@ import random
 import ./example
 import ./fixtures { at, dryer, hours, oven }
 import ./sun { Sky }
-import ./units { Minute, Percent, dusk }
+import ./units { Minute, Percent, bedtime, dusk }
 
 const friday = Date { year: 2027, month: 1, day: 8 }
 const saturday = Date { year: 2027, month: 1, day: 9 }
@@ -46,8 +46,10 @@ test "following a plan ends the day as it forecast" (
   var lodge = lodge_at(at(6), sky, battery, guests: guests)
   morning = plan_of(lodge)
   obey_until(edit lodge, dusk)
+  expect plan_of(lodge).night() == morning.night()
+  obey_until(edit lodge, bedtime)
   evening = plan_of(lodge)
-  expect evening.outlook.charge == morning.night().charge
+  expect evening.outlook.charge == max(0, morning.charges(bedtime)[bedtime - at(6)])
   left = morning.bookings.map(booking => booking.job.minutes - booking.minutes())
   expect evening.bookings.map(booking => booking.job.minutes) == left
 }
@@ -336,14 +338,14 @@ test "a skip that was overruled doesn't come back to cancel a second cycle" {
   expect lodge.switch_off(rice) and plan_of(lodge).bookings[8].job.minutes == 34
 }
 
-test "after dusk nothing can be started, and what's still on is counted until it's off" {
+test "from 22:00 nothing can be started, and what's still on is counted until it's off" {
   var lodge = lodge_at(at(17), :clear, 45)
   expect lodge.switch_on(freezer)
-  lodge.catch_up(friday, at(19))
+  lodge.catch_up(friday, at(22))
   for entry in copy lodge.entries {
     expect not lodge.bring_forward(entry.id) and not lodge.switch_on(entry.id)
   }
 
-  expect lodge.switch_off(freezer) and lodge.entries[freezer].today.minutes_done == 120
+  expect lodge.switch_off(freezer) and lodge.entries[freezer].today.minutes_done == 300
   expect json.try_decode<Lodge>(json.encode(lodge)) == lodge
 }

@@ -234,9 +234,15 @@ pub spec fn is_served(outlook: Outlook, bookings: [Booking], index: Size) -> Boo
     or takes_its_room(outlook, ahead, index, booking)
 }
 
-pub spec fn takes_its_room(outlook: Outlook, ahead: [Booking], index: Size, booking: Booking) -> Bool {
+pub spec fn takes_its_room(
+  outlook: Outlook,
+  ahead: [Booking],
+  index: Size,
+  booking: Booking,
+) -> Bool {
   require index < ahead.size
 
   (minutes_given(booking) == booking.job.minutes or not has_room(outlook, ahead, index, bedtime))
-    and ((every span in booking.spans { span.to <= dusk }) or not has_room(outlook, ahead, index, dusk))
+    and ((every span in booking.spans { span.to <= dusk })
+      or not has_room(outlook, ahead, index, dusk))
 }

@@ -178,7 +178,8 @@ pub fn Search.soonest(self, at_least: Int) -> List<Span> {
     for start in gap.from..gap.to {
       // A later start is taken only if it gives the job more time.
       while minutes <= @job.minutes {
-        way = @fill(Span { from: start, to: gap.to }, gaps[index + 1..], minutes, max_count) else break
+        way = @fill(Span { from: start, to: gap.to }, gaps[index + 1..], minutes, max_count)
+          else break
         if @misses_target(@charge_at_end(way) else break) { break }
         (found, minutes) = (way, minutes + 1)
       }
@@ -186,7 +187,10 @@ pub fn Search.soonest(self, at_least: Int) -> List<Span> {
   }
 
   // A scrap of time is worth a tap only if it finishes the job.
-  if minutes <= @job.minutes { found.retain(piece => piece.minutes() >= @shortest_from(piece.from)) }
+  if minutes <= @job.minutes {
+    found.retain(piece => piece.minutes() >= @shortest_from(piece.from))
+  }
+
   if found.sum(piece => piece.minutes()) >= at_least { found } else { [] }
 }
 
@@ -345,7 +349,8 @@ fn spans(starts: [Minute], minutes: Int, deadline: Minute) -> List<Span> {
 }
 
 fn Search.best(self, starts: [Minute], minutes: Int) -> Span? {
-  ranked = spans(starts, minutes, @daylight_end()).map(span => (@favorite() != span.from, @cost(span), span))
+  ranked = spans(starts, minutes, @daylight_end())
+    .map(span => (@favorite() != span.from, @cost(span), span))
   best = try ranked
     .sorted_by(entry => (entry.0, entry.1))
     .first_where(entry => @obstacle_to(entry.2) is none)

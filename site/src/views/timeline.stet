@@ -82,9 +82,14 @@ view BatteryChart(guide: Guide) {
         <polygon class="charge" points={curves.area(points)}/>
         <polyline class="charge-edge" points={curves.outline(points)}/>
       </svg>
-      // The mark stops at dusk, when the lamps begin to use the reserve. Its label keeps to the side
-      // that the battery's line isn't on.
-      <span class="mark" class.below={guide.night_at(dusk).is_covered()} style.bottom="{reserve}%" style.right="{100.0 - across(dusk, end)}%">
+      // The mark stops at dusk, when the lamps begin to use the reserve. Its label keeps to the
+      // side that the battery's line isn't on.
+      <span
+        class="mark"
+        class.below={guide.night_at(dusk).is_covered()}
+        style.bottom="{reserve}%"
+        style.right="{100.0 - across(dusk, end)}%"
+      >
         <span>"Night’s reserve"</span>
       </span>
       <NowLine now={guide.day.now} end={end}/>
@@ -103,7 +108,9 @@ view ChoreRow(line: Line, now: Int, end: Int) {
       for i, stint in line.past key i {
         <Bar from={stint.span.from} to={stint.span.to} end={end} is_past={true}/>
       }
-      for i, span in line.ahead key i { <Bar from={span.from} to={span.to} end={end} is_past={false}/> }
+      for i, span in line.ahead key i {
+        <Bar from={span.from} to={span.to} end={end} is_past={false}/>
+      }
       <NowLine now={now} end={end}/>
     </div>
   </li>
