@@ -30,6 +30,7 @@ fn save_chore(tab: BrowserTab, chore: Chore, was_cycle: Bool) {
   tab.type("Watts", "{chore.watts}")
   tab.type("Minutes a day", "{chore.minutes}")
   tab.type("Minutes more a guest", "{chore.minutes_per_guest}")
+  tab.type("From hour", "6")
   tab.type("Until hour", "{chore.window.to / 60}")
   tab.type("From hour", "{chore.window.from / 60}")
   tab.type("How to do it by hand", chore.by_hand)
@@ -153,6 +154,7 @@ fn expect_page_to_agree(tab: BrowserTab, family: Family) {
   expect tab.texts(css(".draw")) == ["{diary.meter(family.now()).with_commas()} of 1,000 W"]
   expect rows(tab) == today.lines.map(line => words.arrangement(line, family.now()))
   expect tab.is_visible("Tonight’s lamps are covered") == today.night.is_covered()
+  expect tab.is_visible("Set aside for chores") == (today.night.set_aside > 0)
   for note in diary.notes {
     if note.is_mid_cycle() {
       expect tab.is_visible(

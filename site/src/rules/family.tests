@@ -13,7 +13,7 @@ import ./prompts
 import ./sun { Sky }
 import ./system { System }
 import ./undoing
-import ./units { Span, dawn, dusk }
+import ./units { Span, bedtime, dawn, dusk }
 
 pub type Step = tap(Tap) | wait(Int) | undo
 
@@ -99,6 +99,7 @@ fn make(edit lodge: Lodge, tap: Tap, date: Date, now: Int) -> Bool {
 // What they do next
 
 fn any_chore(edit rng: random.Rng, name: Str) -> Chore {
+  to = bedtime - 60 * rng.below(7)
   Chore {
     name,
     kind: Kind.all[rng.below(4)],
@@ -106,7 +107,7 @@ fn any_chore(edit rng: random.Rng, name: Str) -> Chore {
     minutes: 7 + rng.below(90),
     minutes_per_guest: rng.below(5),
     is_cycle: rng.chance(0.6),
-    window: Span { from: dawn + 60 * rng.below(6), to: dusk - 60 * rng.below(3) },
+    window: Span { from: max(dawn, to - 120 - 60 * rng.below(16)), to },
     by_hand: if rng.chance(0.5) { "{name} by hand" } else { "" },
   }
 }
@@ -119,7 +120,7 @@ pub fn Family.next_step(self, edit rng: random.Rng) -> Step {
       return :tap(if rng.chance(0.6) { :switch_off(note.id) } else { @meddling(edit rng) })
     }
 
-    if @now() >= dusk { return :wait(24 * 60 - @now() + 5 * 60 + rng.below(600)) }
+    if @now() >= bedtime { return :wait(24 * 60 - @now() + 5 * 60 + rng.below(600)) }
     (sky, battery, guests) = (Sky.all[rng.below(5)], 30 + rng.below(71), rng.below(9))
     return :tap(:begin(Morning { sky, battery, guests }))
   }
@@ -134,7 +135,9 @@ pub fn Family.next_step(self, edit rng: random.Rng) -> Step {
       return :tap(:switch_on(booking.job.id))
     }
 
-    return :wait(if @now() < dusk { prompts.next_change(today.plan) - @now() } else { 90 })
+    return :wait(
+      if today.has_more_to_run() { prompts.next_change(today.plan) - @now() } else { 90 }
+    )
   }
 
   if roll == 4 {
@@ -173,7 +176,11 @@ fn Family.meddling(self, edit rng: random.Rng) -> Tap {
     8 => :switch_off(note.id)
     9 => if rng.chance(0.3) { :end } else { :went_off(note.id) }
     10 => :set_system(System { ..@diary.system, watt_limit: 300 + 100 * rng.below(10) })
-    11 => :set_system(System { ..@diary.system, lamp_hours: rng.below(13) })
+    11 => :set_system(System {
+      ..@diary.system,
+      lamp_hours: rng.below(13),
+      lamp_watts: 60 + 300 * rng.below(3),
+    })
     12..=15 => :interrupt(note.id)
     else => :finish(note.id)
   }
@@ -202,7 +209,34 @@ fn Family.expect_guide_to_agree(self) {
   }
 
   @expect_sound_prompts(today)
+  @expect_sound_minutes(today)
   @expect_sound_night(today)
+}
+
+// No offer overloads the system or takes the battery to its floor, and the family is warned of just
+// what the lamps and the running cycles are over by.
+fn Family.expect_sound_minutes(self, today: Guide) {
+  (bookings, limit, guests) = (today.plan.bookings, @diary.system.watt_limit, @diary.guests())
+  (offers, floor) =
+    (bookings.filter(it => it.is_offered()), @diary.charge_at(@diary.system.floor_percent))
+  var charge = @diary.charge()
+  for minute in @now()..bedtime {
+    watts = bookings.sum(booking => booking.watts_at(minute))
+    charge = @diary.charge_after(@row_at(minute), charge, watts)
+    if offers.any(offer => offer.covers(minute)) {
+      expect @diary.base_watts(minute, guests) + watts <= limit and charge > floor
+    }
+  }
+
+  lit = max(dusk, @now())
+  cycles = @diary.notes.filter(note => note.is_mid_cycle() and @now() + note.cycle_left > lit)
+  expect today.plan.overload()
+    == max(0, @diary.base_watts(lit, guests) + cycles.sum(note => note.chore.watts) - limit)
+}
+
+// A minute to come, under the latest sky.
+fn Family.row_at(self, minute: Int) -> Row {
+  Row { minute, sky: @diary.rows[@diary.rows.size - 1].sky, guests: @diary.guests() }
 }
 
 fn Family.expect_sound_prompts(self, today: Guide) {
@@ -236,10 +270,9 @@ fn Family.expect_sound_night(self, today: Guide) {
 fn Family.follow(self, bookings: [Booking]) -> (Int, Int, Int) {
   var charge = @diary.charge(), set_aside = 0
   for minute in @now()..24 * 60 {
-    row = Row { minute, sky: @diary.rows[@diary.rows.size - 1].sky, guests: @diary.guests() }
     watts = bookings.sum(booking => booking.watts_at(minute))
     if minute < dusk {
-      charge = @diary.charge_after(row, charge, watts)
+      charge = @diary.charge_after(@row_at(minute), charge, watts)
     } else {
       set_aside += watts
     }
@@ -253,7 +286,7 @@ test "whatever is tapped, edited or undone, the guide agrees with the diary by d
 ) {
   set_time_limit(120s)
   var rng = random.new(seed)
-  var family = Family(dawn + rng.below(600))
+  var family = Family(dawn + rng.below(900))
   for _ in 0..50 {
     _ = family.act(family.next_step(edit rng))
     family.expect_guide_to_agree()

@@ -73,15 +73,15 @@ fn crowded_chores(edit rng: random.Rng) -> List<Chore> {
   chores
 }
 
-// Obeys the prompts a minute at a time, from nine o'clock.
-fn expect_plan_to_hold(edit lodge: Lodge) {
+// Obeys the prompts a minute at a time, until `end`.
+fn expect_plan_to_hold(edit lodge: Lodge, end: Minute = dusk) {
   first = plan_of(lodge)
 
   // A chore that has only part of its time may yet find more, and move others (see README.md).
   if first.bookings.any(booking => booking.is_offered() and booking.is_short()) { return }
 
   var until = List.filled(first.bookings.size, 0)
-  for minute in at(9)..=dusk {
+  for minute in first.outlook.now..=end {
     lodge.advance_to(minute)
     for booking in prompts.to_switch_off(plan_of(lodge)) {
       expect minute >= until[booking.job.id] and lodge.switch_off(booking.job.id)
@@ -93,8 +93,7 @@ fn expect_plan_to_hold(edit lodge: Lodge) {
     }
   }
 
-  reserve = first.outlook.reserve()
-  expect plan_of(lodge).outlook.charge >= reserve or first.night().charge < reserve
+  expect plan_of(lodge).night().is_covered() or not first.night().is_covered()
   for index, booking in first.bookings {
     if booking.is_offered() {
       expect lodge.entries[index].today.minutes_done == booking.minutes()
@@ -135,6 +134,22 @@ test "with no news, a plan that's split to save the lamps holds too" (seed: u32)
   })
 
   expect_plan_to_hold(edit lodge)
+}
+
+test "with no news, a plan that goes past dusk holds too" (seed: u32) {
+  set_time_limit(120s)
+  var rng = random.new(seed)
+  var chores = crowded_chores(edit rng)
+  for edit chore in chores {
+    chore.window = Span { from: chore.window.from + 4 * 60, to: chore.window.to + 4 * 60 }
+    chore.watts -= 300 * rng.below(2)
+  }
+
+  var lodge =
+    Lodge(System { ..example.solar, battery_watt_hours: 6000, lamp_hours: rng.below(7) }, chores)
+  morning = Morning { sky: Sky.all[rng.below(3)], battery: 50 + rng.below(51), guests: 6 }
+  lodge.begin_day(friday, at(15) + rng.below(200), morning)
+  expect_plan_to_hold(edit lodge, end: bedtime)
 }
 
 test "a chore that's on in the sun isn't moved to the evening to be in one piece" {

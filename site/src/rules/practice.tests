@@ -4,7 +4,7 @@ import ./chore { Chore, Kind }
 import ./day { Morning, Report }
 import ./example
 import ./system
-import ./units { Span, dawn, dusk }
+import ./units { Span, bedtime, dawn, dusk }
 
 type Step = Int where 0 <= it <= 12
 type Id = Int where 0 <= it <= 4
@@ -17,6 +17,7 @@ data Sketch {
   is_cycle: Bool,
   has_hand_way: Bool,
   first_hour: Step,
+  hours_after_dusk: Id,
 }
 
 type Event =
@@ -37,15 +38,15 @@ fn chore_from(sketch: Sketch) -> Chore {
     minutes: 7 + sketch.quarters * 15,
     minutes_per_guest: sketch.per_guest,
     is_cycle: sketch.is_cycle,
-    window: Span { from: dawn + sketch.first_hour * 20, to: dusk },
+    window: Span { from: dawn + sketch.first_hour * 20, to: dusk + sketch.hours_after_dusk * 60 },
     by_hand: if sketch.has_hand_way { "By hand" } else { "" },
   }
 }
 
 fn apply(edit lodge: Lodge, event: Event) {
   match event {
-    :play(steps) => for _ in 0..=steps / 4 { _ = play(edit lodge, dusk) }
-    :dawdle(steps) => lodge.advance_to(min(dusk, (lodge.day?.now else dawn) + steps * 7))
+    :play(steps) => for _ in 0..=steps / 4 { _ = play(edit lodge, bedtime) }
+    :dawdle(steps) => lodge.advance_to(min(bedtime, (lodge.day?.now else dawn) + steps * 7))
     :report(news) => lodge.report(news)
     :finish(id) => _ = lodge.finish(id)
     :hurry(id) => _ = lodge.bring_forward(id)
@@ -81,9 +82,9 @@ fn expect_sound_prompts(lodge: Lodge) {
   }
 }
 
-fn expect_sound_day(chores: [Chore], morning: Morning, events: [Event]) {
+fn expect_sound_day(chores: [Chore], morning: Morning, events: [Event], from: Int = dawn) {
   var lodge = Lodge(example.solar, chores)
-  lodge.begin_day(time.Date { year: 2027, month: 1, day: 8 }, dawn, morning, is_practice: true)
+  lodge.begin_day(time.Date { year: 2027, month: 1, day: 8 }, from, morning, is_practice: true)
   for event in events {
     apply(edit lodge, event)
     expect_sound_prompts(lodge)
@@ -97,6 +98,16 @@ test "whatever happens in a day, the prompts are sound" (
 ) {
   set_time_limit(120s)
   expect_sound_day(sketches.map(chore_from), morning, events)
+}
+
+test "and so they are around dusk" (
+  sketches: [Sketch; 5],
+  morning: Morning,
+  events: [Event; 10],
+  start: Step,
+) {
+  set_time_limit(120s)
+  expect_sound_day(sketches.map(chore_from), morning, events, from: 15 * 60 + 23 * start)
 }
 
 test "playing doesn't cut a cycle short when its second one is to be done by hand" {
