@@ -162,17 +162,28 @@ pub fn Day.outlook(self, system: System, running: [Stint]) -> Outlook {
 
 // With nothing on and nothing reported since some minute of the evening, what was then over the
 // night's needs still is.
-pub proof fn keeps_its_spare(day: Day, system: System, running: [Stint], since: ClockMinute) {
+pub proof fn keeps_its_spare(day: Day, system: System, since: ClockMinute) {
   require max(dusk, day.began) <= since <= day.now
 
-  spec outlook = day.outlook(system, running)
-  spec spare = day.charges(system, running)[since - day.began] - outlook.needed_at(since)
+  spec outlook = day.outlook(system, [])
+  spec spare = day.charges(system, [])[since - day.began] - outlook.needed_at(since)
 
-  claim if day.is_quiet(running, since) and spare >= 0 {
+  claim if day.is_quiet([], since) and spare >= 0 {
     outlook.charge - outlook.needed_at(day.now) == spare
   }
 
-  quiet_evening(day, system, running, day.charges(system, running), since, day.now)
+  quiet_evening(day, system, [], day.charges(system, []), since, day.now)
+  need_falls(system, day.guests(), since, day.now)
+}
+
+proof fn need_falls(system: System, guests: Guests, since: ClockMinute, now: ClockMinute) {
+  require since <= now
+
+  spec lit = max(0, min(now, system.lamps_out()) - since)
+
+  claim system.needed_at(guests, now) >= 0
+  claim system.needed_at(guests, since) - system.needed_at(guests, now)
+    == system.standby_watts * (now - since) + system.lighting_watts(guests) * lit
 }
 
 // Since that minute, nothing has been on and nothing has been reported.

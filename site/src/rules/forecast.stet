@@ -3,7 +3,9 @@ import ./booking { Booking }
 import ./night { Night }
 import ./promises
 import ./system { System }
-import ./units { ClockMinute, Energy, Guests, dusk }
+import ./units { ClockMinute, Energy, Guests, dusk, next_dawn }
+
+part proofs/forecast
 
 // A tenth of what goes into the battery is lost as heat.
 const stored_percent = 90
@@ -19,10 +21,7 @@ pub data Outlook {
 
 pub fn Outlook.reserve(self) -> Energy { @system.reserve(@guests) }
 
-// What the battery has to hold at that minute of the evening, if no chore runs after it.
-pub fn Outlook.needed_at(self, minute: ClockMinute) -> Energy {
-  Night { system: @system, guests: @guests, now: minute, charge: 0 }.needed()
-}
+pub fn Outlook.needed_at(self, minute: ClockMinute) -> Energy { @system.needed_at(@guests, minute) }
 
 // What the battery gains in a minute from this many watts.
 pub fn stored(watts: Int) -> Energy { watts * stored_percent / 100 }
@@ -52,12 +51,29 @@ pub fn load(outlook: Outlook, bookings: [Booking], minute: Int) -> Int {
 // The first minute from which the sun is down and every chore is over.
 pub fn busy_until(outlook: Outlook, bookings: [Booking]) -> ClockMinute {
   claim result >= max(dusk, outlook.now)
+  claim every booking in bookings {
+    every span in booking.spans { span.to <= result }
+  }
+
   claim every minute: Int {
     (minute <= result) == promises.is_busy(outlook, bookings, minute)
   }
 
-  ends = bookings.flat_map(booking => booking.spans.map(span => span.to))
-  max(max(dusk, outlook.now), ends.max() else dusk)
+  var end: ClockMinute = max(dusk, outlook.now)
+  for index, booking in bookings {
+    invariant end >= max(dusk, outlook.now)
+    invariant every done in bookings[..index] {
+      every span in done.spans { span.to <= end }
+    }
+
+    invariant every minute: Int {
+      (minute <= end) == promises.is_busy(outlook, bookings[..index], minute)
+    }
+
+    if booking.spans.max_by(span => span.to) is some(last) { end = max(end, last.to) }
+  }
+
+  end
 }
 
 // The charge now, and after each minute until `end`.
@@ -83,12 +99,18 @@ pub fn night(outlook: Outlook, bookings: [Booking]) -> Night {
   claim result.system == outlook.system and result.guests == outlook.guests
   claim result.now == max(dusk, outlook.now)
   claim result.charge == promises.charge(outlook, bookings, result.now)
-  claim result.spare() == promises.spare(outlook, bookings)
+  claim result.charge - result.set_aside - outlook.needed_at(result.now)
+    == promises.spare(outlook, bookings)
 
   now = max(dusk, outlook.now)
   charge = charges(outlook, bookings, now)[now - outlook.now]
   var set_aside = 0
-  for minute in now..busy_until(outlook, bookings) {
+  end = busy_until(outlook, bookings)
+  proof spare_is_known_at(outlook, bookings, end)
+  for minute in now..end {
+    invariant charge - set_aside - outlook.needed_at(now)
+      == promises.charge(outlook, bookings, minute) - outlook.needed_at(minute)
+
     set_aside += bookings.sum(booking => booking.watts_at(minute))
   }
 

@@ -79,7 +79,8 @@ pub fn of(lodge: Lodge) -> Guide? {
       and night.guests == day.guests()
       and night.now == max(dusk, day.now)
       and night.charge == promises.charge(plan.outlook, plan.bookings, night.now)
-      and night.spare() == promises.spare(plan.outlook, plan.bookings)
+      and night.charge - night.set_aside - lodge.system.needed_at(day.guests(), night.now)
+        == promises.spare(plan.outlook, plan.bookings)
   }
 
   // Every chore has a line.

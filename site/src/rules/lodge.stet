@@ -356,6 +356,12 @@ pub fn Lodge.switch_on(edit self, id: Int) -> Bool {
     }
   }
 
+  // No prompt takes the appliances, the always-on load and the lamps over the watt limit.
+  claim if result and @day is some(day) {
+    @system.base_watts(day.guests(), day.now) + @entries.sum(entry => entry.watts_now())
+      <= @system.watt_limit
+  }
+
   (day, advice) = (@day else return false, @advice() else return false)
 
   // A prompt never fails the other tests below.

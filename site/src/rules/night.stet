@@ -1,6 +1,6 @@
 // Whether the battery will last until dawn, as seen from dusk or from a minute after it.
 import ./system { System }
-import ./units { ClockMinute, Energy, Guests, dusk, next_dawn }
+import ./units { ClockMinute, Energy, Guests, dusk }
 
 // `set_aside` is what the chores that are planned from `now` on will draw.
 pub data Night {
@@ -14,15 +14,11 @@ pub data Night {
 // How much longer the lamps are wanted for.
 pub fn Night.minutes_wanted(self) -> Int { max(0, @system.lamps_out() - @now) }
 
-fn Night.needed_without_lamps(self) -> Energy {
-  @system.floor() + @system.standby_watts * (next_dawn - @now)
-}
-
 // Like a plan, this supposes that any prompt to switch off is obeyed at once.
 pub fn Night.needed(self) -> Energy {
   claim if @now == dusk { result == @system.reserve(@guests) }
 
-  @needed_without_lamps() + @system.lighting_watts(@guests) * @minutes_wanted()
+  @system.needed_at(@guests, @now)
 }
 
 pub fn Night.spare(self) -> Energy { @charge - @set_aside - @needed() }
@@ -56,7 +52,7 @@ pub fn Night.lamp_minutes(self) -> Int {
   claim result == @minutes_wanted() or lamps * (result + 1) > left
 
   if @is_covered() { return @minutes_wanted() }
-  for_lamps = @charge - @set_aside - @needed_without_lamps()
+  for_lamps = @spare() + @system.lighting_watts(@guests) * @minutes_wanted()
   if for_lamps <= 0 { 0 } else { for_lamps / @system.lighting_watts(@guests) }
 }
 

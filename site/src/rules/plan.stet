@@ -75,6 +75,23 @@ pub fn Plan.overload(self) -> Int {
   max(0, @load(max(dusk, @outlook.now)) - @outlook.system.watt_limit)
 }
 
+// If the lamps are said to be covered, then no minute until 6:00 finds the battery below its floor,
+// with the whole plan run and the lamps given their hours. If they aren't, then some minute does.
+pub proof fn lasts_the_night(plan: Plan) {
+  spec outlook = plan.outlook
+
+  claim plan.night().is_covered() == every minute in max(dusk, outlook.now)..=30 * 60 {
+    promises.charge(outlook, plan.bookings, minute) >= outlook.system.floor()
+  }
+
+  prove every minute in dusk..=30 * 60 {
+    promises.charge(outlook, plan.bookings, 30 * 60)
+      <= promises.charge(outlook, plan.bookings, minute)
+  } by {
+    forecast.drains(outlook, plan.bookings, minute, 30 * 60)
+  }
+}
+
 // The lamps burn for as long as they would if all that can be done by hand were.
 pub proof fn keeps_the_light(plan: Plan, by_hand: Night) {
   spec powered = plan.night()
@@ -143,6 +160,7 @@ fn has_energy(outlook: Outlook, bookings: [Booking]) -> Bool {
   end = forecast.busy_until(outlook, bookings)
   charges = forecast.charges(outlook, bookings, end)
   spare = charges[end - outlook.now] - outlook.needed_at(end)
+  proof forecast.spare_is_known_at(outlook, bookings, end)
   if spare < 0 and is_night_shortened(outlook, bookings, spare) { return false }
 
   floor = outlook.system.floor()

@@ -68,6 +68,10 @@ pub fn to_switch_on(plan: Plan) -> List<Booking> {
 
   if not to_switch_off(plan).is_empty() { return [] }
   proof prompts_are_planned(plan.bookings, plan.outlook.now)
+  prove if plan.bookings.any(booking => not booking.job.is_on and booking.covers(outlook.now)) {
+    plan.load(outlook.now) <= outlook.system.watt_limit
+  }
+
   plan.bookings.filter(booking => not booking.job.is_on and booking.covers(plan.outlook.now))
 }
 

@@ -402,6 +402,8 @@ fn Search.obstacle_to(self, span: Span) -> Obstacle? {
 
 // The charge as this minute begins, if the job runs during the span.
 spec fn Search.charge_with(self, span: Span, minute: Int) -> Int {
+  require span.from <= @end
+
   if minute <= span.from or minute > @end { return @charges[span.from] }
   before = @charge_with(span, minute - 1)
   load = @loads[minute - 1] + if minute <= span.to { @job.chore.watts } else { 0 }

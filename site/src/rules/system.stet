@@ -1,5 +1,5 @@
 // The lodge's panels, battery and lamps.
-import ./units { Energy, Guests, Percent, Span, Watts, dusk, night_hours }
+import ./units { ClockMinute, Energy, Guests, Percent, Span, Watts, dusk, next_dawn, night_hours }
 
 pub type Capacity = Int where 100 <= it <= 100_000, "Enter from 100 to 100,000 watt-hours."
 pub type LampHours = Int where 0 <= it <= night_hours, "Enter from 0 to 12 hours."
@@ -76,4 +76,10 @@ pub fn System.reserve(self, guests: Guests) -> Energy {
   claim 0 <= 100 * spare - 60 * @battery_watt_hours * @floor_percent < 100
 
   @floor() + @lighting(guests) + @night_standby()
+}
+
+// What it has to hold at that minute of the evening, if no chore runs afterward.
+pub fn System.needed_at(self, guests: Guests, minute: ClockMinute) -> Energy {
+  lamps = @lighting_watts(guests) * max(0, @lamps_out() - minute)
+  @floor() + @standby_watts * (next_dawn - minute) + lamps
 }

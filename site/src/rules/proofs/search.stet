@@ -40,18 +40,19 @@ proof fn allows_what_fits(search: Search, plan: Plan, index: Size, span: Span) {
   claim not search.is_hopeless(job.minutes)
 
   prove search.earliest <= span.from and span.to <= job.chore.window.to
-  prove every minute in 0..dusk {
+  prove every minute in 0..search.end {
     promises.load(plan.outlook, trial, minute)
       == search.loads[minute] + if span.covers(minute) { job.chore.watts } else { 0 }
   }
 
-  prove every minute in span.from..=dusk {
+  prove every minute in span.from..=search.end {
     search.charge_with(span, minute) == promises.charge(plan.outlook, trial, minute)
   } by {
     charge_when_given(search, plan, index, span, minute)
   }
 
-  prove every minute in span.from..=dusk {
+  busy_when_given(plan, index, span)
+  prove every minute in span.from..=max(search.busy_until, span.to) {
     search.charge_with(span, minute) > plan.outlook.system.floor()
   }
 
@@ -59,16 +60,38 @@ proof fn allows_what_fits(search: Search, plan: Plan, index: Size, span: Span) {
     promises.all_by_hand(trial) == promises.all_by_hand(plan.bookings)
   }
 
-  by_hand_leaves_more(plan.outlook, plan.bookings, dusk)
+  by_hand_leaves_more(plan.outlook, plan.bookings, units.next_dawn)
+  forecast.spare_is_known_at(plan.outlook, plan.bookings, search.end)
+  forecast.spare_is_known_at(plan.outlook, trial, search.end)
   prove if search.target is some(least) { search.charge_with(span, search.end) >= least }
-  takes_from_the_night(search, plan, span, dusk)
+  takes_from_the_night(search, plan, span, search.end)
+  takes_from_the_night(search, plan, span, max(search.busy_until, span.to))
+  forecast.drains(plan.outlook, plan.bookings, search.busy_until, max(search.busy_until, span.to))
+}
+
+// The plan is then busy until the span ends, if it wasn't already.
+proof fn busy_when_given(plan: Plan, index: Size, span: Span) {
+  require index < plan.bookings.size and plan.bookings[index].spans.is_empty()
+
+  spec trial = promises.given(plan.bookings, index, span)
+  spec before = forecast.busy_until(plan.outlook, plan.bookings)
+  spec after = forecast.busy_until(plan.outlook, trial)
+
+  claim after == max(before, span.to)
+
+  prove trial[index].spans[0] == span and promises.is_busy(plan.outlook, trial, span.to)
+  prove promises.is_busy(plan.outlook, plan.bookings, before)
+  prove every other, booking in plan.bookings { other == index or trial[other] == booking }
+  prove promises.is_busy(plan.outlook, trial, before)
+  prove promises.is_busy(plan.outlook, trial, after)
+  prove after <= span.to or promises.is_busy(plan.outlook, plan.bookings, after)
 }
 
 // Giving the job a span leaves the forecast alone until then.
 proof fn charge_when_given(search: Search, plan: Plan, index: Size, span: Span, minute: Int) {
   require index < plan.bookings.size and plan.bookings[index].spans.is_empty()
   require search.is_fresh(plan, plan.bookings[index].job)
-  require plan.outlook.now <= span.from and plan.outlook.now <= minute <= dusk
+  require plan.outlook.now <= span.from <= search.end and plan.outlook.now <= minute <= search.end
 
   claim promises.charge(plan.outlook, promises.given(plan.bookings, index, span), minute)
     == if minute <= span.from { search.charges[minute] } else { search.charge_with(span, minute) }
@@ -78,8 +101,6 @@ proof fn charge_when_given(search: Search, plan: Plan, index: Size, span: Span, 
 
 // Doing chores by hand never leaves less in the battery.
 proof fn by_hand_leaves_more(outlook: Outlook, bookings: [Booking], minute: Int) {
-  require minute <= dusk
-
   claim promises.charge(outlook, promises.all_by_hand(bookings), minute)
     >= promises.charge(outlook, bookings, minute)
 
@@ -96,12 +117,12 @@ proof fn by_hand_draws_less(outlook: Outlook, bookings: [Booking], minute: Int) 
 
 // Each minute of the job leaves the battery lower by at least what its watts would have stored.
 proof fn takes_from_the_night(search: Search, plan: Plan, span: Span, minute: Int) {
-  require search.is_fresh(plan, search.job) and search.earliest <= span.from <= minute <= dusk
+  require search.is_fresh(plan, search.job) and search.earliest <= span.from <= minute <= search.end
   require every past in span.from..=dusk { search.charge_with(span, past) > 0 }
 
   spec taken = (min(minute, span.to) - span.from) * forecast.stored(search.job.chore.watts)
 
-  claim if every past in span.from + 1..=dusk {
+  claim if every past in span.from + 1..=search.end {
     search.charges[past] < plan.outlook.system.capacity()
   } {
     search.charge_with(span, minute) <= search.charges[minute] - taken
