@@ -213,26 +213,5 @@ proof fn quiet_evening(
     charges[now - day.began] == first - used
   }
 
-  if now > since {
-    quiet_evening(day, system, running, charges, since, now - 1)
-    quiet_minute(day, system, running, since, now - 1, charges[now - 1 - day.began])
-  }
-}
-
-proof fn quiet_minute(
-  day: Day,
-  system: System,
-  running: [Stint],
-  since: Int,
-  minute: Int,
-  charge: Int,
-) {
-  require dusk <= since <= minute < day.now and charge <= system.capacity()
-
-  spec lamps = if minute < system.lamps_out() { system.lighting_watts(day.guests()) } else { 0 }
-
-  claim if day.is_quiet(running, since) {
-    day.after(system, minute, charge, drawn(day.stints + running, minute))
-      == max(0, charge - system.standby_watts - lamps)
-  }
+  if now > since { quiet_evening(day, system, running, charges, since, now - 1) }
 }

@@ -60,16 +60,7 @@ pub fn busy_until(outlook: Outlook, bookings: [Booking]) -> ClockMinute {
   }
 
   var end: ClockMinute = max(dusk, outlook.now)
-  for index, booking in bookings {
-    invariant end >= max(dusk, outlook.now)
-    invariant every done in bookings[..index] {
-      every span in done.spans { span.to <= end }
-    }
-
-    invariant every minute: Int {
-      (minute <= end) == promises.is_busy(outlook, bookings[..index], minute)
-    }
-
+  for booking in bookings {
     if booking.spans.max_by(span => span.to) is some(last) { end = max(end, last.to) }
   }
 

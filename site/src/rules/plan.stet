@@ -84,6 +84,7 @@ pub proof fn lasts_the_night(plan: Plan) {
     promises.charge(outlook, plan.bookings, minute) >= outlook.system.floor()
   }
 
+  // The battery is at its lowest at 6:00.
   prove every minute in dusk..=30 * 60 {
     promises.charge(outlook, plan.bookings, 30 * 60)
       <= promises.charge(outlook, plan.bookings, minute)

@@ -22,12 +22,7 @@ proof fn rests(outlook: Outlook, bookings: [Booking], from: ClockMinute, minute:
       - system.standby_watts * (minute - from)
       - system.lighting_watts(outlook.guests) * lit
 
-  if minute > from {
-    rests(outlook, bookings, from, minute - 1)
-    prove not promises.is_busy(outlook, bookings, minute)
-    prove promises.load(outlook, bookings, minute - 1)
-      == system.base_watts(outlook.guests, minute - 1)
-  }
+  if minute > from { rests(outlook, bookings, from, minute - 1) }
 }
 
 // After dusk the battery only goes down.

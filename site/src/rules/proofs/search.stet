@@ -79,12 +79,7 @@ proof fn busy_when_given(plan: Plan, index: Size, span: Span) {
 
   claim after == max(before, span.to)
 
-  prove trial[index].spans[0] == span and promises.is_busy(plan.outlook, trial, span.to)
   prove promises.is_busy(plan.outlook, plan.bookings, before)
-  prove every other, booking in plan.bookings { other == index or trial[other] == booking }
-  prove promises.is_busy(plan.outlook, trial, before)
-  prove promises.is_busy(plan.outlook, trial, after)
-  prove after <= span.to or promises.is_busy(plan.outlook, plan.bookings, after)
 }
 
 // Giving the job a span leaves the forecast alone until then.
@@ -104,15 +99,7 @@ proof fn by_hand_leaves_more(outlook: Outlook, bookings: [Booking], minute: Int)
   claim promises.charge(outlook, promises.all_by_hand(bookings), minute)
     >= promises.charge(outlook, bookings, minute)
 
-  if minute > outlook.now {
-    by_hand_leaves_more(outlook, bookings, minute - 1)
-    by_hand_draws_less(outlook, bookings, minute - 1)
-  }
-}
-
-proof fn by_hand_draws_less(outlook: Outlook, bookings: [Booking], minute: Int) {
-  claim promises.load(outlook, promises.all_by_hand(bookings), minute)
-    <= promises.load(outlook, bookings, minute)
+  if minute > outlook.now { by_hand_leaves_more(outlook, bookings, minute - 1) }
 }
 
 // Each minute of the job leaves the battery lower by at least what its watts would have stored.
