@@ -100,3 +100,13 @@ test "at any hour and width, the line for now crosses every track and no caption
     wait(2h)
   }
 }
+
+test "on a small phone, the hours until 22:00 stand apart" {
+  tab = open_at_dawn()
+  tab.resize(340, 700)
+  labels = tab.bounding_boxes(css(".hour"))
+  expect labels.size == 9
+  for i in 1..labels.size {
+    expect labels[i].x - labels[i - 1].x - labels[i - 1].width >= 4.0
+  }
+}

@@ -46,6 +46,7 @@ polyline { fill: none; stroke-width: 2; stroke-linejoin: round; vector-effect: n
   .lane { grid-template-columns: minmax(0, 1fr); row-gap: .2rem; padding-top: .3rem }
   .caption { display: flex; align-items: center; gap: .5rem; padding: 0 }
   .caption small { margin-inline-start: auto; text-align: end }
+  .hour { font-size: .65rem }
   .hour::after { bottom: auto; height: 16.5rem }
   /* The captions are between the tracks here, so each track has its own piece of the line. */
   .lanes .now { bottom: auto; height: 0 }

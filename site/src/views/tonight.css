@@ -6,7 +6,7 @@
 .tonight.short { --tone: var(--destructive); background: var(--destructive-soft) }
 .tonight > :global(svg) { width: 1.9rem; height: 1.9rem; color: var(--tone) }
 .tonight > div { flex: 1 1 13rem }
-.tonight h2 { font-size: 1.2rem; color: var(--tone) }
+.tonight h2 { margin: 0; font-family: var(--font-heading); font-size: 1.2rem; color: var(--tone) }
 p { margin: 0; font-size: .875rem }
 dl { display: flex; flex-wrap: wrap; gap: .4rem 1.5rem; margin: 0 0 0 2.8rem }
 dl div { display: block }
