@@ -55,6 +55,20 @@ test "in the evening an extra gets what can be spared, but not for less than a q
   expect times(advise_at(at(19), 464, [Job { ..phones, is_on: true }])) == [[(at(19), 1154)]]
 }
 
+// In one piece the dryer would run from 13:00, and leave the lamps short.
+test "a need is still split to save the lamps, though a later one then crosses dusk" {
+  var outlook = outlook_with(2000, watts: 1000, sunny: Span { from: at(8), to: at(16, minute: 30) })
+  outlook.system.lamp_watts = 100
+  jobs = [
+    busy(hours(12, 13)),
+    Job { ..job(:need, 960, 300, window: hours(9, 18)), id: 1 },
+    Job { ..job(:need, 50, 200, is_cycle: true, window: hours(13, 22)), id: 2 },
+  ]
+  advice = planner.advise(outlook, jobs)
+  expect times(advice)[1..] == [[(at(9), at(12)), (at(13), at(15))], [(at(15), at(18, minute: 20))]]
+  expect advice.plan.night().is_covered()
+}
+
 test "a chore that's short of energy isn't put off until the evening" {
   advice = advise_at(at(8), 600, [job(:extra, 100, 180, window: until_ten)])
   expect times(advice) == [[(at(8), at(9))]] and advice.obstacles.get(0) == :reserve
