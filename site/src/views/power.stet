@@ -142,7 +142,7 @@ view Reserve(saved: System, guests: Guests) {
     </dl>
     if reserve > saved.capacity() {
       <p class="alert warning">
-        "That’s more than the battery holds, so no optional chore can be offered."
+        "That’s more than the battery holds, so no optional chore can be offered before dusk."
       </p>
     }
   </section>
