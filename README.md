@@ -1,6 +1,6 @@
 # Lodge Chores by Sunlight
 
-A daily chore guide for an off-grid trekking lodge. It times pumping, washing and charging to the sun, and keeps enough in the battery for the night's lamps. It's a web page with no server. It saves in the browser, and opens without a network after the first visit.
+A daily chore guide for an off-grid trekking lodge. It times pumping, washing and charging to the sun, and keeps enough in the battery for the night's lamps. What the lamps don't need can run chores until 22:00. It's a web page with no server. It saves in the browser, and opens without a network after the first visit.
 
 It's written in Stet, whose pages are experimental. It has only been tried in Chromium.
 
@@ -16,9 +16,9 @@ It's written in Stet, whose pages are experimental. It has only been tried in Ch
 2. Each morning, switch off anything that was left on, give the sky, the battery reading and the number of guests, and start the day.
 3. Follow **Now**. Tap before you switch something on, and after you switch it off. A chore's menu can bring it forward, mark it done or skip it. While it's on, the menu can pause it, or say that its cycle broke off.
 4. When clouds or trekkers arrive, or the meter differs from the estimate, say so. The page revises the plan and lists what moved. On a poor day it says what to do by hand, and what has to wait.
-5. From 18:00 the page shows the battery now, what the night still needs, and either the energy to spare or how much light there will be. Go on giving it readings and changes of guests.
+5. From 18:00 the page shows the battery now, what the night still needs, what's set aside for chores, and either the energy to spare or how much light there will be. Go on following **Now**, and giving it readings and changes of guests.
 
-To see a whole day in half a minute, choose **Try a practice day** and then **Play**, and change the weather as it goes.
+To see a whole day in under a minute, choose **Try a practice day** and then **Play**, and change the weather as it goes.
 
 ## Chores after dusk
 
@@ -32,16 +32,17 @@ To see a whole day in half a minute, choose **Try a practice day** and then **Pl
 
 [promises.stet](site/src/rules/promises.stet) states the rules. The planner only proposes times, and a plan accepts each proposal by a check. It's proved that the check accepts just those that keep the rules, so these hold for every plan:
 
-- **The watt limit.** In no minute do the planned appliances and the always-on load exceed it. Nor do the appliances that are prompted together, added to those that are already on, and no tap or edit can leave the page with more switched on than that.
-- **The night's reserve.** An optional chore (a guest extra, or one that can wait) is offered only if the forecast for the whole plan leaves the reserve at dusk. The reserve is the lamps for the house and each guest, the night's always-on load, and the battery's floor.
-- **Whole cycles.** An uninterruptible cycle is planned in one piece or not at all. Once it's on, every plan keeps it on for the time that it has left, and no prompt before dusk says to stop it. No cycle is offered that would run past dusk.
+- **The watt limit.** Nothing is offered for a minute in which the planned appliances, the always-on load and the lamps would exceed it, and before dusk no minute does. Nor do the appliances that are prompted together, added to the lamps and to those that are already on. No tap or edit can leave the appliances and the always-on load alone over it.
+- **The night's reserve.** An optional chore (a guest extra, or one that can wait) is offered, at any hour, only if the forecast for the whole plan leaves zero or more to spare. That's what is above the battery's floor at 6:00, after the evening's chores, the always-on load and the lamps for the house and each guest.
+- **Whole cycles.** An uninterruptible cycle is planned in one piece or not at all. Once it's on, every plan keeps it on for the time that it has left, and no prompt before 22:00 says to stop it. No cycle is offered that would outlast its hours.
 - **Water first.** A guest extra is planned only for after all of the drinking water, and isn't prompted while any is still to get.
-- **The battery's floor.** From the start of any offered chore until dusk, the forecast stays above it.
+- **The battery's floor.** From the start of any offered chore, the forecast stays above it until dusk, and until the last chore ends if that's later.
 - **A chore that can be done by hand never makes the night shorter.** The lamps are forecast to burn for as long as if every such offer were done by hand. A cycle that has already started is no longer an offer.
 
 Offering nothing would keep all of those, so this is proved too:
 
 - **Water or a daily need gets all of its time if there's room for it.** That means one unbroken stretch, starting at any minute, that keeps the rules beside the running cycles and the chores that go before it. It stops there: an earlier chore isn't moved to make room, and fitting a chore in pieces is only tested.
+- **Water or a daily need goes past dusk only if daylight has no such room for it.**
 - **What's planned for this minute is prompted,** once nothing has to go off first. A tap to switch on is accepted exactly when it's prompted.
 - **The guide owns up to all that's left short.** It has every chore. None counts as on power if it or its second cycle has less than its time, or as done, skipped or not needed while it has time left to run.
 
@@ -54,24 +55,26 @@ Offering nothing would keep all of those, so this is proved too:
 - **The latest reports are the ones that count.** A report replaces the sky, the battery or the guests from its own minute, and no other tap changes them.
 - **The battery's estimate,** at any hour and at 18:00 exactly, starts from the latest reading. Each minute it gains the forecast sun and loses all that the page has had as switched on. Each plan starts from that estimate, with the lodge's own system and the latest sky and guests.
 
-[night.stet](site/src/rules/night.stet) and [day.stet](site/src/rules/day.stet) state the evening's rules. It's proved that from 18:00 until a real day ends:
+[plan.stet](site/src/rules/plan.stet), [night.stet](site/src/rules/night.stet) and [day.stet](site/src/rules/day.stet) state the evening's rules. These are proved:
 
-- **The estimate goes on.** Each minute it falls by the always-on load, the lamps and whatever is switched on, down to empty. A reading replaces it at the minute that it's given.
-- **The lamps are covered exactly when the estimate meets what's still needed.** That's the floor, the always-on load until 6:00, and the lamps' remaining time. It supposes that a prompt to switch off is obeyed at once. If they aren't covered, the light that's promised is all the whole minutes that the battery has for them.
-- **A quiet evening keeps its energy to spare,** if the lamps were covered at dusk, and since then nothing has been on or been reported.
-- **Nothing is prompted on.**
-- **The verdict is for this lodge.** [guide.stet](site/src/rules/guide.stet) gives it the lodge's own system, the latest count of guests and this minute's estimate, which takes off all that's switched on.
+- **The estimate goes on after dusk.** Each minute it falls by the always-on load, the lamps and whatever is switched on, down to empty. A reading replaces it at the minute that it's given.
+- **The lamps are covered exactly when the whole plan can run, with the lamps given their hours, and no minute of the night finds the battery below its floor.** That's by the forecast, before dusk and after, and supposes that each prompt is obeyed at once. If they aren't covered, the light that's promised is all the whole minutes that the battery has for them after the chores.
+- **A quiet evening keeps what it has over the night's needs,** from any minute since which nothing has been on or been reported. That an evening with chores keeps its energy to spare is only tested.
+- **The watts too many are just what the running cycles, the always-on load and the lamps are over by,** now or at 18:00. No minute of the plan is over by more.
+- **From 22:00 nothing is prompted on, and no day starts.**
+- **The verdict is for this lodge.** [guide.stet](site/src/rules/guide.stet) gives it the lodge's own system and plan, the latest count of guests and this minute's estimate, which takes off all that's switched on.
 
 A proof says nothing about a call that panics, and it isn't proved that none does. A saved lodge is checked each time that it's read: what's on is within the limit, no two chores share an id, and nothing is from the future. One that fails is reported as unreadable.
 
 These are only tested:
 
 - That the planner's times are good ones, that it finds any for an optional chore, and the order among those.
+- That a chore which passes dusk starts as early as it may, and that an optional chore or one in pieces keeps to daylight if it can. Generated evenings are compared with every start in one piece.
 - That a need is split to save the lamps. Generated days in the example's system are compared with every way to run it in whole hours.
-- That one minute's plan follows from the last. On generated days with no news, nothing is stopped before its prompt said, each chore gets what was planned, and a reserve that was forecast is there. That leaves out days on which a chore has only part of its time, since it may yet find more, and move others or use the reserve. A plan has no margin for late taps.
+- That one minute's plan follows from the last. On generated days with no news, nothing is stopped before its prompt said, each chore gets what was planned, and a reserve that was forecast is there. That leaves out days on which a chore has only part of its time, since it may yet find more, and move others or use the reserve. A plan has no margin for late taps. It's known to fail rarely by day: on one crowded day of some 430, a need that only just fitted in pieces was prompted off early for water.
 - The shape of the sun's curve. It's proved only that it gives nothing at night, and at most 75% of the panels' label.
 - Which chores are said to be done by hand or put off, and what's remembered for the next day. An extra done by hand waits for the water: whether that's ready is proved, and the button that waits for it is tested.
-- The device's clock, which tap each control makes, and all that's drawn, saved or undone. Page tests read back the prompts, lists, figures and charts, and twelve random evenings compare the page's words and figures with a separate model.
+- The device's clock, where the chart and a practice day end, which tap each control makes, and all that's drawn, saved or undone. Page tests read back the prompts, lists, figures and charts, and twelve random evenings compare the page's words and figures with a separate model.
 
 Generated days are checked against a [diary](site/src/rules/diary.tests) that's kept a minute at a time, apart from the code. They add, edit, move, pause and remove chores, break cycles off, undo, and go on through dusk and midnight with things left on. Six are played on the page itself, with its own clock and Undo, though without dragging or changes under Power.
 
@@ -84,14 +87,16 @@ The brief is silent on these. The first two are places where its aims conflict, 
 - **A cycle that has started finishes,** even if it's optional and clouds then put the reserve out of reach, or more guests need water. Everything that can pause gives way.
 - **Water or a daily need that can't be done by hand may use the reserve,** down to the floor. The page then says how long the lamps will last. One that can be done by hand never makes the night shorter.
 - Power goes first to water and needs that can't be done by hand, then to the other water and needs, then to chores that were put off last time, then to guest extras, and last to what can wait.
+- **A running cycle counts as a chore that has yet to end.** So in the evening nothing is offered that would take the battery to its floor under it. Otherwise switching one on could bring a prompt that cuts its power.
 - Chores are planned one at a time, and an earlier one isn't moved to make room for a later one, even water. So water with short hours can be sent to be done by hand when both would have fitted. If two water chores want the same hour, put the one with the shorter hours higher. That doesn't help against a need that has no way by hand.
 - A chore is planned to start on the quarter hour, or as soon as it may. Water or a need that fits at none of those may start at any minute, and a piece may start as another chore goes off.
+- A chore that passes dusk may start at any minute. If it can pause, it uses the daylight that's left and goes round other chores. If it can't have all of its time even so, the evening is used only if that gives it more.
 - A chore that can pause may be planned in up to three pieces. Once it's on, it stays on if it can still have all of its time. It gets only part of its time only if it can neither wait nor be done by hand.
-- If one piece would leave the lamps short, water or a need that can pause is planned in up to three when that leaves more at dusk. If one piece leaves the reserve, it stays in one. **The pieces may not be the best possible:**
+- If one piece would leave the lamps short, water or a need that can pause is planned in up to three pieces of daylight when that leaves more to spare. If one piece leaves the reserve, it stays in one. **The pieces may not be the best possible:**
   - A piece ends only where other chores leave no room under the watt limit, and the next begins as they make room. So the plan can miss the tenth that's lost in charging. It can miss more on a small battery, since no pause is tried just to let that recover.
-  - Each chore's pieces are chosen beside the chores that go before it. They're refused if they would take time from later water or a later need that has no way by hand. If that one is put ahead, they go round it.
+  - Each chore's pieces are chosen beside the chores that go before it. They're refused if they would take time from later water or a later need that has no way by hand. If that one is put ahead, they go round it. They may move it past dusk, if its hours allow and the lamps still gain.
   - A chore that's on or was brought forward keeps its start, and one piece is put later only if that covers the lamps.
-  - Each chore that gains by it has the day planned again. On a short night that's unnoticed with a dozen such chores, but forty took up to 0.7 s a tap on a desktop.
+  - Each chore that gains by it has the day planned again. On a short night that's unnoticed with a dozen such chores, but forty took up to 0.7 s a tap on a desktop, or 1 s if all had hours until 22:00.
   - One that can be done by hand never leaves the lamps short. It gets the longest pieces that keep to that, or else is done by hand.
 - The rest of a paused chore is planned like any other minutes, so it may be prompted again at once. A cycle can be said to have broken off until it's tapped off, even once its time is up, and is then owed whole to all the guests who lack one. Either way, the battery's estimate takes off what it drew until that tap.
 - Drinking water can't be skipped. Guests who come after a cycle has begun get a whole second one, if its length depends on the guests. A cycle that finishes early counts only for the guests that it began with.
@@ -102,7 +107,9 @@ The brief is silent on these. The first two are places where its aims conflict, 
 - Outside practice, an Undo that would forget an appliance that's on names it and asks whether it's off. A yes takes it never to have been on, so its minutes and its energy go too, and a no changes nothing. Any other Undo asks nothing. Undoing a pause or a break says that it never happened, so the chore counts as having been on throughout.
 - Whatever is on when a real day ends by itself is named in the morning check, and counts as on until the family says that it's off. Until then no day can start, real or practice. Its minutes count for nothing in the new day.
 - A chore that's left on after its hours is prompted off, and counts as running until the family says that it's off. A reading after the chart's end doesn't redraw it.
-- **The page can't know when the lamps really burn.** It takes them to burn from 18:00 without a break until their hours are up, for the guests known at each minute. If some of those hours are really kept for later, such as before dawn, then after an evening reading it shows more to spare than there is. A day that starts before dawn takes nothing off for them, so its forecast may be too hopeful until the next reading.
+- **The page can't know when the lamps really burn.** It takes them to burn from 18:00 without a break until their hours are up, for the guests known at each minute. If some of those hours are really kept for later, such as before dawn, then after an evening reading it shows more to spare than there is. A day that starts before dawn takes nothing off for them and leaves them out of the meter, so its forecast may be too hopeful until the next reading.
+- The page can't be told that some lamps are left off, so a warning about too many watts stays until the cycle's time is up. It's also given if the lamps are over the limit with no cycle on. A change under Power is refused only if the appliances and the always-on load alone would be over.
+- What's set aside is shown only when there is some. The chart's mark for the reserve stops at dusk, and a day that starts after the chart's end has no line for the battery.
 - If the lamps' hours are up and the battery is short, the page says that it will reach its floor before dawn.
 - The battery's percent is rounded down, and what's needed is rounded up. Where the two stand side by side, a battery that only just meets the need shows the same percent.
 - The panels give 75% of their label at a clear noon, and a tenth of what's stored is lost.
@@ -111,6 +118,6 @@ The brief is silent on these. The first two are places where its aims conflict, 
 
 - `site/src/rules/` has no vars or views. `lodge` is all that's saved, `planner` and `search` propose times, `plan` judges them, `night` judges the lamps, `undoing` judges an Undo, and `prompts` and `guide` say what to show. `promises`, `taps` and `proofs/` are only for the prover.
 - `site/src/state.stet` has the storage, the clock and Undo, and `site/src/views/` has the screens. The page tests are in `site/src/`.
-- The lodge is saved in the storage area `:unsent`, which outlasts a killed browser. Versions that saved in `:local` are still read, but going back to one shows the lodge as that version left it. Versions that forgot what was on at midnight can't read a lodge that's saved between days with something still on.
+- The lodge is saved in the storage area `:unsent`, which outlasts a killed browser. Versions that saved in `:local` are still read, but going back to one shows the lodge as that version left it. Versions that forgot what was on at midnight can't read a lodge that's saved between days with something still on, and those without evening chores can't read one that has hours or a start after 18:00.
 
 It uses Stet's look, icons, tabs, dialog, menus, toasts, range slider, sortable board and undo. It leaves out extra/data_table, since the chores are cards to drag between groups and the day is a timeline, with nothing to sort or filter. It leaves out tooltips, which a phone can't hover over. Stet has no part for charts, so those are plain SVG.
