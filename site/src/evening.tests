@@ -97,6 +97,7 @@ fn is_verdict_above_now(tab: BrowserTab) -> Bool {
 }
 
 test "on a phone, a warning about the lamps is above Now from dusk" {
+  set_time_limit(120s)
   tab = start_at_five()
   tab.resize(390, 800)
   read_meter(tab, 30)

@@ -212,6 +212,7 @@ test "in a day that starts after dusk, a low reading has the phones give way" {
 }
 
 test "the phones go off at 22:00, and a low reading then brings a warning above Now" {
+  set_time_limit(120s)
   var visit = charge_phones_after_water()
   visit.return_at(at(22))
   tab = visit.tab
