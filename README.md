@@ -28,6 +28,15 @@ To see a whole day in under a minute, choose **Try a practice day** and then **P
 - **Watts.** While the lamps burn, they count toward the watt limit. More guests or a change to the lamps is never refused for that: what can pause gives way, and if running cycles and the lamps are still over, or will be at 18:00, the page warns by how many watts.
 - **Words.** A report that changes whether the lamps are covered says so. From 18:00, a warning about the night stands above Now. An extra whose hours are over says that there's no time left.
 
+## One chore after another
+
+- **Only after.** A chore's form can name one other chore, its *first*, and its card then says "After Spring pump". There are no chains: a follower can't itself be followed. Removing the first frees its followers, and renaming it doesn't. In the example lodge the purifier follows the pump. Chores that were saved earlier follow nothing.
+- **Times.** A follower is planned only for after all of its first's time, and is prompted only once that's finished and off. Done by hand, marked as done, skipped and not needed all count as finished. "Do it now instead" can't put a follower ahead, though it can be marked as done.
+- **More to do.** If the first has more to do again, as when guests come, the follower goes off and waits for it. A cycle that has started still runs to its end.
+- **Words.** If the plan doesn't give the first all of its time, the follower is under Has to wait, saying "After Spring pump". One that has too little left of its own hours says that instead.
+- **Turns.** A follower that would have had power ahead of its first takes its turn just after it.
+- **Drinking water can't follow a guest extra.** Extras wait for all of the water, so neither would ever run.
+
 ## The rules, and what's proved
 
 [promises.stet](site/src/rules/promises.stet) states the rules. The planner only proposes times, and a plan accepts each proposal by a check. It's proved that the check accepts just those that keep the rules, so these hold for every plan:
