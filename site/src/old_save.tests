@@ -1,6 +1,6 @@
-// A day that was saved while every chore's hours ended by dusk.
+// Days that were saved by earlier versions of the page.
 import test_tabs { css, wait }
-import ./browsing { open_at_ten, rows, tonight }
+import ./browsing { open_at_ten, open_in, rows, tonight }
 
 with test_tabs
 
@@ -65,4 +65,60 @@ test "a day that was saved before chores could run after dusk goes on as it was"
     == ["On now, so it can’t be edited", "Or by hand"]
   tab.click("Edit Guests’ phones")
   expect tab.value("Until hour") == "18"
+}
+
+// It's the example lodge at 19:30. It was started at 19:00 with 70%, and the pump and the purifier
+// have been on since.
+const saved_in_the_evening =
+  `{"system":{"panel_watts":1000,"sunlit":{"from":420,"to":1020},"battery_watt_hours":3600,`
+    + `"floor_percent":20,"watt_limit":1000,"standby_watts":20,"lamp_watts":60,`
+    + `"lamp_watts_per_guest":5,"lamp_hours":6},"entries":[{"id":0,"chore":{"name":"Spring pump",`
+    + `"picture":"pump","kind":"water","watts":370,"minutes":30,"minutes_per_guest":5,`
+    + `"is_cycle":false,"window":{"from":360,"to":1320},`
+    + `"by_hand":"Carry water from the spring."},"was_put_off":false,`
+    + `"today":{"running":{"since":1140,"minutes":60,"need":60},"minutes_done":0,`
+    + `"is_skipped":false,"expected_at":1140}},{"id":1,"chore":{"name":"UV purifier",`
+    + `"picture":"glass","kind":"water","watts":60,"minutes":30,"minutes_per_guest":5,`
+    + `"is_cycle":true,"window":{"from":360,"to":1320},`
+    + `"by_hand":"Boil the drinking water on the stove."},"was_put_off":false,`
+    + `"today":{"running":{"since":1140,"minutes":60,"need":60},"minutes_done":0,`
+    + `"is_skipped":false,"expected_at":1140}},{"id":2,"chore":{"name":"Rice cooker",`
+    + `"picture":"pot","kind":"need","watts":600,"minutes":30,"minutes_per_guest":2,`
+    + `"is_cycle":true,"window":{"from":600,"to":780},`
+    + `"by_hand":"Cook the dal bhat on the wood stove."},"was_put_off":false,`
+    + `"today":{"minutes_done":0,"is_skipped":false}},{"id":3,"chore":{"name":"Freezer",`
+    + `"picture":"cold","kind":"need","watts":120,"minutes":150,"minutes_per_guest":0,`
+    + `"is_cycle":false,"window":{"from":360,"to":1080},"by_hand":""},"was_put_off":false,`
+    + `"today":{"minutes_done":0,"is_skipped":false}},{"id":4,`
+    + `"chore":{"name":"Radio and torches","picture":"radio","kind":"need","watts":40,`
+    + `"minutes":120,"minutes_per_guest":0,"is_cycle":false,"window":{"from":360,"to":1080},`
+    + `"by_hand":""},"was_put_off":false,"today":{"minutes_done":0,"is_skipped":false}},{"id":5,`
+    + `"chore":{"name":"Guests’ phones","picture":"phone","kind":"extra","watts":80,"minutes":60,`
+    + `"minutes_per_guest":10,"is_cycle":false,"window":{"from":360,"to":1320},"by_hand":""},`
+    + `"was_put_off":false,"today":{"minutes_done":0,"is_skipped":false,"expected_at":1200}},`
+    + `{"id":6,"chore":{"name":"Shower heater","picture":"shower","kind":"extra","watts":750,`
+    + `"minutes":15,"minutes_per_guest":8,"is_cycle":false,"window":{"from":660,"to":1020},`
+    + `"by_hand":"Warm a bucket on the stove for each guest."},"was_put_off":false,`
+    + `"today":{"minutes_done":0,"is_skipped":false}},{"id":7,"chore":{"name":"Washing machine",`
+    + `"picture":"laundry","kind":"can_wait","watts":450,"minutes":75,"minutes_per_guest":0,`
+    + `"is_cycle":true,"window":{"from":360,"to":900},"by_hand":"Wash the sheets at the tap."},`
+    + `"was_put_off":false,"today":{"minutes_done":0,"is_skipped":false}},{"id":8,`
+    + `"chore":{"name":"Flour mill","picture":"grain","kind":"can_wait","watts":550,"minutes":30,`
+    + `"minutes_per_guest":0,"is_cycle":false,"window":{"from":360,"to":1080},`
+    + `"by_hand":"Grind on the stone janto."},"was_put_off":false,"today":{"minutes_done":0,`
+    + `"is_skipped":false}}],"day":{"date":"2027-03-01","is_practice":false,"began":1140,`
+    + `"now":1170,"morning":{"sky":"clear","battery":70,"guests":6},"reports":[],"stints":[]},`
+    + `"next_id":9}`
+
+test "a day that was saved before a chore could follow another goes on as it was" {
+  tab = open_in("Australia/Brisbane")
+  wait(30m)
+  tab.store(:unsent, "lodge", saved_in_the_evening)
+  tab.reload()
+  expect rows(tab)[..2] == ["On until 20:00", "On until 20:00"]
+  expect tonight(tab)[1] == "4 h 30 min of light to come, with 540 Wh to spare."
+
+  tab.click("Chores")
+  expect tab.texts(css("section.kind-water li:last-child .badge"))
+    == ["On now, so it can’t be edited", "Uninterruptible", "6:00–22:00", "Or by hand"]
 }
