@@ -26,6 +26,8 @@ pub data Chore {
   window: Span = units.daytime,
   // How to do it without power. This is empty if there's no way to.
   by_hand: Text = "",
+  // The id of the chore that has to be finished first.
+  after: Int? = none,
 }
 
 pub fn Chore.can_be_done_by_hand(self) -> Bool { not @by_hand.is_empty() }

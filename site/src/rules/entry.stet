@@ -166,6 +166,10 @@ pub fn Entry.mark_done(edit self, guests: Guests) {
   @today.minutes_done = max(@today.minutes_done, @chore.minutes_for(guests))
 }
 
+pub fn Entry.freed_from(self, first: Int) -> Entry {
+  if @chore.after == first { Entry { ..self, chore: Chore { ..@chore, after: none } } } else { self }
+}
+
 // A chore that's finished for today stays finished. A cycle still counts for the guests that it was
 // for, and half of a chore doesn't count toward one.
 pub fn Entry.rewrite(edit self, chore: Chore, guests: Guests) {

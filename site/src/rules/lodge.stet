@@ -5,6 +5,7 @@ import ./booking { Job }
 import ./chore { Chore, Kind }
 import ./day { Day, Morning, Report, Stint }
 import ./entry { Entry, Progress }
+import ./links
 import ./plan { Plan }
 import ./planner { Advice }
 import ./promises
@@ -32,6 +33,9 @@ pub type Lodge {
   claim every i, a in @entries {
     every j, b in @entries { i == j or a.id != b.id }
   }
+
+  // A follower's first is on the list, and doesn't wait for it in turn.
+  claim links.are_sound(@entries)
 
   // A day begins with nothing done, and nothing in it comes from the future.
   claim if @day is none {
@@ -64,7 +68,7 @@ pub type Lodge {
   }
 
   // Nor is a chore changed, skipped, added or dropped by any tap but its own.
-  claim every pub method except [edit_chore, move_chore] {
+  claim every pub method except [edit_chore, move_chore, remove_chore] {
     taps.keeps_chores(old @entries, @entries)
   }
   claim every pub method except [set_skipped] { taps.skips_nothing(old @entries, @entries) }
@@ -98,10 +102,12 @@ pub type Lodge {
 
 pub Lodge is Json
 
+// Each chore's id is its place in the list.
 pub fn Lodge.new(system: System, chores: [Chore]) -> Lodge {
   require system.standby_watts <= system.watt_limit
 
   entries = List.filled_by(chores.size, id => Entry { id, chore: chores[id] })
+  if not links.are_sound(entries) { panic("a chore follows one that it can't") }
   Lodge { system, entries, day: none, next_id: chores.size }
 }
 
@@ -522,8 +528,12 @@ pub fn Lodge.set_system(edit self, system: System) -> Bool {
 }
 
 pub fn Lodge.add_chore(edit self, chore: Chore) -> Bool {
-  claim taps.are_all_alike(old @entries + [Entry { id: old @next_id, chore }], @entries)
+  spec wanted = old @entries + [Entry { id: old @next_id, chore }]
 
+  claim result == links.are_sound(wanted)
+  claim if result { taps.are_all_alike(wanted, @entries) } else { self == old self }
+
+  if links.clash(@entries, none, chore) is not none { return false }
   @entries.push(Entry { id: @next_id, chore })
   @next_id += 1
   @replan()
@@ -532,7 +542,9 @@ pub fn Lodge.add_chore(edit self, chore: Chore) -> Bool {
 
 // This refuses a chore that's on, since its watts and its end are already settled.
 pub fn Lodge.edit_chore(edit self, id: Int, chore: Chore) -> Bool {
-  claim result == any entry in old @entries { entry.id == id and not entry.is_on() }
+  claim result
+    == ((any entry in old @entries { entry.id == id and not entry.is_on() })
+      and links.are_sound(taps.with_chore(old @entries, id, chore)))
   claim if result { taps.changes_only(id, old @entries, @entries) } else { self == old self }
   claim every i, was in old @entries {
     if result and was.id == id {
@@ -544,7 +556,7 @@ pub fn Lodge.edit_chore(edit self, id: Int, chore: Chore) -> Bool {
   claim every i, was in old @entries { taps.still_owes_late_guests(was, @entries[i]) }
 
   index = @index_of(id) else return false
-  if @entries[index].is_on() { return false }
+  if @entries[index].is_on() or links.clash(@entries, id, chore) is not none { return false }
   @entries[index].rewrite(chore, @day?.guests() else 0)
   @replan()
   true
@@ -555,24 +567,40 @@ pub fn Lodge.remove_chore(edit self, id: Int) -> Bool {
     (any entry in @entries { entry.id == was.id }) == (was.id != id or was.is_on())
   }
 
+  // Its followers are freed, and no other chore changes.
+  claim every was in old @entries {
+    every entry in @entries {
+      if entry.id == was.id {
+        is_freed = result and was.chore.after == id
+        entry.chore == if is_freed { Chore { ..was.chore, after: none } } else { was.chore }
+      }
+    }
+  }
+
   index = @index_of(id) else return false
   if @entries[index].is_on() { return false }
   _ = @entries.remove(index)
+  @entries = @entries.map(entry => entry.freed_from(id))
   @replan()
   true
 }
 
 // Puts a chore in a group, ahead of another or else last.
 pub fn Lodge.move_chore(edit self, id: Int, kind: Kind, before: Int?) -> Bool {
+  claim result == any was in old @entries {
+    was.id == id and links.are_sound(taps.with_chore(old @entries, id, Chore { ..was.chore, kind }))
+  }
+
   claim every was in old @entries {
     every entry in @entries {
       if entry.id == was.id {
-        entry.chore == if was.id == id { Chore { ..was.chore, kind } } else { was.chore }
+        entry.chore == if result and was.id == id { Chore { ..was.chore, kind } } else { was.chore }
       }
     }
   }
 
   index = @index_of(id) else return false
+  if links.clash(@entries, id, Chore { ..@entries[index].chore, kind }) is not none { return false }
   var moved = @entries.remove(index)
   moved.chore.kind = kind
   @entries.insert(@entries.find_where(entry => entry.id == before) else @entries.size, moved)

@@ -208,6 +208,11 @@ pub spec fn is_finished(was: Entry, entry: Entry, guests: Int, now: Int) -> Bool
     }
 }
 
+// The list, with the chore that has this id replaced.
+pub spec fn with_chore(entries: [Entry], id: Int, chore: Chore) -> [Entry] {
+  entries.map(entry => if entry.id == id { Entry { ..entry, chore } } else { entry })
+}
+
 // A finished chore stays finished, and a cycle counts for the same guests as before. Anything else
 // keeps its minutes, though they don't count toward a cycle.
 pub spec fn is_edited(was: Entry, entry: Entry, chore: Chore, guests: Int) -> Bool {

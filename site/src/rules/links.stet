@@ -1,0 +1,35 @@
+// Which chore may follow which.
+import ./chore { Chore }
+import ./entry { Entry }
+
+// Extras wait for all of the drinking water, so water that followed one would wait forever.
+pub type Clash = first_is_gone | chain | water_after_extra
+
+// Each follower names a chore on the list that follows nothing, and no drinking water follows a
+// guest extra.
+pub fn are_sound(entries: [Entry]) -> Bool {
+  entries.all(
+    entry => entry.chore.after is none or entries.any(first => {
+      entry.chore.after == first.id
+        and first.chore.after is none
+        and not (entry.chore.kind == :water and first.chore.kind == :extra)
+    })
+  )
+}
+
+// What would be wrong if the chore with this id became `chore`. A new one has no id.
+pub fn clash(entries: [Entry], id: Int?, chore: Chore) -> Clash? {
+  own = followers(entries, id)
+  if chore.kind == :extra and own.any(entry => entry.chore.kind == :water) {
+    return :water_after_extra
+  }
+
+  first_id = try chore.after
+  first = entries.first_where(entry => entry.id == first_id) else return :first_is_gone
+  if first.id == id or first.chore.after is not none or not own.is_empty() { return :chain }
+  if chore.kind == :water and first.chore.kind == :extra { :water_after_extra } else { none }
+}
+
+pub fn followers(entries: [Entry], id: Int?) -> List<Entry> {
+  entries.filter(entry => id is not none and entry.chore.after == id)
+}
