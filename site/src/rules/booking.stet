@@ -16,6 +16,9 @@ pub data Job {
 // A cycle that has started is no longer the plan's to offer or to refuse.
 pub fn Job.is_under_way(self) -> Bool { @chore.is_cycle and @is_on and @minutes > 0 }
 
+// The first may have two jobs, if it's owed a second cycle.
+pub fn Job.waits_for(self, first: Job) -> Bool { @chore.after == first.id and first.minutes > 0 }
+
 pub fn Job.watts_now(self) -> Int {
   if @is_on { @chore.watts } else { 0 }
 }

@@ -50,7 +50,8 @@ pub fn job(
   is_on: Bool = false,
   by_hand: Str = "",
   window: Span = units.daytime,
+  after: Int? = none,
 ) -> Job {
-  chore = Chore { name: kind.label, kind, watts, minutes, is_cycle, by_hand, window }
+  chore = Chore { name: kind.label, kind, watts, minutes, is_cycle, by_hand, window, after }
   Job { id: 0, chore, minutes, is_on }
 }

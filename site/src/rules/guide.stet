@@ -2,6 +2,7 @@
 import ./booking { Booking }
 import ./day { Day, Stint }
 import ./entry { Entry }
+import ./links
 import ./lodge { Lodge }
 import ./night { Night }
 import ./plan { Plan }
@@ -15,6 +16,8 @@ pub type Outcome =
   | in_part(Obstacle)
   | by_hand(Obstacle)
   | after_water
+  // This has the name of the chore that it follows.
+  | after(Text)
   | put_off(Obstacle)
   | left_out(Obstacle)
   | done
@@ -35,6 +38,7 @@ pub fn Line.obstacle(self) -> Obstacle? {
   match @outcome {
     :in_part(obstacle) | :by_hand(obstacle) | :put_off(obstacle) | :left_out(obstacle) => obstacle
     :after_water => :water_first
+    :after(_) => :follows
     else => none
   }
 }
@@ -123,7 +127,7 @@ pub fn of(lodge: Lodge) -> Guide? {
       id: entry.id,
       entry,
       booking,
-      outcome: outcome_of(entry, own, advice.obstacles.get(entry.id)),
+      outcome: outcome_of(lodge, entry, own, advice.obstacles.get(entry.id)),
       past: stints.filter(stint => stint.id == entry.id),
       ahead: own.flat_map(other => other.spans),
     }
@@ -135,8 +139,12 @@ pub fn of(lodge: Lodge) -> Guide? {
   Guide { day, plan, lines, watts_now: lodge.watts_now(), charges, night: plan.night() }
 }
 
-fn outcome_of(entry: Entry, bookings: [Booking], obstacle: Obstacle?) -> Outcome {
+fn outcome_of(lodge: Lodge, entry: Entry, bookings: [Booking], obstacle: Obstacle?) -> Outcome {
   if bookings.first_where(booking => booking.is_short()) is some(short) {
+    if obstacle == :follows and links.first_of(lodge.entries, entry.chore) is some(first) {
+      return :after(first.chore.name)
+    }
+
     return fallback(short, obstacle else panic("whatever is left short has a reason"))
   }
 
@@ -193,7 +201,7 @@ pub fn Guide.by_hand(self) -> List<Line> { @lines.filter(line => line.outcome is
 
 // The chores that get less than they need, and aren't to be done by hand.
 pub fn Guide.waiting(self) -> List<Line> {
-  @lines.filter(line => line.outcome is :in_part(_) | :after_water | :put_off(_) | :left_out(_))
+  @lines.filter(line => line.outcome is :in_part(_) | :after_water | :after(_) | :put_off(_) | :left_out(_))
 }
 
 pub fn Guide.settled(self) -> List<Line> {

@@ -24,10 +24,14 @@ pub fn clash(entries: [Entry], id: Int?, chore: Chore) -> Clash? {
     return :water_after_extra
   }
 
-  first_id = try chore.after
-  first = entries.first_where(entry => entry.id == first_id) else return :first_is_gone
+  if chore.after is none { return none }
+  first = first_of(entries, chore) else return :first_is_gone
   if first.id == id or first.chore.after is not none or not own.is_empty() { return :chain }
   if chore.kind == :water and first.chore.kind == :extra { :water_after_extra } else { none }
+}
+
+pub fn first_of(entries: [Entry], chore: Chore) -> read Entry? {
+  entries.first_where(entry => chore.after == entry.id)
 }
 
 pub fn followers(entries: [Entry], id: Int?) -> List<Entry> {

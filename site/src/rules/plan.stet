@@ -12,6 +12,7 @@ pub type Plan { pub readonly outlook: Outlook, pub readonly bookings: List<Booki
   claim promises.spares_the_night(@outlook, @bookings)
   claim promises.keeps_cycles_whole(@outlook, @bookings)
   claim promises.puts_water_first(@bookings)
+  claim promises.keeps_followers_behind(@bookings)
   claim promises.spares_battery(@outlook, @bookings)
   claim promises.offers_usable_times(@outlook, @bookings)
 
@@ -47,12 +48,26 @@ pub fn Plan.book(edit self, index: Size, spans: [Span]) -> Bool {
   is_safe = is_within_limit(@outlook, trial)
     and has_good_times(@outlook.now, trial)
     and has_water_first(trial)
+    and has_followers_behind(trial)
     and has_energy(@outlook, trial)
   if is_safe { @bookings = trial }
   is_safe
 }
 
 pub fn Plan.load(self, minute: Int) -> Int { forecast.load(@outlook, @bookings, minute) }
+
+// When the job's first will be finished, or now if it waits for nothing. This is none if the first
+// doesn't have all of its time.
+pub fn Plan.first_ends_at(self, job: Job) -> ClockMinute? {
+  var end = @outlook.now
+  for first in @bookings {
+    if not job.waits_for(first.job) { continue }
+    if first.minutes() < first.job.minutes { return none }
+    for span in first.spans { end = max(end, span.to) }
+  }
+
+  end
+}
 
 // The charge now, and after each minute until `end`.
 pub fn Plan.charges(self, end: ClockMinute) -> List<Energy> {
@@ -144,6 +159,17 @@ fn has_water_first(bookings: [Booking]) -> Bool {
   bookings.all(extra => {
     if not extra.is_offered() or extra.job.chore.kind != :extra { return true }
     bookings.all(water => water.job.chore.kind != :water or is_finished_before(water, extra))
+  })
+}
+
+fn has_followers_behind(bookings: [Booking]) -> Bool {
+  claim result == promises.keeps_followers_behind(bookings)
+
+  bookings.all(follower => {
+    if follower.job.chore.after is none or not follower.is_offered() { return true }
+    bookings.all(
+      first => not follower.job.waits_for(first.job) or is_finished_before(first, follower)
+    )
   })
 }
 

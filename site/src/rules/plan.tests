@@ -112,3 +112,14 @@ test "no offer takes the battery to its floor under a cycle that's still running
   var plan = Plan(Outlook { ..outlook_with(800), now: at(19) }, jobs)
   expect not plan.book(1, [hours(19, 20)]) and plan.book(2, [hours(19, 20)])
 }
+
+test "a follower waits until all of its first's time is over, even a second cycle's" {
+  cycle = job(:need, 100, 60, is_cycle: true)
+  follower = Job { ..job(:need, 100, 60, after: 0), id: 1 }
+  var plan = Plan(outlook_with(2000), [Job { ..cycle, is_on: true }, follower, cycle])
+  expect not plan.book(1, [hours(12, 13)]) and plan.book(2, [hours(10, 11)])
+  expect not plan.book(1, [Span { from: at(10, minute: 59), to: at(11, minute: 59) }])
+  expect plan.book(1, [hours(11, 12)])
+    and not plan.book(2, [])
+    and not plan.book(2, [hours(12, 13)])
+}

@@ -74,7 +74,8 @@ fn other_times(ahead: Plan, advice: Advice, index: Size) -> List<List<Span>> {
   usual = advice.plan.bookings[index]
   if usual.job.chore.is_cycle or usual.spans.is_empty() { return [] }
   if not is_all_by_dusk(usual.job, usual.spans) { return [] }
-  Search(ahead, usual.job, ahead.outlook.now).thriftier_than(usual.spans, advice.shortfall())
+  not_before = earliest_start(ahead, usual.job) else return []
+  Search(ahead, usual.job, not_before).thriftier_than(usual.spans, advice.shortfall())
 }
 
 // Gives each job its turn. One that has all of its time by dusk in `settled` keeps those times.
@@ -197,12 +198,15 @@ table ranking(kind: Kind, can_be_done_by_hand: Bool, was_put_off: Bool) -> Int {
 
 // The times for a job in daylight, and what stops it from having more.
 fn propose(plan: Plan, job: Job) -> (List<Span>, Obstacle?) {
+  (now, window) = (plan.outlook.now, job.chore.window)
+  is_held = plan.first_ends_at(job) is none
+  if is_held and max(now, window.from) + job.minutes <= window.to { return ([], :follows) }
   if job.chore.watts > plan.outlook.system.spare_watts() { return ([], :too_strong) }
-  if plan.outlook.now >= job.chore.window.to { return ([], :no_time) }
+  if is_held or now >= window.to { return ([], :no_time) }
   not_before = earliest_start(plan, job) else return ([], :water_first)
 
   var search = Search(plan, job, not_before)
-  (whole, now) = (search.whole(), plan.outlook.now)
+  whole = search.whole()
   if whole is some(span) and (not job.is_on or span.from == now) { return ([span], none) }
   obstacle = search.obstacle()
   if job.chore.is_cycle { return ([], obstacle) }
@@ -242,13 +246,14 @@ fn with_evening(plan: Plan, job: Job, by_day: [Span]) -> List<Span> {
   if is_sent_off and spans.sum(span => span.minutes()) < job.minutes { by_day } else { spans }
 }
 
-// This is none for an extra while some of the drinking water has no time in the plan.
+// This is none while the job's first, or for an extra the drinking water, lacks time in the plan.
 fn earliest_start(plan: Plan, job: Job) -> ClockMinute? {
-  if job.chore.kind != :extra { return plan.outlook.now }
+  start = try plan.first_ends_at(job)
+  if job.chore.kind != :extra { return start }
   water = plan.bookings.filter(booking => booking.job.chore.kind == :water)
   if water.any(booking => booking.minutes() < booking.job.minutes) { return none }
-  water.flat_map(booking => booking.spans.map(span => ClockMinute(span.to))).max()
-    else plan.outlook.now
+  ends = water.flat_map(booking => booking.spans.map(span => ClockMinute(span.to)))
+  max(start, ends.max() else start)
 }
 
 // Half a charge is better than none, but not if the whole chore can be done by hand or tomorrow.

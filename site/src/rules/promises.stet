@@ -1,6 +1,6 @@
 // The rules that every plan keeps. Nothing here runs. It says plainly, and apart from the code,
 // what plan.stet is proved to do.
-import ./booking { Booking }
+import ./booking { Booking, Job }
 import ./chore { Chore }
 import ./forecast { Outlook }
 import ./units { Span, bedtime, dusk, next_dawn }
@@ -121,6 +121,24 @@ pub spec fn puts_water_first(bookings: [Booking]) -> Bool {
   }
 }
 
+// A follower is offered only for a time by which its first will have had all of its own.
+pub spec fn keeps_followers_behind(bookings: [Booking]) -> Bool {
+  every follower in bookings {
+    every first in bookings {
+      if is_offered(follower) and follows(follower.job, first.job) {
+        minutes_given(first) >= first.job.minutes and every earlier in first.spans {
+          every later in follower.spans { earlier.to <= later.from }
+        }
+      }
+    }
+  }
+}
+
+// A first that has nothing left to run holds nothing back.
+pub spec fn follows(follower: Job, first: Job) -> Bool {
+  follower.chore.after == some(first.id) and first.minutes != 0
+}
+
 // This minute is no later than now, than dusk, or than the end of some chore.
 pub spec fn is_busy(outlook: Outlook, bookings: [Booking], minute: Int) -> Bool {
   minute <= max(dusk, outlook.now) or any booking in bookings {
@@ -165,6 +183,7 @@ pub spec fn are_kept(outlook: Outlook, bookings: [Booking]) -> Bool {
     and spares_the_night(outlook, bookings)
     and keeps_cycles_whole(outlook, bookings)
     and puts_water_first(bookings)
+    and keeps_followers_behind(bookings)
     and spares_battery(outlook, bookings)
     and offers_usable_times(outlook, bookings)
 }

@@ -13,7 +13,7 @@ const quarter = 15
 const max_pieces = 3
 
 // Why a job can't have its time. Of several, the last one here is the one that's given.
-pub type Obstacle = too_strong | water_first | no_time | lamps | crowded | low_battery | reserve
+pub type Obstacle = too_strong | follows | water_first | no_time | lamps | crowded | low_battery | reserve
 
 pub type Search {
   outlook: Outlook,
@@ -91,7 +91,7 @@ pub fn squeeze_in(edit plan: Plan, index: Size, deadline: Minute) -> Bool {
   }
 
   job = copy plan.bookings[index].job
-  search = Search(plan, job, plan.outlook.now)
+  search = Search(plan, job, plan.first_ends_at(job) else return false)
   proof allows_all_that_fit(search, plan, index)
   if search.is_hopeless(job.minutes) { return false }
   for start in search.earliest..min(deadline, job.chore.window.to) - job.minutes + 1 {

@@ -21,6 +21,7 @@ expect [duration(59), duration(60), duration(135)] == ["59 min", "1 h", "2 h 15 
 
 pub table reason(obstacle: Obstacle) -> Str {
   :too_strong  => "It draws more than the system can give."
+  :follows     => "The chore that it follows comes first."
   :water_first => "Drinking water comes first."
   :no_time     => "There isn’t enough time left for it."
   :lamps       => "With the lamps on, it would be over the watt limit."
@@ -29,11 +30,12 @@ pub table reason(obstacle: Obstacle) -> Str {
   :reserve     => "The battery is being saved for tonight."
 }
 
-pub table outcome(what: Outcome) -> Str {
+pub table outcome(what: Outcome) -> Text {
   :powered     => "On power"
   :in_part(_)  => "Only in part"
   :by_hand(_)  => "By hand"
   :after_water => "After the water"
+  :after(name) => "After {name}"
   :put_off(_)  => "Put off"
   :left_out(_) => "Not today"
   :done        => "Done"
@@ -54,6 +56,7 @@ pub fn arrangement(line: Line, now: Int) -> Text {
     :powered => times
     :in_part(_) => "{times}, in part"
     _ if times.is_empty() => outcome(line.outcome)
+    :after(name) => "{times}, then after {name}"
     else => "{times}, then {outcome(line.outcome).lower_ascii()}"
   }
 }
