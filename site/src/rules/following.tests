@@ -59,3 +59,59 @@ test "when its first has more to do, a follower goes off, unless it's a cycle th
       == [[hours(19, 20)], [expected]]
   }
 }
+
+// No two of these can be on together, so their times show their turns.
+fn heavy(kind: Kind, by_hand: Str = "", after: Int? = none) -> Job {
+  job(kind, 600, 60, by_hand: by_hand, after: after)
+}
+
+fn first_hours(jobs: [Job]) -> List<Int?> {
+  times(advise_on(outlook_with(2000, watts: 700), jobs)).map(spans => (try spans.first()).from / 60)
+}
+
+test "followers that would be ahead of their first go just after it, in their usual order" {
+  jobs = [
+    heavy(:need, after: 3),
+    heavy(:water, after: 3),
+    heavy(:need, by_hand: "Stove"),
+    heavy(:need, by_hand: "Stove"),
+    heavy(:need, by_hand: "Stove"),
+  ]
+  expect first_hours(jobs) == [11, 10, 8, 9, 12]
+}
+
+test "one that would be behind its first keeps its own turn" {
+  expect first_hours([heavy(:water), heavy(:can_wait, after: 0), heavy(:need)]) == [8, 10, 9]
+}
+
+test "one whose first is finished has its own turn back" {
+  others = [heavy(:extra), heavy(:need, after: 0)]
+  expect first_hours([heavy(:can_wait)].list() + others) == [9, 8, 10]
+  expect first_hours([Job { ..heavy(:can_wait), minutes: 0 }].list() + others) == [none, 9, 8]
+}
+
+test "one goes after its first's second cycle too" {
+  cycle = job(:need, 600, 60, is_cycle: true)
+  jobs = [Job { ..cycle, is_on: true }, Job { ..heavy(:water, after: 0), id: 1 }, cycle]
+  expect times(planner.advise(outlook_with(2000, watts: 700), jobs))
+    == [[hours(8, 9)], [hours(10, 11)], [hours(9, 10)]]
+}
+
+test "a chore that can wait goes ahead of the extras if drinking water follows it" {
+  jobs = [heavy(:water, after: 3), heavy(:extra), heavy(:can_wait), heavy(:can_wait)]
+  expect first_hours(jobs) == [9, 10, 11, 8]
+}
+
+// In one piece the dryer would run from 13:00, and leave the lamps short.
+test "a follower is split to save the lamps, though its first could be done by hand" {
+  var outlook = outlook_with(2000, watts: 1000, sunny: Span { from: at(8), to: at(16, minute: 30) })
+  outlook.system.lamp_watts = 100
+  jobs = [
+    job(:need, 960, 300, after: 1),
+    job(:water, 100, 60, by_hand: "Carry it"),
+    job(:water, 900, 60, is_cycle: true, window: hours(12, 13)),
+  ]
+  advice = advise_on(outlook, jobs)
+  expect times(advice)[..2] == [[hours(9, 12), hours(13, 15)], [hours(8, 9)]]
+  expect advice.plan.night().is_covered()
+}

@@ -19,10 +19,12 @@ pub fn advise(take outlook: Outlook, jobs: [Job]) -> Advice {
   var advice = share_out(outlook, jobs, settled)
 
   // While the lamps are short, each job that takes from them is tried at other times.
-  for index in in_turn(jobs) {
+  order = in_turn(jobs)
+  last = order.find_last_where(index => may_use_reserve(jobs[index])) else return advice
+  for index in order[..last + 1] {
     invariant is_fair(advice, old outlook, jobs)
 
-    if not may_use_reserve(jobs[index]) or advice.shortfall() <= 0 { break }
+    if advice.shortfall() <= 0 { break }
     for pieces in other_times(settled, advice, index) {
       invariant is_fair(advice, old outlook, jobs)
 
@@ -72,7 +74,10 @@ fn Advice.is_better_than(self, other: Advice) -> Bool {
 // before it.
 fn other_times(ahead: Plan, advice: Advice, index: Size) -> List<List<Span>> {
   usual = advice.plan.bookings[index]
-  if usual.job.chore.is_cycle or usual.spans.is_empty() { return [] }
+  if not may_use_reserve(usual.job) or usual.job.chore.is_cycle or usual.spans.is_empty() {
+    return []
+  }
+
   if not is_all_by_dusk(usual.job, usual.spans) { return [] }
   not_before = earliest_start(ahead, usual.job) else return []
   Search(ahead, usual.job, not_before).thriftier_than(usual.spans, advice.shortfall())
@@ -168,25 +173,41 @@ fn in_turn(jobs: [Job]) -> List<Int> {
   claim result.size == jobs.size and every index in result { 0 <= index < jobs.size }
   claim every index in 0..jobs.size { result.has(index) }
   claim every later, second in result {
-    every earlier in 0..later {
-      first = result[earlier]
-      rank(jobs[first]) < rank(jobs[second])
-        or (rank(jobs[first]) == rank(jobs[second]) and first < second)
-    }
+    every earlier in 0..later { promises.goes_before(jobs, result[earlier], second) }
   }
 
-  List.filled_by(jobs.size, index => index).sorted_by(index => rank(jobs[index]))
+  places = List.filled_by(jobs.size, index => place(jobs, index))
+  List.filled_by(jobs.size, index => index).sorted_by(index => places[index])
 }
 
-fn rank(job: Job) -> Int {
-  claim min(result - 1, 4) == promises.turn(job.chore)
+// A follower that would be ahead of its first takes its turn just after it.
+fn place(jobs: [Job], index: Size) -> (Int, Int, Int) {
+  require index < jobs.size
+  claim result == promises.place(jobs, index, jobs.size)
 
-  ranking(job.chore.kind, job.chore.can_be_done_by_hand(), job.was_put_off)
+  own = rank(jobs, jobs[index])
+  var latest: (Int, Int, Int) = (own, index, 0)
+  for other, first in jobs {
+    invariant latest == promises.place(jobs, index, other)
+
+    if jobs[index].waits_for(first) { latest = max(latest, (rank(jobs, first), other, own)) }
+  }
+
+  latest
+}
+
+fn rank(jobs: [Job], job: Job) -> Int {
+  claim result == promises.turn(jobs, job)
+
+  holds_water =
+    jobs.any(water => water.chore.kind == :water and water.minutes > 0 and water.waits_for(job))
+  ranking(job.chore.kind, job.chore.can_be_done_by_hand(), job.was_put_off or holds_water)
 }
 
 // What can only be done with power goes first, so that the reserve is spent only if it has to be.
-// A chore that has already waited a day goes ahead of the extras, or it might wait forever.
-table ranking(kind: Kind, can_be_done_by_hand: Bool, was_put_off: Bool) -> Int {
+// A chore that has already waited a day goes ahead of the extras, or it might wait forever. So does
+// one that drinking water follows, since the extras wait for that.
+table ranking(kind: Kind, can_be_done_by_hand: Bool, is_pressing: Bool) -> Int {
   :water    | false | _     => 1
   :need     | false | _     => 2
   :water    | true  | _     => 3

@@ -1,7 +1,6 @@
 // The rules that every plan keeps. Nothing here runs. It says plainly, and apart from the code,
 // what plan.stet is proved to do.
 import ./booking { Booking, Job }
-import ./chore { Chore }
 import ./forecast { Outlook }
 import ./units { Span, bedtime, dusk, next_dawn }
 
@@ -209,27 +208,51 @@ pub spec fn has_room(outlook: Outlook, bookings: [Booking], index: Size, deadlin
   }
 }
 
-// Power goes first to water and needs that can't be done by hand, then to the other water and
-// needs, and only then to anything optional. Otherwise it goes in the order of the list.
-pub spec fn goes_before(bookings: [Booking], first: Size, second: Size) -> Bool {
-  require first < bookings.size and second < bookings.size
+// Power goes by each job's place, and otherwise in the order of the list.
+pub spec fn goes_before(jobs: [Job], first: Size, second: Size) -> Bool {
+  require first < jobs.size and second < jobs.size
 
-  (a, b) = (turn(bookings[first].job.chore), turn(bookings[second].job.chore))
+  (a, b) = (place(jobs, first, jobs.size), place(jobs, second, jobs.size))
   a < b or (a == b and first < second)
 }
 
-pub spec fn turn(chore: Chore) -> Int {
-  if chore.kind is :extra | :can_wait { return 4 }
-  (if chore.by_hand == "" { 0 } else { 2 }) + if chore.kind == :water { 0 } else { 1 }
+// A job's place is its own turn and index. If that's ahead of a job that it follows, among the
+// first `count`, then it's just after that one.
+pub spec fn place(jobs: [Job], index: Size, count: Size) -> (Int, Int, Int) {
+  require index < jobs.size and count <= jobs.size
+
+  own = turn(jobs, jobs[index])
+  if count == 0 { return (own, index, 0) }
+  (so_far, first) = (place(jobs, index, count - 1), jobs[count - 1])
+  just_after: (Int, Int, Int) = (turn(jobs, first), count - 1, own)
+  if follows(jobs[index], first) and so_far < just_after { just_after } else { so_far }
+}
+
+// First come water and needs that can't be done by hand, and then the other water and needs. What
+// can wait comes after the extras, unless it was put off or drinking water is waiting for it.
+pub spec fn turn(jobs: [Job], job: Job) -> Int {
+  holds_water = any water in jobs {
+    water.chore.kind == :water and water.minutes > 0 and follows(water, job)
+  }
+
+  match job.chore.kind {
+    :water => if job.chore.by_hand == "" { 1 } else { 3 }
+    :need => if job.chore.by_hand == "" { 2 } else { 4 }
+    :extra => 6
+    :can_wait => if job.was_put_off or holds_water { 5 } else { 7 }
+  }
 }
 
 // The plan with only the cycles that are under way, and the offers that go before this one.
 pub spec fn ahead_of(bookings: [Booking], index: Size) -> [Booking] {
   require index < bookings.size
+
+  spec jobs = bookings.map(booking => booking.job)
+
   claim result.size == bookings.size
   claim every other, booking in bookings {
     result[other]
-      == if is_under_way(booking) or goes_before(bookings, other, index) {
+      == if is_under_way(booking) or goes_before(jobs, other, index) {
         booking
       } else {
         Booking { job: booking.job, spans: [] }
@@ -237,7 +260,8 @@ pub spec fn ahead_of(bookings: [Booking], index: Size) -> [Booking] {
   }
 
   range_list(0, bookings.size).map(other => {
-    is_kept = is_under_way(bookings[other]) or goes_before(bookings, other, index)
+    is_kept = is_under_way(bookings[other])
+      or goes_before(bookings.map(booking => booking.job), other, index)
     if is_kept { bookings[other] } else { Booking { job: bookings[other].job, spans: [] } }
   })
 }

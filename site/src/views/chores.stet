@@ -34,7 +34,7 @@ pub view Chores() {
     <div>
       <h2>"The lodge’s chores"</h2>
       <p>
-        "Drag a chore to another group, or higher up for an earlier turn at the power. Water and needs that can’t be done by hand always get the first turn."
+        "Drag a chore to another group, or higher up for an earlier turn at the power. Water and needs that can’t be done by hand get the first turn, unless they follow another chore."
       </p>
     </div>
     <button class="primary" on.click={@form = :adding}>
