@@ -115,3 +115,34 @@ test "a follower is split to save the lamps, though its first could be done by h
   expect times(advice)[..2] == [[hours(9, 12), hours(13, 15)], [hours(8, 9)]]
   expect advice.plan.night().is_covered()
 }
+
+// The reserve is 500 Wh, so the first leaves 40 Wh to spare.
+test "a follower doesn't take the reserve behind a chore that's optional or could be done by hand" {
+  (outlook, window) = each(
+    (outlook_with(640), hours(6, 18)),
+    (Outlook { ..outlook_with(590), now: at(19) }, until_ten),
+  )
+  first = each(
+    job(:water, 100, 60, by_hand: "Carry it", window: window),
+    job(:can_wait, 100, 60, window: window),
+  )
+
+  for (is_cycle, minutes) in [(false, 24), (true, 0)] {
+    follower = job(:need, 100, 60, is_cycle: is_cycle, window: window, after: 0)
+    advice = advise_on(outlook, [first, follower])
+    expect advice.plan.bookings.map(booking => booking.minutes()) == [60, minutes]
+    expect advice.obstacles.get(1) == :reserve and advice.plan.night().is_covered()
+  }
+}
+
+test "it may if its first has no way by hand, or uses only sun that would be spilled" {
+  var outlook = outlook_with(2000, watts: 500, sunny: hours(8, 12))
+  outlook.system.lamp_watts = 290
+  follower = job(:need, 100, 60, window: hours(14, 18), after: 0)
+  for (by_hand, window, minutes) in [
+    ("", hours(13, 14), 60), ("Carry it", hours(8, 9), 60), ("Carry it", hours(13, 14), 24),
+  ] {
+    first = job(:water, 20, 60, by_hand: by_hand, window: window)
+    expect advise_on(outlook, [first, follower]).plan.bookings[1].minutes() == minutes
+  }
+}

@@ -205,12 +205,12 @@ fn is_night_shortened(outlook: Outlook, bookings: [Booking], spare: Energy) -> B
   proved require spare == promises.spare(outlook, bookings)
   claim result == (spare < promises.spare(outlook, promises.all_by_hand(bookings)))
 
-  if not bookings.any(has_hand_way) {
+  if not bookings.any(booking => booking.has_hand_way()) {
     prove promises.all_by_hand(bookings) == bookings
     return false
   }
 
-  others = bookings.map(booking => if has_hand_way(booking) {
+  others = bookings.map(booking => if booking.has_hand_way() {
     Booking { ..booking, spans: [] }
   } else {
     booking
@@ -218,8 +218,4 @@ fn is_night_shortened(outlook: Outlook, bookings: [Booking], spare: Energy) -> B
 
   prove promises.all_by_hand(bookings) == others
   spare < forecast.night(outlook, others).spare()
-}
-
-fn has_hand_way(booking: Booking) -> Bool {
-  booking.is_offered() and booking.job.chore.can_be_done_by_hand()
 }

@@ -28,6 +28,9 @@ pub type Search {
   // These have each minute since midnight, and take in the pieces that have been found so far.
   loads: List<Int>,
   charges: List<Energy>,
+  // What's drawn by offers that could be done by hand. A follower that may use the reserve can find
+  // some ahead of it. For any other job, this is empty.
+  hand_loads: List<Int>,
   pieces: List<Span> = [],
 }
   claim @loads.size == @end and @charges.size == @end + 1
@@ -40,20 +43,29 @@ pub fn Search.new(plan: Plan, job: Job, not_before: ClockMinute) -> Search {
   busy_until = forecast.busy_until(outlook, plan.bookings)
   end = max(busy_until, job.chore.window.to)
   charges = List.filled(outlook.now, outlook.charge) + plan.charges(end)
+  target = target_for(plan, job, outlook.needed_at(end), charges[end])
   Search {
     outlook,
     job,
     earliest: max(not_before, max(outlook.now, job.chore.window.from)),
     busy_until,
     end,
-    target: target_for(job, outlook.needed_at(end), charges[end]),
+    target,
     loads: List.filled_by(end, minute => plan.load(minute)),
     charges,
+    hand_loads: if target is none { hand_loads(plan.bookings, end) } else { [] },
   }
 }
 
-fn target_for(job: Job, needed: Energy, charge: Energy) -> Energy? {
-  if job.chore.kind.is_optional { return needed }
+fn hand_loads(bookings: [Booking], end: ClockMinute) -> List<Int> {
+  offers = bookings.filter(booking => booking.has_hand_way())
+  if offers.is_empty() { return [] }
+  List.filled_by(end, minute => offers.sum(offer => offer.watts_at(minute)))
+}
+
+fn target_for(plan: Plan, job: Job, needed: Energy, charge: Energy) -> Energy? {
+  is_behind_optional = plan.bookings.any(it => it.is_offered() and it.job.chore.kind.is_optional)
+  if job.chore.kind.is_optional or is_behind_optional { return needed }
 
   // Even when the reserve is out of reach, there's no point in working by hand while sun is
   // spilled.
@@ -61,6 +73,23 @@ fn target_for(job: Job, needed: Energy, charge: Energy) -> Energy? {
 }
 
 fn Search.misses_target(self, charge: Energy) -> Bool { @target is some(least) and charge < least }
+
+// Whether these pieces, which leave that charge at the end, take more from the night than they may.
+fn Search.overspends(self, pieces: [Span], charge: Energy) -> Bool {
+  if @hand_loads.is_empty() { return @misses_target(charge) }
+  charge < @outlook.needed_at(@end) and charge < @charge_by_hand(pieces)
+}
+
+// The charge at the end, if all that can be done by hand were.
+fn Search.charge_by_hand(self, pieces: [Span]) -> Energy {
+  var charge = @outlook.charge
+  for minute in @outlook.now..@end {
+    own = if pieces.any(piece => piece.covers(minute)) { @job.chore.watts } else { 0 }
+    charge = @outlook.after(minute, charge, @loads[minute] - @hand_loads[minute] + own)
+  }
+
+  charge
+}
 
 // When the job's hours end, or else the daylight.
 fn Search.daylight_end(self) -> Minute { min(dusk, @job.chore.window.to) }
@@ -180,7 +209,7 @@ pub fn Search.soonest(self, at_least: Int) -> List<Span> {
       while minutes <= @job.minutes {
         way = @fill(Span { from: start, to: gap.to }, gaps[index + 1..], minutes, max_count)
           else break
-        if @misses_target(@charge_at_end(way) else break) { break }
+        if @overspends(way, @charge_at_end(way) else break) { break }
         (found, minutes) = (way, minutes + 1)
       }
     }
@@ -395,7 +424,7 @@ fn Search.obstacle_to(self, span: Span) -> Obstacle? {
     if minute < busy_until { lowest = min(lowest, charge) }
   }
 
-  if @misses_target(charge) { return :reserve }
+  if @overspends([span], charge) { return :reserve }
   if lowest <= system.floor() { return :low_battery }
   none
 }
@@ -430,7 +459,7 @@ pub spec fn Search.is_fresh(self, plan: Plan, job: Job) -> Bool {
     and @earliest >= outlook.now
     and @busy_until == forecast.busy_until(outlook, bookings)
     and @end == max(@busy_until, job.chore.window.to)
-    and @target == target_for(job, outlook.needed_at(@end), @charges[@end])
+    and @target == target_for(plan, job, outlook.needed_at(@end), @charges[@end])
     and (every minute in 0..@end { @loads[minute] == promises.load(outlook, bookings, minute) })
     and every minute in outlook.now..=@end {
       @charges[minute] == promises.charge(outlook, bookings, minute)
