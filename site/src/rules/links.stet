@@ -34,6 +34,12 @@ pub fn first_of(entries: [Entry], chore: Chore) -> read Entry? {
   entries.first_where(entry => chore.after == entry.id)
 }
 
+// The chores that the one with this id can name without making a chain.
+pub fn choices(entries: [Entry], id: Int?) -> List<Entry> {
+  if not followers(entries, id).is_empty() { return [] }
+  entries.filter(entry => entry.id != id and entry.chore.after is none)
+}
+
 pub fn followers(entries: [Entry], id: Int?) -> List<Entry> {
   entries.filter(entry => id is not none and entry.chore.after == id)
 }

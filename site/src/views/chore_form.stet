@@ -4,6 +4,7 @@ import unicode
 import widgets/dialog
 import ../rules/chore { Chore, Kind, Minutes, Picture }
 import ../rules/entry { Entry }
+import ../rules/links
 import ../rules/units { Watts }
 import ../state
 import ./hours_field { HoursField }
@@ -21,6 +22,7 @@ pub view ChoreForm(entry: Entry?, on.close) {
   var is_cycle = entry?.chore.is_cycle else false
   var hours = hours_field.range_of(entry?.chore.window else units.daytime)
   var by_hand: Text = entry?.chore.by_hand else ""
+  var after: Int? = entry?.chore.after
   var problem = ""
 
   // The numbers are read from named fields, so that one which is out of range is told the range.
@@ -35,11 +37,16 @@ pub view ChoreForm(entry: Entry?, on.close) {
       is_cycle: @is_cycle,
       window: hours_field.span_of(@hours),
       by_hand: unicode.trim(@by_hand),
+      after: @after,
     }
 
     if filled.minutes_for(1) == 0 { return refuse("Say how many minutes it runs for.") }
     if filled.minutes_for(1) > filled.window.minutes() {
       return refuse("Its hours are too short for it to finish.")
+    }
+
+    if links.clash(state.current.entries, entry?.id, filled) is some(clash) {
+      return refuse(words.refusal(clash))
     }
 
     close_if(store(entry?.id, filled))
@@ -91,6 +98,7 @@ pub view ChoreForm(entry: Entry?, on.close) {
         </p>
       }
       <HoursField label="May run" hours={edit @hours} until={units.bedtime}/>
+      <FirstPicker id={entry?.id} after={edit @after}/>
       <label>
         <input type="checkbox" role="switch" checked={edit @is_cycle}/>
         "It’s a cycle that can’t be interrupted"
@@ -117,6 +125,27 @@ fn store(id: Int?, filled: Chore) -> Bool {
   match id {
     some(known) => state.change("editing {filled.name}", lodge => lodge.edit_chore(known, filled))
     none => state.change("adding {filled.name}", lodge => lodge.add_chore(filled))
+  }
+}
+
+view FirstPicker(id: Int?, edit after: Int?) {
+  entries = state.current.entries
+  choices = links.choices(entries, id)
+  followers = links.followers(entries, id).map(entry => entry.chore.name)
+
+  <label>
+    "Only after"
+    <select value={edit @after} disabled={not followers.is_empty() and @after is none}>
+      <option value=""></option>
+      for first in choices { <option value="{first.id}">{first.chore.name}</option> }
+      // Another tab may change the list while the form is open.
+      if @after is some(named) and not choices.any(first => first.id == named) {
+        <option value="{named}">"A chore that it can no longer follow"</option>
+      }
+    </select>
+  </label>
+  if not followers.is_empty() {
+    <small class="hint">"It’s followed by {followers.join(" and ")}, so it can’t follow another chore."</small>
   }
 }
 

@@ -1,8 +1,10 @@
 // The family's list of chores, in groups by how much they matter.
 import icons { Icon }
 import extra/sortable
+import widgets/toasts
 import ../rules/chore { Chore, Kind }
 import ../rules/entry { Entry }
+import ../rules/links
 import ../state
 import ./chore_form { ChoreForm }
 import ./pictures { Emblem }
@@ -20,6 +22,13 @@ table promise(kind: Kind) -> Str {
 
 fn move(moved: sortable.Move<Int>) {
   (id, kind, before) = (moved.id, Kind.all[moved.to.list], moved.before)
+  entries = state.current.entries
+  entry = entries.first_where(other => other.id == id) else return
+  if links.clash(entries, id, Chore { ..entry.chore, kind }) is some(clash) {
+    toasts.show(words.refusal(clash), kind: :warning)
+    return
+  }
+
   state.change("moving a chore", lodge => lodge.move_chore(id, kind, before))
 }
 
@@ -80,6 +89,9 @@ view ChoreCard(entry: Entry, on.open) {
           <span class="badge success">"On now, so it can’t be edited"</span>
         }
         if entry.was_put_off { <span class="badge warning">"Put off last time"</span> }
+        if links.first_of(state.current.entries, chore) is some(first) {
+          <span class="badge first">"After {first.chore.name}"</span>
+        }
         if chore.is_cycle { <span class="badge">"Uninterruptible"</span> }
         if chore.window != units.daytime { <span class="badge">{words.span(chore.window)}</span> }
         if chore.can_be_done_by_hand() { <span class="badge">"Or by hand"</span> }

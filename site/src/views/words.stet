@@ -1,5 +1,6 @@
 // How times, amounts and reasons are put into words.
 import ../rules/guide { Line, Outcome }
+import ../rules/links { Clash }
 import ../rules/search { Obstacle }
 import ../rules/units { Energy, Span }
 
@@ -28,6 +29,12 @@ pub table reason(obstacle: Obstacle) -> Str {
   :crowded     => "Other chores fill the watt limit."
   :low_battery => "The battery would run too low."
   :reserve     => "The battery is being saved for tonight."
+}
+
+pub table refusal(clash: Clash) -> Str {
+  :first_is_gone     => "The chore that it was to follow has been removed."
+  :chain             => "A chore that follows another can’t itself be followed."
+  :water_after_extra => "Drinking water can’t follow a guest extra, since extras wait for the water."
 }
 
 pub table outcome(what: Outcome) -> Text {
