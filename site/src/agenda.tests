@@ -15,12 +15,12 @@ test "what comes next is in order of time" {
   expect next.size == 9 * 3
   expect next[..3] == ["7:00", "Freezer", "In 1 h, for 2 h 30 min"]
   expect next[6..12] == [
-    "7:15",
-    "UV purifier",
-    "In 1 h 15 min, for 1 h",
     "8:45",
     "Spring pump",
     "In 2 h 45 min, for 1 h",
+    "9:45",
+    "UV purifier",
+    "In 3 h 45 min, for 1 h",
   ]
   expect listed(tab, "By hand today").is_empty() and listed(tab, "Has to wait").is_empty()
 }
@@ -31,7 +31,7 @@ test "on a poor day, the extras wait until the water has been fetched by hand" {
     "Carry water from the spring.",
     "In place of Spring pump. The battery is being saved for tonight.",
   ]
-  expect listed(tab, "Has to wait")[..2]
+  expect listed(tab, "Has to wait")[2..4]
     == ["Guests’ phones", "After the water. Drinking water comes first."]
   tab.click("Spring pump was done by hand")
   expect rows(tab)[5..7] == ["After the water", "After the water"]
@@ -47,7 +47,7 @@ test "an extra that's done by hand waits for the pump too, and a part says what'
   expect tab.is_visible("Wait until the drinking water is ready.")
   expect listed(tab, "Has to wait")[..5] == [
     "Guests’ phones",
-    "9 min short. The battery is being saved for tonight.",
+    "7 min short. The battery is being saved for tonight.",
     "Washing machine",
     "Put off. The battery is being saved for tonight.",
     "Or by hand: Wash the sheets at the tap.",
@@ -72,13 +72,13 @@ test "a chore can be skipped and brought back, but drinking water can't" {
   tab.click("Skip today")
   expect rows(tab)[8] == "Skipped"
   tab.click("Bring back Flour mill")
-  expect rows(tab)[8] == "13:30–14:00"
+  expect rows(tab)[8] == "9:45–10:15"
   tab.click("More for Spring pump")
   expect tab.is_visible("Mark as done") and not tab.is_visible("Skip today")
 }
 
 test "a chore that finishes early isn't prompted again" {
-  tab = start_clear_day()
+  tab = start_clear_day(is_unlinked: true)
   wait(75m + 5s)
   tab.click("Switch on UV purifier")
   wait(10m)
@@ -87,7 +87,7 @@ test "a chore that finishes early isn't prompted again" {
 }
 
 test "guests who come during a cycle still get theirs if it finishes early" {
-  tab = start_clear_day()
+  tab = start_clear_day(is_unlinked: true)
   wait(75m + 5s)
   tab.click("Switch on UV purifier")
   for _ in 0..2 { tab.click("One guest more") }
@@ -101,15 +101,15 @@ test "a chore can be brought forward, but an extra can't go ahead of the water" 
   choose(tab, "Washing machine", "Do it now instead")
   expect prompts(tab)
     == ["Switch on: Washing machine", "450 W until 7:15. Once started, it must run to the end."]
-  expect tab.texts(css(".revision li")) == ["Washing machine 10:45–12:00 → 6:00–7:15"]
+  expect tab.texts(css(".revision li")) == ["Washing machine 12:15–13:30 → 6:00–7:15"]
 
   choose(tab, "Guests’ phones", "Do it now instead")
   expect tab.has_text(css(".toast"), "Guests’ phones can’t start yet")
-  expect rows(tab)[5] == "10:30–12:30"
+  expect rows(tab)[5] == "10:45–12:45"
 }
 
 test "a second cycle that gets no power is said to be by hand while the first still runs" {
-  var tab = start_clear_day()
+  var tab = start_clear_day(is_unlinked: true)
   wait(75m + 5s)
   tab.click("Switch on UV purifier")
   check(tab, "Rain or snow", 25, 6)

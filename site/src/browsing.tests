@@ -3,6 +3,7 @@ import json
 import test_tabs { BrowserTab, css, open_blank_tab, wait }
 import ./rules/chore { Chore }
 import ./rules/example
+import ./rules/fixtures { unlinked }
 import ./rules/lodge { Lodge }
 import ./rules/units { Span, dusk }
 
@@ -27,6 +28,11 @@ pub fn end_hours_by_dusk(tab: BrowserTab) {
   })
 
   tab.store(:unsent, "lodge", json.encode(Lodge(example.solar, chores)))
+}
+
+// Replaces the lodge with the example, but with a purifier that doesn't wait for the pump.
+pub fn unlink(tab: BrowserTab) {
+  tab.store(:unsent, "lodge", json.encode(Lodge(example.solar, unlinked)))
 }
 
 pub fn check(tab: BrowserTab, sky: Str, battery: Int, guests: Int) {
@@ -54,8 +60,9 @@ pub fn start_day(sky: Str, battery: Int) -> BrowserTab {
   tab
 }
 
-pub fn start_clear_day() -> BrowserTab {
+pub fn start_clear_day(is_unlinked: Bool = false) -> BrowserTab {
   tab = open_at_dawn()
+  if is_unlinked { unlink(tab) }
   tab.click("Start the day")
   tab
 }
@@ -79,11 +86,12 @@ pub fn start_at_seven() -> BrowserTab {
   tab
 }
 
-// At ten the pump and the purifier are prompted.
+// At ten the pump is prompted, and so is a purifier that doesn't wait for it.
 pub fn open_at_ten() -> BrowserTab { open_in("Africa/Lagos") }
 
-pub fn start_at_ten() -> BrowserTab {
+pub fn start_at_ten(is_unlinked: Bool = false) -> BrowserTab {
   tab = open_at_ten()
+  if is_unlinked { unlink(tab) }
   tab.click("Start the day")
 
   // The page looks at its clock every five seconds.

@@ -96,7 +96,7 @@ test "shortening a cycle doesn't count it for guests who came after it" {
   tab.type("Minutes a day", "20")
   tab.click("Save")
   tab.click("Today")
-  expect rows(tab)[1] == "7:15–7:45"
+  expect rows(tab)[1] == "9:10–9:40"
 }
 
 test "a chore is dragged into another group" {
@@ -133,6 +133,7 @@ test "a lodge with no chores still has a day" {
 
 test "the chore that's put higher gets the earlier turn" {
   tab = open_at_dawn()
+  browsing.unlink(tab)
   tab.click("Chores")
   tab.press_in(css("section.kind-can_wait li:last-child button:not(.ghost)"), "space")
   tab.press("up")

@@ -25,6 +25,7 @@ fn click_if_offered(tab: BrowserTab, label: Str) -> Bool {
 }
 
 fn save_chore(tab: BrowserTab, chore: Chore, was_cycle: Bool) {
+  if tab.is_enabled("Only after") { tab.type("Only after", "") }
   tab.type("Name", chore.name)
   tab.type("Group", chore.kind.label)
   tab.type("Watts", "{chore.watts}")
@@ -198,6 +199,7 @@ test "whatever is tapped, edited or undone, the page agrees with the diary by da
 
 test "undoing what was tapped during a cycle keeps its end, and takes back the second one" {
   tab = open_at_dawn()
+  browsing.unlink(tab)
   tab.click("Start the day")
   wait(75m + 5s)
   tab.click("Switch on UV purifier")

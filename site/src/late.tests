@@ -4,7 +4,7 @@ import test_tabs { BrowserTab, css, wait }
 import ./browsing { check, listed, load, open_in, prompts, revision, rows, tonight }
 import ./rules/chore { Chore }
 import ./rules/example
-import ./rules/fixtures { at, hours }
+import ./rules/fixtures { at, hours, unlinked }
 import ./rules/lodge { Lodge }
 
 with test_tabs
@@ -186,7 +186,7 @@ test "a practice day goes on to the latest hour of any chore, and stops there" {
 
 // The example's pump, purifier and phones are started at 19:00, and it's now 20:00.
 fn charge_phones_after_water() -> Visit {
-  chores = [0, 1, 5].map(index => example.chores[index])
+  chores = [0, 1, 5].map(index => unlinked[index])
   var visit = start_at(at(19), chores, 70)
   expect rows(visit.tab) == ["19:00–20:00", "19:00–20:00", "20:00–22:00"]
   expect tonight(visit.tab)[1..]
@@ -274,7 +274,7 @@ fn next_switch(tab: BrowserTab) -> Int? {
 
 test "trekkers who come at 17:30 get their water, and then their phones" {
   set_time_limit(120s)
-  var visit = start_at(at(6), example.chores, 55, guests: 4)
+  var visit = start_at(at(6), unlinked, 55, guests: 4)
   expect not visit.tab.is_visible("Set aside for chores")
   while next_switch(visit.tab) is some(minute) {
     visit.return_at(minute)

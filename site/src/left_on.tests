@@ -31,7 +31,7 @@ test "a pump that's left on is named next morning, and no day starts until it's 
 
 // It's 22:00 on the day before in Pago Pago.
 test "what's on is remembered if the date goes back, and each is said to be off by itself" {
-  var tab = start_at_ten()
+  var tab = start_at_ten(is_unlinked: true)
   for chore in ["Spring pump", "UV purifier"] { tab.click("Switch on {chore}") }
   tab.close()
   tab = open_in("Pacific/Pago_Pago")
@@ -63,7 +63,7 @@ test "a practice day leaves nothing on" {
 }
 
 test "Undo asks whether a running cooker is off, and forgets it only on a yes" {
-  tab = start_at_ten()
+  tab = start_at_ten(is_unlinked: true)
   for chore in ["Spring pump", "UV purifier"] { tab.click("Switch on {chore}") }
   wait(1h)
   for chore in ["Spring pump", "UV purifier"] { tab.click("{chore} is off") }

@@ -16,13 +16,13 @@ test "prompts follow the device's clock, and the load follows the switches" {
   tab.click("Switch on Freezer")
   tab.click("Switch on Radio and torches")
   expect tab.texts(css(".draw")) == ["180 of 1,000 W"]
-  expect prompts(tab) == ["No switch to touch until 7:15."]
+  expect prompts(tab) == ["No switch to touch until 8:45."]
   tab.reload()
   expect tab.texts(css(".running small")) == ["On until 9:30", "On until 9:00"]
 }
 
 test "a cycle that's started late still gets its whole time, and is switched off first" {
-  tab = start_clear_day()
+  tab = start_clear_day(is_unlinked: true)
   wait(82m + 5s)
   tab.click("Switch on UV purifier")
   expect tab.texts(css(".running small")) == ["On until 8:22 · don’t interrupt"]

@@ -35,7 +35,7 @@ test "a new chore follows nothing until it's told to, and can be freed again" {
 
   tab.click("Save")
   tab.reload()
-  expect rows(tab)[2] == "10:00–10:42" and rows(tab)[5] == "10:42–11:02"
+  expect rows(tab)[2] == "10:15–10:57" and rows(tab)[5] == "10:57–11:17"
   tab.click("Chores")
   tab.click("Edit Churn")
   tab.click("Save")

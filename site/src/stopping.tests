@@ -12,7 +12,7 @@ fn menu_of(tab: BrowserTab, chore: Str) -> List<Text> {
 }
 
 test "a paused pump is owed the rest of its minutes, and the extras wait for them" {
-  tab = start_at_ten()
+  tab = start_at_ten(is_unlinked: true)
   for chore in ["Spring pump", "UV purifier"] { tab.click("Switch on {chore}") }
   wait(1m)
   expect menu_of(tab, "Spring pump") == ["Pause, it’s off now", "It finished early, and is off"]
@@ -31,7 +31,7 @@ test "a paused pump is owed the rest of its minutes, and the extras wait for the
 test "a cycle that broke off is owed to every guest, and one that finished early to the late ones" {
   (choice, times) =
     each(("It broke off", "10:10–11:20"), ("It finished early, and is off", "10:10–10:50"))
-  tab = start_at_ten()
+  tab = start_at_ten(is_unlinked: true)
   tab.click("Switch on UV purifier")
   wait(5m)
   for _ in 0..2 { tab.click("One guest more") }
@@ -43,7 +43,7 @@ test "a cycle that broke off is owed to every guest, and one that finished early
 }
 
 test "a cycle can be said to have broken off once its time is up" {
-  tab = start_at_ten()
+  tab = start_at_ten(is_unlinked: true)
   tab.click("Switch on UV purifier")
   wait(70m)
   tab.click("UV purifier broke off")
@@ -51,7 +51,7 @@ test "a cycle can be said to have broken off once its time is up" {
 }
 
 test "a second cycle that broke off leaves the first one counted" {
-  tab = start_at_ten()
+  tab = start_at_ten(is_unlinked: true)
   tab.click("Switch on UV purifier")
   wait(1h)
   tab.click("UV purifier is off")

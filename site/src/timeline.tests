@@ -9,6 +9,7 @@ fn points(tab: BrowserTab, shape: Str) -> List<Text> {
 
 test "a clear morning gives each chore its time, and the extras follow the water" {
   tab = open_at_dawn()
+  browsing.unlink(tab)
   expect rows(tab) == [
     "8:45–9:45", "7:15–8:15", "10:00–10:42", "7:00–9:30", "7:00–9:00", "10:30–12:30", "12:15–13:18",
     "10:45–12:00", "13:30–14:00",
@@ -17,6 +18,7 @@ test "a clear morning gives each chore its time, and the extras follow the water
 
 test "a poor morning says what is done by hand, and what waits" {
   tab = open_at_dawn()
+  browsing.unlink(tab)
   check(tab, "Overcast", 45, 6)
   expect rows(tab)[5..] == ["12:30–14:21, in part", "By hand", "Put off", "Put off"]
   expect tab.count(css(".bar")) == 6 and tab.count(css(".unpowered")) == 1
@@ -46,6 +48,7 @@ test "the charts are drawn from the plan" {
 
 test "a clear day stacks its loads, and ends with the battery nearly full" {
   tab = open_at_dawn()
+  browsing.unlink(tab)
 
   // The freezer and the radio draw 180 W with standby, and the purifier adds 60 W at 7:15.
   expect points(tab, ".load.kind-need")[2..5] == ["420,-180", "435,-180", "435,-240"]

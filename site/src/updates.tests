@@ -9,7 +9,7 @@ test "when a storm arrives, the page says what has changed" {
   tab = start_clear_day()
   tab.click("Rain or snow")
   expect revision(tab)[0] == "The plan has been revised."
-  expect revision(tab).has("Washing machine 10:45–12:00 → Put off")
+  expect revision(tab).has("Washing machine 12:15–13:30 → Put off")
   tab.click("Clear")
   expect revision(tab) == ["The plan still holds."]
   tab.click("Dismiss the revision")
@@ -39,7 +39,7 @@ test "more trekkers need more water, so an extra that's on is switched off" {
 }
 
 test "a low reading stops what can pause, and lets a cycle finish" {
-  tab = start_clear_day()
+  tab = start_clear_day(is_unlinked: true)
   wait(75m + 5s)
   tab.click("Switch on UV purifier")
   tab.click("Switch on Freezer")

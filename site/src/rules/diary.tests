@@ -158,10 +158,21 @@ pub fn Diary.allows(self, tap: Tap) -> Bool? {
     :went_off(id) => @has_day() and @note(id).is_on and not @note(id).is_mid_cycle()
     :interrupt(id) => @has_day() and @note(id).is_on
     :skip(id, _) => @has_day() and not @note(id).is_on and @note(id).chore.kind != :water
-    :add(_) | :move(_, _) => true
-    :rewrite(id, _) | :remove(id) => not @note(id).is_on
+    :add(_) | :move(_, _) => @leaves_a_way(tap)
+    :rewrite(id, _) => not @note(id).is_on and @leaves_a_way(tap)
+    :remove(id) => not @note(id).is_on
     :set_system(system) => system.standby_watts + @chore_watts() <= system.watt_limit
   }
+}
+
+// After this change there would be no chain, and no water would wait for an extra.
+fn Diary.leaves_a_way(self, tap: Tap) -> Bool {
+  var changed = copy self
+  changed.record(tap, 0)
+  changed.notes.all(note => {
+    first = changed.note(note.chore.after else return true).chore
+    first.after is none and (note.chore.kind, first.kind) != (:water, :extra)
+  })
 }
 
 pub fn Diary.record(edit self, tap: Tap, minute: Int) {
@@ -176,7 +187,12 @@ pub fn Diary.record(edit self, tap: Tap, minute: Int) {
       @notes.push(Note { id: @next_id, chore })
       @next_id += 1
     }
-    :remove(id) => @notes.retain(note => note.id != id)
+    :remove(id) => {
+      @notes.retain(note => note.id != id)
+      for edit note in @notes {
+        if note.chore.after == id { note.chore.after = none }
+      }
+    }
     :set_system(system) => @system = system
     :hurry(_) => {}
     :went_off(id) => {

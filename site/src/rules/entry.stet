@@ -167,7 +167,11 @@ pub fn Entry.mark_done(edit self, guests: Guests) {
 }
 
 pub fn Entry.freed_from(self, first: Int) -> Entry {
-  if @chore.after == first { Entry { ..self, chore: Chore { ..@chore, after: none } } } else { self }
+  if @chore.after == first {
+    Entry { ..self, chore: Chore { ..@chore, after: none } }
+  } else {
+    self
+  }
 }
 
 // A chore that's finished for today stays finished. A cycle still counts for the guests that it was

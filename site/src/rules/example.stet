@@ -18,6 +18,9 @@ pub const solar = System {
 // Trekkers come late, and still want water and a charge.
 const until_bedtime = Span { from: dawn, to: bedtime }
 
+// A new lodge's ids are the places in this list.
+const pump = 0
+
 pub const chores: List<Chore> = [
   Chore {
     name: "Spring pump",
@@ -39,6 +42,7 @@ pub const chores: List<Chore> = [
     is_cycle: true,
     window: until_bedtime,
     by_hand: "Boil the drinking water on the stove.",
+    after: pump,
   },
   Chore {
     name: "Rice cooker",

@@ -1,6 +1,7 @@
 // A lodge with round numbers, so that the tests' answers can be worked out by hand.
 import ./booking { Job }
 import ./chore { Chore, Kind }
+import ./example
 import ./forecast { Outlook }
 import ./system { System }
 import ./units { ClockMinute, Span, dusk }
@@ -23,6 +24,9 @@ pub fn at(hour: Int, minute: Int = 0) -> ClockMinute { hour * 60 + minute }
 pub fn hours(from: Int, to: Int) -> Span { Span { from: at(from), to: at(to) } }
 
 pub const until_ten = hours(6, 22)
+
+// The example's chores, but with a purifier that doesn't wait for the pump.
+pub const unlinked: List<Chore> = example.chores.map(chore => Chore { ..chore, after: none })
 
 // In the example's system, these two can't be on together.
 pub const oven = Chore {

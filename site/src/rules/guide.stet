@@ -201,7 +201,9 @@ pub fn Guide.by_hand(self) -> List<Line> { @lines.filter(line => line.outcome is
 
 // The chores that get less than they need, and aren't to be done by hand.
 pub fn Guide.waiting(self) -> List<Line> {
-  @lines.filter(line => line.outcome is :in_part(_) | :after_water | :after(_) | :put_off(_) | :left_out(_))
+  @lines.filter(
+    line => line.outcome is :in_part(_) | :after_water | :after(_) | :put_off(_) | :left_out(_)
+  )
 }
 
 pub fn Guide.settled(self) -> List<Line> {

@@ -24,6 +24,15 @@ test "a clear day powers everything, and without guests there are no extras" {
 // standby, the freezer and the radio take 620 Wh.
 test "a storm brings in handwork, holds back the extras and puts off the rest" {
   (by_hand, put_off) = (Outcome.by_hand(:reserve), Outcome.put_off(:reserve))
-  expect outcomes(:storm, 40, 6)
-    == [by_hand, by_hand, by_hand, :powered, :powered, :after_water, :after_water, put_off, put_off]
+  expect outcomes(:storm, 40, 6) == [
+    by_hand,
+    :after("Spring pump"),
+    by_hand,
+    :powered,
+    :powered,
+    :after_water,
+    :after_water,
+    put_off,
+    put_off,
+  ]
 }

@@ -1,6 +1,6 @@
 import random
 import ./example
-import ./fixtures { at, dryer, hours, oven }
+import ./fixtures { at, dryer, hours, oven, unlinked }
 import ./sun { Sky }
 import ./units { Minute, Percent, bedtime, dusk }
 
@@ -12,8 +12,14 @@ const rice = 2
 const freezer = 3
 const washing = 7
 
-fn lodge_at(now: Minute, sky: Sky, battery: Percent, guests: Int = 6) -> Lodge {
-  var lodge = Lodge(example.solar, example.chores)
+fn lodge_at(
+  now: Minute,
+  sky: Sky,
+  battery: Percent,
+  guests: Int = 6,
+  chores: [Chore] = example.chores,
+) -> Lodge {
+  var lodge = Lodge(example.solar, chores)
   lodge.begin_day(friday, now, Morning { sky, battery, guests })
   lodge
 }
@@ -320,7 +326,7 @@ test "a saved lodge isn't read if two chores share an id, or a report is from th
 }
 
 test "guests who come during a cycle have their second one planned at once, ahead of the extras" {
-  var lodge = lodge_at(at(6), :clear, 45)
+  var lodge = lodge_at(at(6), :clear, 45, chores: unlinked)
   obey_until(edit lodge, at(7, minute: 30))
   lodge.report(:guests(8))
   plan = plan_of(lodge)
@@ -331,7 +337,7 @@ test "guests who come during a cycle have their second one planned at once, ahea
 }
 
 test "a cycle that finishes early doesn't count for the guests who came during it" {
-  var lodge = lodge_at(at(6), :clear, 45)
+  var lodge = lodge_at(at(6), :clear, 45, chores: unlinked)
   obey_until(edit lodge, at(7, minute: 30))
   lodge.report(:guests(8))
   expect lodge.finish(pump) and lodge.finish(purifier)

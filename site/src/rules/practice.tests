@@ -3,6 +3,7 @@ import time
 import ./chore { Chore, Kind }
 import ./day { Morning, Report }
 import ./example
+import ./fixtures
 import ./system
 import ./units { Span, bedtime, dawn, dusk }
 
@@ -111,7 +112,7 @@ test "and so they are around dusk" (
 }
 
 test "playing doesn't cut a cycle short when its second one is to be done by hand" {
-  var lodge = Lodge(example.solar, [example.chores[1]])
+  var lodge = Lodge(example.solar, [fixtures.unlinked[1]])
   morning = Morning { sky: :clear, battery: 50, guests: 6 }
   lodge.begin_day(time.Date { year: 2027, month: 1, day: 8 }, 9 * 60, morning, is_practice: true)
   expect lodge.switch_on(0)

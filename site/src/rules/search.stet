@@ -13,7 +13,15 @@ const quarter = 15
 const max_pieces = 3
 
 // Why a job can't have its time. Of several, the last one here is the one that's given.
-pub type Obstacle = too_strong | follows | water_first | no_time | lamps | crowded | low_battery | reserve
+pub type Obstacle =
+  | too_strong
+  | follows
+  | water_first
+  | no_time
+  | lamps
+  | crowded
+  | low_battery
+  | reserve
 
 pub type Search {
   outlook: Outlook,

@@ -145,7 +145,9 @@ view FirstPicker(id: Int?, edit after: Int?) {
     </select>
   </label>
   if not followers.is_empty() {
-    <small class="hint">"It’s followed by {followers.join(" and ")}, so it can’t follow another chore."</small>
+    <small class="hint">
+      "It’s followed by {followers.join(" and ")}, so it can’t follow another chore."
+    </small>
   }
 }
 

@@ -6,7 +6,7 @@ section > p { margin: 0 0 .75rem; font-size: .875rem; color: var(--muted-foregro
 .chore { flex: 1; min-width: 0; padding-block: .3rem }
 .tags { display: flex; flex-wrap: wrap; gap: .25rem; margin-top: .2rem }
 .tags .badge { font-size: .72rem }
-.tags .first { white-space: normal; overflow-wrap: anywhere }
+.tags .first { max-width: 100%; height: auto; white-space: normal; overflow-wrap: anywhere }
 .tags:empty { display: none }
 
 @media (max-width: 50rem) {

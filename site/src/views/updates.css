@@ -8,5 +8,5 @@ h3 { margin: 0; font-size: 1rem }
 ul { display: grid; grid-template-columns: repeat(auto-fill, minmax(min(20rem, 100%), 1fr)); gap: .15rem 1rem; margin: 0; padding: 0; list-style: none; font-size: .85rem }
 li { margin: 0 }
 li b { font-weight: 600 }
-li span { display: inline-block }
+li span { display: inline-block; overflow-wrap: anywhere }
 del { color: var(--muted-foreground) }

@@ -8,7 +8,8 @@ proof fn allows_all_that_fit(search: Search, plan: Plan, index: Size) {
 
   require plan.bookings[index].spans.is_empty() and job.minutes > 0
   require not job.chore.kind.is_optional and search.is_fresh(plan, job)
-  require plan.first_ends_at(job) is some(end) and search.earliest == max(end, job.chore.window.from)
+  require plan.first_ends_at(job) is some(end)
+    and search.earliest == max(end, job.chore.window.from)
 
   claim every span: Span {
     if span.minutes() == job.minutes
@@ -32,7 +33,8 @@ proof fn allows_what_fits(search: Search, plan: Plan, index: Size, span: Span) {
 
   require plan.bookings[index].spans.is_empty() and job.minutes > 0
   require not job.chore.kind.is_optional and search.is_fresh(plan, job)
-  require plan.first_ends_at(job) is some(end) and search.earliest == max(end, job.chore.window.from)
+  require plan.first_ends_at(job) is some(end)
+    and search.earliest == max(end, job.chore.window.from)
   require span.minutes() == job.minutes and promises.are_kept(plan.outlook, trial)
 
   claim search.earliest <= span.from and span.to <= job.chore.window.to
