@@ -1,46 +1,12 @@
 // Chores after dusk. Each day has the example's system, whose lamps take 90 W for 6 guests.
-import json
 import test_tabs { BrowserTab, css, wait }
-import ./browsing { check, listed, load, open_in, prompts, revision, rows, tonight }
+import ./browsing { listed, load, prompts, revision, rows, tonight }
 import ./rules/chore { Chore }
 import ./rules/example
 import ./rules/fixtures { at, hours, unlinked }
-import ./rules/lodge { Lodge }
+import ./visits { Visit, obey, open_at, start_at }
 
 with test_tabs
-
-// A test's clock starts at 6:00 there.
-const zone = "America/Sao_Paulo"
-
-// `minute` is the time of day.
-data Visit { tab: BrowserTab, minute: Int }
-
-fn open_at(minute: Int, chores: [Chore]) -> Visit {
-  var visit = Visit { tab: open_in(zone), minute: at(6) }
-  visit.tab.store(:unsent, "lodge", json.encode(Lodge(example.solar, chores)))
-  visit.return_at(minute)
-  visit
-}
-
-fn start_at(
-  minute: Int,
-  chores: [Chore],
-  battery: Int,
-  sky: Str = "Clear",
-  guests: Int = 6,
-) -> Visit {
-  visit = open_at(minute, chores)
-  check(visit.tab, sky, battery, guests)
-  visit.tab.click("Start the day")
-  visit
-}
-
-// Closing the page meanwhile saves drawing every minute.
-fn Visit.return_at(edit self, minute: Int) {
-  @tab.close()
-  wait(1m * (minute - @minute))
-  (@tab, @minute) = (open_in(zone), minute)
-}
 
 const rice = Chore {
   name: "Supper’s rice",
@@ -256,14 +222,6 @@ test "a day can start after the chart has ended" {
   tab = start_at(at(19), [washing], 70).tab
   expect tonight(tab)[1] == "5 h of light to come, with 1,130 Wh to spare."
   expect points(tab, ".charge-edge") == "" and tab.texts(css("div.lane small"))[1] == "70%"
-}
-
-// The first button of the first prompt does what it asks.
-fn obey(tab: BrowserTab) {
-  while tab.count(css(".prompt")) > 0 {
-    tab.click(css(".prompt:first-child button.primary"))
-    wait(1s)
-  }
 }
 
 fn next_switch(tab: BrowserTab) -> Int? {

@@ -78,3 +78,27 @@ test "a form that was already open can't make a chain, or name a chore that's go
   tab.click("Save")
   expect tab.count(css("dialog")) == 0
 }
+
+fn choices(tab: BrowserTab) -> List<Text> { tab.texts(css("label:has(option[value='']) option")) }
+
+test "the washing can follow the pump but not the purifier or itself, and the pump can follow nothing" {
+  tab = open_chores()
+  expect links(tab, "water") == ["UV purifier", "After Spring pump"]
+  tab.click("Edit Washing machine")
+  expect choices(tab) == [
+    "", "Spring pump", "Rice cooker", "Freezer", "Radio and torches", "Guests’ phones",
+    "Shower heater", "Flour mill",
+  ]
+  tab.type("Only after", "Spring pump")
+  tab.click("Save")
+  expect links(tab, "can_wait") == ["Washing machine", "After Spring pump"]
+
+  tab.click("Undo")
+  tab.click("Edit Spring pump")
+  expect tab.is_disabled("Only after") and choices(tab) == [""]
+  expect tab.is_visible("It’s followed by UV purifier, so it can’t follow another chore.")
+  tab.click("Cancel")
+  follow(tab, "UV purifier", "")
+  follow(tab, "Spring pump", "Freezer")
+  expect links(tab, "water") == ["Spring pump", "After Freezer"]
+}
