@@ -24,8 +24,11 @@ fn click_if_offered(tab: BrowserTab, label: Str) -> Bool {
   true
 }
 
-fn save_chore(tab: BrowserTab, chore: Chore, was_cycle: Bool) {
-  if tab.is_enabled("Only after") { tab.type("Only after", "") }
+// This leaves the form open if it doesn't offer the chore's first, or refuses the chore.
+fn save_chore(tab: BrowserTab, family: Family, chore: Chore, was_cycle: Bool) {
+  first: Text = chore.after.map(id => name_of(family, id)) else ""
+  if not tab.texts(css("dialog option")).has(first) { return }
+  if tab.is_enabled("Only after") { tab.type("Only after", first) }
   tab.type("Name", chore.name)
   tab.type("Group", chore.kind.label)
   tab.type("Watts", "{chore.watts}")
@@ -114,11 +117,11 @@ fn change_chores(tab: BrowserTab, family: Family, tap: Tap) -> Bool {
   match tap {
     :add(chore) => {
       tab.click("Add a chore")
-      save_chore(tab, chore, false)
+      save_chore(tab, family, chore, false)
     }
     :rewrite(id, chore) => {
       if not click_if_offered(tab, "Edit {name_of(family, id)}") { return false }
-      save_chore(tab, chore, family.diary.note(id).chore.is_cycle)
+      save_chore(tab, family, chore, family.diary.note(id).chore.is_cycle)
     }
     :remove(id) => {
       if not click_if_offered(tab, "Edit {name_of(family, id)}") { return false }
@@ -127,7 +130,9 @@ fn change_chores(tab: BrowserTab, family: Family, tap: Tap) -> Bool {
     else => return false
   }
 
-  true
+  is_refused = click_if_offered(tab, "Cancel")
+  expect family.diary.allows(tap) == not is_refused
+  not is_refused
 }
 
 // The page has to ask about just what it would forget. Returns false if nothing was undone.

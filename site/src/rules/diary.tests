@@ -81,6 +81,12 @@ pub fn Diary.is_water_ready(self) -> Bool {
   water.all(note => note.had >= note.wanted(@guests()) and not note.is_mid_cycle())
 }
 
+// The chore that this one follows has time left to run, or is still on.
+pub fn Diary.is_held_back(self, chore: Chore) -> Bool {
+  first = @note(chore.after else return false)
+  first.is_on or first.owed(@guests()) > 0
+}
+
 pub fn Diary.pass_minute(edit self) {
   row = copy (@rows.last() else return)
   @rows[@rows.size - 1].on = @on().map(note => (note.id, Int(note.chore.watts)))

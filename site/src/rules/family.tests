@@ -98,7 +98,7 @@ fn make(edit lodge: Lodge, tap: Tap, date: Date, now: Int) -> Bool {
 
 // What they do next
 
-fn any_chore(edit rng: random.Rng, name: Str) -> Chore {
+fn Family.any_chore(self, edit rng: random.Rng, name: Str) -> Chore {
   to = bedtime - 60 * rng.below(7)
   Chore {
     name,
@@ -109,6 +109,11 @@ fn any_chore(edit rng: random.Rng, name: Str) -> Chore {
     is_cycle: rng.chance(0.6),
     window: Span { from: max(dawn, to - 120 - 60 * rng.below(16)), to },
     by_hand: if rng.chance(0.5) { "{name} by hand" } else { "" },
+    after: if rng.chance(0.5) {
+      @diary.notes.get(rng.below(@diary.notes.size + 1))?.id
+    } else {
+      none
+    },
   }
 }
 
@@ -164,11 +169,11 @@ fn Family.news(self, edit rng: random.Rng) -> Tap {
 fn Family.meddling(self, edit rng: random.Rng) -> Tap {
   (on, roll) = (@diary.on(), rng.below(20))
   notes = if not on.is_empty() and rng.chance(0.6) { on } else { @diary.notes }
-  if roll == 0 or notes.is_empty() { return :add(any_chore(edit rng, "Chore {@diary.next_id}")) }
+  if roll == 0 or notes.is_empty() { return :add(@any_chore(edit rng, "Chore {@diary.next_id}")) }
   note = notes[rng.below(notes.size)]
   match roll {
     1 => :remove(note.id)
-    2 | 3 => :rewrite(note.id, any_chore(edit rng, note.chore.name))
+    2 | 3 => :rewrite(note.id, @any_chore(edit rng, note.chore.name))
     4 => :move(note.id, Kind.all[rng.below(4)])
     5 => :skip(note.id, not note.is_skipped)
     6 => :hurry(note.id)
@@ -209,8 +214,31 @@ fn Family.expect_guide_to_agree(self) {
   }
 
   @expect_sound_prompts(today)
+  @expect_sound_followers(today)
   @expect_sound_minutes(today)
   @expect_sound_night(today)
+}
+
+// A follower's times come after all of its first's. If the first is short of time, it has none, and
+// says why.
+fn Family.expect_sound_followers(self, today: Guide) {
+  for note in @diary.notes {
+    line = today.line(note.id)
+    expect line.entry.chore == note.chore
+    first = @diary.note(note.chore.after else continue)
+    (owed, before) = (note.owed(@diary.guests()), today.line(first.id).ahead)
+    offered = line.ahead[if note.is_mid_cycle() { 1 } else { 0 }..]
+    left = first.owed(@diary.guests()) + if first.is_mid_cycle() { first.cycle_left } else { 0 }
+    if before.sum(span => span.minutes()) == left {
+      expect offered.all(span => before.all(earlier => earlier.to <= span.from))
+      expect line.outcome is not :after(_)
+    } else if owed > 0 {
+      free = @now() + if note.is_mid_cycle() { note.cycle_left } else { 0 }
+      has_hours = max(free, note.chore.window.from) + owed <= note.chore.window.to
+      expect offered.is_empty() and (line.outcome == :after(first.chore.name)) == has_hours
+      expect has_hours or line.obstacle() is some(:no_time | :too_strong)
+    }
+  }
 }
 
 // No offer overloads the system or takes the battery to its floor, and the family is warned of just
@@ -249,7 +277,7 @@ fn Family.expect_sound_prompts(self, today: Guide) {
   to_start = prompts.to_switch_on(today.plan).map(booking => @diary.note(booking.job.id).chore)
   if to_start.is_empty() { return }
   expect @diary.meter(@now()) + to_start.sum(chore => chore.watts) <= @diary.system.watt_limit
-  expect to_start.all(chore => chore.window.covers(@now()))
+  expect to_start.all(chore => chore.window.covers(@now()) and not @diary.is_held_back(chore))
   if to_start.any(chore => chore.kind == :extra) { expect @diary.is_water_ready() }
 }
 

@@ -111,6 +111,24 @@ test "and so they are around dusk" (
   expect_sound_day(sketches.map(chore_from), morning, events, from: 15 * 60 + 23 * start)
 }
 
+test "and when chores follow another" (
+  sketches: [Sketch; 5],
+  followers: [Bool; 5],
+  first: Id,
+  morning: Morning,
+  events: [Event; 10],
+  start: Step,
+) {
+  set_time_limit(120s)
+  var chores = sketches.map(chore_from)
+  for id in 0..5 {
+    is_allowed = id != first and (chores[id].kind, chores[first].kind) != (:water, :extra)
+    if is_allowed and followers[id] { chores[id].after = Int(first) }
+  }
+
+  expect_sound_day(chores, morning, events, from: dawn + 60 * start)
+}
+
 test "playing doesn't cut a cycle short when its second one is to be done by hand" {
   var lodge = Lodge(example.solar, [fixtures.unlinked[1]])
   morning = Morning { sky: :clear, battery: 50, guests: 6 }
