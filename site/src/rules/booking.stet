@@ -38,3 +38,5 @@ pub fn Booking.is_short(self) -> Bool { not @job.is_under_way() and @minutes() !
 pub fn Booking.is_offered(self) -> Bool { not @spans.is_empty() and not @job.is_under_way() }
 
 pub fn Booking.has_hand_way(self) -> Bool { @is_offered() and @job.chore.can_be_done_by_hand() }
+
+pub fn Booking.is_optional_offer(self) -> Bool { @is_offered() and @job.chore.kind.is_optional }

@@ -146,3 +146,14 @@ test "it may if its first has no way by hand, or uses only sun that would be spi
     expect advise_on(outlook, [first, follower]).plan.bookings[1].minutes() == minutes
   }
 }
+
+// There are 140 Wh to spare, of which the first takes 100 Wh.
+test "no later optional chore is offered the power that a follower is going to take" {
+  for (watts, expected) in [(30, [60, 60, 60]), (41, [60, 0, 0])] {
+    follower = job(:need, watts, 60, is_cycle: true, after: 0)
+    jobs = [job(:need, 100, 60, by_hand: "Stove"), follower, job(:extra, 10, 60)]
+    advice = advise_on(outlook_with(640), jobs)
+    expect advice.plan.bookings.map(booking => booking.minutes()) == expected
+    expect (advice.obstacles.get(2) == :reserve) == (watts == 41)
+  }
+}

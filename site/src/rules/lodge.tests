@@ -158,6 +158,31 @@ test "with no news, a plan that goes past dusk holds too" (seed: u32) {
   expect_plan_to_hold(edit lodge, end: bedtime)
 }
 
+test "with no news, a plan in which chores follow others holds too" (seed: u32) {
+  set_time_limit(120s)
+  var rng = random.new(seed)
+  var chores = crowded_chores(edit rng)
+  first = rng.below(4)
+  for index in 0..4 {
+    is_allowed = index != first and (chores[index].kind, chores[first].kind) != (:water, :extra)
+    if is_allowed and rng.chance(0.6) { chores[index].after = first }
+    chores[index].window = Span {
+      from: chores[index].window.from - 3 * 60,
+      to: at(18 + 2 * rng.below(2)),
+    }
+  }
+
+  var lodge = Lodge(example.solar, chores)
+  morning = Morning { sky: Sky.all[rng.below(3)], battery: 60 + rng.below(41), guests: 6 }
+  lodge.begin_day(friday, at(9), morning)
+
+  // The page warns that such a follower may yet take the reserve (see README.md).
+  obstacles = (lodge.advice() else panic("the day has begun")).obstacles
+  jobs = plan_of(lodge).bookings.map(booking => booking.job)
+  if jobs.any(job => planner.awaits_reserve(job, obstacles.get(job.id))) { return }
+  expect_plan_to_hold(edit lodge, end: at(20))
+}
+
 test "a chore that's on in the sun isn't moved to the evening to be in one piece" {
   churn = Chore { name: "Churn", kind: :need, watts: 350, minutes: 135, window: hours(14, 18) }
   heater = Chore { name: "Heater", kind: :need, watts: 670, minutes: 135, window: hours(12, 18) }

@@ -57,6 +57,12 @@ fn may_use_reserve(job: Job) -> Bool {
   not job.chore.kind.is_optional and not job.chore.can_be_done_by_hand()
 }
 
+// Only a follower can be kept from a reserve that it may use. The offers ahead of it do that, until
+// its first is finished and it has its own turn back.
+pub fn awaits_reserve(job: Job, obstacle: Obstacle?) -> Bool {
+  may_use_reserve(job) and obstacle == :reserve
+}
+
 fn Advice.shortfall(self) -> Energy { -@plan.night().spare() }
 
 // The lamps never gain at the cost of a chore that could have had their reserve.
@@ -89,7 +95,7 @@ fn share_out(take outlook: Outlook, jobs: [Job], settled: Plan) -> Advice {
     <= outlook.system.watt_limit
   claim is_fair(result, outlook, jobs)
 
-  var plan = Plan(outlook, jobs), obstacles = Map<Int, Obstacle>()
+  var plan = Plan(outlook, jobs), obstacles = Map<Int, Obstacle>(), is_reserve_awaited = false
   order = in_turn(jobs)
   for at, index in order {
     invariant plan.outlook == old outlook and plan.bookings.size == jobs.size
@@ -115,6 +121,13 @@ fn share_out(take outlook: Outlook, jobs: [Job], settled: Plan) -> Advice {
     prove if not job.chore.kind.is_optional { promises.ahead_of(before, index) == before }
     if give_turn(edit plan, index, settled.bookings[index].spans) is some(obstacle) {
       obstacles[job.id] = obstacle
+      if awaits_reserve(job, obstacle) { is_reserve_awaited = true }
+    }
+
+    // This would take from the lamps too, since that follower will go on to use their reserve.
+    if is_reserve_awaited and plan.bookings[index].is_optional_offer() {
+      _ = plan.book(index, [])
+      obstacles[job.id] = :reserve
     }
 
     prove every earlier in 0..=at {

@@ -72,7 +72,7 @@ fn hand_loads(bookings: [Booking], end: ClockMinute) -> List<Int> {
 }
 
 fn target_for(plan: Plan, job: Job, needed: Energy, charge: Energy) -> Energy? {
-  is_behind_optional = plan.bookings.any(it => it.is_offered() and it.job.chore.kind.is_optional)
+  is_behind_optional = plan.bookings.any(booking => booking.is_optional_offer())
   if job.chore.kind.is_optional or is_behind_optional { return needed }
 
   // Even when the reserve is out of reach, there's no point in working by hand while sun is

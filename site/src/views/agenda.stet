@@ -1,6 +1,7 @@
 // The rest of the day's work: what's by hand, what comes next, and what has to wait.
 import icons { Icon }
 import ../rules/guide { Guide, Line }
+import ../rules/planner
 import ../rules/prompts
 import ../state
 import ./chore_menu { ChoreMenu }
@@ -97,6 +98,11 @@ view Waiting(lines: [Line]) {
           <b>{chore.name}</b>
           <small>"{shortfall(line)}. {reason(line)}"</small>
           <SecondCycleNote line={line}/>
+          if planner.awaits_reserve(line.booking.job, line.obstacle()) {
+            <small class="held">
+              "Once the chore that it follows is finished, it may run and leave the lamps short."
+            </small>
+          }
           if line.outcome is :put_off(_) and chore.can_be_done_by_hand() {
             <small class="held">"Or by hand: {chore.by_hand}"</small>
           }
