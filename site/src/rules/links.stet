@@ -1,13 +1,14 @@
 // Which chore may follow which.
 import ./chore { Chore }
 import ./entry { Entry }
+import ./taps
 
 // Extras wait for all of the drinking water, so water that followed one would wait forever.
 pub type Clash = first_is_gone | chain | water_after_extra
 
-// Each follower names a chore on the list that follows nothing, and no drinking water follows a
-// guest extra.
 pub fn are_sound(entries: [Entry]) -> Bool {
+  claim result == taps.are_links_sound(entries)
+
   entries.all(
     entry => entry.chore.after is none or entries.any(first => {
       entry.chore.after == first.id

@@ -183,6 +183,13 @@ pub fn Lodge.advice(self) -> Advice? {
     }
   }
 
+  // No follower is prompted on while the chore that it follows is unfinished.
+  claim if result is some(advice) and @day is some(day) {
+    every booking in prompts.to_switch_on(advice.plan) {
+      taps.is_first_finished(@entries, booking.job.chore, day.guests(), day.now)
+    }
+  }
+
   day = try @day
   planner.advise(day.outlook(@system, @running(day.now)), @jobs(day.guests(), day.now))
 }
@@ -530,7 +537,7 @@ pub fn Lodge.set_system(edit self, system: System) -> Bool {
 pub fn Lodge.add_chore(edit self, chore: Chore) -> Bool {
   spec wanted = old @entries + [Entry { id: old @next_id, chore }]
 
-  claim result == links.are_sound(wanted)
+  claim result == taps.are_links_sound(wanted)
   claim if result { taps.are_all_alike(wanted, @entries) } else { self == old self }
 
   if links.clash(@entries, none, chore) is not none { return false }
@@ -544,7 +551,7 @@ pub fn Lodge.add_chore(edit self, chore: Chore) -> Bool {
 pub fn Lodge.edit_chore(edit self, id: Int, chore: Chore) -> Bool {
   claim result
     == ((any entry in old @entries { entry.id == id and not entry.is_on() })
-      and links.are_sound(taps.with_chore(old @entries, id, chore)))
+      and taps.are_links_sound(taps.with_chore(old @entries, id, chore)))
   claim if result { taps.changes_only(id, old @entries, @entries) } else { self == old self }
   claim every i, was in old @entries {
     if result and was.id == id {
@@ -588,7 +595,8 @@ pub fn Lodge.remove_chore(edit self, id: Int) -> Bool {
 // Puts a chore in a group, ahead of another or else last.
 pub fn Lodge.move_chore(edit self, id: Int, kind: Kind, before: Int?) -> Bool {
   claim result == any was in old @entries {
-    was.id == id and links.are_sound(taps.with_chore(old @entries, id, Chore { ..was.chore, kind }))
+    was.id == id
+      and taps.are_links_sound(taps.with_chore(old @entries, id, Chore { ..was.chore, kind }))
   }
 
   claim every was in old @entries {
@@ -601,9 +609,14 @@ pub fn Lodge.move_chore(edit self, id: Int, kind: Kind, before: Int?) -> Bool {
 
   index = @index_of(id) else return false
   if links.clash(@entries, id, Chore { ..@entries[index].chore, kind }) is not none { return false }
+  spec wanted = taps.with_chore(@entries, id, Chore { ..@entries[index].chore, kind })
+  prove taps.are_links_sound(wanted)
   var moved = @entries.remove(index)
   moved.chore.kind = kind
   @entries.insert(@entries.find_where(entry => entry.id == before) else @entries.size, moved)
+  prove every entry in wanted { @entries.has(entry) }
+  prove every entry in @entries { wanted.has(entry) }
+  proof links_hold_in_any_order(wanted, @entries)
   @replan()
   true
 }

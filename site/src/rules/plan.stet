@@ -59,6 +59,17 @@ pub fn Plan.load(self, minute: Int) -> Int { forecast.load(@outlook, @bookings, 
 // When the job's first will be finished, or now if it waits for nothing. This is none if the first
 // doesn't have all of its time.
 pub fn Plan.first_ends_at(self, job: Job) -> ClockMinute? {
+  claim (result is none) == any first in @bookings {
+    promises.follows(job, first.job) and promises.minutes_given(first) < first.job.minutes
+  }
+
+  claim if result is some(end) {
+    end == @outlook.now
+      or (end > @outlook.now and any first in @bookings {
+        promises.follows(job, first.job) and any span in first.spans { span.to == end }
+      })
+  }
+
   var end = @outlook.now
   for first in @bookings {
     if not job.waits_for(first.job) { continue }

@@ -209,6 +209,18 @@ fn place(jobs: [Job], index: Size) -> (Int, Int, Int) {
   latest
 }
 
+// A follower never has its turn before its first, and any other job goes by its own rank.
+pub proof fn keeps_turns(jobs: [Job], first: Size, other: Size) {
+  require first < jobs.size and other < jobs.size and jobs[first].chore.after is none
+
+  spec ranks = (promises.turn(jobs, jobs[first]), promises.turn(jobs, jobs[other]))
+
+  claim if promises.follows(jobs[other], jobs[first]) { promises.goes_before(jobs, first, other) }
+  claim if jobs[other].chore.after is none {
+    promises.goes_before(jobs, first, other) == ((ranks.0, first) < (ranks.1, other))
+  }
+}
+
 fn rank(jobs: [Job], job: Job) -> Int {
   claim result == promises.turn(jobs, job)
 

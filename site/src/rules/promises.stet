@@ -220,6 +220,10 @@ pub spec fn goes_before(jobs: [Job], first: Size, second: Size) -> Bool {
 // first `count`, then it's just after that one.
 pub spec fn place(jobs: [Job], index: Size, count: Size) -> (Int, Int, Int) {
   require index < jobs.size and count <= jobs.size
+  claim if jobs[index].chore.after is none { result == (turn(jobs, jobs[index]), index, 0) }
+  claim every first in 0..count {
+    if follows(jobs[index], jobs[first]) { result > (turn(jobs, jobs[first]), first, 0) }
+  }
 
   own = turn(jobs, jobs[index])
   if count == 0 { return (own, index, 0) }

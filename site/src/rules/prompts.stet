@@ -10,6 +10,13 @@ pub fn to_switch_off(plan: Plan) -> List<Booking> {
     result.has(booking) == (booking.job.is_on and not booking.covers(plan.outlook.now))
   }
 
+  // A follower goes off if its first has more to do, unless it's a cycle that's under way.
+  claim every booking in plan.bookings {
+    job = booking.job
+    is_early = any first in plan.bookings { promises.follows(job, first.job) }
+    if job.is_on and is_early and not job.is_under_way() { result.has(booking) }
+  }
+
   // Nobody is told to stop a cycle that's under way.
   claim if plan.outlook.now < bedtime {
     every booking in result { not booking.job.chore.is_cycle or booking.job.minutes == 0 }
@@ -47,6 +54,13 @@ pub fn to_switch_on(plan: Plan) -> List<Booking> {
   // No prompt for a guest extra comes while there's drinking water still to get.
   claim if result.any(booking => booking.job.chore.kind == :extra) {
     every water in plan.bookings { water.job.chore.kind != :water or water.job.minutes == 0 }
+  }
+
+  // No prompt for a follower comes while its first has time left to run, or is still on.
+  claim every booking in result {
+    every first in plan.bookings {
+      if booking.job.chore.after == first.job.id { first.job.minutes == 0 and not first.job.is_on }
+    }
   }
 
   // Each prompt is for time that the chore needs, and a cycle will end within its hours.

@@ -52,6 +52,16 @@ pub fn Search.new(plan: Plan, job: Job, not_before: ClockMinute) -> Search {
   end = max(busy_until, job.chore.window.to)
   charges = List.filled(outlook.now, outlook.charge) + plan.charges(end)
   target = target_for(plan, job, outlook.needed_at(end), charges[end])
+  prove every minute in 0..end {
+    promises.load(outlook, plan.bookings, minute)
+        - plan.bookings.sum(booking => if booking.has_hand_way() {
+          booking.watts_at(minute)
+        } else {
+          0
+        })
+      == promises.load(outlook, promises.all_by_hand(plan.bookings), minute)
+  }
+
   Search {
     outlook,
     job,
@@ -66,6 +76,12 @@ pub fn Search.new(plan: Plan, job: Job, not_before: ClockMinute) -> Search {
 }
 
 fn hand_loads(bookings: [Booking], end: ClockMinute) -> List<Int> {
+  claim result.is_empty() or result.size == end
+  claim every minute, watts in result {
+    watts
+      == bookings.sum(booking => if booking.has_hand_way() { booking.watts_at(minute) } else { 0 })
+  }
+
   offers = bookings.filter(booking => booking.has_hand_way())
   if offers.is_empty() { return [] }
   List.filled_by(end, minute => offers.sum(offer => offer.watts_at(minute)))
@@ -90,8 +106,13 @@ fn Search.overspends(self, pieces: [Span], charge: Energy) -> Bool {
 
 // The charge at the end, if all that can be done by hand were.
 fn Search.charge_by_hand(self, pieces: [Span]) -> Energy {
+  require @hand_loads.size == @end and @outlook.now <= @end
+  claim result == @by_hand_with(pieces, @end)
+
   var charge = @outlook.charge
   for minute in @outlook.now..@end {
+    invariant charge == @by_hand_with(pieces, minute)
+
     own = if pieces.any(piece => piece.covers(minute)) { @job.chore.watts } else { 0 }
     charge = @outlook.after(minute, charge, @loads[minute] - @hand_loads[minute] + own)
   }
@@ -449,10 +470,25 @@ spec fn Search.charge_with(self, span: Span, minute: Int) -> Int {
   max(0, min(before + min(surplus, surplus * 9 / 10), @outlook.system.battery_watt_hours * 60))
 }
 
+// The same, if it runs during these pieces and all that can be done by hand is.
+spec fn Search.by_hand_with(self, pieces: [Span], minute: Int) -> Int {
+  if minute <= @outlook.now or minute > min(@end, @hand_loads.size) { return @outlook.charge }
+  before = @by_hand_with(pieces, minute - 1)
+  own = if any piece in pieces { piece.from < minute <= piece.to } { @job.chore.watts } else { 0 }
+  load = @loads[minute - 1] - @hand_loads[minute - 1] + own
+  if minute > dusk { return before - load }
+  surplus = @outlook.sun[minute - 1] - load
+  max(0, min(before + min(surplus, surplus * 9 / 10), @outlook.system.battery_watt_hours * 60))
+}
+
 spec fn Search.allows(self, span: Span) -> Bool {
   system = @outlook.system
   (every minute in span.from..span.to { @loads[minute] + @job.chore.watts <= system.watt_limit })
-    and (if @target is some(least) { @charge_with(span, @end) >= least })
+    and (if @hand_loads.is_empty() {
+      if @target is some(least) { @charge_with(span, @end) >= least }
+    } else {
+      @charge_with(span, @end) >= min(@outlook.needed_at(@end), @by_hand_with([span], @end))
+    })
     and every minute in span.from..=max(@busy_until, span.to) {
       @charge_with(span, minute) > system.floor()
     }
@@ -467,7 +503,13 @@ pub spec fn Search.is_fresh(self, plan: Plan, job: Job) -> Bool {
     and @earliest >= outlook.now
     and @busy_until == forecast.busy_until(outlook, bookings)
     and @end == max(@busy_until, job.chore.window.to)
+    and (@hand_loads.is_empty() or @target is none)
     and @target == target_for(plan, job, outlook.needed_at(@end), @charges[@end])
+    and (@hand_loads.is_empty()
+      or (@hand_loads.size == @end and every minute in 0..@end {
+        @loads[minute] - @hand_loads[minute]
+          == promises.load(outlook, promises.all_by_hand(bookings), minute)
+      }))
     and (every minute in 0..@end { @loads[minute] == promises.load(outlook, bookings, minute) })
     and every minute in outlook.now..=@end {
       @charges[minute] == promises.charge(outlook, bookings, minute)

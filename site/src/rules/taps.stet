@@ -52,6 +52,17 @@ pub spec fn is_water_ready(entries: [Entry], guests: Int, now: Int) -> Bool {
   }
 }
 
+// The chore that this one follows, if any, is off, and is skipped or has had all that it needs.
+pub spec fn is_first_finished(entries: [Entry], chore: Chore, guests: Int, now: Int) -> Bool {
+  every first in entries {
+    if chore.after == some(first.id) {
+      is_excused = first.today.is_skipped and first.chore.kind != :water
+      first.today.running is none
+        and (is_excused or counted(first, now) >= wanted(first.chore, guests))
+    }
+  }
+}
+
 pub spec fn is_mid_cycle(entry: Entry, now: Int) -> Bool {
   entry.chore.is_cycle and entry.today.running is some(run) and now < run.since + run.minutes
 }
@@ -206,6 +217,20 @@ pub spec fn is_finished(was: Entry, entry: Entry, guests: Int, now: Int) -> Bool
     } else {
       counted(entry, now) == max(counted(was, now), wanted(was.chore, guests))
     }
+}
+
+// Each follower names a chore on the list that follows nothing, and so isn't itself. No drinking
+// water follows a guest extra.
+pub spec fn are_links_sound(entries: [Entry]) -> Bool {
+  every follower in entries {
+    if follower.chore.after is some(id) {
+      any first in entries {
+        first.id == id
+          and first.chore.after is none
+          and (follower.chore.kind != :water or first.chore.kind != :extra)
+      }
+    }
+  }
 }
 
 // The list, with the chore that has this id replaced.

@@ -41,6 +41,7 @@ proof fn allows_what_fits(search: Search, plan: Plan, index: Size, span: Span) {
   claim search.allows(span)
   claim not search.is_hopeless(job.minutes)
 
+  starts_after_its_first(plan, index, span)
   prove search.earliest <= span.from and span.to <= job.chore.window.to
   prove every minute in 0..search.end {
     promises.load(plan.outlook, trial, minute)
@@ -65,10 +66,33 @@ proof fn allows_what_fits(search: Search, plan: Plan, index: Size, span: Span) {
   by_hand_leaves_more(plan.outlook, plan.bookings, units.next_dawn)
   forecast.spare_is_known_at(plan.outlook, plan.bookings, search.end)
   forecast.spare_is_known_at(plan.outlook, trial, search.end)
+  if not search.hand_loads.is_empty() {
+    by_hand_when_given(search, plan, index, span, search.end)
+    forecast.spare_is_known_at(plan.outlook, promises.all_by_hand(trial), search.end)
+  }
+
   prove if search.target is some(least) { search.charge_with(span, search.end) >= least }
   takes_from_the_night(search, plan, span, search.end)
   takes_from_the_night(search, plan, span, max(search.busy_until, span.to))
   forecast.drains(plan.outlook, plan.bookings, search.busy_until, max(search.busy_until, span.to))
+}
+
+// The plan accepts a follower only once its first is over.
+proof fn starts_after_its_first(plan: Plan, index: Size, span: Span) {
+  require index < plan.bookings.size and plan.bookings[index].spans.is_empty()
+
+  spec job = plan.bookings[index].job
+  spec trial = promises.given(plan.bookings, index, span)
+
+  require job.minutes > 0 and span.minutes() == job.minutes
+  require promises.are_kept(plan.outlook, trial)
+
+  claim plan.first_ends_at(job) is some(end) and end <= span.from
+
+  prove not promises.follows(job, job)
+  prove every other, first in plan.bookings {
+    if promises.follows(job, first.job) { trial[other] == first }
+  }
 }
 
 // The plan is then busy until the span ends, if it wasn't already.
@@ -94,6 +118,20 @@ proof fn charge_when_given(search: Search, plan: Plan, index: Size, span: Span, 
     == if minute <= span.from { search.charges[minute] } else { search.charge_with(span, minute) }
 
   if minute > plan.outlook.now { charge_when_given(search, plan, index, span, minute - 1) }
+}
+
+// The search's figures for doing all that can be by hand are the plan's own too.
+proof fn by_hand_when_given(search: Search, plan: Plan, index: Size, span: Span, minute: Int) {
+  require index < plan.bookings.size and plan.bookings[index].spans.is_empty()
+  require search.is_fresh(plan, plan.bookings[index].job) and not search.hand_loads.is_empty()
+  require plan.outlook.now <= minute <= search.end
+
+  spec by_hand = promises.all_by_hand(promises.given(plan.bookings, index, span))
+
+  claim search.by_hand_with([span], minute) == promises.charge(plan.outlook, by_hand, minute)
+
+  prove by_hand == promises.given(promises.all_by_hand(plan.bookings), index, span)
+  if minute > plan.outlook.now { by_hand_when_given(search, plan, index, span, minute - 1) }
 }
 
 // Doing chores by hand never leaves less in the battery.
