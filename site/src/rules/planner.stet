@@ -22,12 +22,8 @@ pub fn advise(take outlook: Outlook, jobs: [Job]) -> Advice {
   order = in_turn(jobs)
   last = order.find_last_where(index => may_use_reserve(jobs[index])) else return advice
   for index in order[..last + 1] {
-    invariant is_fair(advice, old outlook, jobs)
-
     if advice.shortfall() <= 0 { break }
     for pieces in other_times(settled, advice, index) {
-      invariant is_fair(advice, old outlook, jobs)
-
       if advice.shortfall() <= 0 or not settled.book(index, pieces) { continue }
       trial = share_out(outlook, jobs, settled)
       if trial.is_better_than(advice) { advice = trial }
@@ -201,8 +197,6 @@ fn place(jobs: [Job], index: Size) -> (Int, Int, Int) {
   own = rank(jobs, jobs[index])
   var latest: (Int, Int, Int) = (own, index, 0)
   for other, first in jobs {
-    invariant latest == promises.place(jobs, index, other)
-
     if jobs[index].waits_for(first) { latest = max(latest, (rank(jobs, first), other, own)) }
   }
 

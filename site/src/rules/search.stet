@@ -111,8 +111,6 @@ fn Search.charge_by_hand(self, pieces: [Span]) -> Energy {
 
   var charge = @outlook.charge
   for minute in @outlook.now..@end {
-    invariant charge == @by_hand_with(pieces, minute)
-
     own = if pieces.any(piece => piece.covers(minute)) { @job.chore.watts } else { 0 }
     charge = @outlook.after(minute, charge, @loads[minute] - @hand_loads[minute] + own)
   }

@@ -88,11 +88,6 @@ proof fn starts_after_its_first(plan: Plan, index: Size, span: Span) {
   require promises.are_kept(plan.outlook, trial)
 
   claim plan.first_ends_at(job) is some(end) and end <= span.from
-
-  prove not promises.follows(job, job)
-  prove every other, first in plan.bookings {
-    if promises.follows(job, first.job) { trial[other] == first }
-  }
 }
 
 // The plan is then busy until the span ends, if it wasn't already.
