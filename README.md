@@ -34,8 +34,10 @@ To see a whole day in under a minute, choose **Try a practice day** and then **P
 - **Times.** A follower is planned only for after all of its first's time, and is prompted only once that's finished and off. Done by hand, marked as done, skipped and not needed all count as finished. "Do it now instead" can't put a follower ahead, though it can be marked as done.
 - **More to do.** If the first has more to do again, as when guests come, the follower goes off and waits for it. A cycle that has started still runs to its end.
 - **Words.** If the plan doesn't give the first all of its time, the follower is under Has to wait, saying "After Spring pump". One that has too little left of its own hours says that instead.
-- **Turns.** A follower that would have had power ahead of its first takes its turn just after it.
-- **Drinking water can't follow a guest extra.** Extras wait for all of the water, so neither would ever run.
+- **Turns.** A follower that would have had power ahead of its first takes its turn just after it, and has its own back once the first is finished. A chore that can wait goes ahead of the extras while drinking water is waiting for it.
+- **Drinking water can't follow a guest extra.** Extras wait for all of the water, so neither would ever run. The form or a drag that would bring this about is refused, and says why.
+
+**An open question for the owner.** Water or a need with no way by hand may use the reserve, but not behind a first that's optional or has a way by hand, since those may never make the night shorter. So the plan gives such a follower only what's spare, and the lamps show as covered. Once the first is finished, the follower may take the reserve after all, and the lamps then run short with no news. The page warns of this under Has to wait, and offers no optional chore that has a later turn. It happened on one in some 40 generated crowded days with followers. Should the first be put off or done by hand instead, or the follower stay short?
 
 ## The rules, and what's proved
 
@@ -45,12 +47,13 @@ To see a whole day in under a minute, choose **Try a practice day** and then **P
 - **The night's reserve.** An optional chore (a guest extra, or one that can wait) is offered, at any hour, only if the forecast for the whole plan leaves zero or more to spare. That's what is above the battery's floor at 6:00, after the evening's chores, the always-on load and the lamps for the house and each guest.
 - **Whole cycles.** An uninterruptible cycle is planned in one piece or not at all. Once it's on, every plan keeps it on for the time that it has left, and no prompt before 22:00 says to stop it. No cycle is offered that would outlast its hours.
 - **Water first.** A guest extra is planned only for after all of the drinking water, and isn't prompted while any is still to get.
+- **A follower waits.** It's offered only for after all of its first's time, and isn't prompted on until the first is off, and skipped or counted as having had all that it needs. While the first has more to do, a follower that's on is prompted off, unless it's a cycle that has started.
 - **The battery's floor.** From the start of any offered chore, the forecast stays above it until dusk, and until the last chore ends if that's later.
 - **A chore that can be done by hand never makes the night shorter.** The lamps are forecast to burn for as long as if every such offer were done by hand. A cycle that has already started is no longer an offer.
 
 Offering nothing would keep all of those, so this is proved too:
 
-- **Water or a daily need gets all of its time if there's room for it.** That means one unbroken stretch, starting at any minute, that keeps the rules beside the running cycles and the chores that go before it. It stops there: an earlier chore isn't moved to make room, and fitting a chore in pieces is only tested.
+- **Water or a daily need gets all of its time if there's room for it.** That means one unbroken stretch, starting at any minute, that keeps the rules beside the running cycles and the chores that go before it. A follower goes after its unfinished first. It stops there: an earlier chore isn't moved to make room, and fitting a chore in pieces is only tested.
 - **Water or a daily need goes past dusk only if daylight has no such room for it.**
 - **What's planned for this minute is prompted,** once nothing has to go off first. A tap to switch on is accepted exactly when it's prompted.
 - **The guide owns up to all that's left short.** It has every chore. None counts as on power if it or its second cycle has less than its time, or as done, skipped or not needed while it has time left to run.
@@ -61,6 +64,7 @@ Offering nothing would keep all of those, so this is proved too:
 - **A running cycle's end stays where it is,** unless the family taps "It finished early, and is off" or "It broke off". So a cycle can't be paused.
 - **Each chore's minutes are counted truly.** One that can pause counts for the time that it's on, and a cycle for the guests who were there when it began. A cycle that broke off counts for nothing, and an earlier one keeps its count. Beyond that, the count goes up only when the chore is marked as done, or is edited once it's finished. An edited cycle still counts for the same guests. No extra is prompted until the water's count covers every guest and its cycles have ended.
 - **Guests who come during a cycle are owed a whole second one,** which the planner is given at once, even if the first finishes early. If the first breaks off, one cycle is owed to them and to its own guests together. That lasts until it's run or the guests leave, or until that chore is skipped, removed, marked as done while it's off, or edited so that its length doesn't depend on the guests. If it's edited so that it can pause, they're owed just their own minutes. Drinking water can't be skipped.
+- **A follower's first is on the list and follows nothing, and no drinking water follows an extra.** Adding, editing or moving a chore is refused for this exactly when it would break it. Removing a chore frees its followers, and changes no other chore.
 - **The latest reports are the ones that count.** A report replaces the sky, the battery or the guests from its own minute, and no other tap changes them.
 - **The battery's estimate,** at any hour and at 18:00 exactly, starts from the latest reading. Each minute it gains the forecast sun and loses all that the page has had as switched on. Each plan starts from that estimate, with the lodge's own system and the latest sky and guests.
 
@@ -73,19 +77,20 @@ Offering nothing would keep all of those, so this is proved too:
 - **From 22:00 nothing is prompted on, and no day starts.**
 - **The verdict is for this lodge.** [guide.stet](site/src/rules/guide.stet) gives it the lodge's own system and plan, the latest count of guests and this minute's estimate, which takes off all that's switched on.
 
-A proof says nothing about a call that panics, and it isn't proved that none does. A saved lodge is checked each time that it's read: what's on is within the limit, no two chores share an id, and nothing is from the future. One that fails is reported as unreadable.
+A proof says nothing about a call that panics, and it isn't proved that none does. A saved lodge is checked each time that it's read: what's on is within the limit, no two chores share an id, each follower's first is one that it may follow, and nothing is from the future. One that fails is reported as unreadable.
 
 These are only tested:
 
 - That the planner's times are good ones, that it finds any for an optional chore, and the order among those.
 - That a chore which passes dusk starts as early as it may, and that an optional chore or one in pieces keeps to daylight if it can. Generated evenings are compared with every start in one piece.
 - That a need is split to save the lamps. Generated days in the example's system are compared with every way to run it in whole hours.
-- That one minute's plan follows from the last. On generated days with no news, nothing is stopped before its prompt said, each chore gets what was planned, and a reserve that was forecast is there. That leaves out days on which a chore has only part of its time, since it may yet find more, and move others or use the reserve. A plan has no margin for late taps. It's known to fail rarely by day: on one crowded day of some 430, a need that only just fitted in pieces was prompted off early for water.
+- That one minute's plan follows from the last. On generated days with no news, nothing is stopped before its prompt said, each chore gets what was planned, and a reserve that was forecast is there. That leaves out days on which a chore has only part of its time, since it may yet find more, and move others or use the reserve, and days on which a follower is kept from the reserve. A plan has no margin for late taps. It's known to fail rarely by day: on one crowded day of some 430, a need that only just fitted in pieces was prompted off early for water.
 - The shape of the sun's curve. It's proved only that it gives nothing at night, and at most 75% of the panels' label.
-- Which chores are said to be done by hand or put off, and what's remembered for the next day. An extra done by hand waits for the water: whether that's ready is proved, and the button that waits for it is tested.
+- That a lodge with no followers is planned as it was before there were any. Two old saves are played, and 3,000 generated days were compared once with the earlier version.
+- Which chores are said to be done by hand, put off or waiting for their first, and what's remembered for the next day. An extra done by hand waits for the water: whether that's ready is proved, and the button that waits for it is tested.
 - The device's clock, where the chart and a practice day end, which tap each control makes, and all that's drawn, saved or undone. Page tests read back the prompts, lists, figures and charts, and twelve random evenings compare the page's words and figures with a separate model.
 
-Generated days are checked against a [diary](site/src/rules/diary.tests) that's kept a minute at a time, apart from the code. They add, edit, move, pause and remove chores, break cycles off, undo, and go on through dusk and midnight with things left on. Six are played on the page itself, with its own clock and Undo, though without dragging or changes under Power.
+Generated days are checked against a [diary](site/src/rules/diary.tests) that's kept a minute at a time, apart from the code. They add, edit, move, pause and remove chores, set them to follow others, break cycles off, undo, and go on through dusk and midnight with things left on. Six are played on the page itself, with its own clock and Undo, though without dragging or changes under Power.
 
 [A script](test/offline.py) in the gate visits the page in a real browser, closes that, stops the server and opens the page again. One outside the gate kills the browser just after a tap, and checks that the tap was kept. The lodge is kept only in this browser, with no backup. The forecast is a rough guess from the look of the sky, and hasn't been compared with real panels. The page knows only what it's told, so it can't allow for an appliance that's switched on without it.
 
@@ -95,9 +100,10 @@ The brief is silent on these. The first two are places where its aims conflict, 
 
 - **A cycle that has started finishes,** even if it's optional and clouds then put the reserve out of reach, or more guests need water. Everything that can pause gives way.
 - **Water or a daily need that can't be done by hand may use the reserve,** down to the floor. The page then says how long the lamps will last. One that can be done by hand never makes the night shorter.
-- Power goes first to water and needs that can't be done by hand, then to the other water and needs, then to chores that were put off last time, then to guest extras, and last to what can wait.
+- Power goes first to water and needs that can't be done by hand, then to the other water and needs, then to chores that were put off last time, then to guest extras, and last to what can wait. A follower's turn is as above.
 - **A running cycle counts as a chore that has yet to end.** So in the evening nothing is offered that would take the battery to its floor under it. Otherwise switching one on could bring a prompt that cuts its power.
 - Chores are planned one at a time, and an earlier one isn't moved to make room for a later one, even water. So water with short hours can be sent to be done by hand when both would have fitted. If two water chores want the same hour, put the one with the shorter hours higher. That doesn't help against a need that has no way by hand.
+- Nor is a first moved earlier for its follower's sake, and no power is set aside for a follower whose first lacks time. A follower that's to be done by hand can be tapped Done before its first is finished.
 - A chore is planned to start on the quarter hour, or as soon as it may. Water or a need that fits at none of those may start at any minute, and a piece may start as another chore goes off.
 - A chore that passes dusk may start at any minute. If it can pause, it uses the daylight that's left and goes round other chores. If it can't have all of its time even so, the evening is used only if that gives it more.
 - A chore that can pause may be planned in up to three pieces. Once it's on, it stays on if it can still have all of its time. It gets only part of its time only if it can neither wait nor be done by hand.
@@ -125,8 +131,8 @@ The brief is silent on these. The first two are places where its aims conflict, 
 
 ## The code
 
-- `site/src/rules/` has no vars or views. `lodge` is all that's saved, `planner` and `search` propose times, `plan` judges them, `night` judges the lamps, `undoing` judges an Undo, and `prompts` and `guide` say what to show. `promises`, `taps` and `proofs/` are only for the prover.
+- `site/src/rules/` has no vars or views. `lodge` is all that's saved, `planner` and `search` propose times, `plan` judges them, `night` judges the lamps, `links` judges which chore may follow which, `undoing` judges an Undo, and `prompts` and `guide` say what to show. `promises`, `taps` and `proofs/` are only for the prover.
 - `site/src/state.stet` has the storage, the clock and Undo, and `site/src/views/` has the screens. The page tests are in `site/src/`.
-- The lodge is saved in the storage area `:unsent`, which outlasts a killed browser. Versions that saved in `:local` are still read, but going back to one shows the lodge as that version left it. Versions that forgot what was on at midnight can't read a lodge that's saved between days with something still on, and those without evening chores can't read one that has hours or a start after 18:00.
+- The lodge is saved in the storage area `:unsent`, which outlasts a killed browser. Versions that saved in `:local` are still read, but going back to one shows the lodge as that version left it. Versions that forgot what was on at midnight can't read a lodge that's saved between days with something still on, and those without evening chores can't read one that has hours or a start after 18:00. Versions without followers ignore "Only after", and lose it when they save.
 
-It uses Stet's look, icons, tabs, dialog, menus, toasts, range slider, sortable board and undo. It leaves out extra/data_table, since the chores are cards to drag between groups and the day is a timeline, with nothing to sort or filter. It leaves out tooltips, which a phone can't hover over. Stet has no part for charts, so those are plain SVG.
+It uses Stet's look, icons, tabs, dialog, menus, toasts, range slider, sortable board and undo. It leaves out extra/data_table, since the chores are cards to drag between groups and the day is a timeline, with nothing to sort or filter. It leaves out tooltips, which a phone can't hover over, and the combobox, since "Only after" picks from a list that's short enough for a phone's own select. Stet has no part for charts, so those are plain SVG.
