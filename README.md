@@ -41,19 +41,21 @@ To see a whole day in under a minute, choose **Try a practice day** and then **P
 
 ## The rules, and what's proved
 
+**What's proved of a plan is proved of that one plan.** The page plans afresh each minute and at each tap, and it isn't proved that the next plan agrees. That matters most where water or a need with no way by hand follows another chore. A plan may leave it out, show the lamps as covered, and offer a chore that's optional or has a way by hand. A later plan can then give the follower the reserve, and **the lamps run short although every prompt was obeyed.** The page doesn't always warn of this. [REVIEWS.md](REVIEWS.md) has cases.
+
 [promises.stet](site/src/rules/promises.stet) states the rules. The planner only proposes times, and a plan accepts each proposal by a check. It's proved that the check accepts just those that keep the rules, so these hold for every plan:
 
 - **The watt limit.** Nothing is offered for a minute in which the planned appliances, the always-on load and the lamps would exceed it, and before dusk no minute does. Nor do the appliances that are prompted together, added to the lamps and to those that are already on. No tap or edit can leave the appliances and the always-on load alone over it.
 - **The night's reserve.** An optional chore (a guest extra, or one that can wait) is offered, at any hour, only if the forecast for the whole plan leaves zero or more to spare. That's what is above the battery's floor at 6:00, after the evening's chores, the always-on load and the lamps for the house and each guest.
 - **Whole cycles.** An uninterruptible cycle is planned in one piece or not at all. Once it's on, every plan keeps it on for the time that it has left, and no prompt before 22:00 says to stop it. No cycle is offered that would outlast its hours.
 - **Water first.** A guest extra is planned only for after all of the drinking water, and isn't prompted while any is still to get.
-- **A follower waits.** It's offered only for after all of its first's time, and isn't prompted on until the first is off, and skipped or counted as having had all that it needs. While the first has more to do, a follower that's on is prompted off, unless it's a cycle that has started.
+- **A follower waits for its first before it gets power.** It's planned only for after all of the first's time. It isn't prompted on until the first is off, and is finished or skipped. While the first has more to do, a follower that's on is prompted off, unless it's a cycle that has started. Advice to do a follower by hand may come sooner.
 - **The battery's floor.** From the start of any offered chore, the forecast stays above it until dusk, and until the last chore ends if that's later.
-- **A chore that can be done by hand never makes the night shorter.** The lamps are forecast to burn for as long as if every such offer were done by hand. A cycle that has already started is no longer an offer.
+- **A chore that can be done by hand takes no light from the plan.** The lamps are forecast to burn for as long as if every such offer were done by hand, and the rest of the plan stayed the same. A cycle that has already started is no longer an offer.
 
 Offering nothing would keep all of those, so this is proved too:
 
-- **Water or a daily need gets all of its time if there's room for it.** That means one unbroken stretch, starting at any minute, that keeps the rules beside the running cycles and the chores that go before it. A follower goes after its unfinished first. It stops there: an earlier chore isn't moved to make room, and fitting a chore in pieces is only tested.
+- **Water or a daily need gets all of its time if there's room for it.** That means one unbroken stretch, starting at any minute, that keeps the rules beside the running cycles and the chores that go before it. An earlier chore isn't moved to make room. So a follower, even drinking water, can get nothing on a full battery if its first is planned late or not at all. Fitting a chore in pieces is only tested.
 - **Water or a daily need goes past dusk only if daylight has no such room for it.**
 - **What's planned for this minute is prompted,** once nothing has to go off first. A tap to switch on is accepted exactly when it's prompted.
 - **The guide owns up to all that's left short.** It has every chore. None counts as on power if it or its second cycle has less than its time, or as done, skipped or not needed while it has time left to run.
@@ -74,20 +76,20 @@ Offering nothing would keep all of those, so this is proved too:
 - **The lamps are covered exactly when the whole plan can run, with the lamps given their hours, and no minute of the night finds the battery below its floor.** That's by the forecast, before dusk and after, and supposes that each prompt is obeyed at once. If they aren't covered, the light that's promised is all the whole minutes that the battery has for them after the chores.
 - **A quiet evening keeps what it has over the night's needs,** from any minute since which nothing has been on or been reported. That an evening with chores keeps its energy to spare is only tested.
 - **The watts too many are just what the running cycles, the always-on load and the lamps are over by,** now or at 18:00. No minute of the plan is over by more.
-- **From 22:00 nothing is prompted on, and no day starts.**
+- **From 22:00 nothing is prompted on, and no real day starts.**
 - **The verdict is for this lodge.** [guide.stet](site/src/rules/guide.stet) gives it the lodge's own system and plan, the latest count of guests and this minute's estimate, which takes off all that's switched on.
 
-A proof says nothing about a call that panics, and it isn't proved that none does. A saved lodge is checked each time that it's read: what's on is within the limit, no two chores share an id, each follower's first is one that it may follow, and nothing is from the future. One that fails is reported as unreadable.
+A proof says nothing about a call that panics, and it isn't proved that none does. A saved lodge is checked each time that it's read: what's on is within the limit, no two chores share an id, each follower's first is one that it may follow, and nothing is from the future. One that fails is reported as unreadable, and the page goes back to the example lodge or an earlier version's save, forgetting what's on.
 
 These are only tested:
 
 - That the planner's times are good ones, that it finds any for an optional chore, and the order among those.
 - That a chore which passes dusk starts as early as it may, and that an optional chore or one in pieces keeps to daylight if it can. Generated evenings are compared with every start in one piece.
 - That a need is split to save the lamps. Generated days in the example's system are compared with every way to run it in whole hours.
-- That one minute's plan follows from the last. On generated days with no news, nothing is stopped before its prompt said, each chore gets what was planned, and a reserve that was forecast is there. That leaves out days on which a chore has only part of its time, since it may yet find more, and move others or use the reserve, and days on which a follower is kept from the reserve. A plan has no margin for late taps. It's known to fail rarely by day: on one crowded day of some 430, a need that only just fitted in pieces was prompted off early for water.
+- That one minute's plan follows from the last. On generated days with no news, nothing is stopped before its prompt said, each chore gets what was planned, and a reserve that was forecast is there. That leaves out days on which a chore has only part of its time or a follower is kept from the reserve, since either may yet take more. A plan has no margin for late taps. It's known to fail in two more ways. A follower that gets its own turn back can take another chore's time. And on one crowded day of some 430, a need that only just fitted in pieces was prompted off early for water.
 - The shape of the sun's curve. It's proved only that it gives nothing at night, and at most 75% of the panels' label.
 - That a lodge with no followers is planned as it was before there were any. Two old saves are played, and 3,000 generated days were compared once with the earlier version.
-- Which chores are said to be done by hand, put off or waiting for their first, and what's remembered for the next day. An extra done by hand waits for the water: whether that's ready is proved, and the button that waits for it is tested.
+- Which chores are said to be done by hand, put off or waiting for their first, the reason or warning that's given, and what's remembered for the next day. An extra done by hand waits for the water: whether that's ready is proved, and the button that waits for it is tested.
 - The device's clock, where the chart and a practice day end, which tap each control makes, and all that's drawn, saved or undone. Page tests read back the prompts, lists, figures and charts, and twelve random evenings compare the page's words and figures with a separate model.
 
 Generated days are checked against a [diary](site/src/rules/diary.tests) that's kept a minute at a time, apart from the code. They add, edit, move, pause and remove chores, set them to follow others, break cycles off, undo, and go on through dusk and midnight with things left on. Six are played on the page itself, with its own clock and Undo, though without dragging or changes under Power.
