@@ -4,10 +4,10 @@
 
 Tried, with a throwaway build of the rules:
 
-- 20,000 generated days with every prompt obeyed, and some 24,000 with odd systems, up to 39 chores, news and late taps. Nothing panicked. The example lodge as it ships kept to its plan on all 6,000 of its days. The slowest plan for forty chores took 0.23 s there, which wasn't timed in a browser.
+- 20,000 generated days with every prompt obeyed, and some 24,000 with odd systems, up to 39 chores, news and late taps. Nothing panicked. The example lodge as it ships had 6,000 of the first, and its lamps never went from covered to short. The slowest plan for forty chores took 0.23 s there, which wasn't timed in a browser.
 - 2,000 days without followers, which matched the version before the ticket exactly.
 
-Tried on the page: each case below, and ten generated days with followers, which kept the watt limit, water first and each follower's wait. Also two tabs, a reload, Undo, midnight with a cycle on, full storage, a save cut short, odd numbers and names, and a small phone. Those were all fine.
+Tried on the page: each case below, and ten generated days with followers, which kept the watt limit, water first and each follower's wait. Also two tabs, a reload, Undo, midnight with a cycle on, full storage, a save cut short, odd numbers and names, and a small phone. Those were fine: the page warns of full storage and of a save that it can't read.
 
 Each case is a real day with the example's power system, a clear sky and 6 guests, unless it says otherwise. *The filter* is the ticket's: a daily need with no way by hand, 100 W, 60 minutes, 6:00 to 22:00, only after the pump.
 
