@@ -44,3 +44,49 @@ README.md names each of these gaps, and each could hurt a family.
 - **A plan has no margin for a late tap.** In bug 2's first day, tap the shower off six minutes late. The mill is put off, so the freezer gets nothing all day.
 - **The water can be ticked off as boiled before it's pumped,** as in the ticket's case 5. The phones are then planned for when the pump ends.
 - **Lamp hours that are kept for before dawn can be spent.** Power says to count them, but the page takes all the hours to run on from 18:00. With 4 hours, only the phones, and a start at 21:00 with 30%, it keeps 1 h of light and prompts the phones. A family that wanted 2 h before dawn has about 1 h.
+
+## 2027-01-09, at 9452c23: four more bugs, three of them on a phone
+
+This looked where the review above didn't: at real touches and clicks, and at the planner without followers. The bugs above are still open.
+
+- **In Chromium, on Nepal's clock:** swipes, repeated and double taps, the sliders, leaving a field by a tab, Nepali digits and names, Undo while a practice day plays, and a clock that jumps. The phone was Chromium's emulation, not a real one. Only the cases below went wrong. One lodge of forty chores took 0.1 s to plan and draw.
+- **With a throwaway build of the rules:** over 4,000 generated days of up to 12 chores, with no followers and every prompt obeyed. None panicked, went from covered to short, or prompted a chore off as soon as it was on. Some 160,000 first plans were compared with other starts and with two pieces. Some two dozen could be bettered. All but one, which is below, were at most 11 Wh or 8 minutes short.
+
+Each case is a real day in the example lodge, with a clear sky and 6 guests, unless it says otherwise. *A phone* is a touch screen of 390 by 760, with the control scrolled to the middle.
+
+### 1. Scrolling the page saves a false battery reading
+
+- **Input.** On a phone, start at 19:00 with 35%. Scroll with a straight upward swipe that happens to begin on the battery slider's track, near its right end. The track spans most of the screen's width.
+- **Right answer.** The page scrolls, and still says "Only 3 h 33 min of the remaining 5 h. Have candles ready". Nobody gave a reading.
+- **What it did.** It scrolled, and saved a reading of 89%. It said that the lamps were covered, with 1,304 Wh to spare, prompted the pump, and planned the purifier and the phones: 510 Wh from a battery that was already short. It said "The plan has been revised", as for any report. Undo mends it, if someone notices.
+- **The other sliders do it too.** Under Power, a swipe that began on "The sun clears the ridges" saved 7:00–13:00 for 7:00–17:00, with no notice, for every day to come. The morning check's reading and a chore's "May run" also move, though those wait for a button.
+
+### 2. A day that's started just after the phone wakes counts hours of sun twice
+
+- **Input.** Leave the morning check open at 5:30, and let the device sleep until 13:00. Give 40% and tap "Start the day" before the page next looks at its clock, which is up to five seconds. The sleep was imitated by moving the clock on between two of the page's timers.
+- **Right answer.** The reading is from 13:00. A page that's opened then has 49 Wh to spare, and puts off the washing and the mill.
+- **What it did.** It took the reading to be from 5:30, and said "battery about 100%", with 1,319 Wh to spare. It planned the washing and the mill, which take some 840 Wh, so the lamps would run short with no warning. That stays until the next reading.
+- **Overnight, the tap is lost.** From 21:00 to 6:00, the morning check comes back, and the washing and the mill are marked "Put off last time", though there was no such day.
+
+### 3. Counting in two guests changes the sky
+
+- **Input.** On a phone, start at 6:00 with 45%. Tap "+" under Guests twice in the same place, a second apart.
+- **Right answer.** 8 guests, and a clear sky.
+- **What it did.** The first tap moved the controls 54 px down, and the second was saved as "Cloudy later". So there were 7 guests, and the plan went from 1,975 Wh to spare to 307. At 360 by 640 it was "Patchy cloud", and the mill was put off. With 0.3 s between the taps, the second was just lost. In eleven starts through the day with six taps each, seven lost guests, and four of those changed the sky.
+
+### 4. A chore that can wait takes the power of the guests' phones while water is being carried
+
+- **Input.** Start at 6:00 with rain or snow and 50%. The page says to carry the water, and prompts the flour mill. Obey both, and tap Done for the water at 6:30.
+- **Right answer.** The mill is put off. README.md gives power "to guest extras, and last to what can wait", and the mill wasn't put off last time. If its prompt is ignored, then at Done the page itself puts it off, and gives the phones all of their 2 h.
+- **What it did.** The phones were "Not today. The battery is being saved for tonight".
+- **It can cost the purifier too.** Do the same at 9:00 and 9:30, and the water has to be boiled, where without the mill the purifier runs. README.md does name that half, since no power is set aside for a follower whose first lacks time.
+
+### More for the owner to decide
+
+README.md names each of these gaps, and the list above leaves them out.
+
+- **A running cycle goes through the battery's floor, and the page doesn't say so.** With only the washing machine, start at 10:00 with 30%, switch it on, and report rain and 21%. At 11:10 the estimate is 8%, against a floor of 20%, and it still says "don't interrupt". It warns of the lamps, but not that the battery may be harmed or the inverter cut out.
+- **Lamps that burn after an early start aren't counted.** With 12 lamp hours, start at 4:00 with patchy cloud and 60%. Every chore is planned, with 55 Wh to spare, though the lamps will take 180 Wh more before 6:00.
+- **Water isn't moved earlier for an extra.** Give the shower heater hours of 6:00 to 10:00, and start at 6:00 with 100%. The pump waits until 8:45, and the shower is sent to be done by hand for lack of time, with 2,089 Wh to spare.
+- **A cycle isn't moved to save the lamps.** Have only a daily need with no way by hand: a cycle of 500 W, 120 minutes, 6:00 to 18:00. Start at 6:00 with rain, 55% and 2 guests. It's prompted at once, with the lamps 10 minutes short. Ignore that until 10:30, and they're covered.
+- **Water that would fit in two pieces can be sent to be done by hand.** Have only a pump with a way by hand, of 300 W for 360 minutes, and a daily need with none, a cycle of 500 W for 180 minutes, both 6:00 to 18:00. Start at 6:00 with "Cloudy later", 50% and 20 guests. The water is to be carried, as "The battery is being saved for tonight", with 1,669 Wh to spare. 8:00–8:30 and 9:45–15:15 would have kept every rule, if only just.
