@@ -8,7 +8,7 @@ import ./rules/fixtures { at }
 import ./rules/lodge { Lodge }
 
 // A test's clock starts at 6:00 there.
-const zone = "America/Sao_Paulo"
+pub const zone = "America/Sao_Paulo"
 
 // `minute` is the time of day.
 pub data Visit { tab: BrowserTab, minute: Int }
