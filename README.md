@@ -118,6 +118,7 @@ The brief is silent on these. The first two are places where its aims conflict, 
 - The rest of a paused chore is planned like any other minutes, so it may be prompted again at once. A cycle can be said to have broken off until it's tapped off, even once its time is up, and is then owed whole to all the guests who lack one. Either way, the battery's estimate takes off what it drew until that tap.
 - Drinking water can't be skipped. Guests who come after a cycle has begun get a whole second one, if its length depends on the guests. A cycle that finishes early counts only for the guests that it began with.
 - A chore that's finished stays finished for the day, even if it's drinking water and an edit makes it longer, since the edit is for the days to come. Guests who come later still add to it. One that can pause keeps its minutes if it's made shorter, even if it was marked as done, and any that are over count toward those guests.
+- A finger sets a slider only by dragging sideways, so a swipe that scrolls or a tap on the track changes nothing. The mouse and the keys set it as usual.
 - A change under Power corrects the battery's estimate back to the latest reading.
 - Chores run between 6:00 and 22:00 by the device's clock, and dusk is at 18:00 all year round. A day ends by itself at midnight, or if the date goes back.
 - While the device's clock is behind a real day's latest tap, the day's clock waits at that tap. The page says so above Now, and that prompts will come late.

@@ -1,4 +1,5 @@
 import icons { Icon }
+import browser
 import site
 import widgets/dialog
 import widgets/tabs
@@ -6,6 +7,7 @@ import widgets/toasts
 import ./state
 import ./views/chores { Chores }
 import ./views/power { Power }
+import ./views/swipes
 import ./views/today { Today }
 
 // A lodge is seldom online, so the page opens without a network after its first visit.
@@ -35,7 +37,7 @@ view Page() {
       <Icon name={icons.undo_2}/>"Undo"
     </button>
   </header>
-  <main>
+  <main on.mount={swipes.guard_sliders(element)}>
     if state.is_unreadable {
       <p class="alert warning" role="alert">
         "What was saved here couldn’t be read, so check the lodge under Chores and Power."
