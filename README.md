@@ -121,6 +121,7 @@ The brief is silent on these. The first two are places where its aims conflict, 
 - A finger sets a slider only by dragging sideways, so a swipe that scrolls or a tap on the track changes nothing. The mouse and the keys set it as usual.
 - A change under Power corrects the battery's estimate back to the latest reading.
 - Chores run between 6:00 and 22:00 by the device's clock, and dusk is at 18:00 all year round. A day ends by itself at midnight, or if the date goes back.
+- A tap counts from the date and minute at which it's made, even if the device has only just woken and still shows an earlier time.
 - While the device's clock is behind a real day's latest tap, the day's clock waits at that tap. The page says so above Now, and that prompts will come late.
 - Outside practice, an Undo that would forget an appliance that's on names it and asks whether it's off. A yes takes it never to have been on, so its minutes and its energy go too, and a no changes nothing. Any other Undo asks nothing. Undoing a pause or a break says that it never happened, so the chore counts as having been on throughout.
 - Whatever is on when a real day ends by itself is named in the morning check, and counts as on until the family says that it's off. Until then no day can start, real or practice. Its minutes count for nothing in the new day.

@@ -17,6 +17,7 @@ pub data WallClock { date: Date, minute: ClockMinute }
 
 data Step { label: Text, before: Lodge }
 
+// This is for drawing. After the device has slept it may be hours old, so a tap looks again.
 pub var clock = read_clock()
 var history = undo.History<Step>.new(max_steps: 50)
 
@@ -48,8 +49,14 @@ pub live today = guide.of(@current)
 
 // Makes a change as one step that can be undone. Returns false if the lodge refused it.
 pub fn change(label: Str, make_change: pure fn(edit Lodge) -> Bool) -> ignorable Bool {
-  before = @current
-  if not carry_on(make_change) { return false }
+  change_at(label, (lodge, _) => make_change(edit lodge))
+}
+
+// The same, for a change that needs the time of its tap.
+pub fn change_at(label: Str, make_change: pure fn(edit Lodge, WallClock) -> Bool) -> ignorable Bool {
+  update_clock()
+  (before, now) = (@current, @clock)
+  if not save(now, lodge => make_change(edit lodge, now)) { return false }
   @history.record(Step { label, before })
   true
 }
@@ -57,7 +64,10 @@ pub fn change(label: Str, make_change: pure fn(edit Lodge) -> Bool) -> ignorable
 // Makes a change as part of the latest step.
 pub fn carry_on(make_change: pure fn(edit Lodge) -> Bool) -> Bool {
   update_clock()
-  now = @clock
+  save(@clock, make_change)
+}
+
+fn save(now: WallClock, make_change: pure fn(edit Lodge) -> Bool) -> Bool {
   @unrevised = none
   @store.change(saved => {
     saved.catch_up(now.date, now.minute)
@@ -67,6 +77,7 @@ pub fn carry_on(make_change: pure fn(edit Lodge) -> Bool) -> Bool {
 
 // Makes a change whose effect on the plan is then shown.
 pub fn revise(label: Str, make_change: pure fn(edit Lodge) -> Bool) -> ignorable Bool {
+  update_clock()
   before = @unrevised else @current
   var verdicts = if @unrevised is none { List<Bool>() } else { @earlier_verdicts }
   if @today is some(shown) { verdicts.push_unique(shown.night.is_covered()) }

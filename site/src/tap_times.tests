@@ -44,5 +44,8 @@ test "a tap saves just what it would on a page that has seen the time" {
   expect abreast.screen() != before
   abreast.click(last)
   expect behind.stored(:unsent, "lodge") == abreast.stored(:unsent, "lodge")
+
+  // Any toasts have gone by then.
+  wait(30s)
   expect behind.screen() == abreast.screen()
 }

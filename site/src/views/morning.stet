@@ -24,15 +24,15 @@ fn preview(take lodge: Lodge, clock: WallClock, check: Morning) -> Guide {
 }
 
 fn begin() {
-  (clock, check) = (state.clock, @morning)
-  state.change("starting the day", lodge => lodge.begin_day(clock.date, clock.minute, check))
+  check = @morning
+  state.change_at("starting the day", (lodge, now) => lodge.begin_day(now.date, now.minute, check))
 }
 
 fn begin_practice() {
-  (date, check) = (state.clock.date, @morning)
-  state.change(
+  check = @morning
+  state.change_at(
     "starting a practice day",
-    lodge => lodge.begin_day(date, dawn, check, is_practice: true),
+    (lodge, now) => lodge.begin_day(now.date, dawn, check, is_practice: true),
   )
 }
 
