@@ -1,7 +1,12 @@
 // A report changes much of the page, and the controls that gave it have to stay under the finger.
+import json
+import random
 import test_tabs { BoundingBox, BrowserTab, css, wait }
 import ./phone { scroll_to_middle, start_on_phone }
+import ./rules/example
 import ./rules/fixtures { at }
+import ./rules/lodge { Lodge }
+import ./rules/sun { Sky }
 import ./browsing
 
 with test_tabs
@@ -35,4 +40,44 @@ test "six count in six, though the lamps turn short on the way" {
   expect browsing.tonight(tab)[0] == "Tonight’s lamps are covered"
   expect count_in(tab, 6, each(1s, 300ms)) == "Clear · 12 guests · battery about 40%"
   expect browsing.tonight(tab)[0] == "Tonight’s lamps will run short"
+}
+
+const controls = ".controls :is(button, input)"
+
+fn give_any_report(tab: BrowserTab, edit rng: random.Rng) {
+  match rng.below(4) {
+    0 => tap_at(tab, tab.bounding_box(Sky.all[rng.below(5)].label))
+    1 => tap_at(
+      tab,
+      tab.bounding_box(if rng.chance(0.7) { "One guest more" } else { "One guest fewer" }),
+    )
+    else => {
+      tab.type(css("input[type=range]"), "{[5, 30, 45, 100][rng.below(4)]}")
+      tab.press("enter")
+    }
+  }
+}
+
+// With few chores, the page is short enough to run out of room to scroll.
+test "no report moves a control, on any screen, at any hour and however the page is scrolled" {
+  set_time_limit(120s)
+  (width, height) = each((390, 760), (360, 640), (820, 1180), (1280, 800))
+  (minute, count) = each((at(6), 9), (at(12), 2), (at(19), 9), (at(19), 1))
+  var rng = random.new(width + minute + count)
+  tab = phone.open_on_phone(minute, width: width, height: height)
+  tab.store(:unsent, "lodge", json.encode(Lodge(example.solar, example.chores[..count])))
+  tab.click(if width == 360 and count < 9 { "Try a practice day" } else { "Start the day" })
+  for y in [height - 280, height / 2, 110] {
+    wait(1s)
+    _ = phone.scroll_to(tab, css(".controls"), F64(y))
+    before = tab.bounding_boxes(css(controls))
+    for _ in 0..5 {
+      give_any_report(tab, edit rng)
+      wait(100ms)
+      for index, box in tab.bounding_boxes(css(controls)) {
+        expect (box.x - before[index].x).abs() < 1.0 and (box.y - before[index].y).abs() < 1.0
+        expect box.width == before[index].width
+      }
+    }
+  }
 }
