@@ -119,6 +119,7 @@ The brief is silent on these. The first two are places where its aims conflict, 
 - Drinking water can't be skipped. Guests who come after a cycle has begun get a whole second one, if its length depends on the guests. A cycle that finishes early counts only for the guests that it began with.
 - A chore that's finished stays finished for the day, even if it's drinking water and an edit makes it longer, since the edit is for the days to come. Guests who come later still add to it. One that can pause keeps its minutes if it's made shorter, even if it was marked as done, and any that are over count toward those guests.
 - A finger sets a slider only by dragging sideways, so a swipe that scrolls or a tap on the track changes nothing. The mouse and the keys set it as usual.
+- A report leaves the sky buttons, the counter and the battery slider where they are on the screen. On a phone the plan is above them, so the page scrolls to make up for it. If it can't scroll that far, it leaves a gap until the revision goes.
 - A change under Power corrects the battery's estimate back to the latest reading.
 - Chores run between 6:00 and 22:00 by the device's clock, and dusk is at 18:00 all year round. A day ends by itself at midnight, or if the date goes back.
 - A tap counts from the date and minute at which it's made, even if the device has only just woken and still shows an earlier time.

@@ -43,6 +43,11 @@ main > .alert { margin-bottom: 1rem }
 .side > .alert { margin: 0 }
 .side { display: grid; grid-template-columns: minmax(0, 1fr); gap: 1rem }
 
+/* The browser would scroll to hold the plan still, and so move the controls beside it. */
+@media (width > 62rem) {
+  .side:first-child { overflow-anchor: none }
+}
+
 @media (max-width: 62rem) {
   .spread { grid-template-columns: minmax(0, 1fr) }
   .spread > .side { display: contents }

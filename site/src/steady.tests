@@ -11,11 +11,11 @@ import ./browsing
 
 with test_tabs
 
-// Taps the screen where that box was, whatever is there now.
+// Taps the screen where that box was, whichever control is there now.
 fn tap_at(tab: BrowserTab, box: BoundingBox) {
-  page = tab.bounding_box(css("body"))
+  panel = tab.bounding_box(css(".controls"))
   (x, y) = (box.x + box.width / 2.0, box.y + box.height / 2.0)
-  tab.finger_down(css("body"), x - page.x, y - page.y)
+  tab.finger_down(css(".controls"), x - panel.x, y - panel.y)
   tab.finger_up()
 }
 

@@ -14,7 +14,7 @@
 }
 
 .counter { display: flex; gap: .3rem }
-.counter button { width: 2.75rem; height: 2.75rem; padding: 0 }
+.counter button { width: 2.75rem; height: 2.75rem; padding: 0; touch-action: manipulation }
 .counter :global(input) { width: 3.5rem; height: 2.75rem; font-size: 1.25rem; font-weight: 600; text-align: center }
 
 .reading { display: flex; align-items: center; gap: .75rem; height: 2.75rem }

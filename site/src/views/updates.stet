@@ -1,5 +1,8 @@
 // Where the family says what has changed since the morning, and sees what that does to the plan.
+import browser
 import icons { Icon }
+import page
+import ../rules/day { Report }
 import ../rules/guide { Guide }
 import ../rules/night { Night }
 import ../rules/units { Percent }
@@ -23,9 +26,17 @@ fn differences(before: Guide, after: Guide) -> List<Difference> {
   all.filter(difference => difference.was != difference.now)
 }
 
+// This is where style.css puts the page in one column, with the plan above the controls.
+const one_column = "(max-width: 62rem)"
+
+fn controls_top() -> F64 { (page.rect(".controls") else panic("they've just been used")).y }
+
 pub view Updates(today: Guide) {
   // While the thumb is held, the estimate mustn't move it.
   var sliding: Percent? = none
+
+  // This makes up for a plan that has shrunk by more than the page can scroll.
+  var gap = 0.0
   live before = state.before_reports.map(lodge => guide.of(lodge)) else none
 
   // A thumb that's put back where it began sends no change, so it's let go of here.
@@ -33,17 +44,31 @@ pub view Updates(today: Guide) {
     @sliding = if percent == today.percent_now() { none } else { percent }
   }
 
+  // The page scrolls by as much as the report moves the controls, so the next tap finds them.
+  action report(label: Text, news: Report) {
+    overlap if running
+
+    if not Window.matches_media(one_column) { return state.report(label, news) }
+    top = controls_top()
+    state.report(label, news)
+    @gap = 0.0
+    await next_draw()
+    if state.today is none { return }
+    window.scroll_by(0, controls_top() - top)
+    @gap = max(0.0, top - controls_top())
+  }
+
   fn report_battery(percent: Percent) {
-    state.report("the battery reading", :battery(percent))
+    report("the battery reading", :battery(percent))
     @sliding = none
   }
 
-  <section class="panel" aria-label="Has anything changed?">
+  <section class="panel" aria-label="Has anything changed?" style.margin-top="{if @before is none { 0.0 } else { @gap }}px">
     <div class="controls">
-      <SkyPicker sky={today.day.sky()} on.pick={state.report("the change of sky", :sky(value))}/>
+      <SkyPicker sky={today.day.sky()} on.pick={report("the change of sky", :sky(value))}/>
       <GuestCounter
         guests={today.day.guests()}
-        on.change={state.report("the change of guests", :guests(value))}
+        on.change={report("the change of guests", :guests(value))}
       />
       <BatterySlider
         label="Battery (slide to correct)"
