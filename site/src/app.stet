@@ -1,5 +1,5 @@
-import icons { Icon }
 import browser
+import icons { Icon }
 import site
 import widgets/dialog
 import widgets/tabs

@@ -53,7 +53,10 @@ pub fn change(label: Str, make_change: pure fn(edit Lodge) -> Bool) -> ignorable
 }
 
 // The same, for a change that needs the time of its tap.
-pub fn change_at(label: Str, make_change: pure fn(edit Lodge, WallClock) -> Bool) -> ignorable Bool {
+pub fn change_at(
+  label: Str,
+  make_change: pure fn(edit Lodge, WallClock) -> Bool,
+) -> ignorable Bool {
   update_clock()
   (before, now) = (@current, @clock)
   if not save(now, lodge => make_change(edit lodge, now)) { return false }

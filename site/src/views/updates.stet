@@ -29,7 +29,9 @@ fn differences(before: Guide, after: Guide) -> List<Difference> {
 // This is where style.css puts the page in one column, with the plan above the controls.
 const one_column = "(max-width: 62rem)"
 
-fn controls_top() -> F64 { (page.rect(".controls") else panic("they've just been used")).y }
+fn controls_top() -> F64 {
+  (page.rect(".controls") else panic("they've just been used")).y
+}
 
 pub view Updates(today: Guide) {
   // While the thumb is held, the estimate mustn't move it.
@@ -63,7 +65,11 @@ pub view Updates(today: Guide) {
     @sliding = none
   }
 
-  <section class="panel" aria-label="Has anything changed?" style.margin-top="{if @before is none { 0.0 } else { @gap }}px">
+  <section
+    class="panel"
+    aria-label="Has anything changed?"
+    style.margin-top="{if @before is none { 0.0 } else { @gap }}px"
+  >
     <div class="controls">
       <SkyPicker sky={today.day.sky()} on.pick={report("the change of sky", :sky(value))}/>
       <GuestCounter
