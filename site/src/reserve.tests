@@ -1,0 +1,105 @@
+// Real days on which a follower may take the night's reserve. Each has 6 guests, and a clear sky
+// unless it says otherwise.
+import test_tabs
+import ./browsing { listed, prompts, rows, tonight }
+import ./rules/chore { Chore }
+import ./rules/example
+import ./rules/fixtures { at, hours, until_ten }
+import ./visits { Visit, obey, start_at }
+
+with test_tabs
+
+const warning = "Once the chore that it follows is finished, it may run and leave the lamps short."
+const covered = "Tonight’s lamps are covered"
+
+fn follower(name: Str, watts: Int) -> Chore {
+  Chore { name, kind: :need, watts, minutes: 60, window: until_ten, after: 0 }
+}
+
+const washing = Chore { ..example.chores[7], window: until_ten }
+const laundry: List<Chore> = [washing, follower("Spin dryer", 300)]
+const waterworks: List<Chore> = [example.chores[0], follower("Filter", 100)]
+
+fn expect_covered_until(edit visit: Visit, end: Int, every_minutes: Int) {
+  while visit.minute < end {
+    obey(visit.tab)
+    expect tonight(visit.tab)[0] == covered
+    visit.return_at(visit.minute + every_minutes)
+  }
+
+  expect tonight(visit.tab)[0] == covered
+}
+
+test "the washing isn't prompted if its dryer would then take the night's light" {
+  set_time_limit(120s)
+  var visit = start_at(at(19), laundry, each(55, 62))
+  expect prompts(visit.tab) == ["The sun has gone, so the battery is for the lamps now."]
+  expect rows(visit.tab) == ["After Washing machine", "Put off"]
+  expect not listed(visit.tab, "Has to wait").has(warning)
+  expect_covered_until(edit visit, at(22), 5)
+}
+
+test "it is if there's enough for both" {
+  tab = start_at(at(19), laundry, 63).tab
+  expect prompts(tab)
+    == ["Switch on: Washing machine", "450 W until 20:15. Once started, it must run to the end."]
+  expect rows(tab)[0] == "20:15–21:15"
+  expect tonight(tab)[1] == "5 h of light to come, with 15 Wh to spare."
+}
+
+test "the water is carried if the pump and its filter would make the night shorter" {
+  tab = start_at(at(19), waterworks, 50).tab
+  expect rows(tab) == ["By hand", "After Spring pump"]
+  expect listed(tab, "Has to wait")
+    == ["Filter", "After Spring pump. The chore that it follows comes first."]
+  tab.click("Spring pump was done by hand")
+  expect prompts(tab) == ["Switch on: Filter", "100 W until 20:00."]
+  expect tonight(tab)[1] == "5 h of light to come, with 310 Wh to spare."
+}
+
+test "it's pumped if there's enough for both" {
+  tab = start_at(at(19), waterworks, 52).tab
+  expect prompts(tab) == ["Switch on: Spring pump", "370 W until 20:00."]
+  expect rows(tab)[1] == "20:00–21:00"
+  expect tonight(tab)[1] == "5 h of light to come, with 12 Wh to spare."
+}
+
+test "a filter that will leave the lamps short even so warns of it" {
+  tab = start_at(at(19), waterworks, 40).tab
+  expect rows(tab) == ["By hand", "After Spring pump"] and tonight(tab)[0] == covered
+  expect listed(tab, "Has to wait")[2] == warning
+  tab.click("Spring pump was done by hand")
+  expect tonight(tab)[1] == "Only 4 h 26 min of the remaining 5 h. Have candles ready."
+}
+
+test "a purifier with no way by hand has its time after the water is carried, and so does the mill" {
+  set_time_limit(120s)
+  var chores = example.chores
+  chores[1].by_hand = ""
+  var visit = start_at(at(6), chores, 40, sky: "Overcast", guests: 12)
+  expect rows(visit.tab)[..2] == ["By hand", "After Spring pump"]
+  expect rows(visit.tab)[7..] == ["Put off", "7:00–7:30"]
+  visit.return_at(at(7))
+  visit.tab.click("Spring pump was done by hand")
+  expect rows(visit.tab)[1] == "7:15–8:45"
+  expect_covered_until(edit visit, at(18), 15)
+  expect rows(visit.tab)[1] == "Done"
+}
+
+// At 17:30 the battery is too low for the boiler's three hours.
+test "nothing is kept back for a follower that will never run" {
+  cooker = Chore {
+    name: "Cooker",
+    kind: :need,
+    watts: 600,
+    minutes: 30,
+    window: hours(17, 19),
+    by_hand: "Cook on the stove.",
+  }
+
+  boiler = Chore { ..follower("Boiler", 800), minutes: 180, is_cycle: true, window: hours(17, 22) }
+  chores = [cooker, boiler, example.chores[5], example.chores[7]]
+  tab = start_at(at(6), chores, 45, sky: "Patchy cloud").tab
+  expect rows(tab) == ["17:00–17:30", "Not today", "7:00–9:00", "10:45–12:00"]
+  expect not listed(tab, "Has to wait").has(warning)
+}
