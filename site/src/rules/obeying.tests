@@ -1,0 +1,115 @@
+// Generated days with followers, on which the family obey every prompt and give no news.
+import random
+import time { Date }
+import ./chore { Chore, Kind }
+import ./day { Morning }
+import ./example
+import ./fixtures { at, hours }
+import ./guide { Guide }
+import ./lodge { Lodge }
+import ./planner
+import ./prompts
+import ./sun { Sky }
+import ./system { System }
+import ./units { bedtime }
+
+// The first is optional or has a way by hand, and what follows it often may use the reserve.
+fn any_chores(edit rng: random.Rng) -> List<Chore> {
+  var chores = List<Chore>()
+  for id in 0..3 + rng.below(3) {
+    kind = Kind.all[rng.below(if id == 1 { 2 } else { 4 })]
+    has_hand_way = if id == 0 {
+      not kind.is_optional or rng.chance(0.5)
+    } else {
+      rng.chance(0.2 * F64(id))
+    }
+
+    can_follow = id > 0 and (kind, chores[0].kind) != (:water, :extra)
+    chores.push(Chore {
+      name: "Chore {id}",
+      kind,
+      watts: 30 + rng.below(600),
+      minutes: 15 + rng.below(100),
+      is_cycle: rng.chance(0.4),
+      window: hours(6 + 5 * rng.below(2), 22 - 2 * rng.below(3)),
+      by_hand: if has_hand_way { "By hand" } else { "" },
+      after: if can_follow and (id == 1 or rng.chance(0.3)) { 0 } else { none },
+    })
+  }
+
+  chores
+}
+
+fn any_day(seed: Int) -> Lodge {
+  var rng = random.new(seed)
+
+  // With the brighter lamps, even a full battery is too little, and so sun is spilled on a short
+  // night.
+  is_bright = rng.chance(0.2)
+  system = System { ..example.solar, lamp_watts: if is_bright { 400 } else { 60 } }
+  var lodge = Lodge(system, any_chores(edit rng))
+  battery = if is_bright { 100 } else { 35 + rng.below(40) }
+  morning = Morning { sky: Sky.all[rng.below(5)], battery, guests: 6 }
+  lodge.begin_day(Date { year: 2027, month: 1, day: 8 }, at(9) + rng.below(660), morning)
+  lodge
+}
+
+fn look(lodge: Lodge) -> Guide { guide.of(lodge) else panic("the day has begun") }
+
+fn is_warned(today: Guide) -> Bool {
+  today.waiting().any(line => planner.awaits_reserve(line.booking.job, line.obstacle()))
+}
+
+// Returns the chores that were switched on. Nothing is tapped as done by hand before `done_from`.
+fn obey_all_day(edit lodge: Lodge, done_from: Int = 0) -> List<Chore> {
+  var powered = List<Chore>(), today = look(lodge)
+  while today.day.now < bedtime {
+    to_do =
+      today.by_hand().filter(line => line.entry.chore.kind != :extra or today.is_water_ready())
+    if prompts.to_switch_off(today.plan).first() is some(booking) {
+      expect lodge.switch_off(booking.job.id)
+    } else if today.day.now >= done_from and to_do.first() is some(line) {
+      expect lodge.finish(line.id)
+    } else if prompts.to_switch_on(today.plan).first() is some(booking) {
+      expect lodge.switch_on(booking.job.id) and prompts.to_switch_off(look(lodge).plan).is_empty()
+      powered.push(booking.job.chore)
+    } else {
+      lodge.advance_to(min(today.day.now + 20, prompts.next_change(today.plan)))
+    }
+
+    next = look(lodge)
+    expect next.night.is_covered() or not today.night.is_covered() or is_warned(today)
+    today = next
+  }
+
+  powered
+}
+
+test "the lamps never go from covered to short without a warning, however late Done is tapped" (
+  seed: u32,
+) {
+  set_time_limit(120s)
+  var lodge = any_day(seed)
+  _ = obey_all_day(edit lodge, done_from: look(lodge).day.now + 30 * (Int(seed) % 4))
+}
+
+test "no chore that's optional or has a way by hand costs the lamps any light" (seed: u32) {
+  set_time_limit(120s)
+  var lodge = any_day(seed)
+  powered = obey_all_day(edit lodge)
+  night = look(lodge).night
+  if night.is_covered() { return }
+  expect not powered.any(chore => chore.kind.is_optional)
+  if not powered.any(chore => chore.can_be_done_by_hand()) { return }
+
+  // This family do by hand all the water and needs that they can, at once.
+  var frugal = any_day(seed)
+  for entry in lodge.entries {
+    if entry.chore.can_be_done_by_hand() and not entry.chore.kind.is_optional {
+      expect frugal.finish(entry.id)
+    }
+  }
+
+  _ = obey_all_day(edit frugal)
+  expect night.lamp_minutes() >= look(frugal).night.lamp_minutes()
+}
