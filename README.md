@@ -36,12 +36,12 @@ To see a whole day in under a minute, choose **Try a practice day** and then **P
 - **Words.** If the plan doesn't give the first all of its time, the follower is under Has to wait, saying "After Spring pump". One that has too little left of its own hours says that instead.
 - **Turns.** A follower that would have had power ahead of its first takes its turn just after it, and has its own back once the first is finished. A chore that can wait goes ahead of the extras while drinking water is waiting for it.
 - **Drinking water can't follow a guest extra.** Extras wait for all of the water, so neither would ever run. The form or a drag that would bring this about is refused, and says why.
-
-**An open question for the owner.** Water or a need with no way by hand may use the reserve, but not behind a first that's optional or has a way by hand, since those may never make the night shorter. So the plan gives such a follower only what's spare, and the lamps show as covered. Once the first is finished, the follower may take the reserve after all, and the lamps then run short with no news. The page warns of this under Has to wait, and offers no optional chore that has a later turn. It happened on one in some 40 generated crowded days with followers. Should the first be put off or done by hand instead, or the follower stay short?
+- **A follower may take the reserve,** if it's water or a need with no way by hand. So each offer is judged with the time that such a follower will really get once its first is finished. If the lamps would then be short, an optional chore isn't offered, and its follower waits. A first with a way by hand is done by hand, if that leaves more for the night than running it. Nothing is kept back for a follower that will never run.
+- **The warning.** If a follower will leave the lamps short even so, its line says that it may, under Has to wait or Next. A first that's put off isn't expected to be finished, so marking one as done can bring its follower on with no warning.
 
 ## The rules, and what's proved
 
-**What's proved of a plan is proved of that one plan.** The page plans afresh each minute and at each tap, and it isn't proved that the next plan agrees. That matters most where water or a need with no way by hand follows another chore. A plan may leave it out, show the lamps as covered, and offer a chore that's optional or has a way by hand. A later plan can then give the follower the reserve, and **the lamps run short although every prompt was obeyed.** The page doesn't always warn of this. [REVIEWS.md](REVIEWS.md) has cases.
+**What's proved of a plan is proved of that one plan.** The page plans afresh each minute and at each tap, and it isn't proved that the next plan agrees. So what a follower will really get, and all that's decided by that, is only tested.
 
 [promises.stet](site/src/rules/promises.stet) states the rules. The planner only proposes times, and a plan accepts each proposal by a check. It's proved that the check accepts just those that keep the rules, so these hold for every plan:
 
@@ -55,7 +55,7 @@ To see a whole day in under a minute, choose **Try a practice day** and then **P
 
 Offering nothing would keep all of those, so this is proved too:
 
-- **Water or a daily need gets all of its time if there's room for it.** That means one unbroken stretch, starting at any minute, that keeps the rules beside the running cycles and the chores that go before it. An earlier chore isn't moved to make room. So a follower, even drinking water, can get nothing on a full battery if its first is planned late or not at all. Fitting a chore in pieces is only tested.
+- **Water or a daily need gets all of its time if there's room for it.** This and the next aren't proved of one that has a way by hand while others are waiting, since it may have to leave its room to them. That's while a follower that may take the reserve is waiting for its first. Room means one unbroken stretch, starting at any minute, that keeps the rules beside the running cycles and the chores that go before it. An earlier chore isn't moved to make room. So a follower, even drinking water, can get nothing on a full battery if its first is planned late or not at all. Fitting a chore in pieces is only tested.
 - **Water or a daily need goes past dusk only if daylight has no such room for it.**
 - **What's planned for this minute is prompted,** once nothing has to go off first. A tap to switch on is accepted exactly when it's prompted.
 - **The guide owns up to all that's left short.** It has every chore. None counts as on power if it or its second cycle has less than its time, or as done, skipped or not needed while it has time left to run.
@@ -86,9 +86,10 @@ These are only tested:
 - That the planner's times are good ones, that it finds any for an optional chore, and the order among those.
 - That a chore which passes dusk starts as early as it may, and that an optional chore or one in pieces keeps to daylight if it can. Generated evenings are compared with every start in one piece.
 - That a need is split to save the lamps. Generated days in the example's system are compared with every way to run it in whole hours.
-- That one minute's plan follows from the last. On generated days with no news, nothing is stopped before its prompt said, each chore gets what was planned, and a reserve that was forecast is there. That leaves out days on which a chore has only part of its time or a follower is kept from the reserve, since either may yet take more. A plan has no margin for late taps. It's known to fail in two more ways. A follower that gets its own turn back can take another chore's time. And on one crowded day of some 430, a need that only just fitted in pieces was prompted off early for water.
+- That one minute's plan follows from the last. On generated days with no news, nothing is stopped before its prompt said, each chore gets what was planned, and a reserve that was forecast is there. That leaves out days on which a chore has only part of its time, since it may yet take more. A plan has no margin for late taps. It's known to fail in two more ways. A follower that gets its own turn back can take another chore's time. And on one crowded day of some 430, a need that only just fitted in pieces was prompted off early for water.
+- That no chore that's optional or has a way by hand costs the lamps light once the followers have run, and that the lamps don't go from covered to short without a warning. [Generated days](site/src/rules/obeying.tests) with followers are obeyed until 22:00, and compared with doing by hand all that can be.
 - The shape of the sun's curve. It's proved only that it gives nothing at night, and at most 75% of the panels' label.
-- That a lodge with no followers is planned as it was before there were any. Two old saves are played, and 3,000 generated days were compared once with the earlier version.
+- That a lodge saved before there were followers goes on as it did. Two old saves are played.
 - Which chores are said to be done by hand, put off or waiting for their first, the reason or warning that's given, and what's remembered for the next day. An extra done by hand waits for the water: whether that's ready is proved, and the button that waits for it is tested.
 - The device's clock, where the chart and a practice day end, which tap each control makes, and all that's drawn, saved or undone. Page tests read back the prompts, lists, figures and charts, and twelve random evenings compare the page's words and figures with a separate model.
 
@@ -105,7 +106,8 @@ The brief is silent on these. The first two are places where its aims conflict, 
 - Power goes first to water and needs that can't be done by hand, then to the other water and needs, then to chores that were put off last time, then to guest extras, and last to what can wait. A follower's turn is as above.
 - **A running cycle counts as a chore that has yet to end.** So in the evening nothing is offered that would take the battery to its floor under it. Otherwise switching one on could bring a prompt that cuts its power.
 - Chores are planned one at a time, and an earlier one isn't moved to make room for a later one, even water. So water with short hours can be sent to be done by hand when both would have fitted. If two water chores want the same hour, put the one with the shorter hours higher. That doesn't help against a need that has no way by hand.
-- Nor is a first moved earlier for its follower's sake, and no power is set aside for a follower whose first lacks time. A follower that's to be done by hand can be tapped Done before its first is finished.
+- A first is judged at the time that the plan would give it, and no other is tried. So one that's withheld may be offered later, once its follower's hours are too short to cost any light. An extra that's withheld may also be offered in part, which doesn't free its follower.
+- Nor is a first moved earlier for its follower's sake, and no power is set aside for a follower whose first is put off or has only part of its time. A follower that's to be done by hand can be tapped Done before its first is finished.
 - A chore is planned to start on the quarter hour, or as soon as it may. Water or a need that fits at none of those may start at any minute, and a piece may start as another chore goes off.
 - A chore that passes dusk may start at any minute. If it can pause, it uses the daylight that's left and goes round other chores. If it can't have all of its time even so, the evening is used only if that gives it more.
 - A chore that can pause may be planned in up to three pieces. Once it's on, it stays on if it can still have all of its time. It gets only part of its time only if it can neither wait nor be done by hand.
@@ -136,7 +138,7 @@ The brief is silent on these. The first two are places where its aims conflict, 
 
 ## The code
 
-- `site/src/rules/` has no vars or views. `lodge` is all that's saved, `planner` and `search` propose times, `plan` judges them, `night` judges the lamps, `links` judges which chore may follow which, `undoing` judges an Undo, and `prompts` and `guide` say what to show. `promises`, `taps` and `proofs/` are only for the prover.
+- `site/src/rules/` has no vars or views. `lodge` is all that's saved, `planner` and `search` propose times, `plan` judges them, `foresight` works out what those that wait will really get, `night` judges the lamps, `links` judges which chore may follow which, `undoing` judges an Undo, and `prompts` and `guide` say what to show. `promises`, `taps` and `proofs/` are only for the prover.
 - `site/src/state.stet` has the storage, the clock and Undo, and `site/src/views/` has the screens. The page tests are in `site/src/`.
 - The lodge is saved in the storage area `:unsent`, which outlasts a killed browser. Versions that saved in `:local` are still read, but going back to one shows the lodge as that version left it. Versions that forgot what was on at midnight can't read a lodge that's saved between days with something still on, and those without evening chores can't read one that has hours or a start after 18:00. Versions without followers ignore "Only after", and lose it when they save.
 

@@ -73,21 +73,6 @@ test "a filter goes off when more guests give the pump more to do" {
   expect tonight(visit.tab)[1] == "3 h 30 min of light to come, with 1,186 Wh to spare."
 }
 
-// There are 410 Wh to spare, of which the pump takes 370 Wh.
-test "a filter that's kept from the reserve says that it may take it once the pump is finished" {
-  var visit = start_at(at(19), [example.chores[0], filter], 50)
-  expect rows(visit.tab) == ["19:00–20:00", "20:00–20:24, in part"]
-  expect listed(visit.tab, "Has to wait")[1..] == [
-    "36 min short. The battery is being saved for tonight.",
-    "Once the chore that it follows is finished, it may run and leave the lamps short.",
-  ]
-  obey(visit.tab)
-  visit.return_at(at(20))
-  obey(visit.tab)
-  expect rows(visit.tab) == ["Done", "On until 21:00"]
-  expect tonight(visit.tab)[1] == "Only 3 h 20 min of the remaining 4 h. Have candles ready."
-}
-
 test "the water is boiled if the pump leaves too little time for the purifier" {
   tab = start_at(at(20, minute: 30), example.chores, 90).tab
   expect prompts(tab) == ["Switch on: Spring pump", "370 W until 21:30."]

@@ -78,8 +78,8 @@ test "a purifier with no way by hand has its time after the water is carried, an
   chores[1].by_hand = ""
   var visit = start_at(at(6), chores, 40, sky: "Overcast", guests: 12)
   expect rows(visit.tab)[..2] == ["By hand", "After Spring pump"]
-  expect rows(visit.tab)[7..] == ["Put off", "7:00–7:30"]
-  visit.return_at(at(7))
+  expect rows(visit.tab)[7..] == ["Put off", "6:00–6:30"]
+  expect_covered_until(edit visit, at(7), 30)
   visit.tab.click("Spring pump was done by hand")
   expect rows(visit.tab)[1] == "7:15–8:45"
   expect_covered_until(edit visit, at(18), 15)

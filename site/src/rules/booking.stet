@@ -19,6 +19,12 @@ pub fn Job.is_under_way(self) -> Bool { @chore.is_cycle and @is_on and @minutes 
 // The first may have two jobs, if it's owed a second cycle.
 pub fn Job.waits_for(self, first: Job) -> Bool { @chore.after == first.id and first.minutes > 0 }
 
+pub fn Job.waits_for_any(self, jobs: [Job]) -> Bool { jobs.any(first => @waits_for(first)) }
+
+pub fn Job.may_use_reserve(self) -> Bool {
+  not @chore.kind.is_optional and not @chore.can_be_done_by_hand()
+}
+
 pub fn Job.watts_now(self) -> Int {
   if @is_on { @chore.watts } else { 0 }
 }
@@ -40,3 +46,8 @@ pub fn Booking.is_offered(self) -> Bool { not @spans.is_empty() and not @job.is_
 pub fn Booking.has_hand_way(self) -> Bool { @is_offered() and @job.chore.can_be_done_by_hand() }
 
 pub fn Booking.is_optional_offer(self) -> Bool { @is_offered() and @job.chore.kind.is_optional }
+
+// A chore that can wait is put off instead.
+pub fn Booking.is_left_to_hand(self) -> Bool {
+  @is_short() and @job.chore.can_be_done_by_hand() and @job.chore.kind != :can_wait
+}

@@ -13,6 +13,10 @@ fn advise_on(outlook: Outlook, jobs: [Job]) -> Advice {
 
 fn times(advice: Advice) -> List<List<Span>> { advice.plan.bookings.map(booking => booking.spans) }
 
+fn minutes_given(advice: Advice) -> List<Int> {
+  advice.plan.bookings.map(booking => booking.minutes())
+}
+
 test "a follower starts after its first's last piece, whatever time was announced for it" {
   follower = Job { ..job(Kind.all[each(1..4)], 10, 60, after: 1), expected_at: at(8) }
   jobs = [
@@ -117,7 +121,7 @@ test "a follower is split to save the lamps, though its first could be done by h
 }
 
 // The reserve is 500 Wh, so the first leaves 40 Wh to spare.
-test "a follower doesn't take the reserve behind a chore that's optional or could be done by hand" {
+test "a first that's optional or has a way by hand isn't offered if its follower would take the reserve" {
   (outlook, window) = each(
     (outlook_with(640), hours(6, 18)),
     (Outlook { ..outlook_with(590), now: at(19) }, until_ten),
@@ -127,33 +131,79 @@ test "a follower doesn't take the reserve behind a chore that's optional or coul
     job(:can_wait, 100, 60, window: window),
   )
 
-  for (is_cycle, minutes) in [(false, 24), (true, 0)] {
-    follower = job(:need, 100, 60, is_cycle: is_cycle, window: window, after: 0)
+  for (watts, expected) in [(40, [60, 60]), (41, [0, 0])] {
+    follower = job(:need, watts, 60, is_cycle: each(true, false), window: window, after: 0)
     advice = advise_on(outlook, [first, follower])
-    expect advice.plan.bookings.map(booking => booking.minutes()) == [60, minutes]
-    expect advice.obstacles.get(1) == :reserve and advice.plan.night().is_covered()
+    expect minutes_given(advice) == expected and advice.dimmers.is_empty()
+    if watts == 41 { expect advice.obstacles.values() == [:reserve, :follows] }
   }
 }
 
-test "it may if its first has no way by hand, or uses only sun that would be spilled" {
+test "a follower may take the reserve if its first has no way by hand, or uses only spilled sun" {
   var outlook = outlook_with(2000, watts: 500, sunny: hours(8, 12))
   outlook.system.lamp_watts = 290
   follower = job(:need, 100, 60, window: hours(14, 18), after: 0)
   for (by_hand, window, minutes) in [
-    ("", hours(13, 14), 60), ("Carry it", hours(8, 9), 60), ("Carry it", hours(13, 14), 24),
+    ("", hours(13, 14), 60), ("Carry it", hours(8, 9), 60), ("Carry it", hours(13, 14), 0),
   ] {
     first = job(:water, 20, 60, by_hand: by_hand, window: window)
-    expect advise_on(outlook, [first, follower]).plan.bookings[1].minutes() == minutes
+    advice = advise_on(outlook, [first, follower])
+    expect minutes_given(advice) == [minutes, minutes]
+    expect advice.dimmers.has(1) == (minutes == 0)
   }
 }
 
 // There are 140 Wh to spare, of which the first takes 100 Wh.
 test "no later optional chore is offered the power that a follower is going to take" {
-  for (watts, expected) in [(30, [60, 60, 60]), (41, [60, 0, 0])] {
+  for (watts, expected) in [(30, [60, 60, 60]), (41, [0, 0, 60]), (131, [0, 0, 54])] {
     follower = job(:need, watts, 60, is_cycle: true, after: 0)
     jobs = [job(:need, 100, 60, by_hand: "Stove"), follower, job(:extra, 10, 60)]
     advice = advise_on(outlook_with(640), jobs)
-    expect advice.plan.bookings.map(booking => booking.minutes()) == expected
-    expect (advice.obstacles.get(2) == :reserve) == (watts == 41)
+    expect minutes_given(advice) == expected
+    expect (advice.obstacles.get(2) == :reserve) == (watts == 131)
   }
+}
+
+// There are 500 Wh to spare, and the follower will take 200 Wh of them either way.
+test "a first keeps its power if an earlier chore has to make way for its follower" {
+  jobs = [
+    job(:water, 400, 60, by_hand: "Carry it"),
+    job(:need, 50, 60, by_hand: "Stove"),
+    job(:need, 200, 60, after: 1),
+  ]
+  expect minutes_given(advise_on(outlook_with(1000), jobs)) == [0, 60, 60]
+}
+
+// There are 800 Wh to spare. The plan has no room for the follower, but at 9:00 it would take it.
+test "a follower is counted for the time that it will take from another, once it has its turn back" {
+  for (watts, minutes) in [(500, 60), (501, 0)] {
+    jobs = [
+      job(:need, 200, 60, by_hand: "Stove", window: hours(9, 10)),
+      job(:can_wait, 100, 60, window: hours(8, 9)),
+      job(:need, watts, 60, window: hours(9, 10), after: 1),
+    ]
+
+    var outlook = outlook_with(1300)
+    outlook.system.watt_limit = 600
+    expect minutes_given(advise_on(outlook, jobs)) == [60, minutes, 0]
+  }
+}
+
+// The follower would reach the floor if both had run, but it has its turn before the later one.
+test "a first isn't offered on the chance that a later chore leaves too little for its follower" {
+  jobs = [
+    job(:can_wait, 100, 60, is_cycle: true),
+    job(:need, 600, 60, is_cycle: true, after: 0),
+    job(:can_wait, 300, 60, is_cycle: true),
+  ]
+  expect minutes_given(advise_on(outlook_with(1000), jobs)) == [0, 0, 60]
+}
+
+// There are 500 Wh to spare. With both tapped, the small follower takes the large one's hour.
+test "a follower warns if it would leave the lamps short when only its own first is tapped Done" {
+  by_hand = job(:need, 1001, 60, by_hand: "By hand")
+  followers = [(0, 450), (1, 600)].map(
+    ((after, watts)) => job(:need, watts, 60, window: hours(8, 9), after: after)
+  )
+  expect advise_on(outlook_with(1000), [by_hand, by_hand].list() + followers).dimmers == [3]
 }

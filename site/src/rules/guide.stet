@@ -32,6 +32,8 @@ pub data Line {
   outcome: Outcome,
   past: List<Stint>,
   ahead: List<Span>,
+  // It follows another, and will leave the lamps short once that's finished.
+  will_dim_lamps: Bool,
 }
 
 pub fn Line.obstacle(self) -> Obstacle? {
@@ -130,6 +132,7 @@ pub fn of(lodge: Lodge) -> Guide? {
       outcome: outcome_of(lodge, entry, own, advice.obstacles.get(entry.id)),
       past: stints.filter(stint => stint.id == entry.id),
       ahead: own.flat_map(other => other.spans),
+      will_dim_lamps: advice.dimmers.has(entry.id),
     }
   })
 

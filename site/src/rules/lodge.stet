@@ -150,10 +150,14 @@ pub fn Lodge.advice(self) -> Advice? {
       and outlook == day.outlook(@system, @running(day.now))
   }
 
-  // No water or need is left short if there's room for it.
-  claim if result is some(advice) {
-    plan = advice.plan
-    every index in 0..plan.bookings.size { promises.is_served(plan.outlook, plan.bookings, index) }
+  // No water or need is left short if there's room for it, unless it can be done by hand and others
+  // are waiting.
+  claim if result is some(advice) and @day is some(day) {
+    (plan, jobs) = (advice.plan, @jobs(day.guests(), day.now))
+    every index, booking in plan.bookings {
+      promises.is_served(plan.outlook, plan.bookings, index)
+        or (booking.job.chore.by_hand != "" and planner.is_anyone_waiting(plan.outlook, jobs))
+    }
   }
 
   // A cycle that's on is planned until its end.

@@ -158,6 +158,15 @@ test "with no news, a plan that goes past dusk holds too" (seed: u32) {
   expect_plan_to_hold(edit lodge, end: bedtime)
 }
 
+fn first_by_hand(lodge: Lodge) -> Int? {
+  advice = try lodge.advice()
+  found = advice.plan.bookings.first_where(booking => {
+    booking.is_left_to_hand() and advice.obstacles.get(booking.job.id)?.is_a_wait() == false
+  })
+
+  found?.job.id
+}
+
 test "with no news, a plan in which chores follow others holds too" (seed: u32) {
   set_time_limit(120s)
   var rng = random.new(seed)
@@ -176,10 +185,8 @@ test "with no news, a plan in which chores follow others holds too" (seed: u32) 
   morning = Morning { sky: Sky.all[rng.below(3)], battery: 60 + rng.below(41), guests: 6 }
   lodge.begin_day(friday, at(9), morning)
 
-  // The page warns that such a follower may yet take the reserve (see README.md).
-  obstacles = (lodge.advice() else panic("the day has begun")).obstacles
-  jobs = plan_of(lodge).bookings.map(booking => booking.job)
-  if jobs.any(job => planner.awaits_reserve(job, obstacles.get(job.id))) { return }
+  // Until Done is tapped, what's kept back for those who wait moves on with the clock.
+  while first_by_hand(lodge) is some(id) { expect lodge.finish(id) }
   expect_plan_to_hold(edit lodge, end: at(20))
 }
 

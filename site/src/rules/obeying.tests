@@ -7,7 +7,6 @@ import ./example
 import ./fixtures { at, hours }
 import ./guide { Guide }
 import ./lodge { Lodge }
-import ./planner
 import ./prompts
 import ./sun { Sky }
 import ./system { System }
@@ -46,7 +45,7 @@ fn any_day(seed: Int) -> Lodge {
   // With the brighter lamps, even a full battery is too little, and so sun is spilled on a short
   // night.
   is_bright = rng.chance(0.2)
-  system = System { ..example.solar, lamp_watts: if is_bright { 400 } else { 60 } }
+  system = System { ..example.solar, lamp_watts: if is_bright { 450 } else { 60 } }
   var lodge = Lodge(system, any_chores(edit rng))
   battery = if is_bright { 100 } else { 35 + rng.below(40) }
   morning = Morning { sky: Sky.all[rng.below(5)], battery, guests: 6 }
@@ -56,9 +55,7 @@ fn any_day(seed: Int) -> Lodge {
 
 fn look(lodge: Lodge) -> Guide { guide.of(lodge) else panic("the day has begun") }
 
-fn is_warned(today: Guide) -> Bool {
-  today.waiting().any(line => planner.awaits_reserve(line.booking.job, line.obstacle()))
-}
+fn is_warned(today: Guide) -> Bool { today.lines.any(line => line.will_dim_lamps) }
 
 // Returns the chores that were switched on. Nothing is tapped as done by hand before `done_from`.
 fn obey_all_day(edit lodge: Lodge, done_from: Int = 0) -> List<Chore> {

@@ -54,6 +54,8 @@ pub fn Plan.book(edit self, index: Size, spans: [Span]) -> Bool {
   is_safe
 }
 
+pub fn Plan.jobs(self) -> List<Job> { @bookings.map(booking => booking.job) }
+
 pub fn Plan.load(self, minute: Int) -> Int { forecast.load(@outlook, @bookings, minute) }
 
 // When the job's first will be finished, or now if it waits for nothing. This is none if the first

@@ -2,30 +2,53 @@
 import ./booking { Booking, Job }
 import ./chore { Kind }
 import ./forecast { Outlook }
+import ./foresight
 import ./plan { Plan }
 import ./promises
 import ./search { Obstacle, Search }
 import ./units { ClockMinute, Energy, Span, bedtime, dusk }
 
-// `obstacles` has the id of each job that didn't get all of its time.
-pub data Advice { plan: Plan, obstacles: Map<Int, Obstacle> }
+// `obstacles` has the id of each job that didn't get all of its time, and `dimmers` of each
+// follower that will leave the lamps short once its first is finished.
+pub data Advice { plan: Plan, obstacles: Map<Int, Obstacle> = Map(), dimmers: List<Int> = [] }
 
 pub fn advise(take outlook: Outlook, jobs: [Job]) -> Advice {
   proved require outlook.system.standby_watts + jobs.sum(job => job.watts_now())
     <= outlook.system.watt_limit
-  claim is_fair(result, outlook, jobs)
+  claim is_fair(result, outlook, jobs, is_anyone_waiting(outlook, jobs))
+
+  usual = arrange(outlook, jobs)
+  if not foresight.is_needed(usual.plan) { return usual }
+  done = foresight.once_done(usual)
+  var advice = share_out(outlook, jobs, usual.plan, done)
+  advice.dimmers = foresight.dimmers(advice.plan, done.plan)
+  advice
+}
+
+pub spec fn is_anyone_waiting(outlook: Outlook, jobs: [Job]) -> Bool {
+  require outlook.system.standby_watts + jobs.sum(job => job.watts_now())
+    <= outlook.system.watt_limit
+
+  promises.keeps_waiting(arrange(outlook, jobs).plan.bookings)
+}
+
+// A plan that looks no further than the jobs' turns as they are now.
+pub fn arrange(take outlook: Outlook, jobs: [Job]) -> Advice {
+  proved require outlook.system.standby_watts + jobs.sum(job => job.watts_now())
+    <= outlook.system.watt_limit
+  claim is_fair(result, outlook, jobs, false)
 
   var settled = Plan(outlook, jobs)
-  var advice = share_out(outlook, jobs, settled)
+  var advice = share_out(outlook, jobs, settled, none)
 
   // While the lamps are short, each job that takes from them is tried at other times.
   order = in_turn(jobs)
-  last = order.find_last_where(index => may_use_reserve(jobs[index])) else return advice
+  last = order.find_last_where(index => jobs[index].may_use_reserve()) else return advice
   for index in order[..last + 1] {
     if advice.shortfall() <= 0 { break }
     for pieces in other_times(settled, advice, index) {
       if advice.shortfall() <= 0 or not settled.book(index, pieces) { continue }
-      trial = share_out(outlook, jobs, settled)
+      trial = share_out(outlook, jobs, settled, none)
       if trial.is_better_than(advice) { advice = trial }
     }
 
@@ -36,12 +59,21 @@ pub fn advise(take outlook: Outlook, jobs: [Job]) -> Advice {
 }
 
 // The plan is for these jobs, and no water or need is left short if there's room for it. Whatever
-// is left short has a reason, so the family is told of it.
-pub spec fn is_fair(advice: Advice, outlook: Outlook, jobs: [Job]) -> Bool {
+// is left short has a reason, so the family is told of it. While others are waiting, one that can
+// be done by hand may have to leave its room to them.
+pub spec fn is_fair(
+  advice: Advice,
+  outlook: Outlook,
+  jobs: [Job],
+  are_others_waiting: Bool,
+) -> Bool {
   bookings = advice.plan.bookings
   advice.plan.outlook == outlook
     and bookings.map(booking => booking.job) == jobs
-    and (every index in 0..jobs.size { promises.is_served(outlook, bookings, index) })
+    and (every index in 0..jobs.size {
+      promises.is_served(outlook, bookings, index)
+        or (are_others_waiting and jobs[index].chore.by_hand != "")
+    })
     and every booking in bookings {
       booking.job.is_under_way()
         or booking.minutes() == booking.job.minutes
@@ -49,22 +81,12 @@ pub spec fn is_fair(advice: Advice, outlook: Outlook, jobs: [Job]) -> Bool {
     }
 }
 
-fn may_use_reserve(job: Job) -> Bool {
-  not job.chore.kind.is_optional and not job.chore.can_be_done_by_hand()
-}
-
-// Only a follower can be kept from a reserve that it may use. The offers ahead of it do that, until
-// its first is finished and it has its own turn back.
-pub fn awaits_reserve(job: Job, obstacle: Obstacle?) -> Bool {
-  may_use_reserve(job) and obstacle == :reserve
-}
-
 fn Advice.shortfall(self) -> Energy { -@plan.night().spare() }
 
 // The lamps never gain at the cost of a chore that could have had their reserve.
 fn Advice.is_better_than(self, other: Advice) -> Bool {
   for index, booking in @plan.bookings {
-    if may_use_reserve(booking.job) and booking.minutes() < other.plan.bookings[index].minutes() {
+    if booking.job.may_use_reserve() and booking.minutes() < other.plan.bookings[index].minutes() {
       return false
     }
   }
@@ -76,7 +98,7 @@ fn Advice.is_better_than(self, other: Advice) -> Bool {
 // before it.
 fn other_times(ahead: Plan, advice: Advice, index: Size) -> List<List<Span>> {
   usual = advice.plan.bookings[index]
-  if not may_use_reserve(usual.job) or usual.job.chore.is_cycle or usual.spans.is_empty() {
+  if not usual.job.may_use_reserve() or usual.job.chore.is_cycle or usual.spans.is_empty() {
     return []
   }
 
@@ -86,12 +108,14 @@ fn other_times(ahead: Plan, advice: Advice, index: Size) -> List<List<Span>> {
 }
 
 // Gives each job its turn. One that has all of its time by dusk in `settled` keeps those times.
-fn share_out(take outlook: Outlook, jobs: [Job], settled: Plan) -> Advice {
+// With `done`, the plan as it will be once the waiting is over, an offer gets no more than it has
+// there.
+fn share_out(take outlook: Outlook, jobs: [Job], settled: Plan, done: read Advice?) -> Advice {
   proved require outlook.system.standby_watts + jobs.sum(job => job.watts_now())
     <= outlook.system.watt_limit
-  claim is_fair(result, outlook, jobs)
+  claim is_fair(result, outlook, jobs, done is not none)
 
-  var plan = Plan(outlook, jobs), obstacles = Map<Int, Obstacle>(), is_reserve_awaited = false
+  var plan = Plan(outlook, jobs), obstacles = Map<Int, Obstacle>()
   order = in_turn(jobs)
   for at, index in order {
     invariant plan.outlook == old outlook and plan.bookings.size == jobs.size
@@ -102,6 +126,7 @@ fn share_out(take outlook: Outlook, jobs: [Job], settled: Plan) -> Advice {
 
     invariant every earlier in 0..at {
       promises.is_served(plan.outlook, plan.bookings, order[earlier])
+        or (done is not none and jobs[order[earlier]].chore.by_hand != "")
     }
 
     invariant every earlier in 0..at {
@@ -115,16 +140,15 @@ fn share_out(take outlook: Outlook, jobs: [Job], settled: Plan) -> Advice {
     if job.minutes == 0 or job.is_under_way() { continue }
     spec before = plan.bookings
     prove if not job.chore.kind.is_optional { promises.ahead_of(before, index) == before }
-    if give_turn(edit plan, index, settled.bookings[index].spans) is some(obstacle) {
-      obstacles[job.id] = obstacle
-      if awaits_reserve(job, obstacle) { is_reserve_awaited = true }
+    found = match done {
+      some(foreseen) if not job.may_use_reserve() and earliest_start(plan, job) is not none =>
+        give_foreseen(edit plan, index, foreseen)
+      some(foreseen) if job.waits_for_any(jobs) =>
+        give_turn(edit plan, index, foreseen.plan.bookings[index].spans)
+      else => give_turn(edit plan, index, settled.bookings[index].spans)
     }
 
-    // This would take from the lamps too, since that follower will go on to use their reserve.
-    if is_reserve_awaited and plan.bookings[index].is_optional_offer() {
-      _ = plan.book(index, [])
-      obstacles[job.id] = :reserve
-    }
+    if found is some(obstacle) { obstacles[job.id] = obstacle }
 
     prove every earlier in 0..=at {
       if not jobs[order[earlier]].chore.kind.is_optional {
@@ -137,8 +161,34 @@ fn share_out(take outlook: Outlook, jobs: [Job], settled: Plan) -> Advice {
   Advice { plan, obstacles }
 }
 
+// Books the job's times in `done`, and says what stops it from having all.
+fn give_foreseen(edit plan: Plan, index: Size, done: Advice) -> Obstacle? {
+  require index < plan.bookings.size
+  spec before = old plan.bookings
+  proved require plan.bookings[index].spans.is_empty() and plan.bookings[index].job.minutes > 0
+
+  claim plan.outlook == old plan.outlook
+  claim plan.bookings == before.with_item_at(index, Booking {
+    job: before[index].job,
+    spans: plan.bookings[index].spans,
+  })
+
+  claim (result is none) == (plan.bookings[index].minutes() == before[index].job.minutes)
+
+  _ = plan.book(index, done.plan.bookings[index].spans)
+  booking = plan.bookings[index]
+  if booking.minutes() == booking.job.minutes { return none }
+
+  // Otherwise those that are waiting would move a chore that it has to fit beside, or to follow.
+  if done.obstacles.get(booking.job.id) is some(obstacle) and not obstacle.is_a_wait() {
+    obstacle
+  } else {
+    :crowded
+  }
+}
+
 // Books as much of the job as it should have, and says what stops it from having all.
-fn give_turn(edit plan: Plan, index: Size, settled: [Span]) -> Obstacle? {
+pub fn give_turn(edit plan: Plan, index: Size, settled: [Span]) -> Obstacle? {
   require index < plan.bookings.size
   spec before = old plan.bookings
   proved require plan.bookings[index].spans.is_empty() and plan.bookings[index].job.minutes > 0
@@ -178,7 +228,7 @@ fn is_all_by_dusk(job: Job, spans: [Span]) -> Bool {
 }
 
 // The jobs' indexes, with the most important first.
-fn in_turn(jobs: [Job]) -> List<Int> {
+pub fn in_turn(jobs: [Job]) -> List<Int> {
   claim result.size == jobs.size and every index in result { 0 <= index < jobs.size }
   claim every index in 0..jobs.size { result.has(index) }
   claim every later, second in result {
@@ -237,7 +287,7 @@ table ranking(kind: Kind, can_be_done_by_hand: Bool, is_pressing: Bool) -> Int {
 }
 
 // The times for a job in daylight, and what stops it from having more.
-fn propose(plan: Plan, job: Job) -> (List<Span>, Obstacle?) {
+pub fn propose(plan: Plan, job: Job) -> (List<Span>, Obstacle?) {
   (now, window) = (plan.outlook.now, job.chore.window)
   is_held = plan.first_ends_at(job) is none
   if is_held and max(now, window.from) + job.minutes <= window.to { return ([], :follows) }

@@ -293,3 +293,14 @@ pub spec fn takes_its_room(
     and ((every span in booking.spans { span.to <= dusk })
       or not has_room(outlook, ahead, index, dusk))
 }
+
+// A follower that may use the reserve is waiting for its first.
+pub spec fn keeps_waiting(bookings: [Booking]) -> Bool {
+  any waiting in bookings {
+    chore = waiting.job.chore
+    waiting.job.minutes > 0
+      and chore.kind is :water | :need
+      and chore.by_hand == ""
+      and any first in bookings { follows(waiting.job, first.job) }
+  }
+}

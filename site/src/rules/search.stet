@@ -23,6 +23,9 @@ pub type Obstacle =
   | low_battery
   | reserve
 
+// The job hasn't been tried yet, since another has to be finished first.
+pub fn Obstacle.is_a_wait(self) -> Bool { self is :follows | :water_first }
+
 pub type Search {
   outlook: Outlook,
   job: Job,

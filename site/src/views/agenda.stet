@@ -1,7 +1,6 @@
 // The rest of the day's work: what's by hand, what comes next, and what has to wait.
 import icons { Icon }
 import ../rules/guide { Guide, Line }
-import ../rules/planner
 import ../rules/prompts
 import ../state
 import ./chore_menu { ChoreMenu }
@@ -30,6 +29,14 @@ fn reason(line: Line) -> Str {
 view SecondCycleNote(line: Line) {
   if line.entry.is_in_cycle() {
     <small class="held">"This is for the guests who came after its cycle began."</small>
+  }
+}
+
+view LampWarning(line: Line) {
+  if line.will_dim_lamps {
+    <small class="held">
+      "Once the chore that it follows is finished, it may run and leave the lamps short."
+    </small>
   }
 }
 
@@ -79,6 +86,7 @@ view Next(guide: Guide) {
         <div>
           <b>{job.chore.name}</b>
           <small>"{when}, for {words.duration(start.span.minutes())}"</small>
+          <LampWarning line={guide.line(job.id)}/>
         </div>
         if not guide.line(job.id).entry.is_on() { <ChoreMenu job={job} is_later={wait > 0}/> }
       </li>
@@ -98,11 +106,7 @@ view Waiting(lines: [Line]) {
           <b>{chore.name}</b>
           <small>"{shortfall(line)}. {reason(line)}"</small>
           <SecondCycleNote line={line}/>
-          if planner.awaits_reserve(line.booking.job, line.obstacle()) {
-            <small class="held">
-              "Once the chore that it follows is finished, it may run and leave the lamps short."
-            </small>
-          }
+          <LampWarning line={line}/>
           if line.outcome is :put_off(_) and chore.can_be_done_by_hand() {
             <small class="held">"Or by hand: {chore.by_hand}"</small>
           }
