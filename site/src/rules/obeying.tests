@@ -110,3 +110,46 @@ test "no chore that's optional or has a way by hand costs the lamps any light" (
   _ = obey_all_day(edit frugal)
   expect night.lamp_minutes() >= look(frugal).night.lamp_minutes()
 }
+
+// In the example lodge, the purifier waits for the pump, and the extras for both.
+fn poor_day(seed: Int) -> Lodge {
+  var rng = random.new(seed)
+  var lodge = Lodge(example.solar, example.chores)
+  morning = Morning {
+    sky: Sky.all[3 + rng.below(2)],
+    battery: 35 + rng.below(30),
+    guests: rng.below(20),
+  }
+
+  lodge.begin_day(Date { year: 2027, month: 1, day: 8 }, at(6) + rng.below(720), morning)
+  lodge
+}
+
+// Taps Done for all that's to be done by hand, and for all that then turns out to be.
+fn do_by_hand(edit lodge: Lodge) {
+  loop {
+    lines = look(lodge).by_hand()
+    if lines.is_empty() { return }
+    for line in lines { expect lodge.finish(line.id) }
+  }
+}
+
+// More would be power that others were waiting for, and less would be power kept back for nothing.
+test "what's optional or has a way by hand is offered just the time that it has once Done is tapped" (
+  seed: u32,
+) {
+  set_time_limit(120s)
+  var lodge = if each(true, false) { any_day(seed) } else { poor_day(seed) }
+  before = look(lodge)
+  do_by_hand(edit lodge)
+  after = look(lodge)
+  for line in before.lines {
+    chore = line.entry.chore
+    if not chore.kind.is_optional and not chore.can_be_done_by_hand() { continue }
+    if line.outcome == :after_water or before.plan.first_ends_at(line.booking.job) is none {
+      continue
+    }
+
+    expect line.booking.minutes() == after.line(line.id).booking.minutes()
+  }
+}
