@@ -35,6 +35,7 @@ To see a whole day in under a minute, choose **Try a practice day** and then **P
 - **More to do.** If the first has more to do again, as when guests come, the follower goes off and waits for it. A cycle that has started still runs to its end.
 - **Words.** If the plan doesn't give the first all of its time, the follower is under Has to wait, saying "After Spring pump". One that has too little left of its own hours says that instead.
 - **Turns.** A follower that would have had power ahead of its first takes its turn just after it, and has its own back once the first is finished. A chore that can wait goes ahead of the extras while drinking water is waiting for it.
+- **While a chore is done by hand,** its followers wait for Done, and so do the extras if it's drinking water. Meanwhile, whatever is optional or has a way by hand is offered just the times that it would have if Done were tapped now. So those who wait keep the energy and the watts that they'd get ahead of it, and no more. Water or a need with no way by hand isn't held back for them.
 - **Drinking water can't follow a guest extra.** Extras wait for all of the water, so neither would ever run. The form or a drag that would bring this about is refused, and says why.
 - **A follower may take the reserve,** if it's water or a need with no way by hand. So each offer is judged with the time that such a follower will really get once its first is finished. If the lamps would then be short, an optional chore isn't offered, and its follower waits. A first with a way by hand is done by hand, if that leaves more for the night than running it. Nothing is kept back for a follower that will never run.
 - **The warning.** If a follower will leave the lamps short even so, its line says that it may, under Has to wait or Next. A first that's put off isn't expected to be finished, so marking one as done can bring its follower on with no warning.
@@ -55,7 +56,7 @@ To see a whole day in under a minute, choose **Try a practice day** and then **P
 
 Offering nothing would keep all of those, so this is proved too:
 
-- **Water or a daily need gets all of its time if there's room for it.** This and the next aren't proved of one that has a way by hand while others are waiting, since it may have to leave its room to them. That's while a follower that may take the reserve is waiting for its first. Room means one unbroken stretch, starting at any minute, that keeps the rules beside the running cycles and the chores that go before it. An earlier chore isn't moved to make room. So a follower, even drinking water, can get nothing on a full battery if its first is planned late or not at all. Fitting a chore in pieces is only tested.
+- **Water or a daily need gets all of its time if there's room for it.** This and the next aren't proved of one that has a way by hand while others are waiting, since it may have to leave its room to them. That's while a follower that may take the reserve is waiting for its first, or a chore is waiting for one that the power can't cover and that has a way by hand. Room means one unbroken stretch, starting at any minute, that keeps the rules beside the running cycles and the chores that go before it. An earlier chore isn't moved to make room. So a follower, even drinking water, can get nothing on a full battery if its first is planned late or not at all. Fitting a chore in pieces is only tested.
 - **Water or a daily need goes past dusk only if daylight has no such room for it.**
 - **What's planned for this minute is prompted,** once nothing has to go off first. A tap to switch on is accepted exactly when it's prompted.
 - **The guide owns up to all that's left short.** It has every chore. None counts as on power if it or its second cycle has less than its time, or as done, skipped or not needed while it has time left to run.
@@ -88,6 +89,7 @@ These are only tested:
 - That a need is split to save the lamps. Generated days in the example's system are compared with every way to run it in whole hours.
 - That one minute's plan follows from the last. On generated days with no news, nothing is stopped before its prompt said, each chore gets what was planned, and a reserve that was forecast is there. That leaves out days on which a chore has only part of its time, since it may yet take more. A plan has no margin for late taps. It's known to fail in two more ways. A follower that gets its own turn back can take another chore's time. And on one crowded day of some 430, a need that only just fitted in pieces was prompted off early for water.
 - That no chore that's optional or has a way by hand costs the lamps light once the followers have run, and that the lamps don't go from covered to short without a warning. [Generated days](site/src/rules/obeying.tests) with followers are obeyed until 22:00, and compared with doing by hand all that can be.
+- What's kept back while a chore is done by hand. On generated days, each offer is compared with what it has once Done is tapped.
 - The shape of the sun's curve. It's proved only that it gives nothing at night, and at most 75% of the panels' label.
 - That a lodge saved before there were followers goes on as it did. Two old saves are played.
 - Which chores are said to be done by hand, put off or waiting for their first, the reason or warning that's given, and what's remembered for the next day. An extra done by hand waits for the water: whether that's ready is proved, and the button that waits for it is tested.
@@ -107,6 +109,7 @@ The brief is silent on these. The first two are places where its aims conflict, 
 - **A running cycle counts as a chore that has yet to end.** So in the evening nothing is offered that would take the battery to its floor under it. Otherwise switching one on could bring a prompt that cuts its power.
 - Chores are planned one at a time, and an earlier one isn't moved to make room for a later one, even water. So water with short hours can be sent to be done by hand when both would have fitted. If two water chores want the same hour, put the one with the shorter hours higher. That doesn't help against a need that has no way by hand.
 - A first is judged at the time that the plan would give it, and no other is tried. So one that's withheld may be offered later, once its follower's hours are too short to cost any light. An extra that's withheld may also be offered in part, which doesn't free its follower.
+- What's kept back is for a tap on Done at this minute, so other chores' times may slip for as long as that tap is put off.
 - Nor is a first moved earlier for its follower's sake, and no power is set aside for a follower whose first is put off or has only part of its time. A follower that's to be done by hand can be tapped Done before its first is finished.
 - A chore is planned to start on the quarter hour, or as soon as it may. Water or a need that fits at none of those may start at any minute, and a piece may start as another chore goes off.
 - A chore that passes dusk may start at any minute. If it can pause, it uses the daylight that's left and goes round other chores. If it can't have all of its time even so, the evening is used only if that gives it more.

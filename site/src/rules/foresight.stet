@@ -14,7 +14,10 @@ pub fn is_needed(plan: Plan) -> Bool {
   claim result == promises.keeps_waiting(plan.bookings)
 
   jobs = plan.jobs()
-  jobs.any(job => awaits_reserve(jobs, job))
+  plan.bookings.any(booking => {
+    awaits_reserve(jobs, booking.job)
+      or (booking.is_left_to_hand() and is_awaited(jobs, booking.job))
+  })
 }
 
 // It may use the reserve, once its first is finished.
@@ -24,6 +27,13 @@ fn awaits_reserve(jobs: [Job], job: Job) -> Bool {
 
 fn holds_back_reserve(jobs: [Job], first: Job) -> Bool {
   jobs.any(job => job.may_use_reserve() and job.minutes > 0 and job.waits_for(first))
+}
+
+fn is_awaited(jobs: [Job], first: Job) -> Bool {
+  jobs.any(job => {
+    job.minutes > 0
+      and (job.waits_for(first) or (job.chore.kind == :extra and first.chore.kind == :water))
+  })
 }
 
 // Chores that are done by hand
@@ -50,10 +60,7 @@ pub fn once_done(usual: Advice) -> Advice {
     // Going back for that more than once could take minutes.
     retry_from =
       by_hand.keys().filter(at => can_retry and at > earliest and by_hand[at] == :reserve).min()
-    if retry_from is none and not found.any((at, _) => holds_back_reserve(jobs, jobs[order[at]])) {
-      break
-    }
-
+    if retry_from is none and not found.any((at, _) => is_awaited(jobs, jobs[order[at]])) { break }
     for at, obstacle in found { by_hand[at] = obstacle }
     if retry_from is some(from) {
       by_hand.retain((at, _) => at < from)

@@ -294,13 +294,20 @@ pub spec fn takes_its_room(
       or not has_room(outlook, ahead, index, dusk))
 }
 
-// A follower that may use the reserve is waiting for its first.
+// A follower that may use the reserve is waiting for its first, or some job is waiting for one that
+// the plan leaves to be done by hand.
 pub spec fn keeps_waiting(bookings: [Booking]) -> Bool {
   any waiting in bookings {
-    chore = waiting.job.chore
-    waiting.job.minutes > 0
-      and chore.kind is :water | :need
-      and chore.by_hand == ""
-      and any first in bookings { follows(waiting.job, first.job) }
+    any first in bookings {
+      (chore, kind) = (waiting.job.chore, first.job.chore.kind)
+      is_follower = follows(waiting.job, first.job)
+      is_by_hand = first.job.chore.by_hand != ""
+        and kind != :can_wait
+        and not is_under_way(first)
+        and minutes_given(first) != first.job.minutes
+      waiting.job.minutes > 0
+        and ((is_follower and chore.kind is :water | :need and chore.by_hand == "")
+          or (is_by_hand and (is_follower or (chore.kind == :extra and kind == :water))))
+    }
   }
 }
