@@ -190,6 +190,21 @@ test "with no news, a plan in which chores follow others holds too" (seed: u32) 
   expect_plan_to_hold(edit lodge, end: at(20))
 }
 
+// The lamps are short, and at 11:06 splitting the second water chore would gain them next to
+// nothing.
+test "a need that's on isn't prompted off early so that water can be split" {
+  set_time_limit(120s)
+  var lodge = lodge_at(at(9), :patchy, 67, chores: [
+    Chore { ..oven, watts: 646, minutes: 53, window: hours(12, 14) },
+    Chore { ..oven, kind: :water, watts: 687, minutes: 88, window: hours(12, 14) },
+    Chore { ..dryer, kind: :water, watts: 551, minutes: 98, window: hours(11, 18) },
+    Chore { ..dryer, watts: 616, minutes: 166, window: hours(9, 18) },
+  ])
+  expect times(lodge)[3][0] == Span { from: at(9, minute: 15), to: at(12) }
+  expect_plan_to_hold(edit lodge)
+  expect lodge.entries.map(entry => entry.today.minutes_done) == [0, 88, 98, 166]
+}
+
 test "a chore that's on in the sun isn't moved to the evening to be in one piece" {
   churn = Chore { name: "Churn", kind: :need, watts: 350, minutes: 135, window: hours(14, 18) }
   heater = Chore { name: "Heater", kind: :need, watts: 670, minutes: 135, window: hours(12, 18) }
