@@ -205,6 +205,27 @@ test "a need that's on isn't prompted off early so that water can be split" {
   expect lodge.entries.map(entry => entry.today.minutes_done) == [0, 88, 98, 166]
 }
 
+// The water's hours begin too soon before the oven's for it to fit there in one piece.
+test "with no news, what's on stays on while another is tried at other times for the lamps" (
+  seed: u32,
+) {
+  set_time_limit(120s)
+  var rng = random.new(seed)
+  hour = 11 + rng.below(2)
+  var lodge = lodge_at(at(9), Sky.all[1 + rng.below(2)], 35 + rng.below(30), chores: [
+    Chore { ..oven, kind: :water, minutes: 40 + rng.below(60), window: hours(hour, hour + 2) },
+    Chore {
+      ..dryer,
+      kind: :water,
+      watts: 500 + rng.below(150),
+      minutes: 65 + rng.below(60),
+      window: hours(hour - 1, 18),
+    },
+    Chore { ..dryer, watts: 500 + rng.below(200), minutes: 110 + rng.below(70) },
+  ])
+  expect_plan_to_hold(edit lodge)
+}
+
 test "a chore that's on in the sun isn't moved to the evening to be in one piece" {
   churn = Chore { name: "Churn", kind: :need, watts: 350, minutes: 135, window: hours(14, 18) }
   heater = Chore { name: "Heater", kind: :need, watts: 670, minutes: 135, window: hours(12, 18) }
