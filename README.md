@@ -87,7 +87,7 @@ These are only tested:
 - That the planner's times are good ones, that it finds any for an optional chore, and the order among those.
 - That a chore which passes dusk starts as early as it may, and that an optional chore or one in pieces keeps to daylight if it can. Generated evenings are compared with every start in one piece.
 - That a need is split to save the lamps. Generated days in the example's system are compared with every way to run it in whole hours.
-- That one minute's plan follows from the last. On generated days with no news, nothing is stopped before its prompt said, each chore gets what was planned, and a reserve that was forecast is there. That leaves out days on which a chore has only part of its time, since it may yet take more. A plan has no margin for late taps. It's known to fail in two more ways. A follower that gets its own turn back can take another chore's time. And on one crowded day of some 430, a need that only just fitted in pieces was prompted off early for water.
+- That one minute's plan follows from the last. On generated days with no news, nothing is stopped before its prompt said, each chore gets what was planned, and a reserve that was forecast is there. That leaves out days on which a chore has only part of its time, since it may yet take more. A plan has no margin for late taps. It's also known to fail when a follower gets its own turn back, and takes another chore's time.
 - That no chore that's optional or has a way by hand costs the lamps light once the followers have run, and that the lamps don't go from covered to short without a warning. [Generated days](site/src/rules/obeying.tests) with followers are obeyed until 22:00, and compared with doing by hand all that can be.
 - What's kept back while a chore is done by hand. On generated days, each offer is compared with what it has once Done is tapped.
 - The shape of the sun's curve. It's proved only that it gives nothing at night, and at most 75% of the panels' label.
@@ -117,6 +117,7 @@ The brief is silent on these. The first two are places where its aims conflict, 
 - If one piece would leave the lamps short, water or a need that can pause is planned in up to three pieces of daylight when that leaves more to spare. If one piece leaves the reserve, it stays in one. **The pieces may not be the best possible:**
   - A piece ends only where other chores leave no room under the watt limit, and the next begins as they make room. So the plan can miss the tenth that's lost in charging. It can miss more on a small battery, since no pause is tried just to let that recover.
   - Each chore's pieces are chosen beside the chores that go before it. They're refused if they would take time from later water or a later need that has no way by hand. If that one is put ahead, they go round it. They may move it past dusk, if its hours allow and the lamps still gain.
+  - Pieces that weren't announced don't have another chore go off sooner than its prompt said, unless there's news and they gain the lamps a watt-hour or more.
   - A chore that's on or was brought forward keeps its start, and one piece is put later only if that covers the lamps.
   - Each chore that gains by it has the day planned again. On a short night that's unnoticed with a dozen such chores, but forty took up to 0.7 s a tap on a desktop, or 1 s if all had hours until 22:00.
   - One that can be done by hand never leaves the lamps short. It gets the longest pieces that keep to that, or else is done by hand.

@@ -33,6 +33,11 @@ pub data Booking { job: Job, spans: List<Span> }
 
 pub fn Booking.covers(self, minute: Int) -> Bool { @spans.any(span => span.covers(minute)) }
 
+// The end of the span that has this minute, or else the minute itself.
+pub fn Booking.on_until(self, minute: Int) -> Int {
+  @spans.first_where(span => span.covers(minute))?.to else minute
+}
+
 pub fn Booking.watts_at(self, minute: Int) -> Int {
   if @covers(minute) { @job.chore.watts } else { 0 }
 }

@@ -226,6 +226,18 @@ test "with no news, what's on stays on while another is tried at other times for
   expect_plan_to_hold(edit lodge)
 }
 
+test "but news of clouds still sends it off, if splitting the water then saves light" {
+  var lodge = lodge_at(at(8), :clear, 100, guests: 20, chores: [
+    Chore { ..oven, kind: :water },
+    Chore { ..dryer, kind: :water, watts: 700, minutes: 270 },
+    Chore { ..dryer, watts: 300, minutes: 120 },
+  ])
+  expect lodge.bring_forward(2) and lodge.switch_on(2)
+  lodge.report(:sky(:clouding))
+  expect times(lodge)[1][0] == hours(8, 12)
+  expect prompts.to_switch_off(plan_of(lodge)).map(booking => booking.job.id) == [2]
+}
+
 test "a chore that's on in the sun isn't moved to the evening to be in one piece" {
   churn = Chore { name: "Churn", kind: :need, watts: 350, minutes: 135, window: hours(14, 18) }
   heater = Chore { name: "Heater", kind: :need, watts: 670, minutes: 135, window: hours(12, 18) }

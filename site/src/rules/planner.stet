@@ -49,7 +49,7 @@ pub fn arrange(take outlook: Outlook, jobs: [Job]) -> Advice {
     for pieces in other_times(settled, advice, index) {
       if advice.shortfall() <= 0 or not settled.book(index, pieces) { continue }
       trial = share_out(outlook, jobs, settled, none)
-      if trial.is_better_than(advice) { advice = trial }
+      if trial.is_better_than(advice) and not trial.cuts_in_on(advice, index) { advice = trial }
     }
 
     _ = settled.book(index, advice.plan.bookings[index].spans)
@@ -92,6 +92,28 @@ fn Advice.is_better_than(self, other: Advice) -> Bool {
   }
 
   @shortfall() < other.shortfall()
+}
+
+// Whether that job's new times would have something that's on go off sooner than its prompt said.
+// They may if they were announced, or if there has been news and the lamps gain a watt-hour or
+// more.
+fn Advice.cuts_in_on(self, other: Advice, index: Size) -> Bool {
+  moved = @plan.bookings[index]
+  is_allowed = if moved.job.expected_at is some(start) {
+    moved.spans.first()?.from == max(start, @plan.outlook.now)
+  } else {
+    units.watt_hours(other.shortfall() - @shortfall()) > 0
+  }
+
+  if is_allowed { return false }
+  for at, booking in @plan.bookings {
+    now = @plan.outlook.now
+    if booking.job.is_on and booking.on_until(now) < other.plan.bookings[at].on_until(now) {
+      return true
+    }
+  }
+
+  false
 }
 
 // Times to try for a job that can pause and has all of its own in daylight. `ahead` has the jobs
