@@ -94,10 +94,11 @@ These are only tested:
 - That a lodge saved before there were followers goes on as it did. Two old saves are played.
 - Which chores are said to be done by hand, put off or waiting for their first, the reason or warning that's given, and what's remembered for the next day. An extra done by hand waits for the water: whether that's ready is proved, and the button that waits for it is tested.
 - The device's clock, where the chart and a practice day end, which tap each control makes, and all that's drawn, saved or undone. Page tests read back the prompts, lists, figures and charts, and twelve random evenings compare the page's words and figures with a separate model.
+- That a swipe changes no slider, and that a report moves no control. Those use Chromium's emulation of a touch screen, and haven't been tried on a real phone.
 
 Generated days are checked against a [diary](site/src/rules/diary.tests) that's kept a minute at a time, apart from the code. They add, edit, move, pause and remove chores, set them to follow others, break cycles off, undo, and go on through dusk and midnight with things left on. Six are played on the page itself, with its own clock and Undo, though without dragging or changes under Power.
 
-[A script](test/offline.py) in the gate visits the page in a real browser, closes that, stops the server and opens the page again. One outside the gate kills the browser just after a tap, and checks that the tap was kept. The lodge is kept only in this browser, with no backup. The forecast is a rough guess from the look of the sky, and hasn't been compared with real panels. The page knows only what it's told, so it can't allow for an appliance that's switched on without it.
+[A script](test/offline.py) in the gate visits the page in a real browser, closes that, stops the server and opens the page again. [Another](test/waking.py) has the clock jump, as if the device had slept, and starts the day at once. One outside the gate kills the browser just after a tap, and checks that the tap was kept. The lodge is kept only in this browser, with no backup. The forecast is a rough guess from the look of the sky, and hasn't been compared with real panels. The page knows only what it's told, so it can't allow for an appliance that's switched on without it.
 
 ## Decisions and limits
 
@@ -109,6 +110,7 @@ The brief is silent on these. The first two are places where its aims conflict, 
 - **A running cycle counts as a chore that has yet to end.** So in the evening nothing is offered that would take the battery to its floor under it. Otherwise switching one on could bring a prompt that cuts its power.
 - Chores are planned one at a time, and an earlier one isn't moved to make room for a later one, even water. So water with short hours can be sent to be done by hand when both would have fitted. If two water chores want the same hour, put the one with the shorter hours higher. That doesn't help against a need that has no way by hand.
 - A first is judged at the time that the plan would give it, and no other is tried. So one that's withheld may be offered later, once its follower's hours are too short to cost any light. An extra that's withheld may also be offered in part, which doesn't free its follower.
+- Looking ahead plans the day again for each first. That's unnoticed with a dozen chores. Forty, of which twenty follow others and may take the reserve, took 0.5 s a tap on a desktop, and 2.4 s on the worst of 200 such days.
 - What's kept back is for a tap on Done at this minute, so other chores' times may slip for as long as that tap is put off.
 - Nor is a first moved earlier for its follower's sake, and no power is set aside for a follower whose first is put off or has only part of its time. A follower that's to be done by hand can be tapped Done before its first is finished.
 - A chore is planned to start on the quarter hour, or as soon as it may. Water or a need that fits at none of those may start at any minute, and a piece may start as another chore goes off.
