@@ -29,9 +29,8 @@ fn differences(before: Guide, after: Guide) -> List<Difference> {
 // This is where style.css puts the page in one column, with the plan above the controls.
 const one_column = "(max-width: 62rem)"
 
-fn controls_top() -> F64 {
-  (page.rect(".controls") else panic("they've just been used")).y
-}
+// This is none once they've gone, as they do if the day turns out to be over.
+fn controls_top() -> F64? { page.rect(".controls")?.y }
 
 pub view Updates(today: Guide) {
   // While the thumb is held, the estimate mustn't move it.
@@ -50,14 +49,13 @@ pub view Updates(today: Guide) {
   action report(label: Text, news: Report) {
     overlap if running
 
-    if not Window.matches_media(one_column) { return state.report(label, news) }
-    top = controls_top()
+    top = if Window.matches_media(one_column) { controls_top() } else { none }
     state.report(label, news)
+    was = top else return
     @gap = 0.0
     await next_draw()
-    if state.today is none { return }
-    window.scroll_by(0, controls_top() - top)
-    @gap = max(0.0, top - controls_top())
+    window.scroll_by(0, (controls_top() else return) - was)
+    @gap = max(0.0, was - (controls_top() else return))
   }
 
   fn report_battery(percent: Percent) {
