@@ -1,8 +1,8 @@
-import ./fixtures { at, plain_system }
+import ./fixtures { at, friday, plain_system }
 
 fn day_until(now: ClockMinute) -> Day {
   morning = Morning { sky: :clear, battery: 50, guests: 4 }
-  Day { date: Date { year: 2027, month: 1, day: 8 }, began: at(8), now, morning }
+  Day { date: friday, began: at(8), now, morning }
 }
 
 fn on_between(from: Int, to: Int) -> ClockSpan { ClockSpan { from: at(from), to: at(to) } }

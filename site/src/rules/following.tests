@@ -1,17 +1,10 @@
 // Plans in which one chore follows another. Each job's id is its place in the list.
 import ./booking { Job }
 import ./chore { Kind }
-import ./fixtures { at, hours, job, outlook_with, until_ten }
-import ./forecast { Outlook }
+import ./fixtures { advise_on, at, hours, job, outlook_with, times, until_ten }
 import ./planner { Advice }
 import ./search
 import ./units { Span }
-
-fn advise_on(outlook: Outlook, jobs: [Job]) -> Advice {
-  planner.advise(outlook, List.filled_by(jobs.size, id => Job { ..jobs[id], id }))
-}
-
-fn times(advice: Advice) -> List<List<Span>> { advice.plan.bookings.map(booking => booking.spans) }
 
 fn minutes_given(advice: Advice) -> List<Int> {
   advice.plan.bookings.map(booking => booking.minutes())
@@ -59,8 +52,7 @@ test "when its first has more to do, a follower goes off, unless it's a cycle th
   for (is_cycle, expected) in [(false, hours(20, 21)), (true, hours(19, 20))] {
     follower = job(:need, 100, 60, is_cycle: is_cycle, is_on: true, window: until_ten, after: 0)
     jobs = [job(:water, 100, 60, window: until_ten), follower]
-    expect times(advise_on(Outlook { ..outlook_with(2000), now: at(19) }, jobs))
-      == [[hours(19, 20)], [expected]]
+    expect times(advise_on(outlook_with(2000, now: at(19)), jobs)) == [[hours(19, 20)], [expected]]
   }
 }
 
@@ -122,10 +114,8 @@ test "a follower is split to save the lamps, though its first could be done by h
 
 // The reserve is 500 Wh, so the first leaves 40 Wh to spare.
 test "a first that's optional or has a way by hand isn't offered if its follower would take the reserve" {
-  (outlook, window) = each(
-    (outlook_with(640), hours(6, 18)),
-    (Outlook { ..outlook_with(590), now: at(19) }, until_ten),
-  )
+  (outlook, window) =
+    each((outlook_with(640), hours(6, 18)), (outlook_with(590, now: at(19)), until_ten))
   first = each(
     job(:water, 100, 60, by_hand: "Carry it", window: window),
     job(:can_wait, 100, 60, window: window),

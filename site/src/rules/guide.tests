@@ -1,18 +1,8 @@
-import time
-import ./day { Morning }
-import ./example
-import ./fixtures { at }
+import ./fixtures { at, guide_of, lodge_at }
 import ./sun { Sky }
 
 fn outcomes(sky: Sky, battery: Int, guests: Int) -> List<Outcome> {
-  var lodge = Lodge(example.solar, example.chores)
-  lodge.begin_day(time.Date { year: 2027, month: 1, day: 8 }, at(6), Morning {
-    sky,
-    battery,
-    guests,
-  })
-
-  (of(lodge) else panic("the day has begun")).lines.map(line => line.outcome)
+  guide_of(lodge_at(at(6), sky, battery, guests: guests)).lines.map(line => line.outcome)
 }
 
 test "a clear day powers everything, and without guests there are no extras" {

@@ -1,47 +1,20 @@
 import random
 import ./example
-import ./fixtures { at, dryer, hours, oven, unlinked }
+import ./fixtures {
+  advice_of, at, dryer, example_id, friday, hours, lodge_at, obey_until, oven, plan_of, times,
+  unlinked,
+}
 import ./sun { Sky }
 import ./units { Minute, Percent, bedtime, dusk }
 
-const friday = Date { year: 2027, month: 1, day: 8 }
 const saturday = Date { year: 2027, month: 1, day: 9 }
-const pump = 0
-const purifier = 1
-const rice = 2
-const freezer = 3
-const washing = 7
-
-fn lodge_at(
-  now: Minute,
-  sky: Sky,
-  battery: Percent,
-  guests: Int = 6,
-  chores: [Chore] = example.chores,
-) -> Lodge {
-  var lodge = Lodge(example.solar, chores)
-  lodge.begin_day(friday, now, Morning { sky, battery, guests })
-  lodge
-}
-
-fn plan_of(lodge: Lodge) -> Plan { (lodge.advice() else panic("the day hasn't begun")).plan }
-
-// Does all that the page prompts, and expects no prompt to vanish or be reversed meanwhile.
-fn obey(edit lodge: Lodge) {
-  for booking in prompts.to_switch_off(plan_of(lodge)) { expect lodge.switch_off(booking.job.id) }
-  for booking in prompts.to_switch_on(plan_of(lodge)).reversed() {
-    expect lodge.switch_on(booking.job.id)
-  }
-
-  expect prompts.to_switch_off(plan_of(lodge)).is_empty()
-}
-
-fn obey_until(edit lodge: Lodge, end: Minute) {
-  while plan_of(lodge).outlook.now < end {
-    obey(edit lodge)
-    lodge.advance_to(min(end, prompts.next_change(plan_of(lodge))))
-  }
-}
+const pump = example_id("Spring pump")
+const purifier = example_id("UV purifier")
+const rice = example_id("Rice cooker")
+const freezer = example_id("Freezer")
+const phones = example_id("Guests’ phones")
+const washing = example_id("Washing machine")
+const mill = example_id("Flour mill")
 
 test "following a plan ends the day as it forecast" (
   sky: Sky,
@@ -112,9 +85,8 @@ test "with no news, no chore is stopped before its prompt said, and each gets wh
 ) {
   set_time_limit(120s)
   var rng = random.new(seed)
-  var lodge = Lodge(example.solar, crowded_chores(edit rng))
-  morning = Morning { sky: Sky.all[rng.below(3)], battery: 60 + rng.below(41), guests: 6 }
-  lodge.begin_day(friday, at(9), morning)
+  chores = crowded_chores(edit rng)
+  var lodge = lodge_at(at(9), Sky.all[rng.below(3)], 60 + rng.below(41), chores: chores)
   expect_plan_to_hold(edit lodge)
 }
 
@@ -123,7 +95,7 @@ test "with no news, a plan that's split to save the lamps holds too" (seed: u32)
   set_time_limit(120s)
   var rng = random.new(seed)
   first_hour = 10 + rng.below(3)
-  var lodge = Lodge(example.solar, [
+  chores = [
     Chore { ..oven, minutes: 30 + rng.below(31), window: hours(first_hour, first_hour + 1) },
     Chore { ..dryer, watts: 300 + rng.below(400), minutes: 185 + rng.below(110) },
     Chore {
@@ -132,13 +104,9 @@ test "with no news, a plan that's split to save the lamps holds too" (seed: u32)
       watts: 40 + rng.below(500),
       minutes: 30 + rng.below(90),
     },
-  ])
-  lodge.begin_day(friday, at(9), Morning {
-    sky: :clouding,
-    battery: 60 + rng.below(41),
-    guests: rng.below(20),
-  })
+  ]
 
+  var lodge = lodge_at(at(9), :clouding, 60 + rng.below(41), guests: rng.below(20), chores: chores)
   expect_plan_to_hold(edit lodge)
 }
 
@@ -151,10 +119,9 @@ test "with no news, a plan that goes past dusk holds too" (seed: u32) {
     chore.watts -= 300 * rng.below(2)
   }
 
-  var lodge =
-    Lodge(System { ..example.solar, battery_watt_hours: 6000, lamp_hours: rng.below(7) }, chores)
-  morning = Morning { sky: Sky.all[rng.below(3)], battery: 50 + rng.below(51), guests: 6 }
-  lodge.begin_day(friday, at(15) + rng.below(200), morning)
+  system = System { ..example.solar, battery_watt_hours: 6000, lamp_hours: rng.below(7) }
+  (sky, battery) = (Sky.all[rng.below(3)], 50 + rng.below(51))
+  var lodge = lodge_at(at(15) + rng.below(200), sky, battery, chores: chores, system: system)
   expect_plan_to_hold(edit lodge, end: bedtime)
 }
 
@@ -181,9 +148,7 @@ test "with no news, a plan in which chores follow others holds too" (seed: u32) 
     }
   }
 
-  var lodge = Lodge(example.solar, chores)
-  morning = Morning { sky: Sky.all[rng.below(3)], battery: 60 + rng.below(41), guests: 6 }
-  lodge.begin_day(friday, at(9), morning)
+  var lodge = lodge_at(at(9), Sky.all[rng.below(3)], 60 + rng.below(41), chores: chores)
 
   // Until Done is tapped, what's kept back for those who wait moves on with the clock.
   while first_by_hand(lodge) is some(id) { expect lodge.finish(id) }
@@ -200,7 +165,7 @@ test "a need that's on isn't prompted off early so that water can be split" {
     Chore { ..dryer, kind: :water, watts: 551, minutes: 98, window: hours(11, 18) },
     Chore { ..dryer, watts: 616, minutes: 166, window: hours(9, 18) },
   ])
-  expect times(lodge)[3][0] == Span { from: at(9, minute: 15), to: at(12) }
+  expect times(advice_of(lodge))[3][0] == Span { from: at(9, minute: 15), to: at(12) }
   expect_plan_to_hold(edit lodge)
   expect lodge.entries.map(entry => entry.today.minutes_done) == [0, 88, 98, 166]
 }
@@ -234,15 +199,15 @@ test "but news of clouds still sends it off, if splitting the water then saves l
   ])
   expect lodge.bring_forward(2) and lodge.switch_on(2)
   lodge.report(:sky(:clouding))
-  expect times(lodge)[1][0] == hours(8, 12)
+  expect times(advice_of(lodge))[1][0] == hours(8, 12)
   expect prompts.to_switch_off(plan_of(lodge)).map(booking => booking.job.id) == [2]
 }
 
 test "a chore that's on in the sun isn't moved to the evening to be in one piece" {
   churn = Chore { name: "Churn", kind: :need, watts: 350, minutes: 135, window: hours(14, 18) }
   heater = Chore { name: "Heater", kind: :need, watts: 670, minutes: 135, window: hours(12, 18) }
-  var lodge = Lodge(System { ..example.solar, battery_watt_hours: 2000 }, [churn, heater])
-  lodge.begin_day(friday, at(12), Morning { sky: :clear, battery: 100, guests: 6 })
+  system = System { ..example.solar, battery_watt_hours: 2000 }
+  var lodge = lodge_at(at(12), :clear, 100, chores: [churn, heater], system: system)
   noon = plan_of(lodge)
   expect noon.bookings[1].spans[0] == hours(12, 14)
   expect noon.night().charge >= noon.outlook.reserve()
@@ -256,25 +221,16 @@ test "an extra isn't given the power that a need will take when another chore go
   churn = Chore { name: "Churn", kind: :need, watts: 500, minutes: 61, window: hours(15, 17) }
   heater = Chore { name: "Heater", kind: :need, watts: 500, minutes: 179, window: hours(14, 18) }
   sauna = Chore { name: "Sauna", kind: :extra, watts: 900, minutes: 300, window: hours(9, 14) }
-  var lodge = Lodge(example.solar, [churn, heater, sauna])
-  lodge.begin_day(friday, at(9), Morning { sky: :clear, battery: 60, guests: 6 })
+  var lodge = lodge_at(at(9), :clear, 60, chores: [churn, heater, sauna])
   expect plan_of(lodge).bookings[2].is_offered()
 
   obey_until(edit lodge, dusk)
   expect plan_of(lodge).outlook.charge >= example.solar.reserve(6)
 }
 
-fn lodge_at_eight(chores: [Chore], sky: Sky) -> Lodge {
-  var lodge = Lodge(example.solar, chores)
-  lodge.begin_day(friday, at(8), Morning { sky, battery: 80, guests: 6 })
-  lodge
-}
-
-fn times(lodge: Lodge) -> List<List<Span>> { plan_of(lodge).bookings.map(booking => booking.spans) }
-
 test "a long need goes round the oven to use the morning's sun, and the lamps stay covered" {
-  var lodge = lodge_at_eight([oven, dryer], :clouding)
-  expect times(lodge) == [[hours(12, 13)], [hours(8, 12), hours(13, 14)]]
+  var lodge = lodge_at(at(8), :clouding, 80, chores: [oven, dryer])
+  expect times(advice_of(lodge)) == [[hours(12, 13)], [hours(8, 12), hours(13, 14)]]
   expect units.watt_hours(plan_of(lodge).night().charge) == 2739
 
   for minute in at(8)..=dusk { obey_until(edit lodge, minute) }
@@ -284,15 +240,17 @@ test "a long need goes round the oven to use the morning's sun, and the lamps st
 }
 
 test "a long need that leaves the reserve in one piece stays in one" {
-  expect times(lodge_at_eight([oven, dryer], :clear)) == [[hours(12, 13)], [hours(13, 18)]]
+  expect times(advice_of(lodge_at(at(8), :clear, 80, chores: [oven, dryer])))
+    == [[hours(12, 13)], [hours(13, 18)]]
 }
 
 test "water is split like a need, and in three pieces if two aren't enough" {
   ovens = [hours(9, 10), hours(12, 13)].map(window => Chore { ..oven, kind: :water, window })
-  var lodge = lodge_at_eight(ovens + [Chore { ..dryer, kind: each(:water, :need) }], :clouding)
-  expect times(lodge)[2] == [hours(10, 12), hours(13, 16)]
+  var lodge =
+    lodge_at(at(8), :clouding, 80, chores: ovens + [Chore { ..dryer, kind: each(:water, :need) }])
+  expect times(advice_of(lodge))[2] == [hours(10, 12), hours(13, 16)]
   lodge.report(:guests(25))
-  expect times(lodge)[2] == [hours(8, 9), hours(10, 12), hours(13, 15)]
+  expect times(advice_of(lodge))[2] == [hours(8, 9), hours(10, 12), hours(13, 15)]
 }
 
 // Four hours of the dryer leave the reserve in one piece, until the kettle takes 300 Wh.
@@ -301,40 +259,45 @@ test "a need is split if the lamps are short only once a later one has had its t
     Chore { ..dryer, minutes: 240, window: hours(9, 18) },
     Chore { ..oven, watts: 300, window: hours(17, 18) },
   )
-  expect times(lodge_at_eight([oven, shorter], :clouding))[1] == [hours(13, 17)]
-  expect times(lodge_at_eight([oven, shorter, kettle], :clouding))[1]
+  expect times(advice_of(lodge_at(at(8), :clouding, 80, chores: [oven, shorter])))[1]
+    == [hours(13, 17)]
+  expect times(advice_of(lodge_at(at(8), :clouding, 80, chores: [oven, shorter, kettle])))[1]
     == [hours(9, 12), hours(13, 14)]
 }
 
 test "a need isn't split at the cost of a later one, and goes round it if that's put higher" {
   kettle = Chore { ..oven, window: hours(9, 10) }
-  expect times(lodge_at_eight([oven, dryer, kettle], :clouding))[1..]
+  expect times(advice_of(lodge_at(at(8), :clouding, 80, chores: [oven, dryer, kettle])))[1..]
     == [[hours(13, 18)], [hours(9, 10)]]
-  plan = plan_of(lodge_at_eight([oven, kettle, dryer], :clouding))
+  plan = plan_of(lodge_at(at(8), :clouding, 80, chores: [oven, kettle, dryer]))
   expect plan.bookings.all(booking => not booking.is_short())
   expect plan.night().charge >= plan.outlook.reserve()
 }
 
 test "a long need that could be done by hand is split too, and leaves the reserve" {
-  plan = plan_of(lodge_at_eight([oven, Chore { ..dryer, by_hand: "Hang it out" }], :clouding))
+  plan = plan_of(lodge_at(at(8), :clouding, 80, chores: [
+    oven,
+    Chore { ..dryer, by_hand: "Hang it out" },
+  ]))
   expect plan.bookings[1].spans.size == 2 and plan.bookings[1].minutes() == 300
   expect plan.night().charge >= plan.outlook.reserve()
 }
 
 test "a need is split when clouds are reported, or if an earlier version announced one piece" {
-  var lodge = lodge_at_eight([oven, dryer], :clear)
+  var lodge = lodge_at(at(8), :clear, 80, chores: [oven, dryer])
   lodge.report(:sky(:clouding))
-  expect times(lodge)[1] == [hours(8, 12), hours(13, 14)]
+  expect times(advice_of(lodge))[1] == [hours(8, 12), hours(13, 14)]
   lodge.entries[1].today.expected_at = at(13)
-  expect times(lodge)[1] == [hours(8, 12), hours(13, 14)]
+  expect times(advice_of(lodge))[1] == [hours(8, 12), hours(13, 14)]
 }
 
 test "a need can be brought forward while the lamps are short, and then stays on" {
-  var lodge = Lodge(example.solar, [Chore { ..dryer, watts: 300 }])
-  lodge.begin_day(friday, at(6), Morning { sky: :overcast, battery: 55, guests: 20 })
+  var lodge = lodge_at(at(6), :overcast, 55, guests: 20, chores: [Chore { ..dryer, watts: 300 }])
   expect not plan_of(lodge).bookings[0].covers(at(6))
   expect plan_of(lodge).night().charge < example.solar.reserve(20)
-  expect lodge.bring_forward(0) and lodge.switch_on(0) and times(lodge) == [[hours(6, 11)]]
+  expect lodge.bring_forward(0)
+    and lodge.switch_on(0)
+    and times(advice_of(lodge)) == [[hours(6, 11)]]
 }
 
 test "a wash that has started runs on through a storm" {
@@ -350,15 +313,15 @@ test "a wash that has started runs on through a storm" {
 
 test "only a prompted chore can be switched on, and only once" {
   var lodge = lodge_at(at(11), :clear, 80)
-  expect not lodge.switch_on(5) and not lodge.switch_on(99)
+  expect not lodge.switch_on(phones) and not lodge.switch_on(99)
   lodge.advance_to(plan_of(lodge).bookings[pump].spans[0].from)
   expect lodge.switch_on(pump) and not lodge.switch_on(pump)
-  expect not lodge.set_skipped(1, true)
+  expect not lodge.set_skipped(purifier, true)
 }
 
 test "what had to wait is remembered on the next day, unless it was practice" {
   var lodge = lodge_at(at(6), :storm, 40)
-  expect lodge.set_skipped(8, true)
+  expect lodge.set_skipped(mill, true)
   lodge.catch_up(saturday, at(6))
   expect lodge.day is none
   expect lodge.entries.filter(entry => entry.was_put_off).map(entry => entry.id) == [washing]
@@ -410,10 +373,10 @@ test "guests who come during a cycle have their second one planned at once, ahea
   obey_until(edit lodge, at(7, minute: 30))
   lodge.report(:guests(8))
   plan = plan_of(lodge)
-  second = plan.bookings[9]
+  second = plan.bookings[unlinked.size]
   expect second.job.chore.name == "UV purifier" and second.minutes() == 40
   expect at(8, minute: 15) <= second.spans[0].from
-    and second.spans[0].to <= plan.bookings[5].spans[0].from
+    and second.spans[0].to <= plan.bookings[phones].spans[0].from
 }
 
 test "a cycle that finishes early doesn't count for the guests who came during it" {
@@ -423,7 +386,7 @@ test "a cycle that finishes early doesn't count for the guests who came during i
   expect lodge.finish(pump) and lodge.finish(purifier)
   plan = plan_of(lodge)
   expect plan.bookings[purifier].minutes() == 40
-  expect plan.bookings[purifier].spans[0].to <= plan.bookings[5].spans[0].from
+  expect plan.bookings[purifier].spans[0].to <= plan.bookings[phones].spans[0].from
 
   // Now that it's off, the second cycle can be marked as done too.
   expect lodge.finish(purifier) and plan_of(lodge).bookings[purifier].job.minutes == 0
@@ -436,7 +399,7 @@ test "a skip that was overruled doesn't come back to cancel a second cycle" {
   lodge.report(:guests(8))
   expect lodge.move_chore(rice, :need, none)
   lodge.advance_to(at(11, minute: 42))
-  expect lodge.switch_off(rice) and plan_of(lodge).bookings[8].job.minutes == 34
+  expect lodge.switch_off(rice) and plan_of(lodge).bookings.last()?.job.minutes == 34
 }
 
 test "from 22:00 nothing can be started, and what's still on is counted until it's off" {

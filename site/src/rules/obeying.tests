@@ -1,10 +1,8 @@
 // Generated days with followers, on which the family obey every prompt and give no news.
 import random
-import time { Date }
 import ./chore { Chore, Kind }
-import ./day { Morning }
 import ./example
-import ./fixtures { at, hours }
+import ./fixtures { at, guide_of, hours, lodge_at }
 import ./guide { Guide }
 import ./lodge { Lodge }
 import ./prompts
@@ -46,20 +44,17 @@ fn any_day(seed: Int) -> Lodge {
   // night.
   is_bright = rng.chance(0.2)
   system = System { ..example.solar, lamp_watts: if is_bright { 450 } else { 60 } }
-  var lodge = Lodge(system, any_chores(edit rng))
+  chores = any_chores(edit rng)
   battery = if is_bright { 100 } else { 35 + rng.below(40) }
-  morning = Morning { sky: Sky.all[rng.below(5)], battery, guests: 6 }
-  lodge.begin_day(Date { year: 2027, month: 1, day: 8 }, at(9) + rng.below(660), morning)
-  lodge
+  sky = Sky.all[rng.below(5)]
+  lodge_at(at(9) + rng.below(660), sky, battery, chores: chores, system: system)
 }
-
-fn look(lodge: Lodge) -> Guide { guide.of(lodge) else panic("the day has begun") }
 
 fn is_warned(today: Guide) -> Bool { today.lines.any(line => line.will_dim_lamps) }
 
 // Returns the chores that were switched on. Nothing is tapped as done by hand before `done_from`.
 fn obey_all_day(edit lodge: Lodge, done_from: Int = 0) -> List<Chore> {
-  var powered = List<Chore>(), today = look(lodge)
+  var powered = List<Chore>(), today = guide_of(lodge)
   while today.day.now < bedtime {
     to_do =
       today.by_hand().filter(line => line.entry.chore.kind != :extra or today.is_water_ready())
@@ -68,13 +63,14 @@ fn obey_all_day(edit lodge: Lodge, done_from: Int = 0) -> List<Chore> {
     } else if today.day.now >= done_from and to_do.first() is some(line) {
       expect lodge.finish(line.id)
     } else if prompts.to_switch_on(today.plan).first() is some(booking) {
-      expect lodge.switch_on(booking.job.id) and prompts.to_switch_off(look(lodge).plan).is_empty()
+      expect lodge.switch_on(booking.job.id)
+        and prompts.to_switch_off(guide_of(lodge).plan).is_empty()
       powered.push(booking.job.chore)
     } else {
       lodge.advance_to(min(today.day.now + 20, prompts.next_change(today.plan)))
     }
 
-    next = look(lodge)
+    next = guide_of(lodge)
     expect next.night.is_covered() or not today.night.is_covered() or is_warned(today)
     today = next
   }
@@ -87,14 +83,14 @@ test "the lamps never go from covered to short without a warning, however late D
 ) {
   set_time_limit(120s)
   var lodge = any_day(seed)
-  _ = obey_all_day(edit lodge, done_from: look(lodge).day.now + 30 * (Int(seed) % 4))
+  _ = obey_all_day(edit lodge, done_from: guide_of(lodge).day.now + 30 * (Int(seed) % 4))
 }
 
 test "no chore that's optional or has a way by hand costs the lamps any light" (seed: u32) {
   set_time_limit(120s)
   var lodge = any_day(seed)
   powered = obey_all_day(edit lodge)
-  night = look(lodge).night
+  night = guide_of(lodge).night
   if night.is_covered() { return }
   expect not powered.any(chore => chore.kind.is_optional)
   if not powered.any(chore => chore.can_be_done_by_hand()) { return }
@@ -108,27 +104,20 @@ test "no chore that's optional or has a way by hand costs the lamps any light" (
   }
 
   _ = obey_all_day(edit frugal)
-  expect night.lamp_minutes() >= look(frugal).night.lamp_minutes()
+  expect night.lamp_minutes() >= guide_of(frugal).night.lamp_minutes()
 }
 
 // In the example lodge, the purifier waits for the pump, and the extras for both.
 fn poor_day(seed: Int) -> Lodge {
   var rng = random.new(seed)
-  var lodge = Lodge(example.solar, example.chores)
-  morning = Morning {
-    sky: Sky.all[3 + rng.below(2)],
-    battery: 35 + rng.below(30),
-    guests: rng.below(20),
-  }
-
-  lodge.begin_day(Date { year: 2027, month: 1, day: 8 }, at(6) + rng.below(720), morning)
-  lodge
+  (sky, battery, guests) = (Sky.all[3 + rng.below(2)], 35 + rng.below(30), rng.below(20))
+  lodge_at(at(6) + rng.below(720), sky, battery, guests: guests)
 }
 
 // Taps Done for all that's to be done by hand, and for all that then turns out to be.
 fn do_by_hand(edit lodge: Lodge) {
   loop {
-    lines = look(lodge).by_hand()
+    lines = guide_of(lodge).by_hand()
     if lines.is_empty() { return }
     for line in lines { expect lodge.finish(line.id) }
   }
@@ -140,9 +129,9 @@ test "what's optional or has a way by hand is offered just the time that it has 
 ) {
   set_time_limit(120s)
   var lodge = if each(true, false) { any_day(seed) } else { poor_day(seed) }
-  before = look(lodge)
+  before = guide_of(lodge)
   do_by_hand(edit lodge)
-  after = look(lodge)
+  after = guide_of(lodge)
   for line in before.lines {
     chore = line.entry.chore
     if not chore.kind.is_optional and not chore.can_be_done_by_hand() { continue }

@@ -81,7 +81,7 @@ test "in the evening the lamps count toward the limit, until their hours are up"
 
 test "a cycle runs on through dusk though it's over the limit, and nothing is offered beside it" {
   kettle = job(:need, 960, 30, is_cycle: true, is_on: true, window: until_ten)
-  outlook = Outlook { ..outlook_with(2000), now: at(17, minute: 45) }
+  outlook = outlook_with(2000, now: at(17, minute: 45))
   var plan = Plan(outlook, [kettle, job(:need, 10, 15, window: until_ten)])
   expect plan.bookings[0].spans == [Span { from: 1065, to: 1095 }] and plan.load(at(18)) == 1010
   for (start, fits) in [(1065, true), (1066, false), (1094, false), (1095, true)] {
@@ -109,7 +109,7 @@ test "a need may use the reserve in the evening, above the floor until the last 
 test "no offer takes the battery to its floor under a cycle that's still running" {
   wash = job(:need, 200, 120, is_cycle: true, is_on: true, window: until_ten)
   jobs = [wash, job(:need, 100, 60, window: until_ten), job(:need, 99, 60, window: until_ten)]
-  var plan = Plan(Outlook { ..outlook_with(800), now: at(19) }, jobs)
+  var plan = Plan(outlook_with(800, now: at(19)), jobs)
   expect not plan.book(1, [hours(19, 20)]) and plan.book(2, [hours(19, 20)])
 }
 

@@ -1,15 +1,9 @@
 import random
 import ./chore { Chore }
 import ./example
-import ./fixtures { at, hours, job, outlook_with }
+import ./fixtures { advise_on, at, example_id, example_outlook, hours, job, outlook_with, times }
 import ./sun { Sky }
 import ./units { Guests, Minute, Percent }
-
-fn advise_on(outlook: Outlook, jobs: [Job]) -> Advice {
-  advise(outlook, List.filled_by(jobs.size, id => Job { ..jobs[id], id }))
-}
-
-fn times(advice: Advice) -> List<List<Span>> { advice.plan.bookings.map(booking => booking.spans) }
 
 test "chores wait for the sun, and take turns in it" {
   outlook = outlook_with(2000, watts: 500, sunny: hours(10, 14))
@@ -141,12 +135,6 @@ test "each obstacle is named" {
   expect obstacles.values() == [:too_strong, :no_time, :low_battery]
 }
 
-fn example_outlook(sky: Sky, level: Percent, guests: Guests, now: Minute) -> Outlook {
-  system = example.solar
-  sunlight = List.filled_by(units.dusk, minute => sun.watts(system, sky, minute))
-  Outlook { system, guests, now, charge: system.charge_at(level), sun: sunlight }
-}
-
 fn example_jobs(guests: Guests) -> List<Job> {
   example.chores.map(chore => Job { id: 0, chore, minutes: chore.minutes_for(guests) })
 }
@@ -173,16 +161,16 @@ test "the search and the plan agree on every start" (
 ) {
   jobs = example_jobs(guests)
   var plan = advise_on(example_outlook(sky, level, guests, now), jobs).plan
-  washing = plan.bookings[7].job
-  expect plan.book(7, [])
+  washing = example_id("Washing machine")
+  expect plan.book(washing, [])
 
-  (spans, obstacle) = propose(plan, washing)
+  (spans, obstacle) = propose(plan, plan.bookings[washing].job)
   expect spans.is_empty() == (obstacle is not none)
   if spans.is_empty() {
     for from in units.dawn..=at(13, minute: 45) by 15 {
-      expect not plan.book(7, [Span { from, to: from + 75 }])
+      expect not plan.book(washing, [Span { from, to: from + 75 }])
     }
   } else {
-    expect plan.book(7, spans)
+    expect plan.book(washing, spans)
   }
 }

@@ -1,9 +1,7 @@
 // Whole days with odd chores and odd events, watched from outside as the family would see them.
-import time
 import ./chore { Chore, Kind }
 import ./day { Morning, Report }
-import ./example
-import ./fixtures
+import ./fixtures { at, example_id, guide_of, lodge_at, plan_of, unlinked }
 import ./system
 import ./units { Span, bedtime, dawn, dusk }
 
@@ -58,7 +56,7 @@ fn apply(edit lodge: Lodge, event: Event) {
 }
 
 fn expect_sound_prompts(lodge: Lodge) {
-  today = guide.of(lodge) else panic("the day has begun")
+  today = guide_of(lodge)
   guests = today.day.guests()
   for booking in prompts.to_switch_off(today.plan) {
     running = today.line(booking.job.id).entry.today.running else panic("it's on")
@@ -77,15 +75,12 @@ fn expect_sound_prompts(lodge: Lodge) {
     }
   }
 
-  if not to_start.is_empty() {
-    after = obeyed.advice() else panic("the day has begun")
-    expect prompts.to_switch_off(after.plan).is_empty()
-  }
+  if not to_start.is_empty() { expect prompts.to_switch_off(plan_of(obeyed)).is_empty() }
 }
 
 fn expect_sound_day(chores: [Chore], morning: Morning, events: [Event], from: Int = dawn) {
-  var lodge = Lodge(example.solar, chores)
-  lodge.begin_day(time.Date { year: 2027, month: 1, day: 8 }, from, morning, is_practice: true)
+  (sky, battery, guests) = (morning.sky, morning.battery, morning.guests)
+  var lodge = lodge_at(from, sky, battery, guests: guests, chores: chores, is_practice: true)
   for event in events {
     apply(edit lodge, event)
     expect_sound_prompts(lodge)
@@ -130,9 +125,8 @@ test "and when chores follow another" (
 }
 
 test "playing doesn't cut a cycle short when its second one is to be done by hand" {
-  var lodge = Lodge(example.solar, [fixtures.unlinked[1]])
-  morning = Morning { sky: :clear, battery: 50, guests: 6 }
-  lodge.begin_day(time.Date { year: 2027, month: 1, day: 8 }, 9 * 60, morning, is_practice: true)
+  purifier = unlinked[example_id("UV purifier")]
+  var lodge = lodge_at(at(9), :clear, 50, chores: [purifier], is_practice: true)
   expect lodge.switch_on(0)
   for news in [Report.sky(:storm), :battery(25), :guests(8)] { lodge.report(news) }
   expect guide.of(lodge)?.by_hand().size == 1

@@ -2,10 +2,8 @@
 import random
 import ./booking { Job }
 import ./chore { Chore, Kind }
-import ./example
-import ./fixtures { at, hours, oven }
+import ./fixtures { advise_on, at, example_outlook, hours, oven }
 import ./forecast { Outlook }
-import ./planner
 import ./sun { Sky }
 import ./units { dusk }
 
@@ -13,10 +11,7 @@ import ./units { dusk }
 data Lodging { outlook: Outlook, fixed: List<Chore>, long: Chore }
 
 fn any_lodging(edit rng: random.Rng) -> Lodging {
-  (system, sky) = (example.solar, Sky.all[rng.below(3)])
-  sunlight = List.filled_by(dusk, minute => sun.watts(system, sky, minute))
-  charge = system.charge_at(50 + rng.below(51))
-  outlook = Outlook { system, guests: rng.below(30), now: at(8), charge, sun: sunlight }
+  outlook = example_outlook(Sky.all[rng.below(3)], 50 + rng.below(51), rng.below(30), at(8))
 
   var fixed = List<Chore>()
   for hour in [9 + rng.below(3), 12 + rng.below(2)] {
@@ -75,9 +70,8 @@ test "a long chore is split only to save the lamps, and then leaves nearly all t
   (long, index) = (lodging.long, lodging.fixed.size - 1)
   var chores = copy lodging.fixed
   chores.insert(index, long)
-  jobs =
-    List.filled_by(chores.size, id => Job { id, chore: chores[id], minutes: chores[id].minutes })
-  plan = planner.advise(lodging.outlook, jobs).plan
+  jobs = chores.map(chore => Job { id: 0, chore, minutes: chore.minutes })
+  plan = advise_on(lodging.outlook, jobs).plan
   (pieces, reserve) = (plan.bookings[index].spans.size, lodging.outlook.reserve())
   expect plan.bookings.all(booking => not booking.is_short()) and pieces <= 3
   if in_one >= reserve { expect pieces == 1 and plan.night().charge >= reserve }
