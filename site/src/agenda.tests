@@ -1,16 +1,11 @@
-import json
-import test_tabs { css, wait }
-import ./browsing {
-  check, choose, listed, open_at_dawn, open_in, prompts, rows, start_clear_day, start_day, tonight,
-}
-import ./rules/example
-import ./rules/fixtures { dryer, oven }
-import ./rules/lodge { Lodge }
+import test_tabs { css }
+import ./browsing { check, choose, listed, prompts, return_at, rows, start_at, stay_until, tonight }
+import ./rules/fixtures { at, dryer, oven, unlinked }
 
 with test_tabs
 
 test "what comes next is in order of time" {
-  tab = start_clear_day()
+  tab = start_at(at(6))
   next = listed(tab, "Next")
   expect next.size == 9 * 3
   expect next[..3] == ["7:00", "Freezer", "In 1 h, for 2 h 30 min"]
@@ -26,7 +21,7 @@ test "what comes next is in order of time" {
 }
 
 test "on a poor day, the extras wait until the water has been fetched by hand" {
-  tab = start_day("Rain or snow", 30)
+  tab = start_at(at(6), sky: "Rain or snow", battery: 30)
   expect listed(tab, "By hand today")[..2] == [
     "Carry water from the spring.",
     "In place of Spring pump. The battery is being saved for tonight.",
@@ -42,7 +37,7 @@ test "on a poor day, the extras wait until the water has been fetched by hand" {
 }
 
 test "an extra that's done by hand waits for the pump too, and a part says what's missing" {
-  tab = start_day("Overcast", 45)
+  tab = start_at(at(6), sky: "Overcast", battery: 45)
   expect tab.is_disabled("Shower heater was done by hand")
   expect tab.is_visible("Wait until the drinking water is ready.")
   expect listed(tab, "Has to wait")[..5] == [
@@ -54,11 +49,9 @@ test "an extra that's done by hand waits for the pump too, and a part says what'
   ]
 }
 
-// It's 17:00 in Singapore, when the shower heater's hours end.
+// The shower heater's hours end at 17:00.
 test "an extra whose hours are over says so, though there's still water to fetch" {
-  tab = open_in("Asia/Singapore")
-  check(tab, "Rain or snow", 30, 6)
-  tab.click("Start the day")
+  tab = start_at(at(17), sky: "Rain or snow", battery: 30)
   expect rows(tab)[5..7] == ["After the water", "By hand"]
   expect listed(tab, "By hand today")
     .has("In place of Shower heater. There isn’t enough time left for it.")
@@ -66,7 +59,7 @@ test "an extra whose hours are over says so, though there's still water to fetch
 }
 
 test "a chore can be skipped and brought back, but drinking water can't" {
-  tab = start_clear_day()
+  tab = start_at(at(6))
   tab.click("More for Flour mill")
   expect tab.is_visible("Skip today")
   tab.click("Skip today")
@@ -78,17 +71,17 @@ test "a chore can be skipped and brought back, but drinking water can't" {
 }
 
 test "a chore that finishes early isn't prompted again" {
-  tab = start_clear_day(is_unlinked: true)
-  wait(75m + 5s)
+  tab = start_at(at(6), chores: unlinked)
+  stay_until(at(7, minute: 15))
   tab.click("Switch on UV purifier")
-  wait(10m)
+  stay_until(at(7, minute: 25))
   choose(tab, "UV purifier", "It finished early, and is off")
   expect rows(tab)[1] == "Done" and not prompts(tab).has("Switch on: UV purifier")
 }
 
 test "guests who come during a cycle still get theirs if it finishes early" {
-  tab = start_clear_day(is_unlinked: true)
-  wait(75m + 5s)
+  tab = start_at(at(6), chores: unlinked)
+  stay_until(at(7, minute: 15))
   tab.click("Switch on UV purifier")
   for _ in 0..2 { tab.click("One guest more") }
   choose(tab, "UV purifier", "It finished early, and is off")
@@ -97,7 +90,7 @@ test "guests who come during a cycle still get theirs if it finishes early" {
 }
 
 test "a chore can be brought forward, but an extra can't go ahead of the water" {
-  tab = start_clear_day()
+  tab = start_at(at(6))
   choose(tab, "Washing machine", "Do it now instead")
   expect prompts(tab)
     == ["Switch on: Washing machine", "450 W until 7:15. Once started, it must run to the end."]
@@ -109,8 +102,8 @@ test "a chore can be brought forward, but an extra can't go ahead of the water" 
 }
 
 test "a second cycle that gets no power is said to be by hand while the first still runs" {
-  var tab = start_clear_day(is_unlinked: true)
-  wait(75m + 5s)
+  var tab = start_at(at(6), chores: unlinked)
+  stay_until(at(7, minute: 15))
   tab.click("Switch on UV purifier")
   check(tab, "Rain or snow", 25, 6)
   tab.click("Dismiss the revision")
@@ -124,20 +117,14 @@ test "a second cycle that gets no power is said to be by hand while the first st
   ]
   expect tab.is_disabled("UV purifier was done by hand")
 
-  tab.close()
-  wait(1h)
-  tab = open_at_dawn()
+  return_at(edit tab, at(8, minute: 15))
   expect prompts(tab)[0] == "Switch off: UV purifier" and rows(tab)[1] == "By hand"
   tab.click("Clear")
   expect rows(tab)[1] == "8:15–8:50"
 }
 
-// It's 8:00 in Cape Verde.
 test "a need that would leave the lamps short in one piece is shown in two" {
-  tab = open_in("Atlantic/Cape_Verde")
-  tab.store(:unsent, "lodge", json.encode(Lodge(example.solar, [oven, dryer])))
-  check(tab, "Cloudy later", 80, 6)
-  tab.click("Start the day")
+  tab = start_at(at(8), sky: "Cloudy later", battery: 80, chores: [oven, dryer])
   expect tonight(tab)[..2]
     == ["Tonight’s lamps are covered", "6 h of light, with 1,239 Wh to spare."]
   expect rows(tab) == ["12:00–13:00", "8:00–12:00, 13:00–14:00"]

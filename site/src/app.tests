@@ -1,5 +1,6 @@
-import test_tabs { TabStorageArea, css, wait }
-import ./browsing { check, open_at_dawn, open_in, rows, start_at_seven, tonight }
+import test_tabs { TabStorageArea, css }
+import ./browsing { check, next_day, open_at, return_at, rows, start_at, tonight }
+import ./rules/fixtures { at }
 
 with test_tabs
 
@@ -7,7 +8,7 @@ with test_tabs
 // From 1,080 Wh that leaves 1,111 Wh, which is 151 Wh for 90 W of lamps after the floor and
 // standby.
 test "a stormy morning warns that the lamps will run short" {
-  tab = open_at_dawn()
+  tab = open_at(at(6))
   check(tab, "Rain or snow", 30, 6)
   expect tonight(tab) == [
     "Tonight’s lamps will run short",
@@ -18,7 +19,7 @@ test "a stormy morning warns that the lamps will run short" {
 }
 
 test "the reserve grows with the guests, who can't be fewer than none" {
-  tab = open_at_dawn()
+  tab = open_at(at(6))
   check(tab, "Clear", 90, 0)
   expect tab.is_disabled("One guest fewer") and tonight(tab)[3] == "37%"
   for _ in 0..12 { tab.click("One guest more") }
@@ -27,23 +28,20 @@ test "the reserve grows with the guests, who can't be fewer than none" {
 }
 
 test "a day ends by itself at midnight, and what it left undone is remembered" {
-  tab = open_in("Asia/Singapore")
-  tab.click("Start the day")
+  var tab = start_at(at(17))
   tab.click("Switch on Freezer")
   expect rows(tab)[7] == "Put off"
-  tab.close()
-  wait(13h)
 
-  morning = open_in("Asia/Singapore")
-  morning.click("Freezer is off")
-  morning.click("Start the day")
-  expect morning.texts(css(".draw")) == ["20 of 1,000 W"]
-  morning.click("Chores")
-  expect morning.texts(css(".chore:has(.warning) b")) == ["Washing machine", "Flour mill"]
+  return_at(edit tab, next_day + at(6))
+  tab.click("Freezer is off")
+  tab.click("Start the day")
+  expect tab.texts(css(".draw")) == ["20 of 1,000 W"]
+  tab.click("Chores")
+  expect tab.texts(css(".chore:has(.warning) b")) == ["Washing machine", "Flour mill"]
 }
 
 test "the morning's check survives a look at another screen" {
-  tab = open_at_dawn()
+  tab = open_at(at(6))
   check(tab, "Overcast", 70, 3)
   tab.click("Power")
   expect tab.is_visible("The night’s reserve, for 3 guests")
@@ -54,7 +52,7 @@ test "the morning's check survives a look at another screen" {
 
 test "saved data that's damaged is reported" {
   area = each(TabStorageArea.unsent, TabStorageArea.local)
-  tab = if area == :unsent { start_at_seven() } else { open_at_dawn() }
+  tab = if area == :unsent { start_at(at(7)) } else { open_at(at(6)) }
   notice = "What was saved here couldn’t be read, so check the lodge under Chores and Power."
   expect not tab.is_visible(notice)
   tab.store(area, "lodge", `{"system":`)
@@ -66,12 +64,12 @@ test "saved data that's damaged is reported" {
 
 // slow/killed_browser.py tries that with a real one.
 test "all that's saved is in the area that outlasts a killed browser" {
-  tab = start_at_seven()
+  tab = start_at(at(7))
   expect tab.stored_keys(:unsent) == ["lodge"] and tab.stored_keys(:local).is_empty()
 }
 
 test "a tap that can't be saved is reported, and still counts while the page is open" {
-  tab = start_at_seven()
+  tab = start_at(at(7))
   tab.set_storage_full(true)
   for chore in ["Freezer", "Radio and torches"] { tab.click("Switch on {chore}") }
   expect tab.is_visible("Your changes couldn't be saved on this device.")
@@ -79,7 +77,7 @@ test "a tap that can't be saved is reported, and still counts while the page is 
 }
 
 test "every screen fits a small phone" {
-  tab = open_at_dawn()
+  tab = open_at(at(6))
   tab.resize(340, 700)
   for step in [
     "Rain or snow", "Try a practice day", "Clear", "Skip to 7:00", "Power", "Chores", "Add a chore",
@@ -90,7 +88,7 @@ test "every screen fits a small phone" {
 }
 
 test "the longest words that the form takes still fit a small phone" {
-  tab = open_at_dawn()
+  tab = open_at(at(6))
   tab.resize(340, 700)
   tab.click("Chores")
   for index, name in ["Spring pump", "Freezer", "Flour mill"] {
@@ -108,5 +106,5 @@ test "the longest words that the form takes still fit a small phone" {
 
 test "random taps never break the page" {
   set_time_limit(120s)
-  start_at_seven().run_random_steps(150)
+  start_at(at(7)).run_random_steps(150)
 }

@@ -1,5 +1,6 @@
 import test_tabs { BrowserTab, css }
-import ./browsing { choose, open_at_dawn, open_at_seven, prompts, rows, start_at_seven }
+import ./browsing { choose, open_at, open_now, prompts, rows, start_at }
+import ./rules/fixtures { at, unlinked }
 
 with test_tabs
 
@@ -14,7 +15,7 @@ fn fill(tab: BrowserTab, name: Str, watts: Str, minutes: Str) {
 }
 
 test "a chore that's added is saved, and gets its place in the plan" {
-  tab = open_at_dawn()
+  tab = open_at(at(6))
   tab.click("Chores")
   tab.click("Add a chore")
   fill(tab, " Butter churn ", "200", "20")
@@ -34,7 +35,7 @@ test "a chore that's added is saved, and gets its place in the plan" {
 }
 
 test "a chore's hours may end as late as 22:00, though a new one's end at dusk, as the sun's do" {
-  tab = open_at_dawn()
+  tab = open_at(at(6))
   tab.click("Chores")
   tab.click("Add a chore")
   expect [tab.value("From hour"), tab.value("Until hour")] == ["6", "18"]
@@ -50,7 +51,7 @@ test "a chore's hours may end as late as 22:00, though a new one's end at dusk, 
 }
 
 test "a form that's half filled says what's missing, and saves nothing" {
-  tab = open_at_dawn()
+  tab = open_at(at(6))
   tab.click("Chores")
   tab.click("Add a chore")
   for (name, watts, minutes, problem) in [
@@ -73,7 +74,7 @@ test "a form that's half filled says what's missing, and saves nothing" {
 }
 
 test "a chore can be edited, removed and put back" {
-  tab = open_at_dawn()
+  tab = open_at(at(6))
   tab.click("Chores")
   tab.click("Edit Shower heater")
   tab.type("Watts", "700")
@@ -88,7 +89,7 @@ test "a chore can be edited, removed and put back" {
 }
 
 test "shortening a cycle doesn't count it for guests who came after it" {
-  tab = start_at_seven()
+  tab = start_at(at(7))
   for chore in ["Spring pump", "UV purifier"] { choose(tab, chore, "Mark as done") }
   for _ in 0..2 { tab.click("One guest more") }
   tab.click("Chores")
@@ -100,7 +101,7 @@ test "shortening a cycle doesn't count it for guests who came after it" {
 }
 
 test "a chore is dragged into another group" {
-  tab = open_at_dawn()
+  tab = open_at(at(6))
   tab.click("Chores")
   tab.drag(css(".chore b", text: "Freezer"), css(".chore b", text: "UV purifier"))
   expect group(tab, "water").has("Freezer")
@@ -108,10 +109,10 @@ test "a chore is dragged into another group" {
 }
 
 test "a chore that's on can't be changed, even from a form that was already open" {
-  tab = start_at_seven()
+  tab = start_at(at(7))
   tab.click("Chores")
   tab.click("Edit Freezer")
-  open_at_seven().click("Switch on Freezer")
+  open_now().click("Switch on Freezer")
   tab.click("Remove")
   expect tab.is_visible("This chore has been switched on or removed in the meantime.")
   tab.click("Cancel")
@@ -119,7 +120,7 @@ test "a chore that's on can't be changed, even from a form that was already open
 }
 
 test "a lodge with no chores still has a day" {
-  tab = open_at_dawn()
+  tab = open_at(at(6))
   tab.click("Chores")
   for name in tab.texts(css(".chore b")) {
     tab.click("Edit {name}")
@@ -132,8 +133,7 @@ test "a lodge with no chores still has a day" {
 }
 
 test "the chore that's put higher gets the earlier turn" {
-  tab = open_at_dawn()
-  browsing.unlink(tab)
+  tab = open_at(at(6), chores: unlinked)
   tab.click("Chores")
   tab.press_in(css("section.kind-can_wait li:last-child button:not(.ghost)"), "space")
   tab.press("up")

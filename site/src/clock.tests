@@ -1,12 +1,14 @@
-// A device whose clock goes back. It's an hour earlier in UTC than where these days start.
+// A device whose clock goes back.
 import test_tabs { BrowserTab, css, wait }
-import ./browsing { load, open_at_ten, open_in, start_at_ten }
+import ./browsing {
+  load, minute_now, open_at, open_now, return_at, start_at, stay_until, wait_until,
+}
+import ./rules/fixtures { at }
 
 with test_tabs
 
-fn set_clock_back(tab: BrowserTab) -> BrowserTab {
-  tab.close()
-  open_in("UTC")
+fn set_clock_back_an_hour(edit tab: BrowserTab) {
+  return_at(edit tab, minute_now(), hours_fast: -1)
 }
 
 fn time_shown(tab: BrowserTab) -> List<Text> { tab.texts(css(".scene h2")) }
@@ -15,13 +17,13 @@ fn time_shown(tab: BrowserTab) -> List<Text> { tab.texts(css(".scene h2")) }
 fn notices(tab: BrowserTab) -> List<Text> { tab.texts(css(".alert:has(+ .now)")) }
 
 test "the page says that the device's clock is behind, until it reaches the latest tap" {
-  var tab = start_at_ten()
+  var tab = start_at(at(10))
   tab.click("Switch on Spring pump")
-  wait(30m)
+  stay_until(at(10, minute: 30))
   tab.click("Switch on Freezer")
   expect notices(tab).is_empty()
 
-  tab = set_clock_back(tab)
+  set_clock_back_an_hour(edit tab)
   expect time_shown(tab) == ["10:30"] and load(tab) == "510 of 1,000 W"
   expect notices(tab) == [
     "This device’s clock is behind: it says 9:30, but the latest tap was at 10:30. The day waits there until it catches up, so prompts will come late.",
@@ -33,26 +35,26 @@ test "the page says that the device's clock is behind, until it reaches the late
 }
 
 test "an Undo counts as a tap" {
-  var tab = start_at_ten()
+  var tab = start_at(at(10))
   tab.click("Overcast")
-  wait(30m)
+  stay_until(at(10, minute: 30))
   tab.click("Undo")
-  tab = set_clock_back(tab)
+  set_clock_back_an_hour(edit tab)
   expect time_shown(tab) == ["10:30"] and notices(tab).size == 1
 }
 
 test "a practice day may be ahead of the device's clock" {
-  tab = open_in("America/Bogota")
+  tab = open_at(at(4))
   tab.click("Try a practice day")
   expect time_shown(tab) == ["6:00"] and notices(tab).is_empty()
 }
 
 // The first tab looks at its clock at 10:00:58, and the second is tapped three seconds later.
 test "another tab's tap isn't taken for a clock that's behind" {
-  (ten, other) = (Clock.now(), start_at_ten())
-  wait(ten + 53s - Clock.now())
-  tab = open_at_ten()
-  wait(ten + 61s - Clock.now())
+  other = start_at(at(10))
+  wait_until(at(10), second: 53)
+  tab = open_now()
+  wait_until(at(10, minute: 1), second: 1)
   expect time_shown(tab) == ["10:00"]
   other.click("Switch on Freezer")
   expect time_shown(tab) == ["10:01"] and notices(tab).is_empty()

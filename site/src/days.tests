@@ -1,22 +1,17 @@
 // Generated days on the page itself, with its own clock, storage and Undo.
 import random
-import test_tabs { BrowserTab, css, wait }
-import ./browsing { check, choose, open_at_dawn, open_in, prompts, question, rows }
+import test_tabs { BrowserTab, css }
+import ./browsing {
+  check, choose, enter, open_at, prompts, question, return_at, rows, start_at, stay_until,
+}
 import ./rules/chore { Chore }
 import ./rules/diary { Tap }
-import ./rules/family { Family, Step }
+import ./rules/family { Family }
+import ./rules/fixtures { at, unlinked }
 import ./rules/guide
 import ./views/words
 
 with test_tabs
-
-// A test's clock starts at 15:00 there.
-fn open_at_three() -> BrowserTab { open_in("Asia/Dhaka") }
-
-fn enter(tab: BrowserTab, field: Str, number: Int) {
-  tab.type(field, "{number}")
-  tab.press("tab")
-}
 
 fn click_if_offered(tab: BrowserTab, label: Str) -> Bool {
   if not tab.is_visible(label) or tab.is_disabled(label) { return false }
@@ -174,24 +169,19 @@ fn expect_page_to_agree(tab: BrowserTab, family: Family) {
 test "whatever is tapped, edited or undone, the page agrees with the diary by day and night" {
   set_time_limit(240s)
   var rng = random.new(each(0..6))
-  var tab = open_at_three(), family = Family(15 * 60)
-
-  // The page looks at its clock every five seconds.
-  wait(6s)
+  var tab = open_at(at(15)), family = Family(at(15))
+  stay_until(at(15))
   for _ in 0..40 {
     step = family.next_step(edit rng)
     is_offered = match step {
       :tap(tap) => make(tab, family, tap)
       :undo => undo(tab, family, is_off: rng.chance(0.5))
       :wait(minutes) if minutes <= 45 => {
-        wait(1m * minutes)
+        stay_until(family.minutes + minutes)
         true
       }
-      // Closing the page saves drawing every minute, and forgets what could be undone.
       :wait(minutes) => {
-        tab.close()
-        wait(1m * minutes)
-        tab = open_at_three()
+        return_at(edit tab, family.minutes + minutes)
         family.history = []
         true
       }
@@ -203,15 +193,13 @@ test "whatever is tapped, edited or undone, the page agrees with the diary by da
 }
 
 test "undoing what was tapped during a cycle keeps its end, and takes back the second one" {
-  tab = open_at_dawn()
-  browsing.unlink(tab)
-  tab.click("Start the day")
-  wait(75m + 5s)
+  tab = start_at(at(6), chores: unlinked)
+  stay_until(at(7, minute: 15))
   tab.click("Switch on UV purifier")
-  wait(10m)
+  stay_until(at(7, minute: 25))
   tab.click("One guest more")
   choose(tab, "UV purifier", "It finished early, and is off")
-  wait(10m)
+  stay_until(at(7, minute: 35))
   tab.click("Undo")
   expect rows(tab)[1] == "On until 8:15, 8:15–8:50"
   tab.click("Undo")
@@ -220,13 +208,12 @@ test "undoing what was tapped during a cycle keeps its end, and takes back the s
 
 // The freezer takes 120 Wh in the hour after 18:00, and the lamps and standby take 110 Wh.
 test "undoing a switch-off after dusk charges the battery for all the time since" {
-  tab = open_in("Asia/Singapore")
-  tab.click("Start the day")
+  tab = start_at(at(17))
   tab.click("Switch on Freezer")
-  wait(1h + 5s)
+  stay_until(at(18))
   enter(tab, "Battery reading", 50)
   tab.click("Freezer is off")
-  wait(1h)
+  stay_until(at(19))
   expect tab.texts(css(".tonight dd"))[0] == "46% 1,690 Wh"
   tab.click("Undo")
   expect tab.texts(css(".tonight dd"))[0] == "43% 1,570 Wh"

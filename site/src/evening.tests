@@ -1,32 +1,22 @@
 import random
 import test_tabs { BrowserTab, css, wait }
-import ./browsing { end_hours_by_dusk, load, open_at_night, open_in, prompts, revision, tonight }
+import ./browsing {
+  enter, load, next_day, open_at, points, prompts, return_at, revision, start_at, stay_until,
+  tonight,
+}
+import ./rules/chore { Chore }
+import ./rules/example
+import ./rules/fixtures { at }
+import ./rules/units { Span, dusk }
 import ./views/words
 
 with test_tabs
 
-fn open_at_five() -> BrowserTab { open_in("Asia/Singapore") }
-
-// The example lodge has a clear sky, 45% and 6 guests. Here its evening is for the lamps alone, and
-// late.tests has the chores after dusk.
-fn start_at_five() -> BrowserTab {
-  tab = open_at_five()
-  end_hours_by_dusk(tab)
-  tab.click("Start the day")
-  return tab
-}
-
-// Closing the page meanwhile saves drawing every minute.
-fn come_back(tab: BrowserTab, after: Duration) -> BrowserTab {
-  tab.close()
-  wait(after)
-  open_at_five()
-}
-
-fn enter(tab: BrowserTab, field: Str, number: Int) {
-  tab.type(field, "{number}")
-  tab.press("tab")
-}
+// With no chore's hours going past dusk, the evening is for the lamps alone.
+const by_dusk: List<Chore> = example.chores.map(chore => Chore {
+  ..chore,
+  window: Span { ..chore.window, to: min(dusk, chore.window.to) },
+})
 
 fn read_meter(tab: BrowserTab, percent: Int) { enter(tab, "Battery reading", percent) }
 
@@ -40,11 +30,11 @@ fn set_lamp_hours(tab: BrowserTab, hours: Int) {
 fn evening(tab: BrowserTab) -> List<Text> { tab.texts(css(".scene h2, .tonight :is(h2, p, dd)")) }
 
 test "a freezer that's left on after dusk runs the lamps short" {
-  var tab = start_at_five()
+  var tab = start_at(at(17), chores: by_dusk)
   tab.click("Switch on Freezer")
-  tab = come_back(tab, 1h)
+  return_at(edit tab, at(18))
   read_meter(tab, 45)
-  tab = come_back(tab, 2h)
+  return_at(edit tab, at(20))
   expect evening(tab) == [
     "20:00",
     "Tonight’s lamps will run short",
@@ -56,21 +46,23 @@ test "a freezer that's left on after dusk runs the lamps short" {
 }
 
 test "the meter counts the lamps while they burn, for the guests who are there" {
-  var tab = start_at_five()
+  var tab = start_at(at(17), chores: by_dusk)
   tab.click("Switch on Freezer")
   set_lamp_hours(tab, 3)
-  tab = come_back(tab, 59m)
+  return_at(edit tab, at(17, minute: 59))
   expect load(tab) == "140 of 1,000 W"
-  tab = come_back(tab, 1m)
+  return_at(edit tab, at(18))
   expect load(tab) == "230 of 1,000 W"
   enter(tab, "Guests", 10)
-  tab = come_back(tab, 179m)
+  return_at(edit tab, at(20, minute: 59))
   expect load(tab) == "250 of 1,000 W"
-  expect load(come_back(tab, 1m)) == "140 of 1,000 W"
+  return_at(edit tab, at(21))
+  expect load(tab) == "140 of 1,000 W"
 }
 
 test "a late reading has to cover only the rest of the night" {
-  tab = come_back(start_at_five(), 5h)
+  var tab = start_at(at(17), chores: by_dusk)
+  return_at(edit tab, at(22))
   read_meter(tab, 36)
   expect evening(tab) == [
     "22:00",
@@ -82,7 +74,8 @@ test "a late reading has to cover only the rest of the night" {
 }
 
 test "a low reading says how much of the remaining light there will be" {
-  tab = come_back(start_at_five(), 5h)
+  var tab = start_at(at(17), chores: by_dusk)
+  return_at(edit tab, at(22))
   read_meter(tab, 27)
   expect evening(tab)[1..3] == [
     "Tonight’s lamps will run short",
@@ -98,20 +91,21 @@ fn is_verdict_above_now(tab: BrowserTab) -> Bool {
 
 test "on a phone, a warning about the lamps is above Now from dusk" {
   set_time_limit(120s)
-  tab = start_at_five()
+  tab = start_at(at(17), chores: by_dusk)
   tab.resize(390, 800)
   read_meter(tab, 30)
-  wait(59m + 5s)
+  stay_until(at(17, minute: 59))
   expect evening(tab)[..2] == ["17:59", "Tonight’s lamps will run short"]
   expect not is_verdict_above_now(tab)
-  wait(1m)
+  stay_until(at(18))
   expect is_verdict_above_now(tab)
   read_meter(tab, 50)
   expect evening(tab)[1] == "Tonight’s lamps are covered" and not is_verdict_above_now(tab)
 }
 
 test "a report that changes whether the lamps are covered says so, even if it changes it back" {
-  tab = come_back(start_at_five(), 5h)
+  var tab = start_at(at(17), chores: by_dusk)
+  return_at(edit tab, at(22))
   read_meter(tab, 36)
   tab.click("Dismiss the revision")
   for (percent, news) in [
@@ -131,13 +125,14 @@ test "a report that changes whether the lamps are covered says so, even if it ch
 
 test "a quiet evening keeps its energy to spare, and late guests count from when they come" {
   set_time_limit(120s)
-  var tab = come_back(start_at_five(), 1h)
+  var tab = start_at(at(17), chores: by_dusk)
+  return_at(edit tab, at(18))
   read_meter(tab, 50)
   expect evening(tab)[2] == "6 h of light to come, with 300 Wh to spare."
 
   // The page is closed for most of the time, and open for the last of it.
-  tab = come_back(tab, 170m)
-  wait(10m + 5s)
+  return_at(edit tab, at(20, minute: 50))
+  stay_until(at(21))
   at_nine: List<Text> = [
     "21:00",
     "Tonight’s lamps are covered",
@@ -159,11 +154,11 @@ test "a quiet evening keeps its energy to spare, and late guests count from when
 }
 
 test "once the lamps' hours are up, a low battery is a warning about its floor" {
-  var tab = start_at_five()
+  var tab = start_at(at(17), chores: by_dusk)
   set_lamp_hours(tab, 3)
-  tab = come_back(tab, 1h)
+  return_at(edit tab, at(18))
   read_meter(tab, 50)
-  tab = come_back(tab, 5h)
+  return_at(edit tab, at(23))
   expect evening(tab) == [
     "23:00",
     "Tonight’s lamps are covered",
@@ -179,42 +174,40 @@ test "once the lamps' hours are up, a low battery is a warning about its floor" 
 
 // It had run for its 150 minutes by 19:30, so 60 Wh are given back.
 test "a freezer that went off by itself after dusk is charged only until then" {
-  var tab = start_at_five()
+  var tab = start_at(at(17), chores: by_dusk)
   tab.click("Switch on Freezer")
-  tab = come_back(tab, 1h)
+  return_at(edit tab, at(18))
   read_meter(tab, 45)
-  tab = come_back(tab, 2h)
+  return_at(edit tab, at(20))
   tab.click("Freezer went off at 19:30")
   expect evening(tab)[3] == "33% 1,220 Wh"
   expect prompts(tab) == ["The sun has gone, so the battery is for the lamps now."]
 }
 
 fn chart(tab: BrowserTab) -> List<Text> {
-  shapes = [".sun-edge", ".load.kind-need", ".charge-edge"].map(
-    shape => tab.attribute(css(shape), "points") else panic("no {shape}")
-  )
+  shapes =
+    [".sun-edge", ".load.kind-need", ".charge-edge"].map(shape => points(tab, shape).join(" "))
   shapes + tab.texts(css("div.lane small, .mark"))
 }
 
 test "the chart ends with the chores' hours, and a later reading doesn't redraw it" {
-  var tab = start_at_five()
+  var tab = start_at(at(17), chores: by_dusk)
   tab.click("Switch on Freezer")
-  tab = come_back(tab, 1h)
+  return_at(edit tab, at(18))
   read_meter(tab, 50)
   at_dusk = chart(tab)
   expect at_dusk[2].ends_with(" 1080,-500") and at_dusk.has("45% → 50%")
-  tab = come_back(tab, 1m)
+  return_at(edit tab, at(18, minute: 1))
   read_meter(tab, 20)
   expect chart(tab) == at_dusk
-  tab = come_back(tab, 358m)
+  return_at(edit tab, at(23, minute: 59))
   expect evening(tab)[0] == "23:59" and chart(tab) == at_dusk
-  wait(1m + 5s)
+  stay_until(next_day)
   expect tab.is_visible("Morning check")
 }
 
 test "a practice day stops at dusk if no chore's hours go past it" {
-  tab = open_at_night()
-  end_hours_by_dusk(tab)
+  tab = open_at(at(22), chores: by_dusk)
   tab.click("Power")
   enter(tab, "Watt limit (W)", 20)
   tab.click("Today")
@@ -240,15 +233,16 @@ const earlier_save = `{"system":{"panel_watts":1000,"sunlit":{"from":420,"to":10
   + `"span":{"from":1020,"to":1080}}]},"next_id":9}`
 
 test "a day that an earlier version saved opens, and goes on from dusk" {
-  tab = open_at_five()
+  var tab = open_at(at(17))
   tab.store(:local, "lodge", earlier_save)
-  expect evening(come_back(tab, 3h))[3..] == ["32% 1,160 Wh", "36% 1,280 Wh"]
+  return_at(edit tab, at(20))
+  expect evening(tab)[3..] == ["32% 1,160 Wh", "36% 1,280 Wh"]
 }
 
 test "a change to an earlier version's lodge is kept, along with the rest of that lodge" {
-  var tab = open_at_five()
+  var tab = open_at(at(17))
   tab.store(:local, "lodge", earlier_save)
-  tab = come_back(tab, 3h)
+  return_at(edit tab, at(20))
   tab.click("Freezer went off at 19:30")
   tab.reload()
   expect evening(tab)[3] == "33% 1,220 Wh" and tab.texts(css(".timeline li b")) == ["Freezer"]
@@ -324,15 +318,15 @@ test "whatever happens in an evening, the page agrees with a minute-by-minute mo
   set_time_limit(120s)
   var rng = random.new(each(0..12))
   (lamp_hours, is_freezer_on) = (rng.below(13), rng.chance(0.5))
-  var tab = start_at_five()
+  var tab = start_at(at(17), chores: by_dusk)
   if is_freezer_on { tab.click("Switch on Freezer") }
   set_lamp_hours(tab, lamp_hours)
-  tab = come_back(tab, 1h)
+  return_at(edit tab, at(18))
   var model = Model { minute: 18 * 60, charge: 0, guests: 6, lamp_hours, is_freezer_on }
   give_reading(tab, edit model, rng.below(101))
   for _ in 0..4 {
     minutes = rng.below(90)
-    tab = come_back(tab, 1m * minutes)
+    return_at(edit tab, model.minute + minutes)
     for _ in 0..minutes { model.pass_minute() }
     expect evening(tab) == model.shown()
     match rng.below(3) {

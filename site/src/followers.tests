@@ -1,10 +1,11 @@
 // Real days on which one chore follows another. Each has a clear sky and 6 guests.
-import test_tabs { BrowserTab, css, wait }
-import ./browsing { check, choose, listed, prompts, rows, tonight }
+import test_tabs { BrowserTab, css }
+import ./browsing {
+  check, choose, enter, listed, obey, prompts, return_at, rows, start_at, stay_until, tonight,
+}
 import ./rules/chore { Chore }
 import ./rules/example
 import ./rules/fixtures { at, until_ten }
-import ./visits { obey, start_at }
 
 with test_tabs
 
@@ -14,7 +15,7 @@ const purifier_until_eight: List<Text> = [
 ]
 
 test "the purifier comes after the pump, and can be marked as done but not brought forward" {
-  tab = start_at(at(6), example.chores, 45).tab
+  tab = start_at(at(6), battery: 45)
   expect rows(tab)[..2] == ["8:45–9:45", "9:45–10:45"]
   choose(tab, "UV purifier", "Do it now instead")
   expect tab.has_text(css(".toast"), "UV purifier can’t start yet")
@@ -24,22 +25,22 @@ test "the purifier comes after the pump, and can be marked as done but not broug
 }
 
 test "in the evening the purifier is prompted once the pump is tapped off" {
-  var visit = start_at(at(19), example.chores, 70)
-  expect prompts(visit.tab) == ["Switch on: Spring pump", "370 W until 20:00."]
-  expect rows(visit.tab)[1] == "20:00–21:00" and rows(visit.tab)[5] == "21:00–22:00, in part"
-  expect tonight(visit.tab)[1] == "5 h of light to come, with 620 Wh to spare."
-  expect tonight(visit.tab)[4] == "510 Wh"
-  visit.tab.click("Switch on Spring pump")
+  var tab = start_at(at(19), battery: 70)
+  expect prompts(tab) == ["Switch on: Spring pump", "370 W until 20:00."]
+  expect rows(tab)[1] == "20:00–21:00" and rows(tab)[5] == "21:00–22:00, in part"
+  expect tonight(tab)[1] == "5 h of light to come, with 620 Wh to spare."
+  expect tonight(tab)[4] == "510 Wh"
+  tab.click("Switch on Spring pump")
 
-  visit.return_at(at(20))
-  expect prompts(visit.tab) == ["Switch off: Spring pump", "It has run for long enough."]
-  visit.tab.click("Spring pump is off")
-  expect prompts(visit.tab)
+  return_at(edit tab, at(20))
+  expect prompts(tab) == ["Switch off: Spring pump", "It has run for long enough."]
+  tab.click("Spring pump is off")
+  expect prompts(tab)
     == ["Switch on: UV purifier", "60 W until 21:00. Once started, it must run to the end."]
 }
 
 test "the purifier has to wait until the water has been carried" {
-  tab = start_at(at(19), example.chores, 45).tab
+  tab = start_at(at(19), battery: 45)
   expect listed(tab, "By hand today")[0] == "Carry water from the spring."
   expect listed(tab, "Has to wait")[..2]
     == ["UV purifier", "After Spring pump. The chore that it follows comes first."]
@@ -59,22 +60,21 @@ const filter = Chore {
 }
 
 test "a filter goes off when more guests give the pump more to do" {
-  var visit = start_at(at(19), [example.chores[0], filter], 90)
-  expect rows(visit.tab) == ["19:00–20:00", "20:00–21:00"]
+  var tab = start_at(at(19), battery: 90, chores: [example.chores[0], filter])
+  expect rows(tab) == ["19:00–20:00", "20:00–21:00"]
   for minute in [at(20), at(20, minute: 30)] {
-    obey(visit.tab)
-    visit.return_at(minute)
+    obey(tab)
+    return_at(edit tab, minute)
   }
 
-  visit.tab.type("Guests", "10")
-  visit.tab.press("tab")
-  expect prompts(visit.tab) == ["Switch off: Filter", "It goes on again at 20:50."]
-  expect rows(visit.tab) == ["20:30–20:50", "20:50–21:20"]
-  expect tonight(visit.tab)[1] == "3 h 30 min of light to come, with 1,186 Wh to spare."
+  enter(tab, "Guests", 10)
+  expect prompts(tab) == ["Switch off: Filter", "It goes on again at 20:50."]
+  expect rows(tab) == ["20:30–20:50", "20:50–21:20"]
+  expect tonight(tab)[1] == "3 h 30 min of light to come, with 1,186 Wh to spare."
 }
 
 test "the water is boiled if the pump leaves too little time for the purifier" {
-  tab = start_at(at(20, minute: 30), example.chores, 90).tab
+  tab = start_at(at(20, minute: 30), battery: 90)
   expect prompts(tab) == ["Switch on: Spring pump", "370 W until 21:30."]
   expect listed(tab, "By hand today")[..2] == [
     "Boil the drinking water on the stove.",
@@ -88,7 +88,7 @@ fn edit_chore(tab: BrowserTab, name: Str) {
 }
 
 test "renaming the pump keeps its follower, removing it frees that, and Undo ties it again" {
-  tab = start_at(at(19), example.chores, 70).tab
+  tab = start_at(at(19), battery: 70)
   edit_chore(tab, "Spring pump")
   tab.type("Name", "Tank pump")
   tab.click("Save")
@@ -109,7 +109,7 @@ test "renaming the pump keeps its follower, removing it frees that, and Undo tie
 const sauna = Chore { name: "Sauna", kind: :extra, watts: 2000, minutes: 60, window: until_ten }
 
 test "a first that's skipped, marked as done or not needed counts as finished" {
-  tab = start_at(at(19), [sauna, filter], 90).tab
+  tab = start_at(at(19), battery: 90, chores: [sauna, filter])
   expect rows(tab) == ["After Sauna", "Not today"]
   match each("Skip today", "Mark as done", "No guests") {
     "No guests" => check(tab, "Clear", 90, 0)
@@ -120,10 +120,10 @@ test "a first that's skipped, marked as done or not needed counts as finished" {
 }
 
 test "a purifier that has started runs on when guests come, and its second cycle waits" {
-  tab = start_at(at(19), example.chores[..2], 90).tab
+  tab = start_at(at(19), battery: 90, chores: example.chores[..2])
   choose(tab, "Spring pump", "Mark as done")
   tab.click("Switch on UV purifier")
-  wait(50m + 5s)
+  stay_until(at(19, minute: 50))
   for _ in 0..4 { tab.click("One guest more") }
   expect rows(tab) == ["19:50–20:10", "On until 20:00, 20:10–21:00"]
   check(tab, "Clear", 38, 10)

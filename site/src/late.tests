@@ -1,10 +1,12 @@
 // Chores after dusk. Each day has the example's system, whose lamps take 90 W for 6 guests.
-import test_tabs { BrowserTab, css, wait }
-import ./browsing { listed, load, prompts, revision, rows, tonight }
+import test_tabs { BrowserTab, css }
+import ./browsing {
+  enter, listed, load, obey, open_at, points, prompts, return_at, revision, rows, start_at,
+  stay_until, tonight,
+}
 import ./rules/chore { Chore }
 import ./rules/example
 import ./rules/fixtures { at, hours, unlinked }
-import ./visits { Visit, obey, open_at, start_at }
 
 with test_tabs
 
@@ -21,50 +23,45 @@ const rice = Chore {
 const washing = example.chores[7]
 
 test "supper's rice is set aside from the morning on, and the energy to spare stays the same" {
-  var visit = start_at(at(10), [washing, rice], 35, sky: "Overcast")
-  expect rows(visit.tab) == ["19:00–19:45", "Put off"]
-  expect tonight(visit.tab)[1..] == ["6 h of light, with 225 Wh to spare.", "60%", "42%", "450 Wh"]
-  expect visit.tab.is_visible("Set aside for chores")
+  var tab = start_at(at(10), sky: "Overcast", battery: 35, chores: [washing, rice])
+  expect rows(tab) == ["19:00–19:45", "Put off"]
+  expect tonight(tab)[1..] == ["6 h of light, with 225 Wh to spare.", "60%", "42%", "450 Wh"]
+  expect tab.is_visible("Set aside for chores")
 
-  visit.return_at(at(18))
-  expect tonight(visit.tab)[1] == "6 h of light to come, with 225 Wh to spare."
-  expect prompts(visit.tab) == ["No switch to touch until 19:00."]
-  visit.return_at(at(19))
-  visit.tab.click("Switch on Supper’s rice")
-  visit.return_at(at(19, minute: 20))
-  expect tonight(visit.tab)[1] == "4 h 40 min of light to come, with 225 Wh to spare."
-  expect tonight(visit.tab)[4] == "250 Wh" and load(visit.tab) == "710 of 1,000 W"
+  return_at(edit tab, at(18))
+  expect tonight(tab)[1] == "6 h of light to come, with 225 Wh to spare."
+  expect prompts(tab) == ["No switch to touch until 19:00."]
+  return_at(edit tab, at(19))
+  tab.click("Switch on Supper’s rice")
+  return_at(edit tab, at(19, minute: 20))
+  expect tonight(tab)[1] == "4 h 40 min of light to come, with 225 Wh to spare."
+  expect tonight(tab)[4] == "250 Wh" and load(tab) == "710 of 1,000 W"
 
-  visit.return_at(at(19, minute: 45))
-  visit.tab.click("Supper’s rice is off")
-  visit.return_at(at(22))
-  expect tonight(visit.tab)[1] == "2 h of light to come, with 225 Wh to spare."
-  expect not visit.tab.is_visible("Set aside for chores")
+  return_at(edit tab, at(19, minute: 45))
+  tab.click("Supper’s rice is off")
+  return_at(edit tab, at(22))
+  expect tonight(tab)[1] == "2 h of light to come, with 225 Wh to spare."
+  expect not tab.is_visible("Set aside for chores")
 }
 
 test "without the rice, the washing is offered" {
-  tab = start_at(at(10), [washing], 35, sky: "Overcast").tab
+  tab = start_at(at(10), sky: "Overcast", battery: 35, chores: [washing])
   expect tab.count(css(".bar")) == 1 and rows(tab) != ["Put off"]
 }
 
 test "with less in the battery, the rice is done by hand" {
-  tab = start_at(at(10), [washing, rice], 25, sky: "Overcast").tab
+  tab = start_at(at(10), sky: "Overcast", battery: 25, chores: [washing, rice])
   expect rows(tab) == ["By hand", "Put off"]
   expect tonight(tab)[1..] == ["6 h of light, with 315 Wh to spare.", "50%", "42%"]
 }
 
 const kettle = Chore { ..rice, name: "Kettle", watts: 900, minutes: 30, window: hours(17, 22) }
 
-fn enter(tab: BrowserTab, field: Str, number: Int) {
-  tab.type(field, "{number}")
-  tab.press("tab")
-}
-
 // The warnings that are above Now.
 fn warnings(tab: BrowserTab) -> List<Text> { tab.texts(css(".alert:has(~ .now)")) }
 
 test "a kettle that the lamps would take over the limit is done by hand" {
-  tab = start_at(at(17, minute: 45), [kettle], 90).tab
+  tab = start_at(at(17, minute: 45), battery: 90, chores: [kettle])
   expect listed(tab, "By hand today") == [
     "Cook it on the stove.",
     "In place of Kettle. With the lamps on, it would be over the watt limit.",
@@ -73,20 +70,20 @@ test "a kettle that the lamps would take over the limit is done by hand" {
 }
 
 // It's 17:50, and two more guests have just come.
-fn boil_for_late_guests(chore: Chore) -> Visit {
-  var visit = start_at(at(17, minute: 45), [chore], 90, guests: 4)
-  expect prompts(visit.tab)[1].starts_with("900 W until 18:15.")
-  visit.tab.click("Switch on Kettle")
-  expect warnings(visit.tab).is_empty()
-  visit.return_at(at(17, minute: 50))
-  enter(visit.tab, "Guests", 6)
-  visit
+fn boil_for_late_guests(chore: Chore) -> BrowserTab {
+  var tab = start_at(at(17, minute: 45), battery: 90, guests: 4, chores: [chore])
+  expect prompts(tab)[1].starts_with("900 W until 18:15.")
+  tab.click("Switch on Kettle")
+  expect warnings(tab).is_empty()
+  return_at(edit tab, at(17, minute: 50))
+  enter(tab, "Guests", 6)
+  tab
 }
 
 test "a cycle that late guests take over the limit runs on, with a warning" {
-  tab = boil_for_late_guests(kettle).tab
-  wait(5s)
+  tab = boil_for_late_guests(kettle)
   for minute in at(17, minute: 50)..at(18, minute: 15) {
+    stay_until(minute)
     when = if minute < at(18) { "At 18:00 the lamps will make" } else { "The lamps make" }
     expect warnings(tab) == ["{when} 10 W too many for the watt limit, so leave some of them off."]
     expect prompts(tab) == ["No switch to touch until 18:15."]
@@ -95,39 +92,36 @@ test "a cycle that late guests take over the limit runs on, with a warning" {
       tab.reload()
       expect load(tab) == "1,010 of 1,000 W"
     }
-
-    wait(1m)
   }
 
-  wait(5s)
+  stay_until(at(18, minute: 15))
   expect prompts(tab)[0] == "Switch off: Kettle" and warnings(tab).is_empty()
 }
 
 test "a kettle that can pause is prompted off instead" {
-  tab = boil_for_late_guests(Chore { ..kettle, is_cycle: false }).tab
+  tab = boil_for_late_guests(Chore { ..kettle, is_cycle: false })
   expect warnings(tab).is_empty()
   expect prompts(tab)
     == ["Switch off: Kettle", "With the lamps on, it would be over the watt limit."]
 }
 
 test "more lamps aren't refused for taking what's on over the limit" {
-  var visit = boil_for_late_guests(kettle)
-  visit.return_at(at(18, minute: 5))
-  visit.tab.click("Power")
-  enter(visit.tab, "House lamps (W)", 100)
-  visit.tab.click("Today")
-  expect load(visit.tab) == "1,050 of 1,000 W"
-  expect warnings(visit.tab)[0].starts_with("The lamps make 50 W too many")
+  var tab = boil_for_late_guests(kettle)
+  return_at(edit tab, at(18, minute: 5))
+  tab.click("Power")
+  enter(tab, "House lamps (W)", 100)
+  tab.click("Today")
+  expect load(tab) == "1,050 of 1,000 W"
+  expect warnings(tab)[0].starts_with("The lamps make 50 W too many")
 }
-
-fn points(tab: BrowserTab, shape: Str) -> Text { tab.attribute(css(shape), "points") else "" }
 
 // The rice stands on 110 W of lamps and standby. By 20:00 they've all taken 670 Wh from 2,175 Wh.
 test "the chart goes on to the latest hour of any chore, and marks dusk" {
-  tab = start_at(at(10), [washing, rice], 35, sky: "Overcast").tab
+  tab = start_at(at(10), sky: "Overcast", battery: 35, chores: [washing, rice])
   expect tab.texts(css(".hour")).last() == "20:00" and tab.texts(css(".dusk")) == ["Dusk"]
-  expect points(tab, ".load.kind-need") == "1140,0 1140,0 1140,-710 1185,-710 1185,0 1200,0 1200,0"
-  expect points(tab, ".charge-edge").ends_with(" 1200,-418")
+  expect points(tab, ".load.kind-need").join(" ")
+    == "1140,0 1140,0 1140,-710 1185,-710 1185,0 1200,0 1200,0"
+  expect points(tab, ".charge-edge").last() == "1200,-418"
   expect tab.texts(css("div.lane small"))[1] == "35% → 41%"
   for (part, style) in [
     (".dusk", "left: 85.71"), (".bar", "left: 92.85"), (".battery .mark", "right: 14.28"),
@@ -137,7 +131,7 @@ test "the chart goes on to the latest hour of any chore, and marks dusk" {
 }
 
 test "a practice day goes on to the latest hour of any chore, and stops there" {
-  tab = open_at(at(6), [rice]).tab
+  tab = open_at(at(6), chores: [rice])
   for step in ["Try a practice day", "Skip to 19:00", "Switch on Supper’s rice", "Skip to 19:45"] {
     tab.click(step)
   }
@@ -151,37 +145,35 @@ test "a practice day goes on to the latest hour of any chore, and stops there" {
 }
 
 // The example's pump, purifier and phones are started at 19:00, and it's now 20:00.
-fn charge_phones_after_water() -> Visit {
+fn charge_phones_after_water() -> BrowserTab {
   chores = [0, 1, 5].map(index => unlinked[index])
-  var visit = start_at(at(19), chores, 70)
-  expect rows(visit.tab) == ["19:00–20:00", "19:00–20:00", "20:00–22:00"]
-  expect tonight(visit.tab)[1..]
+  var tab = start_at(at(19), battery: 70, chores: chores)
+  expect rows(tab) == ["19:00–20:00", "19:00–20:00", "20:00–22:00"]
+  expect tonight(tab)[1..]
     == ["5 h of light to come, with 540 Wh to spare.", "70% 2,520 Wh", "39% 1,390 Wh", "590 Wh"]
-  for name in ["Spring pump", "UV purifier"] { visit.tab.click("Switch on {name}") }
-  expect load(visit.tab) == "540 of 1,000 W"
+  for name in ["Spring pump", "UV purifier"] { tab.click("Switch on {name}") }
+  expect load(tab) == "540 of 1,000 W"
 
-  visit.return_at(at(20))
+  return_at(edit tab, at(20))
   for step in ["Spring pump is off", "UV purifier is off", "Switch on Guests’ phones"] {
-    visit.tab.click(step)
+    tab.click(step)
   }
 
-  visit
+  tab
 }
 
 test "in a day that starts after dusk, a low reading has the phones give way" {
-  var visit = charge_phones_after_water()
-  visit.return_at(at(20, minute: 30))
-  enter(visit.tab, "Battery reading", 34)
-  expect prompts(visit.tab)
-    == ["Switch off: Guests’ phones", "The battery is being saved for tonight."]
-  expect tonight(visit.tab)[1] == "Only 3 h 29 min of the remaining 3 h 30 min. Have candles ready."
+  var tab = charge_phones_after_water()
+  return_at(edit tab, at(20, minute: 30))
+  enter(tab, "Battery reading", 34)
+  expect prompts(tab) == ["Switch off: Guests’ phones", "The battery is being saved for tonight."]
+  expect tonight(tab)[1] == "Only 3 h 29 min of the remaining 3 h 30 min. Have candles ready."
 }
 
 test "the phones go off at 22:00, and a low reading then brings a warning above Now" {
   set_time_limit(120s)
-  var visit = charge_phones_after_water()
-  visit.return_at(at(22))
-  tab = visit.tab
+  var tab = charge_phones_after_water()
+  return_at(edit tab, at(22))
   tab.resize(390, 800)
   expect prompts(tab) == ["Switch off: Guests’ phones", "It has run for long enough."]
   tab.click("Guests’ phones is off")
@@ -201,27 +193,27 @@ const heater = Chore {
 }
 
 test "a need with no way by hand may use the reserve in the evening" {
-  tab = start_at(at(19), [heater], 45).tab
+  tab = start_at(at(19), battery: 45, chores: [heater])
   expect prompts(tab)[0] == "Switch on: Heater"
   expect tonight(tab)[1] == "Only 4 h 13 min of the remaining 5 h. Have candles ready."
 }
 
 test "one with a way by hand may not" {
-  tab = start_at(at(19), [Chore { ..heater, by_hand: "Light the stove." }], 45).tab
+  tab = start_at(at(19), battery: 45, chores: [Chore { ..heater, by_hand: "Light the stove." }])
   expect rows(tab) == ["By hand"]
   expect tonight(tab)[..2]
     == ["Tonight’s lamps are covered", "5 h of light to come, with 230 Wh to spare."]
 }
 
 test "and neither may take the battery to its floor" {
-  tab = start_at(at(19), [heater], 30).tab
+  tab = start_at(at(19), battery: 30, chores: [heater])
   expect listed(tab, "Has to wait") == ["Heater", "Not today. The battery would run too low."]
 }
 
 test "a day can start after the chart has ended" {
-  tab = start_at(at(19), [washing], 70).tab
+  tab = start_at(at(19), battery: 70, chores: [washing])
   expect tonight(tab)[1] == "5 h of light to come, with 1,130 Wh to spare."
-  expect points(tab, ".charge-edge") == "" and tab.texts(css("div.lane small"))[1] == "70%"
+  expect points(tab, ".charge-edge").is_empty() and tab.texts(css("div.lane small"))[1] == "70%"
 }
 
 fn next_switch(tab: BrowserTab) -> Int? {
@@ -232,31 +224,31 @@ fn next_switch(tab: BrowserTab) -> Int? {
 
 test "trekkers who come at 17:30 get their water, and then their phones" {
   set_time_limit(120s)
-  var visit = start_at(at(6), unlinked, 55, guests: 4)
-  expect not visit.tab.is_visible("Set aside for chores")
-  while next_switch(visit.tab) is some(minute) {
-    visit.return_at(minute)
-    obey(visit.tab)
+  var tab = start_at(at(6), battery: 55, guests: 4, chores: unlinked)
+  expect not tab.is_visible("Set aside for chores")
+  while next_switch(tab) is some(minute) {
+    return_at(edit tab, minute)
+    obey(tab)
   }
 
-  expect rows(visit.tab).all(row => row == "Done")
-  visit.return_at(at(17, minute: 30))
-  enter(visit.tab, "Battery reading", 80)
-  enter(visit.tab, "Guests", 10)
-  expect rows(visit.tab)[..2] == ["17:30–18:00", "17:30–18:30"]
-  expect rows(visit.tab)[5..7] == ["18:30–19:30", "By hand"]
-  expect tonight(visit.tab)[1] == "6 h of light, with 927 Wh to spare."
-  expect listed(visit.tab, "By hand today")
+  expect rows(tab).all(row => row == "Done")
+  return_at(edit tab, at(17, minute: 30))
+  enter(tab, "Battery reading", 80)
+  enter(tab, "Guests", 10)
+  expect rows(tab)[..2] == ["17:30–18:00", "17:30–18:30"]
+  expect rows(tab)[5..7] == ["18:30–19:30", "By hand"]
+  expect tonight(tab)[1] == "6 h of light, with 927 Wh to spare."
+  expect listed(tab, "By hand today")
     .has("In place of Shower heater. There isn’t enough time left for it.")
 
-  obey(visit.tab)
-  visit.return_at(at(18))
-  expect prompts(visit.tab) == ["Switch off: Spring pump", "It has run for long enough."]
-  expect rows(visit.tab)[1] == "On until 18:30"
+  obey(tab)
+  return_at(edit tab, at(18))
+  expect prompts(tab) == ["Switch off: Spring pump", "It has run for long enough."]
+  expect rows(tab)[1] == "On until 18:30"
 }
 
 test "at 21:15 the purifier doesn't fit, so the water is boiled and the phones wait" {
-  tab = start_at(at(21, minute: 15), example.chores, 90).tab
+  tab = start_at(at(21, minute: 15), battery: 90)
   expect listed(tab, "By hand today")[2..4] == [
     "Boil the drinking water on the stove.",
     "In place of UV purifier. There isn’t enough time left for it.",
@@ -266,8 +258,8 @@ test "at 21:15 the purifier doesn't fit, so the water is boiled and the phones w
 }
 
 test "the last minute to start a real day is 21:59" {
-  var visit = open_at(at(21, minute: 59), example.chores)
-  expect visit.tab.is_enabled("Start the day")
-  visit.return_at(at(22))
-  expect not visit.tab.is_visible("Start the day")
+  var tab = open_at(at(21, minute: 59))
+  expect tab.is_enabled("Start the day")
+  return_at(edit tab, at(22))
+  expect not tab.is_visible("Start the day")
 }

@@ -1,6 +1,10 @@
 // What's on is never forgotten, unless the family says that it's off.
-import test_tabs { BrowserTab, css, wait }
-import ./browsing { load, open_at_ten, open_in, prompts, question, rows, start_at_ten }
+import test_tabs { BrowserTab, css }
+import ./browsing {
+  enter, load, next_day, open_at, open_now, prompts, question, return_at, rows, start_at,
+  stay_until,
+}
+import ./rules/fixtures { at, unlinked }
 
 with test_tabs
 
@@ -10,16 +14,10 @@ fn expect_no_day_to_start(tab: BrowserTab) {
   expect tab.is_disabled("Start the day") and tab.is_disabled("Try a practice day")
 }
 
-fn next_morning(tab: BrowserTab) -> BrowserTab {
-  tab.close()
-  wait(24h)
-  open_at_ten()
-}
-
 test "a pump that's left on is named next morning, and no day starts until it's off" {
-  var tab = start_at_ten()
+  var tab = start_at(at(10))
   tab.click("Switch on Spring pump")
-  tab = next_morning(tab)
+  return_at(edit tab, next_day + at(10))
   expect left_on(tab) == ["Spring pump"]
   expect_no_day_to_start(tab)
 
@@ -29,12 +27,12 @@ test "a pump that's left on is named next morning, and no day starts until it's 
   expect load(tab) == "20 of 1,000 W" and rows(tab)[0] == "10:00–11:00"
 }
 
-// It's 22:00 on the day before in Pago Pago.
+// The device says that it's 10:00 on the next day, until its clock is put right.
 test "what's on is remembered if the date goes back, and each is said to be off by itself" {
-  var tab = start_at_ten(is_unlinked: true)
+  var tab = open_at(at(22), chores: unlinked, hours_fast: 12)
+  tab.click("Start the day")
   for chore in ["Spring pump", "UV purifier"] { tab.click("Switch on {chore}") }
-  tab.close()
-  tab = open_in("Pacific/Pago_Pago")
+  return_at(edit tab, at(22))
   expect left_on(tab) == ["Spring pump", "UV purifier"]
 
   tab.click("UV purifier is off")
@@ -43,33 +41,32 @@ test "what's on is remembered if the date goes back, and each is said to be off 
 }
 
 test "what's left on still counts as on under Chores and Power" {
-  var tab = start_at_ten()
+  var tab = start_at(at(10))
   tab.click("Switch on Spring pump")
-  tab = next_morning(tab)
+  return_at(edit tab, next_day + at(10))
   tab.click("Chores")
   expect tab.is_disabled("Edit Spring pump") and tab.is_enabled("Edit Freezer")
 
   tab.click("Power")
-  tab.type("Watt limit (W)", "389")
-  tab.press("tab")
+  enter(tab, "Watt limit (W)", 389)
   expect tab.has_text(css(".toast"), "what’s on now would be over the watt limit")
 }
 
 test "a practice day leaves nothing on" {
-  var tab = open_at_ten()
+  var tab = open_at(at(10))
   for step in ["Try a practice day", "Skip to 7:00", "Switch on Freezer"] { tab.click(step) }
-  tab = next_morning(tab)
+  return_at(edit tab, next_day + at(10))
   expect left_on(tab).is_empty() and tab.is_enabled("Start the day")
 }
 
 test "Undo asks whether a running cooker is off, and forgets it only on a yes" {
-  tab = start_at_ten(is_unlinked: true)
+  tab = start_at(at(10), chores: unlinked)
   for chore in ["Spring pump", "UV purifier"] { tab.click("Switch on {chore}") }
-  wait(1h)
+  stay_until(at(11))
   for chore in ["Spring pump", "UV purifier"] { tab.click("{chore} is off") }
-  wait(1h)
+  stay_until(at(12))
   tab.click("Switch on Rice cooker")
-  wait(30m)
+  stay_until(at(12, minute: 30))
 
   saved = tab.stored(:unsent, "lodge")
   tab.click("Undo")
@@ -85,7 +82,7 @@ test "Undo asks whether a running cooker is off, and forgets it only on a yes" {
 }
 
 test "an Undo that leaves all on asks nothing" {
-  tab = start_at_ten()
+  tab = start_at(at(10))
   tab.click("Switch on Freezer")
   tab.click("Overcast")
   tab.click("Undo")
@@ -94,7 +91,7 @@ test "an Undo that leaves all on asks nothing" {
 }
 
 test "an Undo in practice asks nothing" {
-  tab = open_at_ten()
+  tab = open_at(at(10))
   for step in ["Try a practice day", "Skip to 7:00", "Switch on Freezer", "Undo"] {
     tab.click(step)
   }
@@ -102,12 +99,11 @@ test "an Undo in practice asks nothing" {
   expect question(tab).is_empty() and load(tab) == "20 of 1,000 W"
 }
 
-// It's 17:00 in Singapore.
 test "an Undo after midnight asks about what was left on" {
   set_time_limit(120s)
-  tab = open_in("Asia/Singapore")
-  for step in ["Start the day", "Switch on Freezer"] { tab.click(step) }
-  wait(7h + 6s)
+  tab = start_at(at(17))
+  tab.click("Switch on Freezer")
+  stay_until(next_day)
   for step in ["Freezer is off", "Undo"] { tab.click(step) }
   expect question(tab).is_empty() and left_on(tab) == ["Freezer"]
 
@@ -118,16 +114,16 @@ test "an Undo after midnight asks about what was left on" {
 }
 
 test "a yes undoes nothing if another tab has switched something on meanwhile" {
-  tab = start_at_ten()
+  tab = start_at(at(10))
   for step in ["Switch on Freezer", "Undo"] { tab.click(step) }
   expect question(tab) == ["Is Freezer off?"]
-  open_at_ten().click("Switch on Spring pump")
+  open_now().click("Switch on Spring pump")
   tab.click("Yes, it’s off")
   expect load(tab) == "510 of 1,000 W" and tab.has_text(css(".toast"), "Nothing was undone")
 }
 
 test "the longest name still fits a small phone when it's asked about or left on" {
-  var tab = open_at_ten()
+  var tab = open_at(at(10))
   name = "W".repeat(40)
   for step in ["Chores", "Edit Spring pump"] { tab.click(step) }
   tab.type("Name", name)
@@ -136,7 +132,7 @@ test "the longest name still fits a small phone when it's asked about or left on
   for step in ["Today", "Start the day", "Switch on {name}", "Undo"] { tab.click(step) }
   expect question(tab) == ["Is {name} off?"] and not tab.overflows_horizontally(css("dialog"))
 
-  tab = next_morning(tab)
+  return_at(edit tab, next_day + at(10))
   tab.resize(340, 700)
   expect left_on(tab) == [name] and not tab.overflows_horizontally(css("html"))
 }

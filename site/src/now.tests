@@ -1,12 +1,13 @@
-import test_tabs { css, wait }
-import ./browsing { open_at_seven, prompts, rows, start_at_seven, start_clear_day }
+import test_tabs { css }
+import ./browsing { open_at, open_now, points, prompts, rows, start_at, stay_until }
+import ./rules/fixtures { at, unlinked }
 
 with test_tabs
 
 test "prompts follow the device's clock, and the load follows the switches" {
-  tab = start_clear_day()
+  tab = start_at(at(6))
   expect prompts(tab) == ["No switch to touch until 7:00."]
-  wait(1h + 5s)
+  stay_until(at(7))
   expect prompts(tab) == [
     "Switch on: Freezer",
     "120 W until 9:30.",
@@ -22,32 +23,32 @@ test "prompts follow the device's clock, and the load follows the switches" {
 }
 
 test "a cycle that's started late still gets its whole time, and is switched off first" {
-  tab = start_clear_day(is_unlinked: true)
-  wait(82m + 5s)
+  tab = start_at(at(6), chores: unlinked)
+  stay_until(at(7, minute: 22))
   tab.click("Switch on UV purifier")
   expect tab.texts(css(".running small")) == ["On until 8:22 · don’t interrupt"]
-  wait(59m)
+  stay_until(at(8, minute: 21))
   expect not tab.is_visible("UV purifier is off")
   expect tab.attribute(css("progress"), "max") == "60"
   expect tab.attribute(css("progress"), "value") == "59"
   expect tab.attribute(css("meter"), "value") == "80"
   expect tab.count(css(".bar.past")) == 1
-  wait(1m)
+  stay_until(at(8, minute: 22))
   expect prompts(tab)
     == ["Switch off: UV purifier", "Its time is up. Let it finish first, if it hasn’t yet."]
-  wait(10m)
+  stay_until(at(8, minute: 32))
   tab.click("UV purifier went off at 8:22")
-  expect tab.attribute(css(".load.kind-water"), "points")?.contains("442,-80 502,-80 502,0") == true
+  expect points(tab, ".load.kind-water").join(" ").contains("442,-80 502,-80 502,0")
   expect rows(tab)[1] == "Done" and tab.texts(css(".draw")) == ["20 of 1,000 W"]
 }
 
 test "a mistaken tap can be undone, but not over another tab's work" {
-  tab = start_at_seven()
+  tab = start_at(at(7))
   tab.click("Switch on Freezer")
   for step in ["Undo", "Yes, it’s off"] { tab.click(step) }
   expect tab.is_visible("Undone: switching on Freezer") and tab.is_visible("Switch on Freezer")
 
-  other = open_at_seven()
+  other = open_now()
   other.click("Switch on Freezer")
   tab.click("Switch on Radio and torches")
   expect other.texts(css(".draw")) == ["180 of 1,000 W"] and other.is_disabled("Undo")
@@ -56,18 +57,19 @@ test "a mistaken tap can be undone, but not over another tab's work" {
 }
 
 test "the scene shows the time, the sky and the battery" {
-  tab = start_clear_day()
+  tab = open_at(at(6))
+  tab.click("Start the day")
   expect tab.texts(css(".scene :is(h2, p)")) == ["6:00", "Clear · 6 guests · battery about 45%"]
   expect tab.count(css(".scene.twilight.clear")) == 1
   tab.click("Rain or snow")
-  wait(1h + 5s)
+  stay_until(at(7))
   expect tab.texts(css(".scene :is(h2, p)"))
     == ["7:00", "Rain or snow · 6 guests · battery about 44%"]
   expect tab.count(css(".scene.day.storm")) == 1
 }
 
 test "a double tap answers one prompt, and not the one that takes its place" {
-  tab = start_at_seven()
+  tab = start_at(at(7))
   first = tab.bounding_box("Switch on Freezer")
   tab.double_click("Switch on Freezer")
   expect tab.bounding_box("Switch on Radio and torches").overlaps(first)
@@ -75,7 +77,7 @@ test "a double tap answers one prompt, and not the one that takes its place" {
 }
 
 test "a chore that can pause is switched off when it has had its time" {
-  tab = open_at_seven()
+  tab = open_at(at(7))
   tab.click("Try a practice day")
   tab.click("Skip to 7:00")
   tab.click("Switch on Radio and torches")

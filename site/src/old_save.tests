@@ -1,6 +1,7 @@
 // Days that were saved by earlier versions of the page.
-import test_tabs { css, wait }
-import ./browsing { open_at_ten, open_in, rows, tonight }
+import test_tabs { css }
+import ./browsing { open_at, rows, tonight }
+import ./rules/fixtures { at }
 
 with test_tabs
 
@@ -48,8 +49,7 @@ const saved =
 
 // The plan and the figures are those that the page which saved it showed.
 test "a day that was saved before chores could run after dusk goes on as it was" {
-  tab = open_at_ten()
-  wait(30m)
+  tab = open_at(at(10, minute: 30))
   tab.store(:unsent, "lodge", saved)
   tab.reload()
   expect rows(tab) == [
@@ -111,8 +111,7 @@ const saved_in_the_evening =
     + `"next_id":9}`
 
 test "a day that was saved before a chore could follow another goes on as it was" {
-  tab = open_in("Australia/Brisbane")
-  wait(30m)
+  tab = open_at(at(19, minute: 30))
   tab.store(:unsent, "lodge", saved_in_the_evening)
   tab.reload()
   expect rows(tab)[..2] == ["On until 20:00", "On until 20:00"]

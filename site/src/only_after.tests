@@ -1,11 +1,12 @@
 // Setting one chore to follow another.
 import test_tabs { BrowserTab, css }
-import ./browsing { open_at_dawn, rows }
+import ./browsing { open_at, rows }
+import ./rules/fixtures { at }
 
 with test_tabs
 
 fn open_chores() -> BrowserTab {
-  tab = open_at_dawn()
+  tab = open_at(at(6))
   tab.click("Chores")
   tab
 }

@@ -1,35 +1,31 @@
-import test_tabs { BrowserTab, css }
-import ./browsing { listed, open_at_dawn, rows, start_at_seven, tonight }
+import test_tabs { css }
+import ./browsing { enter, listed, open_at, points, rows, start_at, tonight }
+import ./rules/fixtures { at }
 
 with test_tabs
 
-fn set(tab: BrowserTab, field: Str, text: Str) {
-  tab.type(field, text)
-  tab.press("tab")
-}
-
 test "the reserve is added up from the fields" {
-  tab = open_at_dawn()
+  tab = open_at(at(6))
   tab.click("Power")
   expect tab.texts(css(".reserve dd")) == ["540 Wh", "240 Wh", "720 Wh", "1,500 Wh"]
-  set(tab, "Capacity (Wh)", "5000")
-  set(tab, "Floor (%)", "30")
-  set(tab, "Always on (W)", "10")
-  set(tab, "House lamps (W)", "40")
-  set(tab, "For each guest (W)", "7")
-  set(tab, "Hours a night", "5")
+  enter(tab, "Capacity (Wh)", 5000)
+  enter(tab, "Floor (%)", 30)
+  enter(tab, "Always on (W)", 10)
+  enter(tab, "House lamps (W)", 40)
+  enter(tab, "For each guest (W)", 7)
+  enter(tab, "Hours a night", 5)
   expect tab.texts(css(".reserve dd")) == ["410 Wh", "120 Wh", "1,500 Wh", "2,030 Wh"]
   tab.reload()
   expect tonight(tab)[3] == "41%"
 }
 
 test "the panels and their hours set the sun's curve, and Undo puts the slider back" {
-  tab = open_at_dawn()
+  tab = open_at(at(6))
   tab.click("Power")
-  set(tab, "Panels (W)", "2000")
-  set(tab, "Until hour", "12")
+  enter(tab, "Panels (W)", 2000)
+  enter(tab, "Until hour", 12)
   tab.click("Today")
-  curve = (tab.attribute(css(".sun-edge"), "points") else "").split(' ').list()
+  curve = points(tab, ".sun-edge")
   expect curve[120] == "480,-750" and curve[360] == "720,-150"
   tab.click("Power")
   tab.click("Undo")
@@ -37,13 +33,13 @@ test "the panels and their hours set the sun's curve, and Undo puts the slider b
 }
 
 test "the limit can't go below what's on, and a lower one rules out the heavy chores" {
-  tab = start_at_seven()
+  tab = start_at(at(7))
   tab.click("Switch on Freezer")
   tab.click("Power")
-  set(tab, "Watt limit (W)", "139")
+  enter(tab, "Watt limit (W)", 139)
   expect tab.is_visible("That wasn’t saved, since what’s on now would be over the watt limit.")
   expect tab.value("Watt limit (W)") == "1000"
-  set(tab, "Watt limit (W)", "140")
+  enter(tab, "Watt limit (W)", 140)
   tab.click("Today")
   expect listed(tab, "By hand today")[1]
     == "In place of Spring pump. It draws more than the system can give."

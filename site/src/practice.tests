@@ -1,10 +1,11 @@
 import test_tabs { css, wait }
-import ./browsing { open_at_dawn, open_at_night, prompts, rows, start_at_seven, tonight }
+import ./browsing { open_at, prompts, rows, start_at, tonight }
+import ./rules/fixtures { at }
 
 with test_tabs
 
 test "from 22:00 there's only practice, whose clock moves by hand" {
-  tab = open_at_night()
+  tab = open_at(at(22))
   expect not tab.is_visible("Start the day") and rows(tab)[0] == "8:45–9:45"
   tab.click("Try a practice day")
   wait(5m)
@@ -18,7 +19,7 @@ test "from 22:00 there's only practice, whose clock moves by hand" {
 
 test "a played day does every chore, and can be paused and undone" {
   set_time_limit(120s)
-  tab = open_at_dawn()
+  tab = open_at(at(6))
   tab.click("Try a practice day")
   tab.click("Play")
   wait(1100ms)
@@ -39,7 +40,7 @@ test "a played day does every chore, and can be paused and undone" {
 }
 
 test "a real day ends only when everything is off" {
-  tab = start_at_seven()
+  tab = start_at(at(7))
   tab.click("Switch on Freezer")
   expect tab.is_disabled("Switch everything off to end the day")
   for step in ["Undo", "Yes, it’s off", "End the day"] { tab.click(step) }

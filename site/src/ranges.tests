@@ -1,18 +1,18 @@
 import test_tabs { BrowserTab, css }
-import ./browsing { open_at_dawn, start_clear_day }
+import ./browsing { enter, open_at, start_at }
+import ./rules/fixtures { at }
 
 with test_tabs
 
 fn expect_refusal(tab: BrowserTab, field: Str, typed: Int, range: Str) {
   before = tab.value(field)
-  tab.type(field, "{typed}")
-  tab.press("tab")
+  enter(tab, field, typed)
   expect tab.is_visible("{field}: Enter from {range}.")
   expect tab.value(field) == before
 }
 
 test "too many guests, or too high a watt limit, is answered with the range" {
-  tab = start_clear_day()
+  tab = start_at(at(6))
   expect_refusal(tab, "Guests", 61, "0 to 60 guests")
   tab.click("Power")
   expect_refusal(tab, "Watt limit (W)", 20_001, "0 to 20,000 watts")
@@ -31,7 +31,7 @@ fn number_fields(tab: BrowserTab) -> Int { tab.count(css("input[inputmode=numeri
 
 test "each number that saves itself gives its range when it's just outside it" {
   set_time_limit(120s)
-  tab = open_at_dawn()
+  tab = open_at(at(6))
   guests = Limits { field: "Guests", low: 0, high: 60, unit: " guests" }
   power = [
     watts("Panels (W)"),
@@ -65,7 +65,7 @@ test "each number that saves itself gives its range when it's just outside it" {
 }
 
 test "each number in a chore's form gives its range when it's just outside it" {
-  tab = open_at_dawn()
+  tab = open_at(at(6))
   tab.click("Chores")
   tab.click("Edit Freezer")
   fields = [watts("Watts"), minutes("Minutes a day"), minutes("Minutes more a guest")]

@@ -1,13 +1,10 @@
 // A report changes much of the page, and the controls that gave it have to stay under the finger.
-import json
 import random
 import test_tabs { BoundingBox, BrowserTab, css, wait }
-import ./phone { scroll_to_middle, start_on_phone }
+import ./browsing { open_at, phone, scroll_to, start_at, tonight }
 import ./rules/example
 import ./rules/fixtures { at }
-import ./rules/lodge { Lodge }
 import ./rules/sun { Sky }
-import ./browsing
 
 with test_tabs
 
@@ -20,7 +17,7 @@ fn tap_at(tab: BrowserTab, box: BoundingBox) {
 }
 
 fn count_in(tab: BrowserTab, taps: Int, apart: Duration) -> Text {
-  plus = scroll_to_middle(tab, "One guest more")
+  plus = scroll_to(tab, "One guest more")
   for _ in 0..taps {
     tap_at(tab, plus)
     wait(apart)
@@ -30,16 +27,15 @@ fn count_in(tab: BrowserTab, taps: Int, apart: Duration) -> Text {
 }
 
 test "two taps in the same place count in two guests, and leave the sky clear" {
-  (width, height) = each((390, 760), (360, 640))
-  tab = start_on_phone(at(6), 45, width: width, height: height)
+  tab = start_at(at(6), touch_screen: each(phone, (360, 640)))
   expect count_in(tab, 2, each(1s, 300ms)) == "Clear · 8 guests · battery about 45%"
 }
 
 test "six count in six, though the lamps turn short on the way" {
-  tab = start_on_phone(at(19), 40)
-  expect browsing.tonight(tab)[0] == "Tonight’s lamps are covered"
+  tab = start_at(at(19), battery: 40, touch_screen: phone)
+  expect tonight(tab)[0] == "Tonight’s lamps are covered"
   expect count_in(tab, 6, each(1s, 300ms)) == "Clear · 12 guests · battery about 40%"
-  expect browsing.tonight(tab)[0] == "Tonight’s lamps will run short"
+  expect tonight(tab)[0] == "Tonight’s lamps will run short"
 }
 
 const controls = ".controls :is(button, input)"
@@ -64,12 +60,11 @@ test "no report moves a control, on any screen, at any hour and however the page
   (width, height) = each((390, 760), (360, 640), (820, 1180), (1280, 800))
   (minute, count) = each((at(6), 9), (at(12), 2), (at(19), 9), (at(19), 1))
   var rng = random.new(width + minute + count)
-  tab = phone.open_on_phone(minute, width: width, height: height)
-  tab.store(:unsent, "lodge", json.encode(Lodge(example.solar, example.chores[..count])))
+  tab = open_at(minute, chores: example.chores[..count], touch_screen: (width, height))
   tab.click(if width == 360 and count < 9 { "Try a practice day" } else { "Start the day" })
   for y in [height - 280, height / 2, 110] {
     wait(1s)
-    _ = phone.scroll_to(tab, css(".controls"), F64(y))
+    _ = scroll_to(tab, css(".controls"), y: F64(y))
     before = tab.bounding_boxes(css(controls))
     for _ in 0..5 {
       give_any_report(tab, edit rng)

@@ -1,6 +1,7 @@
 // Chores that stop before they've done their work.
-import test_tabs { BrowserTab, css, wait }
-import ./browsing { choose, load, prompts, rows, start_at_ten }
+import test_tabs { BrowserTab, css }
+import ./browsing { choose, load, prompts, rows, start_at, stay_until }
+import ./rules/fixtures { at, unlinked }
 
 with test_tabs
 
@@ -12,16 +13,16 @@ fn menu_of(tab: BrowserTab, chore: Str) -> List<Text> {
 }
 
 test "a paused pump is owed the rest of its minutes, and the extras wait for them" {
-  tab = start_at_ten(is_unlinked: true)
+  tab = start_at(at(10), chores: unlinked)
   for chore in ["Spring pump", "UV purifier"] { tab.click("Switch on {chore}") }
-  wait(1m)
+  stay_until(at(10, minute: 1))
   expect menu_of(tab, "Spring pump") == ["Pause, it’s off now", "It finished early, and is off"]
   choose(tab, "Spring pump", "Pause, it’s off now")
   expect load(tab) == "80 of 1,000 W" and rows(tab)[0] == "10:01–11:00"
 
-  wait(59m)
+  stay_until(at(11))
   tab.click("UV purifier is off")
-  wait(90m)
+  stay_until(at(12, minute: 30))
   expect rows(tab)[..2] == ["12:30–13:29", "Done"] and prompts(tab).has("Switch on: Spring pump")
   for extra in ["Guests’ phones", "Shower heater"] {
     expect not prompts(tab).has("Switch on: {extra}")
@@ -31,33 +32,33 @@ test "a paused pump is owed the rest of its minutes, and the extras wait for the
 test "a cycle that broke off is owed to every guest, and one that finished early to the late ones" {
   (choice, times) =
     each(("It broke off", "10:10–11:20"), ("It finished early, and is off", "10:10–10:50"))
-  tab = start_at_ten(is_unlinked: true)
+  tab = start_at(at(10), chores: unlinked)
   tab.click("Switch on UV purifier")
-  wait(5m)
+  stay_until(at(10, minute: 5))
   for _ in 0..2 { tab.click("One guest more") }
   expect menu_of(tab, "UV purifier") == ["It broke off", "It finished early, and is off"]
-  wait(5m)
+  stay_until(at(10, minute: 10))
   choose(tab, "UV purifier", choice)
   expect load(tab) == "20 of 1,000 W" and rows(tab)[1] == times
   expect tab.count(css(".bar.past")) == 1
 }
 
 test "a cycle can be said to have broken off once its time is up" {
-  tab = start_at_ten(is_unlinked: true)
+  tab = start_at(at(10), chores: unlinked)
   tab.click("Switch on UV purifier")
-  wait(70m)
+  stay_until(at(11, minute: 10))
   tab.click("UV purifier broke off")
   expect load(tab) == "20 of 1,000 W" and rows(tab)[1] == "11:10–12:10"
 }
 
 test "a second cycle that broke off leaves the first one counted" {
-  tab = start_at_ten(is_unlinked: true)
+  tab = start_at(at(10), chores: unlinked)
   tab.click("Switch on UV purifier")
-  wait(1h)
+  stay_until(at(11))
   tab.click("UV purifier is off")
   for _ in 0..2 { tab.click("One guest more") }
   tab.click("Switch on UV purifier")
-  wait(10m)
+  stay_until(at(11, minute: 10))
   choose(tab, "UV purifier", "It broke off")
   expect rows(tab)[1] == "11:10–11:50"
 }

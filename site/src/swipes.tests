@@ -1,7 +1,6 @@
 // Fingers on the sliders.
 import test_tabs { BrowserTab, css, wait }
-import ./browsing { tonight }
-import ./phone { open_on_phone, start_on_phone }
+import ./browsing { open_at, phone, scroll_to, start_at, tonight }
 import ./rules/fixtures { at }
 
 with test_tabs
@@ -9,8 +8,8 @@ with test_tabs
 const battery = "input[type=range]"
 
 test "a swipe up from the battery's track scrolls, and gives no reading" {
-  tab = start_on_phone(at(19), 35)
-  box = phone.scroll_to_middle(tab, css(battery))
+  tab = start_at(at(19), battery: 35, touch_screen: phone)
+  box = scroll_to(tab, css(battery))
   tab.finger_down(css(battery), box.width * 0.9, box.height / 2.0)
   tab.finger_move(css(battery), box.width * 0.9, -150.0)
   tab.finger_up()
@@ -53,12 +52,12 @@ const strokes: List<List<(F64, F64)>> = [
 
 test "no swipe that scrolls, and no tap, changes a slider, wherever on it the finger lands" {
   set_time_limit(120s)
-  tab = open_on_phone(at(19))
+  tab = open_at(at(19), touch_screen: phone)
   for slider in go_to(tab, each(Screen.all)).map(selector => css(selector)) {
     before = everything(tab)
     for share in [0.03, 0.2, 0.44, 0.7, 0.97] {
       for stroke in strokes {
-        box = phone.scroll_to_middle(tab, slider)
+        box = scroll_to(tab, slider)
         (x, y) = (box.x + box.width * share, box.y + box.height / 2.0)
         tab.finger_down(slider, x - box.x, y - box.y)
         for (right, down) in stroke {
@@ -75,10 +74,10 @@ test "no swipe that scrolls, and no tap, changes a slider, wherever on it the fi
 
 test "a sideways drag, the mouse and the keys set every slider, even just after a swipe" {
   set_time_limit(120s)
-  tab = open_on_phone(at(19))
+  tab = open_at(at(19), touch_screen: phone)
   slider = css(go_to(tab, each(Screen.all))[0])
   for way in ["finger", "mouse", "keys"] {
-    box = phone.scroll_to_middle(tab, slider)
+    box = scroll_to(tab, slider)
     tab.finger_down(slider, box.width * 0.9, box.height / 2.0)
     tab.finger_move(slider, box.width * 0.9, 80.0)
     tab.finger_up()
@@ -107,10 +106,10 @@ fn drag(tab: BrowserTab, slider: Str, from: F64, to: F64) {
 }
 
 test "dragging the battery's thumb to 60% gives that reading" {
-  tab = start_on_phone(at(19), 35)
+  tab = start_at(at(19), battery: 35, touch_screen: phone)
 
   // The thumb is 16 pixels wide.
-  travel = phone.scroll_to_middle(tab, css(battery)).width - 16.0
+  travel = scroll_to(tab, css(battery)).width - 16.0
   drag(tab, css(battery), 8.0 + travel * 0.35, 8.0 + travel * 0.6)
   tab.reload()
   expect tab.texts(css(".scene p")) == ["Clear · 6 guests · battery about 60%"]

@@ -1,8 +1,8 @@
 // The page looks at its clock every five seconds, so a tap can come in a minute that it hasn't
 // seen.
-import test_tabs { open_blank_tab, wait }
+import test_tabs { wait }
+import ./browsing { next_day, open_now, wait_until }
 import ./rules/fixtures { at }
-import ./visits { zone }
 
 with test_tabs
 
@@ -11,7 +11,7 @@ with test_tabs
 const cases: List<(Int, List<Text>, Text)> = [
   (at(13), [], "Start the day"),
   (at(13), [], "Try a practice day"),
-  (24 * 60, [], "Try a practice day"),
+  (next_day, [], "Try a practice day"),
   (at(13), ["Start the day"], "Overcast"),
   (at(13), ["Start the day"], "One guest more"),
   (at(13), ["Start the day"], "Switch on Freezer"),
@@ -23,21 +23,15 @@ const cases: List<(Int, List<Text>, Text)> = [
 
 test "a tap saves just what it would on a page that has seen the time" {
   (minute, earlier, last) = each(cases)
-  turn = Clock.now() + 1m * (minute - at(6))
-  (behind, abreast) = (open_blank_tab(browser: "behind"), open_blank_tab(browser: "abreast"))
-  wait(turn - 42s - Clock.now())
-  for tab in [behind, abreast] {
-    tab.set_time_zone(zone)
-    tab.visit("/")
-  }
-
+  wait_until(minute - 1, second: 18)
+  (behind, abreast) = (open_now(browser: "behind"), open_now(browser: "abreast"))
   for label in earlier {
     for tab in [behind, abreast] { tab.click(label) }
     wait(1s)
   }
 
   // Both last looked two seconds before the minute turned, and will again three seconds after.
-  wait(turn + 1s - Clock.now())
+  wait_until(minute, second: 1)
   before = behind.screen()
   behind.click(last)
   wait(5s)

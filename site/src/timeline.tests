@@ -1,15 +1,11 @@
-import test_tabs { BrowserTab, css, wait }
-import ./browsing { check, open_at_dawn, open_at_seven, rows, start_at_seven, tonight }
+import test_tabs { BrowserTab, css }
+import ./browsing { check, open_at, points, return_at, rows, start_at, tonight }
+import ./rules/fixtures { at, unlinked }
 
 with test_tabs
 
-fn points(tab: BrowserTab, shape: Str) -> List<Text> {
-  (tab.attribute(css(shape), "points") else "").split(' ').map(point => Text(point))
-}
-
 test "a clear morning gives each chore its time, and the extras follow the water" {
-  tab = open_at_dawn()
-  browsing.unlink(tab)
+  tab = open_at(at(6), chores: unlinked)
   expect rows(tab) == [
     "8:45–9:45", "7:15–8:15", "10:00–10:42", "7:00–9:30", "7:00–9:00", "10:30–12:30", "12:15–13:18",
     "10:45–12:00", "13:30–14:00",
@@ -17,15 +13,14 @@ test "a clear morning gives each chore its time, and the extras follow the water
 }
 
 test "a poor morning says what is done by hand, and what waits" {
-  tab = open_at_dawn()
-  browsing.unlink(tab)
+  tab = open_at(at(6), chores: unlinked)
   check(tab, "Overcast", 45, 6)
   expect rows(tab)[5..] == ["12:30–14:21, in part", "By hand", "Put off", "Put off"]
   expect tab.count(css(".bar")) == 6 and tab.count(css(".unpowered")) == 1
 }
 
 test "the charts are drawn from the plan" {
-  tab = open_at_dawn()
+  tab = open_at(at(6))
   check(tab, "Rain or snow", 30, 6)
   expect rows(tab)[3..5] == ["9:45–12:15", "7:45–9:45"]
   expect tab.texts(css("div.lane small")) == ["676 Wh of sun", "30% → 18%"]
@@ -47,8 +42,7 @@ test "the charts are drawn from the plan" {
 }
 
 test "a clear day stacks its loads, and ends with the battery nearly full" {
-  tab = open_at_dawn()
-  browsing.unlink(tab)
+  tab = open_at(at(6), chores: unlinked)
 
   // The freezer and the radio draw 180 W with standby, and the purifier adds 60 W at 7:15.
   expect points(tab, ".load.kind-need")[2..5] == ["420,-180", "435,-180", "435,-240"]
@@ -58,7 +52,7 @@ test "a clear day stacks its loads, and ends with the battery nearly full" {
 }
 
 test "the limit and the time are marked where they belong" {
-  tab = start_at_seven()
+  tab = start_at(at(7))
   tab.click("Power")
   tab.type("Watt limit (W)", "800")
   tab.click("Today")
@@ -79,16 +73,16 @@ fn expect_line_clear_of_captions(tab: BrowserTab) {
 }
 
 test "on a phone at seven, the line for now doesn't strike through the charts' captions" {
-  tab = start_at_seven()
+  tab = start_at(at(7))
   tab.resize(390, 800)
   expect_line_clear_of_captions(tab)
 }
 
 test "at any hour and width, the line for now crosses every track and no caption" {
   set_time_limit(120s)
-  start_at_seven().close()
-  for _ in 0..6 {
-    tab = open_at_seven()
+  var tab = start_at(at(7))
+  for hour in 7..=17 by 2 {
+    return_at(edit tab, at(hour))
     for width in [340, 640, 641, 1280] {
       tab.resize(width, 800)
       expect_line_clear_of_captions(tab)
@@ -98,14 +92,11 @@ test "at any hour and width, the line for now crosses every track and no caption
         expect pieces.any(piece => piece.overlaps(track))
       }
     }
-
-    tab.close()
-    wait(2h)
   }
 }
 
 test "on a small phone, the hours until 22:00 stand apart" {
-  tab = open_at_dawn()
+  tab = open_at(at(6))
   tab.resize(340, 700)
   labels = tab.bounding_boxes(css(".hour"))
   expect labels.size == 9

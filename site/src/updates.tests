@@ -1,12 +1,13 @@
-import test_tabs { css, wait }
+import test_tabs { css }
 import ./browsing {
-  check, choose, listed, prompts, open_at_dawn, revision, rows, start_clear_day, tonight,
+  check, choose, enter, listed, open_now, prompts, revision, rows, start_at, stay_until, tonight,
 }
+import ./rules/fixtures { at, unlinked }
 
 with test_tabs
 
 test "when a storm arrives, the page says what has changed" {
-  tab = start_clear_day()
+  tab = start_at(at(6))
   tab.click("Rain or snow")
   expect revision(tab)[0] == "The plan has been revised."
   expect revision(tab).has("Washing machine 12:15–13:30 → Put off")
@@ -17,13 +18,13 @@ test "when a storm arrives, the page says what has changed" {
 }
 
 test "a report that revises the plan and leaves the lamps short says both" {
-  tab = start_clear_day()
+  tab = start_at(at(6))
   check(tab, "Rain or snow", 30, 6)
   expect revision(tab)[..2] == ["The lamps will now run short.", "The plan has been revised."]
 }
 
 test "more trekkers need more water, so an extra that's on is switched off" {
-  tab = start_clear_day()
+  tab = start_at(at(6))
   for chore in ["Spring pump", "UV purifier"] { choose(tab, chore, "Mark as done") }
   choose(tab, "Guests’ phones", "Do it now instead")
   tab.click("Switch on Guests’ phones")
@@ -39,20 +40,19 @@ test "more trekkers need more water, so an extra that's on is switched off" {
 }
 
 test "a low reading stops what can pause, and lets a cycle finish" {
-  tab = start_clear_day(is_unlinked: true)
-  wait(75m + 5s)
+  tab = start_at(at(6), chores: unlinked)
+  stay_until(at(7, minute: 15))
   tab.click("Switch on UV purifier")
   tab.click("Switch on Freezer")
   tab.click("Rain or snow")
-  tab.type(css("input[type=range]"), "15")
-  tab.press("tab")
+  enter(tab, "Battery reading", 15)
   expect tab.texts(css("output")) == ["15%"]
   expect prompts(tab)[0] == "Switch off: Freezer"
   expect rows(tab)[1] == "On until 8:15" and tab.texts(css(".running b")) == ["UV purifier"]
 }
 
 test "a number of guests that makes no sense changes nothing" {
-  tab = start_clear_day()
+  tab = start_at(at(6))
   for typed in ["-3", "many", "61", ""] {
     tab.type("Guests", typed)
     tab.press("tab")
@@ -61,9 +61,9 @@ test "a number of guests that makes no sense changes nothing" {
 }
 
 test "a revision goes when another tab changes the chores" {
-  tab = start_clear_day()
+  tab = start_at(at(6))
   tab.click("Overcast")
-  other = open_at_dawn()
+  other = open_now()
   other.click("Chores")
   other.click("Add a chore")
   other.type("Name", "Kettle")
