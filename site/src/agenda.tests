@@ -1,5 +1,7 @@
 import test_tabs { css }
-import ./browsing { check, choose, listed, prompts, return_at, rows, start_at, stay_until, tonight }
+import ./browsing {
+  check, choose, listed, prompts, return_at, row, rows, start_at, stay_until, tonight,
+}
 import ./rules/fixtures { at, dryer, oven, unlinked }
 
 with test_tabs
@@ -29,9 +31,11 @@ test "on a poor day, the extras wait until the water has been fetched by hand" {
   expect listed(tab, "Has to wait")[2..4]
     == ["Guests’ phones", "After the water. Drinking water comes first."]
   tab.click("Spring pump was done by hand")
-  expect rows(tab)[5..7] == ["After the water", "After the water"]
+  expect row(tab, "Guests’ phones") == "After the water"
+  expect row(tab, "Shower heater") == "After the water"
   tab.click("UV purifier was done by hand")
-  expect rows(tab)[5..7] == ["Not today", "By hand"]
+  expect row(tab, "Guests’ phones") == "Not today"
+  expect row(tab, "Shower heater") == "By hand"
   expect tab.is_enabled("Shower heater was done by hand")
   expect listed(tab, "Off the list") == ["Spring pump", "Done", "UV purifier", "Done"]
 }
@@ -52,7 +56,8 @@ test "an extra that's done by hand waits for the pump too, and a part says what'
 // The shower heater's hours end at 17:00.
 test "an extra whose hours are over says so, though there's still water to fetch" {
   tab = start_at(at(17), sky: "Rain or snow", battery: 30)
-  expect rows(tab)[5..7] == ["After the water", "By hand"]
+  expect row(tab, "Guests’ phones") == "After the water"
+  expect row(tab, "Shower heater") == "By hand"
   expect listed(tab, "By hand today")
     .has("In place of Shower heater. There isn’t enough time left for it.")
   expect tab.is_disabled("Shower heater was done by hand")
@@ -63,9 +68,9 @@ test "a chore can be skipped and brought back, but drinking water can't" {
   tab.click("More for Flour mill")
   expect tab.is_visible("Skip today")
   tab.click("Skip today")
-  expect rows(tab)[8] == "Skipped"
+  expect row(tab, "Flour mill") == "Skipped"
   tab.click("Bring back Flour mill")
-  expect rows(tab)[8] == "9:45–10:15"
+  expect row(tab, "Flour mill") == "9:45–10:15"
   tab.click("More for Spring pump")
   expect tab.is_visible("Mark as done") and not tab.is_visible("Skip today")
 }
@@ -76,7 +81,7 @@ test "a chore that finishes early isn't prompted again" {
   tab.click("Switch on UV purifier")
   stay_until(at(7, minute: 25))
   choose(tab, "UV purifier", "It finished early, and is off")
-  expect rows(tab)[1] == "Done" and not prompts(tab).has("Switch on: UV purifier")
+  expect row(tab, "UV purifier") == "Done" and not prompts(tab).has("Switch on: UV purifier")
 }
 
 test "guests who come during a cycle still get theirs if it finishes early" {
@@ -98,7 +103,7 @@ test "a chore can be brought forward, but an extra can't go ahead of the water" 
 
   choose(tab, "Guests’ phones", "Do it now instead")
   expect tab.has_text(css(".toast"), "Guests’ phones can’t start yet")
-  expect rows(tab)[5] == "10:45–12:45"
+  expect row(tab, "Guests’ phones") == "10:45–12:45"
 }
 
 test "a second cycle that gets no power is said to be by hand while the first still runs" {
@@ -118,15 +123,15 @@ test "a second cycle that gets no power is said to be by hand while the first st
   expect tab.is_disabled("UV purifier was done by hand")
 
   return_at(edit tab, at(8, minute: 15))
-  expect prompts(tab)[0] == "Switch off: UV purifier" and rows(tab)[1] == "By hand"
+  expect prompts(tab)[0] == "Switch off: UV purifier" and row(tab, "UV purifier") == "By hand"
   tab.click("Clear")
-  expect rows(tab)[1] == "8:15–8:50"
+  expect row(tab, "UV purifier") == "8:15–8:50"
 }
 
 test "a need that would leave the lamps short in one piece is shown in two" {
   tab = start_at(at(8), sky: "Cloudy later", battery: 80, chores: [oven, dryer])
   expect tonight(tab)[..2]
     == ["Tonight’s lamps are covered", "6 h of light, with 1,239 Wh to spare."]
-  expect rows(tab) == ["12:00–13:00", "8:00–12:00, 13:00–14:00"]
+  expect rows(tab) == ["Oven: 12:00–13:00", "Dryer: 8:00–12:00, 13:00–14:00"]
   expect prompts(tab) == ["Switch on: Dryer", "500 W until 12:00."]
 }

@@ -1,5 +1,5 @@
 import test_tabs { TabStorageArea, css }
-import ./browsing { check, next_day, open_at, return_at, rows, start_at, tonight }
+import ./browsing { check, next_day, open_at, return_at, row, start_at, tonight }
 import ./rules/fixtures { at }
 
 with test_tabs
@@ -30,7 +30,7 @@ test "the reserve grows with the guests, who can't be fewer than none" {
 test "a day ends by itself at midnight, and what it left undone is remembered" {
   var tab = start_at(at(17))
   tab.click("Switch on Freezer")
-  expect rows(tab)[7] == "Put off"
+  expect row(tab, "Washing machine") == "Put off"
 
   return_at(edit tab, next_day + at(6))
   tab.click("Freezer is off")

@@ -135,8 +135,20 @@ pub fn scroll_to(tab: BrowserTab, target: Str, y: F64 = 350.0) -> BoundingBox {
 
 pub fn tonight(tab: BrowserTab) -> List<Text> { tab.texts(css(".tonight :is(h2, p, dd)")) }
 
-// What each chore's row in the timeline says.
-pub fn rows(tab: BrowserTab) -> List<Text> { tab.texts(css(".timeline li small")) }
+// The chores in the chart, from the top.
+pub fn charted(tab: BrowserTab) -> List<Text> { tab.texts(css(".timeline li b")) }
+
+// Each one's name, and what its row says.
+pub fn rows(tab: BrowserTab) -> List<Text> {
+  (names, notes) = (charted(tab), tab.texts(css(".timeline li small")))
+  List.filled_by(notes.size, index => "{names[index]}: {notes[index]}")
+}
+
+// What that chore's row says.
+pub fn row(tab: BrowserTab, chore: Str) -> Text {
+  index = charted(tab).find(chore) else panic("the chart has no {chore}")
+  tab.texts(css(".timeline li small"))[index]
+}
 
 // What the latest reports are said to have changed.
 pub fn revision(tab: BrowserTab) -> List<Text> { tab.texts(css(".revision :is(h3, li)")) }

@@ -1,5 +1,5 @@
 import test_tabs { BrowserTab, css }
-import ./browsing { choose, open_at, open_now, prompts, rows, start_at }
+import ./browsing { charted, choose, open_at, open_now, prompts, row, rows, start_at }
 import ./rules/fixtures { at, unlinked }
 
 with test_tabs
@@ -28,7 +28,8 @@ test "a chore that's added is saved, and gets its place in the plan" {
   expect tab.texts(css("section.kind-need li:last-child :is(small, .badge)"))
     == ["200 W · 20 min + 5 min a guest", "Uninterruptible", "14:00–18:00"]
   tab.reload()
-  expect rows(tab)[5] == "14:00–14:50"
+  expect row(tab, "Butter churn") == "14:00–14:50"
+  expect charted(tab).join(", ").contains("Radio and torches, Butter churn, Guests’ phones")
   tab.click("Chores")
   tab.click("Edit Butter churn")
   expect tab.texts(css("[aria-label=pot][aria-pressed=true]")).size == 1
@@ -45,7 +46,7 @@ test "a chore's hours may end as late as 22:00, though a new one's end at dusk, 
   tab.type("From hour", "21")
   tab.click("Save")
   tab.reload()
-  expect rows(tab)[5] == "21:00–21:45"
+  expect row(tab, "Supper") == "21:00–21:45"
   tab.click("Power")
   expect tab.attribute("Until hour", "max") == "18"
 }
@@ -97,7 +98,7 @@ test "shortening a cycle doesn't count it for guests who came after it" {
   tab.type("Minutes a day", "20")
   tab.click("Save")
   tab.click("Today")
-  expect rows(tab)[1] == "9:10–9:40"
+  expect row(tab, "UV purifier") == "9:10–9:40"
 }
 
 test "a chore is dragged into another group" {
@@ -140,5 +141,6 @@ test "the chore that's put higher gets the earlier turn" {
   tab.press("space")
   expect group(tab, "can_wait") == ["Flour mill", "Washing machine"]
   tab.click("Today")
-  expect rows(tab)[7] < rows(tab)[8]
+  expect charted(tab).join(", ").ends_with("Flour mill, Washing machine")
+  expect row(tab, "Flour mill") < row(tab, "Washing machine")
 }

@@ -2,7 +2,7 @@
 import random
 import test_tabs { BrowserTab, css }
 import ./browsing {
-  check, choose, enter, open_at, prompts, question, return_at, rows, start_at, stay_until,
+  check, choose, enter, open_at, prompts, question, return_at, row, rows, start_at, stay_until,
 }
 import ./rules/chore { Chore }
 import ./rules/diary { Tap }
@@ -153,7 +153,8 @@ fn expect_page_to_agree(tab: BrowserTab, family: Family) {
     "{today.day.sky().label} · {diary.guests().with_noun("guest", "guests")} · battery about {percent}%",
   ]
   expect tab.texts(css(".draw")) == ["{diary.meter(family.now()).with_commas()} of 1,000 W"]
-  expect rows(tab) == today.lines.map(line => words.arrangement(line, family.now()))
+  expect rows(tab)
+    == today.lines.map(line => "{line.entry.chore.name}: {words.arrangement(line, family.now())}")
   expect tab.is_visible("Tonight’s lamps are covered") == today.night.is_covered()
   expect tab.is_visible("Set aside for chores") == (today.night.set_aside > 0)
   for note in diary.notes {
@@ -201,9 +202,9 @@ test "undoing what was tapped during a cycle keeps its end, and takes back the s
   choose(tab, "UV purifier", "It finished early, and is off")
   stay_until(at(7, minute: 35))
   tab.click("Undo")
-  expect rows(tab)[1] == "On until 8:15, 8:15–8:50"
+  expect row(tab, "UV purifier") == "On until 8:15, 8:15–8:50"
   tab.click("Undo")
-  expect rows(tab)[1] == "On until 8:15"
+  expect row(tab, "UV purifier") == "On until 8:15"
 }
 
 // The freezer takes 120 Wh in the hour after 18:00, and the lamps and standby take 110 Wh.

@@ -1,8 +1,8 @@
 import random
 import test_tabs { BrowserTab, css, wait }
 import ./browsing {
-  enter, load, next_day, open_at, points, prompts, return_at, revision, start_at, stay_until,
-  tonight,
+  charted, enter, load, next_day, open_at, points, prompts, return_at, revision, start_at,
+  stay_until, tonight,
 }
 import ./rules/chore { Chore }
 import ./rules/example
@@ -245,7 +245,7 @@ test "a change to an earlier version's lodge is kept, along with the rest of tha
   return_at(edit tab, at(20))
   tab.click("Freezer went off at 19:30")
   tab.reload()
-  expect evening(tab)[3] == "33% 1,220 Wh" and tab.texts(css(".timeline li b")) == ["Freezer"]
+  expect evening(tab)[3] == "33% 1,220 Wh" and charted(tab) == ["Freezer"]
 }
 
 // The example lodge's evening, worked out apart from the page's code. The charge is in

@@ -1,12 +1,11 @@
 // Chores after dusk. Each day has the example's system, whose lamps take 90 W for 6 guests.
 import test_tabs { BrowserTab, css }
 import ./browsing {
-  enter, listed, load, obey, open_at, points, prompts, return_at, revision, rows, start_at,
+  enter, listed, load, obey, open_at, points, prompts, return_at, revision, row, rows, start_at,
   stay_until, tonight,
 }
 import ./rules/chore { Chore }
-import ./rules/example
-import ./rules/fixtures { at, hours, unlinked }
+import ./rules/fixtures { at, example_chore, example_id, hours, unlinked }
 
 with test_tabs
 
@@ -20,11 +19,11 @@ const rice = Chore {
   by_hand: "Cook it on the stove.",
 }
 
-const washing = example.chores[7]
+const washing = example_chore("Washing machine")
 
 test "supper's rice is set aside from the morning on, and the energy to spare stays the same" {
   var tab = start_at(at(10), sky: "Overcast", battery: 35, chores: [washing, rice])
-  expect rows(tab) == ["19:00–19:45", "Put off"]
+  expect rows(tab) == ["Supper’s rice: 19:00–19:45", "Washing machine: Put off"]
   expect tonight(tab)[1..] == ["6 h of light, with 225 Wh to spare.", "60%", "42%", "450 Wh"]
   expect tab.is_visible("Set aside for chores")
 
@@ -46,12 +45,12 @@ test "supper's rice is set aside from the morning on, and the energy to spare st
 
 test "without the rice, the washing is offered" {
   tab = start_at(at(10), sky: "Overcast", battery: 35, chores: [washing])
-  expect tab.count(css(".bar")) == 1 and rows(tab) != ["Put off"]
+  expect tab.count(css(".bar")) == 1 and row(tab, "Washing machine") != "Put off"
 }
 
 test "with less in the battery, the rice is done by hand" {
   tab = start_at(at(10), sky: "Overcast", battery: 25, chores: [washing, rice])
-  expect rows(tab) == ["By hand", "Put off"]
+  expect rows(tab) == ["Supper’s rice: By hand", "Washing machine: Put off"]
   expect tonight(tab)[1..] == ["6 h of light, with 315 Wh to spare.", "50%", "42%"]
 }
 
@@ -146,9 +145,10 @@ test "a practice day goes on to the latest hour of any chore, and stops there" {
 
 // The example's pump, purifier and phones are started at 19:00, and it's now 20:00.
 fn charge_phones_after_water() -> BrowserTab {
-  chores = [0, 1, 5].map(index => unlinked[index])
+  chores = ["Spring pump", "UV purifier", "Guests’ phones"].map(name => unlinked[example_id(name)])
   var tab = start_at(at(19), battery: 70, chores: chores)
-  expect rows(tab) == ["19:00–20:00", "19:00–20:00", "20:00–22:00"]
+  expect rows(tab)
+    == ["Spring pump: 19:00–20:00", "UV purifier: 19:00–20:00", "Guests’ phones: 20:00–22:00"]
   expect tonight(tab)[1..]
     == ["5 h of light to come, with 540 Wh to spare.", "70% 2,520 Wh", "39% 1,390 Wh", "590 Wh"]
   for name in ["Spring pump", "UV purifier"] { tab.click("Switch on {name}") }
@@ -200,7 +200,7 @@ test "a need with no way by hand may use the reserve in the evening" {
 
 test "one with a way by hand may not" {
   tab = start_at(at(19), battery: 45, chores: [Chore { ..heater, by_hand: "Light the stove." }])
-  expect rows(tab) == ["By hand"]
+  expect rows(tab) == ["Heater: By hand"]
   expect tonight(tab)[..2]
     == ["Tonight’s lamps are covered", "5 h of light to come, with 230 Wh to spare."]
 }
@@ -231,12 +231,14 @@ test "trekkers who come at 17:30 get their water, and then their phones" {
     obey(tab)
   }
 
-  expect rows(tab).all(row => row == "Done")
+  expect rows(tab).all(line => line.ends_with(": Done"))
   return_at(edit tab, at(17, minute: 30))
   enter(tab, "Battery reading", 80)
   enter(tab, "Guests", 10)
-  expect rows(tab)[..2] == ["17:30–18:00", "17:30–18:30"]
-  expect rows(tab)[5..7] == ["18:30–19:30", "By hand"]
+  expect row(tab, "Spring pump") == "17:30–18:00"
+  expect row(tab, "UV purifier") == "17:30–18:30"
+  expect row(tab, "Guests’ phones") == "18:30–19:30"
+  expect row(tab, "Shower heater") == "By hand"
   expect tonight(tab)[1] == "6 h of light, with 927 Wh to spare."
   expect listed(tab, "By hand today")
     .has("In place of Shower heater. There isn’t enough time left for it.")
@@ -244,7 +246,7 @@ test "trekkers who come at 17:30 get their water, and then their phones" {
   obey(tab)
   return_at(edit tab, at(18))
   expect prompts(tab) == ["Switch off: Spring pump", "It has run for long enough."]
-  expect rows(tab)[1] == "On until 18:30"
+  expect row(tab, "UV purifier") == "On until 18:30"
 }
 
 test "at 21:15 the purifier doesn't fit, so the water is boiled and the phones wait" {
@@ -253,7 +255,8 @@ test "at 21:15 the purifier doesn't fit, so the water is boiled and the phones w
     "Boil the drinking water on the stove.",
     "In place of UV purifier. There isn’t enough time left for it.",
   ]
-  expect rows(tab)[5..7] == ["After the water", "By hand"]
+  expect row(tab, "Guests’ phones") == "After the water"
+  expect row(tab, "Shower heater") == "By hand"
   expect prompts(tab) == ["The sun has gone, so the battery is for the lamps now."]
 }
 

@@ -1,8 +1,7 @@
 // What's on is never forgotten, unless the family says that it's off.
 import test_tabs { BrowserTab, css }
 import ./browsing {
-  enter, load, next_day, open_at, open_now, prompts, question, return_at, rows, start_at,
-  stay_until,
+  enter, load, next_day, open_at, open_now, prompts, question, return_at, row, start_at, stay_until,
 }
 import ./rules/fixtures { at, unlinked }
 
@@ -24,7 +23,7 @@ test "a pump that's left on is named next morning, and no day starts until it's 
   tab.click("Spring pump is off")
   expect left_on(tab).is_empty()
   tab.click("Start the day")
-  expect load(tab) == "20 of 1,000 W" and rows(tab)[0] == "10:00–11:00"
+  expect load(tab) == "20 of 1,000 W" and row(tab, "Spring pump") == "10:00–11:00"
 }
 
 // The device says that it's 10:00 on the next day, until its clock is put right.
@@ -73,7 +72,7 @@ test "Undo asks whether a running cooker is off, and forgets it only on a yes" {
   expect question(tab) == ["Is Rice cooker off?"]
   if each(true, false) { tab.click("No, it’s still on") } else { tab.press("escape") }
   expect question(tab).is_empty() and tab.stored(:unsent, "lodge") == saved
-  expect load(tab) == "620 of 1,000 W" and rows(tab)[2] == "On until 12:42"
+  expect load(tab) == "620 of 1,000 W" and row(tab, "Rice cooker") == "On until 12:42"
   expect not prompts(tab).has("Switch on: Washing machine")
 
   tab.click("Undo")

@@ -1,5 +1,5 @@
 import test_tabs { css }
-import ./browsing { open_at, open_now, points, prompts, rows, start_at, stay_until }
+import ./browsing { open_at, open_now, points, prompts, row, start_at, stay_until }
 import ./rules/fixtures { at, unlinked }
 
 with test_tabs
@@ -39,7 +39,7 @@ test "a cycle that's started late still gets its whole time, and is switched off
   stay_until(at(8, minute: 32))
   tab.click("UV purifier went off at 8:22")
   expect points(tab, ".load.kind-water").join(" ").contains("442,-80 502,-80 502,0")
-  expect rows(tab)[1] == "Done" and tab.texts(css(".draw")) == ["20 of 1,000 W"]
+  expect row(tab, "UV purifier") == "Done" and tab.texts(css(".draw")) == ["20 of 1,000 W"]
 }
 
 test "a mistaken tap can be undone, but not over another tab's work" {

@@ -1,6 +1,6 @@
 // Days that were saved by earlier versions of the page.
 import test_tabs { css }
-import ./browsing { open_at, rows, tonight }
+import ./browsing { open_at, row, rows, tonight }
 import ./rules/fixtures { at }
 
 with test_tabs
@@ -53,8 +53,15 @@ test "a day that was saved before chores could run after dusk goes on as it was"
   tab.store(:unsent, "lodge", saved)
   tab.reload()
   expect rows(tab) == [
-    "On until 11:00", "On until 11:30", "12:00–12:42", "10:30–13:00", "10:30–12:30", "12:30–14:30",
-    "12:45–13:48", "Put off", "11:00–11:30",
+    "Spring pump: On until 11:00",
+    "UV purifier: On until 11:30",
+    "Rice cooker: 12:00–12:42",
+    "Freezer: 10:30–13:00",
+    "Radio and torches: 10:30–12:30",
+    "Guests’ phones: 12:30–14:30",
+    "Shower heater: 12:45–13:48",
+    "Washing machine: Put off",
+    "Flour mill: 11:00–11:30",
   ]
   expect tonight(tab)[1..] == ["6 h of light, with 1,526 Wh to spare.", "84%", "42%"]
   expect tab.texts(css(".hour")).last() == "18:00"
@@ -114,7 +121,8 @@ test "a day that was saved before a chore could follow another goes on as it was
   tab = open_at(at(19, minute: 30))
   tab.store(:unsent, "lodge", saved_in_the_evening)
   tab.reload()
-  expect rows(tab)[..2] == ["On until 20:00", "On until 20:00"]
+  expect row(tab, "Spring pump") == "On until 20:00"
+  expect row(tab, "UV purifier") == "On until 20:00"
   expect tonight(tab)[1] == "4 h 30 min of light to come, with 540 Wh to spare."
 
   tab.click("Chores")

@@ -1,6 +1,6 @@
 // Setting one chore to follow another.
 import test_tabs { BrowserTab, css }
-import ./browsing { open_at, rows }
+import ./browsing { open_at, row }
 import ./rules/fixtures { at }
 
 with test_tabs
@@ -36,7 +36,7 @@ test "a new chore follows nothing until it's told to, and can be freed again" {
 
   tab.click("Save")
   tab.reload()
-  expect rows(tab)[2] == "10:15–10:57" and rows(tab)[5] == "10:57–11:17"
+  expect row(tab, "Rice cooker") == "10:15–10:57" and row(tab, "Churn") == "10:57–11:17"
   tab.click("Chores")
   tab.click("Edit Churn")
   tab.click("Save")

@@ -1,5 +1,5 @@
 import test_tabs { css }
-import ./browsing { enter, listed, open_at, points, rows, start_at, tonight }
+import ./browsing { enter, listed, open_at, points, row, start_at, tonight }
 import ./rules/fixtures { at }
 
 with test_tabs
@@ -43,5 +43,6 @@ test "the limit can't go below what's on, and a lower one rules out the heavy ch
   tab.click("Today")
   expect listed(tab, "By hand today")[1]
     == "In place of Spring pump. It draws more than the system can give."
-  expect rows(tab)[3..5] == ["On until 9:30", "9:30–11:30"]
+  expect row(tab, "Freezer") == "On until 9:30"
+  expect row(tab, "Radio and torches") == "9:30–11:30"
 }

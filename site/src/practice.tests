@@ -1,12 +1,12 @@
 import test_tabs { css, wait }
-import ./browsing { open_at, prompts, rows, start_at, tonight }
+import ./browsing { open_at, prompts, row, rows, start_at, tonight }
 import ./rules/fixtures { at }
 
 with test_tabs
 
 test "from 22:00 there's only practice, whose clock moves by hand" {
   tab = open_at(at(22))
-  expect not tab.is_visible("Start the day") and rows(tab)[0] == "8:45–9:45"
+  expect not tab.is_visible("Start the day") and row(tab, "Spring pump") == "8:45–9:45"
   tab.click("Try a practice day")
   wait(5m)
   expect tab.is_visible("Practice day, 6:00")
@@ -14,7 +14,7 @@ test "from 22:00 there's only practice, whose clock moves by hand" {
   expect prompts(tab)[0] == "Switch on: Freezer"
   tab.click("Switch on Freezer")
   tab.click("End practice")
-  expect tab.is_visible("Morning check") and rows(tab)[3] == "7:00–9:30"
+  expect tab.is_visible("Morning check") and row(tab, "Freezer") == "7:00–9:30"
 }
 
 test "a played day does every chore, and can be paused and undone" {
@@ -29,7 +29,7 @@ test "a played day does every chore, and can be paused and undone" {
 
   tab.click("Play")
   wait(40s)
-  expect tab.is_visible("Practice day, 22:00") and rows(tab).all(row => row == "Done")
+  expect tab.is_visible("Practice day, 22:00") and rows(tab).all(line => line.ends_with(": Done"))
   expect prompts(tab) == ["The sun has gone, so the battery is for the lamps now."]
   expect tab.texts(css(".hour")).last() == "22:00" and tab.count(css(".bar.past")) == 9
 

@@ -1,6 +1,6 @@
 // Chores that stop before they've done their work.
 import test_tabs { BrowserTab, css }
-import ./browsing { choose, load, prompts, rows, start_at, stay_until }
+import ./browsing { choose, load, prompts, row, start_at, stay_until }
 import ./rules/fixtures { at, unlinked }
 
 with test_tabs
@@ -18,12 +18,13 @@ test "a paused pump is owed the rest of its minutes, and the extras wait for the
   stay_until(at(10, minute: 1))
   expect menu_of(tab, "Spring pump") == ["Pause, it’s off now", "It finished early, and is off"]
   choose(tab, "Spring pump", "Pause, it’s off now")
-  expect load(tab) == "80 of 1,000 W" and rows(tab)[0] == "10:01–11:00"
+  expect load(tab) == "80 of 1,000 W" and row(tab, "Spring pump") == "10:01–11:00"
 
   stay_until(at(11))
   tab.click("UV purifier is off")
   stay_until(at(12, minute: 30))
-  expect rows(tab)[..2] == ["12:30–13:29", "Done"] and prompts(tab).has("Switch on: Spring pump")
+  expect row(tab, "Spring pump") == "12:30–13:29"
+  expect row(tab, "UV purifier") == "Done" and prompts(tab).has("Switch on: Spring pump")
   for extra in ["Guests’ phones", "Shower heater"] {
     expect not prompts(tab).has("Switch on: {extra}")
   }
@@ -39,7 +40,7 @@ test "a cycle that broke off is owed to every guest, and one that finished early
   expect menu_of(tab, "UV purifier") == ["It broke off", "It finished early, and is off"]
   stay_until(at(10, minute: 10))
   choose(tab, "UV purifier", choice)
-  expect load(tab) == "20 of 1,000 W" and rows(tab)[1] == times
+  expect load(tab) == "20 of 1,000 W" and row(tab, "UV purifier") == times
   expect tab.count(css(".bar.past")) == 1
 }
 
@@ -48,7 +49,7 @@ test "a cycle can be said to have broken off once its time is up" {
   tab.click("Switch on UV purifier")
   stay_until(at(11, minute: 10))
   tab.click("UV purifier broke off")
-  expect load(tab) == "20 of 1,000 W" and rows(tab)[1] == "11:10–12:10"
+  expect load(tab) == "20 of 1,000 W" and row(tab, "UV purifier") == "11:10–12:10"
 }
 
 test "a second cycle that broke off leaves the first one counted" {
@@ -60,5 +61,5 @@ test "a second cycle that broke off leaves the first one counted" {
   tab.click("Switch on UV purifier")
   stay_until(at(11, minute: 10))
   choose(tab, "UV purifier", "It broke off")
-  expect rows(tab)[1] == "11:10–11:50"
+  expect row(tab, "UV purifier") == "11:10–11:50"
 }

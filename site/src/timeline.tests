@@ -1,5 +1,5 @@
 import test_tabs { BrowserTab, css }
-import ./browsing { check, open_at, points, return_at, rows, start_at, tonight }
+import ./browsing { charted, check, open_at, points, return_at, row, rows, start_at, tonight }
 import ./rules/fixtures { at, unlinked }
 
 with test_tabs
@@ -7,22 +7,33 @@ with test_tabs
 test "a clear morning gives each chore its time, and the extras follow the water" {
   tab = open_at(at(6), chores: unlinked)
   expect rows(tab) == [
-    "8:45–9:45", "7:15–8:15", "10:00–10:42", "7:00–9:30", "7:00–9:00", "10:30–12:30", "12:15–13:18",
-    "10:45–12:00", "13:30–14:00",
+    "Spring pump: 8:45–9:45",
+    "UV purifier: 7:15–8:15",
+    "Rice cooker: 10:00–10:42",
+    "Freezer: 7:00–9:30",
+    "Radio and torches: 7:00–9:00",
+    "Guests’ phones: 10:30–12:30",
+    "Shower heater: 12:15–13:18",
+    "Washing machine: 10:45–12:00",
+    "Flour mill: 13:30–14:00",
   ]
 }
 
 test "a poor morning says what is done by hand, and what waits" {
   tab = open_at(at(6), chores: unlinked)
   check(tab, "Overcast", 45, 6)
-  expect rows(tab)[5..] == ["12:30–14:21, in part", "By hand", "Put off", "Put off"]
+  expect row(tab, "Guests’ phones") == "12:30–14:21, in part"
+  expect row(tab, "Shower heater") == "By hand"
+  expect row(tab, "Washing machine") == "Put off"
+  expect row(tab, "Flour mill") == "Put off"
   expect tab.count(css(".bar")) == 6 and tab.count(css(".unpowered")) == 1
 }
 
 test "the charts are drawn from the plan" {
   tab = open_at(at(6))
   check(tab, "Rain or snow", 30, 6)
-  expect rows(tab)[3..5] == ["9:45–12:15", "7:45–9:45"]
+  expect row(tab, "Freezer") == "9:45–12:15"
+  expect row(tab, "Radio and torches") == "7:45–9:45"
   expect tab.texts(css("div.lane small")) == ["676 Wh of sun", "30% → 18%"]
 
   // The radio's 40 W and then the freezer's 120 W stand on 20 W of standby.
@@ -36,7 +47,8 @@ test "the charts are drawn from the plan" {
   // By 22:00 the lamps and standby have taken 440 Wh more.
   expect battery.last() == "1320,-186"
 
-  style = tab.attribute(css("li:nth-child(4) .bar"), "style") else ""
+  freezer = charted(tab).find("Freezer") else panic("no freezer")
+  style = tab.attribute(css("li:nth-child({freezer + 1}) .bar"), "style") else ""
   expect style.contains("left: 23.4375%") and style.contains("width: 15.625%")
   expect (tab.attribute(css(".battery .mark"), "style") else "").contains("bottom: 42%")
 }

@@ -1,6 +1,7 @@
 import test_tabs { css }
 import ./browsing {
-  check, choose, enter, listed, open_now, prompts, revision, rows, start_at, stay_until, tonight,
+  check, choose, enter, listed, open_now, prompts, revision, row, rows, start_at, stay_until,
+  tonight,
 }
 import ./rules/fixtures { at, unlinked }
 
@@ -48,7 +49,8 @@ test "a low reading stops what can pause, and lets a cycle finish" {
   enter(tab, "Battery reading", 15)
   expect tab.texts(css("output")) == ["15%"]
   expect prompts(tab)[0] == "Switch off: Freezer"
-  expect rows(tab)[1] == "On until 8:15" and tab.texts(css(".running b")) == ["UV purifier"]
+  expect row(tab, "UV purifier") == "On until 8:15"
+    and tab.texts(css(".running b")) == ["UV purifier"]
 }
 
 test "a number of guests that makes no sense changes nothing" {
