@@ -1,8 +1,6 @@
 import test_tabs { css }
-import ./browsing {
-  check, choose, listed, prompts, return_at, row, rows, start_at, stay_until, tonight,
-}
-import ./rules/fixtures { at, dryer, oven, unlinked }
+import ./browsing { check, choose, listed, prompts, return_at, row, start_at, stay_until }
+import ./rules/fixtures { at, unlinked }
 
 with test_tabs
 
@@ -126,12 +124,4 @@ test "a second cycle that gets no power is said to be by hand while the first st
   expect prompts(tab)[0] == "Switch off: UV purifier" and row(tab, "UV purifier") == "By hand"
   tab.click("Clear")
   expect row(tab, "UV purifier") == "8:15–8:50"
-}
-
-test "a need that would leave the lamps short in one piece is shown in two" {
-  tab = start_at(at(8), sky: "Cloudy later", battery: 80, chores: [oven, dryer])
-  expect tonight(tab)[..2]
-    == ["Tonight’s lamps are covered", "6 h of light, with 1,239 Wh to spare."]
-  expect rows(tab) == ["Oven: 12:00–13:00", "Dryer: 8:00–12:00, 13:00–14:00"]
-  expect prompts(tab) == ["Switch on: Dryer", "500 W until 12:00."]
 }

@@ -111,6 +111,8 @@ pub fn enter(tab: BrowserTab, field: Str, number: Int) {
   tab.press("tab")
 }
 
+pub fn read_meter(tab: BrowserTab, percent: Int) { enter(tab, "Battery reading", percent) }
+
 pub fn choose(tab: BrowserTab, chore: Str, item: Str) {
   tab.click("More for {chore}")
   tab.click(item)
@@ -134,6 +136,11 @@ pub fn scroll_to(tab: BrowserTab, target: Str, y: F64 = 350.0) -> BoundingBox {
 // Reading it
 
 pub fn tonight(tab: BrowserTab) -> List<Text> { tab.texts(css(".tonight :is(h2, p, dd)")) }
+
+// The time, the verdict and its reason, and then the battery and what's still needed.
+pub fn evening(tab: BrowserTab) -> List<Text> {
+  tab.texts(css(".scene h2, .tonight :is(h2, p, dd)"))
+}
 
 // The chores in the chart, from the top.
 pub fn charted(tab: BrowserTab) -> List<Text> { tab.texts(css(".timeline li b")) }

@@ -1,6 +1,7 @@
+// A practice day, whose clock is moved by hand.
 import test_tabs { css, wait }
-import ./browsing { open_at, prompts, row, rows, start_at, tonight }
-import ./rules/fixtures { at }
+import ./browsing { enter, load, open_at, prompts, read_meter, row, rows, tonight }
+import ./rules/fixtures { at, by_dusk, supper }
 
 with test_tabs
 
@@ -39,10 +40,30 @@ test "a played day does every chore, and can be paused and undone" {
   expect tab.is_visible("Practice day, 6:30")
 }
 
-test "a real day ends only when everything is off" {
-  tab = start_at(at(7))
-  tab.click("Switch on Freezer")
-  expect tab.is_disabled("Switch everything off to end the day")
-  for step in ["Undo", "Yes, it’s off", "End the day"] { tab.click(step) }
-  expect tab.is_visible("Morning check")
+test "a practice day stops at dusk if no chore's hours go past it" {
+  tab = open_at(at(22), chores: by_dusk)
+  tab.click("Power")
+  enter(tab, "Watt limit (W)", 20)
+  tab.click("Today")
+  tab.click("Try a practice day")
+  tab.click("Skip to 18:00")
+  read_meter(tab, 50)
+  wait(5m)
+  expect tab.texts(css(".scene :is(h2, p)"))
+    == ["Lamps on", "Clear · 6 guests · battery about 50% at dusk"]
+  expect tonight(tab)[1..] == ["6 h of light, with 300 Wh to spare.", "50%", "42%"]
+}
+
+test "a practice day goes on to the latest hour of any chore, and stops there" {
+  tab = open_at(at(6), chores: [supper])
+  for step in ["Try a practice day", "Skip to 19:00", "Switch on Supper’s rice", "Skip to 19:45"] {
+    tab.click(step)
+  }
+
+  expect tab.texts(css(".scene h2")) == ["19:45"] and load(tab) == "710 of 1,000 W"
+  expect tonight(tab)[1].starts_with("4 h 15 min of light to come")
+  for step in ["Supper’s rice is off", "Skip to 20:00"] { tab.click(step) }
+  expect tab.texts(css(".scene :is(h2, p)"))
+    == ["Lamps on", "Clear · 6 guests · battery about 81% at 20:00"]
+  expect tab.texts(css(".practice button")) == ["End practice"]
 }

@@ -1,6 +1,10 @@
+// The chart of the day's sun, loads and battery.
 import test_tabs { BrowserTab, css }
-import ./browsing { charted, check, open_at, points, return_at, row, rows, start_at, tonight }
-import ./rules/fixtures { at, unlinked }
+import ./browsing {
+  charted, check, evening, next_day, open_at, points, prompts, read_meter, return_at, row, rows,
+  start_at, stay_until, tonight,
+}
+import ./rules/fixtures { at, by_dusk, dryer, example_chore, oven, supper, unlinked }
 
 with test_tabs
 
@@ -75,6 +79,58 @@ test "the limit and the time are marked where they belong" {
   tab.click("Try a practice day")
   tab.click("Skip to 7:00")
   expect (tab.attribute(css(".lanes .now"), "style") else "").contains("left: 6.25%")
+}
+
+test "a need that would leave the lamps short in one piece is shown in two" {
+  tab = start_at(at(8), sky: "Cloudy later", battery: 80, chores: [oven, dryer])
+  expect tonight(tab)[..2]
+    == ["Tonight’s lamps are covered", "6 h of light, with 1,239 Wh to spare."]
+  expect rows(tab) == ["Oven: 12:00–13:00", "Dryer: 8:00–12:00, 13:00–14:00"]
+  expect prompts(tab) == ["Switch on: Dryer", "500 W until 12:00."]
+}
+
+fn chart(tab: BrowserTab) -> List<Text> {
+  shapes =
+    [".sun-edge", ".load.kind-need", ".charge-edge"].map(shape => points(tab, shape).join(" "))
+  shapes + tab.texts(css("div.lane small, .mark"))
+}
+
+test "the chart ends with the chores' hours, and a later reading doesn't redraw it" {
+  var tab = start_at(at(17), chores: by_dusk)
+  tab.click("Switch on Freezer")
+  return_at(edit tab, at(18))
+  read_meter(tab, 50)
+  at_dusk = chart(tab)
+  expect at_dusk[2].ends_with(" 1080,-500") and at_dusk.has("45% → 50%")
+  return_at(edit tab, at(18, minute: 1))
+  read_meter(tab, 20)
+  expect chart(tab) == at_dusk
+  return_at(edit tab, at(23, minute: 59))
+  expect evening(tab)[0] == "23:59" and chart(tab) == at_dusk
+  stay_until(next_day)
+  expect tab.is_visible("Morning check")
+}
+
+// The rice stands on 110 W of lamps and standby. By 20:00 they've all taken 670 Wh from 2,175 Wh.
+test "the chart goes on to the latest hour of any chore, and marks dusk" {
+  chores = [example_chore("Washing machine"), supper]
+  tab = start_at(at(10), sky: "Overcast", battery: 35, chores: chores)
+  expect tab.texts(css(".hour")).last() == "20:00" and tab.texts(css(".dusk")) == ["Dusk"]
+  expect points(tab, ".load.kind-need").join(" ")
+    == "1140,0 1140,0 1140,-710 1185,-710 1185,0 1200,0 1200,0"
+  expect points(tab, ".charge-edge").last() == "1200,-418"
+  expect tab.texts(css("div.lane small"))[1] == "35% → 41%"
+  for (part, style) in [
+    (".dusk", "left: 85.71"), (".bar", "left: 92.85"), (".battery .mark", "right: 14.28"),
+  ] {
+    expect tab.attribute(css(part), "style")?.contains(style) == true
+  }
+}
+
+test "a day can start after the chart has ended" {
+  tab = start_at(at(19), battery: 70, chores: [example_chore("Washing machine")])
+  expect tonight(tab)[1] == "5 h of light to come, with 1,130 Wh to spare."
+  expect points(tab, ".charge-edge").is_empty() and tab.texts(css("div.lane small"))[1] == "70%"
 }
 
 fn expect_line_clear_of_captions(tab: BrowserTab) {

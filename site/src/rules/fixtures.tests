@@ -37,6 +37,22 @@ pub fn example_chore(name: Str) -> Chore { example.chores[example_id(name)] }
 // The example's chores, but with a purifier that doesn't wait for the pump.
 pub const unlinked: List<Chore> = example.chores.map(chore => Chore { ..chore, after: none })
 
+// With no chore's hours going past dusk, the evening is for the lamps alone.
+pub const by_dusk: List<Chore> = example.chores.map(chore => Chore {
+  ..chore,
+  window: Span { ..chore.window, to: min(dusk, chore.window.to) },
+})
+
+pub const supper = Chore {
+  name: "Supper’s rice",
+  kind: :need,
+  watts: 600,
+  minutes: 45,
+  is_cycle: true,
+  window: hours(19, 20),
+  by_hand: "Cook it on the stove.",
+}
+
 // In the example's system, these two can't be on together.
 pub const oven = Chore {
   name: "Oven",

@@ -1,28 +1,17 @@
 // Chores after dusk. Each day has the example's system, whose lamps take 90 W for 6 guests.
 import test_tabs { BrowserTab, css }
 import ./browsing {
-  enter, listed, load, obey, open_at, points, prompts, return_at, revision, row, rows, start_at,
-  stay_until, tonight,
+  enter, listed, load, obey, prompts, return_at, revision, row, rows, start_at, stay_until, tonight,
 }
 import ./rules/chore { Chore }
-import ./rules/fixtures { at, example_chore, example_id, hours, unlinked }
+import ./rules/fixtures { at, example_chore, example_id, hours, supper, unlinked }
 
 with test_tabs
-
-const rice = Chore {
-  name: "Supper’s rice",
-  kind: :need,
-  watts: 600,
-  minutes: 45,
-  is_cycle: true,
-  window: hours(19, 20),
-  by_hand: "Cook it on the stove.",
-}
 
 const washing = example_chore("Washing machine")
 
 test "supper's rice is set aside from the morning on, and the energy to spare stays the same" {
-  var tab = start_at(at(10), sky: "Overcast", battery: 35, chores: [washing, rice])
+  var tab = start_at(at(10), sky: "Overcast", battery: 35, chores: [washing, supper])
   expect rows(tab) == ["Supper’s rice: 19:00–19:45", "Washing machine: Put off"]
   expect tonight(tab)[1..] == ["6 h of light, with 225 Wh to spare.", "60%", "42%", "450 Wh"]
   expect tab.is_visible("Set aside for chores")
@@ -49,12 +38,12 @@ test "without the rice, the washing is offered" {
 }
 
 test "with less in the battery, the rice is done by hand" {
-  tab = start_at(at(10), sky: "Overcast", battery: 25, chores: [washing, rice])
+  tab = start_at(at(10), sky: "Overcast", battery: 25, chores: [washing, supper])
   expect rows(tab) == ["Supper’s rice: By hand", "Washing machine: Put off"]
   expect tonight(tab)[1..] == ["6 h of light, with 315 Wh to spare.", "50%", "42%"]
 }
 
-const kettle = Chore { ..rice, name: "Kettle", watts: 900, minutes: 30, window: hours(17, 22) }
+const kettle = Chore { ..supper, name: "Kettle", watts: 900, minutes: 30, window: hours(17, 22) }
 
 // The warnings that are above Now.
 fn warnings(tab: BrowserTab) -> List<Text> { tab.texts(css(".alert:has(~ .now)")) }
@@ -112,35 +101,6 @@ test "more lamps aren't refused for taking what's on over the limit" {
   tab.click("Today")
   expect load(tab) == "1,050 of 1,000 W"
   expect warnings(tab)[0].starts_with("The lamps make 50 W too many")
-}
-
-// The rice stands on 110 W of lamps and standby. By 20:00 they've all taken 670 Wh from 2,175 Wh.
-test "the chart goes on to the latest hour of any chore, and marks dusk" {
-  tab = start_at(at(10), sky: "Overcast", battery: 35, chores: [washing, rice])
-  expect tab.texts(css(".hour")).last() == "20:00" and tab.texts(css(".dusk")) == ["Dusk"]
-  expect points(tab, ".load.kind-need").join(" ")
-    == "1140,0 1140,0 1140,-710 1185,-710 1185,0 1200,0 1200,0"
-  expect points(tab, ".charge-edge").last() == "1200,-418"
-  expect tab.texts(css("div.lane small"))[1] == "35% → 41%"
-  for (part, style) in [
-    (".dusk", "left: 85.71"), (".bar", "left: 92.85"), (".battery .mark", "right: 14.28"),
-  ] {
-    expect tab.attribute(css(part), "style")?.contains(style) == true
-  }
-}
-
-test "a practice day goes on to the latest hour of any chore, and stops there" {
-  tab = open_at(at(6), chores: [rice])
-  for step in ["Try a practice day", "Skip to 19:00", "Switch on Supper’s rice", "Skip to 19:45"] {
-    tab.click(step)
-  }
-
-  expect tab.texts(css(".scene h2")) == ["19:45"] and load(tab) == "710 of 1,000 W"
-  expect tonight(tab)[1].starts_with("4 h 15 min of light to come")
-  for step in ["Supper’s rice is off", "Skip to 20:00"] { tab.click(step) }
-  expect tab.texts(css(".scene :is(h2, p)"))
-    == ["Lamps on", "Clear · 6 guests · battery about 81% at 20:00"]
-  expect tab.texts(css(".practice button")) == ["End practice"]
 }
 
 // The example's pump, purifier and phones are started at 19:00, and it's now 20:00.
@@ -210,12 +170,6 @@ test "and neither may take the battery to its floor" {
   expect listed(tab, "Has to wait") == ["Heater", "Not today. The battery would run too low."]
 }
 
-test "a day can start after the chart has ended" {
-  tab = start_at(at(19), battery: 70, chores: [washing])
-  expect tonight(tab)[1] == "5 h of light to come, with 1,130 Wh to spare."
-  expect points(tab, ".charge-edge").is_empty() and tab.texts(css("div.lane small"))[1] == "70%"
-}
-
 fn next_switch(tab: BrowserTab) -> Int? {
   time = try prompts(tab)[0].strip_prefix("No switch to touch until ")?.strip_suffix(".")
   (hour, minute) = time.cut(':')
@@ -258,11 +212,4 @@ test "at 21:15 the purifier doesn't fit, so the water is boiled and the phones w
   expect row(tab, "Guests’ phones") == "After the water"
   expect row(tab, "Shower heater") == "By hand"
   expect prompts(tab) == ["The sun has gone, so the battery is for the lamps now."]
-}
-
-test "the last minute to start a real day is 21:59" {
-  var tab = open_at(at(21, minute: 59))
-  expect tab.is_enabled("Start the day")
-  return_at(edit tab, at(22))
-  expect not tab.is_visible("Start the day")
 }

@@ -1,9 +1,65 @@
-// Days that were saved by earlier versions of the page.
-import test_tabs { css }
-import ./browsing { open_at, row, rows, tonight }
+// What's saved in the browser, and days that earlier versions saved.
+import test_tabs { TabStorageArea, css }
+import ./browsing { charted, evening, open_at, return_at, row, rows, start_at, tonight }
 import ./rules/fixtures { at }
 
 with test_tabs
+
+test "saved data that's damaged is reported" {
+  area = each(TabStorageArea.unsent, TabStorageArea.local)
+  tab = if area == :unsent { start_at(at(7)) } else { open_at(at(6)) }
+  notice = "What was saved here couldn’t be read, so check the lodge under Chores and Power."
+  expect not tab.is_visible(notice)
+  tab.store(area, "lodge", `{"system":`)
+  tab.reload()
+  expect tab.is_visible(notice) and tab.is_visible("Morning check")
+  tab.click("Start the day")
+  expect not tab.is_visible(notice)
+}
+
+// slow/killed_browser.py tries that with a real one.
+test "all that's saved is in the area that outlasts a killed browser" {
+  tab = start_at(at(7))
+  expect tab.stored_keys(:unsent) == ["lodge"] and tab.stored_keys(:local).is_empty()
+}
+
+test "a tap that can't be saved is reported, and still counts while the page is open" {
+  tab = start_at(at(7))
+  tab.set_storage_full(true)
+  for chore in ["Freezer", "Radio and torches"] { tab.click("Switch on {chore}") }
+  expect tab.is_visible("Your changes couldn't be saved on this device.")
+  expect tab.texts(css(".draw")) == ["180 of 1,000 W"]
+}
+
+// Earlier versions
+
+// This is how a day was saved while its clock stopped at dusk. The freezer is still on.
+const earlier_save = `{"system":{"panel_watts":1000,"sunlit":{"from":420,"to":1020},`
+  + `"battery_watt_hours":3600,"floor_percent":20,"watt_limit":1000,"standby_watts":20,`
+  + `"lamp_watts":60,"lamp_watts_per_guest":5,"lamp_hours":6},"entries":[{"id":3,"chore":`
+  + `{"name":"Freezer","picture":"cold","kind":"need","watts":120,"minutes":150,`
+  + `"minutes_per_guest":0,"is_cycle":false,"window":{"from":360,"to":1080},"by_hand":""},`
+  + `"was_put_off":false,"today":{"running":{"since":1020,"minutes":150,"need":150},`
+  + `"minutes_done":0,"is_skipped":false}}],"day":{"date":"2027-03-01","is_practice":false,`
+  + `"began":1020,"now":1080,"morning":{"sky":"clear","battery":45,"guests":6},`
+  + `"reports":[[1080,{"battery":45}]],"stints":[{"id":4,"watts":40,`
+  + `"span":{"from":1020,"to":1080}}]},"next_id":9}`
+
+test "a day that an earlier version saved opens, and goes on from dusk" {
+  var tab = open_at(at(17))
+  tab.store(:local, "lodge", earlier_save)
+  return_at(edit tab, at(20))
+  expect evening(tab)[3..] == ["32% 1,160 Wh", "36% 1,280 Wh"]
+}
+
+test "a change to an earlier version's lodge is kept, along with the rest of that lodge" {
+  var tab = open_at(at(17))
+  tab.store(:local, "lodge", earlier_save)
+  return_at(edit tab, at(20))
+  tab.click("Freezer went off at 19:30")
+  tab.reload()
+  expect evening(tab)[3] == "33% 1,220 Wh" and charted(tab) == ["Freezer"]
+}
 
 // It's the example lodge at 10:30. The pump has been on since 10:00, and the purifier has just
 // begun.

@@ -1,33 +1,44 @@
+// The word on tonight's lamps, and the battery's estimate after dusk. Chores that are planned for
+// the evening are in chores_after_dusk.tests.
 import random
-import test_tabs { BrowserTab, css, wait }
+import test_tabs { BrowserTab, css }
 import ./browsing {
-  charted, enter, load, next_day, open_at, points, prompts, return_at, revision, start_at,
+  check, enter, evening, load, open_at, prompts, read_meter, return_at, revision, start_at,
   stay_until, tonight,
 }
-import ./rules/chore { Chore }
-import ./rules/example
-import ./rules/fixtures { at }
-import ./rules/units { Span, dusk }
+import ./rules/fixtures { at, by_dusk }
 import ./views/words
 
 with test_tabs
 
-// With no chore's hours going past dusk, the evening is for the lamps alone.
-const by_dusk: List<Chore> = example.chores.map(chore => Chore {
-  ..chore,
-  window: Span { ..chore.window, to: min(dusk, chore.window.to) },
-})
+// The storm gives 677 Wh. Standby, the freezer and the radio take 620 Wh, and charging loses 26 Wh.
+// From 1,080 Wh that leaves 1,111 Wh, which is 151 Wh for 90 W of lamps after the floor and
+// standby.
+test "a stormy morning warns that the lamps will run short" {
+  tab = open_at(at(6))
+  check(tab, "Rain or snow", 30, 6)
+  expect tonight(tab) == [
+    "Tonight’s lamps will run short",
+    "Only 1 h 40 min of the usual 6 h. Have candles ready.",
+    "30%",
+    "42%",
+  ]
+}
 
-fn read_meter(tab: BrowserTab, percent: Int) { enter(tab, "Battery reading", percent) }
+test "the reserve grows with the guests, who can't be fewer than none" {
+  tab = open_at(at(6))
+  check(tab, "Clear", 90, 0)
+  expect tab.is_disabled("One guest fewer") and tonight(tab)[3] == "37%"
+  for _ in 0..12 { tab.click("One guest more") }
+  expect tab.value("Guests") == "12" and tonight(tab)[3] == "47%"
+  expect tonight(tab)[0] == "Tonight’s lamps are covered"
+}
 
 fn set_lamp_hours(tab: BrowserTab, hours: Int) {
   tab.click("Power")
   enter(tab, "Hours a night", hours)
   tab.click("Today")
 }
-
-// The time, the verdict and its reason, and then the battery and what's still needed.
-fn evening(tab: BrowserTab) -> List<Text> { tab.texts(css(".scene h2, .tonight :is(h2, p, dd)")) }
 
 test "a freezer that's left on after dusk runs the lamps short" {
   var tab = start_at(at(17), chores: by_dusk)
@@ -184,69 +195,7 @@ test "a freezer that went off by itself after dusk is charged only until then" {
   expect prompts(tab) == ["The sun has gone, so the battery is for the lamps now."]
 }
 
-fn chart(tab: BrowserTab) -> List<Text> {
-  shapes =
-    [".sun-edge", ".load.kind-need", ".charge-edge"].map(shape => points(tab, shape).join(" "))
-  shapes + tab.texts(css("div.lane small, .mark"))
-}
-
-test "the chart ends with the chores' hours, and a later reading doesn't redraw it" {
-  var tab = start_at(at(17), chores: by_dusk)
-  tab.click("Switch on Freezer")
-  return_at(edit tab, at(18))
-  read_meter(tab, 50)
-  at_dusk = chart(tab)
-  expect at_dusk[2].ends_with(" 1080,-500") and at_dusk.has("45% → 50%")
-  return_at(edit tab, at(18, minute: 1))
-  read_meter(tab, 20)
-  expect chart(tab) == at_dusk
-  return_at(edit tab, at(23, minute: 59))
-  expect evening(tab)[0] == "23:59" and chart(tab) == at_dusk
-  stay_until(next_day)
-  expect tab.is_visible("Morning check")
-}
-
-test "a practice day stops at dusk if no chore's hours go past it" {
-  tab = open_at(at(22), chores: by_dusk)
-  tab.click("Power")
-  enter(tab, "Watt limit (W)", 20)
-  tab.click("Today")
-  tab.click("Try a practice day")
-  tab.click("Skip to 18:00")
-  read_meter(tab, 50)
-  wait(5m)
-  expect tab.texts(css(".scene :is(h2, p)"))
-    == ["Lamps on", "Clear · 6 guests · battery about 50% at dusk"]
-  expect tonight(tab)[1..] == ["6 h of light, with 300 Wh to spare.", "50%", "42%"]
-}
-
-// This is how a day was saved while its clock stopped at dusk. The freezer is still on.
-const earlier_save = `{"system":{"panel_watts":1000,"sunlit":{"from":420,"to":1020},`
-  + `"battery_watt_hours":3600,"floor_percent":20,"watt_limit":1000,"standby_watts":20,`
-  + `"lamp_watts":60,"lamp_watts_per_guest":5,"lamp_hours":6},"entries":[{"id":3,"chore":`
-  + `{"name":"Freezer","picture":"cold","kind":"need","watts":120,"minutes":150,`
-  + `"minutes_per_guest":0,"is_cycle":false,"window":{"from":360,"to":1080},"by_hand":""},`
-  + `"was_put_off":false,"today":{"running":{"since":1020,"minutes":150,"need":150},`
-  + `"minutes_done":0,"is_skipped":false}}],"day":{"date":"2027-03-01","is_practice":false,`
-  + `"began":1020,"now":1080,"morning":{"sky":"clear","battery":45,"guests":6},`
-  + `"reports":[[1080,{"battery":45}]],"stints":[{"id":4,"watts":40,`
-  + `"span":{"from":1020,"to":1080}}]},"next_id":9}`
-
-test "a day that an earlier version saved opens, and goes on from dusk" {
-  var tab = open_at(at(17))
-  tab.store(:local, "lodge", earlier_save)
-  return_at(edit tab, at(20))
-  expect evening(tab)[3..] == ["32% 1,160 Wh", "36% 1,280 Wh"]
-}
-
-test "a change to an earlier version's lodge is kept, along with the rest of that lodge" {
-  var tab = open_at(at(17))
-  tab.store(:local, "lodge", earlier_save)
-  return_at(edit tab, at(20))
-  tab.click("Freezer went off at 19:30")
-  tab.reload()
-  expect evening(tab)[3] == "33% 1,220 Wh" and charted(tab) == ["Freezer"]
-}
+// Generated evenings
 
 // The example lodge's evening, worked out apart from the page's code. The charge is in
 // watt-minutes.
