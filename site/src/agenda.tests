@@ -1,6 +1,7 @@
+// The day's lists, and a chore's menu in them.
 import test_tabs { css }
-import ./browsing { check, choose, listed, prompts, return_at, row, start_at, stay_until }
-import ./rules/fixtures { at, unlinked }
+import ./browsing { choose, listed, prompts, row, start_at }
+import ./rules/fixtures { at }
 
 with test_tabs
 
@@ -73,25 +74,6 @@ test "a chore can be skipped and brought back, but drinking water can't" {
   expect tab.is_visible("Mark as done") and not tab.is_visible("Skip today")
 }
 
-test "a chore that finishes early isn't prompted again" {
-  tab = start_at(at(6), chores: unlinked)
-  stay_until(at(7, minute: 15))
-  tab.click("Switch on UV purifier")
-  stay_until(at(7, minute: 25))
-  choose(tab, "UV purifier", "It finished early, and is off")
-  expect row(tab, "UV purifier") == "Done" and not prompts(tab).has("Switch on: UV purifier")
-}
-
-test "guests who come during a cycle still get theirs if it finishes early" {
-  tab = start_at(at(6), chores: unlinked)
-  stay_until(at(7, minute: 15))
-  tab.click("Switch on UV purifier")
-  for _ in 0..2 { tab.click("One guest more") }
-  choose(tab, "UV purifier", "It finished early, and is off")
-  expect prompts(tab)[..2]
-    == ["Switch on: UV purifier", "60 W until 7:55. Once started, it must run to the end."]
-}
-
 test "a chore can be brought forward, but an extra can't go ahead of the water" {
   tab = start_at(at(6))
   choose(tab, "Washing machine", "Do it now instead")
@@ -102,26 +84,4 @@ test "a chore can be brought forward, but an extra can't go ahead of the water" 
   choose(tab, "Guests’ phones", "Do it now instead")
   expect tab.has_text(css(".toast"), "Guests’ phones can’t start yet")
   expect row(tab, "Guests’ phones") == "10:45–12:45"
-}
-
-test "a second cycle that gets no power is said to be by hand while the first still runs" {
-  var tab = start_at(at(6), chores: unlinked)
-  stay_until(at(7, minute: 15))
-  tab.click("Switch on UV purifier")
-  check(tab, "Rain or snow", 25, 6)
-  tab.click("Dismiss the revision")
-  tab.click("One guest more")
-  expect tab.texts(css(".revision li"))
-    == ["UV purifier On until 8:15 → On until 8:15, then by hand"]
-  expect listed(tab, "By hand today")[2..5] == [
-    "Boil the drinking water on the stove.",
-    "In place of UV purifier. The battery is being saved for tonight.",
-    "This is for the guests who came after its cycle began.",
-  ]
-  expect tab.is_disabled("UV purifier was done by hand")
-
-  return_at(edit tab, at(8, minute: 15))
-  expect prompts(tab)[0] == "Switch off: UV purifier" and row(tab, "UV purifier") == "By hand"
-  tab.click("Clear")
-  expect row(tab, "UV purifier") == "8:15–8:50"
 }

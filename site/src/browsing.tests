@@ -173,6 +173,9 @@ pub fn question(tab: BrowserTab) -> List<Text> { tab.texts(css("dialog h2")) }
 
 pub fn load(tab: BrowserTab) -> Text { tab.texts(css(".draw")).join("") }
 
+// What the morning check says is still on.
+pub fn left_on(tab: BrowserTab) -> List<Text> { tab.texts(css(".left-on b")) }
+
 // The points of a shape in one of the charts.
 pub fn points(tab: BrowserTab, shape: Str) -> List<Text> {
   outline = tab.attribute(css(shape), "points") else panic("{shape} has no points")

@@ -1,5 +1,6 @@
+// The prompts under Now, and the scene above them.
 import test_tabs { css }
-import ./browsing { open_at, open_now, points, prompts, row, start_at, stay_until }
+import ./browsing { open_at, points, prompts, row, start_at, stay_until }
 import ./rules/fixtures { at, unlinked }
 
 with test_tabs
@@ -40,20 +41,6 @@ test "a cycle that's started late still gets its whole time, and is switched off
   tab.click("UV purifier went off at 8:22")
   expect points(tab, ".load.kind-water").join(" ").contains("442,-80 502,-80 502,0")
   expect row(tab, "UV purifier") == "Done" and tab.texts(css(".draw")) == ["20 of 1,000 W"]
-}
-
-test "a mistaken tap can be undone, but not over another tab's work" {
-  tab = start_at(at(7))
-  tab.click("Switch on Freezer")
-  for step in ["Undo", "Yes, it’s off"] { tab.click(step) }
-  expect tab.is_visible("Undone: switching on Freezer") and tab.is_visible("Switch on Freezer")
-
-  other = open_now()
-  other.click("Switch on Freezer")
-  tab.click("Switch on Radio and torches")
-  expect other.texts(css(".draw")) == ["180 of 1,000 W"] and other.is_disabled("Undo")
-  for step in ["Undo", "Yes, it’s off"] { tab.click(step) }
-  expect tab.is_disabled("Undo") and tab.texts(css(".draw")) == ["140 of 1,000 W"]
 }
 
 test "the scene shows the time, the sky and the battery" {

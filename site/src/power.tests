@@ -1,3 +1,4 @@
+// The Power screen.
 import test_tabs { css }
 import ./browsing { enter, listed, open_at, points, row, start_at, tonight }
 import ./rules/fixtures { at }

@@ -1,3 +1,4 @@
+// Reports of the sky, the battery and the guests, and the revision that they bring.
 import test_tabs { css }
 import ./browsing {
   check, choose, enter, listed, open_now, prompts, revision, row, rows, start_at, stay_until,

@@ -1,3 +1,4 @@
+// Each field for a number refuses one that's out of range, and says what the range is.
 import test_tabs { BrowserTab, css }
 import ./browsing { enter, open_at, start_at }
 import ./rules/fixtures { at }

@@ -1,6 +1,7 @@
-// Chores that stop before they've done their work.
+// Chores that are paused, break off or finish early, and the second cycle that late guests are
+// owed.
 import test_tabs { BrowserTab, css }
-import ./browsing { choose, load, prompts, row, start_at, stay_until }
+import ./browsing { check, choose, listed, load, prompts, return_at, row, start_at, stay_until }
 import ./rules/fixtures { at, unlinked }
 
 with test_tabs
@@ -62,4 +63,45 @@ test "a second cycle that broke off leaves the first one counted" {
   stay_until(at(11, minute: 10))
   choose(tab, "UV purifier", "It broke off")
   expect row(tab, "UV purifier") == "11:10–11:50"
+}
+
+test "a chore that finishes early isn't prompted again" {
+  tab = start_at(at(6), chores: unlinked)
+  stay_until(at(7, minute: 15))
+  tab.click("Switch on UV purifier")
+  stay_until(at(7, minute: 25))
+  choose(tab, "UV purifier", "It finished early, and is off")
+  expect row(tab, "UV purifier") == "Done" and not prompts(tab).has("Switch on: UV purifier")
+}
+
+test "guests who come during a cycle still get theirs if it finishes early" {
+  tab = start_at(at(6), chores: unlinked)
+  stay_until(at(7, minute: 15))
+  tab.click("Switch on UV purifier")
+  for _ in 0..2 { tab.click("One guest more") }
+  choose(tab, "UV purifier", "It finished early, and is off")
+  expect prompts(tab)[..2]
+    == ["Switch on: UV purifier", "60 W until 7:55. Once started, it must run to the end."]
+}
+
+test "a second cycle that gets no power is said to be by hand while the first still runs" {
+  var tab = start_at(at(6), chores: unlinked)
+  stay_until(at(7, minute: 15))
+  tab.click("Switch on UV purifier")
+  check(tab, "Rain or snow", 25, 6)
+  tab.click("Dismiss the revision")
+  tab.click("One guest more")
+  expect tab.texts(css(".revision li"))
+    == ["UV purifier On until 8:15 → On until 8:15, then by hand"]
+  expect listed(tab, "By hand today")[2..5] == [
+    "Boil the drinking water on the stove.",
+    "In place of UV purifier. The battery is being saved for tonight.",
+    "This is for the guests who came after its cycle began.",
+  ]
+  expect tab.is_disabled("UV purifier was done by hand")
+
+  return_at(edit tab, at(8, minute: 15))
+  expect prompts(tab)[0] == "Switch off: UV purifier" and row(tab, "UV purifier") == "By hand"
+  tab.click("Clear")
+  expect row(tab, "UV purifier") == "8:15–8:50"
 }
