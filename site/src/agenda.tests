@@ -1,6 +1,6 @@
 // The day's lists, and a chore's menu in them.
 import test_tabs { css }
-import ./browsing { choose, listed, prompts, row, start_at }
+import ./browsing { choose, listed, prompts, return_at, row, start_at }
 import ./rules/fixtures { at }
 
 with test_tabs
@@ -19,6 +19,29 @@ test "what comes next is in order of time" {
     "In 3 h 45 min, for 1 h",
   ]
   expect listed(tab, "By hand today").is_empty() and listed(tab, "Has to wait").is_empty()
+}
+
+test "what's due now is under Next while something has to go off first" {
+  var tab = start_at(at(19), battery: 70)
+  tab.click("Switch on Spring pump")
+  return_at(edit tab, at(20))
+  expect prompts(tab)[0] == "Switch off: Spring pump"
+  expect listed(tab, "Next") == [
+    "20:00",
+    "UV purifier",
+    "After the switching off, for 1 h",
+    "21:00",
+    "Guests’ phones",
+    "In 1 h, for 1 h",
+  ]
+}
+
+test "a need that the watt limit has no room for is done by hand, and says so" {
+  tab = start_at(at(12, minute: 18), battery: 90)
+  expect listed(tab, "By hand today") == [
+    "Cook the dal bhat on the wood stove.",
+    "In place of Rice cooker. Other chores fill the watt limit.",
+  ]
 }
 
 test "on a poor day, the extras wait until the water has been fetched by hand" {

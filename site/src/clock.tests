@@ -1,7 +1,8 @@
 // The device's clock, and the minute that a tap counts from.
 import test_tabs { BrowserTab, css, wait }
 import ./browsing {
-  load, minute_now, next_day, open_at, open_now, return_at, start_at, stay_until, wait_until,
+  choose, listed, load, minute_now, next_day, open_at, open_now, prompts, return_at, start_at,
+  stay_until, wait_until,
 }
 import ./rules/fixtures { at }
 
@@ -100,4 +101,23 @@ test "a tap saves just what it would on a page that has seen the time" {
   // Any toasts have gone by then.
   wait(30s)
   expect behind.screen() == abreast.screen()
+}
+
+// The page looks at its clock at 21:00:58, and next at 21:01:03.
+test "a prompt that the new minute has withdrawn is refused, and the page says so" {
+  wait_until(at(21), second: 3)
+  tab = start_at(at(21), battery: 90)
+  choose(tab, "Spring pump", "Mark as done")
+  wait_until(at(21, minute: 1), second: 1)
+  expect time_shown(tab) == ["21:00"]
+  expect prompts(tab)
+    == ["Switch on: UV purifier", "60 W until 22:00. Once started, it must run to the end."]
+
+  tab.click("Switch on UV purifier")
+  expect tab.is_visible("The plan has just changed, so leave UV purifier off.")
+  expect load(tab) == "110 of 1,000 W"
+  expect listed(tab, "By hand today")[..2] == [
+    "Boil the drinking water on the stove.",
+    "In place of UV purifier. There isn’t enough time left for it.",
+  ]
 }

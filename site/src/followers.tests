@@ -254,3 +254,25 @@ test "nothing is kept back for a follower that will never run" {
   ]
   expect not listed(tab, "Has to wait").has(warning)
 }
+
+test "a follower whose first is put off gives no warning, and runs if that's marked as done" {
+  var chores = example.chores
+  chores[example_id("Freezer")].after = example_id("Flour mill")
+  tab = start_at(at(13), battery: 40, guests: 3, chores: chores)
+  expect row(tab, "Flour mill") == "Put off" and row(tab, "Freezer") == "After Flour mill"
+  expect row(tab, "Shower heater") == "14:30–15:09" and not tab.is_visible(warning)
+  expect tonight(tab)[1] == "6 h of light, with 323 Wh to spare."
+
+  choose(tab, "Flour mill", "Mark as done")
+  expect row(tab, "Freezer") == "13:00–15:30" and row(tab, "Shower heater") == "15:30–16:09"
+  expect tonight(tab)[1] == "6 h of light, with 36 Wh to spare."
+}
+
+test "a follower that has its time warns under Next that it may leave the lamps short" {
+  var chores = example.chores
+  for name in ["Spring pump", "UV purifier"] { chores[example_id(name)].by_hand = "" }
+  tab = start_at(at(15), sky: "Overcast", battery: 36, chores: chores)
+  expect row(tab, "Spring pump") == "15:00–16:00"
+  expect listed(tab, "Next")[..4] == ["16:00", "UV purifier", "In 1 h, for 1 h", warning]
+  expect tonight(tab)[1] == "Nothing is left for them. Have candles ready."
+}

@@ -20,6 +20,20 @@ test "the reserve is added up from the fields" {
   expect tonight(tab)[3] == "41%"
 }
 
+test "a reserve that's more than the battery holds is warned of, and one that just fits isn't" {
+  tab = open_at(at(6))
+  tab.click("Power")
+  enter(tab, "Capacity (Wh)", 900)
+  expect tab.texts(css(".reserve :is(.total, .alert)")) == [
+    "Needed at dusk, 107% of the battery",
+    "960 Wh",
+    "That’s more than the battery holds, so no optional chore can be offered before dusk.",
+  ]
+  enter(tab, "Capacity (Wh)", 975)
+  expect tab.texts(css(".reserve :is(.total, .alert)"))
+    == ["Needed at dusk, 100% of the battery", "975 Wh"]
+}
+
 test "the panels and their hours set the sun's curve, and Undo puts the slider back" {
   tab = open_at(at(6))
   tab.click("Power")

@@ -1,7 +1,8 @@
 // A practice day, whose clock is moved by hand.
 import test_tabs { css, wait }
 import ./browsing { enter, load, open_at, prompts, read_meter, row, rows, tonight }
-import ./rules/fixtures { at, by_dusk, supper }
+import ./rules/chore { Chore }
+import ./rules/fixtures { at, by_dusk, example_chore, hours, supper }
 
 with test_tabs
 
@@ -66,4 +67,17 @@ test "a practice day goes on to the latest hour of any chore, and stops there" {
   expect tab.texts(css(".scene :is(h2, p)"))
     == ["Lamps on", "Clear · 6 guests · battery about 81% at 20:00"]
   expect tab.texts(css(".practice button")) == ["End practice"]
+}
+
+test "a practice day gives the night as it stands at dusk, and after that as it stands now" {
+  phones = Chore { ..example_chore("Guests’ phones"), window: hours(18, 22) }
+  tab = open_at(at(6), chores: [phones])
+  for step in ["Try a practice day", "Skip to 18:00"] { tab.click(step) }
+  expect tonight(tab)[1..] == ["6 h of light, with 1,929 Wh to spare.", "99%", "42%", "160 Wh"]
+  expect tab.texts(css(".tonight dt")) == ["At dusk", "Reserve", "Set aside for chores"]
+
+  for step in ["Switch on Guests’ phones", "Skip to 20:00"] { tab.click(step) }
+  expect tonight(tab)[1..]
+    == ["4 h of light to come, with 1,929 Wh to spare.", "89% 3,209 Wh", "36% 1,280 Wh"]
+  expect tab.texts(css(".tonight dt")) == ["Battery now", "Still needed"]
 }

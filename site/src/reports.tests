@@ -41,6 +41,21 @@ test "more trekkers need more water, so an extra that's on is switched off" {
   expect next[(next.find("UV purifier") else panic("no purifier")) + 1].ends_with("for 50 min")
 }
 
+test "the extras aren't needed until the first guest comes" {
+  tab = start_at(at(6), guests: 0)
+  lists =
+    ["By hand today", "Next", "Has to wait", "Off the list"].flat_map(title => listed(tab, title))
+  expect lists.has("Spring pump")
+  for extra in ["Guests’ phones", "Shower heater"] {
+    expect row(tab, extra) == "Not needed" and not lists.has(extra)
+  }
+
+  expect tonight(tab)[1] == "6 h of light, with 2,269 Wh to spare."
+  tab.click("One guest more")
+  expect revision(tab).has("Guests’ phones Not needed → 10:30–11:40")
+  expect revision(tab).has("Shower heater Not needed → 11:45–12:08")
+}
+
 test "a low reading stops what can pause, and lets a cycle finish" {
   tab = start_at(at(6), chores: unlinked)
   stay_until(at(7, minute: 15))
