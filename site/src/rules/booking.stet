@@ -17,9 +17,14 @@ pub data Job {
 pub fn Job.is_under_way(self) -> Bool { @chore.is_cycle and @is_on and @minutes > 0 }
 
 // The first may have two jobs, if it's owed a second cycle.
-pub fn Job.waits_for(self, first: Job) -> Bool { @chore.after == first.id and first.minutes > 0 }
+pub fn Job.follows(self, first: Job) -> Bool { @chore.after == first.id and first.minutes > 0 }
 
-pub fn Job.waits_for_any(self, jobs: [Job]) -> Bool { jobs.any(first => @waits_for(first)) }
+pub fn Job.follows_any(self, jobs: [Job]) -> Bool { jobs.any(first => @follows(first)) }
+
+// A follower waits for its first, and an extra for the drinking water, until that has had its time.
+pub fn Job.waits_for(self, other: Job) -> Bool {
+  @follows(other) or (@chore.kind == :extra and other.chore.kind == :water and other.minutes > 0)
+}
 
 pub fn Job.may_use_reserve(self) -> Bool {
   not @chore.kind.is_optional and not @chore.can_be_done_by_hand()

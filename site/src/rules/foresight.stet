@@ -22,18 +22,15 @@ pub fn is_needed(plan: Plan) -> Bool {
 
 // It may use the reserve, once its first is finished.
 fn awaits_reserve(jobs: [Job], job: Job) -> Bool {
-  job.may_use_reserve() and job.minutes > 0 and job.waits_for_any(jobs)
+  job.may_use_reserve() and job.minutes > 0 and job.follows_any(jobs)
 }
 
 fn holds_back_reserve(jobs: [Job], first: Job) -> Bool {
-  jobs.any(job => job.may_use_reserve() and job.minutes > 0 and job.waits_for(first))
+  jobs.any(job => job.may_use_reserve() and job.minutes > 0 and job.follows(first))
 }
 
-fn is_awaited(jobs: [Job], first: Job) -> Bool {
-  jobs.any(job => {
-    job.minutes > 0
-      and (job.waits_for(first) or (job.chore.kind == :extra and first.chore.kind == :water))
-  })
+fn is_awaited(jobs: [Job], other: Job) -> Bool {
+  jobs.any(job => job.minutes > 0 and job.waits_for(other))
 }
 
 // Chores that are done by hand
@@ -46,7 +43,7 @@ pub fn once_done(usual: Advice) -> Advice {
 
   // A job that may use the reserve isn't moved for one that's waiting.
   announced = usual.plan.bookings.map(booking => {
-    is_fixed = booking.job.may_use_reserve() and not booking.job.waits_for_any(jobs)
+    is_fixed = booking.job.may_use_reserve() and not booking.job.follows_any(jobs)
     if is_fixed { as_announced(booking) } else { booking.job }
   })
 
@@ -208,7 +205,7 @@ fn turning_points(plan: Plan) -> List<ClockMinute> {
     if not awaits_reserve(jobs, booking.job) { continue }
     is_whole = booking.spans is [span] and span.to <= dusk and not booking.is_short()
     if is_whole and is_covered { continue }
-    minutes.push_unique(plan.first_ends_at(booking.job) else continue)
+    minutes.push_unique(plan.wait_ends_at(booking.job) else continue)
   }
 
   minutes
@@ -225,7 +222,7 @@ fn Sequel.new(take outlook: Outlook, bookings: [Booking]) -> Sequel {
   var jobs = bookings.filter(booking => not can_make_way(booking.job)).map(as_announced)
   for edit job in jobs {
     for first in offers {
-      if not job.waits_for(first.job) { continue }
+      if not job.follows(first.job) { continue }
       (from, to) = (job.chore.window.from, job.chore.window.to)
       end = if first.is_short() { to } else { first.spans[first.spans.size - 1].to }
       job.chore.window = Span { from: end.clamp(from, to), to }
@@ -289,7 +286,7 @@ pub fn dimmers(plan: Plan, done: Plan) -> List<Int> {
 
   // Of several that are to be done by hand, any may be the first to be tapped.
   tapped = List.filled_by(jobs.size, index => index).filter(index => {
-    done.bookings[index].job.minutes == 0 and followers.any(job => job.waits_for(jobs[index]))
+    done.bookings[index].job.minutes == 0 and followers.any(job => job.follows(jobs[index]))
   })
 
   if tapped.size > 1 { sequels.append(tapped.map(index => after_done(plan, index))) }

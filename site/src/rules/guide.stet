@@ -196,6 +196,11 @@ pub fn Guide.is_water_ready(self) -> Bool {
   @plan.bookings.all(booking => booking.job.chore.kind != :water or booking.job.minutes == 0)
 }
 
+// An extra waits for the drinking water even if it's done by hand.
+pub fn Guide.waits_for_water(self, line: Line) -> Bool {
+  line.entry.chore.kind == :extra and not @is_water_ready()
+}
+
 pub fn Guide.line(self, id: Int) -> Line {
   @lines.first_where(line => line.id == id) else panic("every job has a line")
 }

@@ -135,9 +135,7 @@ test "what's optional or has a way by hand is offered just the time that it has 
   for line in before.lines {
     chore = line.entry.chore
     if not chore.kind.is_optional and not chore.can_be_done_by_hand() { continue }
-    if line.outcome == :after_water or before.plan.first_ends_at(line.booking.job) is none {
-      continue
-    }
+    if line.outcome == :after_water or before.plan.is_first_short(line.booking.job) { continue }
 
     expect line.booking.minutes() == after.line(line.id).booking.minutes()
   }

@@ -47,8 +47,7 @@ pub fn Plan.book(edit self, index: Size, spans: [Span]) -> Bool {
   trial[index].spans = spans
   is_safe = is_within_limit(@outlook, trial)
     and has_good_times(@outlook.now, trial)
-    and has_water_first(trial)
-    and has_followers_behind(trial)
+    and has_waits_over(trial)
     and has_energy(@outlook, trial)
   if is_safe { @bookings = trial }
   is_safe
@@ -58,28 +57,33 @@ pub fn Plan.jobs(self) -> List<Job> { @bookings.map(booking => booking.job) }
 
 pub fn Plan.load(self, minute: Int) -> Int { forecast.load(@outlook, @bookings, minute) }
 
-// When the job's first will be finished, or now if it waits for nothing. This is none if the first
-// doesn't have all of its time.
-pub fn Plan.first_ends_at(self, job: Job) -> ClockMinute? {
-  claim (result is none) == any first in @bookings {
-    promises.follows(job, first.job) and promises.minutes_given(first) < first.job.minutes
+// When all that the job waits for will be finished, or now if there's nothing. This is none if any
+// of that doesn't have all of its time.
+pub fn Plan.wait_ends_at(self, job: Job) -> ClockMinute? {
+  claim (result is none) == any other in @bookings {
+    promises.waits_for(job, other.job) and promises.minutes_given(other) < other.job.minutes
   }
 
   claim if result is some(end) {
     end == @outlook.now
-      or (end > @outlook.now and any first in @bookings {
-        promises.follows(job, first.job) and any span in first.spans { span.to == end }
+      or (end > @outlook.now and any other in @bookings {
+        promises.waits_for(job, other.job) and any span in other.spans { span.to == end }
       })
   }
 
   var end = @outlook.now
-  for first in @bookings {
-    if not job.waits_for(first.job) { continue }
-    if first.minutes() < first.job.minutes { return none }
-    for span in first.spans { end = max(end, span.to) }
+  for other in @bookings {
+    if not job.waits_for(other.job) { continue }
+    if other.minutes() < other.job.minutes { return none }
+    for span in other.spans { end = max(end, span.to) }
   }
 
   end
+}
+
+// This tells a follower's wait from an extra's, for the reason that the family is given.
+pub fn Plan.is_first_short(self, job: Job) -> Bool {
+  @bookings.any(first => job.follows(first.job) and first.minutes() < first.job.minutes)
 }
 
 // The charge now, and after each minute until `end`.
@@ -166,23 +170,17 @@ fn is_usable(booking: Booking, now: ClockMinute) -> Bool {
     and spans.all(span => max(now, window.from) <= span.from < span.to <= window.to)
 }
 
-fn has_water_first(bookings: [Booking]) -> Bool {
-  claim result == promises.puts_water_first(bookings)
+// No offer starts before all that it waits for is finished.
+fn has_waits_over(bookings: [Booking]) -> Bool {
+  proved require every booking in bookings { booking.job.minutes > 0 or booking.spans.is_empty() }
+  claim result
+    == (promises.puts_water_first(bookings) and promises.keeps_followers_behind(bookings))
 
-  bookings.all(extra => {
-    if not extra.is_offered() or extra.job.chore.kind != :extra { return true }
-    bookings.all(water => water.job.chore.kind != :water or is_finished_before(water, extra))
-  })
-}
-
-fn has_followers_behind(bookings: [Booking]) -> Bool {
-  claim result == promises.keeps_followers_behind(bookings)
-
-  bookings.all(follower => {
-    if follower.job.chore.after is none or not follower.is_offered() { return true }
-    bookings.all(
-      first => not follower.job.waits_for(first.job) or is_finished_before(first, follower)
-    )
+  bookings.all(offer => {
+    not offer.is_offered()
+      or bookings.all(
+        other => not offer.job.waits_for(other.job) or is_finished_before(other, offer)
+      )
   })
 }
 

@@ -6,7 +6,7 @@ import ./foresight
 import ./plan { Plan }
 import ./promises
 import ./search { Obstacle, Search }
-import ./units { ClockMinute, Energy, Span, bedtime, dusk }
+import ./units { Energy, Span, bedtime, dusk }
 
 // `obstacles` has the id of each job that didn't get all of its time, and `dimmers` of each
 // follower that will leave the lamps short once its first is finished.
@@ -125,7 +125,7 @@ fn other_times(ahead: Plan, advice: Advice, index: Size) -> List<List<Span>> {
   }
 
   if not is_all_by_dusk(usual.job, usual.spans) { return [] }
-  not_before = earliest_start(ahead, usual.job) else return []
+  not_before = ahead.wait_ends_at(usual.job) else return []
   Search(ahead, usual.job, not_before).thriftier_than(usual.spans, advice.shortfall())
 }
 
@@ -163,9 +163,9 @@ fn share_out(take outlook: Outlook, jobs: [Job], settled: Plan, done: read Advic
     spec before = plan.bookings
     prove if not job.chore.kind.is_optional { promises.ahead_of(before, index) == before }
     found = match done {
-      some(foreseen) if not job.may_use_reserve() and earliest_start(plan, job) is not none =>
+      some(foreseen) if not job.may_use_reserve() and plan.wait_ends_at(job) is not none =>
         give_foreseen(edit plan, index, foreseen)
-      some(foreseen) if job.waits_for_any(jobs) =>
+      some(foreseen) if job.follows_any(jobs) =>
         give_turn(edit plan, index, foreseen.plan.bookings[index].spans)
       else => give_turn(edit plan, index, settled.bookings[index].spans)
     }
@@ -269,7 +269,7 @@ fn place(jobs: [Job], index: Size) -> (Int, Int, Int) {
   own = rank(jobs, jobs[index])
   var latest: (Int, Int, Int) = (own, index, 0)
   for other, first in jobs {
-    if jobs[index].waits_for(first) { latest = max(latest, (rank(jobs, first), other, own)) }
+    if jobs[index].follows(first) { latest = max(latest, (rank(jobs, first), other, own)) }
   }
 
   latest
@@ -291,7 +291,7 @@ fn rank(jobs: [Job], job: Job) -> Int {
   claim result == promises.turn(jobs, job)
 
   holds_water =
-    jobs.any(water => water.chore.kind == :water and water.minutes > 0 and water.waits_for(job))
+    jobs.any(water => water.chore.kind == :water and water.minutes > 0 and water.follows(job))
   ranking(job.chore.kind, job.chore.can_be_done_by_hand(), job.was_put_off or holds_water)
 }
 
@@ -311,11 +311,11 @@ table ranking(kind: Kind, can_be_done_by_hand: Bool, is_pressing: Bool) -> Int {
 // The times for a job in daylight, and what stops it from having more.
 pub fn propose(plan: Plan, job: Job) -> (List<Span>, Obstacle?) {
   (now, window) = (plan.outlook.now, job.chore.window)
-  is_held = plan.first_ends_at(job) is none
+  is_held = plan.is_first_short(job)
   if is_held and max(now, window.from) + job.minutes <= window.to { return ([], :follows) }
   if job.chore.watts > plan.outlook.system.spare_watts() { return ([], :too_strong) }
   if is_held or now >= window.to { return ([], :no_time) }
-  not_before = earliest_start(plan, job) else return ([], :water_first)
+  not_before = plan.wait_ends_at(job) else return ([], :water_first)
 
   var search = Search(plan, job, not_before)
   whole = search.whole()
@@ -342,7 +342,7 @@ pub fn propose(plan: Plan, job: Job) -> (List<Span>, Obstacle?) {
 
 // Times in all of the job's hours, if they give it more than `by_day` does.
 fn with_evening(plan: Plan, job: Job, by_day: [Span]) -> List<Span> {
-  not_before = earliest_start(plan, job) else return by_day
+  not_before = plan.wait_ends_at(job) else return by_day
   at_least = if is_worth_doing_in_part(job) and not job.chore.is_cycle {
     by_day.sum(span => span.minutes()) + 1
   } else {
@@ -356,16 +356,6 @@ fn with_evening(plan: Plan, job: Job, by_day: [Span]) -> List<Span> {
   is_sent_off =
     job.is_on and by_day.first()?.from == plan.outlook.now and spans[0].from > plan.outlook.now
   if is_sent_off and spans.sum(span => span.minutes()) < job.minutes { by_day } else { spans }
-}
-
-// This is none while the job's first, or for an extra the drinking water, lacks time in the plan.
-fn earliest_start(plan: Plan, job: Job) -> ClockMinute? {
-  start = try plan.first_ends_at(job)
-  if job.chore.kind != :extra { return start }
-  water = plan.bookings.filter(booking => booking.job.chore.kind == :water)
-  if water.any(booking => booking.minutes() < booking.job.minutes) { return none }
-  ends = water.flat_map(booking => booking.spans.map(span => ClockMinute(span.to)))
-  max(start, ends.max() else start)
 }
 
 // Half a charge is better than none, but not if the whole chore can be done by hand or tomorrow.

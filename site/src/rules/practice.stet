@@ -21,8 +21,8 @@ pub fn play(edit lodge: Lodge, minutes: Size) -> Bool {
   if not today.day.is_practice { return false }
   for booking in prompts.to_switch_off(today.plan) { _ = lodge.switch_off(booking.job.id) }
   for line in today.by_hand() {
-    if line.booking.job.is_under_way() { continue }
-    if line.entry.chore.kind != :extra or today.is_water_ready() { _ = lodge.finish(line.id) }
+    if line.booking.job.is_under_way() or today.waits_for_water(line) { continue }
+    _ = lodge.finish(line.id)
   }
 
   advice = lodge.advice() else return false

@@ -138,6 +138,12 @@ pub spec fn follows(follower: Job, first: Job) -> Bool {
   follower.chore.after == some(first.id) and first.minutes != 0
 }
 
+// It can't be offered a time before the other has had its own.
+pub spec fn waits_for(job: Job, other: Job) -> Bool {
+  follows(job, other)
+    or (job.chore.kind == :extra and other.chore.kind == :water and other.minutes != 0)
+}
+
 // This minute is no later than now, than dusk, or than the end of some chore.
 pub spec fn is_busy(outlook: Outlook, bookings: [Booking], minute: Int) -> Bool {
   minute <= max(dusk, outlook.now) or any booking in bookings {

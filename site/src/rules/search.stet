@@ -150,7 +150,7 @@ pub fn squeeze_in(edit plan: Plan, index: Size, deadline: Minute) -> Bool {
   }
 
   job = copy plan.bookings[index].job
-  search = Search(plan, job, plan.first_ends_at(job) else return false)
+  search = Search(plan, job, plan.wait_ends_at(job) else return false)
   proof allows_all_that_fit(search, plan, index)
   if search.is_hopeless(job.minutes) { return false }
   for start in search.earliest..min(deadline, job.chore.window.to) - job.minutes + 1 {

@@ -48,7 +48,7 @@ view ByHand(guide: Guide) {
   <Group title="By hand today">
     for line in lines {
       chore = line.entry.chore
-      is_held = chore.kind == :extra and not guide.is_water_ready()
+      is_held = guide.waits_for_water(line)
       <li class="item">
         <Emblem chore={chore}/>
         <div>

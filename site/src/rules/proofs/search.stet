@@ -8,8 +8,7 @@ proof fn allows_all_that_fit(search: Search, plan: Plan, index: Size) {
 
   require plan.bookings[index].spans.is_empty() and job.minutes > 0
   require not job.chore.kind.is_optional and search.is_fresh(plan, job)
-  require plan.first_ends_at(job) is some(end)
-    and search.earliest == max(end, job.chore.window.from)
+  require plan.wait_ends_at(job) is some(end) and search.earliest == max(end, job.chore.window.from)
 
   claim every span: Span {
     if span.minutes() == job.minutes
@@ -33,8 +32,7 @@ proof fn allows_what_fits(search: Search, plan: Plan, index: Size, span: Span) {
 
   require plan.bookings[index].spans.is_empty() and job.minutes > 0
   require not job.chore.kind.is_optional and search.is_fresh(plan, job)
-  require plan.first_ends_at(job) is some(end)
-    and search.earliest == max(end, job.chore.window.from)
+  require plan.wait_ends_at(job) is some(end) and search.earliest == max(end, job.chore.window.from)
   require span.minutes() == job.minutes and promises.are_kept(plan.outlook, trial)
 
   claim search.earliest <= span.from and span.to <= job.chore.window.to
@@ -87,7 +85,7 @@ proof fn starts_after_its_first(plan: Plan, index: Size, span: Span) {
   require job.minutes > 0 and span.minutes() == job.minutes
   require promises.are_kept(plan.outlook, trial)
 
-  claim plan.first_ends_at(job) is some(end) and end <= span.from
+  claim plan.wait_ends_at(job) is some(end) and end <= span.from
 }
 
 // The plan is then busy until the span ends, if it wasn't already.
