@@ -8,7 +8,7 @@ import ./forecast { Outlook }
 import ./guide { Guide }
 import ./lodge { Lodge }
 import ./plan { Plan }
-import ./planner { Advice }
+import ./planning/planner { Advice }
 import ./prompts
 import ./sun { Sky }
 import ./system { System }

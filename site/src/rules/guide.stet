@@ -5,9 +5,9 @@ import ./entry { Entry }
 import ./links
 import ./lodge { Lodge }
 import ./night { Night }
+import ./obstacle { Obstacle }
 import ./plan { Plan }
 import ./promises
-import ./search { Obstacle }
 import ./taps
 import ./units { Energy, Minute, Span, bedtime, dusk }
 

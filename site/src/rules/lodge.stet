@@ -7,7 +7,7 @@ import ./day { Day, Morning, Report, Stint }
 import ./entry { Entry, Progress }
 import ./links
 import ./plan { Plan }
-import ./planner { Advice }
+import ./planning/planner { Advice }
 import ./promises
 import ./prompts
 import ./system { System }

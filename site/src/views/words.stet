@@ -1,7 +1,7 @@
 // How times, amounts and reasons are put into words.
 import ../rules/guide { Line, Outcome }
 import ../rules/links { Clash }
-import ../rules/search { Obstacle }
+import ../rules/obstacle { Obstacle }
 import ../rules/units { Energy, Span }
 
 pub fn time(minute: Int) -> Text { "{minute / 60}:{(minute % 60).zero_pad(2)}" }

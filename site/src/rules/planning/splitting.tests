@@ -1,15 +1,15 @@
 // Water or a need that can pause is split if that saves the lamps.
 import random
-import ./booking { Job }
-import ./chore { Chore, Kind }
-import ./example
-import ./fixtures {
+import ../booking { Job }
+import ../chore { Chore, Kind }
+import ../example
+import ../fixtures {
   advice_of, advise_on, at, dryer, example_outlook, hours, lodge_at, obey_until, oven, plan_of,
   times,
 }
-import ./forecast { Outlook }
-import ./sun { Sky }
-import ./units { dusk }
+import ../forecast { Outlook }
+import ../sun { Sky }
+import ../units { dusk }
 
 test "a long need goes round the oven to use the morning's sun, and the lamps stay covered" {
   var lodge = lodge_at(at(8), :clouding, 80, chores: [oven, dryer])

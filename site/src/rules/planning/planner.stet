@@ -1,12 +1,13 @@
 // Shares out the day's power, one job at a time, beginning with the most important.
-import ./booking { Booking, Job }
-import ./chore { Kind }
-import ./forecast { Outlook }
+import ../booking { Booking, Job }
+import ../chore { Kind }
+import ../forecast { Outlook }
+import ../obstacle { Obstacle }
+import ../plan { Plan }
+import ../promises
+import ../units { Energy, Span, bedtime, dusk }
 import ./foresight
-import ./plan { Plan }
-import ./promises
-import ./search { Obstacle, Search }
-import ./units { Energy, Span, bedtime, dusk }
+import ./search { Search }
 
 // `obstacles` has the id of each job that didn't get all of its time, and `dimmers` of each
 // follower that will leave the lamps short once its first is finished.

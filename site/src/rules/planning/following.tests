@@ -1,10 +1,10 @@
 // Plans in which one chore follows another. Each job's id is its place in the list.
-import ./booking { Job }
-import ./chore { Kind }
-import ./fixtures { advise_on, at, hours, job, outlook_with, times, until_ten }
+import ../booking { Job }
+import ../chore { Kind }
+import ../fixtures { advise_on, at, hours, job, outlook_with, times, until_ten }
+import ../obstacle { Obstacle }
+import ../units { Span }
 import ./planner { Advice }
-import ./search
-import ./units { Span }
 
 fn minutes_given(advice: Advice) -> List<Int> {
   advice.plan.bookings.map(booking => booking.minutes())
@@ -29,7 +29,7 @@ test "a follower waits if its first has none or only part of its time" {
 }
 
 test "one with too little left of its own hours says so instead" {
-  for (minutes, obstacle) in [(60, search.Obstacle.follows), (61, :no_time)] {
+  for (minutes, obstacle) in [(60, Obstacle.follows), (61, :no_time)] {
     follower = job(:extra, 100, minutes, window: each(hours(6, 9), hours(12, 13)), after: 0)
     advice = advise_on(outlook_with(2000), [job(:water, 1001, 60), follower])
     expect times(advice)[1] == [] and advice.obstacles.get(1) == obstacle

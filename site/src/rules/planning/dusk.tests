@@ -1,9 +1,9 @@
 // Plans for chores whose hours go past dusk.
 import random
-import ./booking { Job }
-import ./chore { Kind }
-import ./fixtures { advise_on, at, hours, job, outlook_with, span, times, until_ten }
-import ./units { Span, dusk }
+import ../booking { Job }
+import ../chore { Kind }
+import ../fixtures { advise_on, at, hours, job, outlook_with, span, times, until_ten }
+import ../units { Span, dusk }
 
 fn busy(window: Span) -> Job {
   job(:water, 900, window.minutes(), is_cycle: true, window: window)

@@ -1,13 +1,13 @@
 // The page plans afresh each minute. With no news, each plan has to follow from the last.
 import random
-import ./chore { Chore, Kind }
-import ./example
-import ./fixtures { advice_of, at, dryer, hours, lodge_at, obey_until, oven, plan_of, times }
-import ./lodge { Lodge }
-import ./prompts
-import ./sun { Sky }
-import ./system { System }
-import ./units { Minute, Percent, Span, bedtime, dusk }
+import ../chore { Chore, Kind }
+import ../example
+import ../fixtures { advice_of, at, dryer, hours, lodge_at, obey_until, oven, plan_of, times }
+import ../lodge { Lodge }
+import ../prompts
+import ../sun { Sky }
+import ../system { System }
+import ../units { Minute, Percent, Span, bedtime, dusk }
 
 test "following a plan ends the day as it forecast" (
   sky: Sky,

@@ -1,13 +1,13 @@
 // A plan has no time for what's waiting on a chore that's to be done by hand. It may have too
 // little for a follower, which gets its own turn back once its first is finished. This works out
 // what those will really get, and what that leaves for the chores that may not use the reserve.
-import ./booking { Booking, Job }
-import ./forecast { Outlook }
-import ./plan { Plan }
+import ../booking { Booking, Job }
+import ../forecast { Outlook }
+import ../obstacle { Obstacle }
+import ../plan { Plan }
+import ../promises
+import ../units { ClockMinute, Energy, Span, dusk }
 import ./planner { Advice }
-import ./promises
-import ./search { Obstacle }
-import ./units { ClockMinute, Energy, Span, dusk }
 
 // Whether the plan may be hiding what some job will really get.
 pub fn is_needed(plan: Plan) -> Bool {

@@ -1,9 +1,10 @@
 // Looks for the best times to run one job. These are only proposals, which Plan.book then judges.
-import ./booking { Booking, Job }
-import ./forecast { Outlook }
-import ./plan { Plan }
-import ./promises
-import ./units { ClockMinute, Energy, Minute, Span, dusk }
+import ../booking { Booking, Job }
+import ../forecast { Outlook }
+import ../obstacle { Obstacle }
+import ../plan { Plan }
+import ../promises
+import ../units { ClockMinute, Energy, Minute, Span, dusk }
 
 part proofs/search
 
@@ -11,20 +12,6 @@ part proofs/search
 // that.
 const quarter = 15
 const max_pieces = 3
-
-// Why a job can't have its time. Of several, the last one here is the one that's given.
-pub type Obstacle =
-  | too_strong
-  | follows
-  | water_first
-  | no_time
-  | lamps
-  | crowded
-  | low_battery
-  | reserve
-
-// The job hasn't been tried yet, since another has to be finished first.
-pub fn Obstacle.is_a_wait(self) -> Bool { self is :follows | :water_first }
 
 pub type Search {
   outlook: Outlook,
