@@ -7,6 +7,7 @@ import ../obstacle { Obstacle }
 import ../plan { Plan }
 import ../promises
 import ../units { ClockMinute, Energy, Span, dusk }
+import ./placing
 import ./planner { Advice }
 
 // Whether the plan may be hiding what some job will really get.
@@ -153,7 +154,7 @@ fn take_turn(edit advice: Advice, index: Size, usual: Plan) {
   booking = copy advice.plan.bookings[index]
   if booking.job.minutes == 0 or not booking.spans.is_empty() { return }
   settled = if booking.job.may_use_reserve() { usual.bookings[index].spans } else { [] }
-  if planner.give_turn(edit advice.plan, index, settled) is some(obstacle) {
+  if placing.give_turn(edit advice.plan, index, settled) is some(obstacle) {
     advice.obstacles[booking.job.id] = obstacle
   }
 }
@@ -162,7 +163,7 @@ fn take_turn(edit advice: Advice, index: Size, usual: Plan) {
 fn ways_to_run(before: Plan, offer: Booking) -> List<List<Span>> {
   var ways: List<List<Span>> = [offer.spans]
   if offer.spans.size > 1 {
-    (once_on, _) = planner.propose(before, Job { ..offer.job, expected_at: offer.spans[0].from })
+    (once_on, _) = placing.propose(before, Job { ..offer.job, expected_at: offer.spans[0].from })
     ways.push_unique(once_on)
   }
 

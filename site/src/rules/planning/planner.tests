@@ -164,7 +164,7 @@ test "the search and the plan agree on every start" (
   washing = example_id("Washing machine")
   expect plan.book(washing, [])
 
-  (spans, obstacle) = propose(plan, plan.bookings[washing].job)
+  (spans, obstacle) = placing.propose(plan, plan.bookings[washing].job)
   expect spans.is_empty() == (obstacle is not none)
   if spans.is_empty() {
     for from in units.dawn..=at(13, minute: 45) by 15 {

@@ -1,7 +1,65 @@
 // Why the search's quick checks never rule out a time that the plan would accept.
 part of search
 
-proof fn allows_all_that_fit(search: Search, plan: Plan, index: Size) {
+// The charge as this minute begins, if the job runs during the span.
+spec fn Search.charge_with(self, span: Span, minute: Int) -> Int {
+  require span.from <= @end
+
+  if minute <= span.from or minute > @end { return @charges[span.from] }
+  before = @charge_with(span, minute - 1)
+  load = @loads[minute - 1] + if minute <= span.to { @job.chore.watts } else { 0 }
+  if minute > dusk { return before - load }
+  surplus = @outlook.sun[minute - 1] - load
+  max(0, min(before + min(surplus, surplus * 9 / 10), @outlook.system.battery_watt_hours * 60))
+}
+
+// The same, if it runs during these pieces and all that can be done by hand is.
+spec fn Search.by_hand_with(self, pieces: [Span], minute: Int) -> Int {
+  if minute <= @outlook.now or minute > min(@end, @hand_loads.size) { return @outlook.charge }
+  before = @by_hand_with(pieces, minute - 1)
+  own = if any piece in pieces { piece.from < minute <= piece.to } { @job.chore.watts } else { 0 }
+  load = @loads[minute - 1] - @hand_loads[minute - 1] + own
+  if minute > dusk { return before - load }
+  surplus = @outlook.sun[minute - 1] - load
+  max(0, min(before + min(surplus, surplus * 9 / 10), @outlook.system.battery_watt_hours * 60))
+}
+
+spec fn Search.allows(self, span: Span) -> Bool {
+  system = @outlook.system
+  (every minute in span.from..span.to { @loads[minute] + @job.chore.watts <= system.watt_limit })
+    and (if @hand_loads.is_empty() {
+      if @target is some(least) { @charge_with(span, @end) >= least }
+    } else {
+      @charge_with(span, @end) >= min(@outlook.needed_at(@end), @by_hand_with([span], @end))
+    })
+    and every minute in span.from..=max(@busy_until, span.to) {
+      @charge_with(span, minute) > system.floor()
+    }
+}
+
+// It has the plan's own figures, and no pieces yet.
+pub spec fn Search.is_fresh(self, plan: Plan, job: Job) -> Bool {
+  (outlook, bookings) = (plan.outlook, plan.bookings)
+  @outlook == outlook
+    and @job == job
+    and @pieces.is_empty()
+    and @earliest >= outlook.now
+    and @busy_until == forecast.busy_until(outlook, bookings)
+    and @end == max(@busy_until, job.chore.window.to)
+    and (@hand_loads.is_empty() or @target is none)
+    and @target == target_for(plan, job, outlook.needed_at(@end), @charges[@end])
+    and (@hand_loads.is_empty()
+      or (@hand_loads.size == @end and every minute in 0..@end {
+        @loads[minute] - @hand_loads[minute]
+          == promises.load(outlook, promises.all_by_hand(bookings), minute)
+      }))
+    and (every minute in 0..@end { @loads[minute] == promises.load(outlook, bookings, minute) })
+    and every minute in outlook.now..=@end {
+      @charges[minute] == promises.charge(outlook, bookings, minute)
+    }
+}
+
+pub proof fn allows_all_that_fit(search: Search, plan: Plan, index: Size) {
   require index < plan.bookings.size
 
   spec job = plan.bookings[index].job
