@@ -221,12 +221,16 @@ fn is_night_shortened(outlook: Outlook, bookings: [Booking], spare: Energy) -> B
     return false
   }
 
-  others = bookings.map(booking => if booking.has_hand_way() {
+  spare < forecast.night(outlook, all_by_hand(bookings)).spare()
+}
+
+// The bookings as they would be if all that's offered and can be done by hand were.
+pub fn all_by_hand(bookings: [Booking]) -> List<Booking> {
+  claim result == promises.all_by_hand(bookings)
+
+  bookings.map(booking => if booking.has_hand_way() {
     Booking { ..booking, spans: [] }
   } else {
     booking
   })
-
-  prove promises.all_by_hand(bookings) == others
-  spare < forecast.night(outlook, others).spare()
 }

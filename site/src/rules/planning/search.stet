@@ -3,9 +3,10 @@
 import ../booking { Booking, Job }
 import ../forecast { Outlook }
 import ../obstacle { Obstacle }
-import ../plan { Plan }
+import ../plan { Plan, all_by_hand }
 import ../promises
 import ../units { ClockMinute, Energy, Minute, Span, dusk }
+import ./course { Course, Trial }
 
 part search/whole
 part search/in_pieces
@@ -18,6 +19,16 @@ part search/proofs
 const quarter = 15
 const max_pieces = 3
 
+// How much a job may take from the night.
+type Allowance =
+  // It may use the reserve.
+  | unlimited
+  // The battery has to end with at least this.
+  | down_to(Energy)
+  // It may use the reserve, but it's a follower with offers ahead of it that could be done by hand,
+  // and those mustn't come to cost any light. This is the battery's course without them.
+  | as_if_by_hand(Course)
+
 pub type Search {
   outlook: Outlook,
   job: Job,
@@ -26,17 +37,12 @@ pub type Search {
   busy_until: ClockMinute,
   // No chore can run after this, so the forecast stops there.
   end: ClockMinute,
-  // The least that the battery may hold at the end. There's none if the job may use the reserve.
-  target: Energy?,
-  // These have each minute since midnight, and take in the pieces that have been found so far.
-  loads: List<Int>,
-  charges: List<Energy>,
-  // What's drawn by offers that could be done by hand. A follower that may use the reserve can find
-  // some ahead of it. For any other job, this is empty.
-  hand_loads: List<Int>,
+  // These take in the pieces that have been found so far.
+  course: Course,
+  allowance: Allowance,
   pieces: List<Span> = [],
 }
-  claim @loads.size == @end and @charges.size == @end + 1
+  claim @course.loads.size == @end
 
 pub fn Search.new(plan: Plan, job: Job, not_before: ClockMinute) -> Search {
   claim result.is_fresh(plan, job)
@@ -45,50 +51,29 @@ pub fn Search.new(plan: Plan, job: Job, not_before: ClockMinute) -> Search {
   outlook = plan.outlook
   busy_until = forecast.busy_until(outlook, plan.bookings)
   end = max(busy_until, job.chore.window.to)
-  charges = List.filled(outlook.now, outlook.charge) + plan.charges(end)
-  target = target_for(plan, job, outlook.needed_at(end), charges[end])
-  prove every minute in 0..end {
-    promises.load(outlook, plan.bookings, minute)
-        - plan.bookings.sum(booking => if booking.has_hand_way() {
-          booking.watts_at(minute)
-        } else {
-          0
-        })
-      == promises.load(outlook, promises.all_by_hand(plan.bookings), minute)
-  }
-
+  course = Course(outlook, plan.bookings, end)
   Search {
     outlook,
     job,
     earliest: max(not_before, max(outlook.now, job.chore.window.from)),
     busy_until,
     end,
-    target,
-    loads: List.filled_by(end, minute => plan.load(minute)),
-    charges,
-    hand_loads: if target is none { hand_loads(plan.bookings, end) } else { [] },
+    allowance: allowance_for(plan, job, end, course.charges[end]),
+    course,
   }
 }
 
-fn hand_loads(bookings: [Booking], end: ClockMinute) -> List<Int> {
-  claim result.is_empty() or result.size == end
-  claim every minute, watts in result {
-    watts
-      == bookings.sum(booking => if booking.has_hand_way() { booking.watts_at(minute) } else { 0 })
-  }
-
-  offers = bookings.filter(booking => booking.has_hand_way())
-  if offers.is_empty() { return [] }
-  List.filled_by(end, minute => offers.sum(offer => offer.watts_at(minute)))
-}
-
-fn target_for(plan: Plan, job: Job, needed: Energy, charge: Energy) -> Energy? {
+// Without the job, the battery would have `charge` at `end`.
+fn allowance_for(plan: Plan, job: Job, end: ClockMinute, charge: Energy) -> Allowance {
+  needed = plan.outlook.needed_at(end)
   is_behind_optional = plan.bookings.any(booking => booking.is_optional_offer())
-  if job.chore.kind.is_optional or is_behind_optional { return needed }
+  if job.chore.kind.is_optional or is_behind_optional { return :down_to(needed) }
 
   // Even when the reserve is out of reach, there's no point in working by hand while sun is
   // spilled.
-  if job.chore.can_be_done_by_hand() { min(needed, charge) } else { none }
+  if job.chore.can_be_done_by_hand() { return :down_to(min(needed, charge)) }
+  if not plan.bookings.any(booking => booking.has_hand_way()) { return :unlimited }
+  :as_if_by_hand(Course(plan.outlook, all_by_hand(plan.bookings), end))
 }
 
 // Which times are tried, and which are preferred
@@ -114,7 +99,7 @@ fn Search.starts(self, until: Minute = dusk) -> List<Minute> {
 fn Search.handovers(self) -> List<Minute> {
   var minutes = List<Minute>()
   for minute in @earliest + 1..dusk {
-    if @loads[minute] < @loads[minute - 1] { minutes.push(minute) }
+    if @course.loads[minute] < @course.loads[minute - 1] { minutes.push(minute) }
   }
 
   minutes
@@ -131,7 +116,7 @@ fn Search.cost(self, span: Span) -> Energy {
   watts = @job.chore.watts
   var from_battery = 0
   for minute in span.from..span.to {
-    from_battery += (@loads[minute] + watts - @outlook.sun[minute]).clamp(0, watts)
+    from_battery += (@course.loads[minute] + watts - @outlook.sun[minute]).clamp(0, watts)
   }
 
   percent_an_hour = if @job.chore.kind == :water { 15 } else { 5 }
@@ -141,7 +126,7 @@ fn Search.cost(self, span: Span) -> Energy {
 // Whether a time will do
 
 fn Search.has_room_at(self, minute: Int) -> Bool {
-  @loads[minute] + @job.chore.watts <= @outlook.system.watt_limit
+  @course.loads[minute] + @job.chore.watts <= @outlook.system.watt_limit
 }
 
 // This is a quick forerunner of Plan.book's check, which also says what's wrong.
@@ -150,72 +135,43 @@ pub fn Search.obstacle_to(self, span: Span) -> Obstacle? {
 
   (system, watts) = (@outlook.system, @job.chore.watts)
   if @pieces.any(piece => piece.from < span.to and span.from < piece.to) { return :crowded }
-  if @loads[span.from..span.to].any(load => load + watts > system.watt_limit) {
+  if @course.loads[span.from..span.to].any(load => load + watts > system.watt_limit) {
     with_lamps = system.base_watts(@outlook.guests, max(dusk, span.from)) + watts
     return if span.to > dusk and with_lamps > system.watt_limit { :lamps } else { :crowded }
   }
 
-  busy_until = max(@busy_until, span.to)
-  var charge = @charges[span.from], lowest = charge
-  for minute in span.from..@end {
-    invariant charge == @charge_with(span, minute)
-    invariant (lowest > system.floor()) == every past in span.from..=min(minute, busy_until) {
-      @charge_with(span, past) > system.floor()
-    }
-
-    load = @loads[minute] + if minute < span.to { watts } else { 0 }
-    charge = @outlook.after(minute, charge, load)
-    if minute < busy_until { lowest = min(lowest, charge) }
-  }
-
-  if @overspends([span], charge) { return :reserve }
-  if lowest <= system.floor() { return :low_battery }
-  none
+  trial = @try_on(@course, [span])
+  if @overspends([span], trial.charge) { return :reserve }
+  if trial.lowest <= system.floor() { :low_battery } else { none }
 }
 
 // If no sun is spilled, then the job takes from the night whenever it runs. On a poor day, this
 // saves trying each minute.
 pub fn Search.is_hopeless(self, minutes: Int) -> Bool {
-  system = @outlook.system
+  (system, charges) = (@outlook.system, @course.charges)
   taken = minutes * forecast.stored(@job.chore.watts)
-  (@misses_target(@charges[@end] - taken) or @charges[@busy_until] - taken <= system.floor())
-    and @charges[@earliest + 1..].all(charge => charge < system.capacity())
+  is_too_much = @allowance is :down_to(least) and charges[@end] - taken < least
+  (is_too_much or charges[@busy_until] - taken <= system.floor())
+    and charges[@earliest + 1..].all(charge => charge < system.capacity())
 }
-
-fn Search.misses_target(self, charge: Energy) -> Bool { @target is some(least) and charge < least }
 
 // Whether these pieces, which leave that charge at the end, take more from the night than they may.
 fn Search.overspends(self, pieces: [Span], charge: Energy) -> Bool {
-  if @hand_loads.is_empty() { return @misses_target(charge) }
-  charge < @outlook.needed_at(@end) and charge < @charge_by_hand(pieces)
+  match @allowance {
+    :unlimited => false
+    :down_to(least) => charge < least
+    :as_if_by_hand(by_hand) =>
+      charge < @outlook.needed_at(@end) and charge < @try_on(by_hand, pieces).charge
+  }
 }
 
 // This is none if the battery would reach its floor.
 fn Search.charge_at_end(self, pieces: [Span]) -> Energy? {
-  (floor, busy_until) = (@outlook.system.floor(), max(@busy_until, pieces[pieces.size - 1].to))
-  var charge = @charges[pieces[0].from]
-  if charge <= floor { return none }
-  for index, piece in pieces {
-    for minute in piece.from..(pieces.get(index + 1)?.from else @end) {
-      load = @loads[minute] + if minute < piece.to { @job.chore.watts } else { 0 }
-      charge = @outlook.after(minute, charge, load)
-      if charge <= floor and minute < busy_until { return none }
-    }
-  }
-
-  charge
+  trial = @try_on(@course, pieces, stop_at_floor: true)
+  if trial.lowest > @outlook.system.floor() { trial.charge } else { none }
 }
 
-// The charge at the end, if all that can be done by hand were.
-fn Search.charge_by_hand(self, pieces: [Span]) -> Energy {
-  require @hand_loads.size == @end and @outlook.now <= @end
-  claim result == @by_hand_with(pieces, @end)
-
-  var charge = @outlook.charge
-  for minute in @outlook.now..@end {
-    own = if pieces.any(piece => piece.covers(minute)) { @job.chore.watts } else { 0 }
-    charge = @outlook.after(minute, charge, @loads[minute] - @hand_loads[minute] + own)
-  }
-
-  charge
+fn Search.try_on(self, course: Course, pieces: [Span], stop_at_floor: Bool = false) -> Trial {
+  busy_until = max(@busy_until, pieces[pieces.size - 1].to)
+  course.try_with(@outlook, @job.chore.watts, pieces, busy_until, stop_at_floor)
 }

@@ -5,7 +5,7 @@ part of search
 pub fn Search.in_pieces(edit self) -> List<Span> {
   for _ in 0..max_pieces {
     piece = @next_piece() else break
-    @claim_piece(piece)
+    @take_piece(piece)
   }
 
   @pieces.sorted_by(piece => piece.from)
@@ -38,10 +38,8 @@ fn Search.longest(self, starts: [Minute], shortest: Int, limit: Int) -> Span? {
   found
 }
 
-fn Search.claim_piece(edit self, piece: Span) {
+fn Search.take_piece(edit self, piece: Span) {
   @pieces.push(piece)
-  for minute in piece.from..@end {
-    if piece.covers(minute) { @loads[minute] += @job.chore.watts }
-    @charges[minute + 1] = @outlook.after(minute, @charges[minute], @loads[minute])
-  }
+  @course.add(@outlook, @job.chore.watts, piece)
+  if edit @allowance is :as_if_by_hand(by_hand) { by_hand.add(@outlook, @job.chore.watts, piece) }
 }

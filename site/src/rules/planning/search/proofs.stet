@@ -5,32 +5,17 @@ part of search
 spec fn Search.charge_with(self, span: Span, minute: Int) -> Int {
   require span.from <= @end
 
-  if minute <= span.from or minute > @end { return @charges[span.from] }
-  before = @charge_with(span, minute - 1)
-  load = @loads[minute - 1] + if minute <= span.to { @job.chore.watts } else { 0 }
-  if minute > dusk { return before - load }
-  surplus = @outlook.sun[minute - 1] - load
-  max(0, min(before + min(surplus, surplus * 9 / 10), @outlook.system.battery_watt_hours * 60))
-}
-
-// The same, if it runs during these pieces and all that can be done by hand is.
-spec fn Search.by_hand_with(self, pieces: [Span], minute: Int) -> Int {
-  if minute <= @outlook.now or minute > min(@end, @hand_loads.size) { return @outlook.charge }
-  before = @by_hand_with(pieces, minute - 1)
-  own = if any piece in pieces { piece.from < minute <= piece.to } { @job.chore.watts } else { 0 }
-  load = @loads[minute - 1] - @hand_loads[minute - 1] + own
-  if minute > dusk { return before - load }
-  surplus = @outlook.sun[minute - 1] - load
-  max(0, min(before + min(surplus, surplus * 9 / 10), @outlook.system.battery_watt_hours * 60))
+  @course.charge_with(@outlook, @job.chore.watts, [span], minute)
 }
 
 spec fn Search.allows(self, span: Span) -> Bool {
-  system = @outlook.system
-  (every minute in span.from..span.to { @loads[minute] + @job.chore.watts <= system.watt_limit })
-    and (if @hand_loads.is_empty() {
-      if @target is some(least) { @charge_with(span, @end) >= least }
-    } else {
-      @charge_with(span, @end) >= min(@outlook.needed_at(@end), @by_hand_with([span], @end))
+  (system, watts) = (@outlook.system, @job.chore.watts)
+  (every minute in span.from..span.to { @course.loads[minute] + watts <= system.watt_limit })
+    and (match @allowance {
+      :unlimited => true
+      :down_to(least) => @charge_with(span, @end) >= least
+      :as_if_by_hand(by_hand) => @charge_with(span, @end)
+        >= min(@outlook.needed_at(@end), by_hand.charge_with(@outlook, watts, [span], @end))
     })
     and every minute in span.from..=max(@busy_until, span.to) {
       @charge_with(span, minute) > system.floor()
@@ -46,17 +31,8 @@ pub spec fn Search.is_fresh(self, plan: Plan, job: Job) -> Bool {
     and @earliest >= outlook.now
     and @busy_until == forecast.busy_until(outlook, bookings)
     and @end == max(@busy_until, job.chore.window.to)
-    and (@hand_loads.is_empty() or @target is none)
-    and @target == target_for(plan, job, outlook.needed_at(@end), @charges[@end])
-    and (@hand_loads.is_empty()
-      or (@hand_loads.size == @end and every minute in 0..@end {
-        @loads[minute] - @hand_loads[minute]
-          == promises.load(outlook, promises.all_by_hand(bookings), minute)
-      }))
-    and (every minute in 0..@end { @loads[minute] == promises.load(outlook, bookings, minute) })
-    and every minute in outlook.now..=@end {
-      @charges[minute] == promises.charge(outlook, bookings, minute)
-    }
+    and @course.is_for(outlook, bookings, @end)
+    and @allowance == allowance_for(plan, job, @end, @course.charges[@end])
 }
 
 pub proof fn allows_all_that_fit(search: Search, plan: Plan, index: Size) {
@@ -81,7 +57,8 @@ pub proof fn allows_all_that_fit(search: Search, plan: Plan, index: Size) {
   }
 }
 
-// The search's figures for a span are the plan's own, and its target is no more than the plan asks.
+// The search's figures for a span are the plan's own, and its allowance is no less than the plan
+// gives.
 proof fn allows_what_fits(search: Search, plan: Plan, index: Size, span: Span) {
   require index < plan.bookings.size
 
@@ -101,13 +78,13 @@ proof fn allows_what_fits(search: Search, plan: Plan, index: Size, span: Span) {
   prove search.earliest <= span.from and span.to <= job.chore.window.to
   prove every minute in 0..search.end {
     promises.load(plan.outlook, trial, minute)
-      == search.loads[minute] + if span.covers(minute) { job.chore.watts } else { 0 }
+      == search.course.loads[minute] + if span.covers(minute) { job.chore.watts } else { 0 }
   }
 
   prove every minute in span.from..=search.end {
     search.charge_with(span, minute) == promises.charge(plan.outlook, trial, minute)
   } by {
-    charge_when_given(search, plan, index, span, minute)
+    charge_when_given(search.course, plan.outlook, plan.bookings, index, span, minute)
   }
 
   busy_when_given(plan, index, span)
@@ -122,12 +99,14 @@ proof fn allows_what_fits(search: Search, plan: Plan, index: Size, span: Span) {
   by_hand_leaves_more(plan.outlook, plan.bookings, units.next_dawn)
   forecast.spare_is_known_at(plan.outlook, plan.bookings, search.end)
   forecast.spare_is_known_at(plan.outlook, trial, search.end)
-  if not search.hand_loads.is_empty() {
-    by_hand_when_given(search, plan, index, span, search.end)
+  if search.allowance is :as_if_by_hand(by_hand) {
+    spec others = promises.all_by_hand(plan.bookings)
+    prove promises.all_by_hand(trial) == promises.given(others, index, span)
+    charge_when_given(by_hand, plan.outlook, others, index, span, search.end)
     forecast.spare_is_known_at(plan.outlook, promises.all_by_hand(trial), search.end)
   }
 
-  prove if search.target is some(least) { search.charge_with(span, search.end) >= least }
+  prove if search.allowance is :down_to(least) { search.charge_with(span, search.end) >= least }
   takes_from_the_night(search, plan, span, search.end)
   takes_from_the_night(search, plan, span, max(search.busy_until, span.to))
   forecast.drains(plan.outlook, plan.bookings, search.busy_until, max(search.busy_until, span.to))
@@ -159,30 +138,32 @@ proof fn busy_when_given(plan: Plan, index: Size, span: Span) {
   prove promises.is_busy(plan.outlook, plan.bookings, before)
 }
 
-// Giving the job a span leaves the forecast alone until then.
-proof fn charge_when_given(search: Search, plan: Plan, index: Size, span: Span, minute: Int) {
-  require index < plan.bookings.size and plan.bookings[index].spans.is_empty()
-  require search.is_fresh(plan, plan.bookings[index].job)
-  require plan.outlook.now <= span.from <= search.end and plan.outlook.now <= minute <= search.end
+// Giving the job a span leaves the forecast alone until then, and a trial has it from there on.
+proof fn charge_when_given(
+  course: Course,
+  outlook: Outlook,
+  bookings: [Booking],
+  index: Size,
+  span: Span,
+  minute: Int,
+) {
+  require index < bookings.size and bookings[index].spans.is_empty()
 
-  claim promises.charge(plan.outlook, promises.given(plan.bookings, index, span), minute)
-    == if minute <= span.from { search.charges[minute] } else { search.charge_with(span, minute) }
+  spec end = course.loads.size
 
-  if minute > plan.outlook.now { charge_when_given(search, plan, index, span, minute - 1) }
-}
+  require course.is_for(outlook, bookings, end)
+  require outlook.now <= span.from <= end and outlook.now <= minute <= end
 
-// The search's figures for doing all that can be by hand are the plan's own too.
-proof fn by_hand_when_given(search: Search, plan: Plan, index: Size, span: Span, minute: Int) {
-  require index < plan.bookings.size and plan.bookings[index].spans.is_empty()
-  require search.is_fresh(plan, plan.bookings[index].job) and not search.hand_loads.is_empty()
-  require plan.outlook.now <= minute <= search.end
+  claim promises.charge(outlook, promises.given(bookings, index, span), minute)
+    == if minute <= span.from {
+      course.charges[minute]
+    } else {
+      course.charge_with(outlook, bookings[index].job.chore.watts, [span], minute)
+    }
 
-  spec by_hand = promises.all_by_hand(promises.given(plan.bookings, index, span))
-
-  claim search.by_hand_with([span], minute) == promises.charge(plan.outlook, by_hand, minute)
-
-  prove by_hand == promises.given(promises.all_by_hand(plan.bookings), index, span)
-  if minute > plan.outlook.now { by_hand_when_given(search, plan, index, span, minute - 1) }
+  if minute > outlook.now {
+    charge_when_given(course, outlook, bookings, index, span, minute - 1)
+  }
 }
 
 // Doing chores by hand never leaves less in the battery.
@@ -201,9 +182,9 @@ proof fn takes_from_the_night(search: Search, plan: Plan, span: Span, minute: In
   spec taken = (min(minute, span.to) - span.from) * forecast.stored(search.job.chore.watts)
 
   claim if every past in span.from + 1..=search.end {
-    search.charges[past] < plan.outlook.system.capacity()
+    search.course.charges[past] < plan.outlook.system.capacity()
   } {
-    search.charge_with(span, minute) <= search.charges[minute] - taken
+    search.charge_with(span, minute) <= search.course.charges[minute] - taken
   }
 
   if minute > span.from { takes_from_the_night(search, plan, span, minute - 1) }
