@@ -8,7 +8,8 @@ import ./forecast { Outlook }
 import ./guide { Guide }
 import ./lodge { Lodge }
 import ./plan { Plan }
-import ./planning/planner { Advice }
+import ./planning/planner
+import ./planning/sharing { Advice, Workload }
 import ./prompts
 import ./sun { Sky }
 import ./system { System }
@@ -107,7 +108,10 @@ pub fn job(
 
 // Each job's id is its place in the list.
 pub fn advise_on(outlook: Outlook, jobs: [Job]) -> Advice {
-  planner.advise(outlook, List.filled_by(jobs.size, id => Job { ..jobs[id], id }))
+  planner.advise(Workload {
+    outlook,
+    jobs: List.filled_by(jobs.size, id => Job { ..jobs[id], id }),
+  })
 }
 
 pub fn times(advice: Advice) -> List<List<Span>> {

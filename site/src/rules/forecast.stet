@@ -1,5 +1,5 @@
 // How the battery fills and empties between now and the end of the last chore.
-import ./booking { Booking }
+import ./booking { Booking, Job }
 import ./night { Night }
 import ./promises
 import ./system { System }
@@ -22,6 +22,11 @@ pub data Outlook {
 pub fn Outlook.reserve(self) -> Energy { @system.reserve(@guests) }
 
 pub fn Outlook.needed_at(self, minute: ClockMinute) -> Energy { @system.needed_at(@guests, minute) }
+
+// What's on now fits the watt limit, beside the always-on load.
+pub fn Outlook.can_carry(self, jobs: [Job]) -> Bool {
+  @system.standby_watts + jobs.sum(job => job.watts_now()) <= @system.watt_limit
+}
 
 // What the battery gains in a minute from this many watts.
 pub fn stored(watts: Int) -> Energy { watts * stored_percent / 100 }

@@ -7,7 +7,8 @@ import ./day { Day, Morning, Report, Stint }
 import ./entry { Entry, Progress }
 import ./links
 import ./plan { Plan }
-import ./planning/planner { Advice }
+import ./planning/planner
+import ./planning/sharing { Advice, Workload }
 import ./promises
 import ./prompts
 import ./system { System }
@@ -153,10 +154,10 @@ pub fn Lodge.advice(self) -> Advice? {
   // No water or need is left short if there's room for it, unless it can be done by hand and others
   // are waiting.
   claim if result is some(advice) and @day is some(day) {
-    (plan, jobs) = (advice.plan, @jobs(day.guests(), day.now))
+    plan = advice.plan
     every index, booking in plan.bookings {
       promises.is_served(plan.outlook, plan.bookings, index)
-        or (booking.job.chore.by_hand != "" and planner.is_anyone_waiting(plan.outlook, jobs))
+        or (booking.job.chore.by_hand != "" and planner.is_anyone_waiting(@workload(day)))
     }
   }
 
@@ -194,8 +195,15 @@ pub fn Lodge.advice(self) -> Advice? {
     }
   }
 
-  day = try @day
-  planner.advise(day.outlook(@system, @running(day.now)), @jobs(day.guests(), day.now))
+  planner.advise(@workload(try @day))
+}
+
+fn Lodge.workload(self, day: Day) -> Workload {
+  (outlook, jobs) = (day.outlook(@system, @running(day.now)), @jobs(day.guests(), day.now))
+
+  // The planner never refuses a lodge for what it has on.
+  prove outlook.can_carry(jobs)
+  Workload { outlook, jobs }
 }
 
 // There's a job for each entry, in order, and then any second cycles.

@@ -18,8 +18,7 @@ pub type Plan { pub readonly outlook: Outlook, pub readonly bookings: List<Booki
 
 // A plan that has only the cycles which are already under way.
 pub fn Plan.new(take outlook: Outlook, jobs: [Job]) -> Plan {
-  proved require outlook.system.standby_watts + jobs.sum(job => job.watts_now())
-    <= outlook.system.watt_limit
+  proved require outlook.can_carry(jobs)
   claim result.outlook == outlook
   claim result.bookings.map(booking => booking.job) == jobs
   claim every booking in result.bookings { booking.job.is_under_way() or booking.spans.is_empty() }

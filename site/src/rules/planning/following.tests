@@ -4,7 +4,8 @@ import ../chore { Kind }
 import ../fixtures { advise_on, at, hours, job, outlook_with, times, until_ten }
 import ../obstacle { Obstacle }
 import ../units { Span }
-import ./planner { Advice }
+import ./planner
+import ./sharing { Advice, Workload }
 
 fn minutes_given(advice: Advice) -> List<Int> {
   advice.plan.bookings.map(booking => booking.minutes())
@@ -89,7 +90,7 @@ test "one whose first is finished has its own turn back" {
 test "one goes after its first's second cycle too" {
   cycle = job(:need, 600, 60, is_cycle: true)
   jobs = [Job { ..cycle, is_on: true }, Job { ..heavy(:water, after: 0), id: 1 }, cycle]
-  expect times(planner.advise(outlook_with(2000, watts: 700), jobs))
+  expect times(planner.advise(Workload { outlook: outlook_with(2000, watts: 700), jobs }))
     == [[hours(8, 9)], [hours(10, 11)], [hours(9, 10)]]
 }
 

@@ -7,8 +7,10 @@ import ../obstacle { Obstacle }
 import ../plan { Plan }
 import ../promises
 import ../units { ClockMinute, Energy, Span, dusk }
-import ./placing
-import ./planner { Advice }
+import ./arranging
+import ./placing { Terms }
+import ./sharing { Advice, Workload }
+import ./turns
 
 // Whether the plan may be hiding what some job will really get.
 pub fn is_needed(plan: Plan) -> Bool {
@@ -38,9 +40,9 @@ fn is_awaited(jobs: [Job], other: Job) -> Bool {
 
 // The plan as it would be if Done were tapped now for all that's to be done by hand, with no offer
 // that costs the lamps light. Those chores have nothing left to run, but keep their obstacles.
-pub fn once_done(usual: Advice) -> Advice {
-  (outlook, jobs) = (usual.plan.outlook, usual.plan.jobs())
-  order = planner.in_turn(jobs)
+pub fn once_done(workload: Workload, usual: Advice) -> Advice {
+  (outlook, jobs) = (workload.outlook, workload.jobs)
+  order = turns.in_turn(jobs)
 
   // A job that may use the reserve isn't moved for one that's waiting.
   announced = usual.plan.bookings.map(booking => {
@@ -49,7 +51,7 @@ pub fn once_done(usual: Advice) -> Advice {
   })
 
   // The keys are places in `order`.
-  var by_hand = Map<Int, Obstacle>(), advice = vetted(usual), can_retry = true
+  var by_hand = Map<Int, Obstacle>(), advice = vetted(workload, usual), can_retry = true
   loop {
     found = newly_by_hand(advice, order)
     earliest = found.keys().first() else break
@@ -67,7 +69,8 @@ pub fn once_done(usual: Advice) -> Advice {
 
     var left = copy announced
     for at, _ in by_hand { left[order[at]].minutes = 0 }
-    advice = vetted(arranged(copy outlook, left))
+    rest = Workload { outlook: copy outlook, jobs: left }
+    advice = vetted(rest, arranging.arrange(rest))
   }
 
   for at, obstacle in by_hand { advice.obstacles[jobs[order[at]].id] = obstacle }
@@ -89,33 +92,26 @@ fn as_announced(booking: Booking) -> Job {
   Job { ..booking.job, expected_at: booking.spans.first()?.from else booking.job.expected_at }
 }
 
-// These jobs all come from a plan, so no more of them are on than it had on together.
-fn arranged(take outlook: Outlook, jobs: [Job]) -> Advice {
-  require jobs.sum(job => job.watts_now()) <= outlook.system.spare_watts()
-
-  planner.arrange(outlook, jobs)
-}
-
-fn unbooked(take outlook: Outlook, jobs: [Job]) -> Advice {
-  require jobs.sum(job => job.watts_now()) <= outlook.system.spare_watts()
-
-  Advice { plan: Plan(outlook, jobs) }
-}
-
 // Offers that would cost light
 
 // Gives each job its turn again, and withholds any offer that would cost the lamps light once the
 // followers have had their time.
-fn vetted(usual: Advice) -> Advice {
-  jobs = usual.plan.jobs()
+fn vetted(workload: Workload, usual: Advice) -> Advice {
+  jobs = workload.jobs
   if not jobs.any(job => awaits_reserve(jobs, job)) { return usual }
   if usual.obstacles.is_empty() and turning_points(usual.plan).is_empty() { return usual }
 
-  var advice = unbooked(usual.plan.outlook, jobs)
-  order = planner.in_turn(jobs)
+  // A job that may use the reserve keeps its usual times, which may have been split to save the
+  // lamps.
+  terms = usual.plan.bookings.map(booking => {
+    Terms.keep(if booking.job.may_use_reserve() { booking.spans } else { [] })
+  })
+
+  var advice = Advice(workload)
+  order = turns.in_turn(jobs)
   for at, index in order {
     before = copy advice.plan
-    take_turn(edit advice, index, usual.plan)
+    advice.take_turn(index, terms[index])
     offer = advice.plan.bookings[index]
     if offer.job.may_use_reserve() or not offer.is_offered() { continue }
 
@@ -125,7 +121,7 @@ fn vetted(usual: Advice) -> Advice {
     is_costly = ways_to_run(before, offer).any(spans => {
       var trial = Advice { plan: before }
       if not trial.plan.book(index, spans) { return false }
-      for follower in followers { take_turn(edit trial, follower, usual.plan) }
+      for follower in followers { trial.take_turn(follower, terms[follower]) }
       costs_light(before, trial.plan, index)
     })
 
@@ -146,17 +142,6 @@ fn cuts_in(offer: Booking, later: [Job], jobs: [Job]) -> Bool {
     and offer.job.expected_at is none
     and holds_back_reserve(jobs, offer.job)
     and later.any(job => job.is_on and not job.chore.is_cycle and job.minutes > 0)
-}
-
-// A job that may use the reserve keeps its usual times, which may have been split to save the
-// lamps.
-fn take_turn(edit advice: Advice, index: Size, usual: Plan) {
-  booking = copy advice.plan.bookings[index]
-  if booking.job.minutes == 0 or not booking.spans.is_empty() { return }
-  settled = if booking.job.may_use_reserve() { usual.bookings[index].spans } else { [] }
-  if placing.give_turn(edit advice.plan, index, settled) is some(obstacle) {
-    advice.obstacles[booking.job.id] = obstacle
-  }
 }
 
 // A job in pieces may be given others once it's on, and mustn't then be prompted off again.
@@ -230,7 +215,7 @@ fn Sequel.new(take outlook: Outlook, bookings: [Booking]) -> Sequel {
     }
   }
 
-  Sequel { fresh: arranged(outlook, jobs), offers }
+  Sequel { fresh: arranging.arrange(Workload { outlook, jobs }), offers }
 }
 
 fn can_make_way(job: Job) -> Bool { not job.may_use_reserve() and not job.is_under_way() }

@@ -6,8 +6,15 @@ import ../promises
 import ../units { Minute, Span, bedtime, dusk }
 import ./search { Search }
 
+pub type Terms =
+  // The job keeps these times if they're all of its time by dusk. Or else it's searched for.
+  | keep(List<Span>)
+  // It gets these times or none, and this is what stops it from having more. While it has to wait
+  // for another, it's told that instead.
+  | only(List<Span>, Obstacle)
+
 // Books as much of the job as it should have, and says what stops it from having all.
-pub fn give_turn(edit plan: Plan, index: Size, settled: [Span]) -> Obstacle? {
+pub fn give_times(edit plan: Plan, index: Size, terms: Terms) -> Obstacle? {
   require index < plan.bookings.size
   spec before = old plan.bookings
   proved require plan.bookings[index].spans.is_empty() and plan.bookings[index].job.minutes > 0
@@ -19,13 +26,21 @@ pub fn give_turn(edit plan: Plan, index: Size, settled: [Span]) -> Obstacle? {
   })
 
   claim (result is none) == (plan.bookings[index].minutes() == before[index].job.minutes)
-  claim if not before[index].job.chore.kind.is_optional {
+  claim if terms is :keep(_) and not before[index].job.chore.kind.is_optional {
     promises.takes_its_room(plan.outlook, before, index, plan.bookings[index])
   }
 
   job = copy plan.bookings[index].job
+  if terms is :only(spans, obstacle) and plan.wait_ends_at(job) is not none {
+    _ = plan.book(index, spans)
+    return if plan.bookings[index].minutes() == job.minutes { none } else { obstacle }
+  }
+
+  if terms is :keep(spans) and is_all_by_dusk(job, spans) and plan.book(index, spans) {
+    return none
+  }
+
   is_needed = not job.chore.kind.is_optional
-  if is_all_by_dusk(job, settled) and plan.book(index, settled) { return none }
   (by_day, obstacle) = propose(plan, job)
   if is_all_by_dusk(job, by_day) and plan.book(index, by_day) { return none }
   if is_needed and squeeze_in(edit plan, index, dusk) { return none }

@@ -1,9 +1,10 @@
 import random
+import ../booking { Job }
 import ../chore { Chore }
 import ../example
 import ../fixtures { advise_on, at, example_id, example_outlook, hours, job, outlook_with, times }
 import ../sun { Sky }
-import ../units { Guests, Minute, Percent }
+import ../units { Guests, Minute, Percent, Span }
 
 test "chores wait for the sun, and take turns in it" {
   outlook = outlook_with(2000, watts: 500, sunny: hours(10, 14))
