@@ -30,6 +30,11 @@ pub fn Job.may_use_reserve(self) -> Bool {
   not @chore.kind.is_optional and not @chore.can_be_done_by_hand()
 }
 
+// It may use the reserve, once its first is finished.
+pub fn Job.awaits_reserve(self, jobs: [Job]) -> Bool {
+  @may_use_reserve() and @minutes > 0 and @follows_any(jobs)
+}
+
 pub fn Job.watts_now(self) -> Int {
   if @is_on { @chore.watts } else { 0 }
 }
@@ -60,4 +65,9 @@ pub fn Booking.is_optional_offer(self) -> Bool { @is_offered() and @job.chore.ki
 // A chore that can wait is put off instead.
 pub fn Booking.is_left_to_hand(self) -> Bool {
   @is_short() and @job.chore.can_be_done_by_hand() and @job.chore.kind != :can_wait
+}
+
+// The job, once the family has been told when it starts.
+pub fn Booking.as_announced(self) -> Job {
+  Job { ..@job, expected_at: @spans.first()?.from else @job.expected_at }
 }

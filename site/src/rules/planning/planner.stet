@@ -2,7 +2,9 @@
 //
 // 1. `arranging` gives each job its turn, and splits a job if that saves the lamps. Unless some job
 //    is waiting for another in a way that this plan can't show, that's all.
-// 2. `foresight` works out the plan as it will be once that waiting is over.
+// 2. `foresight` works out the plan as it will be once that waiting is over. It arranges the day
+//    again with Done tapped for what's by hand, and `vetting` withholds any offer whose `sequel`
+//    would cost the lamps light.
 // 3. The turns are given again, and what may not use the reserve gets just what's foreseen for it.
 // 4. The followers that will leave the lamps short even so are named.
 import ../promises
