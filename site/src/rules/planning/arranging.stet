@@ -13,14 +13,14 @@ pub fn arrange(workload: Workload) -> Advice {
 
   // This has the jobs whose times have been decided.
   var decided = Plan(workload.outlook, workload.jobs)
-  var advice = sharing.share_out(workload, keeping(decided))
+  var advice = share_around(workload, decided)
   order = turns.in_turn(workload.jobs)
   last = order.find_last_where(index => workload.jobs[index].may_use_reserve()) else return advice
   for index in order[..last + 1] {
     if shortfall(advice.plan) <= 0 { break }
     for pieces in other_times(decided, advice.plan, index) {
       if shortfall(advice.plan) <= 0 or not decided.book(index, pieces) { continue }
-      trial = sharing.share_out(workload, keeping(decided))
+      trial = share_around(workload, decided)
       if is_better(trial.plan, advice.plan)
           and not stops_one_early(trial.plan, advice.plan, index) {
         advice = trial
@@ -33,7 +33,13 @@ pub fn arrange(workload: Workload) -> Advice {
   advice
 }
 
-fn keeping(plan: Plan) -> List<Terms> { plan.bookings.map(booking => Terms.keep(booking.spans)) }
+// Gives each job its turn, keeping the times that have been decided.
+fn share_around(workload: Workload, decided: Plan) -> Advice {
+  claim sharing.is_fair(result, workload, false)
+
+  terms = List.filled_by(workload.jobs.size, index => Terms.keep(decided.bookings[index].spans))
+  sharing.share_out(workload, terms)
+}
 
 fn shortfall(plan: Plan) -> Energy { -plan.night().spare() }
 

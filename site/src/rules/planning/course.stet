@@ -18,7 +18,12 @@ pub fn Course.new(outlook: Outlook, bookings: [Booking], end: ClockMinute) -> Co
   }
 
   course.redraw(outlook, outlook.now)
-  proof is_the_forecast(course, outlook, bookings, end)
+  prove every minute in outlook.now..=end {
+    course.charges[minute] == promises.charge(outlook, bookings, minute)
+  } by {
+    is_the_forecast(course, outlook, bookings, minute)
+  }
+
   course
 }
 
@@ -33,7 +38,7 @@ fn Course.redraw(edit self, outlook: Outlook, from: Size) {
   require from <= @loads.size
   claim @loads == old @loads and @charges[from] == old @charges[from]
   claim every minute in from..@loads.size {
-    @charges[minute + 1] == outlook.after(minute, @charges[minute], @loads[minute])
+    @charges[minute + 1] == after(outlook, minute, @charges[minute], @loads[minute])
   }
 
   for minute in from..@loads.size {
@@ -98,10 +103,16 @@ pub spec fn Course.charge_with(
   if minute <= pieces[0].from or minute > @loads.size { return @charges[pieces[0].from] }
   before = @charge_with(outlook, watts, pieces, minute - 1)
   own = if any piece in pieces { piece.from < minute <= piece.to } { watts } else { 0 }
-  load = @loads[minute - 1] + own
-  if minute > dusk { return before - load }
-  surplus = outlook.sun[minute - 1] - load
-  max(0, min(before + min(surplus, surplus * 9 / 10), outlook.system.battery_watt_hours * 60))
+  after(outlook, minute - 1, before, @loads[minute - 1] + own)
+}
+
+// The charge as this minute ends.
+spec fn after(outlook: Outlook, minute: Int, charge: Int, load: Int) -> Int {
+  require minute >= 0
+
+  if minute >= dusk { return charge - load }
+  surplus = outlook.sun[minute] - load
+  max(0, min(charge + min(surplus, surplus * 9 / 10), outlook.system.battery_watt_hours * 60))
 }
 
 // It has the figures that the promises give for these bookings.
@@ -119,12 +130,10 @@ proof fn is_the_forecast(course: Course, outlook: Outlook, bookings: [Booking], 
   require every minute in outlook.now..course.loads.size {
     course.loads[minute] == promises.load(outlook, bookings, minute)
       and course.charges[minute + 1]
-        == outlook.after(minute, course.charges[minute], course.loads[minute])
+        == after(outlook, minute, course.charges[minute], course.loads[minute])
   }
 
-  claim every minute in outlook.now..=until {
-    course.charges[minute] == promises.charge(outlook, bookings, minute)
-  }
+  claim course.charges[until] == promises.charge(outlook, bookings, until)
 
   if until > outlook.now { is_the_forecast(course, outlook, bookings, until - 1) }
 }

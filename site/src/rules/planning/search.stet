@@ -43,6 +43,7 @@ pub type Search {
   pieces: List<Span> = [],
 }
   claim @course.loads.size == @end
+  claim if @allowance is :as_if_by_hand(by_hand) { by_hand.loads.size == @end }
 
 pub fn Search.new(plan: Plan, job: Job, not_before: ClockMinute) -> Search {
   claim result.is_fresh(plan, job)
