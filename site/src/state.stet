@@ -5,7 +5,6 @@ import time { Date }
 import extra/undo
 import widgets/dialog
 import widgets/toasts
-import ./rules/day { Report }
 import ./rules/entry { Entry }
 import ./rules/example
 import ./rules/guide
@@ -17,15 +16,22 @@ pub data WallClock { date: Date, minute: ClockMinute }
 
 data Step { label: Text, before: Lodge }
 
+// The latest run of changes whose effect is being shown. It has the lodge as it was before them,
+// and whether the lamps were covered before each.
+data Revision { before: Lodge, verdicts: List<Bool> = [] }
+
+pub type ChangeKind =
+  // It's one step that can be undone.
+  | step
+  // It's such a step, and the page shows what it does to the plan.
+  | revision
+  // It carries on the latest step, and is undone with that.
+  | same_step
+
 // This is for drawing. After the device has slept it may be hours old, so a tap looks again.
 pub var clock = read_clock()
 var history = undo.History<Step>.new(max_steps: 50)
-
-// This is the lodge as it was before the latest run of reports, to show what they've changed.
-var unrevised: Lodge? = none
-
-// Whether the lamps were covered before each report in that run.
-pub var earlier_verdicts = List<Bool>()
+var revision: Revision? = none
 
 // Earlier versions saved here. It stands in until the first change is saved.
 live earlier_store =
@@ -35,7 +41,8 @@ live earlier_store =
 live store =
   storage.slot("lodge", @earlier_store.value, area: :unsent, on.outside_change: follow_other_tab())
 
-pub live before_reports = @unrevised.map(before => caught_up(before, @clock))
+pub live before_revision = @revision.map(shown => caught_up(shown.before, @clock))
+pub live earlier_verdicts = @revision?.verdicts else List<Bool>()
 
 pub live is_unreadable =
   @store.is_unreadable or (@store.found is none and @earlier_store.is_unreadable)
@@ -47,60 +54,42 @@ pub live current = caught_up(@store.value, @clock)
 
 pub live today = guide.of(@current)
 
-// Makes a change as one step that can be undone. Returns false if the lodge refused it.
-pub fn change(label: Str, make_change: pure fn(edit Lodge) -> Bool) -> ignorable Bool {
-  change_at(label, (lodge, _) => make_change(edit lodge))
-}
-
-// The same, for a change that needs the time of its tap.
-pub fn change_at(
+// Every change but an Undo is made here. `make_change` is given the lodge as it stands at the tap,
+// and the time of that tap. Returns false if the lodge refused it.
+pub fn change(
   label: Str,
   make_change: pure fn(edit Lodge, WallClock) -> Bool,
+  kind: ChangeKind = :step,
 ) -> ignorable Bool {
-  update_clock()
-  (before, now) = (@current, @clock)
-  if not save(now, lodge => make_change(edit lodge, now)) { return false }
-  @history.record(Step { label, before })
-  true
-}
-
-// Makes a change as part of the latest step.
-pub fn carry_on(make_change: pure fn(edit Lodge) -> Bool) -> Bool {
-  update_clock()
-  save(@clock, make_change)
-}
-
-fn save(now: WallClock, make_change: pure fn(edit Lodge) -> Bool) -> Bool {
-  @unrevised = none
-  @store.change(saved => {
+  now = look_at_clock()
+  before = @current
+  to_show: Revision? = if kind == :revision { revision_so_far() } else { none }
+  is_made = @store.change(saved => {
     saved.catch_up(now.date, now.minute)
-    make_change(edit saved)
+    make_change(edit saved, now)
   })
+
+  @revision = if is_made { to_show } else { none }
+  if is_made and kind != :same_step { @history.record(Step { label, before }) }
+  is_made
 }
 
-// Makes a change whose effect on the plan is then shown.
-pub fn revise(label: Str, make_change: pure fn(edit Lodge) -> Bool) -> ignorable Bool {
-  update_clock()
-  before = @unrevised else @current
-  var verdicts = if @unrevised is none { List<Bool>() } else { @earlier_verdicts }
-  if @today is some(shown) { verdicts.push_unique(shown.night.is_covered()) }
-  if not change(label, make_change) { return false }
-  @unrevised = before
-  @earlier_verdicts = verdicts
-  true
+// The revision that's being shown, or else a new one, with the lamps' verdict as it is now.
+fn revision_so_far() -> Revision {
+  var so_far = @revision else Revision { before: @current }
+  if @today is some(shown) { so_far.verdicts.push_unique(shown.night.is_covered()) }
+  so_far
 }
 
-pub fn report(label: Str, news: Report) { revise(label, lodge => lodge.report(news)) }
-
-pub fn dismiss_revision() { @unrevised = none }
+pub fn dismiss_revision() { @revision = none }
 
 fn follow_other_tab() {
   // Undo would erase what the other tab has done.
   @history.clear()
-  @unrevised = none
+  @revision = none
 
   // Its tap may be later than this tab last looked, which would seem like a clock that's behind.
-  update_clock()
+  look_at_clock()
 }
 
 pub action undo_last() {
@@ -134,11 +123,10 @@ fn ask_if_off(lost: [Entry], label: Str) -> Bool {
 // This looks again, since another tab may have made a change while the question was open.
 fn take_back(said_off: [Int]) -> Bool {
   var step = latest_step() else return false
-  update_clock()
-  earlier = caught_up(step.before, @clock)
+  earlier = caught_up(step.before, look_at_clock())
   if not @store.change(saved => undoing.go_back(edit saved, earlier, said_off)) { return false }
   @history.undo(edit step)
-  @unrevised = none
+  @revision = none
   true
 }
 
@@ -154,15 +142,17 @@ fn read_clock() -> WallClock {
   WallClock { date: time.date(local), minute: of_day.hour * 60 + of_day.minute }
 }
 
-fn update_clock() {
+// This brings the page up to that time too.
+fn look_at_clock() -> ignorable WallClock {
   now = read_clock()
   if now != @clock { @clock = now }
+  now
 }
 
 // This looks often, so that a phone which has been asleep soon shows the right prompts.
 task keep_time {
   loop {
     await sleep(5s)
-    update_clock()
+    look_at_clock()
   }
 }

@@ -137,7 +137,7 @@ view Settled(lines: [Line]) {
             aria-label="Bring back {chore.name}"
             on.click={state.change(
               "bringing back {chore.name}",
-              lodge => lodge.set_skipped(id, false),
+              (lodge, _) => lodge.set_skipped(id, false),
             )}
           >
             "Bring back"

@@ -53,7 +53,7 @@ pub view ChoreForm(entry: Entry?, on.close) {
   }
 
   fn remove(id: Int, title: Str) {
-    close_if(state.change("removing {title}", lodge => lodge.remove_chore(id)))
+    close_if(state.change("removing {title}", (lodge, _) => lodge.remove_chore(id)))
   }
 
   fn refuse(why: Str) { @problem = why }
@@ -123,8 +123,9 @@ pub view ChoreForm(entry: Entry?, on.close) {
 
 fn store(id: Int?, filled: Chore) -> Bool {
   match id {
-    some(known) => state.change("editing {filled.name}", lodge => lodge.edit_chore(known, filled))
-    none => state.change("adding {filled.name}", lodge => lodge.add_chore(filled))
+    some(known) =>
+      state.change("editing {filled.name}", (lodge, _) => lodge.edit_chore(known, filled))
+    none => state.change("adding {filled.name}", (lodge, _) => lodge.add_chore(filled))
   }
 }
 

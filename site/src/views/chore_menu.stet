@@ -7,27 +7,28 @@ import ../state
 
 pub fn finish(job: Job) {
   id = job.id
-  state.change("finishing {job.chore.name}", lodge => lodge.finish(id))
+  state.change("finishing {job.chore.name}", (lodge, _) => lodge.finish(id))
 }
 
 pub fn break_off(job: Job) {
   id = job.id
-  state.change("breaking off {job.chore.name}", lodge => lodge.break_off(id))
+  state.change("breaking off {job.chore.name}", (lodge, _) => lodge.break_off(id))
 }
 
 fn pause(job: Job) {
   id = job.id
-  state.change("pausing {job.chore.name}", lodge => lodge.switch_off(id))
+  state.change("pausing {job.chore.name}", (lodge, _) => lodge.switch_off(id))
 }
 
 fn skip(job: Job) {
   id = job.id
-  state.change("skipping {job.chore.name}", lodge => lodge.set_skipped(id, true))
+  state.change("skipping {job.chore.name}", (lodge, _) => lodge.set_skipped(id, true))
 }
 
 fn bring_forward(job: Job) {
   id = job.id
-  if not state.revise("bringing forward {job.chore.name}", lodge => lodge.bring_forward(id)) {
+  label = "bringing forward {job.chore.name}"
+  if not state.change(label, (lodge, _) => lodge.bring_forward(id), kind: :revision) {
     toasts.show(
       "{job.chore.name} can’t start yet without breaking one of the lodge’s rules or its own hours."
     )

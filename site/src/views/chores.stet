@@ -29,7 +29,7 @@ fn move(moved: sortable.Move<Int>) {
     return
   }
 
-  state.change("moving a chore", lodge => lodge.move_chore(id, kind, before))
+  state.change("moving a chore", (lodge, _) => lodge.move_chore(id, kind, before))
 }
 
 pub view Chores() {

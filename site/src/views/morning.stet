@@ -25,12 +25,12 @@ fn preview(take lodge: Lodge, clock: WallClock, check: Morning) -> Guide {
 
 fn begin() {
   check = @morning
-  state.change_at("starting the day", (lodge, now) => lodge.begin_day(now.date, now.minute, check))
+  state.change("starting the day", (lodge, now) => lodge.begin_day(now.date, now.minute, check))
 }
 
 fn begin_practice() {
   check = @morning
-  state.change_at(
+  state.change(
     "starting a practice day",
     (lodge, now) => lodge.begin_day(now.date, dawn, check, is_practice: true),
   )
@@ -38,7 +38,7 @@ fn begin_practice() {
 
 fn clear(entry: Entry) {
   id = entry.id
-  state.change("switching off {entry.chore.name}", lodge => lodge.clear_left_on(id))
+  state.change("switching off {entry.chore.name}", (lodge, _) => lodge.clear_left_on(id))
 }
 
 pub view MorningCheck() {

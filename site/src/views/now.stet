@@ -60,7 +60,7 @@ view Prompt(chore: Chore, title: Str, detail: Str, children: view()) {
 
 fn switch_on(job: Job) {
   id = job.id
-  if not state.change("switching on {job.chore.name}", lodge => lodge.switch_on(id)) {
+  if not state.change("switching on {job.chore.name}", (lodge, _) => lodge.switch_on(id)) {
     toasts.show("The plan has just changed, so leave {job.chore.name} off.", kind: :warning)
   }
 }
@@ -83,7 +83,7 @@ fn switch_off(line: Line, stopped_by_itself: Bool = false) {
   id = line.id
   state.change(
     "switching off {line.entry.chore.name}",
-    lodge => lodge.switch_off(id, stopped_by_itself: stopped_by_itself),
+    (lodge, _) => lodge.switch_off(id, stopped_by_itself: stopped_by_itself),
   )
 }
 

@@ -11,7 +11,7 @@ import ./words
 
 fn save(changed: System) {
   if changed == state.current.system { return }
-  if not state.change("the change to the power system", lodge => lodge.set_system(changed)) {
+  if not state.change("the change to the power system", (lodge, _) => lodge.set_system(changed)) {
     toasts.show(
       "That wasn’t saved, since what’s on now would be over the watt limit.",
       kind: :error,

@@ -3,12 +3,21 @@ import icons { Icon }
 import ../rules/guide { Guide }
 import ../rules/practice
 import ../rules/units { bedtime }
-import ../state
+import ../state { ChangeKind }
 import ./words
 
 // A played day goes by in about half a minute.
 const minutes_a_beat = 5
 const beat = 200ms
+
+// Returns false once the day is over.
+fn play_a_beat(kind: ChangeKind) -> Bool {
+  state.change(
+    "playing the day",
+    (lodge, _) => practice.play(edit lodge, minutes_a_beat),
+    kind: kind,
+  )
+}
 
 pub view PracticeBar(guide: Guide) {
   var is_playing = false
@@ -18,17 +27,14 @@ pub view PracticeBar(guide: Guide) {
 
     while @is_playing {
       await sleep(beat)
-      @is_playing = state.carry_on(lodge => practice.play(edit lodge, minutes_a_beat))
+      @is_playing = play_a_beat(:same_step)
     }
   }
 
-  fn toggle_play() {
-    @is_playing = not @is_playing
-      and state.change("playing the day", lodge => practice.play(edit lodge, minutes_a_beat))
-  }
+  fn toggle_play() { @is_playing = not @is_playing and play_a_beat(:step) }
 
   fn skip_ahead() {
-    state.change("moving the clock", lodge => practice.move_on(edit lodge, bedtime))
+    state.change("moving the clock", (lodge, _) => practice.move_on(edit lodge, bedtime))
   }
 
   <section class="practice" aria-label="Practice day">
@@ -46,7 +52,7 @@ pub view PracticeBar(guide: Guide) {
           <Icon name={icons.skip_forward}/>"Skip to {words.time(practice.next_stop(guide))}"
         </button>
       }
-      <button on.click={state.change("ending the practice", lodge => lodge.end_day())}>
+      <button on.click={state.change("ending the practice", (lodge, _) => lodge.end_day())}>
         "End practice"
       </button>
     </div>

@@ -75,7 +75,7 @@ view EndDay(guide: Guide) {
     class="last"
     class.primary={guide.is_night() and not guide.has_more_to_run()}
     disabled={is_any_on}
-    on.click={state.change("ending the day", lodge => lodge.end_day())}
+    on.click={state.change("ending the day", (lodge, _) => lodge.end_day())}
   >
     if is_any_on { "Switch everything off to end the day" } else { "End the day" }
   </button>

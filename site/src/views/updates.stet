@@ -38,7 +38,7 @@ pub view Updates(today: Guide) {
 
   // This makes up for a plan that has shrunk by more than the page can scroll.
   var gap = 0.0
-  live before = state.before_reports.map(lodge => guide.of(lodge)) else none
+  live before = state.before_revision.map(lodge => guide.of(lodge)) else none
 
   // A thumb that's put back where it began sends no change, so it's let go of here.
   fn slide(percent: Percent) {
@@ -50,7 +50,7 @@ pub view Updates(today: Guide) {
     overlap if running
 
     top = if Window.matches_media(one_column) { controls_top() } else { none }
-    state.report(label, news)
+    state.change(label, (lodge, _) => lodge.report(news), kind: :revision)
     was = top else return
     @gap = 0.0
     await next_draw()
