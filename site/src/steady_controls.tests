@@ -1,7 +1,7 @@
 // A report changes much of the page, and the controls that gave it have to stay under the finger.
 import random
 import test_tabs { BoundingBox, BrowserTab, css, wait }
-import ./browsing { open_at, phone, scroll_to, start_at, tonight }
+import ./browsing { open_at, phone, read_meter, scroll_to, start_at, tonight }
 import ./rules/example
 import ./rules/fixtures { at }
 import ./rules/sun { Sky }
@@ -75,4 +75,25 @@ test "no report moves a control, on any screen, at any hour and however the page
       }
     }
   }
+}
+
+fn gap_above_controls(tab: BrowserTab) -> F64 {
+  above = tab.bounding_box(css("section.now"))
+  tab.bounding_box(css("section:has(.controls)")).y - above.y - above.height
+}
+
+// The warning above Now goes, and the page is too near its top to scroll back by as much.
+test "a gap that holds the controls goes with the revision, or with a look at another screen" {
+  tab = start_at(at(19), battery: 30, chores: [], touch_screen: (820, 1180))
+  usual = gap_above_controls(tab)
+  read_meter(tab, 90)
+  wait(100ms)
+  expect gap_above_controls(tab) > usual + 50.0
+  if each(true, false) {
+    tab.click("Dismiss the revision")
+  } else {
+    for screen in ["Power", "Today"] { tab.click(screen) }
+  }
+
+  expect (gap_above_controls(tab) - usual).abs() < 1.0
 }

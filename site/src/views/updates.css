@@ -1,9 +1,6 @@
-.controls { position: relative; display: flex; flex-wrap: wrap; gap: .75rem 1.25rem }
+.controls { display: flex; flex-wrap: wrap; gap: .75rem 1.25rem }
 .controls > :global(:first-child) { flex: 1 1 19rem }
 .controls > :global(:last-child) { flex: 1 1 11.5rem }
-
-/* However short a report leaves the page, it can stay scrolled to where it was. */
-section:has(.revision) .controls::after { content: ""; position: absolute; top: 100%; width: 1px; height: 100vh; pointer-events: none }
 
 .revision { margin-top: .9rem; padding: .5rem .5rem .5rem .9rem; border-radius: var(--radius); background: var(--warning-soft) }
 .revision header { display: flex; align-items: center; justify-content: space-between }

@@ -1,13 +1,12 @@
 // Where the family says what has changed since the morning, and sees what that does to the plan.
-import browser
 import icons { Icon }
-import page
 import ../rules/day { Report }
 import ../rules/guide { Guide }
 import ../rules/night { Night }
 import ../rules/units { Percent }
 import ../state
 import ./conditions { BatterySlider, GuestCounter, SkyPicker }
+import ./steady { SteadyPanel }
 import ./words
 
 data Difference { key id: Int, name: Text, was: Text, now: Text }
@@ -26,18 +25,14 @@ fn differences(before: Guide, after: Guide) -> List<Difference> {
   all.filter(difference => difference.was != difference.now)
 }
 
-// This is where style.css puts the page in one column, with the plan above the controls.
-const one_column = "(max-width: 62rem)"
-
-// This is none once they've gone, as they do if the day turns out to be over.
-fn controls_top() -> F64? { page.rect(".controls")?.y }
+fn report(label: Str, news: Report) {
+  steady.hold_controls()
+  state.change(label, (lodge, _) => lodge.report(news), kind: :revision)
+}
 
 pub view Updates(today: Guide) {
   // While the thumb is held, the estimate mustn't move it.
   var sliding: Percent? = none
-
-  // This makes up for a plan that has shrunk by more than the page can scroll.
-  var gap = 0.0
   live before = state.before_revision.map(lodge => guide.of(lodge)) else none
 
   // A thumb that's put back where it began sends no change, so it's let go of here.
@@ -45,29 +40,12 @@ pub view Updates(today: Guide) {
     @sliding = if percent == today.percent_now() { none } else { percent }
   }
 
-  // The page scrolls by as much as the report moves the controls, so the next tap finds them.
-  action report(label: Text, news: Report) {
-    overlap if running
-
-    top = if Window.matches_media(one_column) { controls_top() } else { none }
-    state.change(label, (lodge, _) => lodge.report(news), kind: :revision)
-    was = top else return
-    @gap = 0.0
-    await next_draw()
-    window.scroll_by(0, (controls_top() else return) - was)
-    @gap = max(0.0, was - (controls_top() else return))
-  }
-
   fn report_battery(percent: Percent) {
     report("the battery reading", :battery(percent))
     @sliding = none
   }
 
-  <section
-    class="panel"
-    aria-label="Has anything changed?"
-    style.margin-top="{if @before is none { 0.0 } else { @gap }}px"
-  >
+  <SteadyPanel label="Has anything changed?" is_held={@before is not none}>
     <div class="controls">
       <SkyPicker sky={today.day.sky()} on.pick={report("the change of sky", :sky(value))}/>
       <GuestCounter
@@ -86,7 +64,7 @@ pub view Updates(today: Guide) {
         <Revision changes={differences(before, today)} night={today.night}/>
       }
     </div>
-  </section>
+  </SteadyPanel>
 }
 
 table turn_of_night(is_covered: Bool, are_hours_up: Bool) -> Str {
