@@ -39,7 +39,8 @@ with serve(os.environ["SITE"]) as address:
     with tempfile.TemporaryDirectory() as profile, open_tab(profile, address) as tab:
         start_on_waking(tab, asleep=(1, 5, 30), awake=(1, 13, 0))
         expect_texts(tab, ".tonight p", ["6 h of light, with 49 Wh to spare."])
-        expect_texts(tab, ".timeline li:nth-last-child(-n + 2) small", ["Put off", "Put off"])
+        put_off = ["Washing machine", "Put off", "Flour mill", "Put off"]
+        expect_texts(tab, ".timeline li.kind-can_wait :is(b, small)", put_off)
 
     with tempfile.TemporaryDirectory() as profile, open_tab(profile, address) as tab:
         start_on_waking(tab, asleep=(1, 21, 0), awake=(2, 6, 0))

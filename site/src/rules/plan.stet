@@ -46,7 +46,7 @@ pub fn Plan.book(edit self, index: Size, spans: [Span]) -> Bool {
   trial[index].spans = spans
   is_safe = is_within_limit(@outlook, trial)
     and has_good_times(@outlook.now, trial)
-    and has_waits_over(trial)
+    and are_waits_kept(trial)
     and has_energy(@outlook, trial)
   if is_safe { @bookings = trial }
   is_safe
@@ -170,7 +170,7 @@ fn is_usable(booking: Booking, now: ClockMinute) -> Bool {
 }
 
 // No offer starts before all that it waits for is finished.
-fn has_waits_over(bookings: [Booking]) -> Bool {
+fn are_waits_kept(bookings: [Booking]) -> Bool {
   proved require every booking in bookings { booking.job.minutes > 0 or booking.spans.is_empty() }
   claim result
     == (promises.puts_water_first(bookings) and promises.keeps_followers_behind(bookings))

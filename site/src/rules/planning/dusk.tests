@@ -12,10 +12,8 @@ fn busy(window: Span) -> Job {
 test "a chore that fits in daylight stays there, even in pieces or between the quarter hours" {
   kind = each(Kind.need, Kind.can_wait)
   pausable = job(kind, 200, 120, window: hours(15, 22))
-  expect times(advise_on(outlook_with(2000, watts: 900, now: at(15)), [
-    busy(hours(16, 17)),
-    pausable,
-  ]))[1] == [hours(15, 16), hours(17, 18)]
+  advice = advise_on(outlook_with(2000, watts: 900, now: at(15)), [busy(hours(16, 17)), pausable])
+  expect times(advice)[1] == [hours(15, 16), hours(17, 18)]
 
   cycle = job(kind, 200, 53, is_cycle: true, window: until_ten)
   until_seven_past = busy(Span { from: at(17), to: at(17, minute: 7) })

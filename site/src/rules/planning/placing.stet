@@ -62,7 +62,8 @@ pub fn is_all_by_dusk(job: Job, spans: [Span]) -> Bool {
 }
 
 // The last resort for water or a need, which tries every minute and not only the quarter hours.
-// The job has to be over by `deadline`.
+// The job has to be over by `deadline`. Unlike the searches, this asks the plan about each time as
+// it goes, which is how it's proved to find room whenever there is some.
 fn squeeze_in(edit plan: Plan, index: Size, deadline: Minute) -> Bool {
   require index < plan.bookings.size
   spec before = old plan.bookings

@@ -32,12 +32,8 @@ pub spec fn is_anyone_waiting(workload: Workload) -> Bool {
 // A job that may use the reserve isn't held back, and keeps its usual times unless it's a follower.
 fn terms_for(workload: Workload, index: Size, usual: Advice, foreseen: Advice) -> Terms {
   (job, spans) = (workload.jobs[index], foreseen.plan.bookings[index].spans)
-  if job.may_use_reserve() {
-    return :keep(
-      if job.follows_any(workload.jobs) { spans } else { usual.plan.bookings[index].spans }
-    )
-  }
-
+  if job.may_use_reserve() and job.follows_any(workload.jobs) { return :keep(spans) }
+  if job.may_use_reserve() { return :keep(usual.plan.bookings[index].spans) }
   if foreseen.obstacles.get(job.id) is some(obstacle) and not obstacle.is_a_wait() {
     return :only(spans, obstacle)
   }

@@ -110,6 +110,21 @@ fn Search.shortest_from(self, start: Minute) -> Int {
   if @job.is_on and start == @outlook.now { 1 } else { quarter }
 }
 
+// Of the spans of that length that will do, the favorite, or else the one that costs least.
+fn Search.best(self, starts: [Minute], minutes: Int) -> Span? {
+  ranked = spans(starts, minutes, @daylight_end())
+    .map(span => (@favorite() != span.from, @cost(span), span))
+  best = try ranked
+    .sorted_by(entry => (entry.0, entry.1))
+    .first_where(entry => @obstacle_to(entry.2) is none)
+  best.2
+}
+
+fn spans(starts: [Minute], minutes: Int, deadline: Minute) -> List<Span> {
+  in_time = starts.filter(start => start + minutes <= deadline)
+  in_time.map(start => Span { from: start, to: start + minutes })
+}
+
 // What the span takes from the battery and not straight from the sun, with a little more for each
 // hour of waiting, since clouds may come. Waiting for water counts for more, as the extras wait
 // too.

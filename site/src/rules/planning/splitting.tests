@@ -58,10 +58,8 @@ test "a need isn't split at the cost of a later one, and goes round it if that's
 }
 
 test "a long need that could be done by hand is split too, and leaves the reserve" {
-  plan = plan_of(lodge_at(at(8), :clouding, 80, chores: [
-    oven,
-    Chore { ..dryer, by_hand: "Hang it out" },
-  ]))
+  chores = [oven, Chore { ..dryer, by_hand: "Hang it out" }]
+  plan = plan_of(lodge_at(at(8), :clouding, 80, chores: chores))
   expect plan.bookings[1].spans.size == 2 and plan.bookings[1].minutes() == 300
   expect plan.night().charge >= plan.outlook.reserve()
 }
