@@ -1,10 +1,41 @@
 // A practice day, whose clock is moved by hand.
 import test_tabs { css, wait }
-import ./browsing { enter, load, open_at, prompts, read_meter, row, rows, tonight }
+import ./browsing {
+  enter, listed, load, open_at, prompts, read_meter, revision, row, rows, tonight,
+}
 import ./rules/chore { Chore }
 import ./rules/fixtures { at, by_dusk, example_chore, hours, supper }
 
 with test_tabs
+
+test "the example in README.md runs as it's shown, at any hour" {
+  tab = open_at(at(each(3, 14, 23)))
+  tab.click("Try a practice day")
+  expect prompts(tab) == ["No switch to touch until 7:00."]
+  expect tonight(tab)[..2]
+    == ["Tonight’s lamps are covered", "6 h of light, with 2,089 Wh to spare."]
+
+  tab.click("Skip to 7:00")
+  expect prompts(tab) == [
+    "Switch on: Freezer",
+    "120 W until 9:30.",
+    "Switch on: Radio and torches",
+    "40 W until 9:00.",
+  ]
+
+  tab.click(css(".prompt:first-child button", text: "Tap, then switch on"))
+  expect load(tab) == "140 of 1,000 W"
+  expect tab.texts(css(".running :is(b, small)")) == ["Freezer", "On until 9:30"]
+
+  tab.click("Overcast")
+  expect revision(tab)[0] == "The plan has been revised."
+  expect revision(tab).has("Washing machine 12:15–13:30 → Put off")
+  expect listed(tab, "By hand today")[0] == "Warm a bucket on the stove for each guest."
+  expect tonight(tab)[..2] == ["Tonight’s lamps are covered", "6 h of light, with 1 Wh to spare."]
+
+  tab.click("End practice")
+  expect tab.is_visible("Morning check")
+}
 
 test "from 22:00 there's only practice, whose clock moves by hand" {
   tab = open_at(at(22))
