@@ -215,10 +215,7 @@ fn is_night_shortened(outlook: Outlook, bookings: [Booking], spare: Energy) -> B
   proved require spare == promises.spare(outlook, bookings)
   claim result == (spare < promises.spare(outlook, promises.all_by_hand(bookings)))
 
-  if not bookings.any(booking => booking.has_hand_way()) {
-    prove promises.all_by_hand(bookings) == bookings
-    return false
-  }
+  if not bookings.any(booking => booking.has_hand_way()) { return false }
 
   spare < forecast.night(outlook, all_by_hand(bookings)).spare()
 }

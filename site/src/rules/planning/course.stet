@@ -18,12 +18,6 @@ pub fn Course.new(outlook: Outlook, bookings: [Booking], end: ClockMinute) -> Co
   }
 
   course.redraw(outlook, outlook.now)
-  prove every minute in outlook.now..=end {
-    course.charges[minute] == promises.charge(outlook, bookings, minute)
-  } by {
-    is_the_forecast(course, outlook, bookings, minute)
-  }
-
   course
 }
 
@@ -122,18 +116,4 @@ pub spec fn Course.is_for(self, outlook: Outlook, bookings: [Booking], end: Int)
     and every minute in outlook.now..=end {
       @charges[minute] == promises.charge(outlook, bookings, minute)
     }
-}
-
-proof fn is_the_forecast(course: Course, outlook: Outlook, bookings: [Booking], until: Int) {
-  require outlook.now <= until <= course.loads.size
-  require course.charges[outlook.now] == outlook.charge
-  require every minute in outlook.now..course.loads.size {
-    course.loads[minute] == promises.load(outlook, bookings, minute)
-      and course.charges[minute + 1]
-        == after(outlook, minute, course.charges[minute], course.loads[minute])
-  }
-
-  claim course.charges[until] == promises.charge(outlook, bookings, until)
-
-  if until > outlook.now { is_the_forecast(course, outlook, bookings, until - 1) }
 }
