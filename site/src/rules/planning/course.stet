@@ -66,6 +66,9 @@ pub fn Course.try_with(
     }
 
   (from, floor) = (pieces[0].from, outlook.system.floor())
+
+  // Most of the walk comes after the pieces, and is quicker for not looking through them.
+  off_at = pieces.max_by(piece => piece.to)?.to else from
   var charge = @charges[from], lowest = charge
   for minute in from..@loads.size {
     invariant charge == @charge_with(outlook, watts, pieces, minute)
@@ -74,7 +77,7 @@ pub fn Course.try_with(
     }
 
     if stop_at_floor and lowest <= floor { break }
-    own = if pieces.any(piece => piece.covers(minute)) { watts } else { 0 }
+    own = if minute < off_at and pieces.any(piece => piece.covers(minute)) { watts } else { 0 }
     charge = outlook.after(minute, charge, @loads[minute] + own)
     if minute < watch_until { lowest = min(lowest, charge) }
   }
